@@ -1,0 +1,114 @@
+// What the fleet manager enters: the van, its instruments and its routes.
+//
+// The ranges are far wider than any real van needs. They catch a number in the wrong unit, and keep
+// the arithmetic finite.
+import json { Json }
+import unicode
+
+pub type Name = Text where is_name(it), "must be one line of text, and not blank"
+
+fn is_name(text: Str) -> Bool {
+  not unicode.trim(text).is_empty() and not text.char_list().any(c => c.is_unsafe_to_print())
+}
+
+pub type VanKg = F64 where 1.0 <= it <= 50_000.0
+pub type VanMm = F64 where 1.0 <= it <= 20_000.0
+pub type SpringRate = F64 where 1.0 <= it <= 20_000.0
+pub type DamperRate = F64 where 0.0 <= it <= 200_000.0
+pub type Inertia = F64 where 1.0 <= it <= 5_000_000.0
+
+// The masses are for the whole axle, and the rates are for one of its two sides.
+pub data Axle is Json {
+  load_kg: VanKg,  // from a weighbridge, with the equipment and the crew aboard
+  unsprung_kg: VanKg,
+  spring_n_per_mm: SpringRate,
+  damper_ns_per_m: DamperRate,
+  bump_mm: VanMm,   // how far the wheel can rise from its parked position before it meets a stop
+  droop_mm: VanMm,  // and how far it can fall
+  tire_n_per_mm: SpringRate,
+} where unsprung_kg < load_kg, "unsprung_kg must be less than load_kg"
+
+// The share of the body's mass that rests on this axle.
+pub fn Axle.sprung_kg(self) -> F64 { @load_kg - @unsprung_kg }
+
+pub data Van is Json {
+  wheelbase_mm: VanMm,
+  tire_radius_mm: VanMm,
+  pitch_inertia_kg_m2: Inertia?,
+  front: Axle,
+  rear: Axle,
+}
+
+pub fn Van.body_kg(self) -> F64 { @front.sprung_kg() + @rear.sprung_kg() }
+
+// This is exact, with grams as its units, so that the rule for time steps can be too.
+pub type Kilograms = Decimal(3)
+pub type InstrumentKg = Kilograms where 0.01 <= it <= 5000
+pub type MountCount = Int where 1 <= it <= 100
+pub type Position = F64 where -20_000.0 <= it <= 20_000.0
+pub type ShockLimit = F64 where 0.001 <= it <= 1000.0
+
+pub data Instrument is Json {
+  name: Name,
+  mass_kg: InstrumentKg,
+  behind_front_axle_mm: Position,
+  mounts: MountCount = 4,
+  shock_limit_g: ShockLimit,
+}
+
+pub type Kmh = Int where 1 <= it <= 200
+pub type Meters = Int where 1 <= it <= 1_000_000
+pub type Span = Int where 50 <= it <= 100_000
+pub type Depth = F64 where 0.0 <= it <= 1000.0
+pub type PotholeCount = Int where 1 <= it <= 20_000_000
+
+// The spacing is from crest to crest, and the depth is from crest to trough.
+pub data Ripples is Json { spacing_mm: Span, depth_mm: Depth }
+
+pub data Potholes is Json { count: PotholeCount, length_mm: Span, depth_mm: Depth }
+
+pub data Stretch is Json {
+  name: Name,
+  length_m: Meters,
+  limit_kmh: Kmh,
+  ripples: Ripples?,
+  potholes: Potholes?,
+} where fit_within(potholes, length_m), "the potholes are longer in all than the stretch"
+
+fn fit_within(potholes: Potholes?, length_m: Meters) -> Bool {
+  some(holes) = potholes else return true
+  holes.count * holes.length_mm <= length_m * 1000
+}
+
+pub type Stretches = List<Stretch> where it.size > 0, "must not be empty"
+pub data Route is Json { name: Name, stretches: Stretches }
+
+pub type Instruments = List<Instrument> where it.size > 0, "must not be empty"
+pub type Routes = List<Route> where it.size > 0, "must not be empty"
+pub data Study is Json { van: Van, instruments: Instruments, routes: Routes }
+
+pub fn Study.instruments_kg(self) -> F64 { @instruments.sum(instrument => F64(instrument.mass_kg)) }
+
+// A mistake in an input file.
+pub data Invalid { message: Text }
+
+pub fn parse(source: [u8]) -> Study {
+  study = json.decode_strict<Study>(source) catch e { fail Invalid { message: "{e}" } }
+  check_distinct("instruments", study.instruments.map(instrument => instrument.name))
+  check_distinct("routes", study.routes.map(route => route.name))
+  if study.instruments_kg() >= study.van.body_kg() {
+    fail Invalid { message: "the axle loads are too small to include the instruments" }
+  }
+
+  study
+}
+
+// Fails if two of the names would look the same on a card.
+pub fn check_distinct(plural: Str, names: [Name]) {
+  var seen = Set<Text>()
+  for name in names {
+    if not seen.add(unicode.name_key(name)) {
+      fail Invalid { message: "two {plural} are named \"{name}\"" }
+    }
+  }
+}

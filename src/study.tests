@@ -1,0 +1,55 @@
+const example: [u8] = embed "../example/van.json"
+
+// Returns what's wrong with the example once a piece of it has been replaced.
+fn mistake(before: Str, after: Str) -> Text {
+  _ = parse(example.replace(before, after)) catch e { return e.message }
+  "nothing"
+}
+
+test "the example is read" {
+  study = parse(example)
+  expect study.van.body_kg() == 2890.0 and study.instruments_kg() == 92.5
+  expect study.instruments[0].mounts == 4
+  expect study.routes.map(route => route.stretches.size) == [4, 2]
+}
+
+test "a number out of range is refused, with its place" {
+  expect mistake(`"limit_kmh": 100`, `"limit_kmh": 0`)
+    == `"routes[0].stretches[0].limit_kmh": must be 1 to 200`
+  expect mistake(`"mass_kg": 28`, `"mass_kg": -28`)
+    == `"instruments[1].mass_kg": must be 0.01 to 5000`
+  expect mistake(`"depth_mm": 30`, `"depth_mm": "NaN"`)
+    == `"routes[0].stretches[1].ripples.depth_mm": must be 0.0 to 1000.0`
+}
+
+test "a misspelled field isn't taken for a smooth road" {
+  expect mistake(`"potholes"`, `"pothole"`)
+    == `"routes[0].stretches[2]": line 30: pothole isn't allowed here. Did you mean potholes?`
+}
+
+test "numbers that contradict each other are refused" {
+  expect mistake(`"load_kg": 1450`, `"load_kg": 120`)
+    == `"van.front": unsprung_kg must be less than load_kg`
+  expect mistake(`"count": 12`, `"count": 445`)
+    == `"routes[0].stretches[2]": the potholes are longer in all than the stretch`
+  expect mistake(`"count": 12`, `"count": 444`) == "nothing"
+  expect mistake(`"mass_kg": 55`, `"mass_kg": 2900`)
+    == "the axle loads are too small to include the instruments"
+}
+
+test "names have to be printable and distinct" {
+  expect mistake("Analyzer", each(" ", `a\nb`, `\u001b[2J`))
+    == `"instruments[1].name": must be one line of text, and not blank`
+  expect mistake("Analyzer", "microscope ") == `two instruments are named "microscope "`
+  expect mistake("Ngqeleni loop", "Mthatha to Mqanduli")
+    == `two routes are named "Mthatha to Mqanduli"`
+}
+
+test "a damaged file is read or refused, and never panics" (position: u16, byte: u8) {
+  var damaged = copy example
+  damaged[Int(position) % damaged.size] = byte
+  _ = parse(damaged) catch e {
+    expect not e.message.is_empty()
+    return
+  }
+}
