@@ -2,14 +2,16 @@
 import cli
 import io
 import system
+import ./catalog
 import ./study { Invalid }
 
 // Chooses rubber mounts for a van's instruments, and prints a speed card for each of its routes.
 data Options {
-  study: cli.File,  // the van, its instruments and its routes, in JSON
+  study: cli.File,    // the van, its instruments and its routes, in JSON
+  catalog: cli.File,  // the mounts to choose from, in CSV
 }
 
-Options is cli.Cli { study as "STUDY" }
+Options is cli.Cli { study as "STUDY", catalog as "CATALOG" }
 
 // Why a run printed no cards.
 data Failure { exit_code: u8, message: Text }
@@ -23,7 +25,8 @@ fn load<T: Owned>(file: cli.File, parse: fn([u8]) -> T fails Invalid) -> T {
 
 fn run(options: Options) {
   entered = load(options.study, study.parse)
-  Console.print("{entered.instruments.size} instruments, {entered.routes.size} routes")
+  mounts = load(options.catalog, catalog.parse)
+  Console.print("{entered.instruments.size} instruments, {mounts.size} mounts")
 }
 
 fn main() -> u8 {

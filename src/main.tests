@@ -7,8 +7,8 @@ fn refusal(exit_code: u8, message: Str) -> CommandResult {
 
 test "a missing or mistaken file is named" with scenarios {
   scenarios.run(main, autostart: false, () => {
-    expect run_command("van.json") == refusal(2, `"van.json": no such file or folder`)
+    expect run_command("van.json mounts.csv") == refusal(2, `"van.json": no such file or folder`)
     write_file("van.json", `{}`)
-    expect run_command("van.json") == refusal(2, `van.json: "van": is needed`)
+    expect run_command("van.json mounts.csv") == refusal(2, `van.json: "van": is needed`)
   })
 }

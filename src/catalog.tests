@@ -1,0 +1,34 @@
+const header = "name,stiffness_n_per_mm,damping_percent,rating_kg,travel_mm,price_rand\n"
+
+fn mistake(source: [u8]) -> Text {
+  _ = parse(source) catch e { return e.message }
+  "nothing"
+}
+
+test "a spreadsheet's export is read, with its mark, spaces and extra column" {
+  mounts = parse("\u{feff}supplier,{header}Acme, Cup 8 ,4,12,8,16,145.50\r\n")
+  expect mounts == [
+    Mount {
+      name: "Cup 8",
+      stiffness_n_per_mm: 4,
+      damping_percent: 12.0,
+      rating_kg: 8,
+      travel_mm: 16.0,
+      price_rand: 145.50,
+    },
+  ]
+}
+
+test "a mistake is reported with its line and column" {
+  expect mistake("{header}A,4,12,8,16,1\nB,0,12,8,16,1\n")
+    == "stiffness_n_per_mm: must be 0.01 to 100000, on line 3"
+  expect mistake("{header}A,4,12,8,NaN,1\n") == "travel_mm: must be 0.01 to 1000.0, on line 2"
+  expect mistake("name,price_rand\nA,1\n")
+    == "stiffness_n_per_mm: there's no column with this name, on line 1"
+}
+
+test "a catalog needs mounts, with distinct names" {
+  expect mistake(header) == "it lists no mounts"
+  expect mistake("{header}A,4,12,8,16,1\na,5,12,8,16,1\n") == `two mounts are named "a"`
+  expect mistake([0xff]) == "it isn't UTF-8 text"
+}
