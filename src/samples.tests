@@ -1,0 +1,40 @@
+// Inputs that the tests share.
+import ./study { Axle, Kmh, Meters, Potholes, Ripples, Stretch, Van }
+
+const axle = Axle {
+  load_kg: 1600.0,
+  unsprung_kg: 150.0,
+  spring_n_per_mm: 60.0,
+  damper_ns_per_m: 3500.0,
+  bump_mm: 90.0,
+  droop_mm: 100.0,
+  tire_n_per_mm: 350.0,
+}
+
+// Its axles are alike, and with the estimated inertia each end of it moves by itself.
+pub const even_van = Van {
+  wheelbase_mm: 3600.0,
+  tire_radius_mm: 350.0,
+  pitch_inertia_kg_m2: none,
+  front: axle,
+  rear: axle,
+}
+
+pub const tail_heavy_van = Van {
+  ..even_van,
+  pitch_inertia_kg_m2: 7000.0,
+  rear: Axle { ..axle, load_kg: 2100.0, unsprung_kg: 200.0, spring_n_per_mm: 85.0, bump_mm: 50.0 },
+}
+
+pub fn stretch(
+  length_m: Meters,
+  limit_kmh: Kmh = 60,
+  ripples: Ripples? = none,
+  potholes: Potholes? = none,
+) -> Stretch {
+  Stretch { name: "Test", length_m, limit_kmh, ripples, potholes }
+}
+
+pub fn is_within(percent: F64, actual: F64, expected: F64) -> Bool {
+  (actual - expected).abs() <= expected.abs() * percent / 100.0
+}
