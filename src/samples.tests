@@ -1,5 +1,7 @@
 // Inputs that the tests share.
-import ./study { Axle, Kmh, Meters, Potholes, Ripples, Stretch, Van }
+import ./catalog { Mount }
+import ./fit { Fit }
+import ./study { Axle, Instrument, Kmh, Meters, Potholes, Ripples, Stretch, Van }
 
 const axle = Axle {
   load_kg: 1600.0,
@@ -25,6 +27,24 @@ pub const tail_heavy_van = Van {
   pitch_inertia_kg_m2: 7000.0,
   rear: Axle { ..axle, load_kg: 2100.0, unsprung_kg: 200.0, spring_n_per_mm: 85.0, bump_mm: 50.0 },
 }
+
+pub const scope = Instrument {
+  name: "Scope",
+  mass_kg: 10,
+  behind_front_axle_mm: 1800.0,
+  shock_limit_g: 1.0,
+}
+
+pub const cup = Mount {
+  name: "Cup",
+  stiffness_n_per_mm: 4,
+  damping_percent: 12.0,
+  rating_kg: 8,
+  travel_mm: 16.0,
+  price_rand: 145,
+}
+
+pub const scope_on_cups = Fit { instrument: scope, mount: cup }
 
 pub fn stretch(
   length_m: Meters,

@@ -1,0 +1,56 @@
+// An instrument on one kind of mount, and the limits that the pair has to keep.
+import ./catalog { Mount, Rand }
+import ./motion { gravity }
+import ./study { Instrument }
+
+pub data Fit { instrument: Instrument, mount: Mount }
+
+// The worst that a drive did to a Fit. The load and the deflection are one mount's, and include
+// the instrument's weight. The shock doesn't.
+pub data Peaks { shock_g: F64, load_kg: F64, deflection_mm: F64 }
+
+pub table Harm | words: Str {
+  bottoms_out  | "bottoms out"
+  overloaded   | "is overloaded"
+  shaken       | "passes the shock limit"
+}
+
+pub fn Fit.price(self) -> Rand { @mount.price_rand * @instrument.mounts }
+
+// The stiffness of all its mounts together.
+pub fn Fit.newtons_per_meter(self) -> Int { @mount.stiffness_n_per_mm.units * @instrument.mounts }
+
+// How far the instrument's weight squeezes the mounts.
+pub fn Fit.sag_mm(self) -> F64 {
+  F64(@instrument.mass_kg) * gravity / F64(@newtons_per_meter()) * 1000.0
+}
+
+// What rules the fit out before the van has moved.
+pub fn Fit.parked_harm(self) -> Harm? {
+  claim (result is none) == @can_park()
+
+  if @instrument.mass_kg.units > @mount.rating_kg.units * @instrument.mounts { return :overloaded }
+  if not @sag_mm() < @mount.travel_mm { return :bottoms_out }
+  none
+}
+
+pub spec fn Fit.can_park(self) -> Bool {
+  @instrument.mass_kg.units <= @mount.rating_kg.units * @instrument.mounts
+    and @sag_mm() < @mount.travel_mm
+}
+
+// The gravest limit that the peaks break. Each test is written so that a NaN counts as harm.
+pub fn Fit.harm(self, peaks: Peaks) -> Harm? {
+  claim (result is none) == @withstands(peaks)
+
+  if not peaks.deflection_mm < @mount.travel_mm { return :bottoms_out }
+  if not peaks.load_kg <= F64(@mount.rating_kg) { return :overloaded }
+  if not peaks.shock_g <= @instrument.shock_limit_g { return :shaken }
+  none
+}
+
+pub spec fn Fit.withstands(self, peaks: Peaks) -> Bool {
+  peaks.load_kg <= F64(@mount.rating_kg)
+    and peaks.deflection_mm < @mount.travel_mm
+    and peaks.shock_g <= @instrument.shock_limit_g
+}
