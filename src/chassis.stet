@@ -1,6 +1,6 @@
 // The van seen from the side: a rigid body that bounces and pitches on two sprung axles. Left and
 // right wheels meet the same road. Positions are measured upward from the parked van.
-import ./motion { Motion, Spring, gravity }
+import ./motion { Motion, Spring, gravity, stop_stiffening }
 import ./road { Road }
 import ./study { Axle, Position, Van }
 
@@ -50,6 +50,21 @@ pub fn Chassis.lever(self, behind_front_axle_mm: Position) -> F64 {
 }
 
 pub fn Chassis.has_wheels_in_air(self) -> Bool { @front.is_airborne or @rear.is_airborne }
+
+// An upper bound on how quickly any of the van's motions can swing or die away, in radians a
+// second, even against the stops. The modes' rates can't add up to more than the springs' own do.
+pub fn Chassis.quickest_rate(self) -> F64 {
+  var swing_squared = 0.0, decay = 0.0
+  for wheels in [@front, @rear] {
+    // The acceleration between the suspension's two ends, for each newton across it.
+    give = 1.0 / wheels.mass + 1.0 / @body_kg + wheels.lever * wheels.lever / @inertia
+    swing_squared += F64(stop_stiffening) * wheels.suspension.rate * give
+    swing_squared += wheels.tire_rate / wheels.mass
+    decay += wheels.suspension.damping * give
+  }
+
+  max(swing_squared.sqrt(), decay)
+}
 
 // Moves on by one time step, at the end of which the front axle is `front_at` into the road.
 pub fn Chassis.step(edit self, road: Road, front_at: F64, seconds: F64) {

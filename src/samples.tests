@@ -1,7 +1,7 @@
 // Inputs that the tests share.
 import ./catalog { Mount }
 import ./fit { Fit }
-import ./study { Axle, Instrument, Kmh, Meters, Potholes, Ripples, Stretch, Van }
+import ./study { Axle, Instrument, Kmh, Meters, Potholes, Ripples, Route, Stretch, Study, Van }
 
 const axle = Axle {
   load_kg: 1600.0,
@@ -53,6 +53,14 @@ pub fn stretch(
   potholes: Potholes? = none,
 ) -> Stretch {
   Stretch { name: "Test", length_m, limit_kmh, ripples, potholes }
+}
+
+pub fn one_route(instruments: [Instrument], stretches: [Stretch]) -> Study {
+  Study {
+    van: even_van,
+    instruments: copy instruments,
+    routes: [Route { name: "Loop", stretches: copy stretches }],
+  }
 }
 
 pub fn is_within(percent: F64, actual: F64, expected: F64) -> Bool {

@@ -1,0 +1,106 @@
+// Decides how long a time step may be: at most a twentieth of the quickest cycle in the model.
+import math { tau }
+import ./catalog { Mount }
+import ./chassis { Chassis }
+import ./fit { Fit }
+import ./motion { stop_stiffening }
+import ./study { Instrument, Stretch, Study, Van }
+
+pub type Micros = Int where 1 <= it <= 1_000_000
+
+const steps_per_cycle = 20
+
+// The longest step that something allows, and what that is. It may be under a microsecond, and
+// so 0.
+pub data Limit { micros: Int, cause: Text }
+
+pub data TooCoarse { step: Micros, limit: Limit }
+
+// Whether 20 steps fit in one cycle of the instrument ringing on its mounts' stops, which are ten
+// times as stiff as the rubber. That's (20 dt)² k / m <= 4π², in whole numbers, with 4π² rounded
+// down.
+pub spec fn resolves(step: Int, instrument: Instrument, mount: Mount) -> Bool {
+  newtons_per_meter = 10 * instrument.mounts * mount.stiffness_n_per_mm.units
+  400 * step * step * newtons_per_meter <= 39_478_000_000 * instrument.mass_kg.units
+}
+
+// Returns the step that was asked for, or with none the longest that's allowed.
+pub fn choose(study: Study, catalog: [Mount], asked: Micros?) -> Micros {
+  // **A step that's too coarse for any mount, under any instrument, is refused.**
+  claim if succeeds {
+    every instrument in study.instruments {
+      every mount in catalog { resolves(result, instrument, mount) }
+    }
+  }
+
+  // A step that's asked for is never swapped for another, and is refused only if it's over the
+  // limit.
+  claim if asked is some(step) {
+    if step <= tightest_limit(study, catalog).micros { succeeds and result == step } else { fails }
+  }
+
+  limit = tightest_limit(study, catalog)
+  step = asked else limit.micros.clamp(1, 1_000_000)
+  if step > limit.micros { fail TooCoarse { step, limit } }
+  step
+}
+
+pub fn tightest_limit(study: Study, catalog: [Mount]) -> Limit {
+  claim every instrument in study.instruments {
+    every mount in catalog { result.micros <= longest_for_mount(instrument, mount) }
+  }
+
+  var tightest = Limit { micros: longest_for_van(study.van), cause: "the van's suspension" }
+  for route in study.routes {
+    for stretch in route.stretches {
+      if longest_for_road(stretch) is some(micros) and micros < tightest.micros {
+        tightest = Limit { micros, cause: "{route.name}, {stretch.name} at its posted limit" }
+      }
+    }
+  }
+
+  for done, instrument in study.instruments {
+    invariant every earlier in study.instruments[..done] {
+      every mount in catalog { tightest.micros <= longest_for_mount(earlier, mount) }
+    }
+
+    tightest.tighten_for(instrument, catalog)
+  }
+
+  tightest
+}
+
+fn Limit.tighten_for(edit self, instrument: Instrument, catalog: [Mount]) {
+  claim @micros <= old @micros
+  claim every mount in catalog { @micros <= longest_for_mount(instrument, mount) }
+
+  for mount in catalog {
+    micros = longest_for_mount(instrument, mount)
+    if micros < @micros {
+      self = Limit { micros, cause: "mount {mount.name} under {instrument.name}" }
+    }
+  }
+}
+
+fn longest_for_mount(instrument: Instrument, mount: Mount) -> Int {
+  // It's the exact boundary, so a step that's fine for the mount isn't refused on its account.
+  claim result >= 0 and resolves(result, instrument, mount)
+  claim not resolves(result + 1, instrument, mount)
+
+  on_stops = stop_stiffening * Fit { instrument, mount }.newtons_per_meter()
+  (
+    39_478_000_000 * instrument.mass_kg.units / (steps_per_cycle * steps_per_cycle * on_stops)
+  ).isqrt()
+}
+
+fn longest_for_van(van: Van) -> Int {
+  cycle = tau / Chassis(van).quickest_rate()
+  (cycle / F64(steps_per_cycle) * 1e6).floor().to_int() else panic("the van's numbers have ranges")
+}
+
+// At the posted limit, a wheel mustn't skip over a ripple or a pothole between two steps.
+fn longest_for_road(stretch: Stretch) -> Int? {
+  spans_mm = [stretch.ripples?.spacing_mm, stretch.potholes?.length_mm]
+  shortest_mm = try spans_mm.filter_map(span => span).min()
+  shortest_mm * 3600 / (stretch.limit_kmh * steps_per_cycle)
+}
