@@ -2,7 +2,13 @@
 // right wheels meet the same road. Positions are measured upward from the parked van.
 import ./motion { Motion, Spring, gravity, stop_stiffening }
 import ./road { Road }
-import ./study { Axle, Position, Van }
+import ./study { Axle, Position, Study }
+
+// A force on the floor and its moment about the center of mass, upward and nose up.
+pub data Push { force: F64 = 0.0, moment: F64 = 0.0 }
+
+// A spring that stands on the floor.
+pub data Attachment { lever: F64, spring: Spring }
 
 pub type Chassis {
   body_kg: F64,
@@ -24,11 +30,13 @@ type Wheels {
   is_airborne: Bool = false,
 }
 
-pub fn Chassis.new(van: Van) -> Chassis {
-  body_kg = van.body_kg()
+pub fn Chassis.new(study: Study) -> Chassis {
+  van = study.van
+  (on_front, on_rear) = van.body_shares_kg(study.instruments)
+  body_kg = on_front + on_rear
   wheelbase = van.wheelbase_mm / 1000.0
-  to_front = wheelbase * van.rear.sprung_kg() / body_kg
-  to_rear = wheelbase * van.front.sprung_kg() / body_kg
+  to_front = wheelbase * on_rear / body_kg
+  to_rear = wheelbase * on_front / body_kg
   Chassis {
     body_kg,
     // The usual estimate puts each axle's share of the body right over that axle.
@@ -53,28 +61,37 @@ pub fn Chassis.has_wheels_in_air(self) -> Bool { @front.is_airborne or @rear.is_
 
 // An upper bound on how quickly any of the van's motions can swing or die away, in radians a
 // second, even against the stops. The modes' rates can't add up to more than the springs' own do.
-pub fn Chassis.quickest_rate(self) -> F64 {
+pub fn Chassis.quickest_rate(self, attachments: [Attachment]) -> F64 {
   var swing_squared = 0.0, decay = 0.0
   for wheels in [@front, @rear] {
-    // The acceleration between the suspension's two ends, for each newton across it.
-    give = 1.0 / wheels.mass + 1.0 / @body_kg + wheels.lever * wheels.lever / @inertia
+    give = 1.0 / wheels.mass + @floor_give(wheels.lever)
     swing_squared += F64(stop_stiffening) * wheels.suspension.rate * give
     swing_squared += wheels.tire_rate / wheels.mass
     decay += wheels.suspension.damping * give
   }
 
+  for attached in attachments {
+    swing_squared += F64(stop_stiffening) * attached.spring.rate * @floor_give(attached.lever)
+    decay += attached.spring.damping * @floor_give(attached.lever)
+  }
+
   max(swing_squared.sqrt(), decay)
 }
 
+// How much a place on the floor accelerates for each newton on it.
+fn Chassis.floor_give(self, lever: F64) -> F64 { 1.0 / @body_kg + lever * lever / @inertia }
+
 // Moves on by one time step, at the end of which the front axle is `front_at` into the road.
-pub fn Chassis.step(edit self, road: Road, front_at: F64, seconds: F64) {
+// `push` is what the instruments do to the floor then, beyond resting on it.
+pub fn Chassis.step(edit self, road: Road, front_at: F64, push: Push, seconds: F64) {
   @bounce.predict(seconds)
   @pitch.predict(seconds)
   rear_at = front_at - @wheelbase()
   front_lift = @front.step(@bounce, @pitch, road.dip(front_at), seconds)
   rear_lift = @rear.step(@bounce, @pitch, road.dip(rear_at), seconds)
-  @bounce.correct((front_lift + rear_lift) / @body_kg, seconds)
-  @pitch.correct((front_lift * @front.lever + rear_lift * @rear.lever) / @inertia, seconds)
+  moment = front_lift * @front.lever + rear_lift * @rear.lever + push.moment
+  @bounce.correct((front_lift + rear_lift + push.force) / @body_kg, seconds)
+  @pitch.correct(moment / @inertia, seconds)
 }
 
 fn Wheels.new(axle: Axle, lever: F64) -> Wheels {

@@ -1,16 +1,23 @@
 import math { tau }
-import ./samples { even_van, is_within, stretch, tail_heavy_van }
-import ./study { Potholes, Ripples, Stretch }
+import ./samples { even_van, is_within, one_route, scope, stretch, tail_heavy_van }
+import ./study { Potholes, Ripples, Stretch, Van }
 
 const step_seconds = 0.0005
+
+// The van's axle loads are raised to carry a scope, so its body has the mass that it would alone.
+fn parked(van: Van) -> Chassis {
+  front = Axle { ..van.front, load_kg: van.front.load_kg + 5.0 }
+  rear = Axle { ..van.rear, load_kg: van.rear.load_kg + 5.0 }
+  Chassis(Study { ..one_route([scope], [stretch(1)]), van: Van { ..van, front, rear } })
+}
 
 // Drives at `speed` m/s for `seconds`, and shows each state to `watch` with its time.
 fn roll(van: Van, over: Stretch, speed: F64, seconds: Int, watch: fn(F64, Chassis)) {
   road = Road(over, van.tire_radius_mm)
-  var chassis = Chassis(van)
+  var chassis = parked(van)
   for step in 1..=seconds * 2000 {
     time = F64(step) * step_seconds
-    chassis.step(road, speed * time, step_seconds)
+    chassis.step(road, speed * time, Push {}, step_seconds)
     watch(time, chassis)
   }
 }
@@ -23,7 +30,7 @@ test "a van on a level road stays still" {
 }
 
 test "the center of mass is nearer the heavier axle" {
-  chassis = Chassis(tail_heavy_van)
+  chassis = parked(tail_heavy_van)
   expect is_within(1e-9, chassis.lever(0.0) * 1450.0, -chassis.lever(3600.0) * 1900.0)
   expect is_within(1e-9, chassis.wheelbase(), 3.6)
 }
@@ -69,9 +76,18 @@ test "a van that runs off a ledge falls freely, nose first" {
   roll(even_van, ledge, 50.0, 1, (time, chassis) => {
     if 0.1 < time < 0.4 {
       wheels = chassis.front.hop.acceleration + chassis.rear.hop.acceleration
-      falling = (2900.0 * chassis.bounce.acceleration + 150.0 * wheels) / 3200.0
+
+      // The 10 kg scope doesn't push back here, so its weight stays on the floor.
+      falling = (2900.0 * chassis.bounce.acceleration + 150.0 * wheels) / 3210.0
       expect chassis.has_wheels_in_air() and is_within(1e-6, falling, -gravity)
       expect chassis.pitch.position < 0.0
     }
   })
+}
+
+test "a push on the floor moves the body by its mass and its inertia" {
+  var chassis = parked(tail_heavy_van)
+  road = Road(stretch(100), 350.0)
+  chassis.step(road, 0.0, Push { force: 3350.0, moment: -14_000.0 }, step_seconds)
+  expect chassis.bounce.acceleration == 1.0 and chassis.pitch.acceleration == -2.0
 }

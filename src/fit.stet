@@ -1,6 +1,6 @@
 // An instrument on one kind of mount, and the limits that the pair has to keep.
 import ./catalog { Mount, Rand }
-import ./motion { gravity }
+import ./motion { Spring, gravity }
 import ./study { Instrument }
 
 pub data Fit { instrument: Instrument, mount: Mount }
@@ -19,6 +19,19 @@ pub fn Fit.price(self) -> Rand { @mount.price_rand * @instrument.mounts }
 
 // The stiffness of all its mounts together.
 pub fn Fit.newtons_per_meter(self) -> Int { @mount.stiffness_n_per_mm.units * @instrument.mounts }
+
+// All its mounts together, as one spring.
+pub fn Fit.spring(self) -> Spring {
+  rate = F64(@newtons_per_meter())
+  critical_damping = 2.0 * (rate * F64(@instrument.mass_kg)).sqrt()
+  travel = @mount.travel_mm / 1000.0
+  Spring {
+    rate,
+    damping: critical_damping * @mount.damping_percent / 100.0,
+    low_stop: -travel,
+    high_stop: travel,
+  }
+}
 
 // How far the instrument's weight squeezes the mounts.
 pub fn Fit.sag_mm(self) -> F64 {

@@ -28,18 +28,13 @@ pub data Axle is Json {
   tire_n_per_mm: SpringRate,
 } where unsprung_kg < load_kg, "unsprung_kg must be less than load_kg"
 
-// The share of the body's mass that rests on this axle.
-pub fn Axle.sprung_kg(self) -> F64 { @load_kg - @unsprung_kg }
-
 pub data Van is Json {
   wheelbase_mm: VanMm,
   tire_radius_mm: VanMm,
-  pitch_inertia_kg_m2: Inertia?,
+  pitch_inertia_kg_m2: Inertia?,  // of the body, without the instruments
   front: Axle,
   rear: Axle,
 }
-
-pub fn Van.body_kg(self) -> F64 { @front.sprung_kg() + @rear.sprung_kg() }
 
 // This is exact, with grams as its units, so that the rule for time steps can be too.
 pub type Kilograms = Decimal(3)
@@ -85,9 +80,28 @@ pub data Route is Json { name: Name, stretches: Stretches }
 
 pub type Instruments = List<Instrument> where it.size > 0, "must not be empty"
 pub type Routes = List<Route> where it.size > 0, "must not be empty"
-pub data Study is Json { van: Van, instruments: Instruments, routes: Routes }
 
-pub fn Study.instruments_kg(self) -> F64 { @instruments.sum(instrument => F64(instrument.mass_kg)) }
+pub data Study is Json { van: Van, instruments: Instruments, routes: Routes }
+  where leaves_a_body(van, instruments), "the axle loads are too small to include the instruments"
+
+fn leaves_a_body(van: Van, instruments: [Instrument]) -> Bool {
+  (on_front, on_rear) = van.body_shares_kg(instruments)
+  on_front >= 1.0 and on_rear >= 1.0
+}
+
+// How much of the body's own mass rests on the front axle and on the rear one. That's what's left
+// of their loads without the wheels and the instruments.
+pub fn Van.body_shares_kg(self, instruments: [Instrument]) -> (F64, F64) {
+  var front = @front.load_kg - @front.unsprung_kg
+  var rear = @rear.load_kg - @rear.unsprung_kg
+  for instrument in instruments {
+    on_rear = F64(instrument.mass_kg) * instrument.behind_front_axle_mm / @wheelbase_mm
+    front -= F64(instrument.mass_kg) - on_rear
+    rear -= on_rear
+  }
+
+  (front, rear)
+}
 
 // A mistake in an input file.
 pub data Invalid { message: Text }
@@ -96,10 +110,6 @@ pub fn parse(source: [u8]) -> Study {
   study = json.decode_strict<Study>(source) catch e { fail Invalid { message: "{e}" } }
   check_distinct("instruments", study.instruments.map(instrument => instrument.name))
   check_distinct("routes", study.routes.map(route => route.name))
-  if study.instruments_kg() >= study.van.body_kg() {
-    fail Invalid { message: "the axle loads are too small to include the instruments" }
-  }
-
   study
 }
 

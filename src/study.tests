@@ -8,7 +8,8 @@ fn mistake(before: Str, after: Str) -> Text {
 
 test "the example is read" {
   study = parse(example)
-  expect study.van.body_kg() == 2890.0 and study.instruments_kg() == 92.5
+  (on_front, on_rear) = study.van.body_shares_kg(study.instruments)
+  expect on_front.to_fixed(1) == "1326.1" and on_rear.to_fixed(1) == "1471.4"
   expect study.instruments[0].mounts == 4
   expect study.routes.map(route => route.stretches.size) == [4, 2]
 }
@@ -33,7 +34,7 @@ test "numbers that contradict each other are refused" {
   expect mistake(`"count": 12`, `"count": 445`)
     == `"routes[0].stretches[2]": the potholes are longer in all than the stretch`
   expect mistake(`"count": 12`, `"count": 444`) == "nothing"
-  expect mistake(`"mass_kg": 55`, `"mass_kg": 2900`)
+  expect mistake(`"mass_kg": 55`, `"mass_kg": 1500`)
     == "the axle loads are too small to include the instruments"
 }
 

@@ -1,10 +1,10 @@
 // Decides how long a time step may be: at most a twentieth of the quickest cycle in the model.
 import math { tau }
 import ./catalog { Mount }
-import ./chassis { Chassis }
+import ./chassis { Attachment, Chassis }
 import ./fit { Fit }
-import ./motion { stop_stiffening }
-import ./study { Instrument, Stretch, Study, Van }
+import ./motion { Spring, stop_stiffening }
+import ./study { Instrument, Stretch, Study }
 
 pub type Micros = Int where 1 <= it <= 1_000_000
 
@@ -50,7 +50,7 @@ pub fn tightest_limit(study: Study, catalog: [Mount]) -> Limit {
     every mount in catalog { result.micros <= longest_for_mount(instrument, mount) }
   }
 
-  var tightest = Limit { micros: longest_for_van(study.van), cause: "the van's suspension" }
+  var tightest = Limit { micros: longest_for_van(study, catalog), cause: "the van's suspension" }
   for route in study.routes {
     for stretch in route.stretches {
       if longest_for_road(stretch) is some(micros) and micros < tightest.micros {
@@ -93,8 +93,22 @@ fn longest_for_mount(instrument: Instrument, mount: Mount) -> Int {
   ).isqrt()
 }
 
-fn longest_for_van(van: Van) -> Int {
-  cycle = tau / Chassis(van).quickest_rate()
+// The mounts push on the floor too, so this takes the stiffest and the most damped under each
+// instrument.
+fn longest_for_van(study: Study, catalog: [Mount]) -> Int {
+  chassis = Chassis(study)
+  attachments = study.instruments.map(instrument => {
+    var spring = Spring { rate: 0.0, damping: 0.0, low_stop: 0.0, high_stop: 0.0 }
+    for mount in catalog {
+      offered = Fit { instrument, mount }.spring()
+      spring.rate = max(spring.rate, offered.rate)
+      spring.damping = max(spring.damping, offered.damping)
+    }
+
+    Attachment { lever: chassis.lever(instrument.behind_front_axle_mm), spring }
+  })
+
+  cycle = tau / chassis.quickest_rate(attachments)
   (cycle / F64(steps_per_cycle) * 1e6).floor().to_int() else panic("the van's numbers have ranges")
 }
 

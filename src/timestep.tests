@@ -15,8 +15,9 @@ test "the stiffest mount under the lightest instrument sets the limit" {
 }
 
 test "with soft mounts, the van sets it" {
-  // The springs give 2 × (1.2e6 × (1/150 + 2/2900) + 7e5/150) = 164.3² as their bound.
-  expect tightest_limit(smooth, [cup]) == Limit { micros: 1912, cause: "the van's suspension" }
+  // The springs give 2 × (1.2e6 × (1/150 + 2/2830) + 7e5/150) + 2 × 1.6e5/2830 = 164.8² as the
+  // bound.
+  expect tightest_limit(smooth, [cup]) == Limit { micros: 1906, cause: "the van's suspension" }
 }
 
 test "so can a short ripple or pothole on a fast road" {
