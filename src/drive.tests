@@ -1,0 +1,94 @@
+import ./catalog { Mount }
+import ./reference
+import ./samples { cup, is_within, one_route, scope, scope_on_cups, stretch, tail_heavy_van }
+import ./study { Instrument, Potholes, Ripples, Study }
+
+const gentle = stretch(20, ripples: Ripples { spacing_mm: 900, depth_mm: 6.0 })
+const washboard = stretch(20, ripples: Ripples { spacing_mm: 700, depth_mm: 35.0 })
+const crater = stretch(10, potholes: Potholes { count: 1, length_mm: 1500, depth_mm: 160.0 })
+
+// Drives the tail-heavy van at the longest time step that's allowed.
+fn drive(fits: [Fit], cargo: Cargo, road: Stretch, kmh: Kmh) -> Run {
+  study = Study { ..one_route(fits.map(fit => fit.instrument), [road]), van: tail_heavy_van }
+  step = timestep.choose(study, fits.map(fit => fit.mount), none)
+  Rig { study, fits, cargo, step }.drive(road, kmh)
+}
+
+fn drive_alone(road: Stretch, kmh: Kmh, fit: Fit) -> Run { drive([fit], :installed, road, kmh) }
+
+fn expect_close(percent: F64, actual: Peaks, expected: Peaks) {
+  expect is_within(percent, actual.shock_g, expected.shock_g)
+  expect is_within(percent, actual.load_kg, expected.load_kg)
+  expect is_within(percent, actual.deflection_mm, expected.deflection_mm)
+}
+
+test "on a smooth road, a mount carries just its share of the weight" {
+  run = drive_alone(stretch(1000), 60, scope_on_cups)
+  expect run.peaks[0].shock_g < 1e-9 and not run.wheels_lift
+  expect is_within(1e-6, run.peaks[0].load_kg, 2.5)
+  expect is_within(1e-6, run.peaks[0].deflection_mm, 98.0665 / 16.0)
+}
+
+test "at the longest step, the peaks are within 1% of the reference model's" {
+  (road, kmh) = each((gentle, 20), (washboard, 15), (washboard, 30), (washboard, 60), (crater, 30))
+  x_ray = Instrument { ..scope, mass_kg: 200, behind_front_axle_mm: each(300.0, 4200.0) }
+  fits = [scope_on_cups, Fit { instrument: x_ray, mount: Mount { ..cup, stiffness_n_per_mm: 90 } }]
+  expected = reference.peaks(tail_heavy_van, road, kmh, fits)
+  for at, peaks in drive(fits, :installed, road, kmh).peaks {
+    expect_close(1.0, peaks, expected[at])
+  }
+}
+
+test "a light instrument fares about the same as an alternative as it does when installed" {
+  (road, kmh) = each((washboard, 30), (washboard, 60), (crater, 30))
+  screened = drive([scope_on_cups], :alternatives, road, kmh)
+  expect_close(3.0, screened.peaks[0], drive_alone(road, kmh, scope_on_cups).peaks[0])
+}
+
+test "a crater lifts the wheels and drives the mounts into their stops" {
+  run = drive_alone(crater, 30, scope_on_cups)
+  expect run.wheels_lift and scope_on_cups.harm(run.peaks[0]) == :bottoms_out
+
+  // The blow from the stop is what the instrument feels.
+  roomy = Fit { instrument: scope, mount: Mount { ..cup, travel_mm: 200.0 } }
+  expect run.peaks[0].shock_g > 1.5 * drive_alone(crater, 30, roomy).peaks[0].shock_g
+  expect not drive_alone(gentle, 30, scope_on_cups).wheels_lift
+}
+
+test "faster can be gentler on a washboard" {
+  shock_at = [15, 60].map(kmh => drive_alone(washboard, kmh, scope_on_cups).peaks[0].shock_g)
+  expect shock_at[1] < shock_at[0] / 4.0
+}
+
+test "an alternative's peaks don't depend on what rides with it" {
+  fits = List.filled_by(11, i => {
+    Fit { instrument: Instrument { ..scope, behind_front_axle_mm: 400.0 * F64(i) }, mount: cup }
+  })
+
+  study = one_route([scope], [crater])
+  together = Rig { study, fits, cargo: :alternatives, step: 1000 }.drive(crater, 40)
+  for at in 0..fits.size {
+    alone =
+      Rig { study, fits: fits[at..at + 1], cargo: :alternatives, step: 1000 }.drive(crater, 40)
+    expect together.peaks[at] == alone.peaks[0]
+  }
+}
+
+test "no van or mount blows up at its longest step" (study: Study, mount: Mount) {
+  step = timestep.choose(study, [mount], none) catch _ { return }
+
+  // The drive is cut short, since a whole one could take millions of steps.
+  road = Road(washboard, study.van.tire_radius_mm)
+  var chassis = Chassis(study)
+  var riders = study.instruments.map(instrument => Rider(Fit { instrument, mount }, chassis))
+  seconds = F64(step) / 1e6
+  for count in 1..=2000 {
+    chassis.step(road, F64(count) * seconds * 15.0, push_of(riders), seconds)
+    for edit rider in riders {
+      rider.step(chassis.bounce.acceleration, chassis.pitch.acceleration, seconds)
+    }
+  }
+
+  expect riders.all(rider => rider.most_force.is_finite())
+  expect chassis.bounce.position.abs() < 1e6
+}
