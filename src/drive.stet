@@ -13,6 +13,18 @@ const run_out_seconds = 5.0
 // `peaks` has an entry for each Fit, in their order.
 pub data Run { kmh: Kmh, peaks: List<Peaks>, wheels_lift: Bool }
 
+// Whether the run did no harm to any of the fits that were on it.
+pub fn Run.is_safe(self, fits: [Fit]) -> Bool {
+  require @peaks.size == fits.size
+  claim result == every at, fit in fits { fit.withstands(@peaks[at]) }
+
+  for at, fit in fits {
+    if fit.harm(@peaks[at]) is not none { return false }
+  }
+
+  true
+}
+
 pub type Cargo =
   // The fits are what's aboard, one for each instrument, and they push back on the floor.
   | installed

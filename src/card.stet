@@ -1,0 +1,29 @@
+// Turns the trials of the installed mounts into a speed for each stretch.
+import ./drive { Run }
+import ./fit { Fit }
+import ./study { Kmh, Meters, Stretch }
+import ./survey { Trial }
+
+pub data Leg {
+  stretch: Stretch,
+  run: Run,           // at the one speed to drive
+  next_faster: Run?,  // which did harm, or none if `run` is at the posted limit
+  avoid: List<Kmh>,   // the slower speeds that did harm
+}
+
+// Takes the fastest speed that's safe for all the fits. Slower isn't always gentler, so the search
+// can't stop at the first harm on the way up.
+pub fn leg(trial: Trial, fits: [Fit]) -> Leg? {
+  at = try trial.runs.find_last_where(run => run.is_safe(fits))
+  Leg {
+    stretch: trial.stretch,
+    run: trial.runs[at],
+    next_faster: trial.runs.get(at + 1),
+    avoid: trial.runs[..at].filter(run => not run.is_safe(fits)).map(run => run.kmh),
+  }
+}
+
+pub fn Leg.micros(self) -> Int { travel_micros(@stretch.length_m, @run.kmh) }
+
+// Times are whole numbers so that two plans can tie exactly, and leave the choice to their prices.
+pub fn travel_micros(length_m: Meters, kmh: Kmh) -> Int { length_m * 3_600_000 / kmh }
