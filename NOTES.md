@@ -12,5 +12,5 @@
 3. No instrument is shaken past its shock limit at a card's speed.
 4. Each stretch of road gets exactly one speed, within its posted limit.
 5. A time step too coarse for the stiffest mount is refused.
-6. If some mounts and speeds keep everything safe, the program finds the quickest such plan, and the cheapest of those.
+6. Of the mounts that pass the screening, the plan takes those that allow the quickest trips, and the cheapest of those.
 7. The road only pushes on a tire, and never pulls it down.

@@ -11,9 +11,25 @@ pub data Leg {
   avoid: List<Kmh>,   // the slower speeds that did harm
 }
 
+// A route's legs, in its order.
+pub data Card { legs: List<Leg> }
+
+// Returns a card for each route's trials, or none if some stretch has no safe speed.
+pub fn cards(trials: [List<Trial>], fits: [Fit]) -> List<Card>? {
+  var cards = List<Card>()
+  for route in trials { cards.push(try card(route, fits)) }
+  cards
+}
+
+fn card(trials: [Trial], fits: [Fit]) -> Card? {
+  var legs = List<Leg>()
+  for trial in trials { legs.push(try leg(trial, fits)) }
+  Card { legs }
+}
+
 // Takes the fastest speed that's safe for all the fits. Slower isn't always gentler, so the search
 // can't stop at the first harm on the way up.
-pub fn leg(trial: Trial, fits: [Fit]) -> Leg? {
+fn leg(trial: Trial, fits: [Fit]) -> Leg? {
   at = try trial.runs.find_last_where(run => run.is_safe(fits))
   Leg {
     stretch: trial.stretch,
@@ -23,7 +39,9 @@ pub fn leg(trial: Trial, fits: [Fit]) -> Leg? {
   }
 }
 
-pub fn Leg.micros(self) -> Int { travel_micros(@stretch.length_m, @run.kmh) }
+pub fn Card.micros(self) -> Int { @legs.sum(leg => leg.micros()) }
+
+fn Leg.micros(self) -> Int { travel_micros(@stretch.length_m, @run.kmh) }
 
 // Times are whole numbers so that two plans can tie exactly, and leave the choice to their prices.
 pub fn travel_micros(length_m: Meters, kmh: Kmh) -> Int { length_m * 3_600_000 / kmh }

@@ -9,10 +9,11 @@ pub data Fit { instrument: Instrument, mount: Mount }
 // the instrument's weight. The shock doesn't.
 pub data Peaks { shock_g: F64, load_kg: F64, deflection_mm: F64 }
 
+// The words follow an instrument's name.
 pub table Harm | words: Str {
   bottoms_out  | "bottoms out"
-  overloaded   | "is overloaded"
-  shaken       | "passes the shock limit"
+  overloaded   | "overloads its mounts"
+  shaken       | "is shaken too hard"
 }
 
 pub fn Fit.price(self) -> Rand { @mount.price_rand * @instrument.mounts }

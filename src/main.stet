@@ -3,15 +3,21 @@ import cli
 import io
 import system
 import ./catalog
+import ./plan
+import ./report
 import ./study { Invalid }
+import ./timestep { Micros, TooCoarse }
 
 // Chooses rubber mounts for a van's instruments, and prints a speed card for each of its routes.
 data Options {
   study: cli.File,    // the van, its instruments and its routes, in JSON
   catalog: cli.File,  // the mounts to choose from, in CSV
+  step_us: Micros?,   // the time step in microseconds (default: the longest that's allowed)
 }
 
-Options is cli.Cli { study as "STUDY", catalog as "CATALOG" }
+Options is cli.Cli {
+  study as "STUDY", catalog as "CATALOG", step_us as "--step-us N"
+}
 
 // Why a run printed no cards.
 data Failure { exit_code: u8, message: Text }
@@ -26,7 +32,20 @@ fn load<T: Owned>(file: cli.File, parse: fn([u8]) -> T fails Invalid) -> T {
 fn run(options: Options) {
   entered = load(options.study, study.parse)
   mounts = load(options.catalog, catalog.parse)
-  Console.print("{entered.instruments.size} instruments, {mounts.size} mounts")
+  step = timestep.choose(entered, mounts, options.step_us) catch e { fail bad_input(too_coarse(e)) }
+  chosen = plan.make(entered, mounts, step) catch _ {
+    fail Failure { exit_code: 1, message: "no mounts in the catalog keep every instrument safe" }
+  }
+
+  io.write_stdout(report.plan_text(entered, chosen, step)) catch e {
+    fail Failure { exit_code: 3, message: "the output is incomplete: {e}" }
+  }
+}
+
+fn too_coarse(coarse: TooCoarse) -> Text {
+  TooCoarse { step, limit } = coarse
+  advice = if limit.micros > 0 { "Use {limit.micros} or less" } else { "No step is fine enough" }
+  "a time step of {step.with_noun("microsecond", "microseconds")} is too coarse for {limit.cause}. {advice}."
 }
 
 fn main() -> u8 {

@@ -1,13 +1,65 @@
 // These tests run the real main on a simulated machine.
 import server/scenarios { CommandResult, run_command, write_file }
 
+const van: Str = embed "../test/short.json"
+const mounts: Str = embed "../test/short.csv"
+
+fn with_files(scene: fn()) {
+  scenarios.run(main, autostart: false, files: [("van.json", van), ("mounts.csv", mounts)], scene)
+}
+
 fn refusal(exit_code: u8, message: Str) -> CommandResult {
   CommandResult { exit_code, stderr: "clinic-van: {message}\n" }
 }
 
+test "it prints the mounts and a card for each route" with scenarios {
+  expected = """
+    MOUNTS, with the worst that they meet at the cards' speeds
+    Instrument  Mounts          Price  Shock (g)  Load (kg)   Travel (mm)
+    Scope       4 x Big cup  R 800.00  0.76 of 1  4.1 of 20   5.0 of 20
+    Fridge      6 x Block    R 120.00  2.12 of 3  15.6 of 30  3.8 of 4
+    Total                    R 920.00
+
+    SPEED CARD: North, 2.52 km in 5 min
+    From km  Stretch    Limit  Drive at  Notes
+       0.00  Tar           33   33 km/h
+       2.50  Washboard     60   60 km/h  Avoid 20-35. Wheels leave the ground.
+
+    SPEED CARD: South, 0.01 km in 1 min
+    From km  Stretch  Limit  Drive at  Notes
+       0.00  Drift       40   20 km/h  Avoid 15. Wheels leave the ground. At 25, Scope is shaken too hard.
+
+    Simulated in steps of 785 microseconds.
+
+    """
+  with_files(() => {
+    expect run_command("van.json mounts.csv") == CommandResult { stdout: expected }
+  })
+}
+
+test "a time step that's too coarse for the stiffest mount is refused" with scenarios {
+  with_files(() => {
+    reason = "is too coarse for mount Block under Scope. Use 785 or less."
+    expect run_command("van.json mounts.csv --step-us 786")
+      == refusal(2, "a time step of 786 microseconds {reason}")
+    expect run_command("van.json mounts.csv --step-us 700").stdout.ends_with("700 microseconds.\n")
+    expect run_command("van.json mounts.csv --step-us 0").exit_code == 2
+  })
+}
+
+test "no card is printed if no plan is safe" with scenarios {
+  with_files(() => {
+    write_file("van.json", van.replace(`"shock_limit_g": 1`, `"shock_limit_g": 0.05`))
+    expect run_command("van.json mounts.csv")
+      == refusal(1, "no mounts in the catalog keep every instrument safe")
+  })
+}
+
 test "a missing or mistaken file is named" with scenarios {
-  scenarios.run(main, autostart: false, () => {
-    expect run_command("van.json mounts.csv") == refusal(2, `"van.json": no such file or folder`)
+  with_files(() => {
+    expect run_command("bus.json mounts.csv") == refusal(2, `"bus.json": no such file or folder`)
+    write_file("mounts.csv", mounts.lines()[0])
+    expect run_command("van.json mounts.csv") == refusal(2, "mounts.csv: it lists no mounts")
     write_file("van.json", `{}`)
     expect run_command("van.json mounts.csv") == refusal(2, `van.json: "van": is needed`)
   })

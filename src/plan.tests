@@ -1,0 +1,75 @@
+import ./reference
+import ./samples { cup, one_route, scope, stretch, tail_heavy_van }
+import ./study { Instrument, Potholes, Ripples, Stretch }
+
+const washboard = stretch(20, 60, Ripples { spacing_mm: 700, depth_mm: 35.0 })
+const holes = stretch(10, 40, potholes: Potholes { count: 1, length_mm: 900, depth_mm: 70.0 })
+
+const block = Mount { ..cup, name: "Block", stiffness_n_per_mm: 40, price_rand: 20 }
+
+const cone = Mount {
+  ..cup,
+  name: "Cone",
+  stiffness_n_per_mm: 1.5,
+  travel_mm: 40.0,
+  price_rand: 400,
+}
+
+fn study_of(instruments: [Instrument], stretches: [Stretch]) -> Study {
+  Study { ..one_route(instruments, stretches), van: tail_heavy_van }
+}
+
+fn Plan.summary(self) -> Text {
+  speeds = @cards.flat_map(card => card.legs.map(leg => leg.run.kmh))
+  "{@fits.map(fit => fit.mount.name).join(" ")} {speeds}"
+}
+
+fn summary(study: Study, catalog: [Mount]) -> Text {
+  make(study, catalog, 1000).summary() catch _ { "no plan" }
+}
+
+test "on a smooth road, the cheapest mount that bears the weight is chosen" {
+  weak = Mount { ..block, name: "Weak", rating_kg: 2.499, price_rand: 1 }
+  shallow = Mount { ..cup, name: "Shallow", travel_mm: 6.0, price_rand: 1 }
+  study = study_of([scope], [stretch(500, 12)])
+  expect summary(study, [cone, weak, shallow, block, cup]) == "Block [12]"
+  expect summary(study, [weak, shallow]) == "no plan"
+}
+
+test "a dearer mount is chosen if it saves time" {
+  study = study_of([scope], [washboard, holes])
+  expect summary(study, [block, cup]) == "Cup [60, 15]"
+  expect summary(study, [block, cup, cone]) == "Cone [60, 40]"
+}
+
+test "a mount that's only overloaded or bottomed out on the road is passed over" {
+  study = study_of([scope], [holes])
+  cheap = Mount { ..cone, name: "Cheap", price_rand: 1 }
+  expect summary(study, [cone, cheap]).starts_with("Cheap")
+  flawed = each(Mount { ..cheap, rating_kg: 2.6 }, Mount { ..cheap, travel_mm: 17.0 })
+  expect summary(study, [cone, flawed]).starts_with("Cone")
+  expect summary(study, [flawed]) == "no plan"
+}
+
+test "the reference model finds no harm at a plan's speeds" {
+  fridge = Instrument { ..scope, mass_kg: 25, behind_front_axle_mm: 3900.0, shock_limit_g: 1.5 }
+  sturdy = Mount { ..cone, name: "Sturdy", stiffness_n_per_mm: 4, rating_kg: 20 }
+  plan = make(study_of([scope, fridge], [washboard, holes]), [block, cup, cone, sturdy], 1000)
+  for leg in plan.cards[0].legs {
+    for at, peaks in reference.peaks(tail_heavy_van, leg.stretch, leg.run.kmh, plan.fits) {
+      expect plan.fits[at].harm(peaks) is none
+    }
+  }
+}
+
+test "harm that only shows once a mount is installed still counts" {
+  // An X-ray machine is heavy enough to move the floor. On pads at 20 km/h, the screening finds
+  // 1.743 g, but it's really 1.757 g.
+  x_ray = Instrument { ..scope, mass_kg: 200, behind_front_axle_mm: 300.0, shock_limit_g: 1.75 }
+  pad = Mount { ..cup, name: "Pad", stiffness_n_per_mm: 80, rating_kg: 200, travel_mm: 40.0 }
+  soft = Mount { ..pad, name: "Soft", stiffness_n_per_mm: 25, travel_mm: 80.0, price_rand: 900 }
+  study = study_of([x_ray], [Stretch { ..washboard, limit_kmh: 20 }])
+  expect Screening(study, [soft, pad], 1000).propose()?.fits == [1]
+  expect summary(study, [pad]) == "Pad [15]"
+  expect summary(study, [soft, pad]) == "Soft [20]"
+}
