@@ -1,8 +1,8 @@
 // The command: it reads the files, and prints the result or what went wrong.
 import cli
 import io
-import system
 import ./catalog
+import ./obstacles
 import ./plan
 import ./report
 import ./study { Invalid }
@@ -33,8 +33,9 @@ fn run(options: Options) {
   entered = load(options.study, study.parse)
   mounts = load(options.catalog, catalog.parse)
   step = timestep.choose(entered, mounts, options.step_us) catch e { fail bad_input(too_coarse(e)) }
-  chosen = plan.make(entered, mounts, step) catch _ {
-    fail Failure { exit_code: 1, message: "no mounts in the catalog keep every instrument safe" }
+  chosen = plan.make(entered, mounts, step) catch e {
+    reasons = obstacles.explain(entered, mounts, e.screening).join("\n")
+    fail Failure { exit_code: 1, message: "there's no safe plan.\n{reasons}" }
   }
 
   io.write_stdout(report.plan_text(entered, chosen, step)) catch e {
@@ -51,7 +52,8 @@ fn too_coarse(coarse: TooCoarse) -> Text {
 fn main() -> u8 {
   options = cli.read<Options>("clinic-van") catch e { return cli.report(e) }
   run(options) catch failure {
-    return io.report(failure.exit_code, "clinic-van: {system.unquoted_line(failure.message)}")
+    io.print_error("clinic-van: {failure.message}")
+    return failure.exit_code
   }
 
   0

@@ -49,9 +49,10 @@ test "a time step that's too coarse for the stiffest mount is refused" with scen
 
 test "no card is printed if no plan is safe" with scenarios {
   with_files(() => {
-    write_file("van.json", van.replace(`"shock_limit_g": 1`, `"shock_limit_g": 0.05`))
-    expect run_command("van.json mounts.csv")
-      == refusal(1, "no mounts in the catalog keep every instrument safe")
+    write_file("mounts.csv", "{mounts.lines()[0]}\nWeak,4,12,4,16,99")
+    write_file("van.json", van.replace(`"shock_limit_g": 1`, `"shock_limit_g": 5`))
+    reasons = "No mount suits Fridge.\n  On Weak, it overloads its mounts even when parked."
+    expect run_command("van.json mounts.csv") == refusal(1, "there's no safe plan.\n{reasons}")
   })
 }
 

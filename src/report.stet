@@ -90,7 +90,7 @@ fn notes(leg: Leg, fits: [Fit]) -> List<Text> {
 }
 
 // Joins speeds that are neighbors among those tried, as in "10-25, 40".
-fn bands(speeds: [Kmh], limit: Kmh) -> Text {
+pub fn bands(speeds: [Kmh], limit: Kmh) -> Text {
   survey.speeds(limit)
     .split_where(kmh => not speeds.has(kmh))
     .filter(band => not band.is_empty())
