@@ -80,15 +80,14 @@ test "no van or mount blows up at its longest step" (study: Study, mount: Mount)
   // The drive is cut short, since a whole one could take millions of steps.
   road = Road(washboard, study.van.tire_radius_mm)
   var chassis = Chassis(study)
-  var riders = study.instruments.map(instrument => Rider(Fit { instrument, mount }, chassis))
+  fits = study.instruments.map(instrument => Fit { instrument, mount })
+  var riders = Riders(fits, chassis)
   seconds = F64(step) / 1e6
   for count in 1..=2000 {
-    chassis.step(road, F64(count) * seconds * 15.0, push_of(riders), seconds)
-    for edit rider in riders {
-      rider.step(chassis.bounce.acceleration, chassis.pitch.acceleration, seconds)
-    }
+    chassis.step(road, F64(count) * seconds * 15.0, riders.push(), seconds)
+    riders.step(chassis.bounce.acceleration, chassis.pitch.acceleration, seconds)
   }
 
-  expect riders.all(rider => rider.most_force.is_finite())
+  for at, fit in fits { expect riders.peaks(at, fit).shock_g.is_finite() }
   expect chassis.bounce.position.abs() < 1e6
 }
