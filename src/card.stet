@@ -14,22 +14,60 @@ pub data Leg {
 // A route's legs, in its order.
 pub data Card { legs: List<Leg> }
 
+// Whether the leg's run is one of the trial's, and did no harm.
+pub spec fn Leg.is_safe_pick(self, trial: Trial, fits: [Fit]) -> Bool {
+  identical(@stretch, trial.stretch)
+    and @run.spares(fits)
+    and any run in trial.runs { identical(run, @run) }
+}
+
+pub spec fn Card.has_safe_picks(self, trials: [Trial], fits: [Fit]) -> Bool {
+  @legs.size == trials.size
+    and every at in 0..trials.size { @legs[at].is_safe_pick(trials[at], fits) }
+}
+
 // Returns a card for each route's trials, or none if some stretch has no safe speed.
 pub fn cards(trials: [List<Trial>], fits: [Fit]) -> List<Card>? {
+  claim if result is some(found) {
+    found.size == trials.size
+      and every at in 0..trials.size { found[at].has_safe_picks(trials[at], fits) }
+  }
+
   var cards = List<Card>()
-  for route in trials { cards.push(try card(route, fits)) }
+  for done, route in trials {
+    invariant cards.size == done
+    invariant every at in 0..done { cards[at].has_safe_picks(trials[at], fits) }
+
+    cards.push(try card(route, fits))
+  }
+
   cards
 }
 
 fn card(trials: [Trial], fits: [Fit]) -> Card? {
+  claim if result is some(found) { found.has_safe_picks(trials, fits) }
+
   var legs = List<Leg>()
-  for trial in trials { legs.push(try leg(trial, fits)) }
+  for done, trial in trials {
+    invariant legs.size == done
+    invariant every at in 0..done { legs[at].is_safe_pick(trials[at], fits) }
+
+    legs.push(try leg(trial, fits))
+  }
+
   Card { legs }
 }
 
 // Takes the fastest speed that's safe for all the fits. Slower isn't always gentler, so the search
 // can't stop at the first harm on the way up.
 fn leg(trial: Trial, fits: [Fit]) -> Leg? {
+  claim if result is some(found) { found.is_safe_pick(trial, fits) }
+
+  // A stretch is never given up on while it has a safe speed.
+  claim if result is none {
+    every run in trial.runs { not run.spares(fits) }
+  }
+
   at = try trial.runs.find_last_where(run => run.is_safe(fits))
   Leg {
     stretch: trial.stretch,

@@ -16,13 +16,17 @@ pub data Run { kmh: Kmh, peaks: List<Peaks>, wheels_lift: Bool }
 // Whether the run did no harm to any of the fits that were on it.
 pub fn Run.is_safe(self, fits: [Fit]) -> Bool {
   require @peaks.size == fits.size
-  claim result == every at, fit in fits { fit.withstands(@peaks[at]) }
+  claim result == @spares(fits)
 
   for at, fit in fits {
     if fit.harm(@peaks[at]) is not none { return false }
   }
 
   true
+}
+
+pub spec fn Run.spares(self, fits: [Fit]) -> Bool {
+  @peaks.size == fits.size and every at, fit in fits { fit.withstands(@peaks[at]) }
 }
 
 pub type Cargo =

@@ -53,6 +53,12 @@ pub spec fn Fit.can_park(self) -> Bool {
     and @sag_mm() < @mount.travel_mm
 }
 
+pub spec fn Fit.is_candidate(self, instrument: Instrument, catalog: [Mount]) -> Bool {
+  identical(@instrument, instrument)
+    and @can_park()
+    and any mount in catalog { identical(mount, @mount) }
+}
+
 // The gravest limit that the peaks break. Each test is written so that a NaN counts as harm.
 pub fn Fit.harm(self, peaks: Peaks) -> Harm? {
   claim (result is none) == @withstands(peaks)

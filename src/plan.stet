@@ -4,7 +4,7 @@ import ./card { Card }
 import ./catalog { Mount }
 import ./drive { Rig }
 import ./fit { Fit }
-import ./screening { Screening }
+import ./screening { Screening, lists_candidates }
 import ./study { Study }
 import ./survey
 import ./timestep { Micros }
@@ -14,12 +14,40 @@ pub data Plan { fits: List<Fit>, cards: List<Card> }
 
 pub data NoPlan { screening: Screening }
 
+// **Each stretch gets exactly one speed, within its posted limit, and driving it at that speed with
+// the plan's mounts installed overloads nothing, bottoms nothing out and keeps every shock limit.**
+spec fn Plan.is_safe(self, study: Study, step: Micros) -> Bool {
+  rig = Rig { study, fits: @fits, cargo: :installed, step }
+  @cards.size == study.routes.size and every r, route in study.routes {
+    @cards[r].legs.size == route.stretches.size and every s, stretch in route.stretches {
+      leg = @cards[r].legs[s]
+      identical(leg.stretch, stretch)
+        and survey.is_run_of(leg.run, rig, stretch)
+        and leg.run.spares(@fits)
+    }
+  }
+}
+
+// **Each instrument gets one kind of mount from the catalog, which bears it when parked.**
+spec fn equips(fits: [Fit], study: Study, catalog: [Mount]) -> Bool {
+  fits.size == study.instruments.size
+    and every at, fit in fits { fit.is_candidate(study.instruments[at], catalog) }
+}
+
 pub fn make(study: Study, catalog: [Mount], step: Micros) -> Plan {
+  proved require timestep.resolves_all(step, study, catalog)
+  claim if succeeds { result.is_safe(study, step) }
+  claim if succeeds { equips(result.fits, study, catalog) }
+
   var screening = Screening(study, catalog, step), best: Plan? = none
 
   // Installing the mounts may cost a speed that the screening allowed, and then others may do
   // better.
   while screening.propose() is some(choice) and beats(choice.micros, choice.cents, best) {
+    invariant if best is some(found) { found.is_safe(study, step) }
+    invariant if best is some(found) { equips(found.fits, study, catalog) }
+    invariant lists_candidates(screening.fits, screening.by_instrument, study.instruments, catalog)
+
     fits = choice.fits.map(at => screening.fits[at])
     trials = survey.survey(Rig { study, fits, cargo: :installed, step })
     screening.learn(choice.fits, trials)

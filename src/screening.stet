@@ -7,7 +7,7 @@ import ./catalog { Mount }
 import ./drive { Rig }
 import ./fit { Fit }
 import ./search { Choice, Offer, SpeedSet }
-import ./study { Study }
+import ./study { Instrument, Study }
 import ./survey { Trial }
 import ./timestep { Micros }
 
@@ -17,19 +17,35 @@ pub type Screening {
   pub readonly trials: List<List<Trial>>,        // for each route
 }
 
-pub fn Screening.new(study: Study, catalog: [Mount], step: Micros) -> Screening {
-  var fits = List<Fit>(), by_instrument = List<List<Size>>()
-  for instrument in study.instruments {
-    var own = List<Size>()
-    for mount in catalog {
-      fit = Fit { instrument, mount }
-      if fit.parked_harm() is none {
-        own.push(fits.size)
-        fits.push(fit)
-      }
+pub spec fn lists_candidates(
+  fits: [Fit],
+  by_instrument: [List<Size>],
+  instruments: [Instrument],
+  catalog: [Mount],
+) -> Bool {
+  by_instrument.size == instruments.size and every i, own in by_instrument {
+    every at in own {
+      at < fits.size and fits[at].is_candidate(instruments[i], catalog)
     }
+  }
+}
 
-    by_instrument.push(own)
+fn candidates(instrument: Instrument, catalog: [Mount]) -> List<Fit> {
+  claim every fit in result { fit.is_candidate(instrument, catalog) }
+
+  catalog.map(mount => Fit { instrument, mount }).filter(fit => fit.parked_harm() is none)
+}
+
+pub fn Screening.new(study: Study, catalog: [Mount], step: Micros) -> Screening {
+  claim lists_candidates(result.fits, result.by_instrument, study.instruments, catalog)
+
+  var fits = List<Fit>(), by_instrument = List<List<Size>>()
+  for done, instrument in study.instruments {
+    invariant lists_candidates(fits, by_instrument, study.instruments[..done], catalog)
+
+    own = candidates(instrument, catalog)
+    by_instrument.push(List.filled_by(own.size, at => fits.size + at))
+    fits.append(own)
   }
 
   trials = survey.survey(Rig { study, fits, cargo: :alternatives, step })
@@ -46,24 +62,38 @@ pub fn Screening.safe_speeds(self, fit: Size, trial: Trial) -> SpeedSet {
   speeds
 }
 
-// The best mounts by what's known so far.
+// The best mounts by what's known so far, as positions in `fits`.
 pub fn Screening.propose(self) -> Choice? {
+  claim if result is some(choice) {
+    choice.fits.size == @by_instrument.size
+      and every i, own in @by_instrument { own.has(choice.fits[i]) }
+  }
+
   times = @trials.flat_map(route => route.map(times_of))
-  search.best(@by_instrument.map(own => own.map(fit => @offer(fit))), times)
+  offers = @by_instrument.map(own => List.filled_by(own.size, at => @offer(own, at)))
+  choice = try search.best(offers, times)
+  Choice {
+    ..choice,
+    fits: List.filled_by(@by_instrument.size, i => @by_instrument[i][choice.fits[i]]),
+  }
 }
 
 fn times_of(trial: Trial) -> List<Int> {
   trial.runs.map(run => card.travel_micros(trial.stretch.length_m, run.kmh))
 }
 
-fn Screening.offer(self, fit: Size) -> Offer {
+// The offer is numbered among its own instrument's fits.
+fn Screening.offer(self, own: [Size], at: Size) -> Offer {
+  fit = own[at]
   safe = @trials.flat_map(route => route.map(trial => @safe_speeds(fit, trial)))
-  Offer { fit, cents: @fits[fit].price().units, safe }
+  Offer { fit: at, cents: @fits[fit].price().units, safe }
 }
 
 // Takes over any harm that the chosen fits came to once they were installed. Harm is only ever
 // added, so the proposals can't go round in a circle.
 pub fn Screening.learn(edit self, chosen: [Size], installed: [List<Trial>]) {
+  claim identical(@fits, old @fits) and @by_instrument == old @by_instrument
+
   for route, trials in installed {
     for stretch, trial in trials {
       for speed, run in trial.runs {

@@ -9,6 +9,27 @@ const kmh_apart = 5
 // A stretch, with a run for each of its speeds, slowest first.
 pub data Trial { stretch: Stretch, runs: List<Run> }
 
+// Whether the trial is of this stretch, and each run is the rig's own, within the posted limit.
+pub spec fn Trial.is_of(self, rig: Rig, stretch: Stretch) -> Bool {
+  identical(@stretch, stretch) and every run in @runs { is_run_of(run, rig, stretch) }
+}
+
+pub spec fn is_run_of(run: Run, rig: Rig, stretch: Stretch) -> Bool {
+  1 <= run.kmh <= stretch.limit_kmh
+    and run.peaks.size == rig.fits.size
+    and identical(run, rig.drive(stretch, run.kmh))
+}
+
+pub spec fn covers_route(trials: [Trial], rig: Rig, route: Route) -> Bool {
+  trials.size == route.stretches.size
+    and every at in 0..trials.size { trials[at].is_of(rig, route.stretches[at]) }
+}
+
+pub spec fn covers_study(trials: [List<Trial>], rig: Rig) -> Bool {
+  trials.size == rig.study.routes.size
+    and every at in 0..trials.size { covers_route(trials[at], rig, rig.study.routes[at]) }
+}
+
 // The multiples of 5 km/h that are under the limit, and then the limit itself.
 pub fn speeds(limit: Kmh) -> List<Kmh> {
   claim every kmh in result { kmh <= limit }
@@ -18,13 +39,19 @@ pub fn speeds(limit: Kmh) -> List<Kmh> {
 
 // Returns a list of trials for each route.
 pub fn survey(rig: Rig) -> List<List<Trial>> {
+  claim covers_study(result, rig)
+
   parallel.map(rig.study.routes, route => survey_route(rig, route))
 }
 
 fn survey_route(rig: Rig, route: Route) -> List<Trial> {
+  claim covers_route(result, rig, route)
+
   parallel.map(route.stretches, stretch => survey_stretch(rig, stretch))
 }
 
 fn survey_stretch(rig: Rig, stretch: Stretch) -> Trial {
+  claim result.is_of(rig, stretch)
+
   Trial { stretch, runs: parallel.map(speeds(stretch.limit_kmh), kmh => rig.drive(stretch, kmh)) }
 }

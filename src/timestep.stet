@@ -24,14 +24,16 @@ pub spec fn resolves(step: Int, instrument: Instrument, mount: Mount) -> Bool {
   400 * step * step * newtons_per_meter <= 39_478_000_000 * instrument.mass_kg.units
 }
 
+pub spec fn resolves_all(step: Int, study: Study, catalog: [Mount]) -> Bool {
+  every instrument in study.instruments {
+    every mount in catalog { resolves(step, instrument, mount) }
+  }
+}
+
 // Returns the step that was asked for, or with none the longest that's allowed.
 pub fn choose(study: Study, catalog: [Mount], asked: Micros?) -> Micros {
   // **A step that's too coarse for any mount, under any instrument, is refused.**
-  claim if succeeds {
-    every instrument in study.instruments {
-      every mount in catalog { resolves(result, instrument, mount) }
-    }
-  }
+  claim if succeeds { resolves_all(result, study, catalog) }
 
   // A step that's asked for is never swapped for another, and is refused only if it's over the
   // limit.
