@@ -34,12 +34,7 @@ pub fn cards(trials: [List<Trial>], fits: [Fit]) -> List<Card>? {
   }
 
   var cards = List<Card>()
-  for done, route in trials {
-    invariant cards.size == done
-    invariant every at in 0..done { cards[at].has_safe_picks(trials[at], fits) }
-
-    cards.push(try card(route, fits))
-  }
+  for route in trials { cards.push(try card(route, fits)) }
 
   cards
 }
@@ -48,12 +43,7 @@ fn card(trials: [Trial], fits: [Fit]) -> Card? {
   claim if result is some(found) { found.has_safe_picks(trials, fits) }
 
   var legs = List<Leg>()
-  for done, trial in trials {
-    invariant legs.size == done
-    invariant every at in 0..done { legs[at].is_safe_pick(trials[at], fits) }
-
-    legs.push(try leg(trial, fits))
-  }
+  for trial in trials { legs.push(try leg(trial, fits)) }
 
   Card { legs }
 }

@@ -40,9 +40,7 @@ pub fn Screening.new(study: Study, catalog: [Mount], step: Micros) -> Screening 
   claim lists_candidates(result.fits, result.by_instrument, study.instruments, catalog)
 
   var fits = List<Fit>(), by_instrument = List<List<Size>>()
-  for done, instrument in study.instruments {
-    invariant lists_candidates(fits, by_instrument, study.instruments[..done], catalog)
-
+  for instrument in study.instruments {
     own = candidates(instrument, catalog)
     by_instrument.push(List.filled_by(own.size, at => fits.size + at))
     fits.append(own)

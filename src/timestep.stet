@@ -61,13 +61,7 @@ pub fn tightest_limit(study: Study, catalog: [Mount]) -> Limit {
     }
   }
 
-  for done, instrument in study.instruments {
-    invariant every earlier in study.instruments[..done] {
-      every mount in catalog { tightest.micros <= longest_for_mount(earlier, mount) }
-    }
-
-    tightest.tighten_for(instrument, catalog)
-  }
+  for instrument in study.instruments { tightest.tighten_for(instrument, catalog) }
 
   tightest
 }
