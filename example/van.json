@@ -39,7 +39,9 @@
           "ripples": { "spacing_mm": 900, "depth_mm": 20 },
           "potholes": { "count": 15, "length_mm": 500, "depth_mm": 40 } },
         { "name": "School track", "length_m": 900, "limit_kmh": 60,
-          "ripples": { "spacing_mm": 1400, "depth_mm": 55 } }
+          "ripples": { "spacing_mm": 1400, "depth_mm": 55 } },
+        { "name": "Washouts", "length_m": 300, "limit_kmh": 60,
+          "potholes": { "count": 6, "length_mm": 2500, "depth_mm": 85 } }
       ]
     }
   ]

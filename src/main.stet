@@ -35,7 +35,7 @@ fn run(options: Options) {
   step = timestep.choose(entered, mounts, options.step_us) catch e { fail bad_input(too_coarse(e)) }
   chosen = plan.make(entered, mounts, step) catch e {
     reasons = obstacles.explain(entered, mounts, e.screening).join("\n")
-    fail Failure { exit_code: 1, message: "there's no safe plan.\n{reasons}" }
+    fail Failure { exit_code: 1, message: "found no safe plan.\n{reasons}" }
   }
 
   io.write_stdout(report.plan_text(entered, chosen, step)) catch e {

@@ -52,7 +52,7 @@ test "no card is printed if no plan is safe" with scenarios {
     write_file("mounts.csv", "{mounts.lines()[0]}\nWeak,4,12,4,16,99")
     write_file("van.json", van.replace(`"shock_limit_g": 1`, `"shock_limit_g": 5`))
     reasons = "No mount suits Fridge.\n  On Weak, it overloads its mounts even when parked."
-    expect run_command("van.json mounts.csv") == refusal(1, "there's no safe plan.\n{reasons}")
+    expect run_command("van.json mounts.csv") == refusal(1, "found no safe plan.\n{reasons}")
   })
 }
 

@@ -11,7 +11,7 @@ test "the example is read" {
   (on_front, on_rear) = study.van.body_shares_kg(study.instruments)
   expect on_front.to_fixed(1) == "1326.1" and on_rear.to_fixed(1) == "1471.4"
   expect study.instruments[0].mounts == 4
-  expect study.routes.map(route => route.stretches.size) == [4, 2]
+  expect study.routes.map(route => route.stretches.size) == [4, 3]
 }
 
 test "a number out of range is refused, with its place" {

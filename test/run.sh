@@ -1,6 +1,6 @@
 #!/bin/sh
 # Tests the output and exit codes of the built program, $PROGRAM. It runs in an empty folder.
-set -eu
+set -e
 
 # Runs a command, saves what it prints in the files out and err, and checks its exit code.
 expect_exit() {
@@ -17,6 +17,14 @@ expect_exit() {
 expect_text() {
   grep -qF -- "$2" "$1" || { echo "expected '$2' in $1, but got: $(cat "$1")"; exit 1; }
 }
+
+example=$(dirname "$0")/../example
+expect_exit 0 "$PROGRAM" "$example/van.json" "$example/mounts.csv"
+diff "$example/cards.txt" out
+
+expect_exit 2 "$PROGRAM" "$example/van.json" "$example/mounts.csv" --step-us 1000
+expect_text err 'too coarse for mount Bobbin 40 under Microscope. Use 441 or less.'
+test ! -s out
 
 expect_exit 2 "$PROGRAM" missing.json missing.csv
 expect_text err 'no such file or folder'
