@@ -14,3 +14,15 @@
 5. A time step too coarse for the stiffest mount is refused.
 6. Of the mounts that pass the screening, the plan takes those that allow the quickest trips, and the cheapest of those.
 7. The road only pushes on a tire, and never pulls it down.
+
+## Other rules that a user would notice
+- The speeds that are tried are the multiples of 5 km/h under the posted limit, and the limit itself. Nothing between them is tried.
+- One set of mounts serves all the routes, and each route's time counts once. An instrument's mounts are all of one kind and share its load equally.
+- The catalog is screened without the instruments' push on the floor, and the best mounts are then driven with it. Only that second drive sets a card's speeds. The screening can be harsher, by a few percent for a light instrument and by much more for a heavy one at resonance, so it may rule out a mount that would just have done.
+- Just touching a stop, in either direction, is bottoming out. A load or a shock that equals its limit is allowed.
+- A mount or a suspension is ten times as stiff against its stop. Rubber is otherwise linear, and tires have no damping.
+- Only bounce and pitch are modeled. Left and right wheels meet the same road, and there's no roll, braking or sideways shock.
+- Each stretch is driven at a steady speed, from a settled van, with 5 s of level road after it. Changing speed between stretches isn't simulated.
+- Ripples are a sine wave, which the tire follows at a single point. Potholes are evenly spaced and sharp-edged, and a wheel bridges a short one. A stretch with neither is perfectly smooth.
+- The stiffest mount limits the time step even if it could never be chosen. A step is also refused if it's over a twentieth of the van's quickest cycle, or of the time to cross a ripple or a pothole at the posted limit.
+- An unknown field in the JSON file is refused, and an extra column in the catalog is ignored. Two instruments, routes or mounts can't share a name.
