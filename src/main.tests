@@ -65,3 +65,207 @@ test "a missing or mistaken file is named" with scenarios {
     expect run_command("van.json mounts.csv") == refusal(2, `van.json: "van": is needed`)
   })
 }
+
+const example_van: Str = embed "../example/van.json"
+const example_mounts: Str = embed "../example/mounts.csv"
+
+// The example's catalog, from Cup 45 on.
+fn large_mounts() -> Text {
+  rows = example_mounts.lines()
+  "{rows[0]}\n{rows[5..].join("\n")}"
+}
+
+// Runs the example's van over 50 m of track. The first two arguments are pieces of JSON.
+fn expect_on_track(instruments: Str, track: Str, catalog: Str, expected: CommandResult) {
+  routes = `[{"name": "Loop", "stretches": [{"name": "Track", "length_m": 50, ` + track + `}]}]`
+  entered = example_van.cut_text(`"instruments"`).0
+    + `"instruments": [`
+    + instruments
+    + `], "routes": `
+    + routes
+    + `}`
+  scenarios.run(
+    main,
+    autostart: false,
+    files: [("van.json", entered), ("mounts.csv", catalog)],
+    () => {
+      expect run_command("van.json mounts.csv --step-us 100") == expected
+    },
+  )
+}
+
+fn instrument(name: Str, kg: F64, behind_mm: Int, limit_g: F64, count: Int = 4) -> Text {
+  """
+    \{"name": "{name}", "mass_kg": {kg}, "behind_front_axle_mm": {behind_mm},
+    "shock_limit_g": {limit_g}, "mounts": {count}}
+    """
+}
+
+fn example_instruments(limits_g: [F64]) -> Text {
+  [
+    instrument("Microscope", 9.5, 1900, limits_g[0]),
+    instrument("Analyzer", 28.0, 3100, limits_g[1]),
+    instrument("Vaccine fridge", 55.0, 4000, limits_g[2]),
+  ].join(", ")
+}
+
+fn potholes(limit_kmh: Int, length_mm: Int, depth_mm: Int) -> Text {
+  """
+    "limit_kmh": {limit_kmh},
+    "potholes": \{"count": 2, "length_mm": {length_mm}, "depth_mm": {depth_mm}}
+    """
+}
+
+fn ripples(limit_kmh: Int, spacing_mm: Int, depth_mm: Int) -> Text {
+  """
+    "limit_kmh": {limit_kmh}, "ripples": \{"spacing_mm": {spacing_mm}, "depth_mm": {depth_mm}}
+    """
+}
+
+test "a heavy instrument gets a mount that only just keeps its limit" with scenarios {
+  expected = """
+    MOUNTS, with the worst that they meet at the cards' speeds
+    Instrument  Mounts           Price  Shock (g)    Load (kg)   Travel (mm)
+    X-ray unit  6 x Cone 40  R 4140.00  0.83 of 0.9  24.2 of 40  23.3 of 42
+    Total                    R 4140.00
+
+    SPEED CARD: Loop, 0.05 km in 1 min
+    From km  Stretch  Limit  Drive at  Notes
+       0.00  Track       30    5 km/h  At 10, X-ray unit is shaken too hard.
+
+    Simulated in steps of 100 microseconds.
+
+    """
+  instruments = instrument("X-ray unit", 80.0, 2500, 0.9, 6)
+  expect_on_track(instruments, potholes(30, 900, 100), large_mounts(), CommandResult {
+    stdout: expected,
+  })
+}
+
+test "it gets the same mount with a little more room" with scenarios {
+  expected = """
+    MOUNTS, with the worst that they meet at the cards' speeds
+    Instrument  Mounts           Price  Shock (g)  Load (kg)   Travel (mm)
+    X-ray unit  6 x Cone 40  R 4140.00  0.83 of 1  24.2 of 40  23.3 of 42
+    Total                    R 4140.00
+
+    SPEED CARD: Loop, 0.05 km in 1 min
+    From km  Stretch  Limit  Drive at  Notes
+       0.00  Track       30    5 km/h  At 10, X-ray unit is shaken too hard.
+
+    Simulated in steps of 100 microseconds.
+
+    """
+  instruments = instrument("X-ray unit", 80.0, 2500, 1.0, 6)
+  expect_on_track(instruments, potholes(30, 900, 100), large_mounts(), CommandResult {
+    stdout: expected,
+  })
+}
+
+test "there's no crawl if a mount is safe at speed" with scenarios {
+  expected = """
+    MOUNTS, with the worst that they meet at the cards' speeds
+    Instrument  Mounts           Price  Shock (g)  Load (kg)   Travel (mm)
+    X-ray unit  6 x Cone 40  R 4140.00  0.98 of 2  38.3 of 40  36.8 of 42
+    Total                    R 4140.00
+
+    SPEED CARD: Loop, 0.05 km in 1 min
+    From km  Stretch  Limit  Drive at  Notes
+       0.00  Track       40   40 km/h  Avoid 5-35. Wheels leave the ground.
+
+    Simulated in steps of 100 microseconds.
+
+    """
+  instruments = instrument("X-ray unit", 120.0, 4000, 2.0, 6)
+  expect_on_track(instruments, potholes(40, 900, 85), large_mounts(), CommandResult {
+    stdout: expected,
+  })
+}
+
+test "the cheapest mounts are chosen if they're safe at the same speed" with scenarios {
+  expected = """
+    MOUNTS, with the worst that they meet at the cards' speeds
+    Instrument      Mounts          Price  Shock (g)    Load (kg)   Travel (mm)
+    Microscope      4 x Cup 45  R 1040.00  0.24 of 1.2  2.9 of 45   1.1 of 18
+    Analyzer        4 x Cup 45  R 1040.00  0.60 of 0.8  11.2 of 45  4.2 of 18
+    Vaccine fridge  4 x Cup 45  R 1040.00  1.24 of 1.4  30.8 of 45  11.5 of 18
+    Total                       R 3120.00
+
+    SPEED CARD: Loop, 0.05 km in 1 min
+    From km  Stretch  Limit  Drive at  Notes
+       0.00  Track       20   20 km/h
+
+    Simulated in steps of 100 microseconds.
+
+    """
+  instruments = example_instruments([1.2, 0.8, 1.4])
+  expect_on_track(instruments, ripples(20, 1000, 30), large_mounts(), CommandResult {
+    stdout: expected,
+  })
+}
+
+test "only the instrument that needs a dearer mount gets one" with scenarios {
+  expected = """
+    MOUNTS, with the worst that they meet at the cards' speeds
+    Instrument      Mounts           Price  Shock (g)    Load (kg)   Travel (mm)
+    Microscope      4 x Cup 45   R 1040.00  0.36 of 1.4  3.2 of 45   1.2 of 18
+    Analyzer        4 x Cup 45   R 1040.00  0.99 of 1.4  13.9 of 45  5.2 of 18
+    Vaccine fridge  4 x Cone 40  R 2760.00  1.15 of 1.2  29.5 of 40  27.8 of 42
+    Total                        R 4840.00
+
+    SPEED CARD: Loop, 0.05 km in 1 min
+    From km  Stretch  Limit  Drive at  Notes
+       0.00  Track       30   30 km/h  Avoid 20-25.
+
+    Simulated in steps of 100 microseconds.
+
+    """
+  instruments = example_instruments([1.4, 1.4, 1.2])
+  expect_on_track(instruments, ripples(30, 1400, 40), large_mounts(), CommandResult {
+    stdout: expected,
+  })
+}
+
+test "a light and a heavy instrument share their one safe speed" with scenarios {
+  expected = """
+    MOUNTS, with the worst that they meet at the cards' speeds
+    Instrument  Mounts           Price  Shock (g)    Load (kg)   Travel (mm)
+    Microscope  4 x Cone 6   R 1680.00  0.49 of 0.8  3.1 of 6    18.2 of 36
+    X-ray unit  4 x Cone 40  R 2760.00  0.69 of 1.1  39.0 of 40  36.1 of 42
+    Total                    R 4440.00
+
+    SPEED CARD: Loop, 0.05 km in 1 min
+    From km  Stretch  Limit  Drive at  Notes
+       0.00  Track       30   30 km/h  Avoid 5-25. Wheels leave the ground.
+
+    Simulated in steps of 100 microseconds.
+
+    """
+  instruments =
+    instrument("Microscope", 9.5, 1900, 0.8) + ", " + instrument("X-ray unit", 100.0, 4000, 1.1)
+  expect_on_track(instruments, ripples(30, 700, 70), large_mounts(), CommandResult {
+    stdout: expected,
+  })
+}
+
+test "the best of the whole catalog's combinations is found" with scenarios {
+  expected = """
+    MOUNTS, with the worst that they meet at the cards' speeds
+    Instrument      Mounts             Price  Shock (g)    Load (kg)   Travel (mm)
+    Microscope      4 x Bobbin 20   R 152.00  0.56 of 1.7  3.7 of 12   1.0 of 4
+    Analyzer        4 x Bobbin 40   R 258.00  0.98 of 1.5  13.8 of 45  1.1 of 6
+    Vaccine fridge  4 x Cone 40    R 2760.00  1.27 of 1.3  31.2 of 40  29.9 of 42
+    Total                          R 3170.00
+
+    SPEED CARD: Loop, 0.05 km in 1 min
+    From km  Stretch  Limit  Drive at  Notes
+       0.00  Track       20    5 km/h  At 10, Analyzer is shaken too hard.
+
+    Simulated in steps of 100 microseconds.
+
+    """
+  instruments = example_instruments([1.7, 1.5, 1.3])
+  expect_on_track(instruments, potholes(20, 1500, 85), example_mounts, CommandResult {
+    stdout: expected,
+  })
+}
