@@ -1,3 +1,4 @@
+import ./exhaustive
 import ./reference
 import ./samples { cup, one_route, scope, stretch, tail_heavy_van }
 import ./study { Instrument, Potholes, Ripples, Stretch }
@@ -72,4 +73,16 @@ test "harm that only shows once a mount is installed still counts" {
   expect Screening(study, [soft, pad], 1000).propose()?.fits == [1]
   expect summary(study, [pad]) == "Pad [15]"
   expect summary(study, [soft, pad]) == "Soft [20]"
+}
+
+fn score_of(study: Study, catalog: [Mount]) -> (Int, Int)? {
+  plan = make(study, catalog, exhaustive.step) catch _ { return none }
+  (plan.micros(), plan.cents())
+}
+
+test "a plan is the quickest and then cheapest of all that are safe, if any is" (seed: u32) {
+  set_time_limit(120s)
+  (study, catalog) = exhaustive.draw(seed)
+  all = exhaustive.combinations(study.instruments, catalog)
+  expect score_of(study, catalog) == all.filter_map(fits => exhaustive.score(study, fits)).min()
 }
