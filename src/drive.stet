@@ -10,6 +10,9 @@ import ./timestep { Micros }
 // bump.
 const run_out_seconds = 5.0
 
+// Looking for harm takes longer than a step does, so a drive only looks this often.
+const steps_per_look = 256
+
 // `peaks` has an entry for each Fit, in their order.
 pub data Run { kmh: Kmh, peaks: List<Peaks>, wheels_lift: Bool }
 
@@ -38,8 +41,20 @@ pub type Cargo =
 // Everything about a drive but its road and its speed.
 pub data Rig { study: read Study, fits: [Fit], cargo: Cargo, step: Micros }
 
-// The van starts settled, with its front axle at the start of the stretch.
 pub fn Rig.drive(self, stretch: Stretch, kmh: Kmh) -> Run {
+  claim result.kmh == kmh and result.peaks.size == @fits.size
+
+  @drive_until(stretch, kmh, _ => false)
+}
+
+// Whether `drive` would do no harm. Peaks only grow, so this stops at the first harm that it sees,
+// which is usually within the first few bumps.
+pub fn Rig.is_safe(self, stretch: Stretch, kmh: Kmh) -> Bool {
+  @drive_until(stretch, kmh, so_far => not so_far.is_safe(@fits)).is_safe(@fits)
+}
+
+// The van starts settled, with its front axle at the start of the stretch.
+fn Rig.drive_until(self, stretch: Stretch, kmh: Kmh, should_stop: fn(Run) -> Bool) -> Run {
   claim result.kmh == kmh and result.peaks.size == @fits.size
 
   road = Road(stretch, @study.van.tire_radius_mm)
@@ -58,7 +73,12 @@ pub fn Rig.drive(self, stretch: Stretch, kmh: Kmh) -> Run {
     chassis.step(road, F64(count) * seconds * speed, push, seconds)
     wheels_lift = wheels_lift or chassis.has_wheels_in_air()
     riders.step(chassis.bounce.acceleration, chassis.pitch.acceleration, seconds)
+    if count % steps_per_look == 0 and should_stop(@run(kmh, riders, wheels_lift)) { break }
   }
 
+  @run(kmh, riders, wheels_lift)
+}
+
+fn Rig.run(self, kmh: Kmh, riders: Riders, wheels_lift: Bool) -> Run {
   Run { kmh, peaks: List.filled_by(@fits.size, at => riders.peaks(at, @fits[at])), wheels_lift }
 }

@@ -1,4 +1,5 @@
 import ./catalog { Mount }
+import ./exhaustive
 import ./reference
 import ./samples { cup, is_within, one_route, scope, scope_on_cups, stretch, tail_heavy_van }
 import ./study { Instrument, Potholes, Ripples, Study }
@@ -90,4 +91,26 @@ test "no van or mount blows up at its longest step" (study: Study, mount: Mount)
 
   for at, fit in fits { expect riders.peaks(at, fit).shock_g.is_finite() }
   expect chassis.bounce.position.abs() < 1e6
+}
+
+test "stopping at the first harm gives the same verdict as driving to the end" (seed: u32) {
+  (study, catalog) = exhaustive.draw(seed)
+  road = study.routes[0].stretches[0]
+  for fits in exhaustive.combinations(study.instruments, catalog).first_items(2) {
+    rig = Rig { study, fits, cargo: :installed, step: exhaustive.step }
+    for run in exhaustive.runs(study, fits, road) {
+      expect rig.is_safe(road, run.kmh) == run.is_safe(fits)
+    }
+  }
+}
+
+test "harm that comes late in a drive is seen, however slight" {
+  road = Stretch { ..crater, length_m: 200 }
+  study = one_route([scope], [road])
+  roomy = Fit { instrument: scope, mount: Mount { ..cup, rating_kg: 100, travel_mm: 200.0 } }
+  shock =
+    Rig { study, fits: [roomy], cargo: :installed, step: 1000 }.drive(road, 30).peaks[0].shock_g
+  (shock_limit_g, is_safe) = each((shock, true), (shock - 1e-9, false))
+  fits = [Fit { ..roomy, instrument: Instrument { ..scope, shock_limit_g } }]
+  expect Rig { study, fits, cargo: :installed, step: 1000 }.is_safe(road, 30) == is_safe
 }
