@@ -84,6 +84,9 @@ pub type Routes = List<Route> where it.size > 0, "must not be empty"
 pub data Study is Json { van: Van, instruments: Instruments, routes: Routes }
   where leaves_a_body(van, instruments), "the axle loads are too small to include the instruments"
 
+// Those of every route, in order.
+pub fn Study.stretches(self) -> List<Stretch> { @routes.flat_map(route => route.stretches) }
+
 fn leaves_a_body(van: Van, instruments: [Instrument]) -> Bool {
   (on_front, on_rear) = van.body_shares_kg(instruments)
   on_front >= 1.0 and on_rear >= 1.0

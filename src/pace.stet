@@ -1,0 +1,43 @@
+// Finds how quickly installed mounts let the routes be driven, in as few drives as it can.
+import ./card
+import ./drive { Rig }
+import ./study { Kmh, Stretch }
+import ./survey
+
+// The fastest speed on a stretch that hasn't done harm, and whether it has been driven yet.
+type Hope { kmh: Kmh, is_confirmed: Bool = false }
+
+// The time that all the stretches take, each at its fastest safe speed. Returns none if one has no
+// safe speed, or if they take longer than `most_micros`.
+//
+// `likely` has the speeds that are expected to be safe on each stretch. It only sets the order of
+// the drives, so a wrong guess costs time and never changes the answer.
+pub fn trip_micros(rig: Rig, likely: [List<Kmh>], most_micros: Int) -> Int? {
+  stretches = rig.study.stretches()
+  var hopes = stretches.map(stretch => Hope { kmh: stretch.limit_kmh })
+  loop {
+    micros = total_micros(stretches, hopes.map(hope => hope.kmh))
+    if micros > most_micros { return none }
+    at = next_drive(stretches, hopes, likely) else return micros
+    kmh = hopes[at].kmh
+    hopes[at] = if rig.is_safe(stretches[at], kmh) {
+      Hope { kmh, is_confirmed: true }
+    } else {
+      Hope { kmh: try survey.speeds(stretches[at].limit_kmh).filter(other => other < kmh).max() }
+    }
+  }
+}
+
+// `speeds` has one for each stretch.
+pub fn total_micros(stretches: [Stretch], speeds: [Kmh]) -> Int {
+  List.filled_by(stretches.size, at => card.travel_micros(stretches[at].length_m, speeds[at])).sum()
+}
+
+// Most mounts lose, and a harmful drive shows that soonest since it stops early. So those that are
+// expected to do harm go first, and otherwise the shortest.
+fn next_drive(stretches: [Stretch], hopes: [Hope], likely: [List<Kmh>]) -> Size? {
+  List.filled_by(hopes.size, at => at).filter(at => not hopes[at].is_confirmed).min_by(at => {
+    kmh = hopes[at].kmh
+    (likely[at].has(kmh), card.travel_micros(stretches[at].length_m, kmh))
+  })
+}
