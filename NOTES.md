@@ -12,13 +12,13 @@
 3. No instrument is shaken past its shock limit at a card's speed.
 4. Each stretch of road gets exactly one speed, within its posted limit.
 5. A time step too coarse for the stiffest mount is refused.
-6. Of the mounts that pass the screening, the plan takes those that allow the quickest trips, and the cheapest of those.
+6. With 1,000 combinations of mounts or fewer, no safe one is quicker than the plan, or as quick and cheaper, and there's no plan only if none is safe.
 7. The road only pushes on a tire, and never pulls it down.
 
 ## Other rules that a user would notice
 - The speeds that are tried are the multiples of 5 km/h under the posted limit, and the limit itself. Nothing between them is tried.
 - One set of mounts serves all the routes, and each route's time counts once. An instrument's mounts are all of one kind and share its load equally.
-- The catalog is screened without the instruments' push on the floor, and the best mounts are then driven with it. Only that second drive sets a card's speeds. The screening can be harsher, by a few percent for a light instrument and by much more for a heavy one at resonance, so it may rule out a mount that would just have done.
+- A combination is one kind of mount for each instrument, each able to stand parked. It's judged only by how the van drives with those mounts installed. A tie in both time and price may go either way, but the same input always gives the same plan.
 - Just touching a stop, in either direction, is bottoming out. A load or a shock that equals its limit is allowed.
 - A mount or a suspension is ten times as stiff against its stop. Rubber is otherwise linear, and tires have no damping.
 - Only bounce and pitch are modeled. Left and right wheels meet the same road, and there's no roll, braking or sideways shock.

@@ -77,7 +77,7 @@ test "harm that only shows once a mount is installed still counts" {
 
 fn score_of(study: Study, catalog: [Mount]) -> (Int, Int)? {
   plan = make(study, catalog, exhaustive.step) catch _ { return none }
-  (plan.micros(), plan.cents())
+  (plan.micros(), tryout.cents(plan.fits))
 }
 
 test "a plan is the quickest and then cheapest of all that are safe, if any is" (seed: u32) {

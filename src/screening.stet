@@ -1,13 +1,14 @@
-// A first look at the whole catalog, to find the mounts that are worth installing.
+// A first look at the whole catalog, to find the mounts that are worth installing first.
 //
-// Driving every combination of mounts would take far too long, so here they all ride along as
-// alternatives. That leaves out their push on the floor, so nothing here goes on a card.
+// They all ride along in one drive, as alternatives. That leaves out their push on the floor, so it
+// can be wrong either way, and only a drive with the mounts installed may judge them.
 import ./card
 import ./catalog { Mount }
+import ./combinations
 import ./drive { Rig }
 import ./fit { Fit }
 import ./search { Choice, Offer, SpeedSet }
-import ./study { Instrument, Study }
+import ./study { Instrument, Kmh, Study }
 import ./survey { Trial }
 import ./timestep { Micros }
 
@@ -30,18 +31,12 @@ pub spec fn lists_candidates(
   }
 }
 
-fn candidates(instrument: Instrument, catalog: [Mount]) -> List<Fit> {
-  claim every fit in result { fit.is_candidate(instrument, catalog) }
-
-  catalog.map(mount => Fit { instrument, mount }).filter(fit => fit.parked_harm() is none)
-}
-
 pub fn Screening.new(study: Study, catalog: [Mount], step: Micros) -> Screening {
   claim lists_candidates(result.fits, result.by_instrument, study.instruments, catalog)
 
   var fits = List<Fit>(), by_instrument = List<List<Size>>()
   for instrument in study.instruments {
-    own = candidates(instrument, catalog)
+    own = combinations.candidates(instrument, catalog)
     by_instrument.push(List.filled_by(own.size, at => fits.size + at))
     fits.append(own)
   }
@@ -58,6 +53,34 @@ pub fn Screening.safe_speeds(self, fit: Size, trial: Trial) -> SpeedSet {
   }
 
   speeds
+}
+
+// For each stretch, the speeds at which none of these fits came to harm.
+pub fn Screening.likely_speeds(self, fits: [Fit]) -> List<List<Kmh>> {
+  positions = fits.map(fit => @fits.find(fit) else panic("every candidate was screened"))
+  @trials.flat_map(route => {
+    route.map(trial => {
+      trial.runs
+        .filter(run => positions.all(at => @fits[at].harm(run.peaks[at]) is none))
+        .map(run => run.kmh)
+    })
+  })
+}
+
+// Installs the most promising mounts until no others promise more, and returns the best that were
+// safe. Installing them may cost a speed that the screening allowed, and then others may do better.
+pub fn Screening.favorite(edit self, study: Study, step: Micros) -> List<Fit>? {
+  var favorite: List<Fit>? = none, best = (Int.max_value(), 0)
+  while @propose() is some(choice) and (choice.micros, choice.cents) < best {
+    fits = choice.fits.map(at => @fits[at])
+    trials = survey.survey(Rig { study, fits, cargo: :installed, step })
+    @learn(choice.fits, trials)
+    cards = card.cards(trials, fits) else continue
+    score = (cards.sum(card => card.micros()), choice.cents)
+    if score < best { (favorite, best) = (fits, score) }
+  }
+
+  favorite
 }
 
 // The best mounts by what's known so far, as positions in `fits`.

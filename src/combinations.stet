@@ -1,0 +1,39 @@
+// The ways to equip the van. A combination has one fit for each instrument, in the study's order.
+import ./catalog { Mount }
+import ./fit { Fit }
+import ./study { Instrument }
+
+// Up to this many combinations are all tried.
+pub const most_to_try = 1000
+
+// **Each instrument gets one kind of mount from the catalog, which bears it when parked.**
+pub spec fn equips(fits: [Fit], instruments: [Instrument], catalog: [Mount]) -> Bool {
+  fits.size == instruments.size
+    and every at, fit in fits { fit.is_candidate(instruments[at], catalog) }
+}
+
+// The instrument on each mount that bears it when parked.
+pub fn candidates(instrument: Instrument, catalog: [Mount]) -> List<Fit> {
+  claim every fit in result { fit.is_candidate(instrument, catalog) }
+
+  catalog.map(mount => Fit { instrument, mount }).filter(fit => fit.parked_harm() is none)
+}
+
+pub fn are_at_most(most: Int, instruments: [Instrument], catalog: [Mount]) -> Bool {
+  var count = 1
+  for instrument in instruments {
+    // The full count could overflow, and an instrument with no mounts can still bring it to 0.
+    count = min(count * candidates(instrument, catalog).size, most + 1)
+  }
+
+  count <= most
+}
+
+pub fn all(instruments: [Instrument], catalog: [Mount]) -> List<List<Fit>> {
+  // Without this, the other instruments' combinations would be listed, and there may be billions.
+  if instruments.any(instrument => candidates(instrument, catalog).is_empty()) { return [] }
+  last = instruments.last() else return [[]]
+  own = candidates(last, catalog)
+  all(instruments[..instruments.size - 1], catalog)
+    .flat_map(others => own.map(fit => others + [fit]))
+}

@@ -1,0 +1,54 @@
+// Installs combinations of mounts, to find the one that's quickest, and then cheapest.
+import parallel
+import ./drive { Rig }
+import ./fit { Fit }
+import ./pace
+import ./screening { Screening }
+import ./study { Study }
+import ./timestep { Micros }
+
+// This many are tried at once, against the best from before them. It doesn't depend on the number
+// of cores, so neither does the plan.
+const batch_size = 16
+
+// The screening only says what to try first. It rules nothing out.
+pub data Tryout { study: read Study, step: Micros, screening: read Screening }
+
+// A safe combination, and the time that it needs for all the routes.
+pub data Entry { fits: List<Fit>, micros: Int }
+
+pub fn cents(fits: [Fit]) -> Int { fits.sum(fit => fit.price().units) }
+
+// Returns the best of the combinations, or none if none is safe.
+pub fn Tryout.best_of(self, combinations: [List<Fit>]) -> Entry? {
+  ranked = combinations.sorted_by(fits => (@likely_micros(fits), cents(fits)))
+  var best: Entry? = none
+  for batch in ranked.chunks(batch_size) {
+    times = parallel.map(batch, fits => @trip_micros(fits, micros_to_beat(best, fits)))
+    for at, fits in batch {
+      if times[at] is some(micros) and micros <= micros_to_beat(best, fits) {
+        best = Entry { fits, micros }
+      }
+    }
+  }
+
+  best
+}
+
+// The longest that these fits may take if they're to be better.
+fn micros_to_beat(best: Entry?, fits: [Fit]) -> Int {
+  some(entry) = best else return Int.max_value()
+  if cents(fits) < cents(entry.fits) { entry.micros } else { entry.micros - 1 }
+}
+
+fn Tryout.trip_micros(self, fits: [Fit], most_micros: Int) -> Int? {
+  rig = Rig { study: @study, fits, cargo: :installed, step: @step }
+  pace.trip_micros(rig, @screening.likely_speeds(fits), most_micros)
+}
+
+// Fits that are expected to leave a stretch without a speed come last.
+fn Tryout.likely_micros(self, fits: [Fit]) -> Int {
+  stretches = @study.stretches()
+  speeds = @screening.likely_speeds(fits).filter_map(likely => likely.max())
+  if speeds.size < stretches.size { Int.max_value() } else { pace.total_micros(stretches, speeds) }
+}
