@@ -29,13 +29,18 @@ spec fn Plan.is_safe(self, study: Study, step: Micros) -> Bool {
   }
 }
 
-pub fn make(study: Study, catalog: [Mount], step: Micros) -> Plan {
+pub fn make(
+  study: Study,
+  catalog: [Mount],
+  step: Micros,
+  most_to_try: Size = combinations.most_to_try,
+) -> Plan {
   proved require timestep.resolves_all(step, study, catalog)
   claim if succeeds { result.is_safe(study, step) }
   claim if succeeds { equips(result.fits, study.instruments, catalog) }
 
   var screening = Screening(study, catalog, step)
-  best = if combinations.are_at_most(combinations.most_to_try, study.instruments, catalog) {
+  best = if combinations.are_at_most(most_to_try, study.instruments, catalog) {
     all = combinations.all(study.instruments, catalog)
     Tryout { study, step, screening }.best_of(all)?.fits
   } else {

@@ -1,3 +1,4 @@
+import ./catalog { Rand }
 import ./exhaustive
 import ./reference
 import ./samples { cup, one_route, scope, stretch, tail_heavy_van }
@@ -73,6 +74,8 @@ test "harm that only shows once a mount is installed still counts" {
   expect Screening(study, [soft, pad], 1000).propose()?.fits == [1]
   expect summary(study, [pad]) == "Pad [15]"
   expect summary(study, [soft, pad]) == "Soft [20]"
+  var screening = Screening(study, [soft, pad], 1000)
+  expect screening.favorite(study, 1000) == [Fit { instrument: x_ray, mount: soft }]
 }
 
 fn score_of(study: Study, catalog: [Mount]) -> (Int, Int)? {
@@ -85,4 +88,14 @@ test "a plan is the quickest and then cheapest of all that are safe, if any is" 
   (study, catalog) = exhaustive.draw(seed)
   all = exhaustive.combinations(study.instruments, catalog)
   expect score_of(study, catalog) == all.filter_map(fits => exhaustive.score(study, fits)).min()
+}
+
+test "with over 1,000 combinations, a mount that the screening turns down is still chosen" {
+  // On pads, the screening finds 1.56 g, but it's really 1.13 g.
+  x_ray = Instrument { ..scope, mass_kg: 200, behind_front_axle_mm: 4000.0, shock_limit_g: 1.3 }
+  pad = Mount { ..cup, name: "Pad", stiffness_n_per_mm: 25, rating_kg: 200, travel_mm: 80.0 }
+  sturdy = Instrument { ..scope, shock_limit_g: 50.0 }
+  mounts = List.filled_by(10, at => Mount { ..cone, price_rand: 1 + Rand(at) }) + [pad]
+  study = study_of([x_ray, sturdy, sturdy, sturdy], [Stretch { ..holes, limit_kmh: 5 }])
+  expect summary(study, mounts) == "Pad Cone Cone Cone [5]"
 }
