@@ -99,3 +99,23 @@ test "with over 1,000 combinations, a mount that the screening turns down is sti
   study = study_of([x_ray, sturdy, sturdy, sturdy], [Stretch { ..holes, limit_kmh: 5 }])
   expect summary(study, mounts) == "Pad Cone Cone Cone [5]"
 }
+
+test "with too many to try, a plan is as good as the favorite and as any one change" (seed: u32) {
+  set_time_limit(120s)
+  (study, catalog) = exhaustive.draw(seed)
+  var screening = Screening(study, catalog, exhaustive.step)
+  favorite = screening.favorite(study, exhaustive.step)
+  plan = make(study, catalog, exhaustive.step, most_to_try: 0) catch _ {
+    expect favorite is none
+    return
+  }
+
+  score = (plan.micros(), tryout.cents(plan.fits))
+  expect exhaustive.score(study, plan.fits) == score
+  for fits in exhaustive.combinations(study.instruments, catalog) {
+    changes = fits.count(fit => not plan.fits.has(fit))
+    if (changes == 1 or favorite == fits) and exhaustive.score(study, fits) is some(rival) {
+      expect score <= rival
+    }
+  }
+}
