@@ -37,3 +37,21 @@ pub fn all(instruments: [Instrument], catalog: [Mount]) -> List<List<Fit>> {
   all(instruments[..instruments.size - 1], catalog)
     .flat_map(others => own.map(fit => others + [fit]))
 }
+
+// The combination itself, and each that differs from it in one instrument's mount.
+pub fn neighbors(fits: [Fit], catalog: [Mount]) -> List<List<Fit>> {
+  var found: List<List<Fit>> = [copy fits]
+  for at, own in fits {
+    for other in candidates(own.instrument, catalog) {
+      if other != own { found.push(with_fit(fits, at, other)) }
+    }
+  }
+
+  found
+}
+
+pub fn with_fit(fits: [Fit], at: Size, fit: Fit) -> List<Fit> {
+  var changed = copy fits
+  changed[at] = fit
+  changed
+}

@@ -69,6 +69,12 @@ pub fn Fit.harm(self, peaks: Peaks) -> Harm? {
   none
 }
 
+// The largest share of a limit that the peaks take up.
+pub fn Fit.strain(self, peaks: Peaks) -> F64 {
+  on_mounts = max(peaks.deflection_mm / @mount.travel_mm, peaks.load_kg / F64(@mount.rating_kg))
+  max(on_mounts, peaks.shock_g / @instrument.shock_limit_g)
+}
+
 pub spec fn Fit.withstands(self, peaks: Peaks) -> Bool {
   peaks.load_kg <= F64(@mount.rating_kg)
     and peaks.deflection_mm < @mount.travel_mm

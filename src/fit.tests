@@ -28,3 +28,13 @@ test "a peak that isn't a number is never safe" {
   expect scope_on_cups.harm(Peaks { ..at_the_limits, load_kg: F64.nan() }) is not none
   expect scope_on_cups.harm(Peaks { ..at_the_limits, shock_g: F64.nan() }) is not none
 }
+
+test "the strain is on whichever limit is nearest" {
+  easy = Peaks { shock_g: 0.25, load_kg: 2.0, deflection_mm: 4.0 }
+  hard = each(
+    Peaks { ..easy, shock_g: 1.5 },
+    Peaks { ..easy, load_kg: 12.0 },
+    Peaks { ..easy, deflection_mm: 24.0 },
+  )
+  expect scope_on_cups.strain(easy) == 0.25 and scope_on_cups.strain(hard) == 1.5
+}

@@ -42,12 +42,13 @@ pub fn make(
   var screening = Screening(study, catalog, step)
   best = if combinations.are_at_most(most_to_try, study.instruments, catalog) {
     all = combinations.all(study.instruments, catalog)
-    Tryout { study, step, screening }.best_of(all)?.fits
+    Tryout { study, step, screening }.best_of(all)
   } else {
-    screening.favorite(study, step)
+    start = screening.favorite(study, step) else screening.least_strained()
+    Tryout { study, step, screening }.best_near(start, catalog)
   }
 
-  fits = best else fail NoPlan { screening }
+  fits = best?.fits else fail NoPlan { screening }
   trials = survey.survey(Rig { study, fits, cargo: :installed, step })
   Plan { fits, cards: card.cards(trials, fits) else panic("these mounts were found safe") }
 }

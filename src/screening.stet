@@ -83,6 +83,24 @@ pub fn Screening.favorite(edit self, study: Study, step: Micros) -> List<Fit>? {
   favorite
 }
 
+// For each instrument, the fit that comes nearest to having a safe speed on every stretch. Each
+// instrument has to have a fit.
+pub fn Screening.least_strained(self) -> List<Fit> {
+  @by_instrument.map(own => @fits[own.min_by(at => @strain(at)) else panic("it has a fit")])
+}
+
+// The strain on the fit at this position, at the best speed of its worst stretch.
+fn Screening.strain(self, at: Size) -> F64 {
+  @trials
+      .flat_map(
+        route => route.filter_map(
+          trial => trial.runs.map(run => @fits[at].strain(run.peaks[at])).min()
+        )
+      )
+      .max()
+    else panic("a study has a stretch")
+}
+
 // The best mounts by what's known so far, as positions in `fits`.
 pub fn Screening.propose(self) -> Choice? {
   claim if result is some(choice) {

@@ -1,5 +1,7 @@
 // Installs combinations of mounts, to find the one that's quickest, and then cheapest.
 import parallel
+import ./catalog { Mount }
+import ./combinations
 import ./drive { Rig }
 import ./fit { Fit }
 import ./pace
@@ -19,10 +21,22 @@ pub data Entry { fits: List<Fit>, micros: Int }
 
 pub fn cents(fits: [Fit]) -> Int { fits.sum(fit => fit.price().units) }
 
-// Returns the best of the combinations, or none if none is safe.
-pub fn Tryout.best_of(self, combinations: [List<Fit>]) -> Entry? {
-  ranked = combinations.sorted_by(fits => (@likely_micros(fits), cents(fits)))
-  var best: Entry? = none
+// Changes one instrument's mount at a time, for as long as that does better. Returns none if
+// neither `start` nor any one change to it is safe.
+pub fn Tryout.best_near(self, start: [Fit], catalog: [Mount]) -> Entry? {
+  var around = copy start, best: Entry? = none
+  loop {
+    found = try @best_of(combinations.neighbors(around, catalog), best)
+    if found.fits == around { return found }
+    around = found.fits
+    best = found
+  }
+}
+
+// Returns the best of the entrants and the leader, which wins a tie, or none if none is safe.
+pub fn Tryout.best_of(self, entrants: [List<Fit>], leader: Entry? = none) -> Entry? {
+  ranked = entrants.sorted_by(fits => (@likely_micros(fits), cents(fits)))
+  var best = leader
   for batch in ranked.chunks(batch_size) {
     times = parallel.map(batch, fits => @trip_micros(fits, micros_to_beat(best, fits)))
     for at, fits in batch {
