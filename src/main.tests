@@ -269,3 +269,17 @@ test "the best of the whole catalog's combinations is found" with scenarios {
     stdout: expected,
   })
 }
+
+test "a refusal's figures are those of the van with the mounts installed" with scenarios {
+  nowhere = "no speed is safe on Loop, Track. At the gentlest,"
+  message = """
+    found no safe plan.
+    No mount suits X-ray unit.
+      On Cone 6, it overloads its mounts even when parked.
+      On Cup 45, {nowhere} 5 km/h, it is shaken too hard (1.04 g).
+      On Cone 18, {nowhere} 30 km/h, it bottoms out (43.5 mm).
+      On Cone 40, {nowhere} 5 km/h, it is shaken too hard (0.83 g).
+    """
+  instruments = instrument("X-ray unit", 80.0, 2500, 0.8, 6)
+  expect_on_track(instruments, potholes(30, 900, 100), large_mounts(), refusal(1, message))
+}
