@@ -1,3 +1,6 @@
+import ./drive { Run }
+import ./exhaustive
+import ./plan
 import ./samples { cup, one_route, scope, stretch }
 import ./study { Potholes }
 
@@ -44,4 +47,106 @@ test "instruments that need different speeds are listed with them" {
     "  On Loop, Test, Scope needs 5-10 km/h.",
     "  On Loop, Test, Fridge needs 20 km/h.",
   ]
+}
+
+// A combination, and the slow model's runs of it on each route's one stretch.
+data Driven { fits: List<Fit>, routes: List<List<Run>> }
+
+fn Driven.safe_speeds(self, route: Size, at: Size) -> List<Kmh> {
+  @routes[route].filter(run => @fits[at].harm(run.peaks[at]) is none).map(run => run.kmh)
+}
+
+fn Driven.suits(self, at: Size) -> Bool {
+  List.filled_by(@routes.size, route => @safe_speeds(route, at)).all(speeds => speeds.size > 0)
+}
+
+fn Driven.gentlest(self, route: Size, at: Size) -> Text {
+  run = @routes[route].min_by(each => each.peaks[at].shock_g) else panic("a stretch has speeds")
+  peaks = run.peaks[at]
+  harm = match @fits[at].harm(peaks) else panic("no speed is safe") {
+    :bottoms_out => "bottoms out ({peaks.deflection_mm.to_fixed(1)} mm)"
+    :overloaded => "overloads its mounts ({peaks.load_kg.to_fixed(1)} kg)"
+    :shaken => "is shaken too hard ({peaks.shock_g.to_fixed(2)} g)"
+  }
+
+  "At the gentlest, {run.kmh} km/h, it {harm}."
+}
+
+// A drawn study has at most three instruments.
+fn named(fits: [Fit]) -> Text {
+  match fits.map(fit => "{fit.instrument.name} on {fit.mount.name}") {
+    [a, b, c] => "{a}, {b} and {c}"
+    names => names.join(" and ")
+  }
+}
+
+// All that's true to say of these drives. Each line is paired with the heading that it goes under.
+fn Driven.truths(self, study: Study) -> List<(Text, Text)> {
+  var truths = List<(Text, Text)>()
+  example = "For example, with {named(@fits)}:"
+  for at, fit in @fits {
+    name = fit.instrument.name
+    others = @fits.filter(other => other != fit)
+    company = if others.is_empty() { "" } else { " with {named(others)}," }
+    for r, route in study.routes {
+      place = "{route.name}, Test"
+      speeds = @safe_speeds(r, at)
+      if speeds.is_empty() {
+        reason = "  On {fit.mount.name},{company} no speed is safe on {place}. {@gentlest(r, at)}"
+        truths.push(("No mount suits {name}.", reason))
+        truths.push((example, "  On {place}, {name} has no safe speed. {@gentlest(r, at)}"))
+      } else {
+        bands = report.bands(speeds, route.stretches[0].limit_kmh)
+        truths.push((example, "  On {place}, {name} needs {bands} km/h."))
+      }
+    }
+  }
+
+  truths
+}
+
+// What's printed if there's no plan.
+fn refusal(study: Study, catalog: [Mount], most_to_try: Size) -> List<Text>? {
+  _ = plan.make(study, catalog, exhaustive.step, most_to_try) catch e {
+    return explain(study, catalog, e.screening)
+  }
+
+  none
+}
+
+test "a refusal only says what the slow model finds" (seed: u32, are_too_many: Bool) {
+  set_time_limit(120s)
+  var (study, catalog) = exhaustive.draw(seed)
+  for edit instrument in study.instruments { instrument.shock_limit_g *= 0.85 }
+  lines = refusal(study, catalog, if are_too_many { 0 } else { 1000 }) else return
+  all = exhaustive.combinations(study.instruments, catalog).map(fits => {
+    Driven { fits, routes: study.stretches().map(road => exhaustive.runs(study, fits, road)) }
+  })
+
+  if all.is_empty() { return }
+  is_settled = not lines[0].contains("may still be")
+  if is_settled {
+    expect all.all(
+      driven => driven.routes.any(runs => not runs.any(run => run.is_safe(driven.fits)))
+    )
+  } else {
+    expect are_too_many
+  }
+
+  for at, instrument in study.instruments {
+    expect lines.has("No mount suits {instrument.name}.")
+      == (is_settled and not all.any(driven => driven.suits(at)))
+  }
+
+  truths = all.flat_map(driven => driven.truths(study))
+  var heading = ""
+  for line in lines {
+    if not line.starts_with(" ") {
+      heading = line
+    } else if not line.ends_with("even when parked.") {
+      expect truths.has((heading, line))
+    }
+  }
+
+  expect lines[lines.size - 1].starts_with("  On ")
 }
