@@ -32,6 +32,23 @@ pub spec fn Run.spares(self, fits: [Fit]) -> Bool {
   @peaks.size == fits.size and every at, fit in fits { fit.withstands(@peaks[at]) }
 }
 
+// Whose harm counts: that of every fit, or just that of the one at this position.
+pub type Watch = all | only(Size)
+
+pub fn Watch.among(self, fits: [Fit]) -> [Fit] {
+  match self {
+    :all => fits
+    :only(at) => fits[at..at + 1]
+  }
+}
+
+pub fn Watch.sees_harm(self, run: Run, fits: [Fit]) -> Bool {
+  match self {
+    :all => not run.is_safe(fits)
+    :only(at) => fits[at].harm(run.peaks[at]) is not none
+  }
+}
+
 pub type Cargo =
   // The fits are what's aboard, one for each instrument, and they push back on the floor.
   | installed
@@ -49,8 +66,9 @@ pub fn Rig.drive(self, stretch: Stretch, kmh: Kmh) -> Run {
 
 // Whether `drive` would do no harm. Peaks only grow, so this stops at the first harm that it sees,
 // which is usually within the first few bumps.
-pub fn Rig.is_safe(self, stretch: Stretch, kmh: Kmh) -> Bool {
-  @drive_until(stretch, kmh, so_far => not so_far.is_safe(@fits)).is_safe(@fits)
+pub fn Rig.is_safe(self, stretch: Stretch, kmh: Kmh, watch: Watch = :all) -> Bool {
+  run = @drive_until(stretch, kmh, so_far => watch.sees_harm(so_far, @fits))
+  not watch.sees_harm(run, @fits)
 }
 
 // The van starts settled, with its front axle at the start of the stretch.

@@ -100,6 +100,8 @@ test "stopping at the first harm gives the same verdict as driving to the end" (
     rig = Rig { study, fits, cargo: :installed, step: exhaustive.step }
     for run in exhaustive.runs(study, fits, road) {
       expect rig.is_safe(road, run.kmh) == run.is_safe(fits)
+      last = fits.size - 1
+      expect rig.is_safe(road, run.kmh, :only(last)) == (fits[last].harm(run.peaks[last]) is none)
     }
   }
 }

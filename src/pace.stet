@@ -1,6 +1,6 @@
 // Finds how quickly installed mounts let the routes be driven, in as few drives as it can.
 import ./card
-import ./drive { Rig }
+import ./drive { Rig, Watch }
 import ./study { Kmh, Stretch }
 import ./survey
 
@@ -12,7 +12,7 @@ type Hope { kmh: Kmh, is_confirmed: Bool = false }
 //
 // `likely` has the speeds that are expected to be safe on each stretch. It only sets the order of
 // the drives, so a wrong guess costs time and never changes the answer.
-pub fn trip_micros(rig: Rig, likely: [List<Kmh>], most_micros: Int) -> Int? {
+pub fn trip_micros(rig: Rig, watch: Watch, likely: [List<Kmh>], most_micros: Int) -> Int? {
   stretches = rig.study.stretches()
   var hopes = stretches.map(stretch => Hope { kmh: stretch.limit_kmh })
   loop {
@@ -20,7 +20,7 @@ pub fn trip_micros(rig: Rig, likely: [List<Kmh>], most_micros: Int) -> Int? {
     if micros > most_micros { return none }
     at = next_drive(stretches, hopes, likely) else return micros
     kmh = hopes[at].kmh
-    hopes[at] = if rig.is_safe(stretches[at], kmh) {
+    hopes[at] = if rig.is_safe(stretches[at], kmh, watch) {
       Hope { kmh, is_confirmed: true }
     } else {
       Hope { kmh: try survey.speeds(stretches[at].limit_kmh).filter(other => other < kmh).max() }

@@ -2,7 +2,7 @@
 import parallel
 import ./catalog { Mount }
 import ./combinations
-import ./drive { Rig }
+import ./drive { Rig, Watch }
 import ./fit { Fit }
 import ./pace
 import ./screening { Screening }
@@ -38,7 +38,7 @@ pub fn Tryout.best_of(self, entrants: [List<Fit>], leader: Entry? = none) -> Ent
   ranked = entrants.sorted_by(fits => (@likely_micros(fits), cents(fits)))
   var best = leader
   for batch in ranked.chunks(batch_size) {
-    times = parallel.map(batch, fits => @trip_micros(fits, micros_to_beat(best, fits)))
+    times = parallel.map(batch, fits => @trip_micros(fits, :all, micros_to_beat(best, fits)))
     for at, fits in batch {
       if times[at] is some(micros) and micros <= micros_to_beat(best, fits) {
         best = Entry { fits, micros }
@@ -49,15 +49,24 @@ pub fn Tryout.best_of(self, entrants: [List<Fit>], leader: Entry? = none) -> Ent
   best
 }
 
+// Whether the instrument at this position has a safe speed on every stretch in any of the
+// combinations, however the others fare.
+pub fn Tryout.any_suits(self, entrants: [List<Fit>], instrument: Size) -> Bool {
+  watch = Watch.only(instrument)
+  ranked = entrants.sorted_by(fits => @likely_micros(watch.among(fits)))
+  parallel.find_where(ranked, fits => @trip_micros(fits, watch, Int.max_value()) is not none)
+    is not none
+}
+
 // The longest that these fits may take if they're to be better.
 fn micros_to_beat(best: Entry?, fits: [Fit]) -> Int {
   some(entry) = best else return Int.max_value()
   if cents(fits) < cents(entry.fits) { entry.micros } else { entry.micros - 1 }
 }
 
-fn Tryout.trip_micros(self, fits: [Fit], most_micros: Int) -> Int? {
+fn Tryout.trip_micros(self, fits: [Fit], watch: Watch, most_micros: Int) -> Int? {
   rig = Rig { study: @study, fits, cargo: :installed, step: @step }
-  pace.trip_micros(rig, @screening.likely_speeds(fits), most_micros)
+  pace.trip_micros(rig, watch, @screening.likely_speeds(watch.among(fits)), most_micros)
 }
 
 // Fits that are expected to leave a stretch without a speed come last.
