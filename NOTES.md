@@ -14,13 +14,16 @@
 5. A time step too coarse for the stiffest mount is refused.
 6. With 1,000 combinations of mounts or fewer, no safe one is quicker than the plan, or as quick and cheaper, and there's no plan only if none is safe.
 7. With more combinations, changing one instrument's mount never gives a quicker safe plan, or a cheaper one that's as quick.
-8. The road only pushes on a tire, and never pulls it down.
+8. Every figure that's printed, in a plan or a refusal, comes from the van with its mounts installed. A refusal says which mounts those were.
+9. The road only pushes on a tire, and never pulls it down.
 
 ## Other rules that a user would notice
 - The speeds that are tried are the multiples of 5 km/h under the posted limit, and the limit itself. Nothing between them is tried.
 - One set of mounts serves all the routes, and each route's time counts once. An instrument's mounts are all of one kind and share its load equally.
 - A combination is one kind of mount for each instrument, each able to stand parked. It's judged only by how the van drives with those mounts installed. A tie in both time and price may go either way, but the same input always gives the same plan.
 - With more than 1,000 combinations, the search starts from the best that a screening of the catalog finds, and the plan is never worse than that. The screening leaves out the instruments' push on the floor. If it finds nothing safe, the search starts from the mounts that came nearest.
+- A refusal says that no mount suits an instrument only if none bears it parked, or if every combination leaves it a stretch with no safe speed, however the other instruments fare. Its figures are with the others on the mounts that came nearest to being safe. The "gentlest" speed is the one with the least shock.
+- If no mount bears some instrument parked, there's no van to drive, so the refusal names only such instruments.
 - Just touching a stop, in either direction, is bottoming out. A load or a shock that equals its limit is allowed.
 - A mount or a suspension is ten times as stiff against its stop. Rubber is otherwise linear, and tires have no damping.
 - Only bounce and pitch are modeled. Left and right wheels meet the same road, and there's no roll, braking or sideways shock.

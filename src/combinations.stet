@@ -19,14 +19,15 @@ pub fn candidates(instrument: Instrument, catalog: [Mount]) -> List<Fit> {
   catalog.map(mount => Fit { instrument, mount }).filter(fit => fit.parked_harm() is none)
 }
 
-pub fn are_at_most(most: Int, instruments: [Instrument], catalog: [Mount]) -> Bool {
+// If just one instrument has a choice, then changing one mount at a time tries them all anyway.
+pub fn can_try_all(instruments: [Instrument], catalog: [Mount], most: Size) -> Bool {
+  choices = instruments.map(instrument => candidates(instrument, catalog).size)
   var count = 1
-  for instrument in instruments {
-    // The full count could overflow, and an instrument with no mounts can still bring it to 0.
-    count = min(count * candidates(instrument, catalog).size, most + 1)
-  }
 
-  count <= most
+  // The full count could overflow, and an instrument with no mounts can still bring it to 0.
+  for mounts in choices { count = min(count * mounts, most + 1) }
+
+  count <= most or choices.count(mounts => mounts > 1) <= 1
 }
 
 pub fn all(instruments: [Instrument], catalog: [Mount]) -> List<List<Fit>> {

@@ -34,7 +34,7 @@ fn run(options: Options) {
   mounts = load(options.catalog, catalog.parse)
   step = timestep.choose(entered, mounts, options.step_us) catch e { fail bad_input(too_coarse(e)) }
   chosen = plan.make(entered, mounts, step) catch e {
-    reasons = obstacles.explain(entered, mounts, e.screening).join("\n")
+    reasons = obstacles.explain(entered, mounts, step, e).join("\n")
     fail Failure { exit_code: 1, message: "found no safe plan.\n{reasons}" }
   }
 

@@ -1,16 +1,21 @@
 import ./drive { Run }
 import ./exhaustive
-import ./plan
 import ./samples { cup, one_route, scope, stretch }
-import ./study { Potholes }
+import ./study { Kmh, Potholes, Ripples }
 
-fn explained(study: Study, catalog: [Mount]) -> List<Text> {
-  explain(study, catalog, Screening(study, catalog, 1000))
+// What's printed if there's no plan.
+fn refusal(study: Study, catalog: [Mount], step: Micros, most_to_try: Size = 1000) -> List<Text>? {
+  _ = plan.make(study, catalog, step, most_to_try) catch e {
+    return explain(study, catalog, step, e)
+  }
+
+  none
 }
 
+const holes = stretch(10, 15, potholes: Potholes { count: 1, length_mm: 900, depth_mm: 70.0 })
+const fragile = Instrument { ..scope, name: "Balance", shock_limit_g: 0.1 }
+
 test "each mount gets its reason, and an instrument that has a mount isn't mentioned" {
-  holes = stretch(10, 15, potholes: Potholes { count: 1, length_mm: 900, depth_mm: 70.0 })
-  fragile = Instrument { ..scope, name: "Balance", shock_limit_g: 0.1 }
   catalog = [
     cup,
     Mount { ..cup, name: "Weak", rating_kg: 2 },
@@ -18,8 +23,8 @@ test "each mount gets its reason, and an instrument that has a mount isn't menti
     Mount { ..cup, name: "Shallow", travel_mm: 6.5 },
   ]
 
-  nowhere = "no speed is safe on Loop, Test. At the gentlest, 5 km/h,"
-  expect explained(one_route([scope, fragile], [holes]), catalog) == [
+  nowhere = "with Scope on Cup, no speed is safe on Loop, Test. At the gentlest, 5 km/h,"
+  expect refusal(one_route([scope, fragile], [holes]), catalog, 1000) == [
     "No mount suits Balance.",
     "  On Weak, it overloads its mounts even when parked.",
     "  On Cup, {nowhere} it is shaken too hard (0.49 g).",
@@ -29,23 +34,27 @@ test "each mount gets its reason, and an instrument that has a mount isn't menti
 }
 
 test "instruments that need different speeds are listed with them" {
-  fridge = Instrument { ..scope, name: "Fridge" }
-  study = one_route([scope, fridge], [stretch(100, 5), stretch(100, 20)])
-  var screening = Screening(study, [cup], 1000)
-
-  // Make up a resonance for each: the scope's above 10 km/h, and the fridge's below 20.
-  var trials = copy screening.trials
-  for edit run in trials[0][1].runs {
-    if run.kmh > 10 { run.peaks[0].shock_g = 9.0 }
-    if run.kmh < 20 { run.peaks[1].shock_g = 9.0 }
-  }
-
-  screening.learn([0, 1], trials)
-  expect screening.propose() is none
-  expect explain(study, [cup], screening) == [
+  // On the same mounts, the light scope resonates at a higher speed than the heavy fridge.
+  mount = Mount { ..cup, rating_kg: 50, travel_mm: 80.0 }
+  fridge = Instrument { ..scope, name: "Fridge", mass_kg: 60, shock_limit_g: 0.18 }
+  ripples = stretch(20, 20, Ripples { spacing_mm: 1000, depth_mm: 30.0 })
+  study =
+    one_route([Instrument { ..scope, shock_limit_g: 0.25 }, fridge], [stretch(100, 5), ripples])
+  expect refusal(study, [mount], 1000) == [
     "Each instrument has mounts that would do, but they can't share a speed on every stretch.",
+    "For example, with Scope on Cup and Fridge on Cup:",
     "  On Loop, Test, Scope needs 5-10 km/h.",
     "  On Loop, Test, Fridge needs 20 km/h.",
+  ]
+}
+
+test "if it hasn't tried every combination, it says so, and rules out no instrument" {
+  catalog = [Mount { ..cup, name: "Shallow", travel_mm: 6.5 }, cup]
+  expect refusal(one_route([scope, fragile], [holes]), catalog, 1000, most_to_try: 3) == [
+    "There are too many combinations of mounts to try them all, so there may still be a safe one.",
+    "For example, with Scope on Cup and Balance on Cup:",
+    "  On Loop, Test, Scope needs 5-15 km/h.",
+    "  On Loop, Test, Balance has no safe speed. At the gentlest, 5 km/h, it is shaken too hard (0.49 g).",
   ]
 }
 
@@ -105,20 +114,11 @@ fn Driven.truths(self, study: Study) -> List<(Text, Text)> {
   truths
 }
 
-// What's printed if there's no plan.
-fn refusal(study: Study, catalog: [Mount], most_to_try: Size) -> List<Text>? {
-  _ = plan.make(study, catalog, exhaustive.step, most_to_try) catch e {
-    return explain(study, catalog, e.screening)
-  }
-
-  none
-}
-
 test "a refusal only says what the slow model finds" (seed: u32, are_too_many: Bool) {
   set_time_limit(120s)
   var (study, catalog) = exhaustive.draw(seed)
   for edit instrument in study.instruments { instrument.shock_limit_g *= 0.85 }
-  lines = refusal(study, catalog, if are_too_many { 0 } else { 1000 }) else return
+  lines = refusal(study, catalog, exhaustive.step, if are_too_many { 0 } else { 1000 }) else return
   all = exhaustive.combinations(study.instruments, catalog).map(fits => {
     Driven { fits, routes: study.stretches().map(road => exhaustive.runs(study, fits, road)) }
   })

@@ -13,7 +13,8 @@ import ./tryout { Tryout }
 // There's a fit for each instrument and a card for each route, in the study's order.
 pub data Plan { fits: List<Fit>, cards: List<Card> }
 
-pub data NoPlan { screening: Screening }
+// Unless it tried all the combinations, one may still be safe.
+pub data NoPlan { tried_all: Bool, screening: Screening }
 
 // **Each stretch gets exactly one speed, within its posted limit, and driving it at that speed with
 // the plan's mounts installed overloads nothing, bottoms nothing out and keeps every shock limit.**
@@ -40,7 +41,8 @@ pub fn make(
   claim if succeeds { equips(result.fits, study.instruments, catalog) }
 
   var screening = Screening(study, catalog, step)
-  best = if combinations.are_at_most(most_to_try, study.instruments, catalog) {
+  can_try_all = combinations.can_try_all(study.instruments, catalog, most_to_try)
+  best = if can_try_all {
     all = combinations.all(study.instruments, catalog)
     Tryout { study, step, screening }.best_of(all)
   } else {
@@ -48,7 +50,7 @@ pub fn make(
     Tryout { study, step, screening }.best_near(start, catalog)
   }
 
-  fits = best?.fits else fail NoPlan { screening }
+  fits = best?.fits else fail NoPlan { tried_all: can_try_all, screening }
   trials = survey.survey(Rig { study, fits, cargo: :installed, step })
   Plan { fits, cards: card.cards(trials, fits) else panic("these mounts were found safe") }
 }

@@ -12,10 +12,11 @@ import ./study { Instrument, Kmh, Study }
 import ./survey { Trial }
 import ./timestep { Micros }
 
+// Its peaks are private, so that none can be printed.
 pub type Screening {
   pub readonly fits: List<Fit>,                  // those that can stand parked
   pub readonly by_instrument: List<List<Size>>,  // positions in `fits`
-  pub readonly trials: List<List<Trial>>,        // for each route
+  trials: List<List<Trial>>,                     // for each route
 }
 
 pub spec fn lists_candidates(
@@ -46,7 +47,7 @@ pub fn Screening.new(study: Study, catalog: [Mount], step: Micros) -> Screening 
 }
 
 // The speeds at which the fit at this position came to no harm.
-pub fn Screening.safe_speeds(self, fit: Size, trial: Trial) -> SpeedSet {
+fn Screening.safe_speeds(self, fit: Size, trial: Trial) -> SpeedSet {
   var speeds: SpeedSet = 0
   for at, run in trial.runs {
     if @fits[fit].harm(run.peaks[fit]) is none { speeds |= u64(1) << at }
@@ -130,7 +131,7 @@ fn Screening.offer(self, own: [Size], at: Size) -> Offer {
 
 // Takes over any harm that the chosen fits came to once they were installed. Harm is only ever
 // added, so the proposals can't go round in a circle.
-pub fn Screening.learn(edit self, chosen: [Size], installed: [List<Trial>]) {
+fn Screening.learn(edit self, chosen: [Size], installed: [List<Trial>]) {
   claim identical(@fits, old @fits) and @by_instrument == old @by_instrument
 
   for route, trials in installed {

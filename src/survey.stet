@@ -50,7 +50,7 @@ fn survey_route(rig: Rig, route: Route) -> List<Trial> {
   parallel.map(route.stretches, stretch => survey_stretch(rig, stretch))
 }
 
-fn survey_stretch(rig: Rig, stretch: Stretch) -> Trial {
+pub fn survey_stretch(rig: Rig, stretch: Stretch) -> Trial {
   claim result.is_of(rig, stretch)
 
   Trial { stretch, runs: parallel.map(speeds(stretch.limit_kmh), kmh => rig.drive(stretch, kmh)) }

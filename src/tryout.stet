@@ -64,9 +64,12 @@ fn micros_to_beat(best: Entry?, fits: [Fit]) -> Int {
   if cents(fits) < cents(entry.fits) { entry.micros } else { entry.micros - 1 }
 }
 
+pub fn Tryout.rig(self, fits: [Fit]) -> Rig {
+  Rig { study: @study, fits, cargo: :installed, step: @step }
+}
+
 fn Tryout.trip_micros(self, fits: [Fit], watch: Watch, most_micros: Int) -> Int? {
-  rig = Rig { study: @study, fits, cargo: :installed, step: @step }
-  pace.trip_micros(rig, watch, @screening.likely_speeds(watch.among(fits)), most_micros)
+  pace.trip_micros(@rig(fits), watch, @screening.likely_speeds(watch.among(fits)), most_micros)
 }
 
 // Fits that are expected to leave a stretch without a speed come last.
