@@ -27,7 +27,7 @@ fn Plan.summary(self) -> Text {
 }
 
 fn summary(study: Study, catalog: [Mount]) -> Text {
-  make(study, catalog, 1000).summary() catch _ { "no plan" }
+  make(study, catalog, 750).summary() catch _ { "no plan" }
 }
 
 test "on a smooth road, the cheapest mount that bears the weight is chosen" {
@@ -56,7 +56,7 @@ test "a mount that's only overloaded or bottomed out on the road is passed over"
 test "the reference model finds no harm at a plan's speeds" {
   fridge = Instrument { ..scope, mass_kg: 25, behind_front_axle_mm: 3900.0, shock_limit_g: 1.5 }
   sturdy = Mount { ..cone, name: "Sturdy", stiffness_n_per_mm: 4, rating_kg: 20 }
-  plan = make(study_of([scope, fridge], [washboard, holes]), [block, cup, cone, sturdy], 1000)
+  plan = make(study_of([scope, fridge], [washboard, holes]), [block, cup, cone, sturdy], 750)
   for leg in plan.cards[0].legs {
     for at, peaks in reference.peaks(tail_heavy_van, leg.stretch, leg.run.kmh, plan.fits) {
       expect plan.fits[at].harm(peaks) is none
