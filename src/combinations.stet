@@ -31,6 +31,8 @@ pub fn can_try_all(instruments: [Instrument], catalog: [Mount], most: Size) -> B
 }
 
 pub fn all(instruments: [Instrument], catalog: [Mount]) -> List<List<Fit>> {
+  claim every fits in result { equips(fits, instruments, catalog) }
+
   // Without this, the other instruments' combinations would be listed, and there may be billions.
   if instruments.any(instrument => candidates(instrument, catalog).is_empty()) { return [] }
   last = instruments.last() else return [[]]
@@ -40,11 +42,14 @@ pub fn all(instruments: [Instrument], catalog: [Mount]) -> List<List<Fit>> {
 }
 
 // The combination itself, and each that differs from it in one instrument's mount.
-pub fn neighbors(fits: [Fit], catalog: [Mount]) -> List<List<Fit>> {
+pub fn neighbors(fits: [Fit], instruments: [Instrument], catalog: [Mount]) -> List<List<Fit>> {
+  proved require equips(fits, instruments, catalog)
+  claim every each in result { equips(each, instruments, catalog) }
+
   var found: List<List<Fit>> = [copy fits]
-  for at, own in fits {
-    for other in candidates(own.instrument, catalog) {
-      if other != own { found.push(with_fit(fits, at, other)) }
+  for at, instrument in instruments {
+    for other in candidates(instrument, catalog) {
+      if other != fits[at] { found.push(with_fit(fits, at, other)) }
     }
   }
 

@@ -32,6 +32,13 @@ pub spec fn lists_candidates(
   }
 }
 
+// Whether each fit is one of its own instrument's.
+pub spec fn is_choice(chosen: [Fit], fits: [Fit], by_instrument: [List<Size>]) -> Bool {
+  chosen.size == by_instrument.size and every i, own in by_instrument {
+    any at in own { at < fits.size and identical(chosen[i], fits[at]) }
+  }
+}
+
 pub fn Screening.new(study: Study, catalog: [Mount], step: Micros) -> Screening {
   claim lists_candidates(result.fits, result.by_instrument, study.instruments, catalog)
 
@@ -71,8 +78,14 @@ pub fn Screening.likely_speeds(self, fits: [Fit]) -> List<List<Kmh>> {
 // Installs the most promising mounts until no others promise more, and returns the best that were
 // safe. Installing them may cost a speed that the screening allowed, and then others may do better.
 pub fn Screening.favorite(edit self, study: Study, step: Micros) -> List<Fit>? {
+  claim identical(@fits, old @fits) and @by_instrument == old @by_instrument
+  claim if result is some(fits) { is_choice(fits, @fits, @by_instrument) }
+
   var favorite: List<Fit>? = none, best = (Int.max_value(), 0)
   while @propose() is some(choice) and (choice.micros, choice.cents) < best {
+    invariant identical(@fits, old @fits) and @by_instrument == old @by_instrument
+    invariant if favorite is some(fits) { is_choice(fits, @fits, @by_instrument) }
+
     fits = choice.fits.map(at => @fits[at])
     trials = survey.survey(Rig { study, fits, cargo: :installed, step })
     @learn(choice.fits, trials)
@@ -87,6 +100,8 @@ pub fn Screening.favorite(edit self, study: Study, step: Micros) -> List<Fit>? {
 // For each instrument, the fit that comes nearest to having a safe speed on every stretch. Each
 // instrument has to have a fit.
 pub fn Screening.least_strained(self) -> List<Fit> {
+  claim is_choice(result, @fits, @by_instrument)
+
   @by_instrument.map(own => @fits[own.min_by(at => @strain(at)) else panic("it has a fit")])
 }
 

@@ -1,7 +1,7 @@
 // Installs combinations of mounts, to find the one that's quickest, and then cheapest.
 import parallel
 import ./catalog { Mount }
-import ./combinations
+import ./combinations { equips }
 import ./drive { Rig, Watch }
 import ./fit { Fit }
 import ./pace
@@ -19,14 +19,25 @@ pub data Tryout { study: read Study, step: Micros, screening: read Screening }
 // A safe combination, and the time that it needs for all the routes.
 pub data Entry { fits: List<Fit>, micros: Int }
 
+spec fn is_from(best: Entry?, entrants: [List<Fit>], leader: Entry?) -> Bool {
+  identical(best, leader)
+    or (best is some(entry) and any fits in entrants { identical(fits, entry.fits) })
+}
+
 pub fn cents(fits: [Fit]) -> Int { fits.sum(fit => fit.price().units) }
 
 // Changes one instrument's mount at a time, for as long as that does better. Returns none if
 // neither `start` nor any one change to it is safe.
 pub fn Tryout.best_near(self, start: [Fit], catalog: [Mount]) -> Entry? {
+  proved require equips(start, @study.instruments, catalog)
+  claim if result is some(found) { equips(found.fits, @study.instruments, catalog) }
+
   var around = copy start, best: Entry? = none
   loop {
-    found = try @best_of(combinations.neighbors(around, catalog), best)
+    invariant equips(around, @study.instruments, catalog)
+    invariant if best is some(entry) { identical(entry.fits, around) }
+
+    found = try @best_of(combinations.neighbors(around, @study.instruments, catalog), best)
     if found.fits == around { return found }
     around = found.fits
     best = found
@@ -35,6 +46,8 @@ pub fn Tryout.best_near(self, start: [Fit], catalog: [Mount]) -> Entry? {
 
 // Returns the best of the entrants and the leader, which wins a tie, or none if none is safe.
 pub fn Tryout.best_of(self, entrants: [List<Fit>], leader: Entry? = none) -> Entry? {
+  claim is_from(result, entrants, leader)
+
   ranked = entrants.sorted_by(fits => (@likely_micros(fits), cents(fits)))
   var best = leader
   for batch in ranked.chunks(batch_size) {
