@@ -8,7 +8,7 @@ test "the time is the slow model's, whatever was expected, unless it's too long"
   rig = Rig { study, fits, cargo: :installed, step: exhaustive.step }
   likely = study.stretches().map(road => survey.speeds(road.limit_kmh).filter(_ => rng.chance(0.5)))
   expected = exhaustive.score(study, fits).map(score => score.0)
-  expect trip_micros(rig, :all, likely, Int.max_value()) == expected
+  expect trip_micros(rig, :all, likely, none) == expected
   if expected is some(micros) {
     expect trip_micros(rig, :all, likely, micros) == micros
     expect trip_micros(rig, :all, likely, micros - 1) is none

@@ -30,9 +30,13 @@ pub spec fn covers_study(trials: [List<Trial>], rig: Rig) -> Bool {
     and every at in 0..trials.size { covers_route(trials[at], rig, rig.study.routes[at]) }
 }
 
+pub spec fn is_tried(kmh: Kmh, limit: Kmh) -> Bool {
+  kmh == limit or (kmh < limit and kmh % 5 == 0)
+}
+
 // The multiples of 5 km/h that are under the limit, and then the limit itself.
 pub fn speeds(limit: Kmh) -> List<Kmh> {
-  claim every kmh in result { kmh <= limit }
+  claim every kmh: Kmh { result.has(kmh) == is_tried(kmh, limit) }
 
   List.filled_by(limit.ceil_div(kmh_apart), at => Kmh(min((at + 1) * kmh_apart, limit)))
 }

@@ -53,7 +53,7 @@ pub fn Tryout.best_of(self, entrants: [List<Fit>], leader: Entry? = none) -> Ent
   for batch in ranked.chunks(batch_size) {
     times = parallel.map(batch, fits => @trip_micros(fits, :all, micros_to_beat(best, fits)))
     for at, fits in batch {
-      if times[at] is some(micros) and micros <= micros_to_beat(best, fits) {
+      if times[at] is some(micros) and micros <= (micros_to_beat(best, fits) else micros) {
         best = Entry { fits, micros }
       }
     }
@@ -67,13 +67,12 @@ pub fn Tryout.best_of(self, entrants: [List<Fit>], leader: Entry? = none) -> Ent
 pub fn Tryout.any_suits(self, entrants: [List<Fit>], instrument: Size) -> Bool {
   watch = Watch.only(instrument)
   ranked = entrants.sorted_by(fits => @likely_micros(watch.among(fits)))
-  parallel.find_where(ranked, fits => @trip_micros(fits, watch, Int.max_value()) is not none)
-    is not none
+  parallel.find_where(ranked, fits => @trip_micros(fits, watch, none) is not none) is not none
 }
 
 // The longest that these fits may take if they're to be better.
-fn micros_to_beat(best: Entry?, fits: [Fit]) -> Int {
-  some(entry) = best else return Int.max_value()
+fn micros_to_beat(best: Entry?, fits: [Fit]) -> Int? {
+  entry = try best
   if cents(fits) < cents(entry.fits) { entry.micros } else { entry.micros - 1 }
 }
 
@@ -81,7 +80,7 @@ pub fn Tryout.rig(self, fits: [Fit]) -> Rig {
   Rig { study: @study, fits, cargo: :installed, step: @step }
 }
 
-fn Tryout.trip_micros(self, fits: [Fit], watch: Watch, most_micros: Int) -> Int? {
+fn Tryout.trip_micros(self, fits: [Fit], watch: Watch, most_micros: Int?) -> Int? {
   pace.trip_micros(@rig(fits), watch, @screening.likely_speeds(watch.among(fits)), most_micros)
 }
 
