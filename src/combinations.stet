@@ -12,33 +12,79 @@ pub spec fn equips(fits: [Fit], instruments: [Instrument], catalog: [Mount]) -> 
     and every at, fit in fits { fit.is_candidate(instruments[at], catalog) }
 }
 
+spec fn count_candidates(instrument: Instrument, catalog: [Mount]) -> Int {
+  catalog.count(mount => Fit { instrument, mount }.can_park())
+}
+
+pub spec fn count(instruments: [Instrument], catalog: [Mount]) -> Int {
+  claim result >= 0
+
+  last = instruments.last() else return 1
+  count(instruments[..instruments.size - 1], catalog) * count_candidates(last, catalog)
+}
+
+pub spec fn lists(found: [List<Fit>], fits: [Fit]) -> Bool {
+  any each in found { identical(each[..], fits) }
+}
+
 // The instrument on each mount that bears it when parked.
 pub fn candidates(instrument: Instrument, catalog: [Mount]) -> List<Fit> {
   claim every fit in result { fit.is_candidate(instrument, catalog) }
+  claim every fit: Fit {
+    if fit.is_candidate(instrument, catalog) {
+      any each in result { identical(each, fit) }
+    }
+  }
+
+  claim result.size == count_candidates(instrument, catalog)
 
   catalog.map(mount => Fit { instrument, mount }).filter(fit => fit.parked_harm() is none)
 }
 
 // If just one instrument has a choice, then changing one mount at a time tries them all anyway.
 pub fn can_try_all(instruments: [Instrument], catalog: [Mount], most: Size) -> Bool {
+  claim if count(instruments, catalog) <= most { result }
+
   choices = instruments.map(instrument => candidates(instrument, catalog).size)
-  var count = 1
+  var product = 1
 
   // The full count could overflow, and an instrument with no mounts can still bring it to 0.
-  for mounts in choices { count = min(count * mounts, most + 1) }
+  for at, mounts in choices {
+    invariant product == min(count(instruments[..at], catalog), most + 1)
 
-  count <= most or choices.count(mounts => mounts > 1) <= 1
+    product = min(product * mounts, most + 1)
+  }
+
+  product <= most or choices.count(mounts => mounts > 1) <= 1
 }
 
 pub fn all(instruments: [Instrument], catalog: [Mount]) -> List<List<Fit>> {
   claim every fits in result { equips(fits, instruments, catalog) }
+  claim every fits: [Fit] {
+    if equips(fits, instruments, catalog) { lists(result, fits) }
+  }
 
   // Without this, the other instruments' combinations would be listed, and there may be billions.
   if instruments.any(instrument => candidates(instrument, catalog).is_empty()) { return [] }
   last = instruments.last() else return [[]]
   own = candidates(last, catalog)
-  all(instruments[..instruments.size - 1], catalog)
-    .flat_map(others => own.map(fit => others + [fit]))
+  earlier = all(instruments[..instruments.size - 1], catalog)
+  found = earlier.flat_map(others => own.map(fit => others + [fit]))
+  prove every others in earlier {
+    every fit in own { lists(found, others + [fit]) }
+  }
+
+  prove every fits: [Fit] {
+    if equips(fits, instruments, catalog) { lists(found, fits) }
+  } by {
+    spec others = fits[..fits.size - 1]
+    prove equips(others, instruments[..instruments.size - 1], catalog)
+    prove lists(earlier, others)
+    prove any fit in own { identical(fit, fits[fits.size - 1]) }
+    prove identical(others + [fits[fits.size - 1]], fits)
+  }
+
+  found
 }
 
 // The combination itself, and each that differs from it in one instrument's mount.

@@ -8,7 +8,7 @@ import ./screening { Screening }
 import ./study { Study }
 import ./survey
 import ./timestep { Micros }
-import ./tryout { Tryout }
+import ./tryout { Entry, Tryout, is_unbeaten }
 
 // There's a fit for each instrument and a card for each route, in the study's order.
 pub data Plan { fits: List<Fit>, cards: List<Card> }
@@ -40,6 +40,20 @@ pub fn make(
   claim if succeeds { result.is_safe(study, step) }
   claim if succeeds { equips(result.fits, study.instruments, catalog) }
 
+  // **With few enough combinations, no safe one is quicker than the plan, or as quick and cheaper,
+  // and there's a plan if any is safe.**
+  claim if combinations.count(study.instruments, catalog) <= most_to_try {
+    every fits: [Fit] {
+      if equips(fits, study.instruments, catalog) {
+        if succeeds {
+          is_unbeaten(result.entry(), study, step, fits)
+        } else {
+          is_unbeaten(none, study, step, fits)
+        }
+      }
+    }
+  }
+
   var screening = Screening(study, catalog, step)
   can_try_all = combinations.can_try_all(study.instruments, catalog, most_to_try)
   best = if can_try_all {
@@ -50,9 +64,13 @@ pub fn make(
     Tryout { study, step, screening }.best_near(start, catalog)
   }
 
-  fits = best?.fits else fail NoPlan { tried_all: can_try_all, screening }
+  Entry { fits, micros } = best else fail NoPlan { tried_all: can_try_all, screening }
   trials = survey.survey(Rig { study, fits, cargo: :installed, step })
-  Plan { fits, cards: card.cards(trials, fits) else panic("these mounts were found safe") }
+  plan = Plan { fits, cards: card.cards(trials, fits) else panic("these mounts were found safe") }
+  if plan.micros() != micros { panic("stopping a drive early changed its verdict") }
+  plan
 }
+
+spec fn Plan.entry(self) -> Entry { Entry { fits: @fits, micros: @micros() } }
 
 fn Plan.micros(self) -> Int { @cards.sum(card => card.micros()) }

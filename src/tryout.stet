@@ -6,7 +6,7 @@ import ./drive { Rig, Watch }
 import ./fit { Fit }
 import ./pace
 import ./screening { Screening }
-import ./study { Study }
+import ./study { Kmh, Study }
 import ./timestep { Micros }
 
 // This many are tried at once, against the best from before them. It doesn't depend on the number
@@ -24,7 +24,34 @@ spec fn is_from(best: Entry?, entrants: [List<Fit>], leader: Entry?) -> Bool {
     or (best is some(entry) and any fits in entrants { identical(fits, entry.fits) })
 }
 
-pub fn cents(fits: [Fit]) -> Int { fits.sum(fit => fit.price().units) }
+// Whether there's a best entry if these fits are safe at any speeds, and they're then neither
+// quicker than it, nor as quick and cheaper.
+pub spec fn is_unbeaten(best: Entry?, study: Study, step: Micros, fits: [Fit]) -> Bool {
+  every speeds: [Kmh] {
+    if pace.is_safe_trip(speeds, Rig { study, fits, cargo: :installed, step }, :all) {
+      taken = pace.duration(speeds, study.stretches())
+      best is some(entry)
+        and (entry.micros < taken or (entry.micros == taken and cost(entry.fits) <= cost(fits)))
+    }
+  }
+}
+
+spec fn cost(fits: [Fit]) -> Int {
+  fits.sum(fit => fit.mount.price_rand.units * fit.instrument.mounts)
+}
+
+spec fn is_no_worse(best: Entry?, earlier: Entry?) -> Bool {
+  some(had) = earlier else return true
+  best is some(entry)
+    and (entry.micros < had.micros
+      or (entry.micros == had.micros and cost(entry.fits) <= cost(had.fits)))
+}
+
+pub fn cents(fits: [Fit]) -> Int {
+  claim result == cost(fits)
+
+  fits.sum(fit => fit.price().units)
+}
 
 // Changes one instrument's mount at a time, for as long as that does better. Returns none if
 // neither `start` nor any one change to it is safe.
@@ -47,15 +74,34 @@ pub fn Tryout.best_near(self, start: [Fit], catalog: [Mount]) -> Entry? {
 // Returns the best of the entrants and the leader, which wins a tie, or none if none is safe.
 pub fn Tryout.best_of(self, entrants: [List<Fit>], leader: Entry? = none) -> Entry? {
   claim is_from(result, entrants, leader)
+  claim every fits in entrants { is_unbeaten(result, @study, @step, fits) }
 
   ranked = entrants.sorted_by(fits => (@likely_micros(fits), cents(fits)))
+  var best = leader, done = 0
+  while done < ranked.size {
+    invariant 0 <= done <= ranked.size and is_from(best, ranked, leader)
+    invariant every fits in ranked[..done] { is_unbeaten(best, @study, @step, fits) }
+
+    batch = ranked[done..].first_items(batch_size)
+    best = @best_of_batch(batch, best)
+    done += batch.size
+  }
+
+  best
+}
+
+fn Tryout.best_of_batch(self, batch: [List<Fit>], take leader: Entry?) -> Entry? {
+  claim is_from(result, batch, old leader) and is_no_worse(result, old leader)
+  claim every fits in batch { is_unbeaten(result, @study, @step, fits) }
+
+  times = parallel.map(batch, fits => @trip_micros(fits, :all, micros_to_beat(leader, fits)))
   var best = leader
-  for batch in ranked.chunks(batch_size) {
-    times = parallel.map(batch, fits => @trip_micros(fits, :all, micros_to_beat(best, fits)))
-    for at, fits in batch {
-      if times[at] is some(micros) and micros <= (micros_to_beat(best, fits) else micros) {
-        best = Entry { fits, micros }
-      }
+  for at, fits in batch {
+    invariant is_from(best, batch, old leader) and is_no_worse(best, old leader)
+    invariant every earlier in batch[..at] { is_unbeaten(best, @study, @step, earlier) }
+
+    if times[at] is some(micros) and micros <= (micros_to_beat(best, fits) else micros) {
+      best = Entry { fits, micros }
     }
   }
 
