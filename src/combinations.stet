@@ -87,16 +87,47 @@ pub fn all(instruments: [Instrument], catalog: [Mount]) -> List<List<Fit>> {
   found
 }
 
+// Whether they differ in at most one instrument's mount.
+pub spec fn is_neighbor(other: [Fit], fits: [Fit]) -> Bool {
+  any changed in 0..fits.size { differs_only_at(other, fits, changed) }
+}
+
+spec fn differs_only_at(other: [Fit], fits: [Fit], changed: Int) -> Bool {
+  other.size == fits.size and every at, fit in fits { at == changed or identical(other[at], fit) }
+}
+
 // The combination itself, and each that differs from it in one instrument's mount.
 pub fn neighbors(fits: [Fit], instruments: [Instrument], catalog: [Mount]) -> List<List<Fit>> {
   proved require equips(fits, instruments, catalog)
   claim every each in result { equips(each, instruments, catalog) }
+  claim every other: [Fit] {
+    if equips(other, instruments, catalog) and is_neighbor(other, fits) { lists(result, other) }
+  }
 
   var found: List<List<Fit>> = [copy fits]
   for at, instrument in instruments {
-    for other in candidates(instrument, catalog) {
-      if other != fits[at] { found.push(with_fit(fits, at, other)) }
+    invariant every each in found { equips(each, instruments, catalog) }
+    invariant lists(found, fits)
+    invariant every other: [Fit] {
+      every changed in 0..at {
+        if equips(other, instruments, catalog) and differs_only_at(other, fits, changed) {
+          lists(found, other)
+        }
+      }
     }
+
+    others = candidates(instrument, catalog).filter(other => other != fits[at])
+    changes = others.map(other => with_fit(fits, at, other))
+    prove every other: [Fit] {
+      if equips(other, instruments, catalog) and differs_only_at(other, fits, at) {
+        identical(other, fits) or lists(changes, other)
+      }
+    } by {
+      prove identical(with_fit(fits, at, other[at])[..], other)
+      prove if other[at] == fits[at] { identical(other[at], fits[at]) }
+    }
+
+    found.append(changes)
   }
 
   found

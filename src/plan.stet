@@ -54,6 +54,15 @@ pub fn make(
     }
   }
 
+  // **However many there are, changing one instrument's mount never does better.**
+  claim if succeeds {
+    every fits: [Fit] {
+      if equips(fits, study.instruments, catalog) and combinations.is_neighbor(fits, result.fits) {
+        is_unbeaten(result.entry(), study, step, fits)
+      }
+    }
+  }
+
   var screening = Screening(study, catalog, step)
   can_try_all = combinations.can_try_all(study.instruments, catalog, most_to_try)
   best = if can_try_all {

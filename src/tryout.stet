@@ -58,6 +58,13 @@ pub fn cents(fits: [Fit]) -> Int {
 pub fn Tryout.best_near(self, start: [Fit], catalog: [Mount]) -> Entry? {
   proved require equips(start, @study.instruments, catalog)
   claim if result is some(found) { equips(found.fits, @study.instruments, catalog) }
+  claim if result is some(found) {
+    every fits: [Fit] {
+      if equips(fits, @study.instruments, catalog) and combinations.is_neighbor(fits, found.fits) {
+        is_unbeaten(result, @study, @step, fits)
+      }
+    }
+  }
 
   var around = copy start, best: Entry? = none
   loop {
