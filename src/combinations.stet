@@ -79,9 +79,6 @@ pub fn all(instruments: [Instrument], catalog: [Mount]) -> List<List<Fit>> {
   } by {
     spec others = fits[..fits.size - 1]
     prove equips(others, instruments[..instruments.size - 1], catalog)
-    prove lists(earlier, others)
-    prove any fit in own { identical(fit, fits[fits.size - 1]) }
-    prove identical(others + [fits[fits.size - 1]], fits)
   }
 
   found

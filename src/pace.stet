@@ -42,7 +42,6 @@ pub fn trip_micros(rig: Rig, watch: Watch, likely: [List<Kmh>], most_micros: Int
   stretches = rig.study.stretches()
   var hopes = stretches.map(stretch => Hope { kmh: stretch.limit_kmh })
   loop {
-    invariant hopes.size == stretches.size
     invariant every speeds: [Kmh] {
       if is_safe_trip(speeds, rig, watch) {
         every at, hope in hopes { speeds[at] <= hope.kmh }

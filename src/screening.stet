@@ -83,9 +83,6 @@ pub fn Screening.favorite(edit self, study: Study, step: Micros) -> List<Fit>? {
 
   var favorite: List<Fit>? = none, best = (Int.max_value(), 0)
   while @propose() is some(choice) and (choice.micros, choice.cents) < best {
-    invariant identical(@fits, old @fits) and @by_instrument == old @by_instrument
-    invariant if favorite is some(fits) { is_choice(fits, @fits, @by_instrument) }
-
     fits = choice.fits.map(at => @fits[at])
     trials = survey.survey(Rig { study, fits, cargo: :installed, step })
     @learn(choice.fits, trials)

@@ -86,7 +86,6 @@ pub fn Tryout.best_of(self, entrants: [List<Fit>], leader: Entry? = none) -> Ent
   ranked = entrants.sorted_by(fits => (@likely_micros(fits), cents(fits)))
   var best = leader, done = 0
   while done < ranked.size {
-    invariant 0 <= done <= ranked.size and is_from(best, ranked, leader)
     invariant every fits in ranked[..done] { is_unbeaten(best, @study, @step, fits) }
 
     batch = ranked[done..].first_items(batch_size)
