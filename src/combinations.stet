@@ -16,6 +16,7 @@ spec fn count_candidates(instrument: Instrument, catalog: [Mount]) -> Int {
   catalog.count(mount => Fit { instrument, mount }.can_park())
 }
 
+// How many combinations there are.
 pub spec fn count(instruments: [Instrument], catalog: [Mount]) -> Int {
   claim result >= 0
 

@@ -104,14 +104,15 @@ pub fn Screening.least_strained(self) -> List<Fit> {
 
 // The strain on the fit at this position, at the best speed of its worst stretch.
 fn Screening.strain(self, at: Size) -> F64 {
-  @trials
-      .flat_map(
-        route => route.filter_map(
-          trial => trial.runs.map(run => @fits[at].strain(run.peaks[at])).min()
-        )
-      )
-      .max()
-    else panic("a study has a stretch")
+  var worst = 0.0
+  for route in @trials {
+    for trial in route {
+      strains = trial.runs.map(run => @fits[at].strain(run.peaks[at]))
+      worst = max(worst, strains.min() else panic("a stretch has speeds"))
+    }
+  }
+
+  worst
 }
 
 // The best mounts by what's known so far, as positions in `fits`.

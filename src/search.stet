@@ -1,7 +1,8 @@
 // Picks one offer for each instrument, for the least travel time and then the least price.
 //
 // The instruments can't be settled one at a time, since they have to share a speed on each stretch
-// and the safe speeds can have gaps. This is a branch and bound, so its answer is exact.
+// and the safe speeds can have gaps. This is a branch and bound, so its answer is exact for the
+// offers that it's given.
 
 // Bit n is set if a stretch's nth speed is safe, counting from the slowest.
 pub type SpeedSet = u64
