@@ -20,8 +20,9 @@
 ## Other rules that a user would notice
 - The speeds that are tried are the multiples of 5 km/h under the posted limit, and the limit itself. Nothing between them is tried.
 - One set of mounts serves all the routes, and each route's time counts once. An instrument's mounts are all of one kind and share its load equally.
-- A combination is one kind of mount for each instrument, each able to stand parked. It's judged only by how the van drives with those mounts installed. A tie in both time and price may go either way, but the same input always gives the same plan.
-- With more than 1,000 combinations, the search starts from the best that a screening of the catalog finds, and the plan is never worse than that. The screening leaves out the instruments' push on the floor. If it finds nothing safe, the search starts from the mounts that came nearest.
+- A combination of mounts is judged only by how the van drives with those mounts installed. A tie in both time and price may go either way, but the same input always gives the same plan.
+- Any number of combinations are all tried if just one instrument has a choice of mounts.
+- Otherwise, with more than 1,000 combinations, the search starts from the best that a screening of the catalog finds, and the plan is never worse than that. The screening leaves out the instruments' push on the floor. If it finds nothing safe, the search starts from the mounts that came nearest.
 - A refusal says that no mount suits an instrument only if none bears it parked, or if every combination leaves it a stretch with no safe speed, however the other instruments fare. Its figures are with the others on the mounts that came nearest to being safe. The "gentlest" speed is the one with the least shock.
 - If no mount bears some instrument parked, there's no van to drive, so the refusal names only such instruments.
 - Just touching a stop, in either direction, is bottoming out. A load or a shock that equals its limit is allowed.

@@ -30,9 +30,11 @@ Bounces a van and its instruments over rippled and potholed roads, chooses a rub
 
 Slower isn't always gentler. "Avoid" lists the slower speeds that would do harm, so reach the card's speed before the stretch begins. The card only considers the equipment, and the driver still has to judge grip and traffic.
 
-The time step is the longest that's allowed. `--step-us 200` asks for a finer one. Every meter of rough road is driven at every speed, so the example takes about 4 s on four cores, and 120 km of corrugations about a minute. Longer routes, larger catalogs and stiffer mounts take longer.
+The time step is the longest that's allowed. `--step-us 200` asks for a finer one. Every meter of rough road is driven at every speed, so on four cores the example takes about 3 s, five instruments with 60 mounts on its routes about 15 s, and 120 km of corrugations about a minute. Longer routes, larger catalogs and stiffer mounts take longer, and so can explaining why no mount suits.
 
-It exits with 1 if it finds no safe plan, and says which instrument, mount and stretch are in the way. It exits with 2 for a mistake in the input or a time step that's too coarse, and with 3 if the output was lost.
+A combination is one kind of mount for each instrument, each able to stand parked. With 1,000 combinations or fewer, the plan is the best of them all, and there's no plan only if none is safe. With more, it starts from the most promising and changes one instrument's mount at a time, until no such change does better. It may then miss a plan that needs several changes, and if it finds none, it says that there may still be one. A shorter catalog brings the number down.
+
+It exits with 1 if it finds no safe plan, and says which instrument, mount and stretch are in the way, and which mounts the other instruments had. It exits with 2 for a mistake in the input or a time step that's too coarse, and with 3 if the output was lost.
 
 ## What to enter
 Copy the two files in example/. Each number's unit is in its name, and one that's out of range is reported with its place.
@@ -55,7 +57,15 @@ The CSV file has a row for each kind of mount, with the figures for a single one
 - The time step fits at least 20 times into a cycle of any mount in the catalog, on its stops, under any instrument. A coarser one is refused.
 - The force of the road on a tire is never negative.
 
+**Proved,** of the search, which judges a speed by a drive that stops at the first harm:
+- With 1,000 combinations or fewer, none that's safe at any of the speeds that are tried is quicker than the plan, or as quick and cheaper. It's refused only if none is safe.
+- However many there are, changing one instrument's mount never gives a quicker safe plan, or a cheaper one that's as quick.
+
+That the cards take the time that the search found is checked on every run.
+
 **Only tested:**
 - That the parked sag, the simulation and its peaks are worked out correctly. The simulation is within 0.5% of the textbook formula on small ripples, and within 1% of a separately written model with wheels lifting and mounts on their stops. It hasn't been compared with a real van.
-- That a plan is found, and is the quickest and cheapest. The search is compared with trying every combination. It only sees the mounts that pass a screening, which NOTES.md describes.
+- That a drive which stops at the first harm gives the same verdict as a whole one. Plans for drawn studies are also compared with driving every combination to the end at every speed.
+- That with more than 1,000 combinations, the plan is no worse than the best that the screening finds, which NOTES.md describes.
+- That a refusal, and a card's notes on other speeds, are true of the van with its mounts installed. Refusals of drawn studies are checked against driving every combination.
 - The time step's limits for the van and the road, reading the files, and printing the plan.
