@@ -9,6 +9,22 @@ pub data Fit { instrument: Instrument, mount: Mount }
 // the instrument's weight. The shock doesn't.
 pub data Peaks { shock_g: F64, load_kg: F64, deflection_mm: F64 }
 
+// Orders figures from mild to grave. A NaN is the gravest, since it counts as harm.
+pub spec fn is_at_least(figure: F64, other: F64) -> Bool { figure.is_nan() or other <= figure }
+
+pub spec fn is_greater_of(figure: F64, a: F64, b: F64) -> Bool {
+  is_at_least(figure, a)
+    and is_at_least(figure, b)
+    and (is_at_least(a, figure) or is_at_least(b, figure))
+}
+
+// Whether each figure is the greater of those in `a` and `b`.
+pub spec fn Peaks.is_worse_of(self, a: Peaks, b: Peaks) -> Bool {
+  is_greater_of(@shock_g, a.shock_g, b.shock_g)
+    and is_greater_of(@load_kg, a.load_kg, b.load_kg)
+    and is_greater_of(@deflection_mm, a.deflection_mm, b.deflection_mm)
+}
+
 // The words follow an instrument's name.
 pub table Harm | words: Str {
   bottoms_out  | "bottoms out"

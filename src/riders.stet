@@ -3,11 +3,15 @@
 // A catalog can make hundreds of these, and each takes every time step, so they're kept four to a
 // record, where one vector instruction can move all four.
 import ./chassis { Chassis, Push }
-import ./fit { Fit, Peaks }
+import ./fit { Fit, Peaks, is_greater_of }
 import ./motion { Motion, Spring, gravity }
+import ./study { MountCount }
+
+part proofs/riders
 
 const lanes = 4
 type Lanes = [F64; lanes]
+type Lane = Int where 0 <= it < lanes
 
 // They're kept half a step ahead of the chassis, predicted but not yet corrected, since the chassis
 // needs their forces first.
@@ -31,9 +35,44 @@ type Group {
   most_force: Lanes = [0.0; lanes],
 }
 
+// Whether each fit has a lane, in order, that bears its weight.
+pub spec fn Riders.carries(self, fits: [Fit]) -> Bool {
+  fits.size <= @groups.size * lanes and every at, fit in fits {
+    identical(@groups[at / lanes].weight[at % lanes], F64(fit.instrument.mass_kg) * gravity)
+  }
+}
+
+// What the fit at this position is going through at this moment.
+pub spec fn Riders.reading(self, at: Size, fit: Fit) -> Peaks {
+  require at < @groups.size * lanes
+
+  @groups[at / lanes].reading(at % lanes, fit.instrument.mounts)
+}
+
+spec fn Group.reading(self, lane: Lane, mounts: MountCount) -> Peaks {
+  Peaks {
+    shock_g: max(@force[lane] - @weight[lane], @weight[lane] - @force[lane]) / @weight[lane],
+    load_kg: @force[lane].abs() / 9.80665 / F64(mounts),
+    deflection_mm: @squeeze[lane].abs() * 1000.0,
+  }
+}
+
 pub fn Riders.new(fits: [Fit], chassis: Chassis) -> Riders {
+  claim result.carries(fits)
+
+  // The peaks start as the parked readings.
+  claim every at, fit in fits {
+    parked = result.reading(at, fit)
+    result.peaks(at, fit).is_worse_of(parked, parked)
+  }
+
   var groups = List.filled(fits.size.ceil_div(lanes), Group {})
-  for at, fit in fits { groups[at / lanes].park(at % lanes, fit, chassis) }
+  for at, fit in fits {
+    invariant every done in 0..at { groups[done / lanes].is_fresh(done % lanes) }
+
+    groups[at / lanes].park(at % lanes, fit, chassis)
+  }
+
   Riders { groups }
 }
 
@@ -71,7 +110,20 @@ pub fn Riders.push(self) -> Push {
 
 // `bounce` and `pitch` are the body's accelerations at the end of the chassis's step.
 pub simd fn Riders.step(edit self, bounce: F64, pitch: F64, seconds: F64) {
-  for edit group in @groups {
+  // **Peaks only grow, and just far enough to take in the new reading.**
+  claim every fits: [Fit] {
+    if (old self).carries(fits) {
+      @carries(fits) and every at, fit in fits {
+        @peaks(at, fit).is_worse_of((old self).peaks(at, fit), @reading(at, fit))
+      }
+    }
+  }
+
+  for at, edit group in @groups {
+    invariant every done in 0..at {
+      every lane in 0..lanes { @groups[done].follows((old @groups)[done], lane) }
+    }
+
     for lane in 0..lanes { group.step(lane, bounce, pitch, seconds) }
   }
 }
@@ -107,12 +159,14 @@ inline fn Group.step(edit self, lane: Size, bounce: F64, pitch: F64, seconds: F6
 
 // The worst so far for `fit`, which was at this position in the list given to `new`.
 pub fn Riders.peaks(self, at: Size, fit: Fit) -> Peaks {
-  group = @groups[at / lanes]
-  lane = at % lanes
-  (weight, least, most) = (group.weight[lane], group.least_force[lane], group.most_force[lane])
+  @groups[at / lanes].peaks(at % lanes, fit.instrument.mounts)
+}
+
+fn Group.peaks(self, lane: Lane, mounts: MountCount) -> Peaks {
+  (weight, least, most) = (@weight[lane], @least_force[lane], @most_force[lane])
   Peaks {
     shock_g: max(most - weight, weight - least) / weight,
-    load_kg: max(most, -least) / gravity / F64(fit.instrument.mounts),
-    deflection_mm: group.peak_squeeze[lane] * 1000.0,
+    load_kg: max(most, -least) / gravity / F64(mounts),
+    deflection_mm: @peak_squeeze[lane] * 1000.0,
   }
 }
