@@ -1,10 +1,12 @@
 // Drives the van over one stretch at one speed, and records what that does to each Fit.
 import ./chassis { Chassis, Push }
-import ./fit { Fit, Peaks }
+import ./fit { Fit, Peaks, is_at_least }
 import ./riders { Riders }
 import ./road { Road }
 import ./study { Kmh, Stretch, Study }
 import ./timestep { Micros }
+
+part proofs/drive
 
 // The van rolls on over level road for this long, since the worst swing may come after the last
 // bump.
@@ -42,7 +44,23 @@ pub fn Watch.among(self, fits: [Fit]) -> [Fit] {
   }
 }
 
+pub spec fn Watch.includes(self, at: Int) -> Bool {
+  match self {
+    :all => true
+    :only(watched) => at == watched
+  }
+}
+
+spec fn Watch.finds_harm(self, run: Run, fits: [Fit]) -> Bool {
+  require run.peaks.size == fits.size
+
+  any at, fit in fits { @includes(at) and not fit.withstands(run.peaks[at]) }
+}
+
 pub fn Watch.sees_harm(self, run: Run, fits: [Fit]) -> Bool {
+  require run.peaks.size == fits.size
+  claim result == @finds_harm(run, fits)
+
   match self {
     :all => not run.is_safe(fits)
     :only(at) => fits[at].harm(run.peaks[at]) is not none
@@ -58,45 +76,164 @@ pub type Cargo =
 // Everything about a drive but its road and its speed.
 pub data Rig { study: read Study, fits: [Fit], cargo: Cargo, step: Micros }
 
+// What the fit at this position is going through, `count` time steps into a drive.
+pub spec fn Rig.reading(self, stretch: Stretch, kmh: Kmh, at: Size, count: Size) -> Peaks {
+  opaque
+
+  require at < @fits.size
+
+  @after(stretch, kmh, count).riders.reading(at, @fits[at])
+}
+
+spec fn Rig.after(self, stretch: Stretch, kmh: Kmh, count: Size) -> Drive {
+  claim result.kmh == kmh and result.riders.carries(@fits)
+
+  if count == 0 { return Drive(self, stretch, kmh) }
+  var drive = @after(stretch, kmh, count - 1)
+  drive.step(count)
+  drive
+}
+
+// Whether each watched fit keeps all its limits at every time step of the whole drive.
+pub spec fn Rig.is_harmless(self, stretch: Stretch, kmh: Kmh, watch: Watch) -> Bool {
+  opaque
+
+  every at in 0..@fits.size {
+    if watch.includes(at) { @spares(stretch, kmh, at, @steps(stretch, kmh)) }
+  }
+}
+
+spec fn Rig.spares(self, stretch: Stretch, kmh: Kmh, at: Size, steps: Size) -> Bool {
+  require at < @fits.size
+
+  every count in 0..=steps { @fits[at].withstands(@reading(stretch, kmh, at, count)) }
+}
+
+// Whether each of the run's peaks is the greatest reading in a drive's first `steps`.
+pub spec fn Run.records(self, rig: Rig, stretch: Stretch, steps: Size) -> Bool {
+  opaque
+
+  @peaks.size == rig.fits.size
+    and every at, peaks in @peaks { rig.is_worst(peaks, stretch, @kmh, at, steps) }
+}
+
+spec fn Rig.is_worst(
+  self,
+  peaks: Peaks,
+  stretch: Stretch,
+  kmh: Kmh,
+  at: Size,
+  steps: Size,
+) -> Bool {
+  require at < @fits.size
+
+  (every count in 0..=steps { peaks.covers(@reading(stretch, kmh, at, count)) })
+    and (any count in 0..=steps {
+      is_at_least(@reading(stretch, kmh, at, count).shock_g, peaks.shock_g)
+    })
+    and (any count in 0..=steps {
+      is_at_least(@reading(stretch, kmh, at, count).load_kg, peaks.load_kg)
+    })
+    and any count in 0..=steps {
+      is_at_least(@reading(stretch, kmh, at, count).deflection_mm, peaks.deflection_mm)
+    }
+}
+
 pub fn Rig.drive(self, stretch: Stretch, kmh: Kmh) -> Run {
   claim result.kmh == kmh and result.peaks.size == @fits.size
 
-  @drive_until(stretch, kmh, _ => false)
+  // **The peaks cover every time step, and each was really reached.**
+  claim result.records(self, stretch, @steps(stretch, kmh))
+  claim result.spares(@fits) == @is_harmless(stretch, kmh, :all)
+
+  @drive_until(stretch, kmh, none)
 }
 
-// Whether `drive` would do no harm. Peaks only grow, so this stops at the first harm that it sees,
-// which is usually within the first few bumps.
+// Peaks only grow, so this stops at the first harm that it sees, which is usually within the first
+// few bumps.
 pub fn Rig.is_safe(self, stretch: Stretch, kmh: Kmh, watch: Watch = :all) -> Bool {
-  run = @drive_until(stretch, kmh, so_far => watch.sees_harm(so_far, @fits))
-  not watch.sees_harm(run, @fits)
+  // **Stopping early never changes the verdict.**
+  claim result == @is_harmless(stretch, kmh, watch)
+
+  not watch.sees_harm(@drive_until(stretch, kmh, watch), @fits)
+}
+
+// Drives to the end, unless there's a watch and it sees harm.
+fn Rig.drive_until(self, stretch: Stretch, kmh: Kmh, watch: Watch?) -> Run {
+  claim result.kmh == kmh and result.peaks.size == @fits.size
+  claim if watch is none { result.records(self, stretch, @steps(stretch, kmh)) }
+  claim (watch else :all).finds_harm(result, @fits)
+    == not @is_harmless(stretch, kmh, watch else :all)
+
+  steps = @steps(stretch, kmh)
+  var drive = Drive(self, stretch, kmh), count: Size = 0
+  while count < steps {
+    invariant identical(drive, @after(stretch, kmh, count))
+
+    count += 1
+    drive.step(count)
+    if count % steps_per_look == 0 and watch is some(watching) {
+      if watching.sees_harm(drive.run(@fits), @fits) { break }
+    }
+  }
+
+  run = drive.run(@fits)
+  prove every at in 0..@fits.size { @is_worst(run.peaks[at], stretch, kmh, at, count) } by {
+    peaks_are_the_worst(self, stretch, kmh, at, count)
+  }
+
+  proof peaks_settle_harm(self, stretch, run, count, watch else :all)
+  run
+}
+
+// How many time steps a whole drive takes.
+pub fn Rig.steps(self, stretch: Stretch, kmh: Kmh) -> Size {
+  meters = Road(stretch, @study.van.tire_radius_mm).rough_until() + Chassis(@study).wheelbase()
+  duration = meters / (F64(kmh) / 3.6) + run_out_seconds
+  (duration / (F64(@step) / 1e6)).ceil().to_int() else panic("a stretch's length has a range")
+}
+
+// A drive in progress.
+type Drive {
+  road: Road,
+  kmh: Kmh,
+  speed: F64,
+  seconds: F64,  // of one time step
+  cargo: Cargo,
+  chassis: Chassis,
+  riders: Riders,
+  wheels_lift: Bool = false,
 }
 
 // The van starts settled, with its front axle at the start of the stretch.
-fn Rig.drive_until(self, stretch: Stretch, kmh: Kmh, should_stop: fn(Run) -> Bool) -> Run {
-  claim result.kmh == kmh and result.peaks.size == @fits.size
-
-  road = Road(stretch, @study.van.tire_radius_mm)
-  var chassis = Chassis(@study), wheels_lift = false
-  var riders = Riders(@fits, chassis)
-  seconds = F64(@step) / 1e6
-  speed = F64(kmh) / 3.6
-  duration = (road.rough_until() + chassis.wheelbase()) / speed + run_out_seconds
-  steps = (duration / seconds).ceil().to_int() else panic("a stretch's length has a range")
-  for count in 1..=steps {
-    push = match @cargo {
-      :installed => riders.push()
-      :alternatives => Push {}
-    }
-
-    chassis.step(road, F64(count) * seconds * speed, push, seconds)
-    wheels_lift = wheels_lift or chassis.has_wheels_in_air()
-    riders.step(chassis.bounce.acceleration, chassis.pitch.acceleration, seconds)
-    if count % steps_per_look == 0 and should_stop(@run(kmh, riders, wheels_lift)) { break }
+fn Drive.new(rig: Rig, stretch: Stretch, kmh: Kmh) -> Drive {
+  chassis = Chassis(rig.study)
+  Drive {
+    road: Road(stretch, rig.study.van.tire_radius_mm),
+    kmh,
+    speed: F64(kmh) / 3.6,
+    seconds: F64(rig.step) / 1e6,
+    cargo: rig.cargo,
+    chassis,
+    riders: Riders(rig.fits, chassis),
   }
-
-  @run(kmh, riders, wheels_lift)
 }
 
-fn Rig.run(self, kmh: Kmh, riders: Riders, wheels_lift: Bool) -> Run {
-  Run { kmh, peaks: List.filled_by(@fits.size, at => riders.peaks(at, @fits[at])), wheels_lift }
+// Takes the time step with this number, counting from 1.
+fn Drive.step(edit self, count: Size) {
+  claim never panics
+
+  push = match @cargo {
+    :installed => @riders.push()
+    :alternatives => Push {}
+  }
+
+  @chassis.step(@road, F64(count) * @seconds * @speed, push, @seconds)
+  @wheels_lift = @wheels_lift or @chassis.has_wheels_in_air()
+  @riders.step(@chassis.bounce.acceleration, @chassis.pitch.acceleration, @seconds)
+}
+
+fn Drive.run(self, fits: [Fit]) -> Run {
+  peaks = List.filled_by(fits.size, at => @riders.peaks(at, fits[at]))
+  Run { kmh: @kmh, peaks, wheels_lift: @wheels_lift }
 }

@@ -116,3 +116,10 @@ test "harm that comes late in a drive is seen, however slight" {
   fits = [Fit { ..roomy, instrument: Instrument { ..scope, shock_limit_g } }]
   expect Rig { study, fits, cargo: :installed, step: 1000 }.is_safe(road, 30) == is_safe
 }
+
+test "a drive lasts until 5 s after the rear axle has left the rough road" {
+  // At 10 m/s, 10 m of road and a wheelbase of 3.6 m take 1.36 s, and 6.36 s is 9,085.7 steps.
+  study = one_route([scope], [crater])
+  expect Rig { study, fits: [scope_on_cups], cargo: :installed, step: 700 }.steps(crater, 36)
+    == 9086
+}

@@ -18,6 +18,12 @@ pub spec fn is_greater_of(figure: F64, a: F64, b: F64) -> Bool {
     and (is_at_least(a, figure) or is_at_least(b, figure))
 }
 
+pub spec fn Peaks.covers(self, other: Peaks) -> Bool {
+  is_at_least(@shock_g, other.shock_g)
+    and is_at_least(@load_kg, other.load_kg)
+    and is_at_least(@deflection_mm, other.deflection_mm)
+}
+
 // Whether each figure is the greater of those in `a` and `b`.
 pub spec fn Peaks.is_worse_of(self, a: Peaks, b: Peaks) -> Bool {
   is_greater_of(@shock_g, a.shock_g, b.shock_g)

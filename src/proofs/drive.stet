@@ -1,0 +1,32 @@
+// Why a drive's peaks speak for all of its time steps.
+part of drive
+
+proof fn peaks_are_the_worst(rig: Rig, stretch: Stretch, kmh: Kmh, at: Size, count: Size) {
+  require at < rig.fits.size
+
+  spec peaks = rig.after(stretch, kmh, count).riders.peaks(at, rig.fits[at])
+  claim rig.is_worst(peaks, stretch, kmh, at, count)
+
+  reading = rig.reading(stretch, kmh, at, count)
+  if count == 0 {
+    prove peaks.is_worse_of(reading, reading)
+  } else {
+    peaks_are_the_worst(rig, stretch, kmh, at, count - 1)
+    earlier = rig.after(stretch, kmh, count - 1).riders.peaks(at, rig.fits[at])
+    prove peaks.is_worse_of(earlier, reading)
+  }
+}
+
+// Harm in the first steps is harm in the whole drive, but only a whole one shows that there's none.
+proof fn peaks_settle_harm(rig: Rig, stretch: Stretch, run: Run, count: Size, watch: Watch) {
+  require run.records(rig, stretch, count), run.peaks.size == rig.fits.size
+  require count <= rig.steps(stretch, run.kmh)
+  require count == rig.steps(stretch, run.kmh) or watch.finds_harm(run, rig.fits)
+  claim watch.finds_harm(run, rig.fits) == not rig.is_harmless(stretch, run.kmh, watch)
+
+  prove every at, fit in rig.fits {
+    fit.withstands(run.peaks[at]) == rig.spares(stretch, run.kmh, at, count)
+  } by {
+    prove rig.is_worst(run.peaks[at], stretch, run.kmh, at, count)
+  }
+}
