@@ -1,8 +1,8 @@
 // Turns the trials of the installed mounts into a speed for each stretch.
-import ./drive { Run }
+import ./drive { Rig, Run }
 import ./fit { Fit }
-import ./study { Kmh, Meters, Stretch }
-import ./survey { Trial }
+import ./study { Kmh, Meters, Route, Stretch }
+import ./survey { Trial, is_blocked, is_impassable, is_run_of, is_tried }
 
 pub data Leg {
   stretch: Stretch,
@@ -14,56 +14,115 @@ pub data Leg {
 // A route's legs, in its order.
 pub data Card { legs: List<Leg> }
 
-// Whether the leg's run is one of the trial's, and did no harm.
-pub spec fn Leg.is_safe_pick(self, trial: Trial, fits: [Fit]) -> Bool {
-  identical(@stretch, trial.stretch)
-    and @run.spares(fits)
-    and any run in trial.runs { identical(run, @run) }
+// Whether the leg's speed is the fastest harmless one of those that are tried.
+pub spec fn Leg.is_fastest(self, rig: Rig) -> Bool {
+  is_tried(@run.kmh, @stretch.limit_kmh)
+    and rig.is_harmless(@stretch, @run.kmh, :all)
+    and every kmh: Kmh {
+      if is_tried(kmh, @stretch.limit_kmh) and kmh > @run.kmh {
+        not rig.is_harmless(@stretch, kmh, :all)
+      }
+    }
 }
 
-pub spec fn Card.has_safe_picks(self, trials: [Trial], fits: [Fit]) -> Bool {
-  @legs.size == trials.size
-    and every at in 0..trials.size { @legs[at].is_safe_pick(trials[at], fits) }
+// **Of the slower speeds that are tried, `avoid` has each one that does harm, and no other.**
+pub spec fn Leg.lists_harmful_speeds(self, rig: Rig) -> Bool {
+  every kmh: Kmh {
+    is_slower = is_tried(kmh, @stretch.limit_kmh) and kmh < @run.kmh
+    @avoid.has(kmh) == (is_slower and not rig.is_harmless(@stretch, kmh, :all))
+  }
+}
+
+spec fn Leg.shows_next_speed(self, rig: Rig) -> Bool {
+  some(next) = @next_faster else return @run.kmh == @stretch.limit_kmh
+  next.kmh == min(@run.kmh + 5, @stretch.limit_kmh)
+    and is_run_of(next, rig, @stretch)
+    and not next.spares(rig.fits)
+}
+
+// Whether all that the leg says is true of this rig on this stretch.
+pub spec fn Leg.is_of(self, rig: Rig, stretch: Stretch) -> Bool {
+  opaque
+
+  identical(@stretch, stretch)
+    and is_run_of(@run, rig, stretch)
+    and @run.spares(rig.fits)
+    and @is_fastest(rig)
+    and @lists_harmful_speeds(rig)
+    and @shows_next_speed(rig)
+}
+
+pub spec fn Card.is_of(self, rig: Rig, route: Route) -> Bool {
+  @legs.size == route.stretches.size
+    and every at, stretch in route.stretches { @legs[at].is_of(rig, stretch) }
+}
+
+pub spec fn covers_study(cards: [Card], rig: Rig) -> Bool {
+  cards.size == rig.study.routes.size
+    and every at, route in rig.study.routes { cards[at].is_of(rig, route) }
 }
 
 // Returns a card for each route's trials, or none if some stretch has no safe speed.
-pub fn cards(trials: [List<Trial>], fits: [Fit]) -> List<Card>? {
-  claim if result is some(found) {
-    found.size == trials.size
-      and every at in 0..trials.size { found[at].has_safe_picks(trials[at], fits) }
+pub fn cards(trials: [List<Trial>], rig: Rig) -> List<Card>? {
+  proved require survey.covers_study(trials, rig)
+  claim if result is some(found) { covers_study(found, rig) }
+  claim if result is none {
+    any route in rig.study.routes { is_blocked(route, rig, :all) }
   }
 
   var cards = List<Card>()
-  for route in trials { cards.push(try card(route, fits)) }
+  for route in trials { cards.push(try card(route, rig)) }
 
   cards
 }
 
-fn card(trials: [Trial], fits: [Fit]) -> Card? {
-  claim if result is some(found) { found.has_safe_picks(trials, fits) }
+fn card(trials: [Trial], rig: Rig) -> Card? {
+  proved require every trial in trials { trial.is_of(rig, trial.stretch) }
+  claim if result is some(found) {
+    found.legs.size == trials.size
+      and every at, trial in trials { found.legs[at].is_of(rig, trial.stretch) }
+  }
+
+  claim if result is none {
+    any trial in trials { is_impassable(trial.stretch, rig, :all) }
+  }
 
   var legs = List<Leg>()
-  for trial in trials { legs.push(try leg(trial, fits)) }
+  for trial in trials { legs.push(try leg(trial, rig)) }
 
   Card { legs }
 }
 
 // Takes the fastest speed that's safe for all the fits. Slower isn't always gentler, so the search
 // can't stop at the first harm on the way up.
-fn leg(trial: Trial, fits: [Fit]) -> Leg? {
-  claim if result is some(found) { found.is_safe_pick(trial, fits) }
+fn leg(trial: Trial, rig: Rig) -> Leg? {
+  claim if trial.is_of(rig, trial.stretch) {
+    if result is some(found) {
+      found.is_of(rig, trial.stretch)
+    } else {
+      is_impassable(trial.stretch, rig, :all)
+    }
+  }
 
   // A stretch is never given up on while it has a safe speed.
   claim if result is none {
-    every run in trial.runs { not run.spares(fits) }
+    every run in trial.runs { not run.spares(rig.fits) }
   }
 
-  at = try trial.runs.find_last_where(run => run.is_safe(fits))
+  // Each speed that's tried has a run.
+  prove every kmh: Kmh {
+    if trial.is_of(rig, trial.stretch) and is_tried(kmh, trial.stretch.limit_kmh) {
+      run = trial.runs[(kmh - 1) / 5]
+      run.kmh == kmh and run.spares(rig.fits) == rig.is_harmless(trial.stretch, kmh, :all)
+    }
+  }
+
+  at = try trial.runs.find_last_where(run => run.is_safe(rig.fits))
   Leg {
     stretch: trial.stretch,
     run: trial.runs[at],
     next_faster: trial.runs.get(at + 1),
-    avoid: trial.runs[..at].filter(run => not run.is_safe(fits)).map(run => run.kmh),
+    avoid: trial.runs[..at].filter(run => not run.is_safe(rig.fits)).map(run => run.kmh),
   }
 }
 

@@ -165,7 +165,7 @@ fn Rig.drive_until(self, stretch: Stretch, kmh: Kmh, watch: Watch?) -> Run {
   claim (watch else :all).finds_harm(result, @fits)
     == not @is_harmless(stretch, kmh, watch else :all)
 
-  steps = @steps(stretch, kmh)
+  steps = @count_steps(stretch, kmh) else panic("a stretch's length has a range")
   var drive = Drive(self, stretch, kmh), count: Size = 0
   while count < steps {
     invariant identical(drive, @after(stretch, kmh, count))
@@ -187,10 +187,18 @@ fn Rig.drive_until(self, stretch: Stretch, kmh: Kmh, watch: Watch?) -> Run {
 }
 
 // How many time steps a whole drive takes.
-pub fn Rig.steps(self, stretch: Stretch, kmh: Kmh) -> Size {
+pub spec fn Rig.steps(self, stretch: Stretch, kmh: Kmh) -> Size {
+  opaque
+
+  @count_steps(stretch, kmh) else 0
+}
+
+fn Rig.count_steps(self, stretch: Stretch, kmh: Kmh) -> Size? {
+  claim never panics
+
   meters = Road(stretch, @study.van.tire_radius_mm).rough_until() + Chassis(@study).wheelbase()
   duration = meters / (F64(kmh) / 3.6) + run_out_seconds
-  (duration / (F64(@step) / 1e6)).ceil().to_int() else panic("a stretch's length has a range")
+  Size.of(try (duration / (F64(@step) / 1e6)).ceil().to_int())
 }
 
 // A drive in progress.

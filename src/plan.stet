@@ -26,6 +26,7 @@ spec fn Plan.is_safe(self, study: Study, step: Micros) -> Bool {
       identical(leg.stretch, stretch)
         and survey.is_run_of(leg.run, rig, stretch)
         and leg.run.spares(@fits)
+        and rig.is_harmless(stretch, leg.run.kmh, :all)
     }
   }
 }
@@ -39,6 +40,12 @@ pub fn make(
   proved require timestep.resolves_all(step, study, catalog)
   claim if succeeds { result.is_safe(study, step) }
   claim if succeeds { equips(result.fits, study.instruments, catalog) }
+
+  // **Each card has the fastest harmless speeds, and says to avoid just the slower ones that do
+  // harm.**
+  claim if succeeds {
+    card.covers_study(result.cards, Rig { study, fits: result.fits, cargo: :installed, step })
+  }
 
   // **With few enough combinations, no safe one is quicker than the plan, or as quick and cheaper,
   // and there's a plan if any is safe.**
@@ -74,8 +81,12 @@ pub fn make(
   }
 
   Entry { fits, micros } = best else fail NoPlan { tried_all: can_try_all, screening }
-  trials = survey.survey(Rig { study, fits, cargo: :installed, step })
-  plan = Plan { fits, cards: card.cards(trials, fits) else panic("these mounts were found safe") }
+  rig = Rig { study, fits, cargo: :installed, step }
+  plan = Plan {
+    fits,
+    cards: card.cards(survey.survey(rig), rig) else panic("these mounts were found safe"),
+  }
+
   if plan.micros() != micros { panic("stopping a drive early changed its verdict") }
   plan
 }

@@ -84,9 +84,10 @@ pub fn Screening.favorite(edit self, study: Study, step: Micros) -> List<Fit>? {
   var favorite: List<Fit>? = none, best = (Int.max_value(), 0)
   while @propose() is some(choice) and (choice.micros, choice.cents) < best {
     fits = choice.fits.map(at => @fits[at])
-    trials = survey.survey(Rig { study, fits, cargo: :installed, step })
+    rig = Rig { study, fits, cargo: :installed, step }
+    trials = survey.survey(rig)
     @learn(choice.fits, trials)
-    cards = card.cards(trials, fits) else continue
+    cards = card.cards(trials, rig) else continue
     score = (cards.sum(card => card.micros()), choice.cents)
     if score < best { (favorite, best) = (fits, score) }
   }

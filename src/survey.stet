@@ -1,6 +1,6 @@
 // Drives every stretch of every route at each speed that its card could show.
 import parallel
-import ./drive { Rig, Run }
+import ./drive { Rig, Run, Watch }
 import ./study { Kmh, Route, Stretch }
 
 // A driver can't hold a speed on gravel more closely than this.
@@ -9,15 +9,22 @@ const kmh_apart = 5
 // A stretch, with a run for each of its speeds, slowest first.
 pub data Trial { stretch: Stretch, runs: List<Run> }
 
-// Whether the trial is of this stretch, and each run is the rig's own, within the posted limit.
+// Whether the trial is of this stretch, and has the rig's own run at each speed that's tried.
 pub spec fn Trial.is_of(self, rig: Rig, stretch: Stretch) -> Bool {
-  identical(@stretch, stretch) and every run in @runs { is_run_of(run, rig, stretch) }
+  identical(@stretch, stretch)
+    and @runs.size == stretch.limit_kmh.ceil_div(5)
+    and every at, run in @runs {
+      run.kmh == min((at + 1) * 5, stretch.limit_kmh) and is_run_of(run, rig, stretch)
+    }
 }
 
 pub spec fn is_run_of(run: Run, rig: Rig, stretch: Stretch) -> Bool {
   1 <= run.kmh <= stretch.limit_kmh
     and run.peaks.size == rig.fits.size
+    and rig.drive(stretch, run.kmh) returns _
     and identical(run, rig.drive(stretch, run.kmh))
+    and run.records(rig, stretch, rig.steps(stretch, run.kmh))
+    and run.spares(rig.fits) == rig.is_harmless(stretch, run.kmh, :all)
 }
 
 pub spec fn covers_route(trials: [Trial], rig: Rig, route: Route) -> Bool {
@@ -32,6 +39,17 @@ pub spec fn covers_study(trials: [List<Trial>], rig: Rig) -> Bool {
 
 pub spec fn is_tried(kmh: Kmh, limit: Kmh) -> Bool {
   kmh == limit or (kmh < limit and kmh % 5 == 0)
+}
+
+// Whether every speed that's tried does harm.
+pub spec fn is_impassable(stretch: Stretch, rig: Rig, watch: Watch) -> Bool {
+  every kmh: Kmh {
+    not (is_tried(kmh, stretch.limit_kmh) and rig.is_harmless(stretch, kmh, watch))
+  }
+}
+
+pub spec fn is_blocked(route: Route, rig: Rig, watch: Watch) -> Bool {
+  any stretch in route.stretches { is_impassable(stretch, rig, watch) }
 }
 
 // The multiples of 5 km/h that are under the limit, and then the limit itself.
