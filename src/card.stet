@@ -14,17 +14,6 @@ pub data Leg {
 // A route's legs, in its order.
 pub data Card { legs: List<Leg> }
 
-// Whether the leg's speed is the fastest harmless one of those that are tried.
-pub spec fn Leg.is_fastest(self, rig: Rig) -> Bool {
-  is_tried(@run.kmh, @stretch.limit_kmh)
-    and rig.is_harmless(@stretch, @run.kmh, :all)
-    and every kmh: Kmh {
-      if is_tried(kmh, @stretch.limit_kmh) and kmh > @run.kmh {
-        not rig.is_harmless(@stretch, kmh, :all)
-      }
-    }
-}
-
 // **Of the slower speeds that are tried, `avoid` has each one that does harm, and no other.**
 pub spec fn Leg.lists_harmful_speeds(self, rig: Rig) -> Bool {
   every kmh: Kmh {
@@ -47,7 +36,7 @@ pub spec fn Leg.is_of(self, rig: Rig, stretch: Stretch) -> Bool {
   identical(@stretch, stretch)
     and is_run_of(@run, rig, stretch)
     and @run.spares(rig.fits)
-    and @is_fastest(rig)
+    and survey.is_fastest(@run.kmh, stretch, rig, :all)
     and @lists_harmful_speeds(rig)
     and @shows_next_speed(rig)
 }
@@ -66,9 +55,7 @@ pub spec fn covers_study(cards: [Card], rig: Rig) -> Bool {
 pub fn cards(trials: [List<Trial>], rig: Rig) -> List<Card>? {
   proved require survey.covers_study(trials, rig)
   claim if result is some(found) { covers_study(found, rig) }
-  claim if result is none {
-    any route in rig.study.routes { is_blocked(route, rig, :all) }
-  }
+  claim (result is none) == is_blocked(rig, :all)
 
   var cards = List<Card>()
   for route in trials { cards.push(try card(route, rig)) }
@@ -126,7 +113,15 @@ fn leg(trial: Trial, rig: Rig) -> Leg? {
   }
 }
 
-pub fn Card.micros(self) -> Int { @legs.sum(leg => leg.micros()) }
+pub spec fn Card.duration(self) -> Int { @legs.sum(leg => leg.duration()) }
+
+pub spec fn Leg.duration(self) -> Int { @stretch.length_m * 3_600_000 / @run.kmh }
+
+pub fn Card.micros(self) -> Int {
+  claim result == @duration()
+
+  @legs.sum(leg => leg.micros())
+}
 
 fn Leg.micros(self) -> Int { travel_micros(@stretch.length_m, @run.kmh) }
 

@@ -9,9 +9,11 @@ import ./study { Study }
 import ./survey
 import ./timestep { Micros }
 import ./tryout { Entry, Tryout, is_unbeaten }
+import ./pace
 
-// There's a fit for each instrument and a card for each route, in the study's order.
-pub data Plan { fits: List<Fit>, cards: List<Card> }
+// There's a fit for each instrument and a card for each route, in the study's order. `micros` is
+// the time that all the routes take.
+pub data Plan { fits: List<Fit>, cards: List<Card>, micros: Int }
 
 // Unless it tried all the combinations, one may still be safe.
 pub data NoPlan { tried_all: Bool, screening: Screening }
@@ -46,6 +48,10 @@ pub fn make(
   claim if succeeds {
     card.covers_study(result.cards, Rig { study, fits: result.fits, cargo: :installed, step })
   }
+
+  // **The time that the search found is that of a safe trip, and it's what the cards take.**
+  claim if succeeds { result.micros == result.cards.sum(card => card.duration()) }
+  claim if succeeds { tryout.is_achieved(result.entry(), study, step) }
 
   // **With few enough combinations, no safe one is quicker than the plan, or as quick and cheaper,
   // and there's a plan if any is safe.**
@@ -82,15 +88,29 @@ pub fn make(
 
   Entry { fits, micros } = best else fail NoPlan { tried_all: can_try_all, screening }
   rig = Rig { study, fits, cargo: :installed, step }
-  plan = Plan {
-    fits,
-    cards: card.cards(survey.survey(rig), rig) else panic("these mounts were found safe"),
-  }
+  found = card.cards(survey.survey(rig), rig)
 
-  if plan.micros() != micros { panic("stopping a drive early changed its verdict") }
-  plan
+  // The search and the survey agree, so the panic below can't happen.
+  prove found is not none
+
+  cards = found else panic("these mounts were found safe")
+  proof cards_take_the_least_time(cards, rig)
+  Plan { fits, cards, micros }
 }
 
-spec fn Plan.entry(self) -> Entry { Entry { fits: @fits, micros: @micros() } }
+spec fn Plan.entry(self) -> Entry { Entry { fits: @fits, micros: @micros } }
 
-fn Plan.micros(self) -> Int { @cards.sum(card => card.micros()) }
+proof fn cards_take_the_least_time(cards: [Card], rig: Rig) {
+  require card.covers_study(cards, rig)
+  claim cards.sum(card => card.duration()) == pace.least_total(rig.study.routes, rig, :all)
+
+  prove every at, route in rig.study.routes {
+    cards[at].duration() == pace.least_on_route(route, rig, :all)
+  } by {
+    prove every s, leg in cards[at].legs {
+      leg.duration() == pace.least_micros(route.stretches[s], rig, :all)
+    } by {
+      prove leg.is_of(rig, route.stretches[s])
+    }
+  }
+}

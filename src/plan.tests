@@ -78,9 +78,11 @@ test "harm that only shows once a mount is installed still counts" {
   expect screening.favorite(study, 1000) == [Fit { instrument: x_ray, mount: soft }]
 }
 
+fn Plan.time_on_cards(self) -> Int { @cards.sum(card => card.micros()) }
+
 fn score_of(study: Study, catalog: [Mount]) -> (Int, Int)? {
   plan = make(study, catalog, exhaustive.step) catch _ { return none }
-  (plan.micros(), tryout.cents(plan.fits))
+  (plan.time_on_cards(), tryout.cents(plan.fits))
 }
 
 test "a plan is the quickest and then cheapest of all that are safe, if any is" (seed: u32) {
@@ -110,7 +112,7 @@ test "with too many to try, a plan is as good as the favorite and as any one cha
     return
   }
 
-  score = (plan.micros(), tryout.cents(plan.fits))
+  score = (plan.time_on_cards(), tryout.cents(plan.fits))
   expect exhaustive.score(study, plan.fits) == score
   for fits in exhaustive.combinations(study.instruments, catalog) {
     changes = fits.count(fit => not plan.fits.has(fit))

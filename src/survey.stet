@@ -48,8 +48,20 @@ pub spec fn is_impassable(stretch: Stretch, rig: Rig, watch: Watch) -> Bool {
   }
 }
 
-pub spec fn is_blocked(route: Route, rig: Rig, watch: Watch) -> Bool {
-  any stretch in route.stretches { is_impassable(stretch, rig, watch) }
+// Whether some stretch has no harmless speed.
+pub spec fn is_blocked(rig: Rig, watch: Watch) -> Bool {
+  any route in rig.study.routes {
+    any stretch in route.stretches { is_impassable(stretch, rig, watch) }
+  }
+}
+
+// Whether it's the fastest harmless speed of those that are tried.
+pub spec fn is_fastest(kmh: Kmh, stretch: Stretch, rig: Rig, watch: Watch) -> Bool {
+  is_tried(kmh, stretch.limit_kmh) and rig.is_harmless(stretch, kmh, watch) and every other: Kmh {
+    if is_tried(other, stretch.limit_kmh) and rig.is_harmless(stretch, other, watch) {
+      other <= kmh
+    }
+  }
 }
 
 // The multiples of 5 km/h that are under the limit, and then the limit itself.

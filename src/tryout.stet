@@ -19,6 +19,12 @@ pub data Tryout { study: read Study, step: Micros, screening: read Screening }
 // A safe combination, and the time that it needs for all the routes.
 pub data Entry { fits: List<Fit>, micros: Int }
 
+// Whether the entry's time is that of a safe trip on its mounts.
+pub spec fn is_achieved(best: Entry?, study: Study, step: Micros) -> Bool {
+  some(entry) = best else return true
+  pace.is_trip_time(entry.micros, Rig { study, fits: entry.fits, cargo: :installed, step }, :all)
+}
+
 spec fn is_from(best: Entry?, entrants: [List<Fit>], leader: Entry?) -> Bool {
   identical(best, leader)
     or (best is some(entry) and any fits in entrants { identical(fits, entry.fits) })
@@ -57,6 +63,7 @@ pub fn cents(fits: [Fit]) -> Int {
 // neither `start` nor any one change to it is safe.
 pub fn Tryout.best_near(self, start: [Fit], catalog: [Mount]) -> Entry? {
   proved require equips(start, @study.instruments, catalog)
+  claim is_achieved(result, @study, @step)
   claim if result is some(found) { equips(found.fits, @study.instruments, catalog) }
   claim if result is some(found) {
     every fits: [Fit] {
@@ -68,6 +75,7 @@ pub fn Tryout.best_near(self, start: [Fit], catalog: [Mount]) -> Entry? {
 
   var around = copy start, best: Entry? = none
   loop {
+    invariant is_achieved(best, @study, @step)
     invariant equips(around, @study.instruments, catalog)
     invariant if best is some(entry) { identical(entry.fits, around) }
 
@@ -80,12 +88,14 @@ pub fn Tryout.best_near(self, start: [Fit], catalog: [Mount]) -> Entry? {
 
 // Returns the best of the entrants and the leader, which wins a tie, or none if none is safe.
 pub fn Tryout.best_of(self, entrants: [List<Fit>], leader: Entry? = none) -> Entry? {
-  claim is_from(result, entrants, leader)
+  proved require is_achieved(leader, @study, @step)
+  claim is_from(result, entrants, leader) and is_achieved(result, @study, @step)
   claim every fits in entrants { is_unbeaten(result, @study, @step, fits) }
 
   ranked = entrants.sorted_by(fits => (@likely_micros(fits), cents(fits)))
   var best = leader, done = 0
   while done < ranked.size {
+    invariant is_achieved(best, @study, @step)
     invariant every fits in ranked[..done] { is_unbeaten(best, @study, @step, fits) }
 
     batch = ranked[done..].first_items(batch_size)
@@ -97,12 +107,15 @@ pub fn Tryout.best_of(self, entrants: [List<Fit>], leader: Entry? = none) -> Ent
 }
 
 fn Tryout.best_of_batch(self, batch: [List<Fit>], take leader: Entry?) -> Entry? {
+  proved require is_achieved(leader, @study, @step)
+  claim is_achieved(result, @study, @step)
   claim is_from(result, batch, old leader) and is_no_worse(result, old leader)
   claim every fits in batch { is_unbeaten(result, @study, @step, fits) }
 
   times = parallel.map(batch, fits => @trip_micros(fits, :all, micros_to_beat(leader, fits)))
   var best = leader
   for at, fits in batch {
+    invariant is_achieved(best, @study, @step)
     invariant is_from(best, batch, old leader) and is_no_worse(best, old leader)
     invariant every earlier in batch[..at] { is_unbeaten(best, @study, @step, earlier) }
 
