@@ -10,13 +10,64 @@ import ./report
 import ./study { Instrument, Study }
 import ./survey { Trial }
 import ./timestep { Micros }
-import ./tryout { Tryout }
+import ./tryout { Tryout, suits }
+
+// Whether any combination of mounts suits the instrument at this position.
+spec fn can_be_suited(at: Size, study: Study, catalog: [Mount], step: Micros) -> Bool {
+  opaque
+
+  any fits: [Fit] {
+    combinations.equips(fits, study.instruments, catalog) and suits(fits, at, study, step)
+  }
+}
+
+spec fn can_be_parked(instrument: Instrument, catalog: [Mount]) -> Bool {
+  any mount in catalog { Fit { instrument, mount }.can_park() }
+}
+
+// Whether a refusal should say that no mount suits the instrument at this position.
+spec fn is_ruled_out(
+  at: Size,
+  study: Study,
+  catalog: [Mount],
+  step: Micros,
+  tried_all: Bool,
+) -> Bool {
+  require at < study.instruments.size
+
+  if every instrument in study.instruments { can_be_parked(instrument, catalog) } {
+    tried_all and not can_be_suited(at, study, catalog, step)
+  } else {
+    not can_be_parked(study.instruments[at], catalog)
+  }
+}
+
+spec fn is_verdict(line: Text) -> Bool { line.starts_with("No mount suits") }
+
+spec fn rules_out(line: Text, instrument: Instrument) -> Bool {
+  line == "No mount suits {instrument.name}."
+}
 
 // Returns the lines to print.
 pub fn explain(study: Study, catalog: [Mount], step: Micros, refusal: NoPlan) -> List<Text> {
+  // **"No mount suits" is said of each instrument that's ruled out, and of no other.**
+  claim every at, instrument in study.instruments {
+    if is_ruled_out(at, study, catalog, step, refusal.tried_all) {
+      any line in result { rules_out(line, instrument) }
+    }
+  }
+
+  claim every line in result {
+    if is_verdict(line) {
+      any at, instrument in study.instruments {
+        rules_out(line, instrument) and is_ruled_out(at, study, catalog, step, refusal.tried_all)
+      }
+    }
+  }
+
   // If an instrument can't even stand parked, there's no van to drive.
-  too_heavy = study.instruments.filter(each => combinations.candidates(each, catalog).is_empty())
-  if not too_heavy.is_empty() { return too_heavy.flat_map(each => unsuited(each, catalog)) }
+  too_heavy = unsuited_when_parked(study.instruments, catalog)
+  if not too_heavy.is_empty() { return too_heavy }
 
   tryout = Tryout { study, step, screening: refusal.screening }
   nearest = refusal.screening.least_strained()
@@ -26,23 +77,72 @@ pub fn explain(study: Study, catalog: [Mount], step: Micros, refusal: NoPlan) ->
     return [caution] + example(tryout.rig(nearest))
   }
 
-  all = combinations.all(study.instruments, catalog)
+  lines = unsuited_on_road(tryout, catalog, nearest)
+  if not lines.is_empty() { return lines }
+  ["Each instrument has mounts that would do, but they can't share a speed on every stretch."]
+    + example(tryout.rig(nearest))
+}
+
+fn unsuited_when_parked(instruments: [Instrument], catalog: [Mount]) -> List<Text> {
+  claim result.is_empty() == every instrument in instruments { can_be_parked(instrument, catalog) }
+  claim every instrument in instruments {
+    can_be_parked(instrument, catalog) or any line in result { rules_out(line, instrument) }
+  }
+
+  claim every line in result {
+    if is_verdict(line) {
+      any instrument in instruments {
+        rules_out(line, instrument) and not can_be_parked(instrument, catalog)
+      }
+    }
+  }
+
   var lines = List<Text>()
-  for at, instrument in study.instruments {
-    if tryout.any_suits(all, at) { continue }
+  for instrument in instruments {
+    if combinations.candidates(instrument, catalog).is_empty() {
+      lines.append(unsuited(instrument, catalog))
+    }
+  }
+
+  lines
+}
+
+// Names each instrument that no combination suits, and shows how each of its mounts fails with the
+// other instruments on `nearest`.
+fn unsuited_on_road(tryout: Tryout, catalog: [Mount], nearest: [Fit]) -> List<Text> {
+  claim every at, instrument in tryout.study.instruments {
+    can_be_suited(at, tryout.study, catalog, tryout.step)
+      or any line in result { rules_out(line, instrument) }
+  }
+
+  claim every line in result {
+    if is_verdict(line) {
+      any at, instrument in tryout.study.instruments {
+        rules_out(line, instrument) and not can_be_suited(at, tryout.study, catalog, tryout.step)
+      }
+    }
+  }
+
+  all = combinations.all(tryout.study.instruments, catalog)
+  var lines = List<Text>()
+  for at, instrument in tryout.study.instruments {
+    is_suited = tryout.any_suits(all, at)
+    prove is_suited == can_be_suited(at, tryout.study, catalog, tryout.step)
+    if is_suited { continue }
     lines.append(unsuited(instrument, catalog))
     lines.append(parallel.map(combinations.candidates(instrument, catalog), fit => {
       road_failure(tryout.rig(combinations.with_fit(nearest, at, fit)), at)
     }))
   }
 
-  if not lines.is_empty() { return lines }
-  ["Each instrument has mounts that would do, but they can't share a speed on every stretch."]
-    + example(tryout.rig(nearest))
+  lines
 }
 
 // A heading, and the mounts that fail before the van has moved.
 fn unsuited(instrument: Instrument, catalog: [Mount]) -> List<Text> {
+  claim result.size > 0 and rules_out(result[0], instrument)
+  claim every line in result { rules_out(line, instrument) or not is_verdict(line) }
+
   ["No mount suits {instrument.name}."] + catalog.filter_map(mount => {
     harm = try Fit { instrument, mount }.parked_harm()
     "  On {mount.name}, it {harm.words} even when parked."
@@ -51,6 +151,8 @@ fn unsuited(instrument: Instrument, catalog: [Mount]) -> List<Text> {
 
 // Names the first stretch on which the fit at this position has no safe speed.
 fn road_failure(rig: Rig, at: Size) -> Text {
+  claim not is_verdict(result)
+
   others = rig.fits[..at] + rig.fits[at + 1..]
   company = if others.is_empty() { "" } else { " with {listed(others)}," }
   for route in rig.study.routes {
@@ -81,6 +183,8 @@ fn gentlest(trial: Trial, fits: [Fit], at: Size) -> Text {
 
 // Shows where one unsafe combination fails.
 fn example(rig: Rig) -> List<Text> {
+  claim every line in result { not is_verdict(line) }
+
   var lines: List<Text> = ["For example, with {listed(rig.fits)}:"]
   for at, trials in survey.survey(rig) {
     for trial in trials {
@@ -93,6 +197,8 @@ fn example(rig: Rig) -> List<Text> {
 
 // Lists each instrument's safe speeds on a stretch, if no speed is in all the lists.
 fn clash(route: Str, trial: Trial, fits: [Fit]) -> List<Text> {
+  claim every line in result { not is_verdict(line) }
+
   if trial.runs.any(run => run.is_safe(fits)) { return [] }
   List.filled_by(fits.size, at => {
     speeds = trial.runs.filter(run => fits[at].harm(run.peaks[at]) is none).map(run => run.kmh)

@@ -53,6 +53,17 @@ pub fn make(
   claim if succeeds { result.micros == result.cards.sum(card => card.duration()) }
   claim if succeeds { tryout.is_achieved(result.entry(), study, step) }
 
+  // A refusal only says that it tried everything if every combination leaves a stretch no speed.
+  claim if fails NoPlan { tried_all: true, .. } {
+    every fits: [Fit] {
+      if equips(fits, study.instruments, catalog) { is_unbeaten(none, study, step, fits) }
+    }
+  }
+
+  claim if fails NoPlan { tried_all: false, .. } {
+    combinations.count(study.instruments, catalog) > most_to_try
+  }
+
   // **With few enough combinations, no safe one is quicker than the plan, or as quick and cheaper,
   // and there's a plan if any is safe.**
   claim if combinations.count(study.instruments, catalog) <= most_to_try {

@@ -8,6 +8,7 @@ import ./pace
 import ./screening { Screening }
 import ./study { Kmh, Study }
 import ./timestep { Micros }
+import ./survey
 
 // This many are tried at once, against the best from before them. It doesn't depend on the number
 // of cores, so neither does the plan.
@@ -127,12 +128,33 @@ fn Tryout.best_of_batch(self, batch: [List<Fit>], take leader: Entry?) -> Entry?
   best
 }
 
-// Whether the instrument at this position has a safe speed on every stretch in any of the
-// combinations, however the others fare.
+// Whether the instrument at this position has a safe speed on every stretch, however the others
+// fare.
+pub spec fn suits(fits: [Fit], instrument: Size, study: Study, step: Micros) -> Bool {
+  not survey.is_blocked(Rig { study, fits, cargo: :installed, step }, :only(instrument))
+}
+
 pub fn Tryout.any_suits(self, entrants: [List<Fit>], instrument: Size) -> Bool {
-  watch = Watch.only(instrument)
-  ranked = entrants.sorted_by(fits => @likely_micros(watch.among(fits)))
-  parallel.find_where(ranked, fits => @trip_micros(fits, watch, none) is not none) is not none
+  claim result == any fits in entrants { suits(fits, instrument, @study, @step) }
+
+  ranked = entrants.sorted_by(fits => @likely_micros(Watch.only(instrument).among(fits)))
+  var done = 0
+  while done < ranked.size {
+    invariant every fits in ranked[..done] { not suits(fits, instrument, @study, @step) }
+
+    // The first usually suits, so the batches start small. They grow to keep the cores busy.
+    batch = ranked[done..].first_items(done + 1)
+    if parallel.map(batch, fits => @is_suited(fits, instrument)).has(true) { return true }
+    done += batch.size
+  }
+
+  false
+}
+
+fn Tryout.is_suited(self, fits: [Fit], instrument: Size) -> Bool {
+  claim result == suits(fits, instrument, @study, @step)
+
+  @trip_micros(fits, :only(instrument), none) is not none
 }
 
 // The longest that these fits may take if they're to be better.
