@@ -59,9 +59,57 @@ pub fn Chassis.lever(self, behind_front_axle_mm: Position) -> F64 {
 
 pub fn Chassis.has_wheels_in_air(self) -> Bool { @front.is_airborne or @rear.is_airborne }
 
+// The sum of the squared rates at which each spring would swing by itself, against its stops.
+spec fn Chassis.total_swing(self, attachments: [Attachment]) -> F64 {
+  if attachments.last() is some(last) {
+    return @total_swing(attachments[..attachments.size - 1])
+      + 10.0 * last.spring.rate * @give_at(last.lever)
+  }
+
+  0.0
+    + 10.0 * @front.suspension.rate * (1.0 / @front.mass + @give_at(@front.lever))
+    + @front.tire_rate / @front.mass
+    + 10.0 * @rear.suspension.rate * (1.0 / @rear.mass + @give_at(@rear.lever))
+    + @rear.tire_rate / @rear.mass
+}
+
+// The sum of the rates at which each damper would bring its ends to rest by itself.
+spec fn Chassis.total_decay(self, attachments: [Attachment]) -> F64 {
+  if attachments.last() is some(last) {
+    return @total_decay(attachments[..attachments.size - 1])
+      + last.spring.damping * @give_at(last.lever)
+  }
+
+  0.0
+    + @front.suspension.damping * (1.0 / @front.mass + @give_at(@front.lever))
+    + @rear.suspension.damping * (1.0 / @rear.mass + @give_at(@rear.lever))
+}
+
+spec fn Chassis.give_at(self, lever: F64) -> F64 { 1.0 / @body_kg + lever * lever / @inertia }
+
+pub spec fn Chassis.is_no_quicker_than(self, rate: F64, attachments: [Attachment]) -> Bool {
+  not (@total_swing(attachments).sqrt() > rate or @total_decay(attachments) > rate)
+}
+
+// Whether they stand in the same places as the others, and none is stiffer or more damped.
+pub spec fn are_softer(attachments: [Attachment], others: [Attachment]) -> Bool {
+  attachments.size == others.size and every at, own in attachments {
+    identical(own.lever, others[at].lever)
+      and 0.0 < own.spring.rate <= others[at].spring.rate
+      and 0.0 < own.spring.damping <= others[at].spring.damping
+  }
+}
+
 // An upper bound on how quickly any of the van's motions can swing or die away, in radians a
 // second, even against the stops. The modes' rates can't add up to more than the springs' own do.
 pub fn Chassis.quickest_rate(self, attachments: [Attachment]) -> F64 {
+  require @body_kg > 0.0, @inertia > 0.0
+  claim every softer: [Attachment] {
+    if are_softer(softer, attachments) { @is_no_quicker_than(result, softer) }
+  } by {
+    softer_is_slower(self, softer, attachments)
+  }
+
   var swing_squared = 0.0, decay = 0.0
   for wheels in [@front, @rear] {
     give = 1.0 / wheels.mass + @floor_give(wheels.lever)
@@ -70,7 +118,10 @@ pub fn Chassis.quickest_rate(self, attachments: [Attachment]) -> F64 {
     decay += wheels.suspension.damping * give
   }
 
-  for attached in attachments {
+  for at, attached in attachments {
+    invariant identical(swing_squared, @total_swing(attachments[..at]))
+    invariant identical(decay, @total_decay(attachments[..at]))
+
     swing_squared += F64(stop_stiffening) * attached.spring.rate * @floor_give(attached.lever)
     decay += attached.spring.damping * @floor_give(attached.lever)
   }
@@ -130,4 +181,36 @@ fn Wheels.road_load(self, dip: F64) -> F64 {
 
   load = @parked_load - @tire_rate * (@hop.position + dip)
   if load < 0.0 { 0.0 } else { load }
+}
+
+proof fn softer_is_slower(chassis: Chassis, softer: [Attachment], stiffer: [Attachment]) {
+  require chassis.body_kg > 0.0, chassis.inertia > 0.0, are_softer(softer, stiffer)
+  claim not chassis.total_swing(softer) > chassis.total_swing(stiffer)
+  claim not chassis.total_decay(softer) > chassis.total_decay(stiffer)
+
+  if softer.size > 0 {
+    last = softer.size - 1
+    softer_is_slower(chassis, softer[..last], stiffer[..last])
+    give = chassis.give_at(softer[last].lever)
+    prove not give < 0.0
+    adding_keeps_order(
+      chassis.total_swing(softer[..last]),
+      chassis.total_swing(stiffer[..last]),
+      10.0 * softer[last].spring.rate * give,
+      10.0 * stiffer[last].spring.rate * give,
+    )
+    adding_keeps_order(
+      chassis.total_decay(softer[..last]),
+      chassis.total_decay(stiffer[..last]),
+      softer[last].spring.damping * give,
+      stiffer[last].spring.damping * give,
+    )
+  }
+}
+
+proof fn adding_keeps_order(a: F64, above_a: F64, b: F64, above_b: F64) {
+  require not a > above_a, not b > above_b
+  claim not a + b > above_a + above_b
+
+  prove not a + b > above_a + b and not above_a + b > above_a + above_b
 }

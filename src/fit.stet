@@ -45,6 +45,8 @@ pub fn Fit.newtons_per_meter(self) -> Int { @mount.stiffness_n_per_mm.units * @i
 
 // All its mounts together, as one spring.
 pub fn Fit.spring(self) -> Spring {
+  claim result.rate > 0.0 and result.damping > 0.0
+
   rate = F64(@newtons_per_meter())
   critical_damping = 2.0 * (rate * F64(@instrument.mass_kg)).sqrt()
   travel = @mount.travel_mm / 1000.0

@@ -39,7 +39,7 @@ pub fn make(
   step: Micros,
   most_to_try: Size = combinations.most_to_try,
 ) -> Plan {
-  proved require timestep.resolves_all(step, study, catalog)
+  proved require timestep.is_fine_enough(step, study, catalog)
   claim if succeeds { result.is_safe(study, step) }
   claim if succeeds { equips(result.fits, study.instruments, catalog) }
 

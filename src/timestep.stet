@@ -1,4 +1,5 @@
-// Decides how long a time step may be: at most a twentieth of the quickest cycle in the model.
+// Decides how long a time step may be: at most a twentieth of the quickest cycle of any mount, of
+// the van and of any road.
 import math { tau }
 import ./catalog { Mount }
 import ./chassis { Attachment, Chassis }
@@ -30,10 +31,59 @@ pub spec fn resolves_all(step: Int, study: Study, catalog: [Mount]) -> Bool {
   }
 }
 
+// Whether a wheel takes 20 steps or more to cross a ripple or a pothole at the posted limit. At
+// 1 km/h, a millimeter takes 3,600 microseconds.
+spec fn resolves_road(step: Int, stretch: Stretch) -> Bool {
+  covered = 20 * step * stretch.limit_kmh
+  not (stretch.ripples is some(ripples) and covered > 3600 * ripples.spacing_mm)
+    and not (stretch.potholes is some(potholes) and covered > 3600 * potholes.length_mm)
+}
+
+spec fn resolves_roads(step: Int, study: Study) -> Bool {
+  every route in study.routes {
+    every stretch in route.stretches { resolves_road(step, stretch) }
+  }
+}
+
+// Whether 20 steps fit in one cycle at this rate, which is in radians a second.
+spec fn resolves_rate(step: Micros, rate: F64) -> Bool { F64(step) <= tau / rate / 20.0 * 1e6 }
+
+// Whether the van is no quicker than this, whichever mount each instrument has.
+spec fn bounds_van(rate: F64, study: Study, catalog: [Mount]) -> Bool {
+  opaque
+
+  chassis = Chassis(study)
+  every attachments: [Attachment] {
+    if are_on_offer(attachments, study, catalog) { chassis.is_no_quicker_than(rate, attachments) }
+  }
+}
+
+spec fn are_on_offer(attachments: [Attachment], study: Study, catalog: [Mount]) -> Bool {
+  attachments.size == study.instruments.size and every at, instrument in study.instruments {
+    identical(attachments[at].lever, Chassis(study).lever(instrument.behind_front_axle_mm))
+      and any mount in catalog {
+        identical(attachments[at].spring, Fit { instrument, mount }.spring())
+      }
+  }
+}
+
+pub spec fn is_fine_enough(step: Micros, study: Study, catalog: [Mount]) -> Bool {
+  resolves_all(step, study, catalog) and resolves_roads(step, study) and any rate: F64 {
+    bounds_van(rate, study, catalog) and resolves_rate(step, rate)
+  }
+}
+
 // Returns the step that was asked for, or with none the longest that's allowed.
 pub fn choose(study: Study, catalog: [Mount], asked: Micros?) -> Micros {
   // **A step that's too coarse for any mount, under any instrument, is refused.**
   claim if succeeds { resolves_all(result, study, catalog) }
+
+  // **So is one that's too coarse for the van or for a road, and no other is.**
+  claim if succeeds { is_fine_enough(result, study, catalog) }
+  claim succeeds
+    == (resolves_all(asked else 1, study, catalog)
+      and resolves_roads(asked else 1, study)
+      and resolves_rate(asked else 1, van_rate(study, catalog)))
 
   // A step that's asked for is never swapped for another, and is refused only if it's over the
   // limit.
@@ -52,6 +102,13 @@ pub fn tightest_limit(study: Study, catalog: [Mount]) -> Limit {
     every mount in catalog { result.micros <= longest_for_mount(instrument, mount) }
   }
 
+  claim every step: Micros {
+    (step <= result.micros)
+      == (resolves_all(step, study, catalog)
+        and resolves_roads(step, study)
+        and resolves_rate(step, van_rate(study, catalog)))
+  }
+
   var tightest = Limit { micros: longest_for_van(study, catalog), cause: "the van's suspension" }
   for route in study.routes {
     for stretch in route.stretches {
@@ -68,6 +125,11 @@ pub fn tightest_limit(study: Study, catalog: [Mount]) -> Limit {
 
 fn Limit.tighten_for(edit self, instrument: Instrument, catalog: [Mount]) {
   claim @micros <= old @micros
+  claim every step: Micros {
+    (step <= @micros)
+      == (step <= old @micros and every mount in catalog { resolves(step, instrument, mount) })
+  }
+
   claim every mount in catalog { @micros <= longest_for_mount(instrument, mount) }
 
   for mount in catalog {
@@ -82,6 +144,7 @@ fn longest_for_mount(instrument: Instrument, mount: Mount) -> Int {
   // It's the exact boundary, so a step that's fine for the mount isn't refused on its account.
   claim result >= 0 and resolves(result, instrument, mount)
   claim not resolves(result + 1, instrument, mount)
+  claim every step: Micros { (step <= result) == resolves(step, instrument, mount) }
 
   on_stops = stop_stiffening * Fit { instrument, mount }.newtons_per_meter()
   (
@@ -89,27 +152,66 @@ fn longest_for_mount(instrument: Instrument, mount: Mount) -> Int {
   ).isqrt()
 }
 
+fn longest_for_van(study: Study, catalog: [Mount]) -> Int {
+  claim every step: Micros {
+    (step <= result) == resolves_rate(step, van_rate(study, catalog))
+  }
+
+  cycle = tau / van_rate(study, catalog)
+  round_down(cycle / F64(steps_per_cycle) * 1e6)
+}
+
+fn round_down(micros: F64) -> Int {
+  claim every step: Micros { (step <= result) == (F64(step) <= micros) } by {
+    cases micros < 0.0
+    cases micros > 2e6
+  }
+
+  micros.floor().to_int() else panic("the van's numbers have ranges")
+}
+
 // The mounts push on the floor too, so this takes the stiffest and the most damped under each
 // instrument.
-fn longest_for_van(study: Study, catalog: [Mount]) -> Int {
-  chassis = Chassis(study)
-  attachments = study.instruments.map(instrument => {
-    var spring = Spring { rate: 0.0, damping: 0.0, low_stop: 0.0, high_stop: 0.0 }
-    for mount in catalog {
-      offered = Fit { instrument, mount }.spring()
-      spring.rate = max(spring.rate, offered.rate)
-      spring.damping = max(spring.damping, offered.damping)
-    }
+fn van_rate(study: Study, catalog: [Mount]) -> F64 {
+  claim bounds_van(result, study, catalog)
 
-    Attachment { lever: chassis.lever(instrument.behind_front_axle_mm), spring }
+  van = Chassis(study)
+  attachments = study.instruments.map(instrument => {
+    Attachment {
+      lever: van.lever(instrument.behind_front_axle_mm),
+      spring: hardest_spring(instrument, catalog),
+    }
   })
 
-  cycle = tau / chassis.quickest_rate(attachments)
-  (cycle / F64(steps_per_cycle) * 1e6).floor().to_int() else panic("the van's numbers have ranges")
+  prove every offered: [Attachment] {
+    if are_on_offer(offered, study, catalog) { chassis.are_softer(offered, attachments) }
+  }
+
+  van.quickest_rate(attachments)
+}
+
+fn hardest_spring(instrument: Instrument, catalog: [Mount]) -> Spring {
+  claim every mount in catalog {
+    offered = Fit { instrument, mount }.spring()
+    0.0 < offered.rate <= result.rate and 0.0 < offered.damping <= result.damping
+  }
+
+  var spring = Spring { rate: 0.0, damping: 0.0, low_stop: 0.0, high_stop: 0.0 }
+  for mount in catalog {
+    invariant spring.rate >= 0.0 and spring.damping >= 0.0
+
+    offered = Fit { instrument, mount }.spring()
+    spring.rate = max(spring.rate, offered.rate)
+    spring.damping = max(spring.damping, offered.damping)
+  }
+
+  spring
 }
 
 // At the posted limit, a wheel mustn't skip over a ripple or a pothole between two steps.
 fn longest_for_road(stretch: Stretch) -> Int? {
+  claim every step: Micros { (step <= (result else step)) == resolves_road(step, stretch) }
+
   spans_mm = [stretch.ripples?.spacing_mm, stretch.potholes?.length_mm]
   shortest_mm = try spans_mm.filter_map(span => span).min()
   shortest_mm * 3600 / (stretch.limit_kmh * steps_per_cycle)

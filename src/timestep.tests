@@ -1,5 +1,5 @@
 import ./samples { cup, one_route, scope, stretch }
-import ./study { Potholes, Ripples }
+import ./study { Potholes, Ripples, Van }
 
 const block = Mount { ..cup, name: "Block", stiffness_n_per_mm: 250 }
 const fridge = Instrument { ..scope, name: "Fridge", mass_kg: 60 }
@@ -40,4 +40,73 @@ test "the longest step for a mount is a twentieth of its cycle" (fit: Fit) {
   stiffness = 10.0 * F64(fit.instrument.mounts) * F64(fit.mount.stiffness_n_per_mm) * 1000.0
   twentieth = tau * (F64(fit.instrument.mass_kg) / stiffness).sqrt() / 20.0 * 1e6
   expect twentieth * 0.9999 - 1.0 <= F64(longest_for_mount(fit.instrument, fit.mount)) <= twentieth
+}
+
+// How quickly the whole model's quickest mode swings, with every spring on its stops. This finds
+// it by power iteration, and shares no code with the limits. If the instruments are held, only the
+// van moves.
+fn quickest_mode(study: Study, mount: Mount, are_instruments_held: Bool) -> F64 {
+  Van { front, rear, wheelbase_mm, .. } = study.van
+  var body = front.load_kg - front.unsprung_kg + rear.load_kg - rear.unsprung_kg
+  var moment = (rear.load_kg - rear.unsprung_kg) * wheelbase_mm / 1e3
+  for instrument in study.instruments {
+    body -= F64(instrument.mass_kg)
+    moment -= F64(instrument.mass_kg) * instrument.behind_front_axle_mm / 1e3
+  }
+
+  to_front = moment / body
+  to_rear = wheelbase_mm / 1e3 - to_front
+  inertia = study.van.pitch_inertia_kg_m2.map(given => F64(given)) else (body * to_front * to_rear)
+  var parts = List<Part>()
+  for (axle, lever) in [(front, to_front), (rear, -to_rear)] {
+    (to_floor, to_road) = (2e4 * axle.spring_n_per_mm, 2e3 * axle.tire_n_per_mm)
+    parts.push(Part { per_kg: 1.0 / axle.unsprung_kg, lever, to_floor, to_road })
+  }
+
+  for instrument in study.instruments {
+    parts.push(Part {
+      per_kg: if are_instruments_held { 0.0 } else { 1.0 / F64(instrument.mass_kg) },
+      lever: to_front - instrument.behind_front_axle_mm / 1e3,
+      to_floor: 1e4 * F64(instrument.mounts) * F64(mount.stiffness_n_per_mm),
+      to_road: 0.0,
+    })
+  }
+
+  // The shape has the body's bounce, its pitch, and then the height of each part.
+  var shape = List.filled_by(2 + parts.size, at => F64(at + 1).sin()), growth = 0.0
+  for _ in 0..200 {
+    var next = List.filled(shape.size, 0.0)
+    for at, each in parts {
+      pull = each.to_floor * (shape[0] + each.lever * shape[1] - shape[2 + at])
+      next[0] += pull / body
+      next[1] += pull * each.lever / inertia
+      next[2 + at] = (each.to_road * shape[2 + at] - pull) * each.per_kg
+    }
+
+    // Sizes are weighed by mass, so that the growth approaches its limit from below.
+    var energy = body * next[0] * next[0] + inertia * next[1] * next[1]
+    for at, each in parts {
+      if each.per_kg > 0.0 { energy += next[2 + at] * next[2 + at] / each.per_kg }
+    }
+
+    growth = energy.sqrt()
+    shape = next.map(x => x / growth)
+  }
+
+  growth.sqrt()
+}
+
+// An axle or an instrument, and the rates of the springs that hold it.
+data Part { per_kg: F64, lever: F64, to_floor: F64, to_road: F64 }
+
+test "20 steps fit in the van's quickest cycle, and 14 in the whole model's" (
+  study: Study,
+  mount: Mount,
+) {
+  step = choose(study, [cup, mount], none) catch _ { return }
+  seconds = F64(step) / 1e6
+  expect 20.0 * seconds <= tau / quickest_mode(study, mount, are_instruments_held: true)
+
+  // An instrument and the floor swing against each other up to √2 times as fast as either alone.
+  expect 14.0 * seconds <= tau / quickest_mode(study, mount, are_instruments_held: false)
 }
