@@ -1,11 +1,11 @@
 // The command: it reads the files, and prints the result or what went wrong.
 import cli
 import io
-import ./catalog
+import ./catalog { Catalog }
 import ./obstacles
 import ./plan
 import ./report
-import ./study { Invalid }
+import ./study { Invalid, Study }
 import ./timestep { Micros, TooCoarse }
 
 // Chooses rubber mounts for a van's instruments, and prints a speed card for each of its routes.
@@ -30,6 +30,21 @@ fn load<T: Owned>(file: cli.File, parse: fn([u8]) -> T fails Invalid) -> T {
 }
 
 fn run(options: Options) {
+  // **What's printed is the plan that was made for the two files, at the step that was allowed.**
+  claim if succeeds {
+    any plan.make(entered, mounts, step, most) returned chosen {
+      last load<Study>(_, _) returned loaded_study
+        and identical(loaded_study, entered)
+        and last load<Catalog>(_, _) returned loaded_mounts
+        and identical(loaded_mounts[..], mounts)
+        and step == (options.step_us else step)
+        and most == 1000
+        and io.printed() == report.plan_text(entered, chosen, step).bytes
+    }
+  }
+
+  claim before io.write_stdout(_) { plan.make returned _ }
+
   entered = load(options.study, study.parse)
   mounts = load(options.catalog, catalog.parse)
   step = timestep.choose(entered, mounts, options.step_us) catch e { fail bad_input(too_coarse(e)) }

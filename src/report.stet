@@ -4,42 +4,115 @@ import ./card { Card, Leg }
 import ./fit { Fit, Peaks }
 import ./plan { Plan }
 import ./study { Kmh, Route, Study }
-import ./survey
+import ./survey { is_tried }
 import ./timestep { Micros }
 
+const mounts_title = "MOUNTS, with the worst that they meet at the cards' speeds\n"
+
+// **The text is the table of mounts, and then each route's own card under its name.**
 pub fn plan_text(study: Study, plan: Plan, step: Micros) -> Text {
-  var sections: List<Text> = [mounts_text(plan)]
-  for at, route in study.routes { sections.push(card_text(route, plan.cards[at], plan.fits)) }
-  sections.push("Simulated in steps of {step} microseconds.\n")
-  sections.join("\n")
+  require plan.cards.size == study.routes.size
+  claim result == sections(study, plan, step).join("\n")
+
+  sections(study, plan, step).join("\n")
+}
+
+fn sections(study: Study, plan: Plan, step: Micros) -> List<Text> {
+  require plan.cards.size == study.routes.size
+  claim result.size == study.routes.size + 2 and result[0] == mounts_text(plan)
+  claim every at, route in study.routes {
+    result[at + 1] == card_text(route, plan.cards[at], plan.fits)
+  }
+
+  claim result[result.size - 1] == "Simulated in steps of {step} microseconds.\n"
+
+  cards =
+    List.filled_by(study.routes.size, at => card_text(study.routes[at], plan.cards[at], plan.fits))
+  [mounts_text(plan)] + cards + ["Simulated in steps of {step} microseconds.\n"]
 }
 
 fn mounts_text(plan: Plan) -> Text {
-  var rows: List<List<Text>> = [
-    ["Instrument", "Mounts", "Price", "Shock (g)", "Load (kg)", "Travel (mm)"],
+  claim result == mounts_title + unicode.format_table(mount_rows(plan), [:left, :left, :right])
+
+  mounts_title + unicode.format_table(mount_rows(plan), [:left, :left, :right])
+}
+
+spec fn shows_fit(row: [Text], fit: Fit, worst: Peaks) -> Bool {
+  opaque
+
+  [name, mounts, price, shock, load, travel] = row else return false
+  name == fit.instrument.name
+    and mounts == "{fit.instrument.mounts} x {fit.mount.name}"
+    and price == "R {fit.price()}"
+    and shock == out_of(worst.shock_g, fit.instrument.shock_limit_g, places: 2)
+    and load == out_of(worst.load_kg, F64(fit.mount.rating_kg), places: 1)
+    and travel == out_of(worst.deflection_mm, fit.mount.travel_mm, places: 1)
+}
+
+fn mount_rows(plan: Plan) -> List<List<Text>> {
+  // **Between the headings and the total, each instrument has one row, with the plan's mount and
+  // its own worst figures.**
+  claim result.size == plan.fits.size + 2
+  claim every at, fit in plan.fits { shows_fit(result[at + 1], fit, worst_peaks(plan, at)) }
+
+  headings: List<Text> = ["Instrument", "Mounts", "Price", "Shock (g)", "Load (kg)", "Travel (mm)"]
+  rows = List.filled_by(plan.fits.size, at => mount_row(plan.fits[at], worst_peaks(plan, at)))
+  total: List<Text> = ["Total", "", "R {plan.fits.sum(fit => fit.price())}"]
+  [headings] + rows + [total]
+}
+
+fn mount_row(fit: Fit, worst: Peaks) -> List<Text> {
+  claim shows_fit(result, fit, worst)
+
+  [
+    fit.instrument.name,
+    "{fit.instrument.mounts} x {fit.mount.name}",
+    "R {fit.price()}",
+    out_of(worst.shock_g, fit.instrument.shock_limit_g, places: 2),
+    out_of(worst.load_kg, F64(fit.mount.rating_kg), places: 1),
+    out_of(worst.deflection_mm, fit.mount.travel_mm, places: 1),
   ]
+}
 
-  for at, fit in plan.fits {
-    worst = worst_peaks(plan, at)
-    rows.push([
-      fit.instrument.name,
-      "{fit.instrument.mounts} x {fit.mount.name}",
-      "R {fit.price()}",
-      "{worst.shock_g.to_fixed(2)} of {fit.instrument.shock_limit_g}",
-      "{worst.load_kg.to_fixed(1)} of {F64(fit.mount.rating_kg)}",
-      "{worst.deflection_mm.to_fixed(1)} of {fit.mount.travel_mm}",
-    ])
+// As in "0.74 of 0.8".
+fn out_of(figure: F64, limit: F64, places: u8) -> Text {
+  require places <= 100
+  claim result.starts_with("{figure.to_fixed(places)} of ")
+
+  "{figure.to_fixed(places)} of {limit}"
+}
+
+const no_peaks = Peaks { shock_g: 0.0, load_kg: 0.0, deflection_mm: 0.0 }
+
+spec fn covers_plan(bound: Peaks, cards: [Card], fit: Size) -> Bool {
+  bound.covers(no_peaks) and every card in cards { covers_legs(bound, card.legs, fit) }
+}
+
+spec fn covers_legs(bound: Peaks, legs: [Leg], fit: Size) -> Bool {
+  every leg in legs {
+    fit < leg.run.peaks.size and bound.covers(leg.run.peaks[fit])
   }
-
-  rows.push(["Total", "", "R {plan.fits.sum(fit => fit.price())}"])
-  "MOUNTS, with the worst that they meet at the cards' speeds\n"
-    + unicode.format_table(rows, [:left, :left, :right])
 }
 
 fn worst_peaks(plan: Plan, fit: Size) -> Peaks {
-  var worst = Peaks { shock_g: 0.0, load_kg: 0.0, deflection_mm: 0.0 }
-  for card in plan.cards {
-    for leg in card.legs {
+  // **They cover every leg of every card, and no smaller figures would.**
+  claim covers_plan(result, plan.cards, fit)
+  claim every bound: Peaks {
+    if covers_plan(bound, plan.cards, fit) { bound.covers(result) }
+  }
+
+  var worst = no_peaks
+  for c, card in plan.cards {
+    invariant every bound: Peaks {
+      bound.covers(worst) == covers_plan(bound, plan.cards[..c], fit)
+    }
+
+    for l, leg in card.legs {
+      invariant every bound: Peaks {
+        bound.covers(worst)
+          == (covers_plan(bound, plan.cards[..c], fit) and covers_legs(bound, card.legs[..l], fit))
+      }
+
       peaks = leg.run.peaks[fit]
       worst.shock_g = max(worst.shock_g, peaks.shock_g)
       worst.load_kg = max(worst.load_kg, peaks.load_kg)
@@ -51,27 +124,69 @@ fn worst_peaks(plan: Plan, fit: Size) -> Peaks {
 }
 
 fn card_text(route: Route, card: Card, fits: [Fit]) -> Text {
+  claim result.starts_with("SPEED CARD: {route.name}, ")
+  claim result.ends_with(unicode.format_table(leg_rows(card, fits), [
+    :right,
+    :left,
+    :right,
+    :right,
+  ]))
+
+  meters = card.legs.sum(leg => leg.stretch.length_m)
+  minutes = card.micros().ceil_div(60_000_000)
+  "SPEED CARD: {route.name}, {kilometers(meters)} km in {minutes} min\n"
+    + unicode.format_table(leg_rows(card, fits), [:right, :left, :right, :right])
+}
+
+spec fn shows_leg(row: [Text], leg: Leg) -> Bool {
+  opaque
+
+  [_, name, limit, speed, notes] = row else return false
+  name == leg.stretch.name
+    and limit == "{leg.stretch.limit_kmh}"
+    and speed == "{leg.run.kmh} km/h"
+    and shows_avoid(notes, leg)
+}
+
+spec fn shows_avoid(notes: Text, leg: Leg) -> Bool {
+  opaque
+
+  if leg.avoid.is_empty() { return not notes.starts_with("Avoid") }
+  bands(leg.avoid, leg.stretch.limit_kmh) returns _
+    and notes.starts_with("Avoid {bands(leg.avoid, leg.stretch.limit_kmh)}.")
+}
+
+fn leg_rows(card: Card, fits: [Fit]) -> List<List<Text>> {
+  // **Below the headings, each stretch has one row, with the plan's speed and those to avoid.**
+  claim result.size == card.legs.size + 1
+  claim every at, leg in card.legs { shows_leg(result[at + 1], leg) }
+
   var rows: List<List<Text>> = [["From km", "Stretch", "Limit", "Drive at", "Notes"]], meters = 0
   for leg in card.legs {
-    rows.push([
-      kilometers(meters),
-      leg.stretch.name,
-      "{leg.stretch.limit_kmh}",
-      "{leg.run.kmh} km/h",
-      notes(leg, fits).join(" "),
-    ])
-
+    rows.push(leg_row(leg, meters, fits))
     meters += leg.stretch.length_m
   }
 
-  minutes = card.micros().ceil_div(60_000_000)
-  "SPEED CARD: {route.name}, {kilometers(meters)} km in {minutes} min\n"
-    + unicode.format_table(rows, [:right, :left, :right, :right])
+  rows
+}
+
+fn leg_row(leg: Leg, from_meters: Int, fits: [Fit]) -> List<Text> {
+  claim shows_leg(result, leg)
+
+  [
+    kilometers(from_meters),
+    leg.stretch.name,
+    "{leg.stretch.limit_kmh}",
+    "{leg.run.kmh} km/h",
+    notes(leg, fits),
+  ]
 }
 
 fn kilometers(meters: Int) -> Text { (F64(meters) / 1000.0).to_fixed(2) }
 
-fn notes(leg: Leg, fits: [Fit]) -> List<Text> {
+fn notes(leg: Leg, fits: [Fit]) -> Text {
+  claim shows_avoid(result, leg)
+
   var notes = List<Text>()
   if not leg.avoid.is_empty() {
     notes.push("Avoid {bands(leg.avoid, leg.stretch.limit_kmh)}.")
@@ -86,14 +201,70 @@ fn notes(leg: Leg, fits: [Fit]) -> List<Text> {
     }
   }
 
-  notes
+  notes.join(" ")
+}
+
+// The speeds from one to another, including both.
+data Band { low: Kmh, high: Kmh }
+
+spec fn spelled(band: Band) -> [u8] {
+  if band.low == band.high {
+    signed_decimal(band.low)
+  } else {
+    signed_decimal(band.low) + "-" + signed_decimal(band.high)
+  }
+}
+
+// Whether the bands take in just these speeds, of those that are tried, and each begins and ends
+// with one of them.
+spec fn spans(bands: [Band], speeds: [Kmh], limit: Kmh) -> Bool {
+  (every band in bands {
+    band.low <= band.high and speeds.has(band.low) and speeds.has(band.high)
+  })
+    and every kmh: Kmh {
+      if is_tried(kmh, limit) {
+        speeds.has(kmh) == any band in bands { band.low <= kmh <= band.high }
+      }
+    }
 }
 
 // Joins speeds that are neighbors among those tried, as in "10-25, 40".
 pub fn bands(speeds: [Kmh], limit: Kmh) -> Text {
-  survey.speeds(limit)
-    .split_where(kmh => not speeds.has(kmh))
-    .filter(band => not band.is_empty())
-    .map(band => if band.size == 1 { "{band[0]}" } else { "{band[0]}-{band[band.size - 1]}" })
-    .join(", ")
+  claim result == find_bands(speeds, limit).map(band => band.text()).join(", ")
+
+  find_bands(speeds, limit).map(band => band.text()).join(", ")
+}
+
+fn Band.text(self) -> Text {
+  claim result == spelled(self)
+
+  if @low == @high { "{@low}" } else { "{@low}-{@high}" }
+}
+
+fn find_bands(speeds: [Kmh], limit: Kmh) -> List<Band> {
+  claim spans(result, speeds, limit)
+
+  tried = survey.speeds(limit)
+  var found = List<Band>()
+  for at, kmh in tried {
+    invariant every band in found {
+      at > 0
+        and band.low <= band.high <= tried[at - 1]
+        and speeds.has(band.low)
+        and speeds.has(band.high)
+    }
+
+    invariant every done in tried[..at] {
+      speeds.has(done) == any band in found { band.low <= done <= band.high }
+    }
+
+    if not speeds.has(kmh) { continue }
+    if found.last() is some(last) and last.high == tried[at - 1] {
+      found[found.size - 1].high = kmh
+    } else {
+      found.push(Band { low: kmh, high: kmh })
+    }
+  }
+
+  found
 }

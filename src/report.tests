@@ -1,4 +1,67 @@
+import ./exhaustive
+
 test "speeds to avoid are joined into bands" {
   expect bands([10, 15, 20, 40], 60) == "10-20, 40"
   expect bands([5], 12) == "5"
 }
+
+// The speeds that a driver would take a text such as "10-20, 40" to mean.
+fn read_bands(text: Str, limit: Kmh) -> List<Kmh> {
+  ends = text.split(',').map(band => band.split('-').filter_map(end => end.trim().to_int()))
+  survey.speeds(limit)
+    .filter(kmh => ends.any(band => band.size > 0 and band[0] <= kmh <= band[band.size - 1]))
+}
+
+test "every set of speeds reads back from as few bands as it can" {
+  tried = survey.speeds(37)
+  for set in 0..256 {
+    speeds = tried.filter(kmh => ((set >> ((kmh - 1) / 5)) & 1) == 1)
+    text = bands(speeds, 37)
+    expect read_bands(text, 37) == speeds
+    expect text.words().count()
+      == speeds.count(kmh => not speeds.any(other => other < kmh <= other + 5))
+  }
+}
+
+// The cells of a table's line, which are at least two spaces apart.
+fn cells(line: Str) -> List<Text> {
+  line.split_text("  ").filter(cell => not cell.is_blank()).map(cell => "{cell.trim()}")
+}
+
+test "the printed speeds, speeds to avoid and worst figures are the slow model's" (seed: u32) {
+  set_time_limit(120s)
+  (study, catalog) = exhaustive.draw(seed)
+  chosen = plan.make(study, catalog, exhaustive.step) catch _ { return }
+  text = plan_text(study, chosen, exhaustive.step)
+  tables = text.split_text("\n\n").map(section => section.lines().map(cells))
+
+  // From here on, only the text is used.
+  fits = List.filled_by(study.instruments.size, at => {
+    mount = catalog.first_where(each => tables[0][2 + at][1] == "4 x {each.name}")
+      else panic("it's listed")
+    Fit { instrument: study.instruments[at], mount }
+  })
+
+  var met = List<List<Peaks>>()
+  for at, road in study.stretches() {
+    runs = exhaustive.runs(study, fits, road)
+    fastest = runs.last_where(run => run.is_safe(fits)) else panic("the mounts are safe")
+    met.push(fastest.peaks)
+    row = tables[1 + at][2]
+    expect row[3] == "{fastest.kmh} km/h"
+    avoid = row[row.size - 1].cut('.').0.strip_prefix("Avoid ") else ""
+    expect read_bands(avoid, road.limit_kmh)
+      == runs.filter(run => run.kmh < fastest.kmh and not run.is_safe(fits)).map(run => run.kmh)
+  }
+
+  for at in 0..fits.size {
+    own = met.map(peaks => peaks[at])
+    expect tables[0][2 + at][3..].map(cell => "{cell.cut(' ').0}") == [
+      greatest(own.map(peaks => peaks.shock_g)).to_fixed(2),
+      greatest(own.map(peaks => peaks.load_kg)).to_fixed(1),
+      greatest(own.map(peaks => peaks.deflection_mm)).to_fixed(1),
+    ]
+  }
+}
+
+fn greatest(figures: [F64]) -> F64 { figures.max() else panic("a study has a stretch") }
