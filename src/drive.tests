@@ -40,6 +40,23 @@ test "at the longest step, the peaks are within 1% of the reference model's" {
   }
 }
 
+test "so are those of more instruments than one group of lanes holds" {
+  fits = List.filled_by(6, at => Fit {
+    instrument: Instrument {
+      ..scope,
+      mass_kg: 100,
+      behind_front_axle_mm: 800.0 * F64(at),
+      mounts: 3 + at,
+    },
+    mount: Mount { ..cup, stiffness_n_per_mm: 30, travel_mm: 25.0 - 3.0 * F64(at) },
+  })
+
+  expected = reference.peaks(tail_heavy_van, crater, 30, fits)
+  for at, peaks in drive(fits, :installed, crater, 30).peaks {
+    expect_close(1.0, peaks, expected[at])
+  }
+}
+
 test "a light instrument fares about the same as an alternative as it does when installed" {
   (road, kmh) = each((washboard, 30), (washboard, 60), (crater, 30))
   screened = drive([scope_on_cups], :alternatives, road, kmh)
