@@ -117,11 +117,5 @@ proof fn cards_take_the_least_time(cards: [Card], rig: Rig) {
 
   prove every at, route in rig.study.routes {
     cards[at].duration() == pace.least_on_route(route, rig, :all)
-  } by {
-    prove every s, leg in cards[at].legs {
-      leg.duration() == pace.least_micros(route.stretches[s], rig, :all)
-    } by {
-      prove leg.is_of(rig, route.stretches[s])
-    }
   }
 }

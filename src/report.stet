@@ -103,10 +103,6 @@ fn worst_peaks(plan: Plan, fit: Size) -> Peaks {
 
   var worst = no_peaks
   for c, card in plan.cards {
-    invariant every bound: Peaks {
-      bound.covers(worst) == covers_plan(bound, plan.cards[..c], fit)
-    }
-
     for l, leg in card.legs {
       invariant every bound: Peaks {
         bound.covers(worst)

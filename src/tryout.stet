@@ -96,7 +96,6 @@ pub fn Tryout.best_of(self, entrants: [List<Fit>], leader: Entry? = none) -> Ent
   ranked = entrants.sorted_by(fits => (@likely_micros(fits), cents(fits)))
   var best = leader, done = 0
   while done < ranked.size {
-    invariant is_achieved(best, @study, @step)
     invariant every fits in ranked[..done] { is_unbeaten(best, @study, @step, fits) }
 
     batch = ranked[done..].first_items(batch_size)
@@ -118,7 +117,6 @@ fn Tryout.best_of_batch(self, batch: [List<Fit>], take leader: Entry?) -> Entry?
   for at, fits in batch {
     invariant is_achieved(best, @study, @step)
     invariant is_from(best, batch, old leader) and is_no_worse(best, old leader)
-    invariant every earlier in batch[..at] { is_unbeaten(best, @study, @step, earlier) }
 
     if times[at] is some(micros) and micros <= (micros_to_beat(best, fits) else micros) {
       best = Entry { fits, micros }

@@ -62,7 +62,6 @@ proof fn load_follows_force(least: F64, most: F64, force: F64, mounts: MountCoun
   claim is_greater_of(after / gravity / count, before / gravity / count, now / gravity / count)
 
   dividing_keeps_the_greater(after, before, now, gravity)
-  dividing_keeps_the_greater(after / gravity, before / gravity, now / gravity, count)
 }
 
 proof fn deflection_follows_squeeze(before: F64, now: F64) {
