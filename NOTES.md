@@ -16,6 +16,9 @@
 7. With more combinations, changing one instrument's mount never gives a quicker safe plan, or a cheaper one that's as quick.
 8. Every figure that's printed, in a plan or a refusal, comes from the van with its mounts installed. A refusal says which mounts those were.
 9. The road only pushes on a tire, and never pulls it down.
+10. Rules 1 to 3 hold at every time step of a drive, and stopping a drive early never changes its verdict.
+11. "Avoid" lists every slower speed that's tried and does harm, and no other that's tried.
+12. The printed mounts, speeds and worst figures are the plan's.
 
 ## Other rules that a user would notice
 - The speeds that are tried are the multiples of 5 km/h under the posted limit, and the limit itself. Nothing between them is tried.
@@ -26,9 +29,10 @@
 - A refusal says that no mount suits an instrument only if none bears it parked, or if every combination leaves it a stretch with no safe speed, however the other instruments fare. Its figures are with the others on the mounts that came nearest to being safe. The "gentlest" speed is the one with the least shock.
 - If no mount bears some instrument parked, there's no van to drive, so the refusal names only such instruments.
 - Just touching a stop, in either direction, is bottoming out. A load or a shock that equals its limit is allowed.
+- Limits are applied before a figure is rounded for printing. So a safe figure can print as equal to its limit, or just over one that has more digits, as in "2.6 of 2.58".
 - A mount or a suspension is ten times as stiff against its stop. Rubber is otherwise linear, and tires have no damping.
 - Only bounce and pitch are modeled. Left and right wheels meet the same road, and there's no roll, braking or sideways shock.
 - Each stretch is driven at a steady speed, from a settled van, with 5 s of level road after it. Changing speed between stretches isn't simulated.
 - Ripples are a sine wave, which the tire follows at a single point. Potholes are evenly spaced and sharp-edged, and a wheel bridges a short one. A stretch with neither is perfectly smooth.
-- The stiffest mount limits the time step even if it could never be chosen. A step is also refused if it's over a twentieth of the van's quickest cycle, or of the time to cross a ripple or a pothole at the posted limit.
+- The stiffest mount limits the time step even if it could never be chosen. A step is also refused if it's over a twentieth of the van's quickest cycle with its instruments held still, or of the time to cross a ripple or a pothole at the posted limit.
 - An unknown field in the JSON file is refused, and an extra column in the catalog is ignored. Two instruments, routes or mounts can't share a name.

@@ -50,22 +50,40 @@ Copy the two files in example/. Each number's unit is in its name, and one that'
 The CSV file has a row for each kind of mount, with the figures for a single one: `name`, `stiffness_n_per_mm` (the dynamic figure, if the maker gives one), `damping_percent` of critical, `rating_kg` (the most that it may ever carry), `travel_mm` from unloaded to its stop, and `price_rand`. The example's figures are made up.
 
 ## How sure it is
+The proofs are about the simulated van, at its time steps and at the speeds that are tried: the multiples of 5 km/h under the posted limit, and the limit itself. They say nothing of the speeds in between. A drive is *harmless* if, at every time step from its start to its end, every mount is within its rating and off its stops, and every instrument is within its shock limit.
+
 **Proved,** of any plan that it makes:
 - Each instrument gets one kind of mount from the catalog, which bears its parked weight without resting on a stop.
-- Each stretch gets exactly one speed, within its posted limit.
-- In the simulated drive of that stretch at that speed, with those mounts installed, the recorded peaks keep every mount within its rating and off its stops, and every instrument within its shock limit.
-- The time step fits at least 20 times into a cycle of any mount in the catalog, on its stops, under any instrument. A coarser one is refused.
+- Each stretch gets exactly one speed, within its posted limit. It's the fastest that's harmless with those mounts installed.
+- The speeds to avoid are all the slower ones that do harm, and no others.
+- Each peak of a drive is the greatest shock, load or travel at any of its time steps. Peaks only grow, and a drive that stops at the first harm gives the same verdict as a whole one.
 - The force of the road on a tire is never negative.
 
-**Proved,** of the search, which judges a speed by a drive that stops at the first harm:
-- With 1,000 combinations or fewer, none that's safe at any of the speeds that are tried is quicker than the plan, or as quick and cheaper. It's refused only if none is safe.
+**Proved,** of the search:
+- The time that it finds for a combination is that of a harmless trip, and no harmless trip on those mounts is quicker. The cards take just that time.
+- With 1,000 combinations or fewer, none that's safe is quicker than the plan, or as quick and cheaper. It's refused only if none is safe.
 - However many there are, changing one instrument's mount never gives a quicker safe plan, or a cheaper one that's as quick.
 
-That the cards take the time that the search found is checked on every run.
+**Proved,** of what it prints:
+- The output of a run that succeeds is the text of the plan that it made, at the time step that was asked for, if one was.
+- The table of mounts has one row for each instrument, with the plan's mount. Its worst figures are that instrument's greatest peaks over all the cards.
+- Each route's card is under that route's name, and has one row for each stretch, with the plan's speed. A row's notes begin with "Avoid" just if there are speeds to avoid, and its bands take in those speeds and no other that's tried.
+- "No mount suits" is only said of an instrument that no mount bears parked, or that every combination leaves a stretch with no safe speed. A refusal names every instrument of the first kind. If there's none, and it tried all the combinations, it names every one of the second.
+
+The proofs about tables stop at their cells. Lining those up under their headings, and rounding a figure to its digits, are only tested.
+
+**Proved,** of the time step. One that's asked for is accepted exactly if it fits at least 20 times into each of these, and one that the program picks always does:
+- A cycle of any mount in the catalog, on its stops, under any instrument, on a floor that's held still.
+- The time to cross any ripple or pothole at its posted limit.
+- A cycle at the van's rate. That comes from adding up its springs on their stops, or its dampers, and is no less than that sum with any choice of mounts.
 
 **Only tested:**
-- That the parked sag, the simulation and its peaks are worked out correctly. The simulation is within 0.5% of the textbook formula on small ripples, and within 1% of a separately written model with wheels lifting and mounts on their stops. It hasn't been compared with a real van.
-- That a drive which stops at the first harm gives the same verdict as a whole one. Plans for drawn studies are also compared with driving every combination to the end at every speed.
+- That the parked sag and each time step's forces and motion are worked out correctly, and that a drive lasts until 5 s after the rough road. The simulation is within 0.5% of the textbook formula on small ripples, and within 1% of a separately written model with wheels lifting and mounts on their stops. It hasn't been compared with a real van.
+- That the van, with its instruments held still, swings no quicker than the rate above. This is compared with the quickest mode of drawn vans. An instrument and the floor can swing against each other more quickly than either alone, and that gets at least 14 steps a cycle.
+- That the step which the program picks is the longest that's allowed.
 - That with more than 1,000 combinations, the plan is no worse than the best that the screening finds, which NOTES.md describes.
-- That a refusal, and a card's notes on other speeds, are true of the van with its mounts installed. Refusals of drawn studies are checked against driving every combination.
-- The time step's limits for the van and the road, reading the files, and printing the plan.
+- The rest of a refusal: the stretches, speeds and figures under its headings. Refusals of drawn studies are checked against driving every combination.
+- The rest of a plan's text: the total price, the distances, the minutes, the limit after each "of", and the notes on lifting wheels and on the next speed up.
+- Reading the files, and the exit codes.
+
+**Checked on every run:** that each number in the files is within its range.

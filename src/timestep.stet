@@ -5,7 +5,7 @@ import ./catalog { Mount }
 import ./chassis { Attachment, Chassis }
 import ./fit { Fit }
 import ./motion { Spring, stop_stiffening }
-import ./study { Instrument, Stretch, Study }
+import ./study { Instrument, Route, Stretch, Study }
 
 pub type Micros = Int where 1 <= it <= 1_000_000
 
@@ -110,17 +110,23 @@ pub fn tightest_limit(study: Study, catalog: [Mount]) -> Limit {
   }
 
   var tightest = Limit { micros: longest_for_van(study, catalog), cause: "the van's suspension" }
-  for route in study.routes {
-    for stretch in route.stretches {
-      if longest_for_road(stretch) is some(micros) and micros < tightest.micros {
-        tightest = Limit { micros, cause: "{route.name}, {stretch.name} at its posted limit" }
-      }
-    }
-  }
-
+  for route in study.routes { tightest.tighten_for_route(route) }
   for instrument in study.instruments { tightest.tighten_for(instrument, catalog) }
 
   tightest
+}
+
+fn Limit.tighten_for_route(edit self, route: Route) {
+  claim every step: Micros {
+    (step <= @micros)
+      == (step <= old @micros and every stretch in route.stretches { resolves_road(step, stretch) })
+  }
+
+  for stretch in route.stretches {
+    if longest_for_road(stretch) is some(micros) and micros < @micros {
+      self = Limit { micros, cause: "{route.name}, {stretch.name} at its posted limit" }
+    }
+  }
 }
 
 fn Limit.tighten_for(edit self, instrument: Instrument, catalog: [Mount]) {
