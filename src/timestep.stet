@@ -110,8 +110,24 @@ pub fn tightest_limit(study: Study, catalog: [Mount]) -> Limit {
   }
 
   var tightest = Limit { micros: longest_for_van(study, catalog), cause: "the van's suspension" }
-  for route in study.routes { tightest.tighten_for_route(route) }
-  for instrument in study.instruments { tightest.tighten_for(instrument, catalog) }
+  spec for_van = tightest.micros
+  for route in study.routes {
+    // Neither loop turns down a step that keeps all the limits.
+    invariant every step: Micros {
+      if step <= for_van and resolves_roads(step, study) { step <= tightest.micros }
+    }
+
+    tightest.tighten_for_route(route)
+  }
+
+  spec for_roads = tightest.micros
+  for instrument in study.instruments {
+    invariant every step: Micros {
+      if step <= for_roads and resolves_all(step, study, catalog) { step <= tightest.micros }
+    }
+
+    tightest.tighten_for(instrument, catalog)
+  }
 
   tightest
 }
