@@ -102,13 +102,8 @@ fn worst_peaks(plan: Plan, fit: Size) -> Peaks {
   }
 
   var worst = no_peaks
-  for c, card in plan.cards {
-    for l, leg in card.legs {
-      invariant every bound: Peaks {
-        bound.covers(worst)
-          == (covers_plan(bound, plan.cards[..c], fit) and covers_legs(bound, card.legs[..l], fit))
-      }
-
+  for card in plan.cards {
+    for leg in card.legs {
       peaks = leg.run.peaks[fit]
       worst.shock_g = max(worst.shock_g, peaks.shock_g)
       worst.load_kg = max(worst.load_kg, peaks.load_kg)

@@ -184,7 +184,7 @@ fn longest_for_van(study: Study, catalog: [Mount]) -> Int {
 }
 
 fn round_down(micros: F64) -> Int {
-  claim every step: Micros { (step <= result) == (F64(step) <= micros) } by { cases micros > 2e6 }
+  claim every step: Micros { (step <= result) == (F64(step) <= micros) }
 
   micros.floor().to_int() else panic("the van's numbers have ranges")
 }

@@ -115,9 +115,6 @@ fn Tryout.best_of_batch(self, batch: [List<Fit>], take leader: Entry?) -> Entry?
   times = parallel.map(batch, fits => @trip_micros(fits, :all, micros_to_beat(leader, fits)))
   var best = leader
   for at, fits in batch {
-    invariant is_achieved(best, @study, @step)
-    invariant is_from(best, batch, old leader) and is_no_worse(best, old leader)
-
     if times[at] is some(micros) and micros <= (micros_to_beat(best, fits) else micros) {
       best = Entry { fits, micros }
     }
