@@ -38,6 +38,12 @@ test "on a smooth road, the cheapest mount that bears the weight is chosen" {
   expect summary(study, [weak, shallow]) == "no plan"
 }
 
+test "on a smooth road, a mount may carry exactly its rating" {
+  fridge = Instrument { ..scope, mass_kg: 30 }
+  snug = Mount { ..cup, stiffness_n_per_mm: 11, rating_kg: 7.5 }
+  expect summary(study_of([fridge], [stretch(500, 12)]), [snug]) == "Cup [12]"
+}
+
 test "a dearer mount is chosen if it saves time" {
   study = study_of([scope], [washboard, holes])
   expect summary(study, [block, cup]) == "Cup [60, 15]"
