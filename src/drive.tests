@@ -1,8 +1,9 @@
+import random
 import ./catalog { Mount }
 import ./exhaustive
 import ./reference
 import ./samples { cup, is_within, one_route, scope, scope_on_cups, stretch, tail_heavy_van }
-import ./study { Instrument, Potholes, Ripples, Study }
+import ./study { Instrument, Kilograms, Potholes, Ripples, Study }
 
 const gentle = stretch(20, ripples: Ripples { spacing_mm: 900, depth_mm: 6.0 })
 const washboard = stretch(20, ripples: Ripples { spacing_mm: 700, depth_mm: 35.0 })
@@ -28,6 +29,21 @@ test "on a smooth road, a mount carries just its share of the weight" {
   expect run.peaks[0].shock_g < 1e-9 and not run.wheels_lift
   expect is_within(1e-6, run.peaks[0].load_kg, 2.5)
   expect is_within(1e-6, run.peaks[0].deflection_mm, 98.0665 / 16.0)
+}
+
+test "a smooth road does no harm to a fit that only just stands parked" (seed: u32) {
+  var rng = random.new(seed)
+  fits = List.filled_by(20, _ => {
+    (rating_kg, mounts) = (Kilograms.units(rng.between(1000, 20_000)), rng.between(1, 8))
+    instrument = Instrument { ..scope, mass_kg: rating_kg * mounts, mounts, shock_limit_g: 0.001 }
+    sag_mm = Fit { instrument, mount: cup }.sag_mm()
+    Fit { instrument, mount: Mount { ..cup, rating_kg, travel_mm: sag_mm.nextafter(1000.0) } }
+  })
+
+  run = drive(fits, each(Cargo.all), stretch(1000), 60)
+  for at, fit in fits {
+    expect fit.parked_harm() is none and fit.harm(run.peaks[at]) is none
+  }
 }
 
 test "at the longest step, the peaks are within 1% of the reference model's" {
