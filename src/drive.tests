@@ -26,8 +26,7 @@ fn expect_close(percent: F64, actual: Peaks, expected: Peaks) {
 
 test "on a smooth road, a mount carries just its share of the weight" {
   run = drive_alone(stretch(1000), 60, scope_on_cups)
-  expect run.peaks[0].shock_g < 1e-9 and not run.wheels_lift
-  expect is_within(1e-6, run.peaks[0].load_kg, 2.5)
+  expect run.peaks[0].shock_g == 0.0 and run.peaks[0].load_kg == 2.5 and not run.wheels_lift
   expect is_within(1e-6, run.peaks[0].deflection_mm, 98.0665 / 16.0)
 }
 

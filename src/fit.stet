@@ -5,6 +5,9 @@ import ./study { Instrument }
 
 pub data Fit { instrument: Instrument, mount: Mount }
 
+// From the lightest instrument on the most mounts, to the heaviest on one.
+pub type ParkedKg = F64 where 0.0001 <= it <= 5000.0
+
 // The worst that a drive did to a Fit. The load and the deflection are one mount's, and include
 // the instrument's weight. The shock doesn't.
 pub data Peaks { shock_g: F64, load_kg: F64, deflection_mm: F64 }
@@ -43,24 +46,28 @@ pub fn Fit.price(self) -> Rand { @mount.price_rand * @instrument.mounts }
 // The stiffness of all its mounts together.
 pub fn Fit.newtons_per_meter(self) -> Int { @mount.stiffness_n_per_mm.units * @instrument.mounts }
 
-// All its mounts together, as one spring.
+// All its mounts together, as one spring, measured from where they stand when parked.
 pub fn Fit.spring(self) -> Spring {
   claim result.rate > 0.0 and result.damping > 0.0
 
   rate = F64(@newtons_per_meter())
   critical_damping = 2.0 * (rate * F64(@instrument.mass_kg)).sqrt()
-  travel = @mount.travel_mm / 1000.0
   Spring {
     rate,
     damping: critical_damping * @mount.damping_percent / 100.0,
-    low_stop: -travel,
-    high_stop: travel,
+    low_stop: (-@mount.travel_mm - @sag_mm()) / 1000.0,
+    high_stop: (@mount.travel_mm - @sag_mm()) / 1000.0,
   }
 }
 
 // How far the instrument's weight squeezes the mounts.
 pub fn Fit.sag_mm(self) -> F64 {
   F64(@instrument.mass_kg) * gravity / F64(@newtons_per_meter()) * 1000.0
+}
+
+// What one mount carries when parked. It's rounded only once, so it can equal a rating exactly.
+pub fn Fit.parked_load_kg(self) -> ParkedKg {
+  F64(@instrument.mass_kg.units) / F64(1000 * @instrument.mounts)
 }
 
 // What rules the fit out before the van has moved.

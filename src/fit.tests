@@ -1,10 +1,18 @@
 import ./samples { cup, is_within, scope, scope_on_cups }
+import ./study { Kilograms }
 
 fn scope_on(mount: Mount) -> Fit { Fit { instrument: scope, mount } }
 
 test "the mounts share the weight, and each is paid for" {
   expect is_within(1e-9, scope_on_cups.sag_mm(), 98.0665 / 16.0)
   expect scope_on_cups.price() == 580
+}
+
+test "the lightest and the heaviest instrument each have a parked load" {
+  (mass_kg, mounts, load_kg) =
+    each((Kilograms.units(10), 100, 0.0001), (Kilograms(5000), 1, 5000.0))
+  fit = Fit { instrument: Instrument { ..scope, mass_kg, mounts }, mount: cup }
+  expect fit.parked_load_kg() == load_kg
 }
 
 test "a parked mount may carry exactly its rating, but may not rest on its stop" {

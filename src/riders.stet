@@ -3,9 +3,8 @@
 // A catalog can make hundreds of these, and each takes every time step, so they're kept four to a
 // record, where one vector instruction can move all four.
 import ./chassis { Chassis, Push }
-import ./fit { Fit, Peaks, is_greater_of }
+import ./fit { Fit, ParkedKg, Peaks, is_greater_of }
 import ./motion { Motion, Spring, gravity }
-import ./study { MountCount }
 
 part proofs/riders
 
@@ -17,6 +16,7 @@ type Lane = Int where 0 <= it < lanes
 // needs their forces first.
 pub type Riders { groups: List<Group> }
 
+// Motion is measured from the parked position, so a van at rest reads exactly as a parked one.
 // A lane that has no fit is all zeros, and stays so, since nothing ties it to the floor.
 type Group {
   bounce_share: Lanes = [0.0; lanes],  // 1 if the lane has a fit
@@ -25,12 +25,14 @@ type Group {
   weight: Lanes = [0.0; lanes],
   rate: Lanes = [0.0; lanes],
   damping: Lanes = [0.0; lanes],
-  travel: Lanes = [0.0; lanes],
-  squeeze: Lanes = [0.0; lanes],  // from the mounts' unloaded height
+  low_stop: Lanes = [0.0; lanes],
+  high_stop: Lanes = [0.0; lanes],
+  sag_mm: Lanes = [0.0; lanes],
+  squeeze: Lanes = [0.0; lanes],
   velocity: Lanes = [0.0; lanes],
   acceleration: Lanes = [0.0; lanes],
-  force: Lanes = [0.0; lanes],
-  peak_squeeze: Lanes = [0.0; lanes],
+  force: Lanes = [0.0; lanes],  // including the weight
+  peak_deflection_mm: Lanes = [0.0; lanes],
   least_force: Lanes = [0.0; lanes],
   most_force: Lanes = [0.0; lanes],
 }
@@ -46,14 +48,15 @@ pub spec fn Riders.carries(self, fits: [Fit]) -> Bool {
 pub spec fn Riders.reading(self, at: Size, fit: Fit) -> Peaks {
   require at < @groups.size * lanes
 
-  @groups[at / lanes].reading(at % lanes, fit.instrument.mounts)
+  parked_kg = F64(fit.instrument.mass_kg.units) / F64(1000 * fit.instrument.mounts)
+  @groups[at / lanes].reading(at % lanes, parked_kg)
 }
 
-spec fn Group.reading(self, lane: Lane, mounts: MountCount) -> Peaks {
+spec fn Group.reading(self, lane: Lane, parked_kg: ParkedKg) -> Peaks {
   Peaks {
     shock_g: max(@force[lane] - @weight[lane], @weight[lane] - @force[lane]) / @weight[lane],
-    load_kg: @force[lane].abs() / 9.80665 / F64(mounts),
-    deflection_mm: @squeeze[lane].abs() * 1000.0,
+    load_kg: @force[lane].abs() / @weight[lane] * parked_kg,
+    deflection_mm: (@sag_mm[lane] + @squeeze[lane] * 1000.0).abs(),
   }
 }
 
@@ -86,10 +89,12 @@ fn Group.park(edit self, lane: Size, fit: Fit, chassis: Chassis) {
   @weight[lane] = weight
   @rate[lane] = spring.rate
   @damping[lane] = spring.damping
-  @travel[lane] = spring.high_stop
-  @squeeze[lane] = fit.sag_mm() / 1000.0
+  @low_stop[lane] = spring.low_stop
+  @high_stop[lane] = spring.high_stop
+  @sag_mm[lane] = fit.sag_mm()
+  @squeeze[lane] = 0.0
   @force[lane] = weight
-  @peak_squeeze[lane] = @squeeze[lane]
+  @peak_deflection_mm[lane] = @deflection_mm(lane)
   @least_force[lane] = weight
   @most_force[lane] = weight
 }
@@ -138,35 +143,39 @@ inline fn Group.step(edit self, lane: Size, bounce: F64, pitch: F64, seconds: F6
   floor = @bounce_share[lane] * bounce + @lever[lane] * pitch
   squeeze.correct(floor - (@force[lane] - @weight[lane]) * @per_kg[lane], seconds)
   squeeze.predict(seconds)
-  travel = @travel[lane]
   mounts = Spring {
     rate: @rate[lane],
     damping: @damping[lane],
-    low_stop: -travel,
-    high_stop: travel,
+    low_stop: @low_stop[lane],
+    high_stop: @high_stop[lane],
   }
 
-  force = mounts.force(squeeze.position, squeeze.velocity)
+  force = @weight[lane] + mounts.force(squeeze.position, squeeze.velocity)
 
   @squeeze[lane] = squeeze.position
   @velocity[lane] = squeeze.velocity
   @acceleration[lane] = squeeze.acceleration
   @force[lane] = force
-  @peak_squeeze[lane] = max(@peak_squeeze[lane], squeeze.position.abs())
+  @peak_deflection_mm[lane] = max(@peak_deflection_mm[lane], @deflection_mm(lane))
   @least_force[lane] = min(@least_force[lane], force)
   @most_force[lane] = max(@most_force[lane], force)
 }
 
-// The worst so far for `fit`, which was at this position in the list given to `new`.
-pub fn Riders.peaks(self, at: Size, fit: Fit) -> Peaks {
-  @groups[at / lanes].peaks(at % lanes, fit.instrument.mounts)
+// How far the mounts are from their unloaded height, either way.
+inline fn Group.deflection_mm(self, lane: Size) -> F64 {
+  (@sag_mm[lane] + @squeeze[lane] * 1000.0).abs()
 }
 
-fn Group.peaks(self, lane: Lane, mounts: MountCount) -> Peaks {
+// The worst so far for `fit`, which was at this position in the list given to `new`.
+pub fn Riders.peaks(self, at: Size, fit: Fit) -> Peaks {
+  @groups[at / lanes].peaks(at % lanes, fit.parked_load_kg())
+}
+
+fn Group.peaks(self, lane: Lane, parked_kg: ParkedKg) -> Peaks {
   (weight, least, most) = (@weight[lane], @least_force[lane], @most_force[lane])
   Peaks {
     shock_g: max(most - weight, weight - least) / weight,
-    load_kg: max(most, -least) / gravity / F64(mounts),
-    deflection_mm: @peak_squeeze[lane] * 1000.0,
+    load_kg: max(most, -least) / weight * parked_kg,
+    deflection_mm: @peak_deflection_mm[lane],
   }
 }
