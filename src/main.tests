@@ -283,3 +283,33 @@ test "a refusal's figures are those of the van with the mounts installed" with s
   instruments = instrument("X-ray unit", 80.0, 2500, 0.8, 6)
   expect_on_track(instruments, potholes(30, 900, 100), large_mounts(), refusal(1, message))
 }
+
+test "rounding doesn't make a safe mount look overloaded or bottomed out" with scenarios {
+  expected = """
+    MOUNTS, with the worst that they meet at the cards' speeds
+    Instrument  Mounts        Price  Shock (g)    Load (kg)       Travel (mm)
+    X-ray unit  6 x Snug  R 4140.00  0.83 of 0.9  24.18 of 24.19  23.29 of 23.3
+    Total                 R 4140.00
+
+    SPEED CARD: Loop, 0.05 km in 1 min
+    From km  Stretch  Limit  Drive at  Notes
+       0.00  Track       30    5 km/h  At 10, X-ray unit bottoms out.
+
+    Simulated in steps of 100 microseconds.
+
+    """
+  instruments = instrument("X-ray unit", 80.0, 2500, 0.9, 6)
+  snug = "{mounts.lines()[0]}\nSnug,10,18,24.19,23.3,690"
+  expect_on_track(instruments, potholes(30, 900, 100), snug, CommandResult { stdout: expected })
+}
+
+test "nor does it make a harmful shock look allowed" with scenarios {
+  message = """
+    found no safe plan.
+    No mount suits X-ray unit.
+      On Cone, no speed is safe on Loop, Track. At the gentlest, 5 km/h, it is shaken too hard (0.835 g).
+    """
+  instruments = instrument("X-ray unit", 80.0, 2500, 0.83, 6)
+  cone = "{mounts.lines()[0]}\nCone,10,18,40,42,690"
+  expect_on_track(instruments, potholes(30, 900, 100), cone, refusal(1, message))
+}
