@@ -1,6 +1,7 @@
+import random
 import ./drive { Run }
 import ./exhaustive
-import ./samples { cup, one_route, scope, stretch }
+import ./samples { cup, draw_close_call, one_route, scope, stretch }
 import ./study { Kmh, Potholes, Ripples }
 
 // What's printed if there's no plan.
@@ -149,4 +150,20 @@ test "a refusal only says what the slow model finds" (seed: u32, are_too_many: B
   }
 
   expect lines[lines.size - 1].starts_with("  On ")
+}
+
+test "the figure in a refusal breaks the limit that it's said to" (seed: u32) {
+  var rng = random.new(seed)
+  for _ in 0..100 {
+    (fit, peaks) = draw_close_call(edit rng)
+    harm = fit.harm(peaks) else continue
+    trial = Trial { stretch: holes, runs: [Run { kmh: 5, peaks: [peaks], wheels_lift: false }] }
+    text = gentlest(trial, [fit], 0)
+    figure = text.cut('(').1?.cut(' ').0.to_float() else panic("it's in parentheses")
+    expect match harm {
+      :bottoms_out => figure >= fit.mount.travel_mm
+      :overloaded => figure > F64(fit.mount.rating_kg)
+      :shaken => figure > fit.instrument.shock_limit_g
+    }
+  }
 }

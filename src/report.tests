@@ -1,4 +1,6 @@
+import random
 import ./exhaustive
+import ./samples
 
 test "speeds to avoid are joined into bands" {
   expect bands([10, 15, 20, 40], 60) == "10-20, 40"
@@ -65,3 +67,22 @@ test "the printed speeds, speeds to avoid and worst figures are the slow model's
 }
 
 fn greatest(figures: [F64]) -> F64 { figures.max() else panic("a study has a stretch") }
+
+// The two numbers in a cell such as "0.74 of 0.8".
+fn read_out_of(cell: Str) -> (F64, F64) {
+  [figure, limit] = cell.words().filter_map(word => word.to_float()) else panic("it has two")
+  (figure, limit)
+}
+
+test "a printed figure is within its printed limit just if the real one is" (seed: u32) {
+  var rng = random.new(seed)
+  for _ in 0..100 {
+    (fit, peaks) = samples.draw_close_call(edit rng)
+    [shock, load, travel] = mount_row(fit, peaks)[3..].map(read_out_of) else panic("it has three")
+    expect (shock.0 <= shock.1) == (peaks.shock_g <= fit.instrument.shock_limit_g)
+    expect (load.0 <= load.1) == (peaks.load_kg <= F64(fit.mount.rating_kg))
+    expect (travel.0 < travel.1) == (peaks.deflection_mm < fit.mount.travel_mm)
+    expect (shock.0 - peaks.shock_g).abs() < 0.0051 and (load.0 - peaks.load_kg).abs() < 0.051
+    expect (travel.0 - peaks.deflection_mm).abs() < 0.051
+  }
+}

@@ -1,7 +1,10 @@
 // Inputs that the tests share.
+import random
 import ./catalog { Mount }
-import ./fit { Fit }
-import ./study { Axle, Instrument, Kmh, Meters, Potholes, Ripples, Route, Stretch, Study, Van }
+import ./fit { Fit, Peaks }
+import ./study {
+  Axle, Instrument, Kilograms, Kmh, Meters, Potholes, Ripples, Route, Stretch, Study, Van,
+}
 
 const axle = Axle {
   load_kg: 1600.0,
@@ -65,4 +68,29 @@ pub fn one_route(instruments: [Instrument], stretches: [Stretch]) -> Study {
 
 pub fn is_within(percent: F64, actual: F64, expected: F64) -> Bool {
   (actual - expected).abs() <= expected.abs() * percent / 100.0
+}
+
+// Draws limits for the scope on its cups, and peaks of which each is either well within its limit
+// or very close to it, on either side.
+pub fn draw_close_call(edit rng: random.Rng) -> (Fit, Peaks) {
+  shock_limit_g = F64(rng.between(1, 3000)) / 1000.0
+  rating_kg = Kilograms.units(rng.between(1000, 50_000))
+  travel_mm = F64(rng.between(100, 5000)) / 100.0
+  fit = Fit {
+    instrument: Instrument { ..scope, shock_limit_g },
+    mount: Mount { ..cup, rating_kg, travel_mm },
+  }
+
+  peaks = Peaks {
+    shock_g: draw_near(edit rng, shock_limit_g),
+    load_kg: draw_near(edit rng, F64(rating_kg)),
+    deflection_mm: draw_near(edit rng, travel_mm),
+  }
+
+  (fit, peaks)
+}
+
+fn draw_near(edit rng: random.Rng, limit: F64) -> F64 {
+  if rng.chance(0.5) { return limit / 2.0 }
+  limit * (1.0 + (rng.float() - 0.5) / 10.0.powi(rng.between(0, 17)))
 }
