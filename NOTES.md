@@ -29,7 +29,7 @@
 - A refusal says that no mount suits an instrument only if none bears it parked, or if every combination leaves it a stretch with no safe speed, however the other instruments fare. Its figures are with the others on the mounts that came nearest to being safe. The "gentlest" speed is the one with the least shock.
 - If no mount bears some instrument parked, there's no van to drive, so the refusal names only such instruments.
 - Just touching a stop, in either direction, is bottoming out. A load or a shock that equals its limit is allowed.
-- Limits are applied before a figure is rounded for printing. So a safe figure can print as equal to its limit, or just over one that has more digits, as in "2.6 of 2.58".
+- Limits are applied before a figure is rounded for printing. It gets more decimal places if the usual ones would put it on the wrong side of its limit, as in "2.57 of 2.58".
 - A mount or a suspension is ten times as stiff against its stop. Rubber is otherwise linear, and tires have no damping.
 - Only bounce and pitch are modeled. Left and right wheels meet the same road, and there's no roll, braking or sideways shock.
 - Each stretch is driven at a steady speed, from a settled van, with 5 s of level road after it. Changing speed between stretches isn't simulated.

@@ -70,7 +70,7 @@ The proofs are about the simulated van, at its time steps and at the speeds that
 - Each route's card is under that route's name, and has one row for each stretch, with the plan's speed. A row's notes begin with "Avoid" just if there are speeds to avoid, and its bands take in those speeds and no other that's tried.
 - "No mount suits" is only said of an instrument that no mount bears parked, or that every combination leaves a stretch with no safe speed. A refusal names every instrument of the first kind. If there's none, and it tried all the combinations, it names every one of the second.
 
-The proofs about tables stop at their cells. Lining those up under their headings, and rounding a figure to its digits, are only tested.
+The proofs about tables stop at their cells. Lining those up under their headings, and how many digits a figure gets, are only tested.
 
 **Proved,** of the time step. One that's asked for is accepted exactly if it fits at least 20 times into each of these, and one that the program picks always does:
 - A cycle of any mount in the catalog, on its stops, under any instrument, on a floor that's held still.
@@ -86,4 +86,4 @@ The proofs about tables stop at their cells. Lining those up under their heading
 - The rest of a plan's text: the total price, the distances, the minutes, the limit after each "of", and the notes on lifting wheels and on the next speed up.
 - Reading the files, and the exit codes.
 
-**Checked on every run:** that each number in the files is within its range.
+**Checked on every run:** that each number in the files is within its range, and that rounding leaves each printed shock, load and travel on the same side of its limit.

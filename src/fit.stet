@@ -34,11 +34,33 @@ pub spec fn Peaks.is_worse_of(self, a: Peaks, b: Peaks) -> Bool {
     and is_greater_of(@deflection_mm, a.deflection_mm, b.deflection_mm)
 }
 
-// The words follow an instrument's name.
-pub table Harm | words: Str {
-  bottoms_out  | "bottoms out"
-  overloaded   | "overloads its mounts"
-  shaken       | "is shaken too hard"
+// The words follow an instrument's name. The unit and the usual decimal places are its figure's.
+pub table Harm | words: Str             | unit: Str | places: u8 {
+  bottoms_out  | "bottoms out"          | "mm"      | 1
+  overloaded   | "overloads its mounts" | "kg"      | 1
+  shaken       | "is shaken too hard"   | "g"       | 2
+}
+
+// The figure that decides whether there's this harm.
+pub fn Peaks.figure(self, harm: Harm) -> F64 {
+  match harm {
+    :bottoms_out => @deflection_mm
+    :overloaded => @load_kg
+    :shaken => @shock_g
+  }
+}
+
+pub fn Fit.limit(self, harm: Harm) -> F64 {
+  match harm {
+    :bottoms_out => @mount.travel_mm
+    :overloaded => F64(@mount.rating_kg)
+    :shaken => @instrument.shock_limit_g
+  }
+}
+
+// Whether the figure stops short of this harm. A NaN never does.
+pub fn Fit.allows(self, harm: Harm, figure: F64) -> Bool {
+  if harm is :bottoms_out { figure < @limit(harm) } else { figure <= @limit(harm) }
 }
 
 pub fn Fit.price(self) -> Rand { @mount.price_rand * @instrument.mounts }
@@ -90,13 +112,13 @@ pub spec fn Fit.is_candidate(self, instrument: Instrument, catalog: [Mount]) -> 
     and any mount in catalog { identical(mount, @mount) }
 }
 
-// The gravest limit that the peaks break. Each test is written so that a NaN counts as harm.
+// The gravest limit that the peaks break.
 pub fn Fit.harm(self, peaks: Peaks) -> Harm? {
   claim (result is none) == @withstands(peaks)
 
-  if not peaks.deflection_mm < @mount.travel_mm { return :bottoms_out }
-  if not peaks.load_kg <= F64(@mount.rating_kg) { return :overloaded }
-  if not peaks.shock_g <= @instrument.shock_limit_g { return :shaken }
+  if not @allows(:bottoms_out, peaks.deflection_mm) { return :bottoms_out }
+  if not @allows(:overloaded, peaks.load_kg) { return :overloaded }
+  if not @allows(:shaken, peaks.shock_g) { return :shaken }
   none
 }
 

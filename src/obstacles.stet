@@ -172,13 +172,8 @@ fn gentlest(trial: Trial, fits: [Fit], at: Size) -> Text {
   run = trial.runs.min_by(each => each.peaks[at].shock_g) else panic("a stretch has speeds")
   peaks = run.peaks[at]
   harm = fits[at].harm(peaks) else panic("no speed is safe")
-  figure = match harm {
-    :bottoms_out => "{peaks.deflection_mm.to_fixed(1)} mm"
-    :overloaded => "{peaks.load_kg.to_fixed(1)} kg"
-    :shaken => "{peaks.shock_g.to_fixed(2)} g"
-  }
-
-  "At the gentlest, {run.kmh} km/h, it {harm.words} ({figure})."
+  figure = report.rounded(peaks.figure(harm), fits[at], harm)
+  "At the gentlest, {run.kmh} km/h, it {harm.words} ({figure} {harm.unit})."
 }
 
 // Shows where one unsafe combination fails.

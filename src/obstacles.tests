@@ -73,10 +73,11 @@ fn Driven.suits(self, at: Size) -> Bool {
 fn Driven.gentlest(self, route: Size, at: Size) -> Text {
   run = @routes[route].min_by(each => each.peaks[at].shock_g) else panic("a stretch has speeds")
   peaks = run.peaks[at]
-  harm = match @fits[at].harm(peaks) else panic("no speed is safe") {
-    :bottoms_out => "bottoms out ({peaks.deflection_mm.to_fixed(1)} mm)"
-    :overloaded => "overloads its mounts ({peaks.load_kg.to_fixed(1)} kg)"
-    :shaken => "is shaken too hard ({peaks.shock_g.to_fixed(2)} g)"
+  fit = @fits[at]
+  harm = match fit.harm(peaks) else panic("no speed is safe") {
+    :bottoms_out => "bottoms out ({report.rounded(peaks.deflection_mm, fit, :bottoms_out)} mm)"
+    :overloaded => "overloads its mounts ({report.rounded(peaks.load_kg, fit, :overloaded)} kg)"
+    :shaken => "is shaken too hard ({report.rounded(peaks.shock_g, fit, :shaken)} g)"
   }
 
   "At the gentlest, {run.kmh} km/h, it {harm}."

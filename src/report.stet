@@ -1,7 +1,7 @@
 // Words a plan for the fleet manager and the driver.
 import unicode
 import ./card { Card, Leg }
-import ./fit { Fit, Peaks }
+import ./fit { Fit, Harm, Peaks }
 import ./plan { Plan }
 import ./study { Kmh, Route, Study }
 import ./survey { is_tried }
@@ -44,9 +44,9 @@ spec fn shows_fit(row: [Text], fit: Fit, worst: Peaks) -> Bool {
   name == fit.instrument.name
     and mounts == "{fit.instrument.mounts} x {fit.mount.name}"
     and price == "R {fit.price()}"
-    and shock == out_of(worst.shock_g, fit.instrument.shock_limit_g, places: 2)
-    and load == out_of(worst.load_kg, F64(fit.mount.rating_kg), places: 1)
-    and travel == out_of(worst.deflection_mm, fit.mount.travel_mm, places: 1)
+    and shock == out_of(worst.shock_g, fit, :shaken)
+    and load == out_of(worst.load_kg, fit, :overloaded)
+    and travel == out_of(worst.deflection_mm, fit, :bottoms_out)
 }
 
 fn mount_rows(plan: Plan) -> List<List<Text>> {
@@ -68,18 +68,33 @@ fn mount_row(fit: Fit, worst: Peaks) -> List<Text> {
     fit.instrument.name,
     "{fit.instrument.mounts} x {fit.mount.name}",
     "R {fit.price()}",
-    out_of(worst.shock_g, fit.instrument.shock_limit_g, places: 2),
-    out_of(worst.load_kg, F64(fit.mount.rating_kg), places: 1),
-    out_of(worst.deflection_mm, fit.mount.travel_mm, places: 1),
+    out_of(worst.shock_g, fit, :shaken),
+    out_of(worst.load_kg, fit, :overloaded),
+    out_of(worst.deflection_mm, fit, :bottoms_out),
   ]
 }
 
 // As in "0.74 of 0.8".
-fn out_of(figure: F64, limit: F64, places: u8) -> Text {
-  require places <= 100
-  claim result.starts_with("{figure.to_fixed(places)} of ")
+fn out_of(figure: F64, fit: Fit, harm: Harm) -> Text {
+  claim result.starts_with("{rounded(figure, fit, harm)} of ")
 
-  "{figure.to_fixed(places)} of {limit}"
+  "{rounded(figure, fit, harm)} of {fit.limit(harm)}"
+}
+
+// The figure to its usual decimal places, or more if those would put it on the wrong side of the
+// fit's limit.
+pub fn rounded(figure: F64, fit: Fit, harm: Harm) -> Text {
+  claim any places in Int(harm.places)..=100 { result == figure.to_fixed(places) }
+  claim if result.to_float() is some(shown) { fit.allows(harm, shown) == fit.allows(harm, figure) }
+
+  // A limit is at least 0.001, so a figure that's near one is exact by 20 places.
+  for places in Int(harm.places)..=20 {
+    text = figure.to_fixed(places)
+    shown = text.to_float() else return text  // It's infinite, or a NaN.
+    if fit.allows(harm, shown) == fit.allows(harm, figure) { return text }
+  }
+
+  panic("an exact figure gives its own verdict")
 }
 
 const no_peaks = Peaks { shock_g: 0.0, load_kg: 0.0, deflection_mm: 0.0 }

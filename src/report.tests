@@ -1,6 +1,7 @@
 import random
 import ./exhaustive
-import ./samples
+import ./samples { cup, draw_close_call, scope, scope_on_cups }
+import ./study { Instrument }
 
 test "speeds to avoid are joined into bands" {
   expect bands([10, 15, 20, 40], 60) == "10-20, 40"
@@ -59,9 +60,9 @@ test "the printed speeds, speeds to avoid and worst figures are the slow model's
   for at in 0..fits.size {
     own = met.map(peaks => peaks[at])
     expect tables[0][2 + at][3..].map(cell => "{cell.cut(' ').0}") == [
-      greatest(own.map(peaks => peaks.shock_g)).to_fixed(2),
-      greatest(own.map(peaks => peaks.load_kg)).to_fixed(1),
-      greatest(own.map(peaks => peaks.deflection_mm)).to_fixed(1),
+      rounded(greatest(own.map(peaks => peaks.shock_g)), fits[at], :shaken),
+      rounded(greatest(own.map(peaks => peaks.load_kg)), fits[at], :overloaded),
+      rounded(greatest(own.map(peaks => peaks.deflection_mm)), fits[at], :bottoms_out),
     ]
   }
 }
@@ -77,7 +78,7 @@ fn read_out_of(cell: Str) -> (F64, F64) {
 test "a printed figure is within its printed limit just if the real one is" (seed: u32) {
   var rng = random.new(seed)
   for _ in 0..100 {
-    (fit, peaks) = samples.draw_close_call(edit rng)
+    (fit, peaks) = draw_close_call(edit rng)
     [shock, load, travel] = mount_row(fit, peaks)[3..].map(read_out_of) else panic("it has three")
     expect (shock.0 <= shock.1) == (peaks.shock_g <= fit.instrument.shock_limit_g)
     expect (load.0 <= load.1) == (peaks.load_kg <= F64(fit.mount.rating_kg))
@@ -85,4 +86,17 @@ test "a printed figure is within its printed limit just if the real one is" (see
     expect (shock.0 - peaks.shock_g).abs() < 0.0051 and (load.0 - peaks.load_kg).abs() < 0.051
     expect (travel.0 - peaks.deflection_mm).abs() < 0.051
   }
+}
+
+test "a figure gets no more places than it needs" {
+  expect rounded(0.999, scope_on_cups, :shaken) == "1.00"
+  expect rounded(1.0004, scope_on_cups, :shaken) == "1.0004"
+  expect rounded(15.96, scope_on_cups, :bottoms_out) == "15.96"
+  expect rounded(16.04, scope_on_cups, :bottoms_out) == "16.0"
+  expect rounded(F64.nan(), scope_on_cups, :overloaded) == "NaN"
+}
+
+test "the last bit over the smallest limit still shows" {
+  fit = Fit { instrument: Instrument { ..scope, shock_limit_g: 0.001 }, mount: cup }
+  expect rounded(0.001.nextafter(1.0), fit, :shaken) == "0.0010000000000000002"
 }
