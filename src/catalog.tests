@@ -27,6 +27,11 @@ test "a mistake is reported with its line and column" {
     == "stiffness_n_per_mm: there's no column with this name, on line 1"
 }
 
+test "a name that was pasted with a no-break space isn't taken for another" {
+  expect mistake("{header}Cup 8,4,12,8,16,1\nCup\u{a0}8,40,12,8,16,1\n")
+    == "two mounts are named \"Cup\u{a0}8\""
+}
+
 test "a catalog needs mounts, with distinct names" {
   expect mistake(header) == "it lists no mounts"
   expect mistake("{header}A,4,12,8,16,1\na,5,12,8,16,1\n") == `two mounts are named "a"`

@@ -39,7 +39,7 @@ test "numbers that contradict each other are refused" {
 }
 
 test "names have to be printable and distinct" {
-  expect mistake("Analyzer", each(" ", `a\nb`, `\u001b[2J`))
+  expect mistake("Analyzer", each(" ", `\u200b`, `a\nb`, `\u001b[2J`))
     == `"instruments[1].name": must be one line of text, and not blank`
   expect mistake("Analyzer", "microscope ") == `two instruments are named "microscope "`
   expect mistake("Ngqeleni loop", "Mthatha to Mqanduli")
