@@ -54,3 +54,14 @@ test "a damaged file is read or refused, and never panics" (position: u16, byte:
     return
   }
 }
+
+test "a space or an invisible character neither makes a name nor sets one apart" {
+  for code in 0..0x10000 {
+    c = Char.of(u32(code)) else continue
+    if c.is_space() or unicode.is_default_ignorable(c) {
+      expect not is_name("{c}")
+      twin = Name.of(if c.is_space() { "Cup{c}8" } else { "Cup {c}8" }) else continue
+      expect check_distinct("mounts", ["Cup 8", twin]) fails Invalid { .. }
+    }
+  }
+}
