@@ -35,4 +35,4 @@
 - Each stretch is driven at a steady speed, from a settled van, with 5 s of level road after it. Changing speed between stretches isn't simulated.
 - Ripples are a sine wave, which the tire follows at a single point. Potholes are evenly spaced and sharp-edged, and a wheel bridges a short one. A stretch with neither is perfectly smooth.
 - The stiffest mount limits the time step even if it could never be chosen. A step is also refused if it's over a twentieth of the van's quickest cycle with its instruments held still, or of the time to cross a ripple or a pothole at the posted limit.
-- An unknown field in the JSON file is refused, and an extra column in the catalog is ignored. Two instruments, routes or mounts can't share a name.
+- An unknown field in the JSON file is refused, and an extra column in the catalog is ignored. Two instruments, routes or mounts can't share a name, and names that differ only in case, spacing or invisible characters are the same.

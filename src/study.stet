@@ -8,7 +8,13 @@ import unicode
 pub type Name = Text where is_name(it), "must be one line of text, and not blank"
 
 fn is_name(text: Str) -> Bool {
-  not unicode.trim(text).is_empty() and not text.char_list().any(c => c.is_unsafe_to_print())
+  not as_seen(text).is_empty() and not text.char_list().any(c => c.is_unsafe_to_print())
+}
+
+// The words that a reader sees, with one plain space between them.
+fn as_seen(text: Str) -> Text {
+  visible = Text.from_chars(text.char_list().filter(c => not unicode.is_default_ignorable(c)))
+  unicode.words(visible).join(" ")
 }
 
 pub type VanKg = F64 where 1.0 <= it <= 50_000.0
@@ -120,7 +126,7 @@ pub fn parse(source: [u8]) -> Study {
 pub fn check_distinct(plural: Str, names: [Name]) {
   var seen = Set<Text>()
   for name in names {
-    if not seen.add(unicode.name_key(name)) {
+    if not seen.add(unicode.name_key(as_seen(name))) {
       fail Invalid { message: "two {plural} are named \"{name}\"" }
     }
   }
