@@ -85,6 +85,16 @@ test "a van that runs off a ledge falls freely, nose first" {
   })
 }
 
+test "either axle counts when it alone leaves the ground" {
+  // The pothole is 4 m in, and the rear axle is 3.6 m behind the front one.
+  road = Road(stretch(10, potholes: Potholes { count: 1, length_mm: 2000, depth_mm: 100.0 }), 350.0)
+  (front_at, is_front) = each((5.0, true), (8.6, false))
+  var chassis = parked(even_van)
+  chassis.step(road, front_at, Push {}, step_seconds)
+  expect chassis.front.is_airborne == is_front and chassis.rear.is_airborne != is_front
+  expect chassis.has_wheels_in_air()
+}
+
 test "a push on the floor moves the body by its mass and its inertia" {
   var chassis = parked(tail_heavy_van)
   road = Road(stretch(100), 350.0)

@@ -72,6 +72,14 @@ test "so are those of more instruments than one group of lanes holds" {
   }
 }
 
+test "so are those of a mount that's thrown against its upper stop" {
+  // In the tail at this speed, the scope resonates and swings from one stop to the other.
+  instrument = Instrument { ..scope, behind_front_axle_mm: 4200.0 }
+  fit = Fit { instrument, mount: Mount { ..cup, damping_percent: 5.0 } }
+  expected = reference.peaks(tail_heavy_van, washboard, 20, [fit])
+  expect_close(1.0, drive_alone(washboard, 20, fit).peaks[0], expected[0])
+}
+
 test "a light instrument fares about the same as an alternative as it does when installed" {
   (road, kmh) = each((washboard, 30), (washboard, 60), (crater, 30))
   screened = drive([scope_on_cups], :alternatives, road, kmh)

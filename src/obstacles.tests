@@ -2,7 +2,7 @@ import random
 import ./drive { Run }
 import ./exhaustive
 import ./samples { cup, draw_close_call, one_route, scope, stretch }
-import ./study { Kmh, Potholes, Ripples }
+import ./study { Kmh, Potholes, Ripples, Route }
 
 // What's printed if there's no plan.
 fn refusal(study: Study, catalog: [Mount], step: Micros, most_to_try: Size = 1000) -> List<Text>? {
@@ -57,6 +57,15 @@ test "if it hasn't tried every combination, it says so, and rules out no instrum
     "  On Loop, Test, Scope needs 5-15 km/h.",
     "  On Loop, Test, Balance has no safe speed. At the gentlest, 5 km/h, it is shaken too hard (0.49 g).",
   ]
+}
+
+test "a refusal names the route that's in the way" {
+  var study = one_route([scope, fragile], [stretch(100, 5)])
+  study.routes.push(Route { name: "Spur", stretches: [holes] })
+  catalog = [cup, Mount { ..cup, name: "Twin" }]
+  lines = refusal(study, catalog, 1000, most_to_try: each(0, 1000)) else panic("it's too fragile")
+  expect lines.count(line => line.contains("Spur, Test")) == 2
+  expect not lines.any(line => line.contains("Loop"))
 }
 
 // A combination, and the slow model's runs of it on each route's one stretch.

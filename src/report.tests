@@ -1,6 +1,6 @@
 import random
 import ./exhaustive
-import ./samples { cup, draw_close_call, scope, scope_on_cups }
+import ./samples { cup, draw_close_call, one_route, scope, scope_on_cups, stretch }
 import ./study { Instrument }
 
 test "speeds to avoid are joined into bands" {
@@ -68,6 +68,12 @@ test "the printed speeds, speeds to avoid and worst figures are the slow model's
 }
 
 fn greatest(figures: [F64]) -> F64 { figures.max() else panic("a study has a stretch") }
+
+test "a route's minutes are rounded up" {
+  (length_m, totals) = each((2000, "2.00 km in 2 min"), (2001, "2.00 km in 3 min"))
+  study = one_route([scope], [stretch(length_m, 60)])
+  expect plan_text(study, plan.make(study, [cup], 1000), 1000).contains("Loop, {totals}\n")
+}
 
 // The two numbers in a cell such as "0.74 of 0.8".
 fn read_out_of(cell: Str) -> (F64, F64) {

@@ -34,7 +34,7 @@ test "a wheel bridges a short pothole" {
 
 test "a pothole among ripples adds to their depth" {
   road = ten_meters(washboard, Potholes { count: 1, length_mm: 2000, depth_mm: 50.0 })
-  expect road.dips_by(5.2, 0.08)
+  expect road.dips_by(5.2, 0.08) and (road.rough_until() - 10.4).abs() < 1e-9
 }
 
 test "no road dips by more than its ripples and potholes together" (stretch: Stretch, mm: u32) {

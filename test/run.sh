@@ -26,6 +26,10 @@ expect_exit 2 "$PROGRAM" "$example/van.json" "$example/mounts.csv" --step-us 100
 expect_text err 'too coarse for mount Bobbin 40 under Microscope. Use 441 or less.'
 test ! -s out
 
+short=$(dirname "$0")/short
+expect_exit 3 sh -c '"$0" "$1.json" "$1.csv" > /dev/full' "$PROGRAM" "$short"
+expect_text err 'the output is incomplete'
+
 expect_exit 2 "$PROGRAM" missing.json missing.csv
 expect_text err 'no such file or folder'
 
