@@ -75,23 +75,46 @@ fn large_mounts() -> Text {
   "{rows[0]}\n{rows[5..].join("\n")}"
 }
 
-// Runs the example's van over 50 m of track. The first two arguments are pieces of JSON.
-fn expect_on_track(instruments: Str, track: Str, catalog: Str, expected: CommandResult) {
-  routes = `[{"name": "Loop", "stretches": [{"name": "Track", "length_m": 50, ` + track + `}]}]`
-  entered = example_van.cut_text(`"instruments"`).0
-    + `"instruments": [`
-    + instruments
-    + `], "routes": `
-    + routes
-    + `}`
+// The example's van, with other instruments and routes. The arguments are pieces of JSON.
+fn example_van_with(instruments: Str, routes: [Text]) -> Text {
+  """
+    {example_van.cut_text(`"instruments"`).0}
+    "instruments": [{instruments}], "routes": [{routes.join(", ")}]}
+    """
+}
+
+fn route(name: Str, stretches: [Text]) -> Text {
+  """
+    \{"name": "{name}", "stretches": [{stretches.join(", ")}]}
+    """
+}
+
+fn stretch(name: Str, length_m: Int, surface: Str) -> Text {
+  """
+    \{"name": "{name}", "length_m": {length_m}, {surface}}
+    """
+}
+
+fn expect_result(
+  entered: Str,
+  catalog: Str,
+  expected: CommandResult,
+  options: Str = "--step-us 100",
+) {
   scenarios.run(
     main,
     autostart: false,
     files: [("van.json", entered), ("mounts.csv", catalog)],
     () => {
-      expect run_command("van.json mounts.csv --step-us 100") == expected
+      expect run_command("van.json mounts.csv {options}") == expected
     },
   )
+}
+
+// Runs the example's van over 50 m of track.
+fn expect_on_track(instruments: Str, track: Str, catalog: Str, expected: CommandResult) {
+  entered = example_van_with(instruments, [route("Loop", [stretch("Track", 50, track)])])
+  expect_result(entered, catalog, expected)
 }
 
 fn instrument(name: Str, kg: F64, behind_mm: Int, limit_g: F64, count: Int = 4) -> Text {
@@ -312,4 +335,24 @@ test "nor does it make a harmful shock look allowed" with scenarios {
   instruments = instrument("X-ray unit", 80.0, 2500, 0.83, 6)
   cone = "{mounts.lines()[0]}\nCone,10,18,40,42,690"
   expect_on_track(instruments, potholes(30, 900, 100), cone, refusal(1, message))
+}
+
+// The example's catalog, with only the mounts that are named.
+fn only_mounts(names: [Str]) -> Text {
+  rows = example_mounts.lines()
+  "{rows[0]}\n{rows.filter(row => names.has(row.cut(',').0)).join("\n")}"
+}
+
+test "a van with dead dampers is refused, with the least that would do" with scenarios {
+  washboard = route("Loop", [stretch("Washboard", 100, ripples(60, 800, 40))])
+  sound = example_van_with(instrument("Microscope", 10.0, 2700, 1.3), [washboard])
+  (front, rear, needs) = each(
+    ("300", "300", "at least 949 on the front axle and at least 1323 on the rear axle"),
+    ("948.6", "1323", "at least 949 on the front axle"),
+    ("948.7", "0", "at least 1323 on the rear axle"),
+  )
+
+  message = "van.json: the dampers are too weak to settle the van. damper_ns_per_m must be {needs}"
+  worn = sound.replace("3200", front).replace("3800", rear)
+  expect_result(worn, only_mounts(["Cone 18"]), refusal(2, message), options: "")
 }
