@@ -1,10 +1,14 @@
+import random
+
 const example: [u8] = embed "../example/van.json"
 
-// Returns what's wrong with the example once a piece of it has been replaced.
-fn mistake(before: Str, after: Str) -> Text {
-  _ = parse(example.replace(before, after)) catch e { return e.message }
+fn problem(source: [u8]) -> Text {
+  _ = parse(source) catch e { return e.message }
   "nothing"
 }
+
+// Returns what's wrong with the example once a piece of it has been replaced.
+fn mistake(before: Str, after: Str) -> Text { problem(example.replace(before, after)) }
 
 test "the example is read" {
   study = parse(example)
@@ -62,6 +66,44 @@ test "a space or an invisible character neither makes a name nor sets one apart"
       expect not is_name("{c}")
       twin = Name.of(if c.is_space() { "Cup{c}8" } else { "Cup {c}8" }) else continue
       expect check_distinct("mounts", ["Cup 8", twin]) fails Invalid { .. }
+    }
+  }
+}
+
+// The example with other figures, in tenths, on one of its axles.
+fn with_axle(is_front: Bool, spring: Int, tire: Int, unsprung: Int, damper: Int) -> List<u8> {
+  var study = parse(example)
+  edit axle = if is_front { study.van.front } else { study.van.rear }
+  axle.spring_n_per_mm = F64(spring) / 10.0
+  axle.tire_n_per_mm = F64(tire) / 10.0
+  axle.unsprung_kg = F64(unsprung) / 10.0
+  axle.damper_ns_per_m = F64(damper) / 10.0
+  copy json.encode(study).bytes
+}
+
+test "a damper is accepted just if it has a tenth of its wheel's critical damping" (seed: u32) {
+  var rng = random.new(seed)
+  for _ in 0..20 {
+    // Half of the time, the tenth comes out as a whole figure, which rounding mustn't tip over.
+    (a, b) = (rng.between(10, 40), rng.between(10, 40))
+    (rates, unsprung) = if rng.chance(0.5) {
+      (5 * a * a, b * b)
+    } else {
+      (rng.between(500, 9000), rng.between(100, 3000))
+    }
+
+    (spring, is_front) = (rng.between(10, rates - 10), rng.chance(0.5))
+
+    // In whole numbers, the square of the tenth is 0.04 × 100 rates × unsprung / 20 in (Ns/m)².
+    var least = 0
+    while 5 * least * least < rates * unsprung { least += 1 }
+    damper = if rng.chance(0.8) { 10 * least - rng.below(11) } else { rng.below(20 * least) }
+    entered = with_axle(is_front, spring, rates - spring, unsprung, damper)
+    if damper * damper >= 20 * rates * unsprung {
+      _ = parse(entered)
+    } else {
+      needs = "must be at least {least} on the {if is_front { "front" } else { "rear" }} axle"
+      expect problem(entered).ends_with(needs)
     }
   }
 }
