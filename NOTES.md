@@ -3,11 +3,6 @@
 ## Open questions about the spec
 - **Should a route be driven in one piece?** Each stretch is driven by itself, from a settled van, so a mount can still bottom out where two rough stretches meet. Give the example's van and instruments two stretches of 5 m, each with a limit of 30 km/h and one pothole of 2,500 by 60 mm. The card says 30 for both, but driving them in a row bottoms out the fridge, with 60 kg on mounts rated for 45. Entered as one stretch, the same road gets 15 km/h. Driving whole routes needs a rule for where and how quickly the speed changes. It also ties each stretch's speed to the one before, which the search for the quickest plan doesn't allow for.
 - **Should the speeds between those that are tried count?** They don't, and some do harm. The example's card says "Avoid 10-25" at the river crossing, where 9 and 26 to 29 km/h do harm too. In about one drawn plan in nine, 1 or 2 km/h under a card's speed passes a limit, by up to 17%. Trying every km/h would take five times as long, and asking for a safe margin around a card's speed would give slower or dearer plans.
-- **Should a plan be confirmed at a finer time step?** It isn't, and with badly worn dampers the step can change it. Give the example's van dampers of 300 Ns/m, and 10 kg on Cone 18 at 2,700 mm, on 100 m of ripples of 800 by 40 mm. At 60 km/h the default step finds 1.22 g, and a fine one 1.36 g. With dampers of 0 the van never settles, so no step is fine enough, and the worst shock can come after the drive has ended. The program could drive each card again at half the step, and refuse a van with no damping.
-- **Is a load rating for a parked van or a moving one?** Catalogs usually give a static rating, but the spec can be read either way. The program takes the safer reading: the peak load on the road has to stay within the rating. So it may pass over a mount that its maker would allow.
-- **At which speeds must a mount not bottom out?** The program takes a "tested route" to be one whose stretches are each driven at the speed on its card. Other speeds may do harm, slower ones too, so the card names the slower speeds to avoid.
-- **What if a stretch has no safe speed?** "Exactly one speed" and "never bottoms out" can't both hold then. The program prints no card at all, and says what's in the way.
-- **May a wheel leave the ground at a card's speed?** The spec only limits what happens to the equipment, so it may, and the card says so.
 
 ## Rules that must always hold
 1. No chosen mount carries more than its load rating, parked or at a card's speed.
@@ -22,9 +17,12 @@
 10. Rules 1 to 3 hold at every time step of a drive, and stopping a drive early never changes its verdict.
 11. "Avoid" lists every slower speed that's tried and does harm, and no other that's tried.
 12. The printed mounts, speeds and worst figures are the plan's.
+13. A van is refused if a damper has under a tenth of its wheel's critical damping.
 
 ## Other rules that a user would notice
 - The speeds that are tried are the multiples of 5 km/h under the posted limit, and the limit itself. Nothing between them is tried.
+- A load rating is against the peak load on the road, and a "tested route" is one that's driven at its card's speeds.
+- If a stretch has no safe speed, no card is printed at all. A wheel may leave the ground at a card's speed, and the card says so.
 - One set of mounts serves all the routes, and each route's time counts once. An instrument's mounts are all of one kind and share its load equally.
 - A combination of mounts is judged only by how the van drives with those mounts installed. A tie in both time and price may go either way, but the same input always gives the same plan.
 - Any number of combinations are all tried if just one instrument has a choice of mounts.
@@ -38,4 +36,5 @@
 - Each stretch is driven at a steady speed, with 5 s of level road after it.
 - Ripples are a sine wave, which the tire follows at a single point. Potholes are evenly spaced and sharp-edged, and a wheel bridges a short one. A stretch with neither is perfectly smooth.
 - The stiffest mount limits the time step even if it could never be chosen. A step is also refused if it's over a twentieth of the van's quickest cycle with its instruments held still, or of the time to cross a ripple or a pothole at the posted limit.
+- If the dampers of both axles are too weak, the refusal names both, front first.
 - An unknown field in the JSON file is refused, and an extra column in the catalog is ignored. Two instruments, routes or mounts can't share a name, and names that differ only in case, spacing or invisible characters are the same.

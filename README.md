@@ -32,11 +32,13 @@ Slower isn't always gentler. "Avoid" lists the slower speeds that did harm, of t
 
 Each stretch is driven by itself, from a settled van. The bounce that one leaves behind isn't carried into the next, and it can be enough to bottom out a mount. So enter a run of rough road as one stretch where you can.
 
-The time step is the longest that's allowed. `--step-us 200` asks for a finer one, which is worth trying if the van's dampers are worn, since it can then change the plan. Every meter of rough road is driven at every speed, so on four cores the example takes about 3 s, five instruments with 60 mounts on its routes about 15 s, and 120 km of corrugations about a minute. Longer routes, larger catalogs and stiffer mounts take longer, and so can explaining why no mount suits.
+The time step is the longest that's allowed. `--step-us 200` asks for a finer one. Every meter of rough road is driven at every speed, so on four cores the example takes about 3 s, five instruments with 60 mounts on its routes about 15 s, and 120 km of corrugations about a minute. Longer routes, larger catalogs and stiffer mounts take longer, and so can explaining why no mount suits.
+
+A van is refused if a damper has under a tenth of its wheel's critical damping, since no step can be trusted for it. That tenth is 0.2 × √((spring + tire, in N/m) × half the axle's unsprung mass), or 949 Ns/m at the front of the example's van and 1,323 at the rear. The rule only keeps out dead dampers. It doesn't look at the body's bounce or the mounts' damping, and a plan isn't confirmed at a finer step. With dampers that only just pass, the longest step has found 1.08 g where a fine one finds 1.14 g, so try a finer one if they're worn and a figure is near its limit.
 
 A combination is one kind of mount for each instrument, each able to stand parked. With 1,000 combinations or fewer, the plan is the best of them all, and there's no plan only if none is safe. With more, it starts from the most promising and changes one instrument's mount at a time, until no such change does better. It may then miss a quicker or cheaper plan that needs several changes, and if it finds none, it says that there may still be one. A shorter catalog brings the number down.
 
-It exits with 1 if it finds no safe plan, and says which instrument, mount and stretch are in the way, and which mounts the other instruments had. It exits with 2 for a mistake in the input or a time step that's too coarse, and with 3 if the output was lost.
+It exits with 1 if it finds no safe plan, and says which instrument, mount and stretch are in the way, and which mounts the other instruments had. It exits with 2 for a mistake in the input, dampers that are too weak or a time step that's too coarse, and with 3 if the output was lost.
 
 ## What to enter
 Copy the two files in example/. Each number's unit is in its name, and one that's out of range is reported with its place.
@@ -80,12 +82,13 @@ The proofs about tables stop at their cells. Lining those up under their heading
 - A cycle at the van's rate. That comes from adding up its springs on their stops, or its dampers, and is no less than that sum with any choice of mounts.
 
 **Only tested:**
-- That the parked sag and each time step's forces and motion are worked out correctly, and that a drive lasts until 5 s after the rough road. On the tests' vans, which have sound dampers, the simulation is within 0.5% of the textbook formula on small ripples, and within 1% of a separately written model with wheels lifting and mounts on their stops. With a tenth of the damping, it can be out by over 10% at the longest step. It hasn't been compared with a real van.
+- That the parked sag and each time step's forces and motion are worked out correctly, and that a drive lasts until 5 s after the rough road. On the tests' vans, which have sound dampers, the simulation is within 0.5% of the textbook formula on small ripples, and within 1% of a separately written model with wheels lifting and mounts on their stops. It hasn't been compared with a real van.
 - That the van, with its instruments held still, swings no quicker than the rate above. This is compared with the quickest mode of drawn vans. An instrument and the floor can swing against each other more quickly than either alone, and that gets at least 14 steps a cycle.
 - That the step which the program picks is the longest that's allowed.
 - That with more than 1,000 combinations, the plan is no worse than the best that the screening finds, which NOTES.md describes.
 - The rest of a refusal: the stretches, speeds and figures under its headings. Refusals of drawn studies are checked against driving every combination.
 - The rest of a plan's text: the total price, the distances, the minutes, the limit after each "of", and the notes on lifting wheels and on the next speed up.
+- Which dampers are refused, and the least figure that's named.
 - Reading the files, getting a refusal's lines to the terminal, and the exit codes.
 
 **Checked on every run:** that each number in the files is within its range, and that rounding leaves each printed shock, load and travel on the same side of its limit.

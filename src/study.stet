@@ -34,6 +34,15 @@ pub data Axle is Json {
   tire_n_per_mm: SpringRate,
 } where unsprung_kg < load_kg, "unsprung_kg must be less than load_kg"
 
+// A tenth of a wheel's critical damping. With less, it rings on for so long that no time step gives
+// figures that can be trusted.
+fn Axle.least_damper(self) -> F64 {
+  tenth = 0.2 * ((@spring_n_per_mm + @tire_n_per_mm) * 1000.0 * @unsprung_kg / 2.0).sqrt()
+
+  // Rounding can add a few bits, which mustn't turn down a damper that has exactly a tenth.
+  tenth * (1.0 - 1e-14)
+}
+
 pub data Van is Json {
   wheelbase_mm: VanMm,
   tire_radius_mm: VanMm,
@@ -119,7 +128,20 @@ pub fn parse(source: [u8]) -> Study {
   study = json.decode_strict<Study>(source) catch e { fail Invalid { message: "{e}" } }
   check_distinct("instruments", study.instruments.map(instrument => instrument.name))
   check_distinct("routes", study.routes.map(route => route.name))
+  check_dampers(study.van)
   study
+}
+
+fn check_dampers(van: Van) {
+  var needs = List<Text>()
+  for (name, axle) in [("front", van.front), ("rear", van.rear)] {
+    least = axle.least_damper()
+    if axle.damper_ns_per_m < least { needs.push("at least {least.ceil()} on the {name} axle") }
+  }
+
+  if needs.is_empty() { return }
+  advice = "damper_ns_per_m must be {needs.join(" and ")}"
+  fail Invalid { message: "the dampers are too weak to settle the van. {advice}" }
 }
 
 // Fails if two of the names would look the same on a card.
