@@ -356,3 +356,28 @@ test "a van with dead dampers is refused, with the least that would do" with sce
   worn = sound.replace("3200", front).replace("3800", rear)
   expect_result(worn, only_mounts(["Cone 18"]), refusal(2, message), options: "")
 }
+
+test "a plan says so if not every combination was tried" with scenarios {
+  expected = """
+    MOUNTS, with the worst that they meet at the cards' speeds
+    Instrument      Mounts         Price  Shock (g)    Load (kg)   Travel (mm)
+    Microscope      4 x Cup A   R 800.00  0.29 of 0.8  3.1 of 45   1.5 of 18
+    Analyzer        4 x Cup A   R 800.00  0.16 of 1.2  8.1 of 45   3.9 of 18
+    Vaccine fridge  4 x Cup A   R 800.00  0.09 of 2.5  15.0 of 45  7.3 of 18
+    Total                      R 2400.00
+
+    SPEED CARD: Loop, 0.02 km in 1 min
+    From km  Stretch  Limit  Drive at  Notes
+       0.00  Village     20   20 km/h
+
+    Not every combination of mounts was tried, so a better plan may exist.
+    Simulated in steps of 100 microseconds.
+
+    """
+  village = route("Loop", [stretch("Village", 20, ripples(20, 450, 4))])
+  entered = example_van_with(example_instruments([0.8, 1.2, 2.5]), [village])
+  cups =
+    List.filled_by(11, at => "Cup {"ABCDEFGHIJK"[at..at + 1]},{20 + at},12,45,18,{200 + 10 * at}")
+  catalog = "{mounts.lines()[0]}\n{cups.join("\n")}"
+  expect_result(entered.replace("3200", "949"), catalog, CommandResult { stdout: expected })
+}
