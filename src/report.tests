@@ -69,6 +69,26 @@ test "the printed speeds, speeds to avoid and worst figures are the slow model's
 
 fn greatest(figures: [F64]) -> F64 { figures.max() else panic("a study has a stretch") }
 
+test "a plan warns just if there were too many to try, and is otherwise the best" (
+  seed: u32,
+  is_one_over: Bool,
+) {
+  set_time_limit(120s)
+  (study, catalog) = exhaustive.draw(seed)
+  all = exhaustive.combinations(study.instruments, catalog)
+  most_to_try = if is_one_over { max(all.size - 1, 0) } else { all.size }
+  chosen = plan.make(study, catalog, exhaustive.step, most_to_try) catch _ { return }
+  warns = plan_text(study, chosen, exhaustive.step).contains("a better plan may exist")
+
+  // If only one instrument has a choice, every combination is one change away.
+  is_two_away = all.any(fits => fits.count(fit => not chosen.fits.has(fit)) > 1)
+  expect warns == (all.size > most_to_try and is_two_away)
+  if not warns {
+    expect exhaustive.score(study, chosen.fits)
+      == all.filter_map(fits => exhaustive.score(study, fits)).min()
+  }
+}
+
 test "a route's minutes are rounded up" {
   (length_m, totals) = each((2000, "2.00 km in 2 min"), (2001, "2.00 km in 3 min"))
   study = one_route([scope], [stretch(length_m, 60)])
