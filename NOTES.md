@@ -11,7 +11,7 @@
 4. Each stretch of road gets exactly one speed, within its posted limit.
 5. A time step too coarse for the stiffest mount is refused.
 6. With 1,000 combinations of mounts or fewer, no safe one is quicker than the plan, or as quick and cheaper, and there's no plan only if none is safe.
-7. With more combinations, changing one instrument's mount never gives a quicker safe plan, or a cheaper one that's as quick.
+7. With more combinations, changing one instrument's mount never gives a quicker safe plan, or a cheaper one that's as quick. A plan that may not be the best of all says so.
 8. Every figure that's printed, in a plan or a refusal, comes from the van with its mounts installed. A refusal says which mounts those were.
 9. The road only pushes on a tire, and never pulls it down.
 10. Rules 1 to 3 hold at every time step of a drive, and stopping a drive early never changes its verdict.

@@ -36,7 +36,7 @@ The time step is the longest that's allowed. `--step-us 200` asks for a finer on
 
 A van is refused if a damper has under a tenth of its wheel's critical damping, since no step can be trusted for it. That tenth is 0.2 × √((spring + tire, in N/m) × half the axle's unsprung mass), or 949 Ns/m at the front of the example's van and 1,323 at the rear. The rule only keeps out dead dampers. It doesn't look at the body's bounce or the mounts' damping, and a plan isn't confirmed at a finer step. With dampers that only just pass, the longest step has found 1.08 g where a fine one finds 1.14 g, so try a finer one if they're worn and a figure is near its limit.
 
-A combination is one kind of mount for each instrument, each able to stand parked. With 1,000 combinations or fewer, the plan is the best of them all, and there's no plan only if none is safe. With more, it starts from the most promising and changes one instrument's mount at a time, until no such change does better. It may then miss a quicker or cheaper plan that needs several changes, and if it finds none, it says that there may still be one. A shorter catalog brings the number down.
+A combination is one kind of mount for each instrument, each able to stand parked. With 1,000 combinations or fewer, the plan is the best of them all, and there's no plan only if none is safe. With more, it starts from the most promising and changes one instrument's mount at a time, until no such change does better. It may then miss a quicker or cheaper plan that needs several changes, so the plan says that a better one may exist. If it finds none, it says that there may still be one. A shorter catalog brings the number down.
 
 It exits with 1 if it finds no safe plan, and says which instrument, mount and stretch are in the way, and which mounts the other instruments had. It exits with 2 for a mistake in the input, dampers that are too weak or a time step that's too coarse, and with 3 if the output was lost.
 
@@ -71,6 +71,7 @@ The proofs are about the simulated van, at its time steps and at the speeds that
 **Proved,** of what it prints:
 - The output of a run that succeeds is the text of the plan that it made, at the time step that was asked for, if one was.
 - The table of mounts has one row for each instrument, with the plan's mount. Its worst figures are that instrument's greatest peaks over all the cards.
+- A plan says that a better one may exist, unless no combination does better. It never says so with 1,000 combinations or fewer.
 - Each route's card is under that route's name, and has one row for each stretch, with the plan's speed. A row's notes begin with "Avoid" just if there are speeds to avoid, and its bands take in those speeds and no other that's tried.
 - "No mount suits" is only said of an instrument that no mount bears parked, or that every combination leaves a stretch with no safe speed. A refusal names every instrument of the first kind. If there's none, and it tried all the combinations, it names every one of the second.
 

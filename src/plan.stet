@@ -12,8 +12,8 @@ import ./tryout { Entry, Tryout, is_unbeaten }
 import ./pace
 
 // There's a fit for each instrument and a card for each route, in the study's order. `micros` is
-// the time that all the routes take.
-pub data Plan { fits: List<Fit>, cards: List<Card>, micros: Int }
+// the time that all the routes take. Unless it tried all the combinations, one may do better.
+pub data Plan { fits: List<Fit>, cards: List<Card>, micros: Int, tried_all: Bool }
 
 // Unless it tried all the combinations, one may still be safe.
 pub data NoPlan { tried_all: Bool, screening: Screening }
@@ -78,6 +78,17 @@ pub fn make(
     }
   }
 
+  // **A plan only says that it tried everything if no combination does better.**
+  claim if succeeds and result.tried_all {
+    every fits: [Fit] {
+      if equips(fits, study.instruments, catalog) { is_unbeaten(result.entry(), study, step, fits) }
+    }
+  }
+
+  claim if succeeds and not result.tried_all {
+    combinations.count(study.instruments, catalog) > most_to_try
+  }
+
   // **However many there are, changing one instrument's mount never does better.**
   claim if succeeds {
     every fits: [Fit] {
@@ -106,7 +117,7 @@ pub fn make(
 
   cards = found else panic("these mounts were found safe")
   proof cards_take_the_least_time(cards, rig)
-  Plan { fits, cards, micros }
+  Plan { fits, cards, micros, tried_all: can_try_all }
 }
 
 spec fn Plan.entry(self) -> Entry { Entry { fits: @fits, micros: @micros } }

@@ -8,6 +8,7 @@ import ./survey { is_tried }
 import ./timestep { Micros }
 
 const mounts_title = "MOUNTS, with the worst that they meet at the cards' speeds\n"
+const partial_search = "Not every combination of mounts was tried, so a better plan may exist.\n"
 
 // **The text is the table of mounts, and then each route's own card under its name.**
 pub fn plan_text(study: Study, plan: Plan, step: Micros) -> Text {
@@ -24,11 +25,13 @@ fn sections(study: Study, plan: Plan, step: Micros) -> List<Text> {
     result[at + 1] == card_text(route, plan.cards[at], plan.fits)
   }
 
-  claim result[result.size - 1] == "Simulated in steps of {step} microseconds.\n"
+  spec steps = "Simulated in steps of {step} microseconds.\n"
+  claim result[result.size - 1] == if plan.tried_all { steps } else { partial_search + steps }
 
   cards =
     List.filled_by(study.routes.size, at => card_text(study.routes[at], plan.cards[at], plan.fits))
-  [mounts_text(plan)] + cards + ["Simulated in steps of {step} microseconds.\n"]
+  caution = if plan.tried_all { "" } else { partial_search }
+  [mounts_text(plan)] + cards + ["{caution}Simulated in steps of {step} microseconds.\n"]
 }
 
 fn mounts_text(plan: Plan) -> Text {
