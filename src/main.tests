@@ -132,10 +132,10 @@ fn example_instruments(limits_g: [F64]) -> Text {
   ].join(", ")
 }
 
-fn potholes(limit_kmh: Int, length_mm: Int, depth_mm: Int) -> Text {
+fn potholes(limit_kmh: Int, length_mm: Int, depth_mm: Int, count: Int = 2) -> Text {
   """
     "limit_kmh": {limit_kmh},
-    "potholes": \{"count": 2, "length_mm": {length_mm}, "depth_mm": {depth_mm}}
+    "potholes": \{"count": {count}, "length_mm": {length_mm}, "depth_mm": {depth_mm}}
     """
 }
 
@@ -380,4 +380,26 @@ test "a plan says so if not every combination was tried" with scenarios {
     List.filled_by(11, at => "Cup {"ABCDEFGHIJK"[at..at + 1]},{20 + at},12,45,18,{200 + 10 * at}")
   catalog = "{mounts.lines()[0]}\n{cups.join("\n")}"
   expect_result(entered.replace("3200", "949"), catalog, CommandResult { stdout: expected })
+}
+
+test "the speeds to avoid include those between the multiples of 5" with scenarios {
+  expected = """
+    MOUNTS, with the worst that they meet at the cards' speeds
+    Instrument      Mounts           Price  Shock (g)    Load (kg)   Travel (mm)
+    Microscope      4 x Cone 6   R 1680.00  0.45 of 0.8  3.4 of 6    20.5 of 36
+    Analyzer        4 x Cone 18  R 2040.00  0.84 of 1.2  12.9 of 18  27.2 of 40
+    Vaccine fridge  4 x Cone 40  R 2760.00  1.33 of 2.5  32.0 of 40  30.1 of 42
+    Total                        R 6480.00
+
+    SPEED CARD: Loop, 0.10 km in 1 min
+    From km  Stretch         Limit  Drive at  Notes
+       0.00  River crossing     40   40 km/h  Avoid 9-29. Wheels leave the ground.
+
+    Simulated in steps of 100 microseconds.
+
+    """
+  crossing = route("Loop", [stretch("River crossing", 100, potholes(40, 900, 80, count: 3))])
+  entered = example_van_with(example_instruments([0.8, 1.2, 2.5]), [crossing])
+  cones = only_mounts(["Cone 6", "Cone 18", "Cone 40"])
+  expect_result(entered, cones, CommandResult { stdout: expected })
 }
