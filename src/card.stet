@@ -14,11 +14,11 @@ pub data Leg {
 // A route's legs, in its order.
 pub data Card { legs: List<Leg> }
 
-// **Of the slower speeds that are tried, `avoid` has each one that does harm, and no other.**
+// **From 5 km/h to just under the leg's speed, `avoid` has each whole speed that does harm, and it
+// has no other.**
 pub spec fn Leg.lists_harmful_speeds(self, rig: Rig) -> Bool {
   every kmh: Kmh {
-    is_slower = is_tried(kmh, @stretch.limit_kmh) and kmh < @run.kmh
-    @avoid.has(kmh) == (is_slower and not rig.is_harmless(@stretch, kmh, :all))
+    @avoid.has(kmh) == (5 <= kmh < @run.kmh and not rig.is_harmless(@stretch, kmh, :all))
   }
 }
 

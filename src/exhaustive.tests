@@ -5,7 +5,7 @@ import ./catalog { Mount, NewtonsPerMm, Rand }
 import ./drive { Rig, Run }
 import ./fit { Fit }
 import ./samples { cup, one_route, scope, stretch, tail_heavy_van }
-import ./study { Instrument, Kilograms, Potholes, Ripples, Route, Stretch, Study }
+import ./study { Instrument, Kilograms, Kmh, Potholes, Ripples, Route, Stretch, Study }
 import ./survey
 
 // This is nearly as long as the drawn mounts allow, to keep the tests quick.
@@ -18,9 +18,12 @@ pub fn combinations(instruments: [Instrument], catalog: [Mount]) -> List<List<Fi
     .flat_map(others => own.map(fit => others + [fit]))
 }
 
+pub fn settled(study: Study, fits: [Fit], road: Stretch, kmh: Kmh) -> Run {
+  Rig { study, fits, cargo: :installed, step }.drive(road, kmh)
+}
+
 pub fn runs(study: Study, fits: [Fit], road: Stretch) -> List<Run> {
-  rig = Rig { study, fits, cargo: :installed, step }
-  survey.speeds(road.limit_kmh).map(kmh => rig.drive(road, kmh))
+  survey.speeds(road.limit_kmh).map(kmh => settled(study, fits, road, kmh))
 }
 
 // The microseconds that all the routes take and the cents that the mounts cost, if they're safe.

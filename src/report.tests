@@ -8,10 +8,11 @@ test "speeds to avoid are joined into bands" {
   expect bands([5], 12) == "5"
 }
 
-// The speeds that a driver would take a text such as "10-20, 40" to mean.
-fn read_bands(text: Str, limit: Kmh) -> List<Kmh> {
+// The whole speeds that a driver would take a text such as "10-20, 40" to mean.
+fn read_bands(text: Str) -> List<Kmh> {
   ends = text.split(',').map(band => band.split('-').filter_map(end => end.trim().to_int()))
-  survey.speeds(limit)
+  List
+    .filled_by(200, at => Kmh(at + 1))
     .filter(kmh => ends.any(band => band.size > 0 and band[0] <= kmh <= band[band.size - 1]))
 }
 
@@ -20,7 +21,7 @@ test "every set of speeds reads back from as few bands as it can" {
   for set in 0..256 {
     speeds = tried.filter(kmh => ((set >> ((kmh - 1) / 5)) & 1) == 1)
     text = bands(speeds, 37)
-    expect read_bands(text, 37) == speeds
+    expect read_bands(text).filter(kmh => tried.has(kmh)) == speeds
     expect text.words().count()
       == speeds.count(kmh => not speeds.any(other => other < kmh <= other + 5))
   }
@@ -53,8 +54,9 @@ test "the printed speeds, speeds to avoid and worst figures are the slow model's
     row = tables[1 + at][2]
     expect row[3] == "{fastest.kmh} km/h"
     avoid = row[row.size - 1].cut('.').0.strip_prefix("Avoid ") else ""
-    expect read_bands(avoid, road.limit_kmh)
-      == runs.filter(run => run.kmh < fastest.kmh and not run.is_safe(fits)).map(run => run.kmh)
+    slower = List.filled_by(max(fastest.kmh - 5, 0), over => Kmh(5 + over))
+    expect read_bands(avoid)
+      == slower.filter(kmh => not exhaustive.settled(study, fits, road, kmh).is_safe(fits))
   }
 
   for at in 0..fits.size {
