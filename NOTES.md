@@ -2,7 +2,6 @@
 
 ## Open questions about the spec
 - **Should a route be driven in one piece?** Each stretch is driven by itself, from a settled van, so a mount can still bottom out where two rough stretches meet. Give the example's van and instruments two stretches of 5 m, each with a limit of 30 km/h and one pothole of 2,500 by 60 mm. The card says 30 for both, but driving them in a row bottoms out the fridge, with 60 kg on mounts rated for 45. Entered as one stretch, the same road gets 15 km/h. Driving whole routes needs a rule for where and how quickly the speed changes. It also ties each stretch's speed to the one before, which the search for the quickest plan doesn't allow for.
-- **Should the speeds between those that are tried count?** They don't, and some do harm. The example's card says "Avoid 10-25" at the river crossing, where 9 and 26 to 29 km/h do harm too. In about one drawn plan in nine, 1 or 2 km/h under a card's speed passes a limit, by up to 17%. Trying every km/h would take five times as long, and asking for a safe margin around a card's speed would give slower or dearer plans.
 
 ## Rules that must always hold
 1. No chosen mount carries more than its load rating, parked or at a card's speed.
@@ -15,12 +14,12 @@
 8. Every figure that's printed, in a plan or a refusal, comes from the van with its mounts installed. A refusal says which mounts those were.
 9. The road only pushes on a tire, and never pulls it down.
 10. Rules 1 to 3 hold at every time step of a drive, and stopping a drive early never changes its verdict.
-11. "Avoid" lists every slower speed that's tried and does harm, and no other that's tried.
+11. "Avoid" lists every unsafe whole speed from 5 km/h to just under the card's, and no other.
 12. The printed mounts, speeds and worst figures are the plan's.
 13. A van is refused if a damper has under a tenth of its wheel's critical damping.
 
 ## Other rules that a user would notice
-- The speeds that are tried are the multiples of 5 km/h under the posted limit, and the limit itself. Nothing between them is tried.
+- The speeds that are tried for a card are the multiples of 5 km/h under the posted limit, and the limit itself. A refusal's speeds are among those too, so its "needs 5-15 km/h" says nothing of 7.
 - A load rating is against the peak load on the road, and a "tested route" is one that's driven at its card's speeds.
 - If a stretch has no safe speed, no card is printed at all. A wheel may leave the ground at a card's speed, and the card says so.
 - One set of mounts serves all the routes, and each route's time counts once. An instrument's mounts are all of one kind and share its load equally.

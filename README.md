@@ -17,18 +17,18 @@ Bounces a van and its instruments over rippled and potholed roads, chooses a rub
     From km  Stretch         Limit  Drive at  Notes
        0.00  Tar road          100  100 km/h
        6.00  Washboard          80   80 km/h  Wheels leave the ground.
-       9.50  River crossing     40   40 km/h  Avoid 10-25. Wheels leave the ground.
+       9.50  River crossing     40   40 km/h  Avoid 9-29. Wheels leave the ground.
        9.90  Village            40   40 km/h
 
     SPEED CARD: Ngqeleni loop, 5.20 km in 6 min
     From km  Stretch        Limit  Drive at  Notes
-       0.00  District road     80   80 km/h  Avoid 10-15. Wheels leave the ground.
-       4.00  School track      60   60 km/h  Avoid 20. Wheels leave the ground.
-       4.90  Washouts          60   15 km/h  Avoid 10. Wheels leave the ground. At 20, Microscope is shaken too hard.
+       0.00  District road     80   80 km/h  Avoid 9-15. Wheels leave the ground.
+       4.00  School track      60   60 km/h  Avoid 20-24. Wheels leave the ground.
+       4.90  Washouts          60   15 km/h  Avoid 9-10. Wheels leave the ground. At 20, Microscope is shaken too hard.
 
     Simulated in steps of 441 microseconds.
 
-Slower isn't always gentler. "Avoid" lists the slower speeds that did harm, of those that were tried, so reach the card's speed before the stretch begins. Speeds are tried 5 km/h apart, and those just beside a band may do harm too. The card only considers the equipment, and the driver still has to judge grip and traffic.
+Slower isn't always gentler. "Avoid" lists each whole speed that isn't safe, from 5 km/h to just under the card's, so reach the card's speed before the stretch begins. That's a multiple of 5 km/h or the posted limit, and even 1 km/h more may do harm. The card only considers the equipment, and the driver still has to judge grip and traffic.
 
 Each stretch is driven by itself, from a settled van. The bounce that one leaves behind isn't carried into the next, and it can be enough to bottom out a mount. So enter a run of rough road as one stretch where you can.
 
@@ -54,12 +54,12 @@ Copy the two files in example/. Each number's unit is in its name, and one that'
 The CSV file has a row for each kind of mount, with the figures for a single one: `name`, `stiffness_n_per_mm` (the dynamic figure, if the maker gives one), `damping_percent` of critical, `rating_kg` (the most that it may ever carry), `travel_mm` from unloaded to its stop, and `price_rand`. The example's figures are made up.
 
 ## How sure it is
-The proofs are about the simulated van, at its time steps and at the speeds that are tried: the multiples of 5 km/h under the posted limit, and the limit itself. They say nothing of the speeds in between, or of the places where stretches meet. A drive covers one stretch, and a trip is a separate drive of each. A drive is *harmless* if, at every time step from its start to its end, every mount is within its rating and off its stops, and every instrument is within its shock limit.
+The proofs are about the simulated van, at its time steps. The speeds that are tried for a card are the multiples of 5 km/h under the posted limit, and the limit itself. The proofs say nothing of the places where stretches meet. A drive covers one stretch, and a trip is a separate drive of each. A drive is *harmless* if, at every time step from its start to its end, every mount is within its rating and off its stops, and every instrument is within its shock limit.
 
 **Proved,** of any plan that it makes:
 - Each instrument gets one kind of mount from the catalog, which bears its parked weight without resting on a stop.
 - Each stretch gets exactly one speed, within its posted limit. It's the fastest that's harmless with those mounts installed.
-- The speeds to avoid are all the slower ones that do harm, and no others.
+- The speeds to avoid are all the whole ones that do harm, from 5 km/h to just under the card's, and no others.
 - Each peak of a drive is the greatest shock, load or travel at any of its time steps. Peaks only grow, and a drive that stops at the first harm gives the same verdict as a whole one.
 - The force of the road on a tire is never negative.
 
@@ -72,7 +72,7 @@ The proofs are about the simulated van, at its time steps and at the speeds that
 - The output of a run that succeeds is the text of the plan that it made, at the time step that was asked for, if one was.
 - The table of mounts has one row for each instrument, with the plan's mount. Its worst figures are that instrument's greatest peaks over all the cards.
 - A plan says that a better one may exist, unless no combination does better. It never says so with 1,000 combinations or fewer.
-- Each route's card is under that route's name, and has one row for each stretch, with the plan's speed. A row's notes begin with "Avoid" just if there are speeds to avoid, and its bands take in those speeds and no other that's tried.
+- Each route's card is under that route's name, and has one row for each stretch, with the plan's speed. A row's notes begin with "Avoid" just if there are speeds to avoid, and its bands take in those speeds and no other whole one.
 - "No mount suits" is only said of an instrument that no mount bears parked, or that every combination leaves a stretch with no safe speed. A refusal names every instrument of the first kind. If there's none, and it tried all the combinations, it names every one of the second.
 
 The proofs about tables stop at their cells. Lining those up under their headings, and how many digits a figure gets, are only tested.

@@ -9,13 +9,13 @@ SPEED CARD: Mthatha to Mqanduli, 11.10 km in 9 min
 From km  Stretch         Limit  Drive at  Notes
    0.00  Tar road          100  100 km/h
    6.00  Washboard          80   80 km/h  Wheels leave the ground.
-   9.50  River crossing     40   40 km/h  Avoid 10-25. Wheels leave the ground.
+   9.50  River crossing     40   40 km/h  Avoid 9-29. Wheels leave the ground.
    9.90  Village            40   40 km/h
 
 SPEED CARD: Ngqeleni loop, 5.20 km in 6 min
 From km  Stretch        Limit  Drive at  Notes
-   0.00  District road     80   80 km/h  Avoid 10-15. Wheels leave the ground.
-   4.00  School track      60   60 km/h  Avoid 20. Wheels leave the ground.
-   4.90  Washouts          60   15 km/h  Avoid 10. Wheels leave the ground. At 20, Microscope is shaken too hard.
+   0.00  District road     80   80 km/h  Avoid 9-15. Wheels leave the ground.
+   4.00  School track      60   60 km/h  Avoid 20-24. Wheels leave the ground.
+   4.90  Washouts          60   15 km/h  Avoid 9-10. Wheels leave the ground. At 20, Microscope is shaken too hard.
 
 Simulated in steps of 441 microseconds.

@@ -1,8 +1,8 @@
-// Turns the trials of the installed mounts into a speed for each stretch.
+// Gives each stretch its speed, and the slower ones to avoid, with the mounts installed.
+import parallel
 import ./drive { Rig, Run }
-import ./fit { Fit }
 import ./study { Kmh, Meters, Route, Stretch }
-import ./survey { Trial, is_blocked, is_impassable, is_run_of, is_tried }
+import ./survey { is_blocked, is_impassable, is_run_of }
 
 pub data Leg {
   stretch: Stretch,
@@ -51,66 +51,56 @@ pub spec fn covers_study(cards: [Card], rig: Rig) -> Bool {
     and every at, route in rig.study.routes { cards[at].is_of(rig, route) }
 }
 
-// Returns a card for each route's trials, or none if some stretch has no safe speed.
-pub fn cards(trials: [List<Trial>], rig: Rig) -> List<Card>? {
-  proved require survey.covers_study(trials, rig)
+// Returns a card for each route, or none if some stretch has no safe speed.
+pub fn cards(rig: Rig) -> List<Card>? {
   claim if result is some(found) { covers_study(found, rig) }
   claim (result is none) == is_blocked(rig, :all)
 
   var cards = List<Card>()
-  for route in trials { cards.push(try card(route, rig)) }
+  for route in rig.study.routes { cards.push(try card(route, rig)) }
 
   cards
 }
 
-fn card(trials: [Trial], rig: Rig) -> Card? {
-  proved require every trial in trials { trial.is_of(rig, trial.stretch) }
-  claim if result is some(found) {
-    found.legs.size == trials.size
-      and every at, trial in trials { found.legs[at].is_of(rig, trial.stretch) }
-  }
-
+fn card(route: Route, rig: Rig) -> Card? {
+  claim if result is some(found) { found.is_of(rig, route) }
   claim if result is none {
-    any trial in trials { is_impassable(trial.stretch, rig, :all) }
+    any stretch in route.stretches { is_impassable(stretch, rig, :all) }
   }
 
   var legs = List<Leg>()
-  for trial in trials { legs.push(try leg(trial, rig)) }
+  for stretch in route.stretches { legs.push(try leg(stretch, rig)) }
 
   Card { legs }
 }
 
-// Takes the fastest speed that's safe for all the fits. Slower isn't always gentler, so the search
-// can't stop at the first harm on the way up.
-fn leg(trial: Trial, rig: Rig) -> Leg? {
-  claim if trial.is_of(rig, trial.stretch) {
-    if result is some(found) {
-      found.is_of(rig, trial.stretch)
-    } else {
-      is_impassable(trial.stretch, rig, :all)
-    }
-  }
+// Takes the fastest speed that's safe for all the fits. Slower isn't always gentler, so each slower
+// speed has to be driven too.
+fn leg(stretch: Stretch, rig: Rig) -> Leg? {
+  claim if result is some(found) { found.is_of(rig, stretch) }
 
   // A stretch is never given up on while it has a safe speed.
-  claim if result is none {
-    every run in trial.runs { not run.spares(rig.fits) }
-  }
+  claim if result is none { is_impassable(stretch, rig, :all) }
 
-  // Each speed that's tried has a run.
-  prove every kmh: Kmh {
-    if trial.is_of(rig, trial.stretch) and is_tried(kmh, trial.stretch.limit_kmh) {
-      run = trial.runs[(kmh - 1) / 5]
-      run.kmh == kmh and run.spares(rig.fits) == rig.is_harmless(trial.stretch, kmh, :all)
-    }
-  }
-
-  at = try trial.runs.find_last_where(run => run.is_safe(rig.fits))
+  speeds = survey.speeds(stretch.limit_kmh)
+  at = try speeds.find_last_where(kmh => rig.is_safe(stretch, kmh))
   Leg {
-    stretch: trial.stretch,
-    run: trial.runs[at],
-    next_faster: trial.runs.get(at + 1),
-    avoid: trial.runs[..at].filter(run => not run.is_safe(rig.fits)).map(run => run.kmh),
+    stretch,
+    run: rig.drive(stretch, speeds[at]),
+    next_faster: speeds.get(at + 1).map(kmh => rig.drive(stretch, kmh)),
+    avoid: speeds_to_avoid(stretch, rig, speeds[at]),
   }
+}
+
+fn speeds_to_avoid(stretch: Stretch, rig: Rig, card_kmh: Kmh) -> List<Kmh> {
+  claim every kmh: Kmh {
+    result.has(kmh) == (5 <= kmh < card_kmh and not rig.is_harmless(stretch, kmh, :all))
+  }
+
+  // parallel.filter would leave so short a list on one core.
+  slower = survey.speeds_under(card_kmh)
+  are_safe = parallel.map(slower, kmh => rig.is_safe(stretch, kmh))
+  slower.filter(kmh => not are_safe[kmh - slower[0]])
 }
 
 pub spec fn Card.duration(self) -> Int { @legs.sum(leg => leg.duration()) }

@@ -1,36 +1,37 @@
-import ./fit { Peaks }
-import ./samples { one_route, scope, scope_on_cups, stretch }
+import ./catalog { Mount }
+import ./fit { Fit }
+import ./samples { cup, one_route, scope, stretch }
+import ./study { Instrument, Potholes, Ripples }
 
-const fits = [scope_on_cups, scope_on_cups]
-const two_scopes = one_route([scope, scope], [stretch(100)])
+// On the same mounts, the light scope resonates at a higher speed than the heavy fridge.
+const mount = Mount { ..cup, rating_kg: 50, travel_mm: 80.0 }
+const light = Instrument { ..scope, shock_limit_g: 0.25 }
+const heavy = Instrument { ..scope, name: "Fridge", mass_kg: 60, shock_limit_g: 0.18 }
 
-fn rig() -> Rig {
-  Rig { study: two_scopes, fits, cargo: :installed, step: 1000 }
+fn rippled(limit_kmh: Kmh) -> Stretch {
+  stretch(20, limit_kmh, Ripples { spacing_mm: 1000, depth_mm: 30.0 })
 }
 
-// Makes up a trial from the shock to each of two scopes, whose limit is 1 g, at 5, 10, 15… km/h.
-fn trial_of(shocks: [(F64, F64)]) -> Trial {
-  runs = List.filled_by(shocks.size, at => {
-    peaks =
-      [shocks[at].0, shocks[at].1].map(g => Peaks { shock_g: g, load_kg: 3.0, deflection_mm: 8.0 })
-    Run { kmh: 5 * (at + 1), peaks, wheels_lift: false }
-  })
-
-  Trial { stretch: stretch(100, 5 * shocks.size), runs }
+fn leg_for(instruments: [Instrument], road: Stretch) -> Leg? {
+  fits = instruments.map(instrument => Fit { instrument, mount })
+  leg(road, Rig { study: one_route(instruments, [road]), fits, cargo: :installed, step: 1000 })
 }
 
 test "a leg takes the fastest safe speed, even beyond a harmful one" {
-  trial = trial_of([(0.2, 0.2), (1.5, 0.2), (0.2, 1.1), (0.9, 1.0), (0.5, 1.2)])
-  found = leg(trial, rig()) else panic("20 km/h is safe")
-  expect found.run.kmh == 20 and found.avoid == [10, 15] and found.next_faster?.kmh == 25
-  expect found.micros() == 18_000_000
+  drift = stretch(10, 40, potholes: Potholes { count: 1, length_mm: 900, depth_mm: 70.0 })
+  found = leg_for([Instrument { ..scope, mass_kg: 5, shock_limit_g: 0.8 }], drift)
+    else panic("20 km/h is safe")
+  expect found.run.kmh == 20 and found.next_faster?.kmh == 25
+  expect found.avoid == [8, 11, 12, 13, 14, 15, 16, 17]
+  expect found.micros() == 1_800_000
 }
 
 test "nothing is faster than the posted limit" {
-  found = leg(trial_of([(0.2, 0.2), (0.2, 0.2)]), rig()) else panic("both are safe")
+  found = leg_for([light], rippled(10)) else panic("it's safe")
   expect found.run.kmh == 10 and found.next_faster is none
 }
 
 test "there's no leg unless one speed suits both instruments" {
-  expect leg(trial_of([(0.2, 1.5), (1.5, 0.2)]), rig()) is none
+  expect leg_for([light], rippled(20)) is not none and leg_for([heavy], rippled(20)) is not none
+  expect leg_for([light, heavy], rippled(20)) is none
 }

@@ -23,11 +23,11 @@ test "it prints the mounts and a card for each route" with scenarios {
     SPEED CARD: North, 2.52 km in 5 min
     From km  Stretch    Limit  Drive at  Notes
        0.00  Tar           33   33 km/h
-       2.50  Washboard     60   60 km/h  Avoid 20-35. Wheels leave the ground.
+       2.50  Washboard     60   60 km/h  Avoid 18-39. Wheels leave the ground.
 
     SPEED CARD: South, 0.01 km in 1 min
     From km  Stretch  Limit  Drive at  Notes
-       0.00  Drift       40   20 km/h  Avoid 15. Wheels leave the ground. At 25, Scope is shaken too hard.
+       0.00  Drift       40   20 km/h  Avoid 12-15. Wheels leave the ground. At 25, Scope is shaken too hard.
 
     Simulated in steps of 785 microseconds.
 
@@ -194,7 +194,7 @@ test "there's no crawl if a mount is safe at speed" with scenarios {
 
     SPEED CARD: Loop, 0.05 km in 1 min
     From km  Stretch  Limit  Drive at  Notes
-       0.00  Track       40   40 km/h  Avoid 5-35. Wheels leave the ground.
+       0.00  Track       40   40 km/h  Avoid 5-37. Wheels leave the ground.
 
     Simulated in steps of 100 microseconds.
 
@@ -238,7 +238,7 @@ test "only the instrument that needs a dearer mount gets one" with scenarios {
 
     SPEED CARD: Loop, 0.05 km in 1 min
     From km  Stretch  Limit  Drive at  Notes
-       0.00  Track       30   30 km/h  Avoid 20-25.
+       0.00  Track       30   30 km/h  Avoid 19-28.
 
     Simulated in steps of 100 microseconds.
 
@@ -259,7 +259,7 @@ test "a light and a heavy instrument share their one safe speed" with scenarios 
 
     SPEED CARD: Loop, 0.05 km in 1 min
     From km  Stretch  Limit  Drive at  Notes
-       0.00  Track       30   30 km/h  Avoid 5-25. Wheels leave the ground.
+       0.00  Track       30   30 km/h  Avoid 5-29. Wheels leave the ground.
 
     Simulated in steps of 100 microseconds.
 

@@ -200,7 +200,7 @@ fn clash(route: Str, trial: Trial, fits: [Fit]) -> List<Text> {
     verdict = if speeds.is_empty() {
       "has no safe speed. {gentlest(trial, fits, at)}"
     } else {
-      "needs {report.bands(speeds, trial.stretch.limit_kmh)} km/h."
+      "needs {report.bands(speeds, survey.speeds(trial.stretch.limit_kmh))} km/h."
     }
 
     "  On {route}, {trial.stretch.name}, {fits[at].instrument.name} {verdict}"

@@ -116,7 +116,7 @@ fn Driven.truths(self, study: Study) -> List<(Text, Text)> {
         truths.push(("No mount suits {name}.", reason))
         truths.push((example, "  On {place}, {name} has no safe speed. {@gentlest(r, at)}"))
       } else {
-        bands = report.bands(speeds, route.stretches[0].limit_kmh)
+        bands = report.bands(speeds, survey.speeds(route.stretches[0].limit_kmh))
         truths.push((example, "  On {place}, {name} needs {bands} km/h."))
       }
     }

@@ -110,9 +110,9 @@ pub fn make(
 
   Entry { fits, micros } = best else fail NoPlan { tried_all: can_try_all, screening }
   rig = Rig { study, fits, cargo: :installed, step }
-  found = card.cards(survey.survey(rig), rig)
+  found = card.cards(rig)
 
-  // The search and the survey agree, so the panic below can't happen.
+  // The search and the cards agree, so the panic below can't happen.
   prove found is not none
 
   cards = found else panic("these mounts were found safe")

@@ -4,7 +4,7 @@ import ./card { Card, Leg }
 import ./fit { Fit, Harm, Peaks }
 import ./plan { Plan }
 import ./study { Kmh, Route, Study }
-import ./survey { is_tried }
+import ./survey
 import ./timestep { Micros }
 
 const mounts_title = "MOUNTS, with the worst that they meet at the cards' speeds\n"
@@ -161,8 +161,8 @@ spec fn shows_avoid(notes: Text, leg: Leg) -> Bool {
   opaque
 
   if leg.avoid.is_empty() { return not notes.starts_with("Avoid") }
-  bands(leg.avoid, leg.stretch.limit_kmh) returns _
-    and notes.starts_with("Avoid {bands(leg.avoid, leg.stretch.limit_kmh)}.")
+  bands(leg.avoid, survey.speeds_under(leg.run.kmh)) returns _
+    and notes.starts_with("Avoid {bands(leg.avoid, survey.speeds_under(leg.run.kmh))}.")
 }
 
 fn leg_rows(card: Card, fits: [Fit]) -> List<List<Text>> {
@@ -198,7 +198,7 @@ fn notes(leg: Leg, fits: [Fit]) -> Text {
 
   var notes = List<Text>()
   if not leg.avoid.is_empty() {
-    notes.push("Avoid {bands(leg.avoid, leg.stretch.limit_kmh)}.")
+    notes.push("Avoid {bands(leg.avoid, survey.speeds_under(leg.run.kmh))}.")
   }
 
   if leg.run.wheels_lift { notes.push("Wheels leave the ground.") }
@@ -226,22 +226,20 @@ spec fn spelled(band: Band) -> [u8] {
 
 // Whether the bands take in just these speeds, of those that are tried, and each begins and ends
 // with one of them.
-spec fn spans(bands: [Band], speeds: [Kmh], limit: Kmh) -> Bool {
+spec fn spans(bands: [Band], speeds: [Kmh], tried: [Kmh]) -> Bool {
   (every band in bands {
     band.low <= band.high and speeds.has(band.low) and speeds.has(band.high)
   })
-    and every kmh: Kmh {
-      if is_tried(kmh, limit) {
-        speeds.has(kmh) == any band in bands { band.low <= kmh <= band.high }
-      }
+    and every kmh in tried {
+      speeds.has(kmh) == any band in bands { band.low <= kmh <= band.high }
     }
 }
 
 // Joins speeds that are neighbors among those tried, as in "10-25, 40".
-pub fn bands(speeds: [Kmh], limit: Kmh) -> Text {
-  claim result == find_bands(speeds, limit).map(band => band.text()).join(", ")
+pub fn bands(speeds: [Kmh], tried: [Kmh]) -> Text {
+  claim result == find_bands(speeds, tried).map(band => band.text()).join(", ")
 
-  find_bands(speeds, limit).map(band => band.text()).join(", ")
+  find_bands(speeds, tried).map(band => band.text()).join(", ")
 }
 
 fn Band.text(self) -> Text {
@@ -250,10 +248,10 @@ fn Band.text(self) -> Text {
   if @low == @high { "{@low}" } else { "{@low}-{@high}" }
 }
 
-fn find_bands(speeds: [Kmh], limit: Kmh) -> List<Band> {
-  claim spans(result, speeds, limit)
+fn find_bands(speeds: [Kmh], tried: [Kmh]) -> List<Band> {
+  require tried.is_sorted()
+  claim spans(result, speeds, tried)
 
-  tried = survey.speeds(limit)
   var found = List<Band>()
   for at, kmh in tried {
     invariant every band in found {

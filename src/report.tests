@@ -4,8 +4,9 @@ import ./samples { cup, draw_close_call, one_route, scope, scope_on_cups, stretc
 import ./study { Instrument }
 
 test "speeds to avoid are joined into bands" {
-  expect bands([10, 15, 20, 40], 60) == "10-20, 40"
-  expect bands([5], 12) == "5"
+  expect bands([10, 15, 20, 40], survey.speeds(60)) == "10-20, 40"
+  expect bands([5], survey.speeds(12)) == "5"
+  expect bands([5, 10, 11, 12, 14, 15], survey.speeds_under(16)) == "5, 10-12, 14-15"
 }
 
 // The whole speeds that a driver would take a text such as "10-20, 40" to mean.
@@ -20,7 +21,7 @@ test "every set of speeds reads back from as few bands as it can" {
   tried = survey.speeds(37)
   for set in 0..256 {
     speeds = tried.filter(kmh => ((set >> ((kmh - 1) / 5)) & 1) == 1)
-    text = bands(speeds, 37)
+    text = bands(speeds, tried)
     expect read_bands(text).filter(kmh => tried.has(kmh)) == speeds
     expect text.words().count()
       == speeds.count(kmh => not speeds.any(other => other < kmh <= other + 5))

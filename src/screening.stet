@@ -84,15 +84,27 @@ pub fn Screening.favorite(edit self, study: Study, step: Micros) -> List<Fit>? {
   var favorite: List<Fit>? = none, best = (Int.max_value(), 0)
   while @propose() is some(choice) and (choice.micros, choice.cents) < best {
     fits = choice.fits.map(at => @fits[at])
-    rig = Rig { study, fits, cargo: :installed, step }
-    trials = survey.survey(rig)
+    trials = survey.survey(Rig { study, fits, cargo: :installed, step })
     @learn(choice.fits, trials)
-    cards = card.cards(trials, rig) else continue
-    score = (cards.sum(card => card.micros()), choice.cents)
+    micros = least_micros(trials, fits) else continue
+    score = (micros, choice.cents)
     if score < best { (favorite, best) = (fits, score) }
   }
 
   favorite
+}
+
+// The time that the stretches take, each at its fastest safe run, or none if one has no safe run.
+fn least_micros(trials: [List<Trial>], fits: [Fit]) -> Int? {
+  var micros = 0
+  for route in trials {
+    for trial in route {
+      fastest = try trial.runs.last_where(run => run.is_safe(fits))
+      micros += card.travel_micros(trial.stretch.length_m, fastest.kmh)
+    }
+  }
+
+  micros
 }
 
 // For each instrument, the fit that comes nearest to having a safe speed on every stretch. Each

@@ -71,6 +71,15 @@ pub fn speeds(limit: Kmh) -> List<Kmh> {
   List.filled_by(limit.ceil_div(kmh_apart), at => Kmh(min((at + 1) * kmh_apart, limit)))
 }
 
+// The speeds that a card may have to warn of, below its own.
+pub fn speeds_under(card_kmh: Kmh) -> List<Kmh> {
+  claim every kmh: Kmh { result.has(kmh) == (5 <= kmh < card_kmh) }
+
+  slower = List.filled_by(max(card_kmh - 5, 0), at => Kmh(5 + at))
+  prove every kmh in 5..card_kmh { slower[kmh - 5] == kmh }
+  slower
+}
+
 // Returns a list of trials for each route.
 pub fn survey(rig: Rig) -> List<List<Trial>> {
   claim covers_study(result, rig)
