@@ -403,3 +403,130 @@ test "the speeds to avoid include those between the multiples of 5" with scenari
   cones = only_mounts(["Cone 6", "Cone 18", "Cone 40"])
   expect_result(entered, cones, CommandResult { stdout: expected })
 }
+
+fn smooth(name: Str, length_m: Int) -> Text { stretch(name, length_m, `"limit_kmh": 30`) }
+
+fn drift(name: Str, length_m: Int) -> Text {
+  stretch(name, length_m, potholes(30, 2500, 60, count: 1))
+}
+
+test "a stretch is slowed for the bounce that the one before leaves" with scenarios {
+  expected = """
+    MOUNTS, with the worst that they meet at the cards' speeds
+    Instrument      Mounts           Price  Shock (g)    Load (kg)   Travel (mm)
+    Microscope      4 x Cone 6   R 1680.00  0.72 of 0.8  3.7 of 6    22.5 of 36
+    Analyzer        4 x Cone 18  R 2040.00  0.90 of 1.2  13.3 of 18  28.2 of 40
+    Vaccine fridge  4 x Cup 45   R 1040.00  1.97 of 2.5  40.9 of 45  15.2 of 18
+    Total                        R 4760.00
+
+    SPEED CARD: Loop, 0.11 km in 1 min
+    From km  Stretch       Limit  Drive at  Notes
+       0.00  Tar              30   30 km/h
+       0.10  First drift      30   30 km/h  Wheels leave the ground.
+       0.11  Second drift     30   15 km/h  Wheels leave the ground. At 20, Microscope is shaken too hard.
+
+    Simulated in steps of 100 microseconds.
+
+    """
+  stretches = [smooth("Tar", 102), drift("First drift", 5), drift("Second drift", 5)]
+  entered = example_van_with(example_instruments([0.8, 1.2, 2.5]), [route("Loop", stretches)])
+  expect_result(entered, large_mounts(), CommandResult { stdout: expected })
+}
+
+test "mounts are judged by the cards that they get in one piece" with scenarios {
+  expected = """
+    MOUNTS, with the worst that they meet at the cards' speeds
+    Instrument      Mounts          Price  Shock (g)    Load (kg)   Travel (mm)
+    Microscope      4 x Cone 6  R 1680.00  0.62 of 0.8  3.8 of 6    22.8 of 36
+    Analyzer        4 x Cup 20   R 760.00  0.68 of 1.2  11.3 of 20  10.1 of 18
+    Vaccine fridge  4 x Cup 45  R 1040.00  0.86 of 2.5  25.1 of 45  9.4 of 18
+    Total                       R 3480.00
+
+    SPEED CARD: Loop, 0.16 km in 1 min
+    From km  Stretch       Limit  Drive at  Notes
+       0.00  School track     20   20 km/h
+       0.10  Washboard        80   80 km/h  Avoid 12-15, 17-35. Wheels leave the ground.
+
+    Simulated in steps of 100 microseconds.
+
+    """
+  stretches = [
+    stretch("School track", 100, ripples(20, 1500, 40)),
+    stretch("Washboard", 60, ripples(80, 900, 40)),
+  ]
+
+  entered = example_van_with(example_instruments([0.8, 1.2, 2.5]), [route("Loop", stretches)])
+  catalog = only_mounts(["Cup 8", "Cup 20", "Cup 45", "Cone 6", "Cone 18", "Cone 40"])
+  expect_result(entered, catalog, CommandResult { stdout: expected })
+}
+
+test "the bounce carries across a short smooth stretch" with scenarios {
+  expected = """
+    MOUNTS, with the worst that they meet at the cards' speeds
+    Instrument      Mounts          Price  Shock (g)    Load (kg)   Travel (mm)
+    Vaccine fridge  4 x Cup 45  R 1040.00  2.03 of 2.5  41.7 of 45  15.4 of 18
+    Total                       R 1040.00
+
+    SPEED CARD: Near, 0.11 km in 1 min
+    From km  Stretch       Limit  Drive at  Notes
+       0.00  Tar              30   30 km/h
+       0.10  First drift      30   30 km/h  Wheels leave the ground.
+       0.11  Slab             30   30 km/h
+       0.11  Second drift     30   25 km/h  Wheels leave the ground. At 30, Vaccine fridge bottoms out.
+
+    Simulated in steps of 100 microseconds.
+
+    """
+  stretches = [
+    smooth("Tar", 102),
+    drift("First drift", 4),
+    smooth("Slab", 1),
+    drift("Second drift", 4),
+  ]
+  entered =
+    example_van_with(instrument("Vaccine fridge", 55.0, 4000, 2.5), [route("Near", stretches)])
+  expect_result(entered, only_mounts(["Cup 45"]), CommandResult { stdout: expected })
+}
+
+test "it dies away on a longer one, and each route starts settled" with scenarios {
+  expected = """
+    MOUNTS, with the worst that they meet at the cards' speeds
+    Instrument      Mounts          Price  Shock (g)    Load (kg)   Travel (mm)
+    Vaccine fridge  4 x Cup 45  R 1040.00  1.96 of 2.5  40.6 of 45  15.1 of 18
+    Total                       R 1040.00
+
+    SPEED CARD: Out, 0.11 km in 1 min
+    From km  Stretch      Limit  Drive at  Notes
+       0.00  Washboard       80   80 km/h  Avoid 21-36. Wheels leave the ground.
+       0.05  Village         30   30 km/h
+       0.10  First drift     30   30 km/h  Wheels leave the ground.
+
+    SPEED CARD: Back, 0.01 km in 1 min
+    From km  Stretch       Limit  Drive at  Notes
+       0.00  Second drift     30   30 km/h  Wheels leave the ground.
+
+    Simulated in steps of 100 microseconds.
+
+    """
+  washboard = stretch("Washboard", 50, ripples(80, 1000, 50))
+  routes = [
+    route("Out", [washboard, smooth("Village", 52), drift("First drift", 5)]),
+    route("Back", [drift("Second drift", 6)]),
+  ]
+
+  entered = example_van_with(instrument("Vaccine fridge", 55.0, 4000, 2.5), routes)
+  expect_result(entered, only_mounts(["Cup 45", "Cone 40"]), CommandResult { stdout: expected })
+}
+
+test "a refusal says when it's the road before that leaves a stretch no speed" with scenarios {
+  message = """
+    found no safe plan.
+    Some mounts would do if the van came to each stretch settled, but not on a route in one piece.
+    For example, with X-ray unit on Cone 40:
+      On Loop, Second hole is safe by itself, but the road before leaves it no safe speed.
+    """
+  holes =
+    ["First hole", "Second hole"].map(name => stretch(name, 6, potholes(40, 900, 85, count: 1)))
+  entered = example_van_with(instrument("X-ray unit", 120.0, 4000, 2.0, 6), [route("Loop", holes)])
+  expect_result(entered, only_mounts(["Cone 40"]), refusal(1, message))
+}
