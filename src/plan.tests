@@ -1,7 +1,8 @@
+import random
 import ./catalog { Rand }
 import ./exhaustive
 import ./reference
-import ./samples { cup, one_route, scope, stretch, tail_heavy_van }
+import ./samples { cup, draw_short_stretches, one_route, scope, stretch, tail_heavy_van }
 import ./study { Instrument, Potholes, Ripples, Stretch }
 
 const washboard = stretch(20, 60, Ripples { spacing_mm: 700, depth_mm: 35.0 })
@@ -68,6 +69,21 @@ test "the reference model finds no harm at a plan's speeds" {
       expect plan.fits[at].harm(peaks) is none
     }
   }
+}
+
+test "nor does it when it drives a whole route by its card" (seed: u32) {
+  set_time_limit(120s)
+  var rng = random.new(seed)
+  stretches = draw_short_stretches(edit rng, 4, 40)
+  shock_limit_g = 0.5 + rng.float()
+  fridge = Instrument { ..scope, mass_kg: 25, behind_front_axle_mm: 3900.0, shock_limit_g }
+  sturdy = Mount { ..cone, stiffness_n_per_mm: 4, rating_kg: 14, travel_mm: 35.0 }
+  plan = make(study_of([fridge], stretches), [sturdy], 750) catch _ { return }
+  legs = plan.cards[0].legs.map(leg => (leg.stretch, leg.run.kmh))
+
+  // The two models agree to 1%.
+  peaks = reference.peaks_in_one_piece(tail_heavy_van, legs, plan.fits)[0]
+  expect plan.fits[0].strain(peaks) <= 1.01
 }
 
 test "harm that only shows once a mount is installed still counts" {

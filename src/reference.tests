@@ -1,8 +1,8 @@
-// A second model of a drive, for the tests to compare with. It shares only the road's shape with
-// the real one. It uses absolute heights, real weights and Runge-Kutta steps.
+// A second model of a drive, for the tests to compare with. It shares only each stretch's shape
+// with the real one. It uses absolute heights, real weights and Runge-Kutta steps.
 import ./fit { Fit, Peaks }
 import ./road { Road }
-import ./study { Axle, Stretch, Van }
+import ./study { Axle, Kmh, Stretch, Van }
 
 const g = 9.80665
 
@@ -10,7 +10,43 @@ const g = 9.80665
 // axles, and the height of each instrument.
 type State = List<F64>
 
-type Model { van: Van, fits: [Fit], road: Road, speed: F64 }
+// A stretch, with its place along the route in meters.
+type Piece { road: Road, from: F64, to: F64, is_rough: Bool, speed: F64 }
+
+type Model { van: Van, fits: [Fit], pieces: List<Piece> }
+
+fn lay_out(van: Van, legs: [(Stretch, Kmh)]) -> List<Piece> {
+  var pieces = List<Piece>(), from = 0.0
+  for (stretch, kmh) in legs {
+    var mm = stretch.length_m * 1000
+    if stretch.ripples is some(ripples) { mm = mm.round_up(ripples.spacing_mm) }
+    to = from + F64(mm) / 1e3
+    is_rough = stretch.ripples is not none or stretch.potholes is not none
+    road = Road(stretch, van.tire_radius_mm)
+    pieces.push(Piece { road, from, to, is_rough, speed: F64(kmh) / 3.6 })
+    from = to
+  }
+
+  pieces
+}
+
+fn Model.dip(self, at: F64) -> F64 { @pieces.sum(piece => piece.road.dip(at - piece.from)) }
+
+// The speed with the front axle here, or none if the van has left the route.
+fn Model.speed(self, front_at: F64) -> F64? {
+  rear_at = front_at - @van.wheelbase_mm / 1e3
+  under = @pieces.filter(piece => piece.from <= front_at and rear_at < piece.to)
+  rough = under.filter(piece => piece.is_rough)
+  (if rough.is_empty() { under } else { rough }).map(piece => piece.speed).min()
+}
+
+// Where the front axle is this much later. It's worked out in pieces only if the speed changes.
+fn Model.advance(self, front_at: F64, seconds: F64) -> F64 {
+  speed = @speed(front_at) else 10.0
+  reached = front_at + speed * seconds
+  if seconds < 1e-7 or (@speed(reached) else 10.0) == speed { return reached }
+  @advance(@advance(front_at, seconds / 2.0), seconds / 2.0)
+}
 
 fn with_stops(rate: F64, squeeze: F64, low: F64, high: F64) -> F64 {
   free = squeeze.clamp(low, high)
@@ -28,7 +64,7 @@ fn tires(axle: Axle, squeeze: F64) -> F64 {
 }
 
 // Returns how fast the state is changing, and what each fit is going through.
-fn Model.slope(self, time: F64, s: State) -> (State, List<Peaks>) {
+fn Model.slope(self, front_at: F64, s: State) -> (State, List<Peaks>) {
   (front, rear, wheelbase) = (@van.front, @van.rear, @van.wheelbase_mm / 1e3)
 
   // Take moments about the front axle to find the bare body's center.
@@ -43,8 +79,8 @@ fn Model.slope(self, time: F64, s: State) -> (State, List<Peaks>) {
   b = a - wheelbase
   front_spring = suspension(front, s[4] - s[0] - a * s[2], s[5] - s[1] - a * s[3])
   rear_spring = suspension(rear, s[6] - s[0] - b * s[2], s[7] - s[1] - b * s[3])
-  front_tires = tires(front, -@road.dip(@speed * time) - s[4])
-  rear_tires = tires(rear, -@road.dip(@speed * time - wheelbase) - s[6])
+  front_tires = tires(front, -@dip(front_at) - s[4])
+  rear_tires = tires(rear, -@dip(front_at - wheelbase) - s[6])
   inertia = @van.pitch_inertia_kg_m2 else panic("the reference needs an inertia")
   var slope: State = [s[1], (front_spring + rear_spring) / body - g]
   slope.extend([s[3], (a * front_spring + b * rear_spring) / inertia])
@@ -78,27 +114,34 @@ fn moved(from: State, slope: State, seconds: F64) -> State {
   List.filled_by(from.size, i => from[i] + slope[i] * seconds)
 }
 
-pub fn peaks(van: Van, stretch: Stretch, kmh: Int, fits: [Fit]) -> List<Peaks> {
-  model = Model { van, fits, road: Road(stretch, van.tire_radius_mm), speed: F64(kmh) / 3.6 }
+pub fn peaks(van: Van, stretch: Stretch, kmh: Kmh, fits: [Fit]) -> List<Peaks> {
+  peaks_in_one_piece(van, [(stretch, kmh)], fits)
+}
+
+// Drives the stretches in a row, each at its own speed, and then 5 s of level road.
+pub fn peaks_in_one_piece(van: Van, legs: [(Stretch, Kmh)], fits: [Fit]) -> List<Peaks> {
+  model = Model { van, fits, pieces: lay_out(van, legs) }
   h = 0.0005
-  var s: State = List.filled(8 + 2 * fits.size, 0.0), time = 0.0
+  var s: State = List.filled(8 + 2 * fits.size, 0.0), front_at = 0.0, run_out = 0.0
   var worst = model.slope(0.0, s).1
-  while time < F64(stretch.length_m + 6) / model.speed + 3.0 {
-    (k1, now) = model.slope(time, s)
+  while run_out < 5.0 {
+    (k1, now) = model.slope(front_at, s)
     for at, edit peak in worst {
       peak.shock_g = max(peak.shock_g, now[at].shock_g)
       peak.load_kg = max(peak.load_kg, now[at].load_kg)
       peak.deflection_mm = max(peak.deflection_mm, now[at].deflection_mm)
     }
 
-    k2 = model.slope(time + h / 2.0, moved(s, k1, h / 2.0)).0
-    k3 = model.slope(time + h / 2.0, moved(s, k2, h / 2.0)).0
-    k4 = model.slope(time + h, moved(s, k3, h)).0
+    halfway = model.advance(front_at, h / 2.0)
+    front_at = model.advance(halfway, h / 2.0)
+    k2 = model.slope(halfway, moved(s, k1, h / 2.0)).0
+    k3 = model.slope(halfway, moved(s, k2, h / 2.0)).0
+    k4 = model.slope(front_at, moved(s, k3, h)).0
     for i in 0..s.size {
       s[i] += h * (k1[i] + 2.0 * k2[i] + 2.0 * k3[i] + k4[i]) / 6.0
     }
 
-    time += h
+    if model.speed(front_at) is none { run_out += h }
   }
 
   worst

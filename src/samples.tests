@@ -94,3 +94,20 @@ fn draw_near(edit rng: random.Rng, limit: F64) -> F64 {
   if rng.chance(0.5) { return limit / 2.0 }
   limit * (1.0 + (rng.float() - 0.5) / 10.0.powi(rng.between(0, 17)))
 }
+
+// Draws stretches that are short enough for the van to bounce from one into the next, or to stand
+// on several at once. Some are smooth.
+pub fn draw_short_stretches(edit rng: random.Rng, count: Size, most_kmh: Kmh) -> List<Stretch> {
+  List.filled_by(count, at => {
+    var drawn = Stretch { ..stretch(rng.between(1, 5), rng.between(8, most_kmh)), name: "S{at}" }
+    span_mm = rng.between(600, min(2500, drawn.length_m * 1000))
+    depth_mm = F64(rng.between(20, 70))
+    match rng.below(5) {
+      0 | 1 => drawn.ripples = Ripples { spacing_mm: span_mm, depth_mm }
+      2 | 3 => drawn.potholes = Potholes { count: 1, length_mm: span_mm, depth_mm }
+      else => {}
+    }
+
+    drawn
+  })
+}
