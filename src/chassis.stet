@@ -1,7 +1,7 @@
 // The van seen from the side: a rigid body that bounces and pitches on two sprung axles. Left and
 // right wheels meet the same road. Positions are measured upward from the parked van.
+import ./course { Course }
 import ./motion { Motion, Spring, gravity, stop_stiffening }
-import ./road { Road }
 import ./study { Axle, Position, Study }
 
 // A force on the floor and its moment about the center of mass, upward and nose up.
@@ -132,14 +132,14 @@ pub fn Chassis.quickest_rate(self, attachments: [Attachment]) -> F64 {
 // How much a place on the floor accelerates for each newton on it.
 fn Chassis.floor_give(self, lever: F64) -> F64 { 1.0 / @body_kg + lever * lever / @inertia }
 
-// Moves on by one time step, at the end of which the front axle is `front_at` into the road.
+// Moves on by one time step, at the end of which the front axle is `front_at` into the course.
 // `push` is what the instruments do to the floor then, beyond resting on it.
-pub fn Chassis.step(edit self, road: Road, front_at: F64, push: Push, seconds: F64) {
+pub fn Chassis.step(edit self, course: Course, front_at: F64, push: Push, seconds: F64) {
   @bounce.predict(seconds)
   @pitch.predict(seconds)
   rear_at = front_at - @wheelbase()
-  front_lift = @front.step(@bounce, @pitch, road.dip(front_at), seconds)
-  rear_lift = @rear.step(@bounce, @pitch, road.dip(rear_at), seconds)
+  front_lift = @front.step(@bounce, @pitch, course.dip(front_at), seconds)
+  rear_lift = @rear.step(@bounce, @pitch, course.dip(rear_at), seconds)
   moment = front_lift * @front.lever + rear_lift * @rear.lever + push.moment
   @bounce.correct((front_lift + rear_lift + push.force) / @body_kg, seconds)
   @pitch.correct(moment / @inertia, seconds)

@@ -1,5 +1,5 @@
 import math { tau }
-import ./samples { even_van, is_within, one_route, scope, stretch, tail_heavy_van }
+import ./samples { course_of, even_van, is_within, one_route, scope, stretch, tail_heavy_van }
 import ./study { Potholes, Ripples, Stretch, Van }
 
 const step_seconds = 0.0005
@@ -13,7 +13,7 @@ fn parked(van: Van) -> Chassis {
 
 // Drives at `speed` m/s for `seconds`, and shows each state to `watch` with its time.
 fn roll(van: Van, over: Stretch, speed: F64, seconds: Int, watch: fn(F64, Chassis)) {
-  road = Road(over, van.tire_radius_mm)
+  road = course_of(over, van)
   var chassis = parked(van)
   for step in 1..=seconds * 2000 {
     time = F64(step) * step_seconds
@@ -87,7 +87,8 @@ test "a van that runs off a ledge falls freely, nose first" {
 
 test "either axle counts when it alone leaves the ground" {
   // The pothole is 4 m in, and the rear axle is 3.6 m behind the front one.
-  road = Road(stretch(10, potholes: Potholes { count: 1, length_mm: 2000, depth_mm: 100.0 }), 350.0)
+  holed = stretch(10, potholes: Potholes { count: 1, length_mm: 2000, depth_mm: 100.0 })
+  road = course_of(holed, even_van)
   (front_at, is_front) = each((5.0, true), (8.6, false))
   var chassis = parked(even_van)
   chassis.step(road, front_at, Push {}, step_seconds)
@@ -97,7 +98,7 @@ test "either axle counts when it alone leaves the ground" {
 
 test "a push on the floor moves the body by its mass and its inertia" {
   var chassis = parked(tail_heavy_van)
-  road = Road(stretch(100), 350.0)
+  road = course_of(stretch(100), tail_heavy_van)
   chassis.step(road, 0.0, Push { force: 3350.0, moment: -14_000.0 }, step_seconds)
   expect chassis.bounce.acceleration == 1.0 and chassis.pitch.acceleration == -2.0
 }

@@ -1,5 +1,6 @@
 // Drives the van over one stretch at one speed, and records what that does to each Fit.
 import ./chassis { Chassis, Push }
+import ./course { Course, Trail }
 import ./fit { Fit, Peaks, is_at_least }
 import ./riders { Riders }
 import ./road { Road }
@@ -73,8 +74,29 @@ pub type Cargo =
   // The fits are alternatives. None pushes back, so that a whole catalog can share one drive.
   | alternatives
 
-// Everything about a drive but its road and its speed.
-pub data Rig { study: read Study, fits: [Fit], cargo: Cargo, step: Micros }
+// How the van is moving as it comes to a stretch, at the last time step before it.
+pub type Arrival { chassis: Chassis, riders: Riders, trail: Trail }
+
+// Everything about a drive but its road and its speed. With no `arrival`, the van starts settled.
+pub data Rig {
+  study: read Study,
+  fits: [Fit],
+  cargo: Cargo,
+  step: Micros,
+  arrival: Arrival? = none,
+}
+
+pub fn Rig.arriving(self, arrival: Arrival?) -> Rig {
+  Rig { study: @study, fits: @fits, cargo: @cargo, step: @step, arrival }
+}
+
+// How the van comes to the next stretch, once it has driven this one.
+pub fn Rig.cross(self, stretch: Stretch, kmh: Kmh) -> Arrival? {
+  var drive = Drive(self, stretch, kmh)
+  steps = drive.steps_to_join() else panic("a stretch's length has a range")
+  for count in 1..=steps { drive.step(count) }
+  drive.arrival(steps)
+}
 
 // What the fit at this position is going through, `count` time steps into a drive.
 pub spec fn Rig.reading(self, stretch: Stretch, kmh: Kmh, at: Size, count: Size) -> Peaks {
@@ -196,16 +218,20 @@ pub spec fn Rig.steps(self, stretch: Stretch, kmh: Kmh) -> Size {
 fn Rig.count_steps(self, stretch: Stretch, kmh: Kmh) -> Size? {
   claim never panics
 
-  meters = Road(stretch, @study.van.tire_radius_mm).rough_until() + Chassis(@study).wheelbase()
-  duration = meters / (F64(kmh) / 3.6) + run_out_seconds
+  course = @course(stretch, kmh)
+  duration = course.seconds_to(course.length + Chassis(@study).wheelbase()) + run_out_seconds
   Size.of(try (duration / (F64(@step) / 1e6)).ceil().to_int())
+}
+
+fn Rig.course(self, stretch: Stretch, kmh: Kmh) -> Course {
+  road = Road(stretch, @study.van.tire_radius_mm)
+  Course(@arrival?.trail else Trail(), road, kmh, Chassis(@study).wheelbase())
 }
 
 // A drive in progress.
 type Drive {
-  road: Road,
+  course: Course,
   kmh: Kmh,
-  speed: F64,
   seconds: F64,  // of one time step
   cargo: Cargo,
   chassis: Chassis,
@@ -213,17 +239,18 @@ type Drive {
   wheels_lift: Bool = false,
 }
 
-// The van starts settled, with its front axle at the start of the stretch.
+// The front axle is at the start of the stretch, or less than a time step short of it.
 fn Drive.new(rig: Rig, stretch: Stretch, kmh: Kmh) -> Drive {
-  chassis = Chassis(rig.study)
+  chassis = rig.arrival?.chassis else Chassis(rig.study)
+  var riders = Riders(rig.fits, chassis)
+  if rig.arrival is some(arrival) { riders.resume(arrival.riders) }
   Drive {
-    road: Road(stretch, rig.study.van.tire_radius_mm),
+    course: rig.course(stretch, kmh),
     kmh,
-    speed: F64(kmh) / 3.6,
     seconds: F64(rig.step) / 1e6,
     cargo: rig.cargo,
     chassis,
-    riders: Riders(rig.fits, chassis),
+    riders,
   }
 }
 
@@ -236,7 +263,7 @@ fn Drive.step(edit self, count: Size) {
     :alternatives => Push {}
   }
 
-  @chassis.step(@road, F64(count) * @seconds * @speed, push, @seconds)
+  @chassis.step(@course, @course.front_at(F64(count) * @seconds), push, @seconds)
   @wheels_lift = @wheels_lift or @chassis.has_wheels_in_air()
   @riders.step(@chassis.bounce.acceleration, @chassis.pitch.acceleration, @seconds)
 }
@@ -244,4 +271,14 @@ fn Drive.step(edit self, count: Size) {
 fn Drive.run(self, fits: [Fit]) -> Run {
   peaks = List.filled_by(fits.size, at => @riders.peaks(at, fits[at]))
   Run { kmh: @kmh, peaks, wheels_lift: @wheels_lift }
+}
+
+// How many time steps come before the front axle leaves the stretch.
+fn Drive.steps_to_join(self) -> Size? {
+  Size.of(try (@course.seconds_to(@course.length) / @seconds).floor().to_int())
+}
+
+// `count` is the time step that it has just taken.
+fn Drive.arrival(self, count: Size) -> Arrival {
+  Arrival { chassis: @chassis, riders: @riders, trail: @course.trail(F64(count) * @seconds) }
 }

@@ -2,7 +2,10 @@ import random
 import ./catalog { Mount }
 import ./exhaustive
 import ./reference
-import ./samples { cup, is_within, one_route, scope, scope_on_cups, stretch, tail_heavy_van }
+import ./samples {
+  course_of, cup, draw_short_stretches, is_within, one_route, scope, scope_on_cups, stretch,
+  tail_heavy_van,
+}
 import ./study { Instrument, Kilograms, Potholes, Ripples, Study }
 
 const gentle = stretch(20, ripples: Ripples { spacing_mm: 900, depth_mm: 6.0 })
@@ -119,7 +122,7 @@ test "no van or mount blows up at its longest step" (study: Study, mount: Mount)
   step = timestep.choose(study, [mount], none) catch _ { return }
 
   // The drive is cut short, since a whole one could take millions of steps.
-  road = Road(washboard, study.van.tire_radius_mm)
+  road = course_of(washboard, study.van)
   var chassis = Chassis(study)
   fits = study.instruments.map(instrument => Fit { instrument, mount })
   var riders = Riders(fits, chassis)
@@ -162,4 +165,36 @@ test "a drive lasts until 5 s after the rear axle has left the rough road" {
   study = one_route([scope], [crater])
   expect Rig { study, fits: [scope_on_cups], cargo: :installed, step: 700 }.count_steps(crater, 36)
     == 9086
+}
+
+test "a route that's driven a stretch at a time is the reference model's in one piece" (seed: u32) {
+  set_time_limit(120s)
+  var rng = random.new(seed)
+  stretches = draw_short_stretches(edit rng, rng.between(2, 5), 60)
+  instrument = Instrument { ..scope, behind_front_axle_mm: F64(rng.between(0, 4200)) }
+  fits = [Fit { instrument, mount: Mount { ..cup, travel_mm: 200.0 } }]
+  study = Study { ..one_route([instrument], stretches), van: tail_heavy_van }
+  legs = stretches.map(road => (road, road.limit_kmh))
+
+  // Each drive ends on level road, so between them they cover each of the route's beginnings.
+  var arrival: Arrival? = none, worst = 0.0, expected = 0.0
+  for at, (road, kmh) in legs {
+    rig = Rig { study, fits, cargo: :installed, step: 250, arrival }
+    worst = max(worst, rig.drive(road, kmh).peaks[0].deflection_mm)
+    peaks = reference.peaks_in_one_piece(tail_heavy_van, legs[..at + 1], fits)
+    expected = max(expected, peaks[0].deflection_mm)
+    expect is_within(1.0, worst, expected)
+    arrival = rig.cross(road, kmh)
+  }
+}
+
+test "ripples that are cut in two at a crest shake the van as they do whole" {
+  // The join falls between two time steps, and the scope's swing is still growing there.
+  ripples = Ripples { spacing_mm: 1000, depth_mm: 10.0 }
+  study = one_route([scope], [stretch(6, ripples: ripples)])
+  rig = Rig { study, fits: [scope_on_cups], cargo: :installed, step: 1700 }
+  whole = rig.drive(stretch(6, ripples: ripples), 23)
+  arrival = rig.cross(stretch(2, ripples: ripples), 23)
+  rest = rig.arriving(arrival).drive(stretch(4, ripples: ripples), 23)
+  expect_close(1e-6, rest.peaks[0], whole.peaks[0])
 }

@@ -99,6 +99,21 @@ fn Group.park(edit self, lane: Size, fit: Fit, chassis: Chassis) {
   @most_force[lane] = weight
 }
 
+// Takes over the motion of earlier riders on the same fits, but not their peaks.
+pub fn Riders.resume(edit self, earlier: Riders) {
+  for at, edit group in @groups { group.resume(earlier.groups[at]) }
+}
+
+fn Group.resume(edit self, earlier: Group) {
+  @squeeze = earlier.squeeze
+  @velocity = earlier.velocity
+  @acceleration = earlier.acceleration
+  @force = earlier.force
+  @least_force = earlier.force
+  @most_force = earlier.force
+  for lane in 0..lanes { @peak_deflection_mm[lane] = @deflection_mm(lane) }
+}
+
 // What they do to the floor, beyond resting on it.
 pub fn Riders.push(self) -> Push {
   var push = Push {}

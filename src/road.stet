@@ -2,20 +2,23 @@
 import math { tau }
 import ./study { Potholes, Ripples, Stretch, VanMm }
 
-pub type Road { ripples: RippleTrack?, potholes: PotholeTrack? }
+pub type Road { entered_length: F64, ripples: RippleTrack?, potholes: PotholeTrack? }
 
 type RippleTrack { spacing: F64, depth: F64, end: F64 }
 type PotholeTrack { spacing: F64, length: F64, depth: F64, end: F64, tire_radius: F64 }
 
 pub fn Road.new(stretch: Stretch, tire_radius_mm: VanMm) -> Road {
   Road {
+    entered_length: F64(stretch.length_m),
     ripples: stretch.ripples.map(ripples => RippleTrack(ripples, stretch)),
     potholes: stretch.potholes.map(potholes => PotholeTrack(potholes, stretch, tire_radius_mm)),
   }
 }
 
-// The road is level from here on, as it is before 0.
-pub fn Road.rough_until(self) -> F64 { max(@ripples?.end else 0.0, @potholes?.end else 0.0) }
+// With its last ripple completed. The road is level from here on, as it is before 0.
+pub fn Road.length(self) -> F64 { @ripples?.end else @entered_length }
+
+pub fn Road.is_rough(self) -> Bool { @ripples is not none or @potholes is not none }
 
 // How far below level the road carries a wheel, this far into the stretch.
 pub fn Road.dip(self, at: F64) -> F64 {

@@ -8,14 +8,14 @@ const washboard = Ripples { spacing_mm: 800, depth_mm: 30.0 }
 
 test "a smooth stretch has nothing to drive over" {
   road = ten_meters(none, none)
-  expect road.rough_until() == 0.0 and road.dip(5.0) == 0.0
+  expect not road.is_rough() and road.length() == 10.0 and road.dip(5.0) == 0.0
 }
 
 test "ripples start and end on a crest" {
   road = ten_meters(washboard, none)
   expect road.dips_by(each(-0.4, 0.0, 0.8, 10.4, 10.8), 0.0)
   expect road.dips_by(0.2, 0.015) and road.dips_by(0.4, 0.03) and road.dips_by(10.0, 0.03)
-  expect (road.rough_until() - 10.4).abs() < 1e-9
+  expect (road.length() - 10.4).abs() < 1e-9
 }
 
 test "a wheel reaches the bottom of each long pothole" {
@@ -34,7 +34,7 @@ test "a wheel bridges a short pothole" {
 
 test "a pothole among ripples adds to their depth" {
   road = ten_meters(washboard, Potholes { count: 1, length_mm: 2000, depth_mm: 50.0 })
-  expect road.dips_by(5.2, 0.08) and (road.rough_until() - 10.4).abs() < 1e-9
+  expect road.dips_by(5.2, 0.08) and (road.length() - 10.4).abs() < 1e-9
 }
 
 test "no road dips by more than its ripples and potholes together" (stretch: Stretch, mm: u32) {

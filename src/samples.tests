@@ -1,7 +1,9 @@
 // Inputs that the tests share.
 import random
 import ./catalog { Mount }
+import ./course { Course, Trail }
 import ./fit { Fit, Peaks }
+import ./road { Road }
 import ./study {
   Axle, Instrument, Kilograms, Kmh, Meters, Potholes, Ripples, Route, Stretch, Study, Van,
 }
@@ -64,6 +66,11 @@ pub fn one_route(instruments: [Instrument], stretches: [Stretch]) -> Study {
     instruments: copy instruments,
     routes: [Route { name: "Loop", stretches: copy stretches }],
   }
+}
+
+// The stretch by itself, at its posted limit.
+pub fn course_of(stretch: Stretch, van: Van) -> Course {
+  Course(Trail(), Road(stretch, van.tire_radius_mm), stretch.limit_kmh, van.wheelbase_mm / 1e3)
 }
 
 pub fn is_within(percent: F64, actual: F64, expected: F64) -> Bool {
