@@ -59,6 +59,10 @@ pub fn Chassis.lever(self, behind_front_axle_mm: Position) -> F64 {
 
 pub fn Chassis.has_wheels_in_air(self) -> Bool { @front.is_airborne or @rear.is_airborne }
 
+pub fn Chassis.is_still(self) -> Bool {
+  @bounce.is_still() and @pitch.is_still() and @front.hop.is_still() and @rear.hop.is_still()
+}
+
 // The sum of the squared rates at which each spring would swing by itself, against its stops.
 spec fn Chassis.total_swing(self, attachments: [Attachment]) -> F64 {
   if attachments.last() is some(last) {

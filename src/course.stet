@@ -17,6 +17,7 @@ pub type Course {
   sections: List<Section>,
   phases: List<Phase>,
   pub readonly length: F64,
+  pub readonly level_from: F64,  // once the front axle is here, nothing rough is under the van
   wheelbase: F64,
 }
 
@@ -27,16 +28,17 @@ pub fn Course.new(trail: Trail, road: Road, kmh: Kmh, wheelbase: F64) -> Course 
   sections = trail.sections + [Section { road, start: 0.0, kmh }]
 
   // The front axle meets no new stretch, so the speed only changes as the rear axle leaves one.
-  var phases = List<Phase>(), start = 0.0, seconds = trail.lead
+  var phases = List<Phase>(), start = 0.0, seconds = trail.lead, level_from = 0.0
   for at, section in sections {
     speed = F64(speed_on(sections[at..])) / 3.6
     phases.push(Phase { start, seconds, speed })
     left_at = section.end() + wheelbase
     seconds += (left_at - start) / speed
     start = left_at
+    if section.road.is_rough() { level_from = left_at }
   }
 
-  Course { sections, phases, length: road.length(), wheelbase }
+  Course { sections, phases, length: road.length(), level_from, wheelbase }
 }
 
 fn Section.end(self) -> F64 { @start + @road.length() }

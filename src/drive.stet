@@ -90,11 +90,16 @@ pub fn Rig.arriving(self, arrival: Arrival?) -> Rig {
   Rig { study: @study, fits: @fits, cargo: @cargo, step: @step, arrival }
 }
 
-// How the van comes to the next stretch, once it has driven this one.
+// How the van comes to the next stretch, once it has driven this one. It's none if the van has
+// settled by then.
 pub fn Rig.cross(self, stretch: Stretch, kmh: Kmh) -> Arrival? {
   var drive = Drive(self, stretch, kmh)
   steps = drive.steps_to_join() else panic("a stretch's length has a range")
-  for count in 1..=steps { drive.step(count) }
+  for count in 1..=steps {
+    drive.step(count)
+    if drive.has_settled { return none }
+  }
+
   drive.arrival(steps)
 }
 
@@ -189,7 +194,7 @@ fn Rig.drive_until(self, stretch: Stretch, kmh: Kmh, watch: Watch?) -> Run {
 
   steps = @count_steps(stretch, kmh) else panic("a stretch's length has a range")
   var drive = Drive(self, stretch, kmh), count: Size = 0
-  while count < steps {
+  while count < steps and not drive.has_settled {
     invariant identical(drive, @after(stretch, kmh, count))
 
     count += 1
@@ -237,6 +242,9 @@ type Drive {
   chassis: Chassis,
   riders: Riders,
   wheels_lift: Bool = false,
+  // Once the van is still, with only level road ahead, nothing more happens to it. So a long smooth
+  // stretch costs no more than a short one.
+  has_settled: Bool = false,
 }
 
 // The front axle is at the start of the stretch, or less than a time step short of it.
@@ -258,14 +266,17 @@ fn Drive.new(rig: Rig, stretch: Stretch, kmh: Kmh) -> Drive {
 fn Drive.step(edit self, count: Size) {
   claim never panics
 
+  if @has_settled { return }
   push = match @cargo {
     :installed => @riders.push()
     :alternatives => Push {}
   }
 
-  @chassis.step(@course, @course.front_at(F64(count) * @seconds), push, @seconds)
+  front_at = @course.front_at(F64(count) * @seconds)
+  @chassis.step(@course, front_at, push, @seconds)
   @wheels_lift = @wheels_lift or @chassis.has_wheels_in_air()
   @riders.step(@chassis.bounce.acceleration, @chassis.pitch.acceleration, @seconds)
+  @has_settled = front_at >= @course.level_from and @chassis.is_still() and @riders.are_still()
 }
 
 fn Drive.run(self, fits: [Fit]) -> Run {

@@ -198,3 +198,21 @@ test "ripples that are cut in two at a crest shake the van as they do whole" {
   rest = rig.arriving(arrival).drive(stretch(4, ripples: ripples), 23)
   expect_close(1e-6, rest.peaks[0], whole.peaks[0])
 }
+
+test "the van settles on a smooth stretch, but only once its mounts have stopped ringing" {
+  (damping_percent, smooth_m, settles) =
+    each((12.0, 50, false), (12.0, 1000, true), (0.1, 1000, false), (0.1, 1_000_000, true))
+  fits = [Fit { instrument: scope, mount: Mount { ..cup, damping_percent } }]
+  rig = Rig { study: one_route([scope], [gentle]), fits, cargo: :installed, step: 1000 }
+  bouncing = rig.arriving(rig.cross(gentle, 60))
+  expect (bouncing.cross(stretch(smooth_m), 60) is none) == settles
+}
+
+test "a van that's still hasn't settled while a pothole lies ahead of either axle" {
+  // The pothole is 2 m into the 4 m, so the rear axle only meets it on the next stretch.
+  drift = stretch(4, potholes: Potholes { count: 1, length_mm: 300, depth_mm: 50.0 })
+  study = one_route([scope], [drift])
+  rig = Rig { study, fits: [scope_on_cups], cargo: :installed, step: 1000 }
+  expect rig.drive(drift, 1).peaks[0].shock_g > 0.01
+  expect rig.arriving(rig.cross(drift, 1)).drive(stretch(1000), 60).peaks[0].shock_g > 0.01
+}

@@ -114,6 +114,17 @@ fn Group.resume(edit self, earlier: Group) {
   for lane in 0..lanes { @peak_deflection_mm[lane] = @deflection_mm(lane) }
 }
 
+pub fn Riders.are_still(self) -> Bool {
+  for group in @groups {
+    for lane in 0..lanes {
+      squeeze = Motion { position: group.squeeze[lane], velocity: group.velocity[lane] }
+      if not squeeze.is_still() { return false }
+    }
+  }
+
+  true
+}
+
 // What they do to the floor, beyond resting on it.
 pub fn Riders.push(self) -> Push {
   var push = Push {}
