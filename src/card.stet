@@ -1,31 +1,38 @@
 // Gives each stretch its speed, and the slower ones to avoid, with the mounts installed.
 import parallel
-import ./drive { Rig, Run }
+import ./drive { Arrival, Rig, Run }
+import ./journey { has_card, has_cards, is_safe, rig_at }
 import ./study { Kmh, Meters, Route, Stretch }
-import ./survey { is_blocked, is_impassable, is_run_of }
+import ./survey { is_run_of }
 
 pub data Leg {
   stretch: Stretch,
-  run: Run,           // at the one speed to drive
+  run: Run,           // at the one speed to drive, from a settled van
+  joined: Run,        // at that speed, as the van comes from the stretches before
   next_faster: Run?,  // which did harm, or none if `run` is at the posted limit
-  avoid: List<Kmh>,   // the slower speeds that did harm
+  avoid: List<Kmh>,   // the slower speeds that aren't safe
 }
 
 // A route's legs, in its order.
 pub data Card { legs: List<Leg> }
 
-// **From 5 km/h to just under the leg's speed, `avoid` has each whole speed that does harm, and it
+// **From 5 km/h to just under the leg's speed, `avoid` has each whole speed that isn't safe, and it
 // has no other.**
 pub spec fn Leg.lists_harmful_speeds(self, rig: Rig) -> Bool {
   every kmh: Kmh {
-    @avoid.has(kmh) == (5 <= kmh < @run.kmh and not rig.is_harmless(@stretch, kmh, :all))
+    @avoid.has(kmh) == (5 <= kmh < @run.kmh and not is_safe(kmh, @stretch, rig))
   }
 }
 
 spec fn Leg.shows_next_speed(self, rig: Rig) -> Bool {
   some(next) = @next_faster else return @run.kmh == @stretch.limit_kmh
+  settled = rig.arriving(none)
   next.kmh == min(@run.kmh + 5, @stretch.limit_kmh)
-    and is_run_of(next, rig, @stretch)
+    and is_run_of(
+      next,
+      if settled.is_harmless(@stretch, next.kmh, :all) { rig } else { settled },
+      @stretch,
+    )
     and not next.spares(rig.fits)
 }
 
@@ -34,16 +41,19 @@ pub spec fn Leg.is_of(self, rig: Rig, stretch: Stretch) -> Bool {
   opaque
 
   identical(@stretch, stretch)
-    and is_run_of(@run, rig, stretch)
+    and is_run_of(@run, rig.arriving(none), stretch)
+    and is_run_of(@joined, rig, stretch)
+    and @joined.kmh == @run.kmh
     and @run.spares(rig.fits)
-    and survey.is_fastest(@run.kmh, stretch, rig, :all)
+    and @joined.spares(rig.fits)
+    and journey.is_fastest(@run.kmh, stretch, rig)
     and @lists_harmful_speeds(rig)
     and @shows_next_speed(rig)
 }
 
 pub spec fn Card.is_of(self, rig: Rig, route: Route) -> Bool {
   @legs.size == route.stretches.size
-    and every at, stretch in route.stretches { @legs[at].is_of(rig, stretch) }
+    and every at, stretch in route.stretches { @legs[at].is_of(rig_at(route, at, rig), stretch) }
 }
 
 pub spec fn covers_study(cards: [Card], rig: Rig) -> Bool {
@@ -54,7 +64,7 @@ pub spec fn covers_study(cards: [Card], rig: Rig) -> Bool {
 // Returns a card for each route, or none if some stretch has no safe speed.
 pub fn cards(rig: Rig) -> List<Card>? {
   claim if result is some(found) { covers_study(found, rig) }
-  claim (result is none) == is_blocked(rig, :all)
+  claim (result is not none) == has_cards(rig)
 
   var cards = List<Card>()
   for route in rig.study.routes { cards.push(try card(route, rig)) }
@@ -64,42 +74,52 @@ pub fn cards(rig: Rig) -> List<Card>? {
 
 fn card(route: Route, rig: Rig) -> Card? {
   claim if result is some(found) { found.is_of(rig, route) }
-  claim if result is none {
-    any stretch in route.stretches { is_impassable(stretch, rig, :all) }
-  }
+  claim (result is not none) == has_card(route, rig)
 
-  var legs = List<Leg>()
-  for stretch in route.stretches { legs.push(try leg(stretch, rig)) }
+  var legs = List<Leg>(), arrival: Arrival? = none
+  for at, stretch in route.stretches {
+    invariant identical(arrival, journey.arrival_at(route, at, rig))
+
+    arrived = rig.arriving(arrival)
+    legs.push(try leg(stretch, arrived))
+    arrival = arrived.cross(stretch, legs[at].run.kmh)
+  }
 
   Card { legs }
 }
 
-// Takes the fastest speed that's safe for all the fits. Slower isn't always gentler, so each slower
-// speed has to be driven too.
+// Takes the fastest speed that's safe for all the fits.
 fn leg(stretch: Stretch, rig: Rig) -> Leg? {
   claim if result is some(found) { found.is_of(rig, stretch) }
 
   // A stretch is never given up on while it has a safe speed.
-  claim if result is none { is_impassable(stretch, rig, :all) }
+  claim if result is none { journey.is_ceiling(0, stretch, rig) }
 
-  speeds = survey.speeds(stretch.limit_kmh)
-  at = try speeds.find_last_where(kmh => rig.is_safe(stretch, kmh))
+  kmh = try journey.fastest(stretch, rig)
+  faster = survey.speeds(stretch.limit_kmh).first_where(other => other > kmh)
   Leg {
     stretch,
-    run: rig.drive(stretch, speeds[at]),
-    next_faster: speeds.get(at + 1).map(kmh => rig.drive(stretch, kmh)),
-    avoid: speeds_to_avoid(stretch, rig, speeds[at]),
+    run: rig.arriving(none).drive(stretch, kmh),
+    joined: rig.drive(stretch, kmh),
+    next_faster: faster.map(next => harmful_run(stretch, rig, next)),
+    avoid: speeds_to_avoid(stretch, rig, kmh),
   }
+}
+
+// For a speed that isn't safe, the settled drive if that does harm, and otherwise the other.
+fn harmful_run(stretch: Stretch, rig: Rig, kmh: Kmh) -> Run {
+  settled = rig.arriving(none).drive(stretch, kmh)
+  if settled.is_safe(rig.fits) { rig.drive(stretch, kmh) } else { settled }
 }
 
 fn speeds_to_avoid(stretch: Stretch, rig: Rig, card_kmh: Kmh) -> List<Kmh> {
   claim every kmh: Kmh {
-    result.has(kmh) == (5 <= kmh < card_kmh and not rig.is_harmless(stretch, kmh, :all))
+    result.has(kmh) == (5 <= kmh < card_kmh and not is_safe(kmh, stretch, rig))
   }
 
   // parallel.filter would leave so short a list on one core.
   slower = survey.speeds_under(card_kmh)
-  are_safe = parallel.map(slower, kmh => rig.is_safe(stretch, kmh))
+  are_safe = parallel.map(slower, kmh => journey.allows(kmh, stretch, rig))
   slower.filter(kmh => not are_safe[kmh - slower[0]])
 }
 

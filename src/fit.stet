@@ -34,6 +34,14 @@ pub spec fn Peaks.is_worse_of(self, a: Peaks, b: Peaks) -> Bool {
     and is_greater_of(@deflection_mm, a.deflection_mm, b.deflection_mm)
 }
 
+pub fn Peaks.max(self, other: Peaks) -> Peaks {
+  Peaks {
+    shock_g: max(@shock_g, other.shock_g),
+    load_kg: max(@load_kg, other.load_kg),
+    deflection_mm: max(@deflection_mm, other.deflection_mm),
+  }
+}
+
 // The words follow an instrument's name. The unit and the usual decimal places are its figure's.
 pub table Harm | words: Str             | unit: Str | places: u8 {
   bottoms_out  | "bottoms out"          | "mm"      | 1

@@ -157,8 +157,7 @@ fn road_failure(rig: Rig, at: Size) -> Text {
   company = if others.is_empty() { "" } else { " with {listed(others)}," }
   for route in rig.study.routes {
     for stretch in route.stretches {
-      fastest_first = survey.speeds(stretch.limit_kmh).reversed()
-      if fastest_first.any(kmh => rig.is_safe(stretch, kmh, :only(at))) { continue }
+      if survey.has_speed(stretch, rig, :only(at)) { continue }
       return "  On {rig.fits[at].mount.name},{company} no speed is safe on {route.name}, {stretch.name}. "
         + gentlest(survey.survey_stretch(rig, stretch), rig.fits, at)
     }

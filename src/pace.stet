@@ -1,152 +1,139 @@
 // Finds how quickly installed mounts let the routes be driven, in as few drives as it can.
 import ./card
-import ./drive { Rig, Watch }
+import ./drive { Arrival, Rig, Watch }
+import ./journey { has_card, has_cards, rig_at, total_time }
 import ./study { Kmh, Route, Stretch }
-import ./survey { is_blocked, is_tried }
+import ./survey { is_blocked, is_impassable, is_tried }
 
-part proofs/pace
+// The speeds that are expected to be safe on each stretch of each route. They only set the order of
+// the drives, so a wrong guess costs time and never changes an answer.
+pub type Likely = List<List<List<Kmh>>>
 
-// The fastest speed on a stretch that hasn't done harm, and whether it has been driven yet.
+// The fastest speed on a stretch that hasn't done harm, and whether it has been driven yet from a
+// settled van.
 type Hope { kmh: Kmh, is_confirmed: Bool = false }
 
-spec fn Hope.is_true_of(self, stretch: Stretch, rig: Rig, watch: Watch) -> Bool {
+spec fn Hope.is_true_of(self, stretch: Stretch, rig: Rig) -> Bool {
   is_tried(@kmh, stretch.limit_kmh)
-    and (not @is_confirmed or rig.is_harmless(stretch, @kmh, watch))
-    and every kmh: Kmh {
-      if is_tried(kmh, stretch.limit_kmh) and rig.is_harmless(stretch, kmh, watch) { kmh <= @kmh }
+    and (not @is_confirmed or rig.arriving(none).is_harmless(stretch, @kmh, :all))
+    and journey.is_ceiling(@kmh, stretch, rig)
+}
+
+// What's known of a route. Its first `joined` stretches have been driven in one piece too, so their
+// speeds are final, and `arrival` is how the van comes to the next.
+type Progress { hopes: List<Hope>, joined: Size = 0, arrival: Arrival? = none }
+
+spec fn Progress.is_true_of(self, route: Route, rig: Rig) -> Bool {
+  @hopes.size == route.stretches.size
+    and @joined <= @hopes.size
+    and (@joined == @hopes.size or identical(@arrival, journey.arrival_at(route, @joined, rig)))
+    and every at, stretch in route.stretches {
+      @hopes[at].is_true_of(stretch, rig_at(route, at, rig))
+        and (at >= @joined or journey.is_safe(@hopes[at].kmh, stretch, rig_at(route, at, rig)))
     }
 }
 
-// Whether there's a speed for each stretch, which is one of those that are tried, and is safe.
-pub spec fn is_safe_trip(speeds: [Kmh], rig: Rig, watch: Watch) -> Bool {
-  stretches = rig.study.stretches()
-  speeds.size == stretches.size and every at, stretch in stretches {
-    is_tried(speeds[at], stretch.limit_kmh) and rig.is_harmless(stretch, speeds[at], watch)
-  }
-}
-
-pub spec fn duration(speeds: [Kmh], stretches: [Stretch]) -> Int {
-  range_list(0, stretches.size)
-    .sum(at => stretches[at].length_m * 3_600_000 / (speeds.get(at) else 1))
-}
-
-// The fastest harmless speed of those that are tried, up to `most`. It's 1 if there's none.
-spec fn fastest(stretch: Stretch, rig: Rig, watch: Watch, most: Kmh) -> Kmh {
-  claim every kmh: Kmh {
-    if kmh <= most and is_tried(kmh, stretch.limit_kmh) and rig.is_harmless(stretch, kmh, watch) {
-      kmh <= result
-        and is_tried(result, stretch.limit_kmh)
-        and rig.is_harmless(stretch, result, watch)
-    }
+// The time that the rig's cards take. Returns none if a stretch is left no safe speed, or if they
+// take longer than `most_micros`.
+pub fn trip_micros(rig: Rig, likely: Likely, most_micros: Int?) -> Int? {
+  claim if result is some(micros) { has_cards(rig) and micros == total_time(rig) }
+  claim if result is none and has_cards(rig) {
+    most_micros is some(most) and most < total_time(rig)
   }
 
-  if most == 1 or (is_tried(most, stretch.limit_kmh) and rig.is_harmless(stretch, most, watch)) {
-    return most
-  }
-
-  fastest(stretch, rig, watch, most - 1)
-}
-
-pub spec fn least_micros(stretch: Stretch, rig: Rig, watch: Watch) -> Int {
-  opaque
-
-  claim every kmh: Kmh {
-    if survey.is_fastest(kmh, stretch, rig, watch) { result == stretch.length_m * 3_600_000 / kmh }
-  }
-
-  stretch.length_m * 3_600_000 / fastest(stretch, rig, watch, stretch.limit_kmh)
-}
-
-pub spec fn least_on_route(route: Route, rig: Rig, watch: Watch) -> Int {
-  route.stretches.sum(stretch => least_micros(stretch, rig, watch))
-}
-
-pub spec fn least_total(routes: [Route], rig: Rig, watch: Watch) -> Int {
-  routes.sum(route => least_on_route(route, rig, watch))
-}
-
-// Whether a safe trip takes just this long, with each stretch at its fastest harmless speed.
-pub spec fn is_trip_time(micros: Int, rig: Rig, watch: Watch) -> Bool {
-  opaque
-
-  not is_blocked(rig, watch)
-    and micros == least_total(rig.study.routes, rig, watch)
-    and any speeds: [Kmh] {
-      is_safe_trip(speeds, rig, watch) and duration(speeds, rig.study.stretches()) == micros
-    }
-}
-
-// The time that all the stretches take, each at its fastest safe speed. Returns none if one has no
-// safe speed, or if they take longer than `most_micros`.
-//
-// `likely` has the speeds that are expected to be safe on each stretch. It only sets the order of
-// the drives, so a wrong guess costs time and never changes the answer.
-pub fn trip_micros(rig: Rig, watch: Watch, likely: [List<Kmh>], most_micros: Int?) -> Int? {
-  claim if result is some(micros) { is_trip_time(micros, rig, watch) }
-  claim if most_micros is none { (result is none) == is_blocked(rig, watch) }
-  claim every speeds: [Kmh] {
-    if is_safe_trip(speeds, rig, watch) {
-      taken = duration(speeds, rig.study.stretches())
-      if result is some(micros) {
-        micros <= taken
-      } else {
-        most_micros is some(most) and most < taken
-      }
-    }
-  }
-
-  stretches = rig.study.stretches()
-  var hopes = stretches.map(stretch => Hope { kmh: stretch.limit_kmh })
+  routes = rig.study.routes
+  var known = routes.map(route => Progress(route))
   loop {
-    invariant every speeds: [Kmh] {
-      if is_safe_trip(speeds, rig, watch) {
-        every at, hope in hopes { speeds[at] <= hope.kmh }
-      }
-    }
+    invariant known.size == routes.size
+      and every r, route in routes { known[r].is_true_of(route, rig) }
 
-    invariant hopes.size == stretches.size
-      and every at, hope in hopes { hope.is_true_of(stretches[at], rig, watch) }
-
-    hoped = hopes.map(hope => hope.kmh)
-    micros = total_micros(stretches, hoped)
+    micros = List.filled_by(routes.size, r => known[r].micros(routes[r])).sum()
     if most_micros is some(most) and micros > most { return none }
-    at = next_drive(stretches, hopes, likely) else {
-      prove is_safe_trip(hoped, rig, watch)
-      proof fastest_speeds_give_the_trip_time(hoped, rig, watch)
-      return micros
-    }
-
-    kmh = hopes[at].kmh
-    hopes[at] = if rig.is_safe(stretches[at], kmh, watch) {
-      Hope { kmh, is_confirmed: true }
-    } else {
-      slower = survey.speeds(stretches[at].limit_kmh).filter(other => other < kmh).max() else {
-        proof one_stretch_blocks_the_trip(rig.study.routes, at, rig, watch)
-        return none
-      }
-
-      Hope { kmh: slower }
-    }
+    (r, at) = next_drive(routes, known, likely) else return micros
+    if not known[r].drive(routes[r], at, rig) { return none }
   }
 }
 
-// `speeds` has one for each stretch.
-pub fn total_micros(stretches: [Stretch], speeds: [Kmh]) -> Int {
-  claim result == duration(speeds, stretches)
-  claim every slower: [Kmh] {
-    if slower.size == speeds.size and every at, kmh in speeds { slower[at] <= kmh } {
-      result <= duration(slower, stretches)
+fn Progress.new(route: Route) -> Progress {
+  Progress { hopes: route.stretches.map(stretch => Hope { kmh: stretch.limit_kmh }) }
+}
+
+// The route's time if every hope holds.
+fn Progress.micros(self, route: Route) -> Int {
+  List
+    .filled_by(@hopes.size, at => {
+      card.travel_micros(route.stretches[at].length_m, @hopes[at].kmh)
+    })
+    .sum()
+}
+
+// A stretch can be driven from a settled van at any time, but in one piece only in its turn.
+fn Progress.can_drive(self, at: Size) -> Bool {
+  at == @joined or (at > @joined and not @hopes[at].is_confirmed)
+}
+
+// Makes the next drive that the stretch at this position needs. Returns false if that leaves it no
+// speed.
+fn Progress.drive(edit self, route: Route, at: Size, rig: Rig) -> Bool {
+  proved require @is_true_of(route, rig) and at < @hopes.size and @can_drive(at)
+  claim if result { @is_true_of(route, rig) } else { not has_card(route, rig) }
+
+  stretch = route.stretches[at]
+  Hope { kmh, is_confirmed } = @hopes[at]
+  if not is_confirmed {
+    if rig.arriving(none).is_safe(stretch, kmh) {
+      @hopes[at].is_confirmed = true
+      return true
+    }
+  } else if @arrival is none or rig.arriving(@arrival).is_safe(stretch, kmh) {
+    @joined += 1
+    if @joined < @hopes.size { @arrival = rig.arriving(@arrival).cross(stretch, kmh) }
+    return true
+  }
+
+  slower = survey.speeds(stretch.limit_kmh).filter(other => other < kmh).max() else return false
+  @hopes[at] = Hope { kmh: slower }
+  true
+}
+
+// The positions of a route and of its stretch. Most mounts lose, and a harmful drive shows that
+// soonest since it stops early. So those that are expected to do harm go first, and otherwise the
+// shortest.
+fn next_drive(routes: [Route], known: [Progress], likely: Likely) -> (Size, Size)? {
+  claim if result is some((r, at)) {
+    r < known.size and at < known[r].hopes.size and known[r].can_drive(at)
+  } else {
+    every progress in known { progress.joined >= progress.hopes.size }
+  }
+
+  var places = List<(Size, Size)>()
+  for r, progress in known {
+    for at in 0..progress.hopes.size {
+      if progress.can_drive(at) { places.push((r, at)) }
     }
   }
 
-  List.filled_by(stretches.size, at => card.travel_micros(stretches[at].length_m, speeds[at])).sum()
-}
-
-// Most mounts lose, and a harmful drive shows that soonest since it stops early. So those that are
-// expected to do harm go first, and otherwise the shortest.
-fn next_drive(stretches: [Stretch], hopes: [Hope], likely: [List<Kmh>]) -> Size? {
-  List.filled_by(hopes.size, at => at).filter(at => not hopes[at].is_confirmed).min_by(at => {
-    kmh = hopes[at].kmh
-    (likely[at].has(kmh), card.travel_micros(stretches[at].length_m, kmh))
+  places.min_by(((r, at)) => {
+    Hope { kmh, is_confirmed } = known[r].hopes[at]
+    is_likely = is_confirmed or likely[r][at].has(kmh)
+    (is_likely, card.travel_micros(routes[r].stretches[at].length_m, kmh))
   })
+}
+
+// Whether each stretch, driven by itself, has a speed that's harmless to the watched fits. Those
+// that aren't expected to have one go first.
+pub fn is_passable(rig: Rig, watch: Watch, likely: Likely) -> Bool {
+  claim result == not is_blocked(rig, watch)
+
+  for is_doubtful in [true, false] {
+    for r, route in rig.study.routes {
+      for at, stretch in route.stretches {
+        if likely[r][at].is_empty() == is_doubtful and not survey.has_speed(stretch, rig, watch) {
+          return false
+        }
+      }
+    }
+  }
+
+  true
 }

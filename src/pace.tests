@@ -6,11 +6,14 @@ test "the time is the slow model's, whatever was expected, unless it's too long"
   var rng = random.new(seed)
   fits = rng.choice(exhaustive.combinations(study.instruments, catalog)) else return
   rig = Rig { study, fits, cargo: :installed, step: exhaustive.step }
-  likely = study.stretches().map(road => survey.speeds(road.limit_kmh).filter(_ => rng.chance(0.5)))
+  likely = study.routes.map(route => {
+    route.stretches.map(road => survey.speeds(road.limit_kmh).filter(_ => rng.chance(0.5)))
+  })
+
   expected = exhaustive.score(study, fits).map(score => score.0)
-  expect trip_micros(rig, :all, likely, none) == expected
+  expect trip_micros(rig, likely, none) == expected
   if expected is some(micros) {
-    expect trip_micros(rig, :all, likely, micros) == micros
-    expect trip_micros(rig, :all, likely, micros - 1) is none
+    expect trip_micros(rig, likely, micros) == micros
+    expect trip_micros(rig, likely, micros - 1) is none
   }
 }

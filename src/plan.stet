@@ -1,15 +1,15 @@
 // Chooses the mounts and the speeds, by driving the van with the mounts installed.
-import ./card { Card }
+import ./card { Card, Leg }
 import ./catalog { Mount }
 import ./combinations { equips }
-import ./drive { Rig }
+import ./drive { Arrival, Rig }
 import ./fit { Fit }
+import ./journey
 import ./screening { Screening }
 import ./study { Study }
 import ./survey
 import ./timestep { Micros }
 import ./tryout { Entry, Tryout, is_unbeaten }
-import ./pace
 
 // There's a fit for each instrument and a card for each route, in the study's order. `micros` is
 // the time that all the routes take. Unless it tried all the combinations, one may do better.
@@ -18,8 +18,15 @@ pub data Plan { fits: List<Fit>, cards: List<Card>, micros: Int, tried_all: Bool
 // Unless it tried all the combinations, one may still be safe.
 pub data NoPlan { tried_all: Bool, screening: Screening }
 
-// **Each stretch gets exactly one speed, within its posted limit, and driving it at that speed with
-// the plan's mounts installed overloads nothing, bottoms nothing out and keeps every shock limit.**
+// How the van comes to the end of these legs, if its driver has followed them from a settled start.
+spec fn arrival_after(legs: [Leg], rig: Rig) -> Arrival? {
+  last = legs.last() else return none
+  rig.arriving(arrival_after(legs[..legs.size - 1], rig)).cross(last.stretch, last.run.kmh)
+}
+
+// **Each stretch gets exactly one speed, within its posted limit. With the plan's mounts installed,
+// driving it at that speed overloads nothing, bottoms nothing out and keeps every shock limit,
+// whether the van starts settled or has followed the card that far.**
 spec fn Plan.is_safe(self, study: Study, step: Micros) -> Bool {
   rig = Rig { study, fits: @fits, cargo: :installed, step }
   @cards.size == study.routes.size and every r, route in study.routes {
@@ -29,6 +36,8 @@ spec fn Plan.is_safe(self, study: Study, step: Micros) -> Bool {
         and survey.is_run_of(leg.run, rig, stretch)
         and leg.run.spares(@fits)
         and rig.is_harmless(stretch, leg.run.kmh, :all)
+        and rig.arriving(arrival_after(@cards[r].legs[..s], rig))
+          .is_harmless(stretch, leg.run.kmh, :all)
     }
   }
 }
@@ -43,8 +52,8 @@ pub fn make(
   claim if succeeds { result.is_safe(study, step) }
   claim if succeeds { equips(result.fits, study.instruments, catalog) }
 
-  // **Each card has the fastest harmless speeds, and says to avoid just the slower ones that do
-  // harm.**
+  // **Each card has the fastest safe speeds, in its route's order, and says to avoid just the
+  // slower ones that aren't safe.**
   claim if succeeds {
     card.covers_study(result.cards, Rig { study, fits: result.fits, cargo: :installed, step })
   }
@@ -124,9 +133,9 @@ spec fn Plan.entry(self) -> Entry { Entry { fits: @fits, micros: @micros } }
 
 proof fn cards_take_the_least_time(cards: [Card], rig: Rig) {
   require card.covers_study(cards, rig)
-  claim cards.sum(card => card.duration()) == pace.least_total(rig.study.routes, rig, :all)
+  claim cards.sum(card => card.duration()) == journey.total_time(rig)
 
   prove every at, route in rig.study.routes {
-    cards[at].duration() == pace.least_on_route(route, rig, :all)
+    cards[at].duration() == journey.time_on_route(route, rig)
   }
 }

@@ -1,6 +1,7 @@
 // Words a plan for the fleet manager and the driver.
 import unicode
 import ./card { Card, Leg }
+import ./drive { Run }
 import ./fit { Fit, Harm, Peaks }
 import ./plan { Plan }
 import ./study { Kmh, Route, Study }
@@ -108,12 +109,16 @@ spec fn covers_plan(bound: Peaks, cards: [Card], fit: Size) -> Bool {
 
 spec fn covers_legs(bound: Peaks, legs: [Leg], fit: Size) -> Bool {
   every leg in legs {
-    fit < leg.run.peaks.size and bound.covers(leg.run.peaks[fit])
+    covers_run(bound, leg.run, fit) and covers_run(bound, leg.joined, fit)
   }
 }
 
+spec fn covers_run(bound: Peaks, run: Run, fit: Size) -> Bool {
+  fit < run.peaks.size and bound.covers(run.peaks[fit])
+}
+
 fn worst_peaks(plan: Plan, fit: Size) -> Peaks {
-  // **They cover every leg of every card, and no smaller figures would.**
+  // **They cover both drives of every leg of every card, and no smaller figures would.**
   claim covers_plan(result, plan.cards, fit)
   claim every bound: Peaks {
     if covers_plan(bound, plan.cards, fit) { bound.covers(result) }
@@ -122,10 +127,7 @@ fn worst_peaks(plan: Plan, fit: Size) -> Peaks {
   var worst = no_peaks
   for card in plan.cards {
     for leg in card.legs {
-      peaks = leg.run.peaks[fit]
-      worst.shock_g = max(worst.shock_g, peaks.shock_g)
-      worst.load_kg = max(worst.load_kg, peaks.load_kg)
-      worst.deflection_mm = max(worst.deflection_mm, peaks.deflection_mm)
+      worst = worst.max(leg.run.peaks[fit]).max(leg.joined.peaks[fit])
     }
   }
 

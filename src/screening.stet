@@ -1,14 +1,16 @@
 // A first look at the whole catalog, to find the mounts that are worth installing first.
 //
 // They all ride along in one drive, as alternatives. That leaves out their push on the floor, so it
-// can be wrong either way, and only a drive with the mounts installed may judge them.
+// can be wrong either way. Each stretch is also driven by itself. So only a drive with the mounts
+// installed may judge them.
 import ./card
 import ./catalog { Mount }
 import ./combinations
 import ./drive { Rig }
 import ./fit { Fit }
+import ./pace { Likely }
 import ./search { Choice, Offer, SpeedSet }
-import ./study { Instrument, Kmh, Study }
+import ./study { Instrument, Study }
 import ./survey { Trial }
 import ./timestep { Micros }
 
@@ -63,10 +65,10 @@ fn Screening.safe_speeds(self, fit: Size, trial: Trial) -> SpeedSet {
   speeds
 }
 
-// For each stretch, the speeds at which none of these fits came to harm.
-pub fn Screening.likely_speeds(self, fits: [Fit]) -> List<List<Kmh>> {
+// For each stretch of each route, the speeds at which none of these fits came to harm.
+pub fn Screening.likely_speeds(self, fits: [Fit]) -> Likely {
   positions = fits.map(fit => @fits.find(fit) else panic("every candidate was screened"))
-  @trials.flat_map(route => {
+  @trials.map(route => {
     route.map(trial => {
       trial.runs
         .filter(run => positions.all(at => @fits[at].harm(run.peaks[at]) is none))

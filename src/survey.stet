@@ -55,13 +55,10 @@ pub spec fn is_blocked(rig: Rig, watch: Watch) -> Bool {
   }
 }
 
-// Whether it's the fastest harmless speed of those that are tried.
-pub spec fn is_fastest(kmh: Kmh, stretch: Stretch, rig: Rig, watch: Watch) -> Bool {
-  is_tried(kmh, stretch.limit_kmh) and rig.is_harmless(stretch, kmh, watch) and every other: Kmh {
-    if is_tried(other, stretch.limit_kmh) and rig.is_harmless(stretch, other, watch) {
-      other <= kmh
-    }
-  }
+pub fn has_speed(stretch: Stretch, rig: Rig, watch: Watch) -> Bool {
+  claim result == not is_impassable(stretch, rig, watch)
+
+  speeds(stretch.limit_kmh).reversed().any(kmh => rig.is_safe(stretch, kmh, watch))
 }
 
 // The multiples of 5 km/h that are under the limit, and then the limit itself.

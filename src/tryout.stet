@@ -1,12 +1,14 @@
 // Installs combinations of mounts, to find the one that's quickest, and then cheapest.
 import parallel
+import ./card
 import ./catalog { Mount }
 import ./combinations { equips }
 import ./drive { Rig, Watch }
 import ./fit { Fit }
+import ./journey
 import ./pace
 import ./screening { Screening }
-import ./study { Kmh, Study }
+import ./study { Study }
 import ./timestep { Micros }
 import ./survey
 
@@ -20,10 +22,11 @@ pub data Tryout { study: read Study, step: Micros, screening: read Screening }
 // A safe combination, and the time that it needs for all the routes.
 pub data Entry { fits: List<Fit>, micros: Int }
 
-// Whether the entry's time is that of a safe trip on its mounts.
+// Whether the entry's mounts have cards, and its time is theirs.
 pub spec fn is_achieved(best: Entry?, study: Study, step: Micros) -> Bool {
   some(entry) = best else return true
-  pace.is_trip_time(entry.micros, Rig { study, fits: entry.fits, cargo: :installed, step }, :all)
+  rig = Rig { study, fits: entry.fits, cargo: :installed, step }
+  journey.has_cards(rig) and entry.micros == journey.total_time(rig)
 }
 
 spec fn is_from(best: Entry?, entrants: [List<Fit>], leader: Entry?) -> Bool {
@@ -31,16 +34,14 @@ spec fn is_from(best: Entry?, entrants: [List<Fit>], leader: Entry?) -> Bool {
     or (best is some(entry) and any fits in entrants { identical(fits, entry.fits) })
 }
 
-// Whether there's a best entry if these fits are safe at any speeds, and they're then neither
-// quicker than it, nor as quick and cheaper.
+// Whether there's a best entry if these fits have cards, and theirs are then neither quicker than
+// it, nor as quick and cheaper.
 pub spec fn is_unbeaten(best: Entry?, study: Study, step: Micros, fits: [Fit]) -> Bool {
-  every speeds: [Kmh] {
-    if pace.is_safe_trip(speeds, Rig { study, fits, cargo: :installed, step }, :all) {
-      taken = pace.duration(speeds, study.stretches())
-      best is some(entry)
-        and (entry.micros < taken or (entry.micros == taken and cost(entry.fits) <= cost(fits)))
-    }
-  }
+  rig = Rig { study, fits, cargo: :installed, step }
+  if not journey.has_cards(rig) { return true }
+  taken = journey.total_time(rig)
+  best is some(entry)
+    and (entry.micros < taken or (entry.micros == taken and cost(entry.fits) <= cost(fits)))
 }
 
 spec fn cost(fits: [Fit]) -> Int {
@@ -112,7 +113,7 @@ fn Tryout.best_of_batch(self, batch: [List<Fit>], take leader: Entry?) -> Entry?
   claim is_from(result, batch, old leader) and is_no_worse(result, old leader)
   claim every fits in batch { is_unbeaten(result, @study, @step, fits) }
 
-  times = parallel.map(batch, fits => @trip_micros(fits, :all, micros_to_beat(leader, fits)))
+  times = parallel.map(batch, fits => @trip_micros(fits, micros_to_beat(leader, fits)))
   var best = leader
   for at, fits in batch {
     if times[at] is some(micros) and micros <= (micros_to_beat(best, fits) else micros) {
@@ -123,8 +124,8 @@ fn Tryout.best_of_batch(self, batch: [List<Fit>], take leader: Entry?) -> Entry?
   best
 }
 
-// Whether the instrument at this position has a safe speed on every stretch, however the others
-// fare.
+// Whether the instrument at this position has a safe speed on every stretch by itself, however
+// the others fare.
 pub spec fn suits(fits: [Fit], instrument: Size, study: Study, step: Micros) -> Bool {
   not survey.is_blocked(Rig { study, fits, cargo: :installed, step }, :only(instrument))
 }
@@ -149,7 +150,8 @@ pub fn Tryout.any_suits(self, entrants: [List<Fit>], instrument: Size) -> Bool {
 fn Tryout.is_suited(self, fits: [Fit], instrument: Size) -> Bool {
   claim result == suits(fits, instrument, @study, @step)
 
-  @trip_micros(fits, :only(instrument), none) is not none
+  watch = Watch.only(instrument)
+  pace.is_passable(@rig(fits), watch, @screening.likely_speeds(watch.among(fits)))
 }
 
 // The longest that these fits may take if they're to be better.
@@ -162,13 +164,19 @@ pub fn Tryout.rig(self, fits: [Fit]) -> Rig {
   Rig { study: @study, fits, cargo: :installed, step: @step }
 }
 
-fn Tryout.trip_micros(self, fits: [Fit], watch: Watch, most_micros: Int?) -> Int? {
-  pace.trip_micros(@rig(fits), watch, @screening.likely_speeds(watch.among(fits)), most_micros)
+fn Tryout.trip_micros(self, fits: [Fit], most_micros: Int?) -> Int? {
+  pace.trip_micros(@rig(fits), @screening.likely_speeds(fits), most_micros)
 }
 
 // Fits that are expected to leave a stretch without a speed come last.
 fn Tryout.likely_micros(self, fits: [Fit]) -> Int {
-  stretches = @study.stretches()
-  speeds = @screening.likely_speeds(fits).filter_map(likely => likely.max())
-  if speeds.size < stretches.size { Int.max_value() } else { pace.total_micros(stretches, speeds) }
+  var micros = 0
+  for r, route in @screening.likely_speeds(fits) {
+    for at, likely in route {
+      kmh = likely.max() else return Int.max_value()
+      micros += card.travel_micros(@study.routes[r].stretches[at].length_m, kmh)
+    }
+  }
+
+  micros
 }
