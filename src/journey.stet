@@ -92,3 +92,19 @@ pub spec fn time_on_route(route: Route, rig: Rig) -> Int {
 
 // The microseconds that the rig's cards take.
 pub spec fn total_time(rig: Rig) -> Int { rig.study.routes.sum(route => time_on_route(route, rig)) }
+
+// The first of the route's stretches that's left no safe speed.
+pub fn dead_end(route: Route, rig: Rig) -> Stretch? {
+  claim (result is none) == has_card(route, rig)
+
+  var arrival: Arrival? = none
+  for at, stretch in route.stretches {
+    invariant identical(arrival, arrival_at(route, at, rig))
+
+    arrived = rig.arriving(arrival)
+    kmh = fastest(stretch, arrived) else return stretch
+    arrival = arrived.cross(stretch, kmh)
+  }
+
+  none
+}

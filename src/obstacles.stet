@@ -5,6 +5,7 @@ import ./catalog { Mount }
 import ./combinations
 import ./drive { Rig }
 import ./fit { Fit }
+import ./journey
 import ./plan { NoPlan }
 import ./report
 import ./study { Instrument, Study }
@@ -74,13 +75,38 @@ pub fn explain(study: Study, catalog: [Mount], step: Micros, refusal: NoPlan) ->
   if not refusal.tried_all {
     caution =
       "There are too many combinations of mounts to try them all, so there may still be a safe one."
+    if refusal.favorite is some(fits) { return [caution] + blocked_by_join(tryout.rig(fits)) }
+    tried = combinations.neighbors(nearest, study.instruments, catalog)
+    if tryout.find_passable(tried, :all) is some(fits) {
+      return [caution] + blocked_by_join(tryout.rig(fits))
+    }
+
     return [caution] + example(tryout.rig(nearest))
   }
 
   lines = unsuited_on_road(tryout, catalog, nearest)
   if not lines.is_empty() { return lines }
+  if tryout.find_passable(combinations.all(study.instruments, catalog), :all) is some(fits) {
+    return blocked_by_join(tryout.rig(fits))
+  }
+
   ["Each instrument has mounts that would do, but they can't share a speed on every stretch."]
     + example(tryout.rig(nearest))
+}
+
+// For a combination that has no cards, though each stretch has a harmless speed by itself.
+fn blocked_by_join(rig: Rig) -> List<Text> {
+  claim every line in result { not is_verdict(line) }
+
+  headings: List<Text> = [
+    "Some mounts would do if the van came to each stretch settled, but not on a route in one piece.",
+    "For example, with {listed(rig.fits)}:",
+  ]
+
+  headings + rig.study.routes.filter_map(route => {
+    stretch = try journey.dead_end(route, rig)
+    "  On {route.name}, {stretch.name} is safe by itself, but the road before leaves it no safe speed."
+  })
 }
 
 fn unsuited_when_parked(instruments: [Instrument], catalog: [Mount]) -> List<Text> {

@@ -1,8 +1,8 @@
 import random
 import ./drive { Run }
 import ./exhaustive
-import ./samples { cup, draw_close_call, one_route, scope, stretch }
-import ./study { Kmh, Potholes, Ripples, Route }
+import ./samples { cup, draw_close_call, one_route, scope, stretch, swell, tight_cup }
+import ./study { Kmh, Potholes, Ripples, Route, Stretch }
 
 // What's printed if there's no plan.
 fn refusal(study: Study, catalog: [Mount], step: Micros, most_to_try: Size = 1000) -> List<Text>? {
@@ -66,6 +66,24 @@ test "a refusal names the route that's in the way" {
   lines = refusal(study, catalog, 1000, most_to_try: each(0, 1000)) else panic("it's too fragile")
   expect lines.count(line => line.contains("Spur, Test")) == 2
   expect not lines.any(line => line.contains("Loop"))
+}
+
+test "where only a join prevents a plan, it names mounts that would otherwise do" {
+  shallow = Mount { ..cup, name: "Shallow", travel_mm: 6.5 }
+  var study = one_route([scope, Instrument { ..scope, name: "Twin" }], [swell])
+  study.routes.push(Route {
+    name: "Spur",
+    stretches: [swell, Stretch { ..swell, name: "Next" }, swell],
+  })
+
+  most_to_try = each(0, 1000)
+  lines = refusal(study, [shallow, tight_cup], 1000, most_to_try) else panic("it's too tight")
+  expect lines[0].contains("may still be a safe one") == (most_to_try == 0)
+  expect lines[if most_to_try == 0 { 1 } else { 0 }..] == [
+    "Some mounts would do if the van came to each stretch settled, but not on a route in one piece.",
+    "For example, with Scope on Tight and Twin on Tight:",
+    "  On Spur, Next is safe by itself, but the road before leaves it no safe speed.",
+  ]
 }
 
 // A combination, and the slow model's runs of it on each route's one stretch.

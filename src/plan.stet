@@ -15,8 +15,9 @@ import ./tryout { Entry, Tryout, is_unbeaten }
 // the time that all the routes take. Unless it tried all the combinations, one may do better.
 pub data Plan { fits: List<Fit>, cards: List<Card>, micros: Int, tried_all: Bool }
 
-// Unless it tried all the combinations, one may still be safe.
-pub data NoPlan { tried_all: Bool, screening: Screening }
+// Unless it tried all the combinations, one may still be safe. Then `favorite` is the screening's,
+// if it had one.
+pub data NoPlan { tried_all: Bool, screening: Screening, favorite: List<Fit>? }
 
 // How the van comes to the end of these legs, if its driver has followed them from a settled start.
 spec fn arrival_after(legs: [Leg], rig: Rig) -> Arrival? {
@@ -109,15 +110,18 @@ pub fn make(
 
   var screening = Screening(study, catalog, step)
   can_try_all = combinations.can_try_all(study.instruments, catalog, most_to_try)
+  favorite = if can_try_all { none } else { screening.favorite(study, step) }
+  search = Tryout { study, step, screening }
   best = if can_try_all {
-    all = combinations.all(study.instruments, catalog)
-    Tryout { study, step, screening }.best_of(all)
+    search.best_of(combinations.all(study.instruments, catalog))
+  } else if favorite is some(start) and search.best_near(start, catalog) is some(near) {
+    near
   } else {
-    start = screening.favorite(study, step) else screening.least_strained()
-    Tryout { study, step, screening }.best_near(start, catalog)
+    // The screening found nothing, or a join ruled out all that's near its favorite.
+    search.best_near(screening.least_strained(), catalog)
   }
 
-  Entry { fits, micros } = best else fail NoPlan { tried_all: can_try_all, screening }
+  Entry { fits, micros } = best else fail NoPlan { tried_all: can_try_all, screening, favorite }
   rig = Rig { study, fits, cargo: :installed, step }
   found = card.cards(rig)
 

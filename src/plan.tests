@@ -2,7 +2,9 @@ import random
 import ./catalog { Rand }
 import ./exhaustive
 import ./reference
-import ./samples { cup, draw_short_stretches, one_route, scope, stretch, tail_heavy_van }
+import ./samples {
+  cup, draw_short_stretches, one_route, scope, stretch, swell, tail_heavy_van, tight_cup,
+}
 import ./study { Instrument, Potholes, Ripples, Stretch }
 
 const washboard = stretch(20, 60, Ripples { spacing_mm: 700, depth_mm: 35.0 })
@@ -122,6 +124,12 @@ test "with over 1,000 combinations, a mount that the screening turns down is sti
   mounts = List.filled_by(10, at => Mount { ..cone, price_rand: 1 + Rand(at) }) + [pad]
   study = study_of([x_ray, sturdy, sturdy, sturdy], [Stretch { ..holes, limit_kmh: 5 }])
   expect summary(study, mounts) == "Pad Cone Cone Cone [5]"
+}
+
+test "if a join rules out all that's near the favorite, the search starts again elsewhere" {
+  (scopes, catalog) = ([scope, scope], [tight_cup, cup])
+  expect make(one_route(scopes, [swell]), catalog, 1000, 0).summary() == "Tight Tight [5]"
+  expect make(one_route(scopes, [swell, swell]), catalog, 1000, 0).summary() == "Cup Cup [5, 5]"
 }
 
 test "with too many to try, a plan is as good as the favorite and as any one change" (seed: u32) {

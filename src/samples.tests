@@ -118,3 +118,8 @@ pub fn draw_short_stretches(edit rng: random.Rng, count: Size, most_kmh: Kmh) ->
     drawn
   })
 }
+
+// At 5 km/h, this is one swing of the van's body. The scope on a `tight_cup` can take one of them,
+// but not two in a row.
+pub const swell = stretch(1, 5, Ripples { spacing_mm: 1000, depth_mm: 60.0 })
+pub const tight_cup = Mount { ..cup, name: "Tight", travel_mm: 7.6, price_rand: 1 }

@@ -133,24 +133,39 @@ pub spec fn suits(fits: [Fit], instrument: Size, study: Study, step: Micros) -> 
 pub fn Tryout.any_suits(self, entrants: [List<Fit>], instrument: Size) -> Bool {
   claim result == any fits in entrants { suits(fits, instrument, @study, @step) }
 
-  ranked = entrants.sorted_by(fits => @likely_micros(Watch.only(instrument).among(fits)))
+  @find_passable(entrants, :only(instrument)) is not none
+}
+
+// An entrant that gives the watched fits a harmless speed on every stretch by itself.
+pub fn Tryout.find_passable(self, entrants: [List<Fit>], watch: Watch) -> List<Fit>? {
+  claim if result is some(found) {
+    any fits in entrants {
+      identical(fits, found) and not survey.is_blocked(@rig(fits), watch)
+    }
+  } else {
+    every fits in entrants { survey.is_blocked(@rig(fits), watch) }
+  }
+
+  ranked = entrants.sorted_by(fits => @likely_micros(watch.among(fits)))
   var done = 0
   while done < ranked.size {
-    invariant every fits in ranked[..done] { not suits(fits, instrument, @study, @step) }
+    invariant every fits in ranked[..done] { survey.is_blocked(@rig(fits), watch) }
 
-    // The first usually suits, so the batches start small. They grow to keep the cores busy.
+    // The first usually passes, so the batches start small. They grow to keep the cores busy.
     batch = ranked[done..].first_items(done + 1)
-    if parallel.map(batch, fits => @is_suited(fits, instrument)).has(true) { return true }
+    if parallel.map(batch, fits => @is_passable(fits, watch)).find(true) is some(at) {
+      return batch[at]
+    }
+
     done += batch.size
   }
 
-  false
+  none
 }
 
-fn Tryout.is_suited(self, fits: [Fit], instrument: Size) -> Bool {
-  claim result == suits(fits, instrument, @study, @step)
+fn Tryout.is_passable(self, fits: [Fit], watch: Watch) -> Bool {
+  claim result == not survey.is_blocked(@rig(fits), watch)
 
-  watch = Watch.only(instrument)
   pace.is_passable(@rig(fits), watch, @screening.likely_speeds(watch.among(fits)))
 }
 
