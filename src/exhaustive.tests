@@ -1,10 +1,11 @@
 // A slow model of planning, for the tests to compare with, and studies to try it on. It installs
-// every combination of mounts, and drives each stretch to its end at every speed.
+// every combination of mounts, and drives each stretch to its end at every speed, both by itself
+// and from the start of its route.
 import random
 import ./catalog { Mount, NewtonsPerMm, Rand }
-import ./drive { Rig, Run }
+import ./drive { Arrival, Rig, Run }
 import ./fit { Fit }
-import ./samples { cup, one_route, scope, stretch, tail_heavy_van }
+import ./samples { cup, draw_short_stretches, one_route, scope, stretch, tail_heavy_van }
 import ./study { Instrument, Kilograms, Kmh, Potholes, Ripples, Route, Stretch, Study }
 import ./survey
 
@@ -26,14 +27,40 @@ pub fn runs(study: Study, fits: [Fit], road: Stretch) -> List<Run> {
   survey.speeds(road.limit_kmh).map(kmh => settled(study, fits, road, kmh))
 }
 
+// The stretch that follows those with `earlier` speeds, driven from a settled van and then in one
+// piece with them.
+pub fn both_runs(study: Study, fits: [Fit], route: Route, earlier: [Kmh], kmh: Kmh) -> List<Run> {
+  rig = Rig { study, fits, cargo: :installed, step }
+  var arrival: Arrival? = none
+  for at, speed in earlier {
+    arrival = rig.arriving(arrival).cross(route.stretches[at], speed)
+  }
+
+  road = route.stretches[earlier.size]
+  [rig.drive(road, kmh), rig.arriving(arrival).drive(road, kmh)]
+}
+
+pub fn is_safe(study: Study, fits: [Fit], route: Route, earlier: [Kmh], kmh: Kmh) -> Bool {
+  both_runs(study, fits, route, earlier, kmh).all(run => run.is_safe(fits))
+}
+
+// The route's speeds, up to the first stretch that's left none.
+pub fn speeds(study: Study, fits: [Fit], route: Route) -> List<Kmh> {
+  var chosen = List<Kmh>()
+  for road in route.stretches {
+    safe = survey.speeds(road.limit_kmh).filter(kmh => is_safe(study, fits, route, chosen, kmh))
+    chosen.push(safe.max() else break)
+  }
+
+  chosen
+}
+
 // The microseconds that all the routes take and the cents that the mounts cost, if they're safe.
 pub fn score(study: Study, fits: [Fit]) -> (Int, Int)? {
   var micros = 0
   for route in study.routes {
-    for road in route.stretches {
-      kmh = try runs(study, fits, road).filter(run => run.is_safe(fits)).map(run => run.kmh).max()
-      micros += road.length_m * 3_600_000 / kmh
-    }
+    chosen = speeds(study, fits, route)
+    for at, road in route.stretches { micros += road.length_m * 3_600_000 / (try chosen.get(at)) }
   }
 
   (micros, fits.sum(fit => fit.mount.price_rand.units * fit.instrument.mounts))
@@ -64,8 +91,10 @@ pub fn draw(seed: Int) -> (Study, List<Mount>) {
     study.routes.push(Route { name: "Spur", stretches: [draw_stretch(edit rng)] })
   }
 
+  count = rng.below(3)
+  study.routes[0].stretches.append(draw_short_stretches(edit rng, count, 20))
   if rng.choice(combinations(instruments, catalog)) is some(fits) {
-    met = study.routes.filter_map(route => rng.choice(runs(study, fits, route.stretches[0])))
+    met = study.stretches().filter_map(road => rng.choice(runs(study, fits, road)))
     for at in 0..instruments.size {
       shock = met.map(run => run.peaks[at].shock_g).max() else panic("a study has a stretch")
       study.instruments[at].shock_limit_g = shock * (0.9 + 0.2 * rng.float())

@@ -86,19 +86,21 @@ test "where only a join prevents a plan, it names mounts that would otherwise do
   ]
 }
 
-// A combination, and the slow model's runs of it on each route's one stretch.
-data Driven { fits: List<Fit>, routes: List<List<Run>> }
+// A combination, and the slow model's runs of it on each stretch by itself.
+data Driven { fits: List<Fit>, stretches: List<List<Run>> }
 
-fn Driven.safe_speeds(self, route: Size, at: Size) -> List<Kmh> {
-  @routes[route].filter(run => @fits[at].harm(run.peaks[at]) is none).map(run => run.kmh)
+fn Driven.safe_speeds(self, road: Size, at: Size) -> List<Kmh> {
+  @stretches[road].filter(run => @fits[at].harm(run.peaks[at]) is none).map(run => run.kmh)
 }
 
 fn Driven.suits(self, at: Size) -> Bool {
-  List.filled_by(@routes.size, route => @safe_speeds(route, at)).all(speeds => speeds.size > 0)
+  List.filled_by(@stretches.size, road => @safe_speeds(road, at)).all(speeds => speeds.size > 0)
 }
 
-fn Driven.gentlest(self, route: Size, at: Size) -> Text {
-  run = @routes[route].min_by(each => each.peaks[at].shock_g) else panic("a stretch has speeds")
+fn Driven.is_passable(self) -> Bool { @stretches.all(runs => runs.any(run => run.is_safe(@fits))) }
+
+fn Driven.gentlest(self, road: Size, at: Size) -> Text {
+  run = @stretches[road].min_by(each => each.peaks[at].shock_g) else panic("a stretch has speeds")
   peaks = run.peaks[at]
   fit = @fits[at]
   harm = match fit.harm(peaks) else panic("no speed is safe") {
@@ -122,21 +124,30 @@ fn named(fits: [Fit]) -> Text {
 fn Driven.truths(self, study: Study) -> List<(Text, Text)> {
   var truths = List<(Text, Text)>()
   example = "For example, with {named(@fits)}:"
+  places =
+    study.routes.flat_map(route => route.stretches.map(road => ("{route.name}, {road.name}", road)))
   for at, fit in @fits {
     name = fit.instrument.name
     others = @fits.filter(other => other != fit)
     company = if others.is_empty() { "" } else { " with {named(others)}," }
-    for r, route in study.routes {
-      place = "{route.name}, Test"
+    for r, (place, road) in places {
       speeds = @safe_speeds(r, at)
       if speeds.is_empty() {
         reason = "  On {fit.mount.name},{company} no speed is safe on {place}. {@gentlest(r, at)}"
         truths.push(("No mount suits {name}.", reason))
         truths.push((example, "  On {place}, {name} has no safe speed. {@gentlest(r, at)}"))
       } else {
-        bands = report.bands(speeds, survey.speeds(route.stretches[0].limit_kmh))
+        bands = report.bands(speeds, survey.speeds(road.limit_kmh))
         truths.push((example, "  On {place}, {name} needs {bands} km/h."))
       }
+    }
+  }
+
+  for route in study.routes {
+    road = route.stretches.get(exhaustive.speeds(study, @fits, route).size) else continue
+    reason = "is safe by itself, but the road before leaves it no safe speed."
+    if @is_passable() {
+      truths.push((example, "  On {route.name}, {road.name} {reason}"))
     }
   }
 
@@ -149,15 +160,15 @@ test "a refusal only says what the slow model finds" (seed: u32, are_too_many: B
   for edit instrument in study.instruments { instrument.shock_limit_g *= 0.85 }
   lines = refusal(study, catalog, exhaustive.step, if are_too_many { 0 } else { 1000 }) else return
   all = exhaustive.combinations(study.instruments, catalog).map(fits => {
-    Driven { fits, routes: study.stretches().map(road => exhaustive.runs(study, fits, road)) }
+    Driven { fits, stretches: study.stretches().map(road => exhaustive.runs(study, fits, road)) }
   })
 
   if all.is_empty() { return }
   is_settled = not lines[0].contains("may still be")
   if is_settled {
-    expect all.all(
-      driven => driven.routes.any(runs => not runs.any(run => run.is_safe(driven.fits)))
-    )
+    expect all.all(driven => exhaustive.score(study, driven.fits) is none)
+    expect lines.any(line => line.contains("the road before"))
+      == all.any(driven => driven.is_passable())
   } else {
     expect are_too_many
   }

@@ -33,7 +33,7 @@ fn cells(line: Str) -> List<Text> {
   line.split_text("  ").filter(cell => not cell.is_blank()).map(cell => "{cell.trim()}")
 }
 
-test "the printed speeds, speeds to avoid and worst figures are the slow model's" (seed: u32) {
+test "the printed speeds, notes and worst figures are the slow model's" (seed: u32) {
   set_time_limit(120s)
   (study, catalog) = exhaustive.draw(seed)
   chosen = plan.make(study, catalog, exhaustive.step) catch _ { return }
@@ -48,16 +48,28 @@ test "the printed speeds, speeds to avoid and worst figures are the slow model's
   })
 
   var met = List<List<Peaks>>()
-  for at, road in study.stretches() {
-    runs = exhaustive.runs(study, fits, road)
-    fastest = runs.last_where(run => run.is_safe(fits)) else panic("the mounts are safe")
-    met.push(fastest.peaks)
-    row = tables[1 + at][2]
-    expect row[3] == "{fastest.kmh} km/h"
-    avoid = row[row.size - 1].cut('.').0.strip_prefix("Avoid ") else ""
-    slower = List.filled_by(max(fastest.kmh - 5, 0), over => Kmh(5 + over))
-    expect read_bands(avoid)
-      == slower.filter(kmh => not exhaustive.settled(study, fits, road, kmh).is_safe(fits))
+  for r, route in study.routes {
+    speeds = exhaustive.speeds(study, fits, route)
+    for at, road in route.stretches {
+      runs = exhaustive.both_runs(study, fits, route, speeds[..at], speeds[at])
+      met.append(runs.map(run => run.peaks))
+      row = tables[1 + r][2 + at]
+      notes = row.get(4) else ""
+      expect row[3] == "{speeds[at]} km/h"
+      expect notes.contains("Wheels") == runs[0].wheels_lift
+      slower = List.filled_by(max(speeds[at] - 5, 0), over => Kmh(5 + over))
+      expect read_bands(notes.cut('.').0.strip_prefix("Avoid ") else "")
+        == slower.filter(kmh => not exhaustive.is_safe(study, fits, route, speeds[..at], kmh))
+
+      faster = min(speeds[at] + 5, road.limit_kmh)
+      harms = exhaustive.both_runs(study, fits, route, speeds[..at], faster).flat_map(run => {
+        List.filled_by(fits.size, i => i).filter_map(i => {
+          "{faster}, {fits[i].instrument.name} {(try fits[i].harm(run.peaks[i])).words}."
+        })
+      })
+
+      expect (notes.cut_text("At ").1 else "") == (harms.first() else "")
+    }
   }
 
   for at in 0..fits.size {
