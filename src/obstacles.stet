@@ -75,29 +75,24 @@ pub fn explain(study: Study, catalog: [Mount], step: Micros, refusal: NoPlan) ->
   if not refusal.tried_all {
     caution =
       "There are too many combinations of mounts to try them all, so there may still be a safe one."
-    if refusal.favorite is some(fits) { return [caution] + blocked_by_join(tryout.rig(fits)) }
-    tried = combinations.neighbors(nearest, study.instruments, catalog)
-    if tryout.find_passable(tried, :all) is some(fits) {
-      return [caution] + blocked_by_join(tryout.rig(fits))
-    }
-
-    return [caution] + example(tryout.rig(nearest))
+    return [caution] + (blocked_by_join(tryout, refusal.tried) else example(tryout.rig(nearest)))
   }
 
   lines = unsuited_on_road(tryout, catalog, nearest)
   if not lines.is_empty() { return lines }
-  if tryout.find_passable(combinations.all(study.instruments, catalog), :all) is some(fits) {
-    return blocked_by_join(tryout.rig(fits))
-  }
-
+  if blocked_by_join(tryout, refusal.tried) is some(reasons) { return reasons }
   ["Each instrument has mounts that would do, but they can't share a speed on every stretch."]
     + example(tryout.rig(nearest))
 }
 
-// For a combination that has no cards, though each stretch has a harmless speed by itself.
-fn blocked_by_join(rig: Rig) -> List<Text> {
-  claim every line in result { not is_verdict(line) }
+// Shows where one of these unsafe combinations fails, if there's one that only a join rules out.
+fn blocked_by_join(tryout: Tryout, tried: [List<Fit>]) -> List<Text>? {
+  claim if result is some(lines) {
+    every line in lines { not is_verdict(line) }
+  }
 
+  fits = try tryout.find_passable(tried, :all)
+  rig = tryout.rig(fits)
   headings: List<Text> = [
     "Some mounts would do if the van came to each stretch settled, but not on a route in one piece.",
     "For example, with {listed(rig.fits)}:",

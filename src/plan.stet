@@ -15,9 +15,8 @@ import ./tryout { Entry, Tryout, is_unbeaten }
 // the time that all the routes take. Unless it tried all the combinations, one may do better.
 pub data Plan { fits: List<Fit>, cards: List<Card>, micros: Int, tried_all: Bool }
 
-// Unless it tried all the combinations, one may still be safe. Then `favorite` is the screening's,
-// if it had one.
-pub data NoPlan { tried_all: Bool, screening: Screening, favorite: List<Fit>? }
+// None of those in `tried` is safe. Unless they're all the combinations, another may be.
+pub data NoPlan { tried_all: Bool, tried: List<List<Fit>>, screening: Screening }
 
 // How the van comes to the end of these legs, if its driver has followed them from a settled start.
 spec fn arrival_after(legs: [Leg], rig: Rig) -> Arrival? {
@@ -110,18 +109,21 @@ pub fn make(
 
   var screening = Screening(study, catalog, step)
   can_try_all = combinations.can_try_all(study.instruments, catalog, most_to_try)
-  favorite = if can_try_all { none } else { screening.favorite(study, step) }
-  search = Tryout { study, step, screening }
-  best = if can_try_all {
-    search.best_of(combinations.all(study.instruments, catalog))
-  } else if favorite is some(start) and search.best_near(start, catalog) is some(near) {
-    near
+  var best: Entry? = none, tried = List<List<Fit>>()
+  if can_try_all {
+    tried = combinations.all(study.instruments, catalog)
+    best = Tryout { study, step, screening }.best_of(tried)
   } else {
-    // The screening found nothing, or a join ruled out all that's near its favorite.
-    search.best_near(screening.least_strained(), catalog)
+    // The screening doesn't see joins, so one may rule out all that's near its favorite.
+    favorite = screening.favorite(study, step)
+    for start in [favorite, screening.least_strained()].filter_map(fits => fits) {
+      best = Tryout { study, step, screening }.best_near(start, catalog)
+      if best is not none { break }
+      tried.append(combinations.neighbors(start, study.instruments, catalog))
+    }
   }
 
-  Entry { fits, micros } = best else fail NoPlan { tried_all: can_try_all, screening, favorite }
+  Entry { fits, micros } = best else fail NoPlan { tried_all: can_try_all, tried, screening }
   rig = Rig { study, fits, cargo: :installed, step }
   found = card.cards(rig)
 
