@@ -96,12 +96,12 @@ fn leg(stretch: Stretch, rig: Rig) -> Leg? {
   claim if result is none { journey.is_ceiling(0, stretch, rig) }
 
   kmh = try journey.fastest(stretch, rig)
-  faster = survey.speeds(stretch.limit_kmh).first_where(other => other > kmh)
+  faster = min(kmh + survey.kmh_apart, stretch.limit_kmh)
   Leg {
     stretch,
     run: rig.arriving(none).drive(stretch, kmh),
     joined: rig.drive(stretch, kmh),
-    next_faster: faster.map(next => harmful_run(stretch, rig, next)),
+    next_faster: if faster > kmh { harmful_run(stretch, rig, faster) } else { none },
     avoid: speeds_to_avoid(stretch, rig, kmh),
   }
 }

@@ -45,6 +45,9 @@ fn Section.end(self) -> F64 { @start + @road.length() }
 
 // The lowest speed of the rough stretches that are under the van, or of them all if none is rough.
 fn speed_on(under: [Section]) -> Kmh {
+  // **No rough stretch is crossed faster than its own speed.**
+  claim every section in under { not section.road.is_rough() or result <= section.kmh }
+
   slowest = under.min_by(section => (not section.road.is_rough(), section.kmh))
     else panic("the van is on a stretch")
   slowest.kmh

@@ -109,14 +109,21 @@ pub spec fn Rig.reading(self, stretch: Stretch, kmh: Kmh, at: Size, count: Size)
 
   require at < @fits.size
 
-  @after(stretch, kmh, count).riders.reading(at, @fits[at])
+  // A drive only fails to start if memory runs out, or the arrival is that of other fits.
+  if not Drive(self, stretch, kmh) returns _ { return unknown }
+  Drive(self, stretch, kmh).after(count).riders.reading(at, @fits[at])
 }
 
-spec fn Rig.after(self, stretch: Stretch, kmh: Kmh, count: Size) -> Drive {
-  claim result.kmh == kmh and result.riders.carries(@fits)
+const unknown = Peaks { shock_g: F64.nan(), load_kg: F64.nan(), deflection_mm: F64.nan() }
 
-  if count == 0 { return Drive(self, stretch, kmh) }
-  var drive = @after(stretch, kmh, count - 1)
+spec fn Drive.after(self, count: Size) -> Drive {
+  claim result.kmh == @kmh
+  claim every fits: [Fit] {
+    if @riders.carries(fits) { result.riders.carries(fits) }
+  }
+
+  if count == 0 { return self }
+  var drive = @after(count - 1)
   drive.step(count)
   drive
 }
@@ -192,10 +199,11 @@ fn Rig.drive_until(self, stretch: Stretch, kmh: Kmh, watch: Watch?) -> Run {
   claim (watch else :all).finds_harm(result, @fits)
     == not @is_harmless(stretch, kmh, watch else :all)
 
-  steps = @count_steps(stretch, kmh) else panic("a stretch's length has a range")
   var drive = Drive(self, stretch, kmh), count: Size = 0
+  spec start = drive
+  steps = drive.count_steps() else panic("a stretch's length has a range")
   while count < steps and not drive.has_settled {
-    invariant identical(drive, @after(stretch, kmh, count))
+    invariant identical(drive, start.after(count))
 
     count += 1
     drive.step(count)
@@ -204,12 +212,14 @@ fn Rig.drive_until(self, stretch: Stretch, kmh: Kmh, watch: Watch?) -> Run {
     }
   }
 
+  spec covered = if drive.has_settled { steps } else { count }
+  proof settled_van_stays(start, count, covered)
   run = drive.run(@fits)
-  prove every at in 0..@fits.size { @is_worst(run.peaks[at], stretch, kmh, at, count) } by {
-    peaks_are_the_worst(self, stretch, kmh, at, count)
+  prove every at in 0..@fits.size { @is_worst(run.peaks[at], stretch, kmh, at, covered) } by {
+    peaks_are_the_worst(self, stretch, kmh, at, covered)
   }
 
-  proof peaks_settle_harm(self, stretch, run, count, watch else :all)
+  proof peaks_settle_harm(self, stretch, run, covered, watch else :all)
   run
 }
 
@@ -217,20 +227,11 @@ fn Rig.drive_until(self, stretch: Stretch, kmh: Kmh, watch: Watch?) -> Run {
 pub spec fn Rig.steps(self, stretch: Stretch, kmh: Kmh) -> Size {
   opaque
 
-  @count_steps(stretch, kmh) else 0
-}
-
-fn Rig.count_steps(self, stretch: Stretch, kmh: Kmh) -> Size? {
-  claim never panics
-
-  course = @course(stretch, kmh)
-  duration = course.seconds_to(course.length + Chassis(@study).wheelbase()) + run_out_seconds
-  Size.of(try (duration / (F64(@step) / 1e6)).ceil().to_int())
-}
-
-fn Rig.course(self, stretch: Stretch, kmh: Kmh) -> Course {
-  road = Road(stretch, @study.van.tire_radius_mm)
-  Course(@arrival?.trail else Trail(), road, kmh, Chassis(@study).wheelbase())
+  if Drive(self, stretch, kmh) returns _ {
+    Drive(self, stretch, kmh).count_steps() else 0
+  } else {
+    0
+  }
 }
 
 // A drive in progress.
@@ -249,11 +250,14 @@ type Drive {
 
 // The front axle is at the start of the stretch, or less than a time step short of it.
 fn Drive.new(rig: Rig, stretch: Stretch, kmh: Kmh) -> Drive {
+  claim result.kmh == kmh and result.riders.are_fresh(rig.fits)
+
+  road = Road(stretch, rig.study.van.tire_radius_mm)
   chassis = rig.arrival?.chassis else Chassis(rig.study)
   var riders = Riders(rig.fits, chassis)
   if rig.arrival is some(arrival) { riders.resume(arrival.riders) }
   Drive {
-    course: rig.course(stretch, kmh),
+    course: Course(rig.arrival?.trail else Trail(), road, kmh, chassis.wheelbase()),
     kmh,
     seconds: F64(rig.step) / 1e6,
     cargo: rig.cargo,
@@ -282,6 +286,13 @@ fn Drive.step(edit self, count: Size) {
 fn Drive.run(self, fits: [Fit]) -> Run {
   peaks = List.filled_by(fits.size, at => @riders.peaks(at, fits[at]))
   Run { kmh: @kmh, peaks, wheels_lift: @wheels_lift }
+}
+
+fn Drive.count_steps(self) -> Size? {
+  claim never panics
+
+  duration = @course.seconds_to(@course.length + @chassis.wheelbase()) + run_out_seconds
+  Size.of(try (duration / @seconds).ceil().to_int())
 }
 
 // How many time steps come before the front axle leaves the stretch.

@@ -163,8 +163,8 @@ test "harm that comes late in a drive is seen, however slight" {
 test "a drive lasts until 5 s after the rear axle has left the rough road" {
   // At 10 m/s, 10 m of road and a wheelbase of 3.6 m take 1.36 s, and 6.36 s is 9,085.7 steps.
   study = one_route([scope], [crater])
-  expect Rig { study, fits: [scope_on_cups], cargo: :installed, step: 700 }.count_steps(crater, 36)
-    == 9086
+  rig = Rig { study, fits: [scope_on_cups], cargo: :installed, step: 700 }
+  expect Drive(rig, crater, 36).count_steps() == 9086
 }
 
 test "a route that's driven a stretch at a time is the reference model's in one piece" (seed: u32) {

@@ -5,6 +5,8 @@ import ./journey { has_card, has_cards, rig_at, total_time }
 import ./study { Kmh, Route, Stretch }
 import ./survey { is_blocked, is_impassable, is_tried }
 
+part proofs/pace
+
 // The speeds that are expected to be safe on each stretch of each route. They only set the order of
 // the drives, so a wrong guess costs time and never changes an answer.
 pub type Likely = List<List<List<Kmh>>>
@@ -48,6 +50,11 @@ pub fn trip_micros(rig: Rig, likely: Likely, most_micros: Int?) -> Int? {
       and every r, route in routes { known[r].is_true_of(route, rig) }
 
     micros = List.filled_by(routes.size, r => known[r].micros(routes[r])).sum()
+    prove every r, route in routes { known[r].bounds_time(route, rig) } by {
+      hopes_bound_the_time(known[r], route, rig)
+    }
+
+    prove if has_cards(rig) { micros <= total_time(rig) }
     if most_micros is some(most) and micros > most { return none }
     (r, at) = next_drive(routes, known, likely) else return micros
     if not known[r].drive(routes[r], at, rig) { return none }
@@ -59,7 +66,18 @@ fn Progress.new(route: Route) -> Progress {
 }
 
 // The route's time if every hope holds.
+spec fn Progress.duration(self, route: Route) -> Int {
+  range_list(0, @hopes.size).sum(at => @duration_at(at, route))
+}
+
+spec fn Progress.duration_at(self, at: Int, route: Route) -> Int {
+  (some(stretch), some(hope)) = (route.stretches.get(at), @hopes.get(at)) else return 0
+  stretch.length_m * 3_600_000 / hope.kmh
+}
+
 fn Progress.micros(self, route: Route) -> Int {
+  claim result == @duration(route)
+
   List
     .filled_by(@hopes.size, at => {
       card.travel_micros(route.stretches[at].length_m, @hopes[at].kmh)
@@ -125,15 +143,27 @@ fn next_drive(routes: [Route], known: [Progress], likely: Likely) -> (Size, Size
 pub fn is_passable(rig: Rig, watch: Watch, likely: Likely) -> Bool {
   claim result == not is_blocked(rig, watch)
 
-  for is_doubtful in [true, false] {
-    for r, route in rig.study.routes {
-      for at, stretch in route.stretches {
-        if likely[r][at].is_empty() == is_doubtful and not survey.has_speed(stretch, rig, watch) {
-          return false
-        }
+  var promising = List<Stretch>()
+  for r, route in rig.study.routes {
+    invariant any_impassable(promising, rig, watch)
+      == any done in rig.study.routes[..r] { any_impassable(done.stretches, rig, watch) }
+
+    spec before = any_impassable(promising, rig, watch)
+    for at, stretch in route.stretches {
+      invariant any_impassable(promising, rig, watch)
+        == (before or any_impassable(route.stretches[..at], rig, watch))
+
+      if not likely[r][at].is_empty() {
+        promising.push(stretch)
+      } else if not survey.has_speed(stretch, rig, watch) {
+        return false
       }
     }
   }
 
-  true
+  promising.all(stretch => survey.has_speed(stretch, rig, watch))
+}
+
+spec fn any_impassable(stretches: [Stretch], rig: Rig, watch: Watch) -> Bool {
+  any stretch in stretches { is_impassable(stretch, rig, watch) }
 }

@@ -6,10 +6,12 @@ import ./drive { Arrival, Rig }
 import ./fit { Fit }
 import ./journey
 import ./screening { Screening }
-import ./study { Study }
+import ./study { Route, Study }
 import ./survey
 import ./timestep { Micros }
 import ./tryout { Entry, Tryout, is_unbeaten }
+
+part proofs/plan
 
 // There's a fit for each instrument and a card for each route, in the study's order. `micros` is
 // the time that all the routes take. Unless it tried all the combinations, one may do better.
@@ -132,16 +134,9 @@ pub fn make(
 
   cards = found else panic("these mounts were found safe")
   proof cards_take_the_least_time(cards, rig)
-  Plan { fits, cards, micros, tried_all: can_try_all }
+  plan = Plan { fits, cards, micros, tried_all: can_try_all }
+  proof cards_are_safe(plan, study, step)
+  plan
 }
 
 spec fn Plan.entry(self) -> Entry { Entry { fits: @fits, micros: @micros } }
-
-proof fn cards_take_the_least_time(cards: [Card], rig: Rig) {
-  require card.covers_study(cards, rig)
-  claim cards.sum(card => card.duration()) == journey.total_time(rig)
-
-  prove every at, route in rig.study.routes {
-    cards[at].duration() == journey.time_on_route(route, rig)
-  }
-}

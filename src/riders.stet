@@ -60,14 +60,16 @@ spec fn Group.reading(self, lane: Lane, parked_kg: ParkedKg) -> Peaks {
   }
 }
 
-pub fn Riders.new(fits: [Fit], chassis: Chassis) -> Riders {
-  claim result.carries(fits)
-
-  // The peaks start as the parked readings.
-  claim every at, fit in fits {
-    parked = result.reading(at, fit)
-    result.peaks(at, fit).is_worse_of(parked, parked)
+// Whether the peaks so far are just the present readings.
+pub spec fn Riders.are_fresh(self, fits: [Fit]) -> Bool {
+  @carries(fits) and every at, fit in fits {
+    now = @reading(at, fit)
+    @peaks(at, fit).is_worse_of(now, now)
   }
+}
+
+pub fn Riders.new(fits: [Fit], chassis: Chassis) -> Riders {
+  claim result.are_fresh(fits)
 
   var groups = List.filled(fits.size.ceil_div(lanes), Group {})
   for at, fit in fits {
@@ -101,7 +103,17 @@ fn Group.park(edit self, lane: Size, fit: Fit, chassis: Chassis) {
 
 // Takes over the motion of earlier riders on the same fits, but not their peaks.
 pub fn Riders.resume(edit self, earlier: Riders) {
-  for at, edit group in @groups { group.resume(earlier.groups[at]) }
+  claim every fits: [Fit] {
+    if (old self).carries(fits) { @are_fresh(fits) }
+  }
+
+  for at, edit group in @groups {
+    invariant every done in 0..at {
+      every lane in 0..lanes { @groups[done].is_fresh(lane) }
+    }
+
+    group.resume(earlier.groups[at])
+  }
 }
 
 fn Group.resume(edit self, earlier: Group) {

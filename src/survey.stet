@@ -4,7 +4,7 @@ import ./drive { Rig, Run, Watch }
 import ./study { Kmh, Route, Stretch }
 
 // A driver can't hold a speed on gravel more closely than this.
-const kmh_apart = 5
+pub const kmh_apart = 5
 
 // A stretch, with a run for each of its speeds, slowest first.
 pub data Trial { stretch: Stretch, runs: List<Run> }

@@ -2,9 +2,9 @@
 part of drive
 
 proof fn peaks_are_the_worst(rig: Rig, stretch: Stretch, kmh: Kmh, at: Size, count: Size) {
-  require at < rig.fits.size
+  require at < rig.fits.size, Drive(rig, stretch, kmh) returns _
 
-  spec peaks = rig.after(stretch, kmh, count).riders.peaks(at, rig.fits[at])
+  spec peaks = Drive(rig, stretch, kmh).after(count).riders.peaks(at, rig.fits[at])
   claim rig.is_worst(peaks, stretch, kmh, at, count)
 
   reading = rig.reading(stretch, kmh, at, count)
@@ -12,7 +12,7 @@ proof fn peaks_are_the_worst(rig: Rig, stretch: Stretch, kmh: Kmh, at: Size, cou
     prove peaks.is_worse_of(reading, reading)
   } else {
     peaks_are_the_worst(rig, stretch, kmh, at, count - 1)
-    earlier = rig.after(stretch, kmh, count - 1).riders.peaks(at, rig.fits[at])
+    earlier = Drive(rig, stretch, kmh).after(count - 1).riders.peaks(at, rig.fits[at])
     prove peaks.is_worse_of(earlier, reading)
   }
 }
@@ -29,4 +29,11 @@ proof fn peaks_settle_harm(rig: Rig, stretch: Stretch, run: Run, count: Size, wa
   } by {
     prove rig.is_worst(run.peaks[at], stretch, run.kmh, at, count)
   }
+}
+
+proof fn settled_van_stays(start: Drive, count: Size, later: Size) {
+  require count == later or (count < later and start.after(count).has_settled)
+  claim identical(start.after(later), start.after(count))
+
+  if count < later { settled_van_stays(start, count, later - 1) }
 }
