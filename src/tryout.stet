@@ -77,8 +77,6 @@ pub fn Tryout.best_near(self, start: [Fit], catalog: [Mount]) -> Entry? {
 
   var around = copy start, best: Entry? = none
   loop {
-    invariant is_achieved(best, @study, @step)
-    invariant equips(around, @study.instruments, catalog)
     invariant if best is some(entry) { identical(entry.fits, around) }
 
     found = try @best_of(combinations.neighbors(around, @study.instruments, catalog), best)

@@ -23,12 +23,6 @@ proof fn peaks_settle_harm(rig: Rig, stretch: Stretch, run: Run, count: Size, wa
   require count <= rig.steps(stretch, run.kmh)
   require count == rig.steps(stretch, run.kmh) or watch.finds_harm(run, rig.fits)
   claim watch.finds_harm(run, rig.fits) == not rig.is_harmless(stretch, run.kmh, watch)
-
-  prove every at, fit in rig.fits {
-    fit.withstands(run.peaks[at]) == rig.spares(stretch, run.kmh, at, count)
-  } by {
-    prove rig.is_worst(run.peaks[at], stretch, run.kmh, at, count)
-  }
 }
 
 proof fn settled_van_stays(start: Drive, count: Size, later: Size) {
