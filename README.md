@@ -1,6 +1,6 @@
 # Clinic Van on Gravel
 
-Bounces a van and its instruments over rippled and potholed roads, chooses a rubber mount for each instrument from a catalog, and prints a speed card for each route. It looks for the mounts that allow the quickest safe trips, and takes the cheapest of those.
+Bounces a van and its instruments over rippled and potholed roads, chooses a rubber mount for each instrument from a catalog, and prints a speed card for each route. It looks for the mounts whose cards are quickest, and takes the cheapest of those.
 
 ## Running it
     stet build -o clinic-van
@@ -28,17 +28,23 @@ Bounces a van and its instruments over rippled and potholed roads, chooses a rub
 
     Simulated in steps of 441 microseconds.
 
-Slower isn't always gentler. "Avoid" lists each whole speed that isn't safe, from 5 km/h to just under the card's, so reach the card's speed before the stretch begins. That's a multiple of 5 km/h or the posted limit, and even 1 km/h more may do harm. The card only considers the equipment, and the driver still has to judge grip and traffic.
+Slower isn't always gentler. "Avoid" lists each whole speed that isn't safe, from 5 km/h to just under the card's, so don't linger in those. A card's speed is a multiple of 5 km/h or the posted limit, and even 1 km/h more may do harm. The card only considers the equipment, and the driver still has to judge grip and traffic.
 
-Each stretch is driven by itself, from a settled van. The bounce that one leaves behind isn't carried into the next, and it can be enough to bottom out a mount. So enter a run of rough road as one stretch where you can.
+A speed is *safe* on a stretch if two drives do no harm. One starts from a settled van. The other is the route in one piece, from its start through that stretch, with the earlier stretches at their card's speeds. Both end with 5 s of level road. In the route's order, each stretch gets its fastest safe speed. The worst figures cover both drives, and the note on wheels goes by the settled one.
 
-The time step is the longest that's allowed. `--step-us 200` asks for a finer one. Every meter of rough road is driven at every speed, so on four cores the example takes about 3 s, five instruments with 60 mounts on its routes about 15 s, and 120 km of corrugations about a minute. Longer routes, larger catalogs and stiffer mounts take longer, and so can explaining why no mount suits.
+In one piece, a stretch begins where the one before ends, with its last ripple completed. The van goes at the lowest speed of the rough stretches that are under it, axle to axle, or of the smooth ones if none is rough. So slow down before a rough stretch, and speed up only once the rear wheels have left it. This rule has its limits:
+- The van changes speed at once. Braking and gathering speed aren't simulated, and a real van may pass through speeds to avoid.
+- A speed is only known to be safe from a settled van, or after the card's own speeds. Taking one stretch more slowly, even at a speed that isn't listed under "Avoid", changes the bounce that's carried into the next.
+- How two bounces add up can turn on less than a meter, and the road is only entered roughly. A route is driven in one direction, so enter the way back as a route of its own.
+- No stretch is slowed for a later one's sake. So mounts can be turned down, or given a slow card, where easing off earlier would have done.
+
+The time step is the longest that's allowed. `--step-us 200` asks for a finer one. Every meter of rough road is driven at every whole speed up to its card's, so on four cores the example takes about 7 s, five instruments with 60 mounts on its routes about 15 s, and 120 km of corrugations about a minute. Longer routes, larger catalogs and stiffer mounts take longer. So can a join that slows most combinations, and explaining why no mount suits.
 
 A van is refused if a damper has under a tenth of its wheel's critical damping, since no step can be trusted for it. That tenth is 0.2 × √((spring + tire, in N/m) × half the axle's unsprung mass), or 949 Ns/m at the front of the example's van and 1,323 at the rear. The rule only keeps out dead dampers. It doesn't look at the body's bounce or the mounts' damping, and a plan isn't confirmed at a finer step. With dampers that only just pass, the longest step has found 1.08 g where a fine one finds 1.14 g, so try a finer one if they're worn and a figure is near its limit.
 
 A combination is one kind of mount for each instrument, each able to stand parked. With 1,000 combinations or fewer, the plan is the best of them all, and there's no plan only if none is safe. With more, it starts from the most promising and changes one instrument's mount at a time, until no such change does better. It may then miss a quicker or cheaper plan that needs several changes, so the plan says that a better one may exist. If it finds none, it says that there may still be one. A shorter catalog brings the number down.
 
-It exits with 1 if it finds no safe plan, and says which instrument, mount and stretch are in the way, and which mounts the other instruments had. It exits with 2 for a mistake in the input, dampers that are too weak or a time step that's too coarse, and with 3 if the output was lost.
+It exits with 1 if it finds no safe plan, and says which instrument, mount and stretch are in the way, and which mounts the other instruments had. If only a join is in the way, it names the mounts, and the stretch that the road before leaves no safe speed. It exits with 2 for a mistake in the input, dampers that are too weak or a time step that's too coarse, and with 3 if the output was lost.
 
 ## What to enter
 Copy the two files in example/. Each number's unit is in its name, and one that's out of range is reported with its place.
@@ -54,26 +60,26 @@ Copy the two files in example/. Each number's unit is in its name, and one that'
 The CSV file has a row for each kind of mount, with the figures for a single one: `name`, `stiffness_n_per_mm` (the dynamic figure, if the maker gives one), `damping_percent` of critical, `rating_kg` (the most that it may ever carry), `travel_mm` from unloaded to its stop, and `price_rand`. The example's figures are made up.
 
 ## How sure it is
-The proofs are about the simulated van, at its time steps. The speeds that are tried for a card are the multiples of 5 km/h under the posted limit, and the limit itself. The proofs say nothing of the places where stretches meet. A drive covers one stretch, and a trip is a separate drive of each. A drive is *harmless* if, at every time step from its start to its end, every mount is within its rating and off its stops, and every instrument is within its shock limit.
+The proofs are about the simulated van, at its time steps. The speeds that are tried for a card are the multiples of 5 km/h under the posted limit, and the limit itself. A route in one piece is a drive of each stretch in turn, which takes over the van's motion from the one before. A drive is *harmless* if, at every time step from its start to its end, every mount is within its rating and off its stops, and every instrument is within its shock limit.
 
 **Proved,** of any plan that it makes:
 - Each instrument gets one kind of mount from the catalog, which bears its parked weight without resting on a stop.
-- Each stretch gets exactly one speed, within its posted limit. It's the fastest that's harmless with those mounts installed.
-- The speeds to avoid are all the whole ones that do harm, from 5 km/h to just under the card's, and no others.
+- Each stretch gets exactly one speed, within its posted limit. With those mounts installed it's harmless, both from a settled van and after following the card that far, and no faster speed that's tried is.
+- The speeds to avoid are all the whole ones that aren't safe, from 5 km/h to just under the card's, and no others.
 - Each peak of a drive is the greatest shock, load or travel at any of its time steps. Peaks only grow, and a drive that stops at the first harm gives the same verdict as a whole one.
 - The force of the road on a tire is never negative.
 
 **Proved,** of the search:
-- The time that it finds for a combination is that of a harmless trip, and no harmless trip on those mounts is quicker. The cards take just that time.
+- The time that it finds for a combination is just what that combination's cards take. A combination is safe if they give every stretch a speed.
 - With 1,000 combinations or fewer, none that's safe is quicker than the plan, or as quick and cheaper. It's refused only if none is safe.
 - However many there are, changing one instrument's mount never gives a quicker safe plan, or a cheaper one that's as quick.
 
 **Proved,** of what it prints:
 - The output of a run that succeeds is the text of the plan that it made, at the time step that was asked for, if one was.
-- The table of mounts has one row for each instrument, with the plan's mount. Its worst figures are that instrument's greatest peaks over all the cards.
+- The table of mounts has one row for each instrument, with the plan's mount. Its worst figures are that instrument's greatest peaks over both drives of every stretch.
 - A plan says that a better one may exist, unless no combination does better. It never says so with 1,000 combinations or fewer.
 - Each route's card is under that route's name, and has one row for each stretch, with the plan's speed. A row's notes begin with "Avoid" just if there are speeds to avoid, and its bands take in those speeds and no other whole one.
-- "No mount suits" is only said of an instrument that no mount bears parked, or that every combination leaves a stretch with no safe speed. A refusal names every instrument of the first kind. If there's none, and it tried all the combinations, it names every one of the second.
+- "No mount suits" is only said of an instrument that no mount bears parked, or that every combination leaves a stretch with no harmless speed from a settled van. A refusal names every instrument of the first kind. If there's none, and it tried all the combinations, it names every one of the second.
 
 The proofs about tables stop at their cells. Lining those up under their headings, and how many digits a figure gets, are only tested.
 
@@ -84,10 +90,11 @@ The proofs about tables stop at their cells. Lining those up under their heading
 
 **Only tested:**
 - That the parked sag and each time step's forces and motion are worked out correctly, and that a drive lasts until 5 s after the rough road. On the tests' vans, which have sound dampers, the simulation is within 0.5% of the textbook formula on small ripples, and within 1% of a separately written model with wheels lifting and mounts on their stops. It hasn't been compared with a real van.
+- What happens at a join: where the next stretch begins, which speed the van takes, that its motion is handed over whole, and when it has settled again. On drawn routes, a mount's travel is within 1% of that in the separate model, which drives them in one go.
 - That the van, with its instruments held still, swings no quicker than the rate above. This is compared with the quickest mode of drawn vans. An instrument and the floor can swing against each other more quickly than either alone, and that gets at least 14 steps a cycle.
 - That the step which the program picks is the longest that's allowed.
 - That with more than 1,000 combinations, the plan is no worse than the best that the screening finds, which NOTES.md describes.
-- The rest of a refusal: the stretches, speeds and figures under its headings. Refusals of drawn studies are checked against driving every combination.
+- The rest of a refusal: whether it blames a join, and the stretches, speeds and figures under its headings. Refusals of drawn studies are checked against driving every combination.
 - The rest of a plan's text: the total price, the distances, the minutes, the limit after each "of", and the notes on lifting wheels and on the next speed up.
 - Which dampers are refused, and the least figure that's named.
 - Reading the files, getting a refusal's lines to the terminal, and the exit codes.

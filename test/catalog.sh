@@ -1,6 +1,6 @@
 #!/bin/sh
-# Plans for five instruments and 60 mounts on the example's routes, which has to take about a minute
-# at most. Then does so again with limits that no mount can keep.
+# Plans for five instruments and 60 mounts on the example's routes, which has to take about two
+# minutes at most. Then does so again with limits that no mount can keep.
 set -e
 
 echo name,stiffness_n_per_mm,damping_percent,rating_kg,travel_mm,price_rand > mounts.csv
@@ -15,6 +15,7 @@ sed "s/\"instruments\": \[/& $x_ray, $centrifuge,/" "$(dirname "$0")/../example/
 "$PROGRAM" van.json mounts.csv > out
 test "$(grep -c ' x M' out)" = 5
 test "$(grep -c ' km/h' out)" = 7
+grep -q 'Not every combination of mounts was tried' out
 
 sed 's/"shock_limit_g":1.3/"shock_limit_g":0.1/' van.json > fragile.json
 code=0
