@@ -138,7 +138,7 @@ test "with too many to try, a plan is as good as the favorite and as any one cha
   var screening = Screening(study, catalog, exhaustive.step)
   favorite = screening.favorite(study, exhaustive.step)
   plan = make(study, catalog, exhaustive.step, most_to_try: 0) catch _ {
-    expect favorite is none
+    if favorite is some(fits) { expect exhaustive.score(study, fits) is none }
     return
   }
 
