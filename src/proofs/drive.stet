@@ -12,7 +12,15 @@ proof fn peaks_are_the_worst(rig: Rig, stretch: Stretch, kmh: Kmh, at: Size, cou
     prove peaks.is_worse_of(reading, reading)
   } else {
     peaks_are_the_worst(rig, stretch, kmh, at, count - 1)
-    earlier = Drive(rig, stretch, kmh).after(count - 1).riders.peaks(at, rig.fits[at])
+    before = Drive(rig, stretch, kmh).after(count - 1)
+    earlier = before.riders.peaks(at, rig.fits[at])
+
+    // A van that has settled only repeats its last reading, which the peaks already cover.
+    if before.has_settled {
+      prove identical(reading, rig.reading(stretch, kmh, at, count - 1))
+      prove identical(peaks, earlier) and earlier.covers(reading)
+    }
+
     prove peaks.is_worse_of(earlier, reading)
   }
 }
