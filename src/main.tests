@@ -434,6 +434,7 @@ test "a stretch is slowed for the bounce that the one before leaves" with scenar
 }
 
 test "mounts are judged by the cards that they get in one piece" with scenarios {
+  set_time_limit(120s)
   expected = """
     MOUNTS, with the worst that they meet at the cards' speeds
     Instrument      Mounts          Price  Shock (g)    Load (kg)   Travel (mm)

@@ -1,9 +1,10 @@
-// What the fleet manager enters: the van, its instruments and its routes.
+// What the fleet manager enters: the van, its instruments, its loadings and its routes.
 //
 // The ranges are far wider than any real van needs. They catch a number in the wrong unit, and keep
 // the arithmetic finite.
 import json { Json }
 import unicode
+import ./loading { Loading, Weighing }
 
 pub type Name = Text where is_name(it), "must be one line of text, and not blank"
 
@@ -16,6 +17,9 @@ fn as_seen(text: Str) -> Text {
   visible = Text.from_chars(text.char_list().filter(c => not unicode.is_default_ignorable(c)))
   unicode.words(visible).join(" ")
 }
+
+// Two names are the same if they'd look the same on a card.
+pub fn name_key(name: Name) -> Text { unicode.name_key(as_seen(name)) }
 
 pub type VanKg = F64 where 1.0 <= it <= 50_000.0
 pub type VanMm = F64 where 1.0 <= it <= 20_000.0
@@ -91,18 +95,42 @@ fn fit_within(potholes: Potholes?, length_m: Meters) -> Bool {
 }
 
 pub type Stretches = List<Stretch> where it.size > 0, "must not be empty"
-pub data Route is Json { name: Name, stretches: Stretches }
+pub type Names = List<Name> where it.size > 0, "must not be empty"
+
+pub data Route is Json {
+  name: Name,
+  stretches: Stretches,
+  loadings: Names? = none,  // those that it's driven in, or none for them all
+}
+
+pub fn Route.is_driven_in(self, loading: Loading) -> Bool {
+  some(names) = @loadings else return true
+  names.has(loading.name())
+}
 
 pub type Instruments = List<Instrument> where it.size > 0, "must not be empty"
 pub type Routes = List<Route> where it.size > 0, "must not be empty"
 
-pub data Study is Json { van: Van, instruments: Instruments, routes: Routes }
+pub type Weighings = List<Weighing> where it.size > 0, "must not be empty"
+
+// The JSON file.
+data Form is Json { van: Van, instruments: Instruments, loadings: Weighings?, routes: Routes }
   where leaves_a_body(van, instruments), "the axle loads are too small to include the instruments"
+
+pub type Loadings = List<Loading> where it.size > 0
+
+// Each name that refers to an instrument or a loading is spelled as that one was defined.
+pub data Study {
+  van: Van,
+  instruments: Instruments,
+  routes: Routes,
+  loadings: Loadings = [:as_weighed],
+} where leaves_a_body(van, instruments)
 
 // Those of every route, in order.
 pub fn Study.stretches(self) -> List<Stretch> { @routes.flat_map(route => route.stretches) }
 
-fn leaves_a_body(van: Van, instruments: [Instrument]) -> Bool {
+pub fn leaves_a_body(van: Van, instruments: [Instrument]) -> Bool {
   (on_front, on_rear) = van.body_shares_kg(instruments)
   on_front >= 1.0 and on_rear >= 1.0
 }
@@ -125,11 +153,36 @@ pub fn Van.body_shares_kg(self, instruments: [Instrument]) -> (F64, F64) {
 pub data Invalid { message: Text }
 
 pub fn parse(source: [u8]) -> Study {
-  study = json.decode_strict<Study>(source) catch e { fail Invalid { message: "{e}" } }
-  check_distinct("instruments", study.instruments.map(instrument => instrument.name))
-  check_distinct("routes", study.routes.map(route => route.name))
-  check_dampers(study.van)
-  study
+  form = json.decode_strict<Form>(source) catch e { fail Invalid { message: "{e}" } }
+  check_distinct("instruments", form.instruments.map(instrument => instrument.name))
+  check_distinct("routes", form.routes.map(route => route.name))
+  check_dampers(form.van)
+  loadings = loading.checked(form.loadings else [], form.van, form.instruments)
+  var routes = form.routes
+  for at, edit route in routes {
+    some(names) = route.loadings else continue
+    place = "\"routes[{at}].loadings\" ({route.name})"
+    route.loadings = as_defined(names, loadings.map(each => each.name()), "loading", place)
+  }
+
+  Study { van: form.van, instruments: form.instruments, routes, loadings }
+}
+
+// Spells each name as it was defined. Fails if one wasn't, or comes twice.
+pub fn as_defined(names: [Name], defined: [Name], noun: Str, place: Str) -> List<Name> {
+  spellings = Map.of(defined, name => (name_key(name), name))
+  var found = List<Name>()
+  for name in names {
+    spelling = spellings.get(name_key(name))
+      else fail Invalid { message: "{place}: no {noun} is named \"{name}\"" }
+    if found.has(spelling) {
+      fail Invalid { message: "{place}: \"{name}\" is listed twice" }
+    }
+
+    found.push(spelling)
+  }
+
+  found
 }
 
 fn check_dampers(van: Van) {
@@ -148,7 +201,7 @@ fn check_dampers(van: Van) {
 pub fn check_distinct(plural: Str, names: [Name]) {
   var seen = Set<Text>()
   for name in names {
-    if not seen.add(unicode.name_key(as_seen(name))) {
+    if not seen.add(name_key(name)) {
       fail Invalid { message: "two {plural} are named \"{name}\"" }
     }
   }

@@ -72,13 +72,13 @@ test "a space or an invisible character neither makes a name nor sets one apart"
 
 // The example with other figures, in tenths, on one of its axles.
 fn with_axle(is_front: Bool, spring: Int, tire: Int, unsprung: Int, damper: Int) -> List<u8> {
-  var study = parse(example)
-  edit axle = if is_front { study.van.front } else { study.van.rear }
+  var form = json.decode<Form>(example)
+  edit axle = if is_front { form.van.front } else { form.van.rear }
   axle.spring_n_per_mm = F64(spring) / 10.0
   axle.tire_n_per_mm = F64(tire) / 10.0
   axle.unsprung_kg = F64(unsprung) / 10.0
   axle.damper_ns_per_m = F64(damper) / 10.0
-  copy json.encode(study).bytes
+  copy json.encode(form).bytes
 }
 
 test "a damper is accepted just if it has a tenth of its wheel's critical damping" (seed: u32) {
