@@ -1,6 +1,7 @@
 // The van seen from the side: a rigid body that bounces and pitches on two sprung axles. Left and
 // right wheels meet the same road. Positions are measured upward from the parked van.
 import ./course { Course }
+import ./loading { Loading, sinking_mm }
 import ./motion { Motion, Spring, gravity, stop_stiffening }
 import ./study { Axle, Position, Study }
 
@@ -30,9 +31,9 @@ type Wheels {
   is_airborne: Bool = false,
 }
 
-pub fn Chassis.new(study: Study) -> Chassis {
-  van = study.van
-  (on_front, on_rear) = van.body_shares_kg(study.instruments)
+pub fn Chassis.new(study: Study, loading: Loading = :as_weighed) -> Chassis {
+  van = loading.van(study.van)
+  (on_front, on_rear) = van.body_shares_kg(study.instruments.map(each => loading.instrument(each)))
   body_kg = on_front + on_rear
   wheelbase = van.wheelbase_mm / 1000.0
   to_front = wheelbase * on_rear / body_kg
@@ -45,8 +46,8 @@ pub fn Chassis.new(study: Study) -> Chassis {
     } else {
       body_kg * to_front * to_rear
     },
-    front: Wheels(van.front, to_front),
-    rear: Wheels(van.rear, -to_rear),
+    front: Wheels(van.front, to_front, sinking_mm(study.van.front, van.front.load_kg)),
+    rear: Wheels(van.rear, -to_rear, sinking_mm(study.van.rear, van.rear.load_kg)),
   }
 }
 
@@ -149,15 +150,15 @@ pub fn Chassis.step(edit self, course: Course, front_at: F64, push: Push, second
   @pitch.correct(moment / @inertia, seconds)
 }
 
-fn Wheels.new(axle: Axle, lever: F64) -> Wheels {
+fn Wheels.new(axle: Axle, lever: F64, sunk_mm: F64) -> Wheels {
   Wheels {
     lever,
     mass: axle.unsprung_kg,
     suspension: Spring {
       rate: 2.0 * axle.spring_n_per_mm * 1000.0,
       damping: 2.0 * axle.damper_ns_per_m,
-      low_stop: -axle.droop_mm / 1000.0,
-      high_stop: axle.bump_mm / 1000.0,
+      low_stop: -(axle.droop_mm + sunk_mm) / 1000.0,
+      high_stop: (axle.bump_mm - sunk_mm) / 1000.0,
     },
     tire_rate: 2.0 * axle.tire_n_per_mm * 1000.0,
     parked_load: axle.load_kg * gravity,

@@ -1,7 +1,9 @@
-// Drives the van over one stretch at one speed, and records what that does to each Fit.
+// Drives the van over one stretch at one speed, in one loading, and records what that does to each
+// Fit.
 import ./chassis { Chassis, Push }
 import ./course { Course, Trail }
 import ./fit { Fit, Peaks, is_at_least }
+import ./loading { Loading }
 import ./riders { Riders }
 import ./road { Road }
 import ./study { Kmh, Stretch, Study }
@@ -83,11 +85,12 @@ pub data Rig {
   fits: [Fit],
   cargo: Cargo,
   step: Micros,
+  loading: Loading = :as_weighed,
   arrival: Arrival? = none,
 }
 
 pub fn Rig.arriving(self, arrival: Arrival?) -> Rig {
-  Rig { study: @study, fits: @fits, cargo: @cargo, step: @step, arrival }
+  Rig { study: @study, fits: @fits, cargo: @cargo, step: @step, loading: @loading, arrival }
 }
 
 // How the van comes to the next stretch, once it has driven this one. It's none if the van has
@@ -111,13 +114,13 @@ pub spec fn Rig.reading(self, stretch: Stretch, kmh: Kmh, at: Size, count: Size)
 
   // A drive only fails to start if memory runs out, or the arrival is that of other fits.
   if not Drive(self, stretch, kmh) returns _ { return unknown }
-  Drive(self, stretch, kmh).after(count).riders.reading(at, @fits[at])
+  Drive(self, stretch, kmh).after(count).riders.reading(at, @fits[at].loaded(@loading))
 }
 
 const unknown = Peaks { shock_g: F64.nan(), load_kg: F64.nan(), deflection_mm: F64.nan() }
 
 spec fn Drive.after(self, count: Size) -> Drive {
-  claim result.kmh == @kmh
+  claim result.kmh == @kmh and identical(result.fits, @fits)
   claim every fits: [Fit] {
     if @riders.carries(fits) { result.riders.carries(fits) }
   }
@@ -208,13 +211,13 @@ fn Rig.drive_until(self, stretch: Stretch, kmh: Kmh, watch: Watch?) -> Run {
     count += 1
     drive.step(count)
     if count % steps_per_look == 0 and watch is some(watching) {
-      if watching.sees_harm(drive.run(@fits), @fits) { break }
+      if watching.sees_harm(drive.run(), @fits) { break }
     }
   }
 
   spec covered = if drive.has_settled { steps } else { count }
   proof settled_van_stays(start, count, covered)
-  run = drive.run(@fits)
+  run = drive.run()
   prove every at in 0..@fits.size { @is_worst(run.peaks[at], stretch, kmh, at, covered) } by {
     peaks_are_the_worst(self, stretch, kmh, at, covered)
   }
@@ -240,6 +243,7 @@ type Drive {
   kmh: Kmh,
   seconds: F64,  // of one time step
   cargo: Cargo,
+  fits: List<Fit>,  // with the loading's masses
   chassis: Chassis,
   riders: Riders,
   wheels_lift: Bool = false,
@@ -250,17 +254,21 @@ type Drive {
 
 // The front axle is at the start of the stretch, or less than a time step short of it.
 fn Drive.new(rig: Rig, stretch: Stretch, kmh: Kmh) -> Drive {
-  claim result.kmh == kmh and result.riders.are_fresh(rig.fits)
+  claim result.kmh == kmh and result.riders.are_fresh(result.fits)
+  claim result.fits.size == rig.fits.size
+    and every at, fit in rig.fits { identical(result.fits[at], fit.loaded(rig.loading)) }
 
   road = Road(stretch, rig.study.van.tire_radius_mm)
-  chassis = rig.arrival?.chassis else Chassis(rig.study)
-  var riders = Riders(rig.fits, chassis)
+  chassis = rig.arrival?.chassis else Chassis(rig.study, rig.loading)
+  fits = rig.fits.map(fit => fit.loaded(rig.loading))
+  var riders = Riders(fits, chassis)
   if rig.arrival is some(arrival) { riders.resume(arrival.riders) }
   Drive {
     course: Course(rig.arrival?.trail else Trail(), road, kmh, chassis.wheelbase()),
     kmh,
     seconds: F64(rig.step) / 1e6,
     cargo: rig.cargo,
+    fits,
     chassis,
     riders,
   }
@@ -283,8 +291,8 @@ fn Drive.step(edit self, count: Size) {
   @has_settled = front_at >= @course.level_from and @chassis.is_still() and @riders.are_still()
 }
 
-fn Drive.run(self, fits: [Fit]) -> Run {
-  peaks = List.filled_by(fits.size, at => @riders.peaks(at, fits[at]))
+fn Drive.run(self) -> Run {
+  peaks = List.filled_by(@fits.size, at => @riders.peaks(at, @fits[at]))
   Run { kmh: @kmh, peaks, wheels_lift: @wheels_lift }
 }
 

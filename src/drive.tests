@@ -3,8 +3,8 @@ import ./catalog { Mount }
 import ./exhaustive
 import ./reference
 import ./samples {
-  course_of, cup, draw_short_stretches, is_within, one_route, scope, scope_on_cups, stretch,
-  tail_heavy_van,
+  course_of, cup, draw_loading, draw_short_stretches, is_within, one_route, scope, scope_on_cups,
+  stretch, tail_heavy_van,
 }
 import ./study { Instrument, Kilograms, Potholes, Ripples, Study }
 
@@ -215,4 +215,24 @@ test "a van that's still hasn't settled while a pothole lies ahead of either axl
   rig = Rig { study, fits: [scope_on_cups], cargo: :installed, step: 1000 }
   expect rig.drive(drift, 1).peaks[0].shock_g > 0.01
   expect rig.arriving(rig.cross(drift, 1)).drive(stretch(1000), 60).peaks[0].shock_g > 0.01
+}
+
+test "a loading drives as the van would if it were entered so, sitting lower or higher" (
+  seed: u32,
+) {
+  var rng = random.new(seed), van = tail_heavy_van
+  if rng.chance(0.5) { van.pitch_inertia_kg_m2 = none }
+  fridge = Instrument { ..scope, name: "Fridge", mass_kg: 30, behind_front_axle_mm: 4000.0 }
+  study = Study { ..one_route([scope, fridge], [crater]), van }
+  fits = study.instruments.map(instrument => Fit { instrument, mount: cup })
+  loading = draw_loading(edit rng, "Drawn", study.instruments)
+  (loaded_van, aboard) = reference.as_entered(van, fits, loading)
+  entered = Study { ..one_route(aboard.map(fit => fit.instrument), [crater]), van: loaded_van }
+  rig = Rig { study, fits, cargo: :installed, step: 1000, loading }
+  plain = Rig { study: entered, fits: aboard, cargo: :installed, step: 1000 }
+
+  // The crater takes the wheels to both of their stops.
+  expect rig.drive(crater, 30).peaks == plain.drive(crater, 30).peaks
+  expect rig.arriving(rig.cross(crater, 30)).drive(gentle, 20).peaks
+    == plain.arriving(plain.cross(crater, 30)).drive(gentle, 20).peaks
 }

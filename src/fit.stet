@@ -1,9 +1,15 @@
 // An instrument on one kind of mount, and the limits that the pair has to keep.
 import ./catalog { Mount, Rand }
+import ./loading { Loading }
 import ./motion { Spring, gravity }
 import ./study { Instrument }
 
 pub data Fit { instrument: Instrument, mount: Mount }
+
+// Only its mass changes, so the limits that it has to keep are the same in every loading.
+pub fn Fit.loaded(self, loading: Loading) -> Fit {
+  Fit { instrument: loading.instrument(@instrument), mount: @mount }
+}
 
 // From the lightest instrument on the most mounts, to the heaviest on one.
 pub type ParkedKg = F64 where 0.0001 <= it <= 5000.0

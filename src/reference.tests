@@ -1,8 +1,9 @@
 // A second model of a drive, for the tests to compare with. It shares only each stretch's shape
 // with the real one. It uses absolute heights, real weights and Runge-Kutta steps.
 import ./fit { Fit, Peaks }
+import ./loading { Loading }
 import ./road { Road }
-import ./study { Axle, Kmh, Stretch, Van }
+import ./study { Axle, Kmh, Stretch, Van, VanKg }
 
 const g = 9.80665
 
@@ -112,6 +113,30 @@ fn Model.slope(self, front_at: F64, s: State) -> (State, List<Peaks>) {
 
 fn moved(from: State, slope: State, seconds: F64) -> State {
   List.filled_by(from.size, i => from[i] + slope[i] * seconds)
+}
+
+// The van and the fits that someone would enter for this loading, if there were no list of them.
+pub fn as_entered(van: Van, fits: [Fit], loading: Loading) -> (Van, List<Fit>) {
+  var aboard = copy fits
+  :listed(weighing) = loading else return (van, aboard)
+  for mass in weighing.instruments else [] {
+    for edit fit in aboard {
+      if fit.instrument.name == mass.name { fit.instrument.mass_kg = mass.mass_kg }
+    }
+  }
+
+  var loaded = van
+  if weighing.pitch_inertia_kg_m2 is some(inertia) { loaded.pitch_inertia_kg_m2 = inertia }
+  reweigh(edit loaded.front, weighing.front_load_kg)
+  reweigh(edit loaded.rear, weighing.rear_load_kg)
+  (loaded, aboard)
+}
+
+fn reweigh(edit axle: Axle, load_kg: VanKg) {
+  lower_mm = (load_kg - axle.load_kg) * g / (2.0 * axle.spring_n_per_mm)
+  axle.load_kg = load_kg
+  axle.bump_mm -= lower_mm
+  axle.droop_mm += lower_mm
 }
 
 pub fn peaks(van: Van, stretch: Stretch, kmh: Kmh, fits: [Fit]) -> List<Peaks> {

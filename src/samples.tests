@@ -3,9 +3,10 @@ import random
 import ./catalog { Mount }
 import ./course { Course, Trail }
 import ./fit { Fit, Peaks }
+import ./loading { InstrumentMass, Loading, Weighing }
 import ./road { Road }
 import ./study {
-  Axle, Instrument, Kilograms, Kmh, Meters, Potholes, Ripples, Route, Stretch, Study, Van,
+  Axle, Instrument, Kilograms, Kmh, Meters, Name, Potholes, Ripples, Route, Stretch, Study, Van,
 }
 
 const axle = Axle {
@@ -123,3 +124,29 @@ pub fn draw_short_stretches(edit rng: random.Rng, count: Size, most_kmh: Kmh) ->
 // but not two in a row.
 pub const swell = stretch(1, 5, Ripples { spacing_mm: 1000, depth_mm: 60.0 })
 pub const tight_cup = Mount { ..cup, name: "Tight", travel_mm: 7.6, price_rand: 1 }
+
+// A loading that changes only the masses of the instruments that are named.
+pub fn with_masses(name: Name, van: Van, masses: [InstrumentMass]) -> Loading {
+  :listed(Weighing {
+    name,
+    front_load_kg: van.front.load_kg,
+    rear_load_kg: van.rear.load_kg,
+    instruments: copy masses,
+  })
+}
+
+// Draws a loading of the tail-heavy van, which may leave it little bump at the rear.
+pub fn draw_loading(edit rng: random.Rng, name: Name, instruments: [Instrument]) -> Loading {
+  masses = instruments.filter(_ => rng.chance(0.5)).map(instrument => InstrumentMass {
+    name: instrument.name,
+    mass_kg: Kilograms.units(instrument.mass_kg.units * rng.between(80, 125) / 100),
+  })
+
+  :listed(Weighing {
+    name,
+    front_load_kg: F64(rng.between(1400, 1800)),
+    rear_load_kg: F64(rng.between(1600, 2800)),
+    pitch_inertia_kg_m2: if rng.chance(0.5) { F64(rng.between(6000, 9000)) } else { none },
+    instruments: if masses.is_empty() { none } else { masses },
+  })
+}

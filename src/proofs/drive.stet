@@ -4,7 +4,8 @@ part of drive
 proof fn peaks_are_the_worst(rig: Rig, stretch: Stretch, kmh: Kmh, at: Size, count: Size) {
   require at < rig.fits.size, Drive(rig, stretch, kmh) returns _
 
-  spec peaks = Drive(rig, stretch, kmh).after(count).riders.peaks(at, rig.fits[at])
+  spec peaks =
+    Drive(rig, stretch, kmh).after(count).riders.peaks(at, rig.fits[at].loaded(rig.loading))
   claim rig.is_worst(peaks, stretch, kmh, at, count)
 
   reading = rig.reading(stretch, kmh, at, count)
@@ -13,7 +14,7 @@ proof fn peaks_are_the_worst(rig: Rig, stretch: Stretch, kmh: Kmh, at: Size, cou
   } else {
     peaks_are_the_worst(rig, stretch, kmh, at, count - 1)
     before = Drive(rig, stretch, kmh).after(count - 1)
-    earlier = before.riders.peaks(at, rig.fits[at])
+    earlier = before.riders.peaks(at, rig.fits[at].loaded(rig.loading))
 
     // A van that has settled only repeats its last reading, which the peaks already cover.
     if before.has_settled {
