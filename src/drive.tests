@@ -118,7 +118,8 @@ test "an alternative's peaks don't depend on what rides with it" {
   }
 }
 
-test "no van or mount blows up at its longest step" (study: Study, mount: Mount) {
+test "no van or mount blows up at its longest step" (generated: Study, mount: Mount) {
+  study = samples.as_read(generated)
   step = timestep.choose(study, [mount], none) catch _ { return }
 
   // The drive is cut short, since a whole one could take millions of steps.

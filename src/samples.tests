@@ -150,3 +150,12 @@ pub fn draw_loading(edit rng: random.Rng, name: Name, instruments: [Instrument])
     instruments: if masses.is_empty() { none } else { masses },
   })
 }
+
+// A generated study, with "As weighed" first and without the loadings that a file is refused for.
+pub fn as_read(study: Study) -> Study {
+  accepted = study.loadings.filter(loading => {
+    loading is :listed(weighing) and weighing.problem(study.van, study.instruments) is none
+  })
+
+  Study { ..study, loadings: [Loading.as_weighed] + accepted }
+}

@@ -127,6 +127,14 @@ pub data Study {
   loadings: Loadings = [:as_weighed],
 } where leaves_a_body(van, instruments)
 
+// Whether the file has a list of loadings. If it doesn't, none is ever mentioned.
+pub fn Study.lists_loadings(self) -> Bool { @loadings.size > 1 }
+
+// What follows a remark that's about the loading with this name.
+pub fn Study.tag(self, loading: Name) -> Text {
+  if @lists_loadings() { " ({loading})" } else { "" }
+}
+
 // Those of every route, in order.
 pub fn Study.stretches(self) -> List<Stretch> { @routes.flat_map(route => route.stretches) }
 

@@ -1,9 +1,10 @@
 // Decides how long a time step may be: at most a twentieth of the quickest cycle of any mount, of
-// the van and of any road.
+// the van and of any road, in every loading.
 import math { tau }
 import ./catalog { Mount }
 import ./chassis { Attachment, Chassis }
 import ./fit { Fit }
+import ./loading { Loading }
 import ./motion { Spring, stop_stiffening }
 import ./study { Instrument, Route, Stretch, Study }
 
@@ -26,8 +27,12 @@ pub spec fn resolves(step: Int, instrument: Instrument, mount: Mount) -> Bool {
 }
 
 pub spec fn resolves_all(step: Int, study: Study, catalog: [Mount]) -> Bool {
+  every loading in study.loadings { resolves_mounts(step, study, loading, catalog) }
+}
+
+spec fn resolves_mounts(step: Int, study: Study, loading: Loading, catalog: [Mount]) -> Bool {
   every instrument in study.instruments {
-    every mount in catalog { resolves(step, instrument, mount) }
+    every mount in catalog { resolves(step, loading.instrument(instrument), mount) }
   }
 }
 
@@ -48,34 +53,49 @@ spec fn resolves_roads(step: Int, study: Study) -> Bool {
 // Whether 20 steps fit in one cycle at this rate, which is in radians a second.
 spec fn resolves_rate(step: Micros, rate: F64) -> Bool { F64(step) <= tau / rate / 20.0 * 1e6 }
 
+spec fn resolves_van(step: Micros, study: Study, catalog: [Mount]) -> Bool {
+  every loading in study.loadings { resolves_rate(step, van_rate(study, loading, catalog)) }
+}
+
 // Whether the van is no quicker than this, whichever mount each instrument has.
-spec fn bounds_van(rate: F64, study: Study, catalog: [Mount]) -> Bool {
+spec fn bounds_van(rate: F64, study: Study, loading: Loading, catalog: [Mount]) -> Bool {
   opaque
 
-  chassis = Chassis(study)
+  chassis = Chassis(study, loading)
   every attachments: [Attachment] {
-    if are_on_offer(attachments, study, catalog) { chassis.is_no_quicker_than(rate, attachments) }
+    if are_on_offer(attachments, study, loading, catalog) {
+      chassis.is_no_quicker_than(rate, attachments)
+    }
   }
 }
 
-spec fn are_on_offer(attachments: [Attachment], study: Study, catalog: [Mount]) -> Bool {
+spec fn are_on_offer(
+  attachments: [Attachment],
+  study: Study,
+  loading: Loading,
+  catalog: [Mount],
+) -> Bool {
   attachments.size == study.instruments.size and every at, instrument in study.instruments {
-    identical(attachments[at].lever, Chassis(study).lever(instrument.behind_front_axle_mm))
+    identical(attachments[at].lever, Chassis(study, loading).lever(instrument.behind_front_axle_mm))
       and any mount in catalog {
-        identical(attachments[at].spring, Fit { instrument, mount }.spring())
+        identical(attachments[at].spring, Fit { instrument, mount }.loaded(loading).spring())
       }
   }
 }
 
 pub spec fn is_fine_enough(step: Micros, study: Study, catalog: [Mount]) -> Bool {
-  resolves_all(step, study, catalog) and resolves_roads(step, study) and any rate: F64 {
-    bounds_van(rate, study, catalog) and resolves_rate(step, rate)
-  }
+  resolves_all(step, study, catalog)
+    and resolves_roads(step, study)
+    and every loading in study.loadings {
+      any rate: F64 {
+        bounds_van(rate, study, loading, catalog) and resolves_rate(step, rate)
+      }
+    }
 }
 
 // Returns the step that was asked for, or with none the longest that's allowed.
 pub fn choose(study: Study, catalog: [Mount], asked: Micros?) -> Micros {
-  // **A step that's too coarse for any mount, under any instrument, is refused.**
+  // **A step that's too coarse for any mount, under any instrument in any loading, is refused.**
   claim if succeeds { resolves_all(result, study, catalog) }
 
   // **So is one that's too coarse for the van or for a road, and no other is.**
@@ -83,7 +103,7 @@ pub fn choose(study: Study, catalog: [Mount], asked: Micros?) -> Micros {
   claim succeeds
     == (resolves_all(asked else 1, study, catalog)
       and resolves_roads(asked else 1, study)
-      and resolves_rate(asked else 1, van_rate(study, catalog)))
+      and resolves_van(asked else 1, study, catalog))
 
   // A step that's asked for is never swapped for another, and is refused only if it's over the
   // limit.
@@ -98,18 +118,22 @@ pub fn choose(study: Study, catalog: [Mount], asked: Micros?) -> Micros {
 }
 
 pub fn tightest_limit(study: Study, catalog: [Mount]) -> Limit {
-  claim every instrument in study.instruments {
-    every mount in catalog { result.micros <= longest_for_mount(instrument, mount) }
+  claim every loading in study.loadings {
+    every instrument in study.instruments {
+      every mount in catalog {
+        result.micros <= longest_for_mount(loading.instrument(instrument), mount)
+      }
+    }
   }
 
   claim every step: Micros {
     (step <= result.micros)
       == (resolves_all(step, study, catalog)
         and resolves_roads(step, study)
-        and resolves_rate(step, van_rate(study, catalog)))
+        and resolves_van(step, study, catalog))
   }
 
-  var tightest = Limit { micros: longest_for_van(study, catalog), cause: "the van's suspension" }
+  var tightest = limit_for_van(study, catalog)
   spec for_van = tightest.micros
   for route in study.routes {
     // Neither loop turns down a step that keeps all the limits.
@@ -121,12 +145,12 @@ pub fn tightest_limit(study: Study, catalog: [Mount]) -> Limit {
   }
 
   spec for_roads = tightest.micros
-  for instrument in study.instruments {
+  for loading in study.loadings {
     invariant every step: Micros {
       if step <= for_roads and resolves_all(step, study, catalog) { step <= tightest.micros }
     }
 
-    tightest.tighten_for(instrument, catalog)
+    tightest.tighten_for_loading(study, loading, catalog)
   }
 
   tightest
@@ -145,7 +169,24 @@ fn Limit.tighten_for_route(edit self, route: Route) {
   }
 }
 
-fn Limit.tighten_for(edit self, instrument: Instrument, catalog: [Mount]) {
+fn Limit.tighten_for_loading(edit self, study: Study, loading: Loading, catalog: [Mount]) {
+  claim @micros <= old @micros
+  claim every step: Micros {
+    (step <= @micros) == (step <= old @micros and resolves_mounts(step, study, loading, catalog))
+  }
+
+  claim every instrument in study.instruments {
+    every mount in catalog {
+      @micros <= longest_for_mount(loading.instrument(instrument), mount)
+    }
+  }
+
+  for instrument in study.instruments {
+    @tighten_for(loading.instrument(instrument), catalog, study.tag(loading.name()))
+  }
+}
+
+fn Limit.tighten_for(edit self, instrument: Instrument, catalog: [Mount], tag: Str) {
   claim @micros <= old @micros
   claim every step: Micros {
     (step <= @micros)
@@ -157,7 +198,7 @@ fn Limit.tighten_for(edit self, instrument: Instrument, catalog: [Mount]) {
   for mount in catalog {
     micros = longest_for_mount(instrument, mount)
     if micros < @micros {
-      self = Limit { micros, cause: "mount {mount.name} under {instrument.name}" }
+      self = Limit { micros, cause: "mount {mount.name} under {instrument.name}{tag}" }
     }
   }
 }
@@ -174,12 +215,25 @@ fn longest_for_mount(instrument: Instrument, mount: Mount) -> Int {
   ).isqrt()
 }
 
-fn longest_for_van(study: Study, catalog: [Mount]) -> Int {
+fn limit_for_van(study: Study, catalog: [Mount]) -> Limit {
   claim every step: Micros {
-    (step <= result) == resolves_rate(step, van_rate(study, catalog))
+    (step <= result.micros) == resolves_van(step, study, catalog)
   }
 
-  cycle = tau / van_rate(study, catalog)
+  quickest = study.loadings.min_by(loading => longest_for_van(study, loading, catalog))
+    else panic("a study has a loading")
+  Limit {
+    micros: longest_for_van(study, quickest, catalog),
+    cause: "the van's suspension{study.tag(quickest.name())}",
+  }
+}
+
+fn longest_for_van(study: Study, loading: Loading, catalog: [Mount]) -> Int {
+  claim every step: Micros {
+    (step <= result) == resolves_rate(step, van_rate(study, loading, catalog))
+  }
+
+  cycle = tau / van_rate(study, loading, catalog)
   round_down(cycle / F64(steps_per_cycle) * 1e6)
 }
 
@@ -191,19 +245,19 @@ fn round_down(micros: F64) -> Int {
 
 // The mounts push on the floor too, so this takes the stiffest and the most damped under each
 // instrument.
-fn van_rate(study: Study, catalog: [Mount]) -> F64 {
-  claim bounds_van(result, study, catalog)
+fn van_rate(study: Study, loading: Loading, catalog: [Mount]) -> F64 {
+  claim bounds_van(result, study, loading, catalog)
 
-  van = Chassis(study)
+  van = Chassis(study, loading)
   attachments = study.instruments.map(instrument => {
     Attachment {
       lever: van.lever(instrument.behind_front_axle_mm),
-      spring: hardest_spring(instrument, catalog),
+      spring: hardest_spring(loading.instrument(instrument), catalog),
     }
   })
 
   prove every offered: [Attachment] {
-    if are_on_offer(offered, study, catalog) { chassis.are_softer(offered, attachments) }
+    if are_on_offer(offered, study, loading, catalog) { chassis.are_softer(offered, attachments) }
   }
 
   van.quickest_rate(attachments)

@@ -1,4 +1,7 @@
-import ./samples { cup, one_route, scope, stretch }
+import random
+import ./loading { InstrumentMass }
+import ./reference
+import ./samples { cup, draw_loading, one_route, scope, stretch, tail_heavy_van, with_masses }
 import ./study { Potholes, Ripples, Van }
 
 const block = Mount { ..cup, name: "Block", stiffness_n_per_mm: 250 }
@@ -28,6 +31,33 @@ test "so can a short ripple or pothole on a fast road" {
   fast = one_route([scope], [stretch(100), stretch(100, 72, ripples, potholes)])
   expect tightest_limit(fast, [cup])
     == Limit { micros: 500, cause: "Loop, Test at its posted limit" }
+}
+
+test "so can a loading, even one that no route uses" {
+  var study = smooth
+  study.routes[0].loadings = ["As weighed"]
+  lighter = [InstrumentMass { name: "Scope", mass_kg: 2.5 }]
+  for name in ["Empty", "Later"] { study.loadings.push(with_masses(name, study.van, lighter)) }
+  expect tightest_limit(study, [block])
+    == Limit { micros: 157, cause: "mount Block under Scope (Empty)" }
+}
+
+test "the longest step is the least that any loading would get by itself" (seed: u32) {
+  var rng = random.new(seed), study = Study { ..smooth, van: tail_heavy_van }
+  for name in ["A", "B"] {
+    study.loadings.push(draw_loading(edit rng, name, study.instruments))
+  }
+
+  catalog = [if rng.chance(0.5) { cup } else { block }]
+  fits = study.instruments.map(instrument => Fit { instrument, mount: cup })
+  limits = study.loadings.map(loading => {
+    (van, aboard) = reference.as_entered(study.van, fits, loading)
+    alone = Study { ..smooth, van, instruments: aboard.map(fit => fit.instrument) }
+    limit = tightest_limit(alone, catalog)
+    Limit { ..limit, cause: "{limit.cause} ({loading.name()})" }
+  })
+
+  expect tightest_limit(study, catalog) == limits.min_by(limit => limit.micros)
 }
 
 test "a mount that's too stiff for any step is refused" {
@@ -100,9 +130,10 @@ fn quickest_mode(study: Study, mount: Mount, are_instruments_held: Bool) -> F64 
 data Part { per_kg: F64, lever: F64, to_floor: F64, to_road: F64 }
 
 test "20 steps fit in the van's quickest cycle, and 14 in the whole model's" (
-  study: Study,
+  generated: Study,
   mount: Mount,
 ) {
+  study = samples.as_read(generated)
   step = choose(study, [cup, mount], none) catch _ { return }
   seconds = F64(step) / 1e6
   expect 20.0 * seconds <= tau / quickest_mode(study, mount, are_instruments_held: true)
