@@ -1,57 +1,72 @@
 // The ways to equip the van. A combination has one fit for each instrument, in the study's order.
 import ./catalog { Mount }
 import ./fit { Fit }
+import ./loading { Loading }
 import ./study { Instrument }
 
 // Up to this many combinations are all tried.
 pub const most_to_try = 1000
 
-// **Each instrument gets one kind of mount from the catalog, which bears it when parked.**
-pub spec fn equips(fits: [Fit], instruments: [Instrument], catalog: [Mount]) -> Bool {
+// **Each instrument gets one kind of mount from the catalog, which bears it when parked, in every
+// loading.**
+pub spec fn equips(
+  fits: [Fit],
+  instruments: [Instrument],
+  catalog: [Mount],
+  loadings: [Loading],
+) -> Bool {
   fits.size == instruments.size
-    and every at, fit in fits { fit.is_candidate(instruments[at], catalog) }
+    and every at, fit in fits { fit.is_candidate(instruments[at], catalog, loadings) }
 }
 
-spec fn count_candidates(instrument: Instrument, catalog: [Mount]) -> Int {
-  catalog.count(mount => Fit { instrument, mount }.can_park())
+spec fn count_candidates(instrument: Instrument, catalog: [Mount], loadings: [Loading]) -> Int {
+  catalog.count(mount => Fit { instrument, mount }.can_always_park(loadings))
 }
 
 // How many combinations there are.
-pub spec fn count(instruments: [Instrument], catalog: [Mount]) -> Int {
+pub spec fn count(instruments: [Instrument], catalog: [Mount], loadings: [Loading]) -> Int {
   claim result >= 0
 
   last = instruments.last() else return 1
-  count(instruments[..instruments.size - 1], catalog) * count_candidates(last, catalog)
+  count(instruments[..instruments.size - 1], catalog, loadings)
+    * count_candidates(last, catalog, loadings)
 }
 
 pub spec fn lists(found: [List<Fit>], fits: [Fit]) -> Bool {
   any each in found { identical(each[..], fits) }
 }
 
-// The instrument on each mount that bears it when parked.
-pub fn candidates(instrument: Instrument, catalog: [Mount]) -> List<Fit> {
-  claim every fit in result { fit.is_candidate(instrument, catalog) }
+// The instrument on each mount that bears it when parked, in every loading.
+pub fn candidates(instrument: Instrument, catalog: [Mount], loadings: [Loading]) -> List<Fit> {
+  claim every fit in result { fit.is_candidate(instrument, catalog, loadings) }
   claim every fit: Fit {
-    if fit.is_candidate(instrument, catalog) {
+    if fit.is_candidate(instrument, catalog, loadings) {
       any each in result { identical(each, fit) }
     }
   }
 
-  claim result.size == count_candidates(instrument, catalog)
+  claim result.size == count_candidates(instrument, catalog, loadings)
 
-  catalog.map(mount => Fit { instrument, mount }).filter(fit => fit.parked_harm() is none)
+  catalog
+    .map(mount => Fit { instrument, mount })
+    .filter(fit => fit.first_parked_harm(loadings) is none)
 }
 
 // If just one instrument has a choice, then changing one mount at a time tries them all anyway.
-pub fn can_try_all(instruments: [Instrument], catalog: [Mount], most: Size) -> Bool {
-  claim if count(instruments, catalog) <= most { result }
+pub fn can_try_all(
+  instruments: [Instrument],
+  catalog: [Mount],
+  loadings: [Loading],
+  most: Size,
+) -> Bool {
+  claim if count(instruments, catalog, loadings) <= most { result }
 
-  choices = instruments.map(instrument => candidates(instrument, catalog).size)
+  choices = instruments.map(instrument => candidates(instrument, catalog, loadings).size)
   var product = 1
 
   // The full count could overflow, and an instrument with no mounts can still bring it to 0.
   for at, mounts in choices {
-    invariant product == min(count(instruments[..at], catalog), most + 1)
+    invariant product == min(count(instruments[..at], catalog, loadings), most + 1)
 
     product = min(product * mounts, most + 1)
   }
@@ -59,27 +74,30 @@ pub fn can_try_all(instruments: [Instrument], catalog: [Mount], most: Size) -> B
   product <= most or choices.count(mounts => mounts > 1) <= 1
 }
 
-pub fn all(instruments: [Instrument], catalog: [Mount]) -> List<List<Fit>> {
-  claim every fits in result { equips(fits, instruments, catalog) }
+pub fn all(instruments: [Instrument], catalog: [Mount], loadings: [Loading]) -> List<List<Fit>> {
+  claim every fits in result { equips(fits, instruments, catalog, loadings) }
   claim every fits: [Fit] {
-    if equips(fits, instruments, catalog) { lists(result, fits) }
+    if equips(fits, instruments, catalog, loadings) { lists(result, fits) }
   }
 
   // Without this, the other instruments' combinations would be listed, and there may be billions.
-  if instruments.any(instrument => candidates(instrument, catalog).is_empty()) { return [] }
+  if instruments.any(instrument => candidates(instrument, catalog, loadings).is_empty()) {
+    return []
+  }
+
   last = instruments.last() else return [[]]
-  own = candidates(last, catalog)
-  earlier = all(instruments[..instruments.size - 1], catalog)
+  own = candidates(last, catalog, loadings)
+  earlier = all(instruments[..instruments.size - 1], catalog, loadings)
   found = earlier.flat_map(others => own.map(fit => others + [fit]))
   prove every others in earlier {
     every fit in own { lists(found, others + [fit]) }
   }
 
   prove every fits: [Fit] {
-    if equips(fits, instruments, catalog) { lists(found, fits) }
+    if equips(fits, instruments, catalog, loadings) { lists(found, fits) }
   } by {
     spec others = fits[..fits.size - 1]
-    prove equips(others, instruments[..instruments.size - 1], catalog)
+    prove equips(others, instruments[..instruments.size - 1], catalog, loadings)
   }
 
   found
@@ -95,29 +113,36 @@ spec fn differs_only_at(other: [Fit], fits: [Fit], changed: Int) -> Bool {
 }
 
 // The combination itself, and each that differs from it in one instrument's mount.
-pub fn neighbors(fits: [Fit], instruments: [Instrument], catalog: [Mount]) -> List<List<Fit>> {
-  proved require equips(fits, instruments, catalog)
-  claim every each in result { equips(each, instruments, catalog) }
+pub fn neighbors(
+  fits: [Fit],
+  instruments: [Instrument],
+  catalog: [Mount],
+  loadings: [Loading],
+) -> List<List<Fit>> {
+  proved require equips(fits, instruments, catalog, loadings)
+  claim every each in result { equips(each, instruments, catalog, loadings) }
   claim every other: [Fit] {
-    if equips(other, instruments, catalog) and is_neighbor(other, fits) { lists(result, other) }
+    if equips(other, instruments, catalog, loadings) and is_neighbor(other, fits) {
+      lists(result, other)
+    }
   }
 
   var found: List<List<Fit>> = [copy fits]
   for at, instrument in instruments {
-    invariant every each in found { equips(each, instruments, catalog) }
+    invariant every each in found { equips(each, instruments, catalog, loadings) }
     invariant lists(found, fits)
     invariant every other: [Fit] {
       every changed in 0..at {
-        if equips(other, instruments, catalog) and differs_only_at(other, fits, changed) {
+        if equips(other, instruments, catalog, loadings) and differs_only_at(other, fits, changed) {
           lists(found, other)
         }
       }
     }
 
-    others = candidates(instrument, catalog).filter(other => other != fits[at])
+    others = candidates(instrument, catalog, loadings).filter(other => other != fits[at])
     changes = others.map(other => with_fit(fits, at, other))
     prove every other: [Fit] {
-      if equips(other, instruments, catalog) and differs_only_at(other, fits, at) {
+      if equips(other, instruments, catalog, loadings) and differs_only_at(other, fits, at) {
         identical(other, fits) or lists(changes, other)
       }
     } by {

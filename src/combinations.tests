@@ -1,31 +1,45 @@
-import ./samples { cup, scope }
+import ./loading { InstrumentMass }
+import ./samples { cup, even_van, scope, with_masses }
 
 // Too heavy for a cup.
 const anvil = Instrument { ..scope, name: "Anvil", mass_kg: 100 }
 const strong = Mount { ..cup, name: "Strong", stiffness_n_per_mm: 40, rating_kg: 30 }
+const weighed: List<Loading> = [:as_weighed]
 
 test "a combination has only mounts that can stand parked" {
-  names = all([scope, anvil], [cup, strong]).map(fits => fits.map(fit => fit.mount.name).join(" "))
+  names = all([scope, anvil], [cup, strong], weighed)
+    .map(fits => fits.map(fit => fit.mount.name).join(" "))
   expect names == ["Cup Strong", "Strong Strong"]
 }
 
 test "1,000 combinations are few enough to try, and 1,001 aren't" {
   weak = Mount { ..cup, rating_kg: 1 }
-  expect can_try_all([scope, scope, scope], List.filled(10, cup) + [weak], most_to_try)
+  expect can_try_all([scope, scope, scope], List.filled(10, cup) + [weak], weighed, most_to_try)
   expect not can_try_all(
     [scope, anvil],
     List.filled(7, strong) + List.filled(136, cup),
+    weighed,
     most_to_try,
   )
 }
 
 test "any number are tried if just one instrument has a choice" {
-  expect can_try_all([scope, anvil], List.filled(1001, cup) + [strong], most_to_try)
+  expect can_try_all([scope, anvil], List.filled(1001, cup) + [strong], weighed, most_to_try)
 }
 
 test "there are none if one instrument has no mount, however many the others have" {
   (crowd, catalog) = (List.filled(30, scope), List.filled(60, cup))
-  expect not can_try_all(crowd, catalog, most_to_try)
-  expect can_try_all(crowd + [anvil], catalog, most_to_try)
-  expect all(crowd + [anvil], catalog).is_empty()
+  expect not can_try_all(crowd, catalog, weighed, most_to_try)
+  expect can_try_all(crowd + [anvil], catalog, weighed, most_to_try)
+  expect all(crowd + [anvil], catalog, weighed).is_empty()
+}
+
+test "a mount only counts if it can stand parked in every loading" {
+  // At 30 kg the scope sags onto a cup's stops, and at 40 kg it's over the rating too.
+  masses = [InstrumentMass { name: "Scope", mass_kg: each(30, 40) }]
+  loadings = weighed + [with_masses("Stocked", even_van, masses)]
+  expect all([scope], [cup, strong], loadings) == [[Fit { instrument: scope, mount: strong }]]
+  catalog = List.filled(10, strong) + [cup]
+  expect can_try_all([scope, scope, scope], catalog, loadings, most_to_try)
+  expect not can_try_all([scope, scope, scope], catalog, weighed, most_to_try)
 }

@@ -2,7 +2,7 @@
 import ./catalog { Mount, Rand }
 import ./loading { Loading }
 import ./motion { Spring, gravity }
-import ./study { Instrument }
+import ./study { Instrument, Name }
 
 pub data Fit { instrument: Instrument, mount: Mount }
 
@@ -120,9 +120,29 @@ pub spec fn Fit.can_park(self) -> Bool {
     and @sag_mm() < @mount.travel_mm
 }
 
-pub spec fn Fit.is_candidate(self, instrument: Instrument, catalog: [Mount]) -> Bool {
+pub spec fn Fit.can_always_park(self, loadings: [Loading]) -> Bool {
+  every loading in loadings { @loaded(loading).can_park() }
+}
+
+// The first of the loadings that rules the fit out before the van has moved, and how.
+pub fn Fit.first_parked_harm(self, loadings: [Loading]) -> (Name, Harm)? {
+  claim (result is none) == @can_always_park(loadings)
+
+  for loading in loadings {
+    if @loaded(loading).parked_harm() is some(harm) { return (loading.name(), harm) }
+  }
+
+  none
+}
+
+pub spec fn Fit.is_candidate(
+  self,
+  instrument: Instrument,
+  catalog: [Mount],
+  loadings: [Loading],
+) -> Bool {
   identical(@instrument, instrument)
-    and @can_park()
+    and @can_always_park(loadings)
     and any mount in catalog { identical(mount, @mount) }
 }
 

@@ -6,6 +6,7 @@ import ./combinations
 import ./drive { Rig }
 import ./fit { Fit }
 import ./journey
+import ./loading { Loading }
 import ./plan { NoPlan }
 import ./report
 import ./study { Instrument, Study }
@@ -18,12 +19,13 @@ spec fn can_be_suited(at: Size, study: Study, catalog: [Mount], step: Micros) ->
   opaque
 
   any fits: [Fit] {
-    combinations.equips(fits, study.instruments, catalog) and suits(fits, at, study, step)
+    combinations.equips(fits, study.instruments, catalog, study.loadings)
+      and suits(fits, at, study, step)
   }
 }
 
-spec fn can_be_parked(instrument: Instrument, catalog: [Mount]) -> Bool {
-  any mount in catalog { Fit { instrument, mount }.can_park() }
+spec fn can_be_parked(instrument: Instrument, catalog: [Mount], loadings: [Loading]) -> Bool {
+  any mount in catalog { Fit { instrument, mount }.can_always_park(loadings) }
 }
 
 // Whether a refusal should say that no mount suits the instrument at this position.
@@ -36,10 +38,10 @@ spec fn is_ruled_out(
 ) -> Bool {
   require at < study.instruments.size
 
-  if every instrument in study.instruments { can_be_parked(instrument, catalog) } {
+  if every instrument in study.instruments { can_be_parked(instrument, catalog, study.loadings) } {
     tried_all and not can_be_suited(at, study, catalog, step)
   } else {
-    not can_be_parked(study.instruments[at], catalog)
+    not can_be_parked(study.instruments[at], catalog, study.loadings)
   }
 }
 
@@ -67,7 +69,7 @@ pub fn explain(study: Study, catalog: [Mount], step: Micros, refusal: NoPlan) ->
   }
 
   // If an instrument can't even stand parked, there's no van to drive.
-  too_heavy = unsuited_when_parked(study.instruments, catalog)
+  too_heavy = unsuited_when_parked(study, catalog)
   if not too_heavy.is_empty() { return too_heavy }
 
   tryout = Tryout { study, step, screening: refusal.screening }
@@ -104,24 +106,26 @@ fn blocked_by_join(tryout: Tryout, tried: [List<Fit>]) -> List<Text>? {
   })
 }
 
-fn unsuited_when_parked(instruments: [Instrument], catalog: [Mount]) -> List<Text> {
-  claim result.is_empty() == every instrument in instruments { can_be_parked(instrument, catalog) }
-  claim every instrument in instruments {
-    can_be_parked(instrument, catalog) or any line in result { rules_out(line, instrument) }
+fn unsuited_when_parked(study: Study, catalog: [Mount]) -> List<Text> {
+  claim result.is_empty()
+    == every instrument in study.instruments { can_be_parked(instrument, catalog, study.loadings) }
+  claim every instrument in study.instruments {
+    can_be_parked(instrument, catalog, study.loadings)
+      or any line in result { rules_out(line, instrument) }
   }
 
   claim every line in result {
     if is_verdict(line) {
-      any instrument in instruments {
-        rules_out(line, instrument) and not can_be_parked(instrument, catalog)
+      any instrument in study.instruments {
+        rules_out(line, instrument) and not can_be_parked(instrument, catalog, study.loadings)
       }
     }
   }
 
   var lines = List<Text>()
-  for instrument in instruments {
-    if combinations.candidates(instrument, catalog).is_empty() {
-      lines.append(unsuited(instrument, catalog))
+  for instrument in study.instruments {
+    if combinations.candidates(instrument, catalog, study.loadings).is_empty() {
+      lines.append(unsuited(instrument, catalog, study))
     }
   }
 
@@ -144,29 +148,31 @@ fn unsuited_on_road(tryout: Tryout, catalog: [Mount], nearest: [Fit]) -> List<Te
     }
   }
 
-  all = combinations.all(tryout.study.instruments, catalog)
+  all = combinations.all(tryout.study.instruments, catalog, tryout.study.loadings)
   var lines = List<Text>()
   for at, instrument in tryout.study.instruments {
     is_suited = tryout.any_suits(all, at)
     prove is_suited == can_be_suited(at, tryout.study, catalog, tryout.step)
     if is_suited { continue }
-    lines.append(unsuited(instrument, catalog))
-    lines.append(parallel.map(combinations.candidates(instrument, catalog), fit => {
-      road_failure(tryout.rig(combinations.with_fit(nearest, at, fit)), at)
-    }))
+    lines.append(unsuited(instrument, catalog, tryout.study))
+    lines.append(
+      parallel.map(combinations.candidates(instrument, catalog, tryout.study.loadings), fit => {
+        road_failure(tryout.rig(combinations.with_fit(nearest, at, fit)), at)
+      })
+    )
   }
 
   lines
 }
 
 // A heading, and the mounts that fail before the van has moved.
-fn unsuited(instrument: Instrument, catalog: [Mount]) -> List<Text> {
+fn unsuited(instrument: Instrument, catalog: [Mount], study: Study) -> List<Text> {
   claim result.size > 0 and rules_out(result[0], instrument)
   claim every line in result { rules_out(line, instrument) or not is_verdict(line) }
 
   ["No mount suits {instrument.name}."] + catalog.filter_map(mount => {
-    harm = try Fit { instrument, mount }.parked_harm()
-    "  On {mount.name}, it {harm.words} even when parked."
+    (loading, harm) = try Fit { instrument, mount }.first_parked_harm(study.loadings)
+    "  On {mount.name}, it {harm.words} even when parked{study.tag(loading)}."
   })
 }
 

@@ -1,7 +1,8 @@
 import random
 import ./drive { Run }
 import ./exhaustive
-import ./samples { cup, draw_close_call, one_route, scope, stretch, swell, tight_cup }
+import ./loading { InstrumentMass }
+import ./samples { cup, draw_close_call, one_route, scope, stretch, swell, tight_cup, with_masses }
 import ./study { Kmh, Potholes, Ripples, Route, Stretch }
 
 // What's printed if there's no plan.
@@ -31,6 +32,27 @@ test "each mount gets its reason, and an instrument that has a mount isn't menti
     "  On Cup, {nowhere} it is shaken too hard (0.49 g).",
     "  On Slight, {nowhere} it overloads its mounts (3.7 kg).",
     "  On Shallow, {nowhere} it bottoms out (7.0 mm).",
+  ]
+}
+
+test "a mount that can't stand parked is named with the first loading in which it can't" {
+  var study = one_route([scope], [stretch(100)])
+  study.routes[0].loadings = ["As weighed"]
+  study.loadings.extend([
+    with_masses("Stocked", study.van, [InstrumentMass { name: "Scope", mass_kg: 30 }]),
+    with_masses("Crammed", study.van, [InstrumentMass { name: "Scope", mass_kg: 40 }]),
+  ])
+
+  catalog = [
+    cup,
+    Mount { ..cup, name: "Weak", rating_kg: 2 },
+    Mount { ..cup, name: "Deep", travel_mm: 50.0 },
+  ]
+  expect refusal(study, catalog, 1000) == [
+    "No mount suits Scope.",
+    "  On Cup, it bottoms out even when parked (Stocked).",
+    "  On Weak, it overloads its mounts even when parked (As weighed).",
+    "  On Deep, it overloads its mounts even when parked (Crammed).",
   ]
 }
 

@@ -52,7 +52,9 @@ pub fn make(
 ) -> Plan {
   proved require timestep.is_fine_enough(step, study, catalog)
   claim if succeeds { result.is_safe(study, step) }
-  claim if succeeds { equips(result.fits, study.instruments, catalog) }
+  claim if succeeds {
+    equips(result.fits, study.instruments, catalog, study.loadings)
+  }
 
   // **Each card has the fastest safe speeds, in its route's order, and says to avoid just the
   // slower ones that aren't safe.**
@@ -67,19 +69,21 @@ pub fn make(
   // A refusal only says that it tried everything if every combination leaves a stretch no speed.
   claim if fails NoPlan { tried_all: true, .. } {
     every fits: [Fit] {
-      if equips(fits, study.instruments, catalog) { is_unbeaten(none, study, step, fits) }
+      if equips(fits, study.instruments, catalog, study.loadings) {
+        is_unbeaten(none, study, step, fits)
+      }
     }
   }
 
   claim if fails NoPlan { tried_all: false, .. } {
-    combinations.count(study.instruments, catalog) > most_to_try
+    combinations.count(study.instruments, catalog, study.loadings) > most_to_try
   }
 
   // **With few enough combinations, no safe one is quicker than the plan, or as quick and cheaper,
   // and there's a plan if any is safe.**
-  claim if combinations.count(study.instruments, catalog) <= most_to_try {
+  claim if combinations.count(study.instruments, catalog, study.loadings) <= most_to_try {
     every fits: [Fit] {
-      if equips(fits, study.instruments, catalog) {
+      if equips(fits, study.instruments, catalog, study.loadings) {
         if succeeds {
           is_unbeaten(result.entry(), study, step, fits)
         } else {
@@ -92,28 +96,31 @@ pub fn make(
   // **A plan only says that it tried everything if no combination does better.**
   claim if succeeds and result.tried_all {
     every fits: [Fit] {
-      if equips(fits, study.instruments, catalog) { is_unbeaten(result.entry(), study, step, fits) }
+      if equips(fits, study.instruments, catalog, study.loadings) {
+        is_unbeaten(result.entry(), study, step, fits)
+      }
     }
   }
 
   claim if succeeds and not result.tried_all {
-    combinations.count(study.instruments, catalog) > most_to_try
+    combinations.count(study.instruments, catalog, study.loadings) > most_to_try
   }
 
   // **However many there are, changing one instrument's mount never does better.**
   claim if succeeds {
     every fits: [Fit] {
-      if equips(fits, study.instruments, catalog) and combinations.is_neighbor(fits, result.fits) {
+      if equips(fits, study.instruments, catalog, study.loadings)
+          and combinations.is_neighbor(fits, result.fits) {
         is_unbeaten(result.entry(), study, step, fits)
       }
     }
   }
 
   var screening = Screening(study, catalog, step)
-  can_try_all = combinations.can_try_all(study.instruments, catalog, most_to_try)
+  can_try_all = combinations.can_try_all(study.instruments, catalog, study.loadings, most_to_try)
   var best: Entry? = none, tried = List<List<Fit>>()
   if can_try_all {
-    tried = combinations.all(study.instruments, catalog)
+    tried = combinations.all(study.instruments, catalog, study.loadings)
     best = Tryout { study, step, screening }.best_of(tried)
   } else {
     // The screening doesn't see joins, so one may rule out all that's near its favorite.
@@ -121,7 +128,7 @@ pub fn make(
     for start in [favorite, screening.least_strained()].filter_map(fits => fits) {
       best = Tryout { study, step, screening }.best_near(start, catalog)
       if best is not none { break }
-      tried.append(combinations.neighbors(start, study.instruments, catalog))
+      tried.append(combinations.neighbors(start, study.instruments, catalog, study.loadings))
     }
   }
 

@@ -8,6 +8,7 @@ import ./catalog { Mount }
 import ./combinations
 import ./drive { Rig }
 import ./fit { Fit }
+import ./loading { Loading }
 import ./pace { Likely }
 import ./search { Choice, Offer, SpeedSet }
 import ./study { Instrument, Study }
@@ -16,7 +17,7 @@ import ./timestep { Micros }
 
 // Its peaks are private, so that none can be printed.
 pub type Screening {
-  pub readonly fits: List<Fit>,                  // those that can stand parked
+  pub readonly fits: List<Fit>,                  // those that can stand parked in every loading
   pub readonly by_instrument: List<List<Size>>,  // positions in `fits`
   trials: List<List<Trial>>,                     // for each route
 }
@@ -26,10 +27,11 @@ pub spec fn lists_candidates(
   by_instrument: [List<Size>],
   instruments: [Instrument],
   catalog: [Mount],
+  loadings: [Loading],
 ) -> Bool {
   by_instrument.size == instruments.size and every i, own in by_instrument {
     every at in own {
-      at < fits.size and fits[at].is_candidate(instruments[i], catalog)
+      at < fits.size and fits[at].is_candidate(instruments[i], catalog, loadings)
     }
   }
 }
@@ -42,11 +44,13 @@ pub spec fn is_choice(chosen: [Fit], fits: [Fit], by_instrument: [List<Size>]) -
 }
 
 pub fn Screening.new(study: Study, catalog: [Mount], step: Micros) -> Screening {
-  claim lists_candidates(result.fits, result.by_instrument, study.instruments, catalog)
+  claim lists_candidates(
+    result.fits, result.by_instrument, study.instruments, catalog, study.loadings,
+  )
 
   var fits = List<Fit>(), by_instrument = List<List<Size>>()
   for instrument in study.instruments {
-    own = combinations.candidates(instrument, catalog)
+    own = combinations.candidates(instrument, catalog, study.loadings)
     by_instrument.push(List.filled_by(own.size, at => fits.size + at))
     fits.append(own)
   }
