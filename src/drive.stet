@@ -6,7 +6,7 @@ import ./fit { Fit, Peaks, is_at_least }
 import ./loading { Loading }
 import ./riders { Riders }
 import ./road { Road }
-import ./study { Kmh, Stretch, Study }
+import ./study { Kmh, Name, Stretch, Study }
 import ./timestep { Micros }
 
 part proofs/drive
@@ -19,7 +19,7 @@ const run_out_seconds = 5.0
 const steps_per_look = 256
 
 // `peaks` has an entry for each Fit, in their order.
-pub data Run { kmh: Kmh, peaks: List<Peaks>, wheels_lift: Bool }
+pub data Run { kmh: Kmh, loading: Name, peaks: List<Peaks>, wheels_lift: Bool }
 
 // Whether the run did no harm to any of the fits that were on it.
 pub fn Run.is_safe(self, fits: [Fit]) -> Bool {
@@ -177,52 +177,90 @@ spec fn Rig.is_worst(
 }
 
 pub fn Rig.drive(self, stretch: Stretch, kmh: Kmh) -> Run {
-  claim result.kmh == kmh and result.peaks.size == @fits.size
+  claim result.kmh == kmh and result.loading == @loading.name() and result.peaks.size == @fits.size
 
   // **The peaks cover every time step, and each was really reached.**
   claim result.records(self, stretch, @steps(stretch, kmh))
   claim result.spares(@fits) == @is_harmless(stretch, kmh, :all)
 
-  @drive_until(stretch, kmh, none)
+  var attempt = Attempt(self, stretch, kmh)
+  attempt.go_on(attempt.steps)
+  attempt.run(self, stretch, kmh, :all)
 }
 
 // Peaks only grow, so this stops at the first harm that it sees, which is usually within the first
-// few bumps.
-pub fn Rig.is_safe(self, stretch: Stretch, kmh: Kmh, watch: Watch = :all) -> Bool {
+// few bumps. The rigs take turns, so that finding one's harm never waits for another's whole drive.
+pub fn are_safe(rigs: [Rig], stretch: Stretch, kmh: Kmh, watch: Watch = :all) -> Bool {
   // **Stopping early never changes the verdict.**
-  claim result == @is_harmless(stretch, kmh, watch)
+  claim result == every rig in rigs { rig.is_harmless(stretch, kmh, watch) }
 
-  not watch.sees_harm(@drive_until(stretch, kmh, watch), @fits)
+  var attempts = rigs.map(rig => Attempt(rig, stretch, kmh))
+  loop {
+    invariant attempts.size == rigs.size
+      and every at, rig in rigs { attempts[at].is_of(rig, stretch, kmh) }
+
+    for at, rig in rigs {
+      attempts[at].go_on(steps_per_look)
+      if watch.sees_harm(attempts[at].run(rig, stretch, kmh, watch), rig.fits) { return false }
+    }
+
+    if attempts.all(attempt => attempt.is_over()) { return true }
+  }
 }
 
-// Drives to the end, unless there's a watch and it sees harm.
-fn Rig.drive_until(self, stretch: Stretch, kmh: Kmh, watch: Watch?) -> Run {
-  claim result.kmh == kmh and result.peaks.size == @fits.size
-  claim if watch is none { result.records(self, stretch, @steps(stretch, kmh)) }
-  claim (watch else :all).finds_harm(result, @fits)
-    == not @is_harmless(stretch, kmh, watch else :all)
+// A drive that has taken `count` of its `steps`.
+type Attempt { drive: Drive, steps: Size, count: Size = 0 }
 
-  var drive = Drive(self, stretch, kmh), count: Size = 0
-  spec start = drive
-  steps = drive.count_steps() else panic("a stretch's length has a range")
-  while count < steps and not drive.has_settled {
-    invariant identical(drive, start.after(count))
+spec fn Attempt.is_of(self, rig: Rig, stretch: Stretch, kmh: Kmh) -> Bool {
+  Drive(rig, stretch, kmh) returns _
+    and identical(@drive, Drive(rig, stretch, kmh).after(@count))
+    and @count <= @steps
+    and @steps == rig.steps(stretch, kmh)
+}
 
-    count += 1
-    drive.step(count)
-    if count % steps_per_look == 0 and watch is some(watching) {
-      if watching.sees_harm(drive.run(), @fits) { break }
+fn Attempt.new(rig: Rig, stretch: Stretch, kmh: Kmh) -> Attempt {
+  claim result.is_of(rig, stretch, kmh) and result.count == 0
+
+  drive = Drive(rig, stretch, kmh)
+  Attempt { steps: drive.count_steps() else panic("a stretch's length has a range"), drive }
+}
+
+fn Attempt.is_over(self) -> Bool { @count >= @steps or @drive.has_settled }
+
+// Takes this many more time steps, or those that are left.
+fn Attempt.go_on(edit self, more: Size) {
+  claim @steps == old @steps and (@is_over() or @count == old @count + more)
+  claim every start: Drive {
+    if old @count <= @steps and identical(old @drive, start.after(old @count)) {
+      @count <= @steps and identical(@drive, start.after(@count))
     }
   }
 
-  spec covered = if drive.has_settled { steps } else { count }
-  proof settled_van_stays(start, count, covered)
-  run = drive.run()
-  prove every at in 0..@fits.size { @is_worst(run.peaks[at], stretch, kmh, at, covered) } by {
-    peaks_are_the_worst(self, stretch, kmh, at, covered)
+  last = min(@count + more, @steps)
+  while @count < last and not @drive.has_settled {
+    @count += 1
+    @drive.step(@count)
+  }
+}
+
+// What the drive has done so far.
+fn Attempt.run(self, rig: Rig, stretch: Stretch, kmh: Kmh, watch: Watch) -> Run {
+  proved require @is_of(rig, stretch, kmh)
+  claim result.kmh == kmh and result.loading == rig.loading.name()
+  claim result.peaks.size == rig.fits.size
+  claim if @is_over() { result.records(rig, stretch, rig.steps(stretch, kmh)) }
+  claim if @is_over() or watch.finds_harm(result, rig.fits) {
+    watch.finds_harm(result, rig.fits) == not rig.is_harmless(stretch, kmh, watch)
   }
 
-  proof peaks_settle_harm(self, stretch, run, covered, watch else :all)
+  spec covered = if @drive.has_settled { @steps } else { @count }
+  proof settled_van_stays(Drive(rig, stretch, kmh), @count, covered)
+  run = @drive.run(rig.loading.name())
+  prove every at in 0..rig.fits.size { rig.is_worst(run.peaks[at], stretch, kmh, at, covered) } by {
+    peaks_are_the_worst(rig, stretch, kmh, at, covered)
+  }
+
+  proof peaks_settle_harm(rig, stretch, run, covered, watch)
   run
 }
 
@@ -291,9 +329,9 @@ fn Drive.step(edit self, count: Size) {
   @has_settled = front_at >= @course.level_from and @chassis.is_still() and @riders.are_still()
 }
 
-fn Drive.run(self) -> Run {
+fn Drive.run(self, loading: Name) -> Run {
   peaks = List.filled_by(@fits.size, at => @riders.peaks(at, @fits[at]))
-  Run { kmh: @kmh, peaks, wheels_lift: @wheels_lift }
+  Run { kmh: @kmh, loading, peaks, wheels_lift: @wheels_lift }
 }
 
 fn Drive.count_steps(self) -> Size? {

@@ -143,9 +143,10 @@ test "stopping at the first harm gives the same verdict as driving to the end" (
   for fits in exhaustive.combinations(study.instruments, catalog).first_items(2) {
     rig = Rig { study, fits, cargo: :installed, step: exhaustive.step }
     for run in exhaustive.runs(study, fits, road) {
-      expect rig.is_safe(road, run.kmh) == run.is_safe(fits)
+      expect are_safe([rig], road, run.kmh) == run.is_safe(fits)
       last = fits.size - 1
-      expect rig.is_safe(road, run.kmh, :only(last)) == (fits[last].harm(run.peaks[last]) is none)
+      expect are_safe([rig], road, run.kmh, :only(last))
+        == (fits[last].harm(run.peaks[last]) is none)
     }
   }
 }
@@ -158,7 +159,24 @@ test "harm that comes late in a drive is seen, however slight" {
     Rig { study, fits: [roomy], cargo: :installed, step: 1000 }.drive(road, 30).peaks[0].shock_g
   (shock_limit_g, is_safe) = each((shock, true), (shock - 1e-9, false))
   fits = [Fit { ..roomy, instrument: Instrument { ..scope, shock_limit_g } }]
-  expect Rig { study, fits, cargo: :installed, step: 1000 }.is_safe(road, 30) == is_safe
+  expect are_safe([Rig { study, fits, cargo: :installed, step: 1000 }], road, 30) == is_safe
+}
+
+test "rigs are safe together just if each is, wherever the harmed one comes" {
+  road = Stretch { ..crater, length_m: 200 }
+  study = one_route([scope], [road])
+  roomy = [
+    Fit {
+      instrument: Instrument { ..scope, shock_limit_g: 50.0 },
+      mount: Mount { ..cup, rating_kg: 100, travel_mm: 200.0 },
+    },
+  ]
+
+  // With its longer steps, the spared rig's drive is over before the other meets the crater.
+  spared = Rig { study, fits: roomy, cargo: :installed, step: 1500 }
+  harmed = Rig { study, fits: [scope_on_cups], cargo: :installed, step: 500 }
+  expect are_safe([spared, spared], road, 30)
+  expect not are_safe([spared, harmed], road, 30) and not are_safe([harmed, spared], road, 30)
 }
 
 test "a drive lasts until 5 s after the rear axle has left the rough road" {

@@ -1,5 +1,5 @@
 // The speeds that a route's stretches get, when it's driven in one piece.
-import ./drive { Arrival, Rig }
+import ./drive { Arrival, Rig, are_safe }
 import ./study { Kmh, Route, Stretch }
 import ./survey { is_tried }
 
@@ -11,7 +11,8 @@ pub spec fn is_safe(kmh: Kmh, stretch: Stretch, rig: Rig) -> Bool {
 pub fn allows(kmh: Kmh, stretch: Stretch, rig: Rig) -> Bool {
   claim result == is_safe(kmh, stretch, rig)
 
-  rig.is_safe(stretch, kmh) and (rig.arrival is none or rig.arriving(none).is_safe(stretch, kmh))
+  are_safe([rig], stretch, kmh)
+    and (rig.arrival is none or are_safe([rig.arriving(none)], stretch, kmh))
 }
 
 // Whether no speed that's tried is both safe and faster than this one.

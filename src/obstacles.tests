@@ -218,7 +218,11 @@ test "the figure in a refusal breaks the limit that it's said to" (seed: u32) {
   for _ in 0..100 {
     (fit, peaks) = draw_close_call(edit rng)
     harm = fit.harm(peaks) else continue
-    trial = Trial { stretch: holes, runs: [Run { kmh: 5, peaks: [peaks], wheels_lift: false }] }
+    trial = Trial {
+      stretch: holes,
+      runs: [Run { kmh: 5, loading: "As weighed", peaks: [peaks], wheels_lift: false }],
+    }
+
     text = gentlest(trial, [fit], 0)
     figure = text.cut('(').1?.cut(' ').0.to_float() else panic("it's in parentheses")
     expect match harm {

@@ -1,6 +1,6 @@
 // Finds how quickly installed mounts let the routes be driven, in as few drives as it can.
 import ./card
-import ./drive { Arrival, Rig, Watch }
+import ./drive { Arrival, Rig, Watch, are_safe }
 import ./journey { has_card, has_cards, rig_at, total_time }
 import ./study { Kmh, Route, Stretch }
 import ./survey { is_blocked, is_impassable, is_tried }
@@ -99,11 +99,11 @@ fn Progress.drive(edit self, route: Route, at: Size, rig: Rig) -> Bool {
   stretch = route.stretches[at]
   Hope { kmh, is_confirmed } = @hopes[at]
   if not is_confirmed {
-    if rig.arriving(none).is_safe(stretch, kmh) {
+    if are_safe([rig.arriving(none)], stretch, kmh) {
       @hopes[at].is_confirmed = true
       return true
     }
-  } else if @arrival is none or rig.arriving(@arrival).is_safe(stretch, kmh) {
+  } else if @arrival is none or are_safe([rig.arriving(@arrival)], stretch, kmh) {
     @joined += 1
     if @joined < @hopes.size { @arrival = rig.arriving(@arrival).cross(stretch, kmh) }
     return true

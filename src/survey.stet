@@ -1,6 +1,6 @@
 // Drives every stretch of every route at each speed that its card could show.
 import parallel
-import ./drive { Rig, Run, Watch }
+import ./drive { Rig, Run, Watch, are_safe }
 import ./study { Kmh, Route, Stretch }
 
 // A driver can't hold a speed on gravel more closely than this.
@@ -58,7 +58,8 @@ pub spec fn is_blocked(rig: Rig, watch: Watch) -> Bool {
 pub fn has_speed(stretch: Stretch, rig: Rig, watch: Watch) -> Bool {
   claim result == not is_impassable(stretch, rig, watch)
 
-  speeds(stretch.limit_kmh).reversed().any(kmh => rig.is_safe(stretch, kmh, watch))
+  rigs = [rig]
+  speeds(stretch.limit_kmh).reversed().any(kmh => are_safe(rigs, stretch, kmh, watch))
 }
 
 // The multiples of 5 km/h that are under the limit, and then the limit itself.

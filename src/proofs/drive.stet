@@ -30,8 +30,9 @@ proof fn peaks_are_the_worst(rig: Rig, stretch: Stretch, kmh: Kmh, at: Size, cou
 proof fn peaks_settle_harm(rig: Rig, stretch: Stretch, run: Run, count: Size, watch: Watch) {
   require run.records(rig, stretch, count), run.peaks.size == rig.fits.size
   require count <= rig.steps(stretch, run.kmh)
-  require count == rig.steps(stretch, run.kmh) or watch.finds_harm(run, rig.fits)
-  claim watch.finds_harm(run, rig.fits) == not rig.is_harmless(stretch, run.kmh, watch)
+  claim if count == rig.steps(stretch, run.kmh) or watch.finds_harm(run, rig.fits) {
+    watch.finds_harm(run, rig.fits) == not rig.is_harmless(stretch, run.kmh, watch)
+  }
 }
 
 proof fn settled_van_stays(start: Drive, count: Size, later: Size) {
