@@ -1,9 +1,10 @@
 // Gives each stretch its speed, and the slower ones to avoid, with the mounts installed.
 import parallel
+import ./convoy { is_run_of }
 import ./drive { Arrival, Rig, Run }
 import ./journey { has_card, has_cards, is_safe, rig_at }
 import ./study { Kmh, Meters, Route, Stretch }
-import ./survey { is_run_of }
+import ./survey
 
 pub data Leg {
   stretch: Stretch,

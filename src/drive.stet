@@ -93,6 +93,13 @@ pub fn Rig.arriving(self, arrival: Arrival?) -> Rig {
   Rig { study: @study, fits: @fits, cargo: @cargo, step: @step, loading: @loading, arrival }
 }
 
+// The settled van, in this loading.
+pub fn Rig.loaded(self, loading: Loading) -> Rig {
+  from self
+
+  Rig { study: @study, fits: @fits, cargo: @cargo, step: @step, loading }
+}
+
 // How the van comes to the next stretch, once it has driven this one. It's none if the van has
 // settled by then.
 pub fn Rig.cross(self, stretch: Stretch, kmh: Kmh) -> Arrival? {

@@ -18,6 +18,8 @@ pub type ParkedKg = F64 where 0.0001 <= it <= 5000.0
 // the instrument's weight. The shock doesn't.
 pub data Peaks { shock_g: F64, load_kg: F64, deflection_mm: F64 }
 
+pub const no_peaks = Peaks { shock_g: 0.0, load_kg: 0.0, deflection_mm: 0.0 }
+
 // Orders figures from mild to grave. A NaN is the gravest, since it counts as harm.
 pub spec fn is_at_least(figure: F64, other: F64) -> Bool { figure.is_nan() or other <= figure }
 

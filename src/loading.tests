@@ -26,7 +26,7 @@ fn problem(source: Str) -> Text {
 }
 
 fn driven_in(read: Study, route: Size) -> List<Name> {
-  read.loadings.filter(each => read.routes[route].is_driven_in(each)).map(each => each.name())
+  read.loadings_of(read.routes[route]).map(each => each.name())
 }
 
 test "the van as entered comes first, and a route has all the loadings unless it names some" {

@@ -2,12 +2,12 @@
 import ./card { Card, Leg }
 import ./catalog { Mount }
 import ./combinations { equips }
+import ./convoy
 import ./drive { Arrival, Rig }
 import ./fit { Fit }
 import ./journey
 import ./screening { Screening }
 import ./study { Route, Study }
-import ./survey
 import ./timestep { Micros }
 import ./tryout { Entry, Tryout, is_unbeaten }
 
@@ -35,7 +35,7 @@ spec fn Plan.is_safe(self, study: Study, step: Micros) -> Bool {
     @cards[r].legs.size == route.stretches.size and every s, stretch in route.stretches {
       leg = @cards[r].legs[s]
       identical(leg.stretch, stretch)
-        and survey.is_run_of(leg.run, rig, stretch)
+        and convoy.is_run_of(leg.run, rig, stretch)
         and leg.run.spares(@fits)
         and rig.is_harmless(stretch, leg.run.kmh, :all)
         and rig.arriving(arrival_after(@cards[r].legs[..s], rig))

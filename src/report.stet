@@ -2,7 +2,7 @@
 import unicode
 import ./card { Card, Leg }
 import ./drive { Run }
-import ./fit { Fit, Harm, Peaks }
+import ./fit { Fit, Harm, Peaks, no_peaks }
 import ./plan { Plan }
 import ./study { Kmh, Route, Study }
 import ./survey
@@ -100,8 +100,6 @@ pub fn rounded(figure: F64, fit: Fit, harm: Harm) -> Text {
 
   panic("an exact figure gives its own verdict")
 }
-
-const no_peaks = Peaks { shock_g: 0.0, load_kg: 0.0, deflection_mm: 0.0 }
 
 spec fn covers_plan(bound: Peaks, cards: [Card], fit: Size) -> Bool {
   bound.covers(no_peaks) and every card in cards { covers_legs(bound, card.legs, fit) }

@@ -127,6 +127,11 @@ pub data Study {
   loadings: Loadings = [:as_weighed],
 } where leaves_a_body(van, instruments)
 
+// In the study's order, whatever the route's.
+pub fn Study.loadings_of(self, route: Route) -> List<Loading> {
+  @loadings.filter(loading => route.is_driven_in(loading))
+}
+
 // Whether the file has a list of loadings. If it doesn't, none is ever mentioned.
 pub fn Study.lists_loadings(self) -> Bool { @loadings.size > 1 }
 

@@ -1,5 +1,6 @@
 // Drives every stretch of every route at each speed that its card could show.
 import parallel
+import ./convoy { is_run_of }
 import ./drive { Rig, Run, Watch, are_safe }
 import ./study { Kmh, Route, Stretch }
 
@@ -16,15 +17,6 @@ pub spec fn Trial.is_of(self, rig: Rig, stretch: Stretch) -> Bool {
     and every at, run in @runs {
       run.kmh == min((at + 1) * 5, stretch.limit_kmh) and is_run_of(run, rig, stretch)
     }
-}
-
-pub spec fn is_run_of(run: Run, rig: Rig, stretch: Stretch) -> Bool {
-  1 <= run.kmh <= stretch.limit_kmh
-    and run.peaks.size == rig.fits.size
-    and rig.drive(stretch, run.kmh) returns _
-    and identical(run, rig.drive(stretch, run.kmh))
-    and run.records(rig, stretch, rig.steps(stretch, run.kmh))
-    and run.spares(rig.fits) == rig.is_harmless(stretch, run.kmh, :all)
 }
 
 pub spec fn covers_route(trials: [Trial], rig: Rig, route: Route) -> Bool {
