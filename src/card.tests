@@ -14,21 +14,22 @@ fn rippled(limit_kmh: Kmh) -> Stretch {
 
 fn leg_for(instruments: [Instrument], road: Stretch) -> Leg? {
   fits = instruments.map(instrument => Fit { instrument, mount })
-  leg(road, Rig { study: one_route(instruments, [road]), fits, cargo: :installed, step: 1000 })
+  study = one_route(instruments, [road])
+  leg(road, [Rig { study, fits, cargo: :installed, step: 1000 }])
 }
 
 test "a leg takes the fastest safe speed, even beyond a harmful one" {
   drift = stretch(10, 40, potholes: Potholes { count: 1, length_mm: 900, depth_mm: 70.0 })
   found = leg_for([Instrument { ..scope, mass_kg: 5, shock_limit_g: 0.8 }], drift)
     else panic("20 km/h is safe")
-  expect found.run.kmh == 20 and found.next_faster?.kmh == 25
+  expect found.kmh == 20 and found.next_faster?.kmh == 25
   expect found.avoid == [8, 11, 12, 13, 14, 15, 16, 17]
   expect found.micros() == 1_800_000
 }
 
 test "nothing is faster than the posted limit" {
   found = leg_for([light], rippled(10)) else panic("it's safe")
-  expect found.run.kmh == 10 and found.next_faster is none
+  expect found.kmh == 10 and found.next_faster is none
 }
 
 test "there's no leg unless one speed suits both instruments" {

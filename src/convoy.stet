@@ -29,6 +29,9 @@ pub fn cross(edit rigs: List<Rig>, stretch: Stretch, kmh: Kmh) {
   for edit rig in rigs { rig.arrival = rig.cross(stretch, kmh) }
 }
 
+// Those that are still bouncing. For the others, the drive in one piece is the settled one.
+pub fn unsettled(rigs: [Rig]) -> List<Rig> { rigs.filter(rig => rig.arrival is not none) }
+
 pub spec fn is_harmless(rigs: [Rig], stretch: Stretch, kmh: Kmh, watch: Watch) -> Bool {
   every rig in rigs { rig.is_harmless(stretch, kmh, watch) }
 }
@@ -70,5 +73,3 @@ pub fn Outcome.worst(self, at: Size) -> Peaks {
   for run in @runs { worst = worst.max(run.peaks[at]) }
   worst
 }
-
-pub fn Outcome.wheels_lift(self) -> Bool { @runs.any(run => run.wheels_lift) }

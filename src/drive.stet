@@ -90,6 +90,8 @@ pub data Rig {
 }
 
 pub fn Rig.arriving(self, arrival: Arrival?) -> Rig {
+  from self
+
   Rig { study: @study, fits: @fits, cargo: @cargo, step: @step, loading: @loading, arrival }
 }
 

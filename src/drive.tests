@@ -1,5 +1,6 @@
 import random
 import ./catalog { Mount }
+import ./convoy
 import ./exhaustive
 import ./reference
 import ./samples {
@@ -140,13 +141,14 @@ test "no van or mount blows up at its longest step" (generated: Study, mount: Mo
 test "stopping at the first harm gives the same verdict as driving to the end" (seed: u32) {
   (study, catalog) = exhaustive.draw(seed)
   road = study.routes[0].stretches[0]
-  for fits in exhaustive.combinations(study.instruments, catalog).first_items(2) {
+  for fits in exhaustive.combinations(study, catalog).first_items(2) {
     rig = Rig { study, fits, cargo: :installed, step: exhaustive.step }
-    for run in exhaustive.runs(study, fits, road) {
-      expect are_safe([rig], road, run.kmh) == run.is_safe(fits)
-      last = fits.size - 1
-      expect are_safe([rig], road, run.kmh, :only(last))
-        == (fits[last].harm(run.peaks[last]) is none)
+    rigs = convoy.line_up(study.routes[0], rig)
+    for runs in exhaustive.runs(study, fits, study.routes[0], road) {
+      (kmh, last) = (runs[0].kmh, fits.size - 1)
+      expect are_safe(rigs, road, kmh) == runs.all(run => run.is_safe(fits))
+      expect are_safe(rigs, road, kmh, :only(last))
+        == runs.all(run => fits[last].harm(run.peaks[last]) is none)
     }
   }
 }

@@ -1,43 +1,69 @@
 // A slow model of planning, for the tests to compare with, and studies to try it on. It installs
 // every combination of mounts, and drives each stretch to its end at every speed, both by itself
-// and from the start of its route.
+// and from the start of its route, in each of that route's loadings.
 import random
 import ./catalog { Mount, NewtonsPerMm, Rand }
-import ./drive { Arrival, Rig, Run }
+import ./drive { Rig, Run }
 import ./fit { Fit }
-import ./samples { cup, draw_short_stretches, one_route, scope, stretch, tail_heavy_van }
+import ./loading { Loading }
+import ./reference { as_entered }
+import ./samples {
+  cup, draw_loading, draw_short_stretches, one_route, scope, stretch, tail_heavy_van,
+}
 import ./study { Instrument, Kilograms, Kmh, Potholes, Ripples, Route, Stretch, Study }
 import ./survey
 
 // This is nearly as long as the drawn mounts allow, to keep the tests quick.
 pub const step = 2000
 
-pub fn combinations(instruments: [Instrument], catalog: [Mount]) -> List<List<Fit>> {
-  instrument = instruments.last() else return [[]]
-  own = catalog.map(mount => Fit { instrument, mount }).filter(fit => fit.parked_harm() is none)
-  combinations(instruments[..instruments.size - 1], catalog)
-    .flat_map(others => own.map(fit => others + [fit]))
+pub fn combinations(study: Study, catalog: [Mount]) -> List<List<Fit>> {
+  var found: List<List<Fit>> = [[]]
+  for instrument in study.instruments {
+    own = catalog.map(mount => Fit { instrument, mount }).filter(fit => {
+      study.loadings.all(
+        loading => as_entered(study.van, [fit], loading).1[0].parked_harm() is none
+      )
+    })
+
+    found = found.flat_map(others => own.map(fit => others + [fit]))
+  }
+
+  found
 }
 
-pub fn settled(study: Study, fits: [Fit], road: Stretch, kmh: Kmh) -> Run {
-  Rig { study, fits, cargo: :installed, step }.drive(road, kmh)
+pub fn loadings(study: Study, route: Route) -> List<Loading> {
+  study.loadings.filter(loading => route.loadings?.has(loading.name()) else true)
 }
 
-pub fn runs(study: Study, fits: [Fit], road: Stretch) -> List<Run> {
-  survey.speeds(road.limit_kmh).map(kmh => settled(study, fits, road, kmh))
+// Enters the van anew with the loading's figures, and drives the last of these legs after the rest.
+fn last_run(study: Study, fits: [Fit], loading: Loading, legs: [(Stretch, Kmh)]) -> Run {
+  (van, aboard) = as_entered(study.van, fits, loading)
+  alone = Study { van, instruments: aboard.map(fit => fit.instrument), routes: study.routes }
+  var rig = Rig { study: alone, fits: aboard, cargo: :installed, step }
+  for (road, kmh) in legs[..legs.size - 1] { rig.arrival = rig.cross(road, kmh) }
+  (road, kmh) = legs[legs.size - 1]
+  Run { ..rig.drive(road, kmh), loading: loading.name() }
+}
+
+// For each speed that's tried, a run from a settled van in each of the route's loadings.
+pub fn runs(study: Study, fits: [Fit], route: Route, road: Stretch) -> List<List<Run>> {
+  survey.speeds(road.limit_kmh).map(kmh => {
+    loadings(study, route).map(loading => last_run(study, fits, loading, [(road, kmh)]))
+  })
+}
+
+// The same for each stretch of each route.
+pub fn all_runs(study: Study, fits: [Fit]) -> List<List<List<Run>>> {
+  study.routes.flat_map(route => route.stretches.map(road => runs(study, fits, route, road)))
 }
 
 // The stretch that follows those with `earlier` speeds, driven from a settled van and then in one
-// piece with them.
+// piece with them, for each of the route's loadings in turn.
 pub fn both_runs(study: Study, fits: [Fit], route: Route, earlier: [Kmh], kmh: Kmh) -> List<Run> {
-  rig = Rig { study, fits, cargo: :installed, step }
-  var arrival: Arrival? = none
-  for at, speed in earlier {
-    arrival = rig.arriving(arrival).cross(route.stretches[at], speed)
-  }
-
-  road = route.stretches[earlier.size]
-  [rig.drive(road, kmh), rig.arriving(arrival).drive(road, kmh)]
+  legs = List.filled_by(earlier.size + 1, at => (route.stretches[at], earlier.get(at) else kmh))
+  loadings(study, route).flat_map(loading => {
+    [last_run(study, fits, loading, legs[earlier.size..]), last_run(study, fits, loading, legs)]
+  })
 }
 
 pub fn is_safe(study: Study, fits: [Fit], route: Route, earlier: [Kmh], kmh: Kmh) -> Bool {
@@ -93,8 +119,10 @@ pub fn draw(seed: Int) -> (Study, List<Mount>) {
 
   count = rng.below(3)
   study.routes[0].stretches.append(draw_short_stretches(edit rng, count, 20))
-  if rng.choice(combinations(instruments, catalog)) is some(fits) {
-    met = study.stretches().filter_map(road => rng.choice(runs(study, fits, road)))
+  if rng.chance(0.5) { add_loadings(edit rng, edit study) }
+  if rng.choice(combinations(study, catalog)) is some(fits) {
+    met = all_runs(study, fits)
+      .flat_map(by_speed => rng.choice(by_speed) else panic("it has speeds"))
     for at in 0..instruments.size {
       shock = met.map(run => run.peaks[at].shock_g).max() else panic("a study has a stretch")
       study.instruments[at].shock_limit_g = shock * (0.9 + 0.2 * rng.float())
@@ -102,6 +130,19 @@ pub fn draw(seed: Int) -> (Study, List<Mount>) {
   }
 
   (study, catalog)
+}
+
+// Some routes name their loadings, in any order, and a loading may be left unused.
+fn add_loadings(edit rng: random.Rng, edit study: Study) {
+  for at in 0..rng.between(1, 2) {
+    study.loadings.push(draw_loading(edit rng, "L{at}", study.instruments))
+  }
+
+  var names = study.loadings.map(loading => loading.name())
+  for edit route in study.routes {
+    rng.shuffle(edit names)
+    if rng.chance(0.6) { route.loadings = copy names[..rng.between(1, 2)] }
+  }
 }
 
 fn draw_stretch(edit rng: random.Rng) -> Stretch {

@@ -3,6 +3,7 @@
 import parallel
 import ./catalog { Mount }
 import ./combinations
+import ./convoy
 import ./drive { Rig }
 import ./fit { Fit }
 import ./journey
@@ -183,10 +184,11 @@ fn road_failure(rig: Rig, at: Size) -> Text {
   others = rig.fits[..at] + rig.fits[at + 1..]
   company = if others.is_empty() { "" } else { " with {listed(others)}," }
   for route in rig.study.routes {
+    rigs = convoy.line_up(route, rig)
     for stretch in route.stretches {
-      if survey.has_speed(stretch, rig, :only(at)) { continue }
+      if survey.has_speed(stretch, rigs, :only(at)) { continue }
       return "  On {rig.fits[at].mount.name},{company} no speed is safe on {route.name}, {stretch.name}. "
-        + gentlest(survey.survey_stretch(rig, stretch), rig.fits, at)
+        + gentlest(survey.survey_stretch(rigs, stretch), rig.fits, at)
     }
   }
 
@@ -194,12 +196,16 @@ fn road_failure(rig: Rig, at: Size) -> Text {
 }
 
 // Says what happens to the fit at this position at the gentlest speed, when none is safe for it.
+// That's in the first loading that does it harm.
 fn gentlest(trial: Trial, fits: [Fit], at: Size) -> Text {
-  run = trial.runs.min_by(each => each.peaks[at].shock_g) else panic("a stretch has speeds")
-  peaks = run.peaks[at]
-  harm = fits[at].harm(peaks) else panic("no speed is safe")
-  figure = report.rounded(peaks.figure(harm), fits[at], harm)
-  "At the gentlest, {run.kmh} km/h, it {harm.words} ({figure} {harm.unit})."
+  outcome = trial.outcomes.min_by(each => each.worst(at).shock_g) else panic("a stretch has speeds")
+  for run in outcome.runs {
+    harm = fits[at].harm(run.peaks[at]) else continue
+    figure = report.rounded(run.peaks[at].figure(harm), fits[at], harm)
+    return "At the gentlest, {run.kmh} km/h, it {harm.words} ({figure} {harm.unit})."
+  }
+
+  panic("no speed is safe")
 }
 
 // Shows where one unsafe combination fails.
@@ -220,9 +226,9 @@ fn example(rig: Rig) -> List<Text> {
 fn clash(route: Str, trial: Trial, fits: [Fit]) -> List<Text> {
   claim every line in result { not is_verdict(line) }
 
-  if trial.runs.any(run => run.is_safe(fits)) { return [] }
+  if trial.outcomes.any(outcome => outcome.is_safe(fits)) { return [] }
   List.filled_by(fits.size, at => {
-    speeds = trial.runs.filter(run => fits[at].harm(run.peaks[at]) is none).map(run => run.kmh)
+    speeds = trial.outcomes.filter(each => each.spares(at, fits[at])).map(each => each.kmh)
     verdict = if speeds.is_empty() {
       "has no safe speed. {gentlest(trial, fits, at)}"
     } else {

@@ -1,4 +1,5 @@
 import random
+import ./convoy { Outcome }
 import ./drive { Run }
 import ./exhaustive
 import ./loading { InstrumentMass }
@@ -108,21 +109,28 @@ test "where only a join prevents a plan, it names mounts that would otherwise do
   ]
 }
 
-// A combination, and the slow model's runs of it on each stretch by itself.
-data Driven { fits: List<Fit>, stretches: List<List<Run>> }
+// A combination, and the slow model's runs of it on each stretch by itself, by speed and loading.
+data Driven { fits: List<Fit>, stretches: List<List<List<Run>>> }
 
 fn Driven.safe_speeds(self, road: Size, at: Size) -> List<Kmh> {
-  @stretches[road].filter(run => @fits[at].harm(run.peaks[at]) is none).map(run => run.kmh)
+  @stretches[road]
+    .filter(runs => runs.all(run => @fits[at].harm(run.peaks[at]) is none))
+    .map(runs => runs[0].kmh)
 }
 
 fn Driven.suits(self, at: Size) -> Bool {
   List.filled_by(@stretches.size, road => @safe_speeds(road, at)).all(speeds => speeds.size > 0)
 }
 
-fn Driven.is_passable(self) -> Bool { @stretches.all(runs => runs.any(run => run.is_safe(@fits))) }
+fn Driven.is_passable(self) -> Bool {
+  @stretches.all(speeds => speeds.any(runs => runs.all(run => run.is_safe(@fits))))
+}
 
 fn Driven.gentlest(self, road: Size, at: Size) -> Text {
-  run = @stretches[road].min_by(each => each.peaks[at].shock_g) else panic("a stretch has speeds")
+  runs = @stretches[road].min_by(each => each.map(run => run.peaks[at].shock_g).max() else 0.0)
+    else panic("a stretch has speeds")
+  run = runs.first_where(each => @fits[at].harm(each.peaks[at]) is not none)
+    else panic("no speed is safe")
   peaks = run.peaks[at]
   fit = @fits[at]
   harm = match fit.harm(peaks) else panic("no speed is safe") {
@@ -181,9 +189,8 @@ test "a refusal only says what the slow model finds" (seed: u32, are_too_many: B
   var (study, catalog) = exhaustive.draw(seed)
   for edit instrument in study.instruments { instrument.shock_limit_g *= 0.85 }
   lines = refusal(study, catalog, exhaustive.step, if are_too_many { 0 } else { 1000 }) else return
-  all = exhaustive.combinations(study.instruments, catalog).map(fits => {
-    Driven { fits, stretches: study.stretches().map(road => exhaustive.runs(study, fits, road)) }
-  })
+  all = exhaustive.combinations(study, catalog)
+    .map(fits => { Driven { fits, stretches: exhaustive.all_runs(study, fits) } })
 
   if all.is_empty() { return }
   is_settled = not lines[0].contains("may still be")
@@ -205,7 +212,7 @@ test "a refusal only says what the slow model finds" (seed: u32, are_too_many: B
   for line in lines {
     if not line.starts_with(" ") {
       heading = line
-    } else if not line.ends_with("even when parked.") {
+    } else if not line.contains("even when parked") {
       expect truths.has((heading, line))
     }
   }
@@ -218,11 +225,8 @@ test "the figure in a refusal breaks the limit that it's said to" (seed: u32) {
   for _ in 0..100 {
     (fit, peaks) = draw_close_call(edit rng)
     harm = fit.harm(peaks) else continue
-    trial = Trial {
-      stretch: holes,
-      runs: [Run { kmh: 5, loading: "As weighed", peaks: [peaks], wheels_lift: false }],
-    }
-
+    run = Run { kmh: 5, loading: "As weighed", peaks: [peaks], wheels_lift: false }
+    trial = Trial { stretch: holes, outcomes: [Outcome { kmh: 5, runs: [run] }] }
     text = gentlest(trial, [fit], 0)
     figure = text.cut('(').1?.cut(' ').0.to_float() else panic("it's in parentheses")
     expect match harm {

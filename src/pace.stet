@@ -1,7 +1,8 @@
 // Finds how quickly installed mounts let the routes be driven, in as few drives as it can.
 import ./card
-import ./drive { Arrival, Rig, Watch, are_safe }
-import ./journey { has_card, has_cards, rig_at, total_time }
+import ./convoy
+import ./drive { Rig, Watch, are_safe }
+import ./journey { has_card, has_cards, rigs_at, total_time }
 import ./study { Kmh, Route, Stretch }
 import ./survey { is_blocked, is_impassable, is_tried }
 
@@ -15,23 +16,24 @@ pub type Likely = List<List<List<Kmh>>>
 // settled van.
 type Hope { kmh: Kmh, is_confirmed: Bool = false }
 
-spec fn Hope.is_true_of(self, stretch: Stretch, rig: Rig) -> Bool {
+spec fn Hope.is_true_of(self, stretch: Stretch, rigs: [Rig]) -> Bool {
   is_tried(@kmh, stretch.limit_kmh)
-    and (not @is_confirmed or rig.arriving(none).is_harmless(stretch, @kmh, :all))
-    and journey.is_ceiling(@kmh, stretch, rig)
+    and (not @is_confirmed
+      or every rig in rigs { rig.arriving(none).is_harmless(stretch, @kmh, :all) })
+    and journey.is_ceiling(@kmh, stretch, rigs)
 }
 
 // What's known of a route. Its first `joined` stretches have been driven in one piece too, so their
-// speeds are final, and `arrival` is how the van comes to the next.
-type Progress { hopes: List<Hope>, joined: Size = 0, arrival: Arrival? = none }
+// speeds are final, and `rigs` is how its convoy comes to the next.
+type Progress { hopes: List<Hope>, joined: Size = 0, rigs: List<Rig> }
 
 spec fn Progress.is_true_of(self, route: Route, rig: Rig) -> Bool {
   @hopes.size == route.stretches.size
     and @joined <= @hopes.size
-    and (@joined == @hopes.size or identical(@arrival, journey.arrival_at(route, @joined, rig)))
+    and (@joined == @hopes.size or identical(@rigs[..], rigs_at(route, @joined, rig)))
     and every at, stretch in route.stretches {
-      @hopes[at].is_true_of(stretch, rig_at(route, at, rig))
-        and (at >= @joined or journey.is_safe(@hopes[at].kmh, stretch, rig_at(route, at, rig)))
+      @hopes[at].is_true_of(stretch, rigs_at(route, at, rig))
+        and (at >= @joined or journey.is_safe(@hopes[at].kmh, stretch, rigs_at(route, at, rig)))
     }
 }
 
@@ -44,7 +46,7 @@ pub fn trip_micros(rig: Rig, likely: Likely, most_micros: Int?) -> Int? {
   }
 
   routes = rig.study.routes
-  var known = routes.map(route => Progress(route))
+  var known = routes.map(route => Progress(route, rig))
   loop {
     invariant known.size == routes.size
       and every r, route in routes { known[r].is_true_of(route, rig) }
@@ -61,8 +63,11 @@ pub fn trip_micros(rig: Rig, likely: Likely, most_micros: Int?) -> Int? {
   }
 }
 
-fn Progress.new(route: Route) -> Progress {
-  Progress { hopes: route.stretches.map(stretch => Hope { kmh: stretch.limit_kmh }) }
+fn Progress.new(route: Route, rig: Rig) -> Progress {
+  Progress {
+    hopes: route.stretches.map(stretch => Hope { kmh: stretch.limit_kmh }),
+    rigs: convoy.line_up(route, rig),
+  }
 }
 
 // The route's time if every hope holds.
@@ -99,13 +104,13 @@ fn Progress.drive(edit self, route: Route, at: Size, rig: Rig) -> Bool {
   stretch = route.stretches[at]
   Hope { kmh, is_confirmed } = @hopes[at]
   if not is_confirmed {
-    if are_safe([rig.arriving(none)], stretch, kmh) {
+    if are_safe(convoy.line_up(route, rig), stretch, kmh) {
       @hopes[at].is_confirmed = true
       return true
     }
-  } else if @arrival is none or are_safe([rig.arriving(@arrival)], stretch, kmh) {
+  } else if are_safe(convoy.unsettled(@rigs), stretch, kmh) {
     @joined += 1
-    if @joined < @hopes.size { @arrival = rig.arriving(@arrival).cross(stretch, kmh) }
+    if @joined < @hopes.size { convoy.cross(edit @rigs, stretch, kmh) }
     return true
   }
 
@@ -143,27 +148,31 @@ fn next_drive(routes: [Route], known: [Progress], likely: Likely) -> (Size, Size
 pub fn is_passable(rig: Rig, watch: Watch, likely: Likely) -> Bool {
   claim result == not is_blocked(rig, watch)
 
-  var promising = List<Stretch>()
-  for r, route in rig.study.routes {
-    invariant any_impassable(promising, rig, watch)
-      == any done in rig.study.routes[..r] { any_impassable(done.stretches, rig, watch) }
+  have_speeds(rig, watch, likely, are_doubtful: true)
+    and have_speeds(rig, watch, likely, are_doubtful: false)
+}
 
-    spec before = any_impassable(promising, rig, watch)
-    for at, stretch in route.stretches {
-      invariant any_impassable(promising, rig, watch)
-        == (before or any_impassable(route.stretches[..at], rig, watch))
-
-      if not likely[r][at].is_empty() {
-        promising.push(stretch)
-      } else if not survey.has_speed(stretch, rig, watch) {
-        return false
+// The same, for just the stretches that aren't expected to have a speed, or just those that are.
+fn have_speeds(rig: Rig, watch: Watch, likely: Likely, are_doubtful: Bool) -> Bool {
+  claim result == every r, route in rig.study.routes {
+    every at, stretch in route.stretches {
+      if is_doubtful(likely, r, at) == are_doubtful {
+        not is_impassable(stretch, convoy.lined_up(route, rig), watch)
       }
     }
   }
 
-  promising.all(stretch => survey.has_speed(stretch, rig, watch))
+  for r, route in rig.study.routes {
+    rigs = convoy.line_up(route, rig)
+    for at, stretch in route.stretches {
+      if likely[r][at].is_empty() != are_doubtful { continue }
+      if not survey.has_speed(stretch, rigs, watch) { return false }
+    }
+  }
+
+  true
 }
 
-spec fn any_impassable(stretches: [Stretch], rig: Rig, watch: Watch) -> Bool {
-  any stretch in stretches { is_impassable(stretch, rig, watch) }
+spec fn is_doubtful(likely: Likely, r: Size, at: Size) -> Bool {
+  r < likely.size and at < likely[r].size and likely[r][at].size == 0
 }

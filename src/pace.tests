@@ -4,7 +4,7 @@ import ./exhaustive
 test "the time is the slow model's, whatever was expected, unless it's too long" (seed: u32) {
   (study, catalog) = exhaustive.draw(seed)
   var rng = random.new(seed)
-  fits = rng.choice(exhaustive.combinations(study.instruments, catalog)) else return
+  fits = rng.choice(exhaustive.combinations(study, catalog)) else return
   rig = Rig { study, fits, cargo: :installed, step: exhaustive.step }
   likely = study.routes.map(route => {
     route.stretches.map(road => survey.speeds(road.limit_kmh).filter(_ => rng.chance(0.5)))

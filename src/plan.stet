@@ -23,24 +23,37 @@ pub data NoPlan { tried_all: Bool, tried: List<List<Fit>>, screening: Screening 
 // How the van comes to the end of these legs, if its driver has followed them from a settled start.
 spec fn arrival_after(legs: [Leg], rig: Rig) -> Arrival? {
   last = legs.last() else return none
-  rig.arriving(arrival_after(legs[..legs.size - 1], rig)).cross(last.stretch, last.run.kmh)
+  rig.arriving(arrival_after(legs[..legs.size - 1], rig)).cross(last.stretch, last.kmh)
 }
 
 // **Each stretch gets exactly one speed, within its posted limit. With the plan's mounts installed,
-// driving it at that speed overloads nothing, bottoms nothing out and keeps every shock limit,
-// whether the van starts settled or has followed the card that far.**
+// driving it at that speed in any of its route's loadings overloads nothing, bottoms nothing out
+// and keeps every shock limit, whether the van starts settled or has followed the card that far.**
 spec fn Plan.is_safe(self, study: Study, step: Micros) -> Bool {
-  rig = Rig { study, fits: @fits, cargo: :installed, step }
   @cards.size == study.routes.size and every r, route in study.routes {
-    @cards[r].legs.size == route.stretches.size and every s, stretch in route.stretches {
-      leg = @cards[r].legs[s]
-      identical(leg.stretch, stretch)
-        and convoy.is_run_of(leg.run, rig, stretch)
-        and leg.run.spares(@fits)
-        and rig.is_harmless(stretch, leg.run.kmh, :all)
-        and rig.arriving(arrival_after(@cards[r].legs[..s], rig))
-          .is_harmless(stretch, leg.run.kmh, :all)
-    }
+    @cards[r].legs.size == route.stretches.size
+      and (every s, leg in @cards[r].legs {
+        identical(leg.stretch, route.stretches[s]) and leg.kmh <= leg.stretch.limit_kmh
+      })
+      and every loading in study.loadings {
+        if route.is_driven_in(loading) {
+          is_safe_to_follow(@cards[r].legs, Rig {
+            study,
+            fits: @fits,
+            cargo: :installed,
+            step,
+            loading,
+          })
+        }
+      }
+  }
+}
+
+spec fn is_safe_to_follow(legs: [Leg], rig: Rig) -> Bool {
+  every s, leg in legs {
+    (any run in leg.settled { leg.has_run(run, rig) })
+      and rig.is_harmless(leg.stretch, leg.kmh, :all)
+      and rig.arriving(arrival_after(legs[..s], rig)).is_harmless(leg.stretch, leg.kmh, :all)
   }
 }
 

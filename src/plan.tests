@@ -3,7 +3,8 @@ import ./catalog { Rand }
 import ./exhaustive
 import ./reference
 import ./samples {
-  cup, draw_short_stretches, one_route, scope, stretch, swell, tail_heavy_van, tight_cup,
+  cup, draw_loading, draw_short_stretches, one_route, scope, stretch, swell, tail_heavy_van,
+  tight_cup,
 }
 import ./study { Instrument, Potholes, Ripples, Stretch }
 
@@ -25,7 +26,7 @@ fn study_of(instruments: [Instrument], stretches: [Stretch]) -> Study {
 }
 
 fn Plan.summary(self) -> Text {
-  speeds = @cards.flat_map(card => card.legs.map(leg => leg.run.kmh))
+  speeds = @cards.flat_map(card => card.legs.map(leg => leg.kmh))
   "{@fits.map(fit => fit.mount.name).join(" ")} {speeds}"
 }
 
@@ -67,25 +68,32 @@ test "the reference model finds no harm at a plan's speeds" {
   sturdy = Mount { ..cone, name: "Sturdy", stiffness_n_per_mm: 4, rating_kg: 20 }
   plan = make(study_of([scope, fridge], [washboard, holes]), [block, cup, cone, sturdy], 750)
   for leg in plan.cards[0].legs {
-    for at, peaks in reference.peaks(tail_heavy_van, leg.stretch, leg.run.kmh, plan.fits) {
+    for at, peaks in reference.peaks(tail_heavy_van, leg.stretch, leg.kmh, plan.fits) {
       expect plan.fits[at].harm(peaks) is none
     }
   }
 }
 
-test "nor does it when it drives a whole route by its card" (seed: u32) {
+test "nor does it when it drives a whole route by its card, in each loading" (seed: u32) {
   set_time_limit(120s)
   var rng = random.new(seed)
   stretches = draw_short_stretches(edit rng, 4, 40)
   shock_limit_g = 0.5 + rng.float()
   fridge = Instrument { ..scope, mass_kg: 25, behind_front_axle_mm: 3900.0, shock_limit_g }
   sturdy = Mount { ..cone, stiffness_n_per_mm: 4, rating_kg: 14, travel_mm: 35.0 }
-  plan = make(study_of([fridge], stretches), [sturdy], 750) catch _ { return }
-  legs = plan.cards[0].legs.map(leg => (leg.stretch, leg.run.kmh))
+  var study = study_of([fridge], stretches)
+  if rng.chance(0.5) {
+    study.loadings.push(draw_loading(edit rng, "Drawn", [fridge]))
+  }
+
+  plan = make(study, [sturdy], 750) catch _ { return }
+  legs = plan.cards[0].legs.map(leg => (leg.stretch, leg.kmh))
 
   // The two models agree to 1%.
-  peaks = reference.peaks_in_one_piece(tail_heavy_van, legs, plan.fits)[0]
-  expect plan.fits[0].strain(peaks) <= 1.01
+  for loading in study.loadings {
+    (van, aboard) = reference.as_entered(tail_heavy_van, plan.fits, loading)
+    expect aboard[0].strain(reference.peaks_in_one_piece(van, legs, aboard)[0]) <= 1.01
+  }
 }
 
 test "harm that only shows once a mount is installed still counts" {
@@ -112,7 +120,7 @@ fn score_of(study: Study, catalog: [Mount]) -> (Int, Int)? {
 test "a plan is the quickest and then cheapest of all that are safe, if any is" (seed: u32) {
   set_time_limit(120s)
   (study, catalog) = exhaustive.draw(seed)
-  all = exhaustive.combinations(study.instruments, catalog)
+  all = exhaustive.combinations(study, catalog)
   expect score_of(study, catalog) == all.filter_map(fits => exhaustive.score(study, fits)).min()
 }
 
@@ -144,7 +152,7 @@ test "with too many to try, a plan is as good as the favorite and as any one cha
 
   score = (plan.time_on_cards(), tryout.cents(plan.fits))
   expect exhaustive.score(study, plan.fits) == score
-  for fits in exhaustive.combinations(study.instruments, catalog) {
+  for fits in exhaustive.combinations(study, catalog) {
     changes = fits.count(fit => not plan.fits.has(fit))
     if (changes == 1 or favorite == fits) and exhaustive.score(study, fits) is some(rival) {
       expect score <= rival

@@ -107,12 +107,12 @@ spec fn covers_plan(bound: Peaks, cards: [Card], fit: Size) -> Bool {
 
 spec fn covers_legs(bound: Peaks, legs: [Leg], fit: Size) -> Bool {
   every leg in legs {
-    covers_run(bound, leg.run, fit) and covers_run(bound, leg.joined, fit)
+    covers_runs(bound, leg.settled, fit) and covers_runs(bound, leg.joined, fit)
   }
 }
 
-spec fn covers_run(bound: Peaks, run: Run, fit: Size) -> Bool {
-  fit < run.peaks.size and bound.covers(run.peaks[fit])
+spec fn covers_runs(bound: Peaks, runs: [Run], fit: Size) -> Bool {
+  every run in runs { fit < run.peaks.size and bound.covers(run.peaks[fit]) }
 }
 
 fn worst_peaks(plan: Plan, fit: Size) -> Peaks {
@@ -125,7 +125,8 @@ fn worst_peaks(plan: Plan, fit: Size) -> Peaks {
   var worst = no_peaks
   for card in plan.cards {
     for leg in card.legs {
-      worst = worst.max(leg.run.peaks[fit]).max(leg.joined.peaks[fit])
+      for run in leg.settled { worst = worst.max(run.peaks[fit]) }
+      for run in leg.joined { worst = worst.max(run.peaks[fit]) }
     }
   }
 
@@ -153,7 +154,7 @@ spec fn shows_leg(row: [Text], leg: Leg) -> Bool {
   [_, name, limit, speed, notes] = row else return false
   name == leg.stretch.name
     and limit == "{leg.stretch.limit_kmh}"
-    and speed == "{leg.run.kmh} km/h"
+    and speed == "{leg.kmh} km/h"
     and shows_avoid(notes, leg)
 }
 
@@ -161,8 +162,8 @@ spec fn shows_avoid(notes: Text, leg: Leg) -> Bool {
   opaque
 
   if leg.avoid.is_empty() { return not notes.starts_with("Avoid") }
-  bands(leg.avoid, survey.speeds_under(leg.run.kmh)) returns _
-    and notes.starts_with("Avoid {bands(leg.avoid, survey.speeds_under(leg.run.kmh))}.")
+  bands(leg.avoid, survey.speeds_under(leg.kmh)) returns _
+    and notes.starts_with("Avoid {bands(leg.avoid, survey.speeds_under(leg.kmh))}.")
 }
 
 fn leg_rows(card: Card, fits: [Fit]) -> List<List<Text>> {
@@ -186,7 +187,7 @@ fn leg_row(leg: Leg, from_meters: Int, fits: [Fit]) -> List<Text> {
     kilometers(from_meters),
     leg.stretch.name,
     "{leg.stretch.limit_kmh}",
-    "{leg.run.kmh} km/h",
+    "{leg.kmh} km/h",
     notes(leg, fits),
   ]
 }
@@ -198,10 +199,10 @@ fn notes(leg: Leg, fits: [Fit]) -> Text {
 
   var notes = List<Text>()
   if not leg.avoid.is_empty() {
-    notes.push("Avoid {bands(leg.avoid, survey.speeds_under(leg.run.kmh))}.")
+    notes.push("Avoid {bands(leg.avoid, survey.speeds_under(leg.kmh))}.")
   }
 
-  if leg.run.wheels_lift { notes.push("Wheels leave the ground.") }
+  if leg.settled.any(run => run.wheels_lift) { notes.push("Wheels leave the ground.") }
   if leg.next_faster is some(faster) {
     for at, fit in fits {
       harm = fit.harm(faster.peaks[at]) else continue

@@ -56,7 +56,7 @@ test "the printed speeds, notes and worst figures are the slow model's" (seed: u
       row = tables[1 + r][2 + at]
       notes = row.get(4) else ""
       expect row[3] == "{speeds[at]} km/h"
-      expect notes.contains("Wheels") == runs[0].wheels_lift
+      expect notes.contains("Wheels") == runs.chunks(2).any(both => both[0].wheels_lift)
       slower = List.filled_by(max(speeds[at] - 5, 0), over => Kmh(5 + over))
       expect read_bands(notes.cut('.').0.strip_prefix("Avoid ") else "")
         == slower.filter(kmh => not exhaustive.is_safe(study, fits, route, speeds[..at], kmh))
@@ -90,7 +90,7 @@ test "a plan warns just if there were too many to try, and is otherwise the best
 ) {
   set_time_limit(120s)
   (study, catalog) = exhaustive.draw(seed)
-  all = exhaustive.combinations(study.instruments, catalog)
+  all = exhaustive.combinations(study, catalog)
   most_to_try = if is_one_over { max(all.size - 1, 0) } else { all.size }
   chosen = plan.make(study, catalog, exhaustive.step, most_to_try) catch _ { return }
   warns = plan_text(study, chosen, exhaustive.step).contains("a better plan may exist")

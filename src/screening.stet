@@ -62,8 +62,8 @@ pub fn Screening.new(study: Study, catalog: [Mount], step: Micros) -> Screening 
 // The speeds at which the fit at this position came to no harm.
 fn Screening.safe_speeds(self, fit: Size, trial: Trial) -> SpeedSet {
   var speeds: SpeedSet = 0
-  for at, run in trial.runs {
-    if @fits[fit].harm(run.peaks[fit]) is none { speeds |= u64(1) << at }
+  for at, outcome in trial.outcomes {
+    if outcome.spares(fit, @fits[fit]) { speeds |= u64(1) << at }
   }
 
   speeds
@@ -74,9 +74,9 @@ pub fn Screening.likely_speeds(self, fits: [Fit]) -> Likely {
   positions = fits.map(fit => @fits.find(fit) else panic("every candidate was screened"))
   @trials.map(route => {
     route.map(trial => {
-      trial.runs
-        .filter(run => positions.all(at => @fits[at].harm(run.peaks[at]) is none))
-        .map(run => run.kmh)
+      trial.outcomes
+        .filter(outcome => positions.all(at => outcome.spares(at, @fits[at])))
+        .map(outcome => outcome.kmh)
     })
   })
 }
@@ -100,12 +100,12 @@ pub fn Screening.favorite(edit self, study: Study, step: Micros) -> List<Fit>? {
   favorite
 }
 
-// The time that the stretches take, each at its fastest safe run, or none if one has no safe run.
+// The time that the stretches take, each at its fastest safe speed, or none if one has none.
 fn least_micros(trials: [List<Trial>], fits: [Fit]) -> Int? {
   var micros = 0
   for route in trials {
     for trial in route {
-      fastest = try trial.runs.last_where(run => run.is_safe(fits))
+      fastest = try trial.outcomes.last_where(outcome => outcome.is_safe(fits))
       micros += card.travel_micros(trial.stretch.length_m, fastest.kmh)
     }
   }
@@ -126,7 +126,7 @@ fn Screening.strain(self, at: Size) -> F64 {
   var worst = 0.0
   for route in @trials {
     for trial in route {
-      strains = trial.runs.map(run => @fits[at].strain(run.peaks[at]))
+      strains = trial.outcomes.map(outcome => @fits[at].strain(outcome.worst(at)))
       worst = max(worst, strains.min() else panic("a stretch has speeds"))
     }
   }
@@ -151,7 +151,7 @@ pub fn Screening.propose(self) -> Choice? {
 }
 
 fn times_of(trial: Trial) -> List<Int> {
-  trial.runs.map(run => card.travel_micros(trial.stretch.length_m, run.kmh))
+  trial.outcomes.map(outcome => card.travel_micros(trial.stretch.length_m, outcome.kmh))
 }
 
 // The offer is numbered among its own instrument's fits.
@@ -168,10 +168,13 @@ fn Screening.learn(edit self, chosen: [Size], installed: [List<Trial>]) {
 
   for route, trials in installed {
     for stretch, trial in trials {
-      for speed, run in trial.runs {
-        for at, fit in chosen {
-          if @fits[fit].harm(run.peaks[at]) is not none {
-            @trials[route][stretch].runs[speed].peaks[fit] = run.peaks[at]
+      for speed, outcome in trial.outcomes {
+        edit screened = @trials[route][stretch].outcomes[speed]
+        for loading, run in outcome.runs {
+          for at, fit in chosen {
+            if @fits[fit].harm(run.peaks[at]) is not none {
+              screened.runs[loading].peaks[fit] = run.peaks[at]
+            }
           }
         }
       }

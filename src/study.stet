@@ -140,9 +140,6 @@ pub fn Study.tag(self, loading: Name) -> Text {
   if @lists_loadings() { " ({loading})" } else { "" }
 }
 
-// Those of every route, in order.
-pub fn Study.stretches(self) -> List<Stretch> { @routes.flat_map(route => route.stretches) }
-
 pub fn leaves_a_body(van: Van, instruments: [Instrument]) -> Bool {
   (on_front, on_rear) = van.body_shares_kg(instruments)
   on_front >= 1.0 and on_rear >= 1.0

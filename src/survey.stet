@@ -1,27 +1,29 @@
-// Drives every stretch of every route at each speed that its card could show.
+// Drives every stretch of every route at each speed that its card could show, in each of the
+// route's loadings.
 import parallel
-import ./convoy { is_run_of }
-import ./drive { Rig, Run, Watch, are_safe }
+import ./convoy { Outcome }
+import ./drive { Rig, Watch, are_safe }
 import ./study { Kmh, Route, Stretch }
 
 // A driver can't hold a speed on gravel more closely than this.
 pub const kmh_apart = 5
 
-// A stretch, with a run for each of its speeds, slowest first.
-pub data Trial { stretch: Stretch, runs: List<Run> }
+// A stretch, with an outcome for each of its speeds, slowest first.
+pub data Trial { stretch: Stretch, outcomes: List<Outcome> }
 
-// Whether the trial is of this stretch, and has the rig's own run at each speed that's tried.
-pub spec fn Trial.is_of(self, rig: Rig, stretch: Stretch) -> Bool {
+// Whether the trial is of this stretch, and has the convoy's own runs at each speed that's tried.
+pub spec fn Trial.is_of(self, rigs: [Rig], stretch: Stretch) -> Bool {
   identical(@stretch, stretch)
-    and @runs.size == stretch.limit_kmh.ceil_div(5)
-    and every at, run in @runs {
-      run.kmh == min((at + 1) * 5, stretch.limit_kmh) and is_run_of(run, rig, stretch)
+    and @outcomes.size == stretch.limit_kmh.ceil_div(5)
+    and every at, outcome in @outcomes {
+      outcome.kmh == min((at + 1) * 5, stretch.limit_kmh) and outcome.is_of(rigs, stretch)
     }
 }
 
 pub spec fn covers_route(trials: [Trial], rig: Rig, route: Route) -> Bool {
-  trials.size == route.stretches.size
-    and every at in 0..trials.size { trials[at].is_of(rig, route.stretches[at]) }
+  trials.size == route.stretches.size and every at in 0..trials.size {
+    trials[at].is_of(convoy.lined_up(route, rig), route.stretches[at])
+  }
 }
 
 pub spec fn covers_study(trials: [List<Trial>], rig: Rig) -> Bool {
@@ -33,24 +35,23 @@ pub spec fn is_tried(kmh: Kmh, limit: Kmh) -> Bool {
   kmh == limit or (kmh < limit and kmh % 5 == 0)
 }
 
-// Whether every speed that's tried does harm.
-pub spec fn is_impassable(stretch: Stretch, rig: Rig, watch: Watch) -> Bool {
+// Whether every speed that's tried does harm in some loading.
+pub spec fn is_impassable(stretch: Stretch, rigs: [Rig], watch: Watch) -> Bool {
   every kmh: Kmh {
-    not (is_tried(kmh, stretch.limit_kmh) and rig.is_harmless(stretch, kmh, watch))
+    not (is_tried(kmh, stretch.limit_kmh) and convoy.is_harmless(rigs, stretch, kmh, watch))
   }
 }
 
 // Whether some stretch has no harmless speed.
 pub spec fn is_blocked(rig: Rig, watch: Watch) -> Bool {
   any route in rig.study.routes {
-    any stretch in route.stretches { is_impassable(stretch, rig, watch) }
+    any stretch in route.stretches { is_impassable(stretch, convoy.lined_up(route, rig), watch) }
   }
 }
 
-pub fn has_speed(stretch: Stretch, rig: Rig, watch: Watch) -> Bool {
-  claim result == not is_impassable(stretch, rig, watch)
+pub fn has_speed(stretch: Stretch, rigs: [Rig], watch: Watch) -> Bool {
+  claim result == not is_impassable(stretch, rigs, watch)
 
-  rigs = [rig]
   speeds(stretch.limit_kmh).reversed().any(kmh => are_safe(rigs, stretch, kmh, watch))
 }
 
@@ -80,11 +81,15 @@ pub fn survey(rig: Rig) -> List<List<Trial>> {
 fn survey_route(rig: Rig, route: Route) -> List<Trial> {
   claim covers_route(result, rig, route)
 
-  parallel.map(route.stretches, stretch => survey_stretch(rig, stretch))
+  rigs = convoy.line_up(route, rig)
+  parallel.map(route.stretches, stretch => survey_stretch(rigs, stretch))
 }
 
-pub fn survey_stretch(rig: Rig, stretch: Stretch) -> Trial {
-  claim result.is_of(rig, stretch)
+pub fn survey_stretch(rigs: [Rig], stretch: Stretch) -> Trial {
+  claim result.is_of(rigs, stretch)
 
-  Trial { stretch, runs: parallel.map(speeds(stretch.limit_kmh), kmh => rig.drive(stretch, kmh)) }
+  Trial {
+    stretch,
+    outcomes: parallel.map(speeds(stretch.limit_kmh), kmh => convoy.outcome(rigs, stretch, kmh)),
+  }
 }

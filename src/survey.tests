@@ -15,7 +15,7 @@ test "every stretch of every route is driven at each of its speeds" {
   study.routes.push(Route { name: "Spur", stretches: [stretch(100, 10)] })
   rig = Rig { study, fits: [scope_on_cups], cargo: :installed, step: 1000 }
   trials = survey(rig)
-  driven = trials.map(route => route.map(trial => trial.runs.map(run => run.kmh)))
+  driven = trials.map(route => route.map(trial => trial.outcomes.map(outcome => outcome.kmh)))
   expect "{driven}" == "[[[5], [5, 10, 12]], [[5, 10]]]"
-  expect trials[0][1].runs[2] == rig.drive(rippled, 12)
+  expect trials[0][1].outcomes[2].runs == [rig.drive(rippled, 12)]
 }

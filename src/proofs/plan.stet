@@ -22,17 +22,32 @@ proof fn cards_are_safe(plan: Plan, study: Study, step: Micros) {
   claim plan.is_safe(study, step)
 
   prove every r, route in study.routes {
-    every s in 0..route.stretches.size {
-      identical(arrival_after(plan.cards[r].legs[..s], rig), journey.arrival_at(route, s, rig))
+    every own in convoy.lined_up(route, rig) { is_safe_to_follow(plan.cards[r].legs, own) }
+  } by {
+    card_is_safe(plan.cards[r], route, rig)
+  }
+}
+
+proof fn card_is_safe(card: Card, route: Route, rig: Rig) {
+  require card.is_of(rig, route)
+
+  spec start = convoy.lined_up(route, rig)
+  claim every own in start { is_safe_to_follow(card.legs, own) }
+
+  prove every s in 0..route.stretches.size {
+    every i, own in start {
+      identical(own.arriving(arrival_after(card.legs[..s], own)), journey.rigs_at(route, s, rig)[i])
     }
   } by {
-    drivers_arrive_as_planned(plan.cards[r], route, rig, s)
+    drivers_arrive_as_planned(card, route, rig, s)
   }
 }
 
 proof fn drivers_arrive_as_planned(card: Card, route: Route, rig: Rig, at: Size) {
   require card.is_of(rig, route), at <= route.stretches.size
-  claim identical(arrival_after(card.legs[..at], rig), journey.arrival_at(route, at, rig))
+  claim every i, own in convoy.lined_up(route, rig) {
+    identical(own.arriving(arrival_after(card.legs[..at], own)), journey.rigs_at(route, at, rig)[i])
+  }
 
   if at > 0 { drivers_arrive_as_planned(card, route, rig, at - 1) }
 }
