@@ -83,9 +83,9 @@ fn example_van_with(instruments: Str, routes: [Text]) -> Text {
     """
 }
 
-fn route(name: Str, stretches: [Text]) -> Text {
+fn route(name: Str, stretches: [Text], loadings: Str = "null") -> Text {
   """
-    \{"name": "{name}", "stretches": [{stretches.join(", ")}]}
+    \{"name": "{name}", "loadings": {loadings}, "stretches": [{stretches.join(", ")}]}
     """
 }
 
@@ -530,4 +530,212 @@ test "a refusal says when it's the road before that leaves a stretch no speed" w
     ["First hole", "Second hole"].map(name => stretch(name, 6, potholes(40, 900, 85, count: 1)))
   entered = example_van_with(instrument("X-ray unit", 120.0, 4000, 2.0, 6), [route("Loop", holes)])
   expect_result(entered, only_mounts(["Cone 40"]), refusal(1, message))
+}
+
+fn with_loadings(entered: Str, loadings: [Text]) -> Text {
+  entered.replace(`"routes":`, "\"loadings\": [{loadings.join(", ")}], \"routes\":")
+}
+
+fn loading(name: Str, front_kg: Int, rear_kg: Int, more: Str = "") -> Text {
+  """
+    \{"name": "{name}", "front_load_kg": {front_kg}, "rear_load_kg": {rear_kg}{more}}
+    """
+}
+
+fn weighing(name: Str, kg: Int) -> Text {
+  """
+    , "instruments": [\{"name": "{name}", "mass_kg": {kg}}]
+    """
+}
+
+const microscope = instrument("Microscope", 9.5, 1900, 0.8)
+const analyzer = instrument("Analyzer", 28.0, 3100, 1.2)
+const fridge = instrument("Vaccine fridge", 55.0, 4000, 2.5)
+const stocked = loading("Stocked", 1480, 1900, weighing("Vaccine fridge", 75))
+const tar = stretch("Tar", 200, `"limit_kmh": 60`)
+
+test "a card holds for the empty van too" with scenarios {
+  expected = """
+    MOUNTS, with the worst that they meet at the cards' speeds
+    Instrument  Mounts           Price  Shock (g)    Load (kg)   Travel (mm)
+    Microscope  4 x Cone 6   R 1680.00  0.65 of 0.8  3.9 of 6    23.3 of 36
+    Analyzer    4 x Cone 18  R 2040.00  1.01 of 1.2  14.0 of 18  29.7 of 40
+    Total                    R 3720.00
+
+    LOADINGS, with the worst that the mounts meet in each
+    Loading     Instrument  Shock (g)    Load (kg)   Travel (mm)
+    As weighed  Microscope  0.50 of 0.8  3.4 of 6    20.4 of 36
+    As weighed  Analyzer    0.86 of 1.2  12.2 of 18  25.8 of 40
+    Empty       Microscope  0.65 of 0.8  3.9 of 6    23.3 of 36
+    Empty       Analyzer    1.01 of 1.2  14.0 of 18  29.7 of 40
+
+    SPEED CARD: Loop, 0.26 km in 1 min
+    Holds for: As weighed, Empty
+    From km  Stretch       Limit  Drive at  Notes
+       0.00  School track     40   40 km/h
+       0.03  Tar              60   60 km/h
+       0.23  Washouts         30   10 km/h  Wheels leave the ground. At 15, Microscope is shaken too hard (Empty).
+
+    Simulated in steps of 100 microseconds.
+
+    """
+  stretches = [
+    stretch("School track", 30, ripples(40, 1600, 35)),
+    tar,
+    stretch("Washouts", 30, potholes(30, 1900, 65)),
+  ]
+
+  van_alone = example_van_with("{microscope}, {analyzer}", [route("Loop", stretches)])
+  entered = with_loadings(van_alone, [loading("Empty", 1350, 1350)])
+  expect_result(entered, only_mounts(["Cone 6", "Cone 18"]), CommandResult { stdout: expected })
+}
+
+test "the speed suits both loadings, which the lower of their own needn't" with scenarios {
+  expected = """
+    MOUNTS, with the worst that they meet at the cards' speeds
+    Instrument      Mounts          Price  Shock (g)    Load (kg)   Travel (mm)
+    Vaccine fridge  4 x Cup 45  R 1040.00  1.56 of 2.5  35.2 of 45  13.1 of 18
+    Total                       R 1040.00
+
+    LOADINGS, with the worst that the mounts meet in each
+    Loading     Instrument      Shock (g)    Load (kg)   Travel (mm)
+    As weighed  Vaccine fridge  1.56 of 2.5  35.2 of 45  13.1 of 18
+    Empty       Vaccine fridge  1.41 of 2.5  21.1 of 45  7.9 of 18
+
+    SPEED CARD: Loop, 0.02 km in 1 min
+    Holds for: As weighed, Empty
+    From km  Stretch  Limit  Drive at  Notes
+       0.00  Drift       40   30 km/h  At 35, Vaccine fridge overloads its mounts (As weighed).
+
+    Simulated in steps of 100 microseconds.
+
+    """
+  van_alone =
+    example_van_with(fridge, [route("Loop", [stretch("Drift", 20, ripples(40, 1400, 30))])])
+  entered = with_loadings(van_alone, [loading("Empty", 1350, 1350, weighing("Vaccine fridge", 35))])
+  expect_result(entered, only_mounts(["Cup 45"]), CommandResult { stdout: expected })
+}
+
+test "one mount has to suit an instrument at each of its masses" with scenarios {
+  expected = """
+    MOUNTS, with the worst that they meet at the cards' speeds
+    Instrument      Mounts           Price  Shock (g)    Load (kg)   Travel (mm)
+    Vaccine fridge  4 x Cone 60  R 3360.00  2.04 of 2.5  45.4 of 60  28.8 of 42
+    Total                        R 3360.00
+
+    LOADINGS, with the worst that the mounts meet in each
+    Loading     Instrument      Shock (g)    Load (kg)   Travel (mm)
+    As weighed  Vaccine fridge  1.46 of 2.5  33.8 of 60  21.4 of 42
+    Stocked     Vaccine fridge  1.42 of 2.5  45.4 of 60  28.8 of 42
+    Empty       Vaccine fridge  2.04 of 2.5  30.4 of 60  19.2 of 42
+
+    SPEED CARD: Loop, 0.04 km in 1 min
+    Holds for: As weighed, Stocked, Empty
+    From km  Stretch  Limit  Drive at  Notes
+       0.00  Drift       30   30 km/h  Wheels leave the ground.
+
+    Simulated in steps of 100 microseconds.
+
+    """
+  routes = [route("Loop", [stretch("Drift", 40, potholes(30, 1800, 55, count: 1))])]
+  empty = loading("Empty", 1350, 1350, weighing("Vaccine fridge", 40))
+  entered = with_loadings(example_van_with(fridge, routes), [stocked, empty])
+  catalog = only_mounts(["Cone 18", "Cup 45", "Cone 40"]) + "\nCone 60,15,18,60,42,840"
+  expect_result(entered, catalog, CommandResult { stdout: expected })
+}
+
+test "a route is only driven in the loadings that it names" with scenarios {
+  expected = """
+    MOUNTS, with the worst that they meet at the cards' speeds
+    Instrument  Mounts          Price  Shock (g)    Load (kg)  Travel (mm)
+    Microscope  4 x Cone 6  R 1680.00  0.69 of 0.8  4.0 of 6   23.7 of 36
+    Total                   R 1680.00
+
+    LOADINGS, with the worst that the mounts meet in each
+    Loading     Instrument  Shock (g)    Load (kg)  Travel (mm)
+    As weighed  Microscope  0.69 of 0.8  4.0 of 6   23.7 of 36
+    Crew only   Microscope  0.55 of 0.8  3.6 of 6   21.5 of 36
+    Empty       Microscope  0.60 of 0.8  3.7 of 6   22.6 of 36
+
+    SPEED CARD: Out, 0.01 km in 1 min
+    Holds for: As weighed
+    From km  Stretch       Limit  Drive at  Notes
+       0.00  First drift      30   30 km/h  Avoid 11-25. Wheels leave the ground.
+       0.01  Second drift     30   30 km/h  Avoid 9-22. Wheels leave the ground.
+
+    SPEED CARD: Home, 0.01 km in 1 min
+    Holds for: Crew only, Empty
+    From km  Stretch       Limit  Drive at  Notes
+       0.00  First drift      30    5 km/h  At 10, Microscope is shaken too hard (Crew only).
+       0.01  Second drift     30   10 km/h  Wheels leave the ground. At 15, Microscope is shaken too hard (Empty).
+
+    Simulated in steps of 100 microseconds.
+
+    """
+  drifts = [
+    stretch("First drift", 7, potholes(30, 900, 70, count: 1)),
+    stretch("Second drift", 5, potholes(30, 1100, 50, count: 1)),
+  ]
+
+  routes = [route("Out", drifts, `["As weighed"]`), route("Home", drifts, `["empty", "Crew only"]`)]
+  entered = with_loadings(example_van_with(microscope, routes), [
+    loading("Crew only", 1400, 1500),
+    loading("Empty", 1350, 1350, `, "pitch_inertia_kg_m2": 6200`),
+    loading("Stocked", 1480, 1900),
+  ])
+
+  expect_result(entered, only_mounts(["Cone 6"]), CommandResult { stdout: expected })
+}
+
+test "a heavy loading sits nearer its bump stops" with scenarios {
+  expected = """
+    MOUNTS, with the worst that they meet at the cards' speeds
+    Instrument  Mounts           Price  Shock (g)    Load (kg)   Travel (mm)
+    Analyzer    4 x Cone 18  R 2040.00  0.81 of 1.2  11.9 of 18  25.3 of 40
+    Total                    R 2040.00
+
+    LOADINGS, with the worst that the mounts meet in each
+    Loading          Instrument  Shock (g)    Load (kg)   Travel (mm)
+    As weighed       Analyzer    0.81 of 1.2  11.6 of 18  24.9 of 40
+    Water tank full  Analyzer    0.79 of 1.2  11.9 of 18  25.3 of 40
+
+    SPEED CARD: Loop, 0.03 km in 1 min
+    Holds for: As weighed, Water tank full
+    From km  Stretch  Limit  Drive at  Notes
+       0.00  Drift       60   10 km/h  Wheels leave the ground. At 15, Analyzer is shaken too hard (Water tank full).
+
+    Simulated in steps of 100 microseconds.
+
+    """
+  routes = [route("Loop", [stretch("Drift", 30, potholes(60, 1800, 60))])]
+  low = example_van_with(analyzer, routes).replace(`3800, "bump_mm": 90`, `3800, "bump_mm": 70`)
+  entered = with_loadings(low, [loading("Water tank full", 1500, 2500)])
+  expect_result(entered, only_mounts(["Cone 18"]), CommandResult { stdout: expected })
+}
+
+test "a mount has to bear a loading that no route uses" with scenarios {
+  message = """
+    found no safe plan.
+    No mount suits Vaccine fridge.
+      On Cone 18, it overloads its mounts even when parked (Stocked).
+    """
+  van_alone = example_van_with(fridge, [route("Loop", [tar], `["As weighed"]`)])
+  entered = with_loadings(van_alone, [stocked])
+  expect_result(entered, only_mounts(["Cone 18"]), refusal(1, message), options: "")
+}
+
+test "a time step has to suit the lightest loading" with scenarios {
+  empty = loading("Empty", 1350, 1350, weighing("Analyzer", 20))
+  entered = with_loadings(example_van_with(analyzer, [route("Loop", [tar])]), [empty])
+  reason = "is too coarse for mount Bobbin 40 under Analyzer (Empty). Use 641 or less."
+  expected = refusal(2, "a time step of 700 microseconds {reason}")
+  expect_result(entered, only_mounts(["Bobbin 40", "Cone 18"]), expected, options: "--step-us 700")
+}
+
+test "a loading that leaves under 1 mm of bump is refused" with scenarios {
+  loadings = [loading("Empty", 1350, 1350), loading("Overloaded", 1500, 3203)]
+  entered = with_loadings(example_van_with(analyzer, [route("Loop", [tar])]), loadings)
+  reason = "the rear sits 89.1 mm lower, which leaves under 1 mm of bump"
+  expected = refusal(2, "van.json: \"loadings[1]\" (Overloaded): {reason}")
+  expect_result(entered, only_mounts(["Cone 18"]), expected, options: "")
 }

@@ -4,14 +4,16 @@ import ./card { Card, Leg }
 import ./drive { Run }
 import ./fit { Fit, Harm, Peaks, no_peaks }
 import ./plan { Plan }
-import ./study { Kmh, Route, Study }
+import ./study { Kmh, Name, Route, Study }
 import ./survey
 import ./timestep { Micros }
 
 const mounts_title = "MOUNTS, with the worst that they meet at the cards' speeds\n"
+const loadings_title = "LOADINGS, with the worst that the mounts meet in each\n"
 const partial_search = "Not every combination of mounts was tried, so a better plan may exist.\n"
 
-// **The text is the table of mounts, and then each route's own card under its name.**
+// **The text is the table of mounts, that of the loadings if the file lists any, and then each
+// route's own card under its name.**
 pub fn plan_text(study: Study, plan: Plan, step: Micros) -> Text {
   require plan.cards.size == study.routes.size
   claim result == sections(study, plan, step).join("\n")
@@ -21,18 +23,25 @@ pub fn plan_text(study: Study, plan: Plan, step: Micros) -> Text {
 
 fn sections(study: Study, plan: Plan, step: Micros) -> List<Text> {
   require plan.cards.size == study.routes.size
-  claim result.size == study.routes.size + 2 and result[0] == mounts_text(plan)
+
+  spec first_card = if study.loadings.size > 1 { 2 } else { 1 }
+  claim result.size == first_card + study.routes.size + 1 and result[0] == mounts_text(plan)
+  claim if study.loadings.size > 1 { result[1] == loadings_text(study, plan) }
   claim every at, route in study.routes {
-    result[at + 1] == card_text(route, plan.cards[at], plan.fits)
+    result[first_card + at] == card_text(study, route, plan.cards[at], plan.fits)
   }
 
   spec steps = "Simulated in steps of {step} microseconds.\n"
   claim result[result.size - 1] == if plan.tried_all { steps } else { partial_search + steps }
 
-  cards =
-    List.filled_by(study.routes.size, at => card_text(study.routes[at], plan.cards[at], plan.fits))
+  var tables: List<Text> = [mounts_text(plan)]
+  if study.lists_loadings() { tables.push(loadings_text(study, plan)) }
+  cards = List.filled_by(
+    study.routes.size,
+    at => card_text(study, study.routes[at], plan.cards[at], plan.fits),
+  )
   caution = if plan.tried_all { "" } else { partial_search }
-  [mounts_text(plan)] + cards + ["{caution}Simulated in steps of {step} microseconds.\n"]
+  tables + cards + ["{caution}Simulated in steps of {step} microseconds.\n"]
 }
 
 fn mounts_text(plan: Plan) -> Text {
@@ -78,6 +87,67 @@ fn mount_row(fit: Fit, worst: Peaks) -> List<Text> {
   ]
 }
 
+fn loadings_text(study: Study, plan: Plan) -> Text {
+  claim result == loadings_title + unicode.format_table(loading_rows(study, plan), [:left])
+
+  loadings_title + unicode.format_table(loading_rows(study, plan), [:left])
+}
+
+// The names of the loadings that some route is driven in.
+fn driven_loadings(study: Study) -> List<Name> {
+  study.loadings
+    .filter(loading => study.routes.any(route => route.is_driven_in(loading)))
+    .map(loading => loading.name())
+}
+
+spec fn shows_loaded_fit(row: [Text], loading: Name, fit: Fit, worst: Peaks) -> Bool {
+  opaque
+
+  [loading_name, name, shock, load, travel] = row else return false
+  loading_name == loading
+    and name == fit.instrument.name
+    and shock == out_of(worst.shock_g, fit, :shaken)
+    and load == out_of(worst.load_kg, fit, :overloaded)
+    and travel == out_of(worst.deflection_mm, fit, :bottoms_out)
+}
+
+fn loading_rows(study: Study, plan: Plan) -> List<List<Text>> {
+  // **Below the headings, each loading that's driven has one row for each instrument, with its
+  // worst figures in that loading.**
+  claim result.size == 1 + driven_loadings(study).size * plan.fits.size
+  claim every l, loading in driven_loadings(study) {
+    every at, fit in plan.fits {
+      shows_loaded_fit(
+        result[1 + l * plan.fits.size + at],
+        loading,
+        fit,
+        worst_peaks(plan, at, loading),
+      )
+    }
+  }
+
+  var rows: List<List<Text>> = [["Loading", "Instrument", "Shock (g)", "Load (kg)", "Travel (mm)"]]
+  for loading in driven_loadings(study) {
+    rows.append(List.filled_by(plan.fits.size, at => {
+      loading_row(loading, plan.fits[at], worst_peaks(plan, at, loading))
+    }))
+  }
+
+  rows
+}
+
+fn loading_row(loading: Name, fit: Fit, worst: Peaks) -> List<Text> {
+  claim shows_loaded_fit(result, loading, fit, worst)
+
+  [
+    loading,
+    fit.instrument.name,
+    out_of(worst.shock_g, fit, :shaken),
+    out_of(worst.load_kg, fit, :overloaded),
+    out_of(worst.deflection_mm, fit, :bottoms_out),
+  ]
+}
+
 // As in "0.74 of 0.8".
 fn out_of(figure: F64, fit: Fit, harm: Harm) -> Text {
   claim result.starts_with("{rounded(figure, fit, harm)} of ")
@@ -101,41 +171,58 @@ pub fn rounded(figure: F64, fit: Fit, harm: Harm) -> Text {
   panic("an exact figure gives its own verdict")
 }
 
-spec fn covers_plan(bound: Peaks, cards: [Card], fit: Size) -> Bool {
-  bound.covers(no_peaks) and every card in cards { covers_legs(bound, card.legs, fit) }
+spec fn covers_plan(bound: Peaks, cards: [Card], fit: Size, loading: Name?) -> Bool {
+  bound.covers(no_peaks) and every card in cards { covers_legs(bound, card.legs, fit, loading) }
 }
 
-spec fn covers_legs(bound: Peaks, legs: [Leg], fit: Size) -> Bool {
+spec fn covers_legs(bound: Peaks, legs: [Leg], fit: Size, loading: Name?) -> Bool {
   every leg in legs {
-    covers_runs(bound, leg.settled, fit) and covers_runs(bound, leg.joined, fit)
+    covers_runs(bound, leg.settled, fit, loading) and covers_runs(bound, leg.joined, fit, loading)
   }
 }
 
-spec fn covers_runs(bound: Peaks, runs: [Run], fit: Size) -> Bool {
-  every run in runs { fit < run.peaks.size and bound.covers(run.peaks[fit]) }
+spec fn covers_runs(bound: Peaks, runs: [Run], fit: Size, loading: Name?) -> Bool {
+  every run in runs {
+    if loading is none or loading == run.loading {
+      fit < run.peaks.size and bound.covers(run.peaks[fit])
+    }
+  }
 }
 
-fn worst_peaks(plan: Plan, fit: Size) -> Peaks {
+// In the loading with this name, or with none in them all.
+fn worst_peaks(plan: Plan, fit: Size, loading: Name? = none) -> Peaks {
   // **They cover both drives of every leg of every card, and no smaller figures would.**
-  claim covers_plan(result, plan.cards, fit)
+  claim covers_plan(result, plan.cards, fit, loading)
   claim every bound: Peaks {
-    if covers_plan(bound, plan.cards, fit) { bound.covers(result) }
+    if covers_plan(bound, plan.cards, fit, loading) { bound.covers(result) }
   }
 
   var worst = no_peaks
   for card in plan.cards {
     for leg in card.legs {
-      for run in leg.settled { worst = worst.max(run.peaks[fit]) }
-      for run in leg.joined { worst = worst.max(run.peaks[fit]) }
+      worst = widened(widened(worst, leg.settled, fit, loading), leg.joined, fit, loading)
     }
   }
 
   worst
 }
 
-fn card_text(route: Route, card: Card, fits: [Fit]) -> Text {
+fn widened(peaks: Peaks, runs: [Run], fit: Size, loading: Name?) -> Peaks {
+  claim every bound: Peaks {
+    bound.covers(result) == (bound.covers(peaks) and covers_runs(bound, runs, fit, loading))
+  }
+
+  var worst = peaks
+  for run in runs {
+    if loading is none or loading == run.loading { worst = worst.max(run.peaks[fit]) }
+  }
+
+  worst
+}
+
+fn card_text(study: Study, route: Route, card: Card, fits: [Fit]) -> Text {
   claim result.starts_with("SPEED CARD: {route.name}, ")
-  claim result.ends_with(unicode.format_table(leg_rows(card, fits), [
+  claim result.ends_with(unicode.format_table(leg_rows(study, card, fits), [
     :right,
     :left,
     :right,
@@ -145,7 +232,13 @@ fn card_text(route: Route, card: Card, fits: [Fit]) -> Text {
   meters = card.legs.sum(leg => leg.stretch.length_m)
   minutes = card.micros().ceil_div(60_000_000)
   "SPEED CARD: {route.name}, {kilometers(meters)} km in {minutes} min\n"
-    + unicode.format_table(leg_rows(card, fits), [:right, :left, :right, :right])
+    + holds_for(study, route)
+    + unicode.format_table(leg_rows(study, card, fits), [:right, :left, :right, :right])
+}
+
+fn holds_for(study: Study, route: Route) -> Text {
+  if not study.lists_loadings() { return "" }
+  "Holds for: {study.loadings_of(route).map(loading => loading.name()).join(", ")}\n"
 }
 
 spec fn shows_leg(row: [Text], leg: Leg) -> Bool {
@@ -166,21 +259,21 @@ spec fn shows_avoid(notes: Text, leg: Leg) -> Bool {
     and notes.starts_with("Avoid {bands(leg.avoid, survey.speeds_under(leg.kmh))}.")
 }
 
-fn leg_rows(card: Card, fits: [Fit]) -> List<List<Text>> {
+fn leg_rows(study: Study, card: Card, fits: [Fit]) -> List<List<Text>> {
   // **Below the headings, each stretch has one row, with the plan's speed and those to avoid.**
   claim result.size == card.legs.size + 1
   claim every at, leg in card.legs { shows_leg(result[at + 1], leg) }
 
   var rows: List<List<Text>> = [["From km", "Stretch", "Limit", "Drive at", "Notes"]], meters = 0
   for leg in card.legs {
-    rows.push(leg_row(leg, meters, fits))
+    rows.push(leg_row(study, leg, meters, fits))
     meters += leg.stretch.length_m
   }
 
   rows
 }
 
-fn leg_row(leg: Leg, from_meters: Int, fits: [Fit]) -> List<Text> {
+fn leg_row(study: Study, leg: Leg, from_meters: Int, fits: [Fit]) -> List<Text> {
   claim shows_leg(result, leg)
 
   [
@@ -188,13 +281,13 @@ fn leg_row(leg: Leg, from_meters: Int, fits: [Fit]) -> List<Text> {
     leg.stretch.name,
     "{leg.stretch.limit_kmh}",
     "{leg.kmh} km/h",
-    notes(leg, fits),
+    notes(study, leg, fits),
   ]
 }
 
 fn kilometers(meters: Int) -> Text { (F64(meters) / 1000.0).to_fixed(2) }
 
-fn notes(leg: Leg, fits: [Fit]) -> Text {
+fn notes(study: Study, leg: Leg, fits: [Fit]) -> Text {
   claim shows_avoid(result, leg)
 
   var notes = List<Text>()
@@ -206,7 +299,7 @@ fn notes(leg: Leg, fits: [Fit]) -> Text {
   if leg.next_faster is some(faster) {
     for at, fit in fits {
       harm = fit.harm(faster.peaks[at]) else continue
-      notes.push("At {faster.kmh}, {fit.instrument.name} {harm.words}.")
+      notes.push("At {faster.kmh}, {fit.instrument.name} {harm.words}{study.tag(faster.loading)}.")
       break
     }
   }

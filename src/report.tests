@@ -38,7 +38,9 @@ test "the printed speeds, notes and worst figures are the slow model's" (seed: u
   (study, catalog) = exhaustive.draw(seed)
   chosen = plan.make(study, catalog, exhaustive.step) catch _ { return }
   text = plan_text(study, chosen, exhaustive.step)
-  tables = text.split_text("\n\n").map(section => section.lines().map(cells))
+  var tables = text.split_text("\n\n").map(section => section.lines().map(cells))
+  is_listed = study.loadings.size > 1
+  by_loading = if is_listed { tables.remove(1) } else { [] }
 
   // From here on, only the text is used.
   fits = List.filled_by(study.instruments.size, at => {
@@ -47,12 +49,17 @@ test "the printed speeds, notes and worst figures are the slow model's" (seed: u
     Fit { instrument: study.instruments[at], mount }
   })
 
-  var met = List<List<Peaks>>()
+  var met = List<Run>()
   for r, route in study.routes {
+    names = exhaustive.loadings(study, route).map(loading => loading.name())
+    if is_listed {
+      expect tables[1 + r].remove(1) == ["Holds for: {names.join(", ")}"]
+    }
+
     speeds = exhaustive.speeds(study, fits, route)
     for at, road in route.stretches {
       runs = exhaustive.both_runs(study, fits, route, speeds[..at], speeds[at])
-      met.append(runs.map(run => run.peaks))
+      met.extend(runs)
       row = tables[1 + r][2 + at]
       notes = row.get(4) else ""
       expect row[3] == "{speeds[at]} km/h"
@@ -63,8 +70,9 @@ test "the printed speeds, notes and worst figures are the slow model's" (seed: u
 
       faster = min(speeds[at] + 5, road.limit_kmh)
       harms = exhaustive.both_runs(study, fits, route, speeds[..at], faster).flat_map(run => {
+        tag = if is_listed { " ({run.loading})" } else { "" }
         List.filled_by(fits.size, i => i).filter_map(i => {
-          "{faster}, {fits[i].instrument.name} {(try fits[i].harm(run.peaks[i])).words}."
+          "{faster}, {fits[i].instrument.name} {(try fits[i].harm(run.peaks[i])).words}{tag}."
         })
       })
 
@@ -72,14 +80,29 @@ test "the printed speeds, notes and worst figures are the slow model's" (seed: u
     }
   }
 
-  for at in 0..fits.size {
-    own = met.map(peaks => peaks[at])
-    expect tables[0][2 + at][3..].map(cell => "{cell.cut(' ').0}") == [
-      rounded(greatest(own.map(peaks => peaks.shock_g)), fits[at], :shaken),
-      rounded(greatest(own.map(peaks => peaks.load_kg)), fits[at], :overloaded),
-      rounded(greatest(own.map(peaks => peaks.deflection_mm)), fits[at], :bottoms_out),
-    ]
+  for at, fit in fits { expect_worst(tables[0][2 + at][3..], met, at, fit) }
+  if not is_listed { return }
+  var rows = by_loading[2..]
+  for loading in study.loadings {
+    own = met.filter(run => run.loading == loading.name())
+    if own.is_empty() { continue }
+    for at, fit in fits {
+      expect rows[0][0] == loading.name() and rows[0][1] == fit.instrument.name
+      expect_worst(rows[0][2..], own, at, fit)
+      rows = rows[1..]
+    }
   }
+
+  expect rows.is_empty()
+}
+
+fn expect_worst(figures: [Text], runs: [Run], at: Size, fit: Fit) {
+  own = runs.map(run => run.peaks[at])
+  expect figures.map(cell => "{cell.cut(' ').0}") == [
+    rounded(greatest(own.map(peaks => peaks.shock_g)), fit, :shaken),
+    rounded(greatest(own.map(peaks => peaks.load_kg)), fit, :overloaded),
+    rounded(greatest(own.map(peaks => peaks.deflection_mm)), fit, :bottoms_out),
+  ]
 }
 
 fn greatest(figures: [F64]) -> F64 { figures.max() else panic("a study has a stretch") }
