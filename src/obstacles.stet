@@ -188,7 +188,7 @@ fn road_failure(rig: Rig, at: Size) -> Text {
     for stretch in route.stretches {
       if survey.has_speed(stretch, rigs, :only(at)) { continue }
       return "  On {rig.fits[at].mount.name},{company} no speed is safe on {route.name}, {stretch.name}. "
-        + gentlest(survey.survey_stretch(rigs, stretch), rig.fits, at)
+        + gentlest(rig.study, survey.survey_stretch(rigs, stretch), rig.fits, at)
     }
   }
 
@@ -197,12 +197,12 @@ fn road_failure(rig: Rig, at: Size) -> Text {
 
 // Says what happens to the fit at this position at the gentlest speed, when none is safe for it.
 // That's in the first loading that does it harm.
-fn gentlest(trial: Trial, fits: [Fit], at: Size) -> Text {
+fn gentlest(study: Study, trial: Trial, fits: [Fit], at: Size) -> Text {
   outcome = trial.outcomes.min_by(each => each.worst(at).shock_g) else panic("a stretch has speeds")
   for run in outcome.runs {
     harm = fits[at].harm(run.peaks[at]) else continue
     figure = report.rounded(run.peaks[at].figure(harm), fits[at], harm)
-    return "At the gentlest, {run.kmh} km/h, it {harm.words} ({figure} {harm.unit})."
+    return "At the gentlest, {run.kmh} km/h, it {harm.words} ({figure} {harm.unit}){study.tag(run.loading)}."
   }
 
   panic("no speed is safe")
@@ -215,7 +215,7 @@ fn example(rig: Rig) -> List<Text> {
   var lines: List<Text> = ["For example, with {listed(rig.fits)}:"]
   for at, trials in survey.survey(rig) {
     for trial in trials {
-      lines.append(clash(rig.study.routes[at].name, trial, rig.fits))
+      lines.append(clash(rig.study, rig.study.routes[at].name, trial, rig.fits))
     }
   }
 
@@ -223,14 +223,14 @@ fn example(rig: Rig) -> List<Text> {
 }
 
 // Lists each instrument's safe speeds on a stretch, if no speed is in all the lists.
-fn clash(route: Str, trial: Trial, fits: [Fit]) -> List<Text> {
+fn clash(study: Study, route: Str, trial: Trial, fits: [Fit]) -> List<Text> {
   claim every line in result { not is_verdict(line) }
 
   if trial.outcomes.any(outcome => outcome.is_safe(fits)) { return [] }
   List.filled_by(fits.size, at => {
     speeds = trial.outcomes.filter(each => each.spares(at, fits[at])).map(each => each.kmh)
     verdict = if speeds.is_empty() {
-      "has no safe speed. {gentlest(trial, fits, at)}"
+      "has no safe speed. {gentlest(study, trial, fits, at)}"
     } else {
       "needs {report.bands(speeds, survey.speeds(trial.stretch.limit_kmh))} km/h."
     }

@@ -72,6 +72,24 @@ test "instruments that need different speeds are listed with them" {
   ]
 }
 
+test "no mount suits an instrument whose loadings need different speeds on one route" {
+  // The light scope has to go slowly, and the full one fast.
+  mount = Mount { ..cup, rating_kg: 50, travel_mm: 80.0 }
+  ripples = stretch(20, 20, Ripples { spacing_mm: 1000, depth_mm: 30.0 })
+  var study = one_route([Instrument { ..scope, shock_limit_g: 0.18 }], [ripples])
+  study.loadings.push(with_masses("Full", study.van, [
+    InstrumentMass { name: "Scope", mass_kg: 60 },
+  ]))
+  expect refusal(study, [mount], 1000) == [
+    "No mount suits Scope.",
+    "  On Cup, no speed is safe on Loop, Test. At the gentlest, 5 km/h, it is shaken too hard (0.21 g) (Full).",
+  ]
+
+  study.routes[0].loadings = ["As weighed"]
+  study.routes.push(Route { name: "Home", stretches: [ripples], loadings: ["Full"] })
+  expect refusal(study, [mount], 1000) is none
+}
+
 test "if it hasn't tried every combination, it says so, and rules out no instrument" {
   catalog = [Mount { ..cup, name: "Shallow", travel_mm: 6.5 }, cup]
   expect refusal(one_route([scope, fragile], [holes]), catalog, 1000, most_to_try: 3) == [
@@ -126,7 +144,7 @@ fn Driven.is_passable(self) -> Bool {
   @stretches.all(speeds => speeds.any(runs => runs.all(run => run.is_safe(@fits))))
 }
 
-fn Driven.gentlest(self, road: Size, at: Size) -> Text {
+fn Driven.gentlest(self, study: Study, road: Size, at: Size) -> Text {
   runs = @stretches[road].min_by(each => each.map(run => run.peaks[at].shock_g).max() else 0.0)
     else panic("a stretch has speeds")
   run = runs.first_where(each => @fits[at].harm(each.peaks[at]) is not none)
@@ -139,7 +157,8 @@ fn Driven.gentlest(self, road: Size, at: Size) -> Text {
     :shaken => "is shaken too hard ({report.rounded(peaks.shock_g, fit, :shaken)} g)"
   }
 
-  "At the gentlest, {run.kmh} km/h, it {harm}."
+  tag = if study.loadings.size > 1 { " ({run.loading})" } else { "" }
+  "At the gentlest, {run.kmh} km/h, it {harm}{tag}."
 }
 
 // A drawn study has at most three instruments.
@@ -163,9 +182,10 @@ fn Driven.truths(self, study: Study) -> List<(Text, Text)> {
     for r, (place, road) in places {
       speeds = @safe_speeds(r, at)
       if speeds.is_empty() {
-        reason = "  On {fit.mount.name},{company} no speed is safe on {place}. {@gentlest(r, at)}"
+        reason =
+          "  On {fit.mount.name},{company} no speed is safe on {place}. {@gentlest(study, r, at)}"
         truths.push(("No mount suits {name}.", reason))
-        truths.push((example, "  On {place}, {name} has no safe speed. {@gentlest(r, at)}"))
+        truths.push((example, "  On {place}, {name} has no safe speed. {@gentlest(study, r, at)}"))
       } else {
         bands = report.bands(speeds, survey.speeds(road.limit_kmh))
         truths.push((example, "  On {place}, {name} needs {bands} km/h."))
@@ -227,7 +247,7 @@ test "the figure in a refusal breaks the limit that it's said to" (seed: u32) {
     harm = fit.harm(peaks) else continue
     run = Run { kmh: 5, loading: "As weighed", peaks: [peaks], wheels_lift: false }
     trial = Trial { stretch: holes, outcomes: [Outcome { kmh: 5, runs: [run] }] }
-    text = gentlest(trial, [fit], 0)
+    text = gentlest(one_route([scope], [holes]), trial, [fit], 0)
     figure = text.cut('(').1?.cut(' ').0.to_float() else panic("it's in parentheses")
     expect match harm {
       :bottoms_out => figure >= fit.mount.travel_mm
