@@ -17,8 +17,10 @@ pub data Weighing is Json {
 
 pub type Loading = as_weighed | listed(Weighing)
 
+const weighed_name: Name = "As weighed"
+
 pub fn Loading.name(self) -> Name {
-  if self is :listed(weighing) { weighing.name } else { "As weighed" }
+  if self is :listed(weighing) { weighing.name } else { weighed_name }
 }
 
 // The van with this loading's figures. Its bump and droop don't yet allow for the `sinking_mm`.
@@ -50,7 +52,7 @@ pub fn sinking_mm(weighed: Axle, load_kg: VanKg) -> F64 {
 // Returns "As weighed" and then the listed loadings, or fails at the first mistake in them.
 pub fn checked(listed: [Weighing], van: Van, instruments: [Instrument]) -> List<Loading> {
   var loadings: List<Loading> = [:as_weighed]
-  var seen = Set.of([study.name_key(Loading.as_weighed.name())])
+  var seen = Set.of([study.name_key(weighed_name)])
   for at, entered in listed {
     place = "\"loadings[{at}]\" ({entered.name})"
     if not seen.add(study.name_key(entered.name)) {

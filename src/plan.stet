@@ -6,6 +6,7 @@ import ./convoy
 import ./drive { Arrival, Rig }
 import ./fit { Fit }
 import ./journey
+import ./loading { Loading }
 import ./screening { Screening }
 import ./study { Route, Study }
 import ./timestep { Micros }
@@ -50,6 +51,8 @@ spec fn Plan.is_safe(self, study: Study, step: Micros) -> Bool {
 }
 
 spec fn is_safe_to_follow(legs: [Leg], rig: Rig) -> Bool {
+  opaque
+
   every s, leg in legs {
     (any run in leg.settled { leg.has_run(run, rig) })
       and rig.is_harmless(leg.stretch, leg.kmh, :all)

@@ -182,6 +182,10 @@ fn Limit.tighten_for_loading(edit self, study: Study, loading: Loading, catalog:
   }
 
   for instrument in study.instruments {
+    invariant every step: Micros {
+      if step <= old @micros and resolves_mounts(step, study, loading, catalog) { step <= @micros }
+    }
+
     @tighten_for(loading.instrument(instrument), catalog, study.tag(loading.name()))
   }
 }

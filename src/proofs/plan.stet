@@ -22,32 +22,52 @@ proof fn cards_are_safe(plan: Plan, study: Study, step: Micros) {
   claim plan.is_safe(study, step)
 
   prove every r, route in study.routes {
-    every own in convoy.lined_up(route, rig) { is_safe_to_follow(plan.cards[r].legs, own) }
-  } by {
-    card_is_safe(plan.cards[r], route, rig)
-  }
-}
-
-proof fn card_is_safe(card: Card, route: Route, rig: Rig) {
-  require card.is_of(rig, route)
-
-  spec start = convoy.lined_up(route, rig)
-  claim every own in start { is_safe_to_follow(card.legs, own) }
-
-  prove every s in 0..route.stretches.size {
-    every i, own in start {
-      identical(own.arriving(arrival_after(card.legs[..s], own)), journey.rigs_at(route, s, rig)[i])
+    every loading in study.loadings {
+      if route.is_driven_in(loading) { is_safe_to_follow(plan.cards[r].legs, rig.loaded(loading)) }
     }
   } by {
-    drivers_arrive_as_planned(card, route, rig, s)
+    card_is_safe(plan.cards[r], route, rig, place_in_convoy(route, rig, loading))
   }
 }
 
-proof fn drivers_arrive_as_planned(card: Card, route: Route, rig: Rig, at: Size) {
-  require card.is_of(rig, route), at <= route.stretches.size
-  claim every i, own in convoy.lined_up(route, rig) {
-    identical(own.arriving(arrival_after(card.legs[..at], own)), journey.rigs_at(route, at, rig)[i])
+spec fn place_in_convoy(route: Route, rig: Rig, loading: Loading) -> Size {
+  claim if route.is_driven_in(loading)
+      and any each in rig.study.loadings { identical(each, loading) } {
+    result < convoy.lined_up(route, rig).size
+      and identical(convoy.lined_up(route, rig)[result], rig.loaded(loading))
   }
 
-  if at > 0 { drivers_arrive_as_planned(card, route, rig, at - 1) }
+  convoy.lined_up(route, rig).find_where(own => identical(own.loading, loading)) else 0
+}
+
+// `place` is that of one rig in the route's convoy.
+proof fn card_is_safe(card: Card, route: Route, rig: Rig, place: Size) {
+  require card.is_of(rig, route), place < convoy.lined_up(route, rig).size
+  claim is_safe_to_follow(card.legs, convoy.lined_up(route, rig)[place])
+
+  own = convoy.lined_up(route, rig)[place]
+  prove identical(own.arriving(none), own)
+  prove every s, leg in card.legs {
+    place < leg.settled.size
+      and leg.has_run(leg.settled[place], own)
+      and own.is_harmless(leg.stretch, leg.kmh, :all)
+      and own.arriving(arrival_after(card.legs[..s], own)).is_harmless(leg.stretch, leg.kmh, :all)
+  } by {
+    drivers_arrive_as_planned(card, route, rig, place, s)
+    prove leg.is_of(journey.rigs_at(route, s, rig), route.stretches[s])
+    prove identical(journey.rigs_at(route, s, rig)[place].arriving(none), own)
+  }
+}
+
+proof fn drivers_arrive_as_planned(card: Card, route: Route, rig: Rig, place: Size, at: Size) {
+  require card.is_of(rig, route), place < convoy.lined_up(route, rig).size
+  require at <= route.stretches.size
+
+  spec own = convoy.lined_up(route, rig)[place]
+  claim identical(
+    own.arriving(arrival_after(card.legs[..at], own)),
+    journey.rigs_at(route, at, rig)[place],
+  )
+
+  if at > 0 { drivers_arrive_as_planned(card, route, rig, place, at - 1) }
 }
