@@ -46,7 +46,6 @@ proof fn card_is_safe(card: Card, route: Route, rig: Rig, place: Size) {
   claim is_safe_to_follow(card.legs, convoy.lined_up(route, rig)[place])
 
   own = convoy.lined_up(route, rig)[place]
-  prove identical(own.arriving(none), own)
   prove every s, leg in card.legs {
     place < leg.settled.size
       and leg.has_run(leg.settled[place], own)
@@ -54,8 +53,6 @@ proof fn card_is_safe(card: Card, route: Route, rig: Rig, place: Size) {
       and own.arriving(arrival_after(card.legs[..s], own)).is_harmless(leg.stretch, leg.kmh, :all)
   } by {
     drivers_arrive_as_planned(card, route, rig, place, s)
-    prove leg.is_of(journey.rigs_at(route, s, rig), route.stretches[s])
-    prove identical(journey.rigs_at(route, s, rig)[place].arriving(none), own)
   }
 }
 
