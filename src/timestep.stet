@@ -54,6 +54,8 @@ spec fn resolves_roads(step: Int, study: Study) -> Bool {
 spec fn resolves_rate(step: Micros, rate: F64) -> Bool { F64(step) <= tau / rate / 20.0 * 1e6 }
 
 spec fn resolves_van(step: Micros, study: Study, catalog: [Mount]) -> Bool {
+  opaque
+
   every loading in study.loadings { resolves_rate(step, van_rate(study, loading, catalog)) }
 }
 
