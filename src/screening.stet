@@ -74,9 +74,9 @@ pub fn Screening.likely_speeds(self, fits: [Fit]) -> Likely {
   positions = fits.map(fit => @fits.find(fit) else panic("every candidate was screened"))
   @trials.map(route => {
     route.map(trial => {
-      trial.outcomes
-        .filter(outcome => positions.all(at => outcome.spares(at, @fits[at])))
-        .map(outcome => outcome.kmh)
+      trial.outcomes.filter_map(outcome => {
+        if positions.all(at => outcome.spares(at, @fits[at])) { outcome.kmh } else { none }
+      })
     })
   })
 }
