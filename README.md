@@ -42,29 +42,83 @@ The time step is the longest that's allowed. `--step-us 200` asks for a finer on
 
 A van is refused if a damper has under a tenth of its wheel's critical damping, since no step can be trusted for it. That tenth is 0.2 × √((spring + tire, in N/m) × half the axle's unsprung mass), or 949 Ns/m at the front of the example's van and 1,323 at the rear. The rule only keeps out dead dampers. It doesn't look at the body's bounce or the mounts' damping, and a plan isn't confirmed at a finer step. With dampers that only just pass, the longest step has found 1.08 g where a fine one finds 1.14 g, so try a finer one if they're worn and a figure is near its limit.
 
-A combination is one kind of mount for each instrument, each able to stand parked. With 1,000 combinations or fewer, the plan is the best of them all, and there's no plan only if none is safe. With more, it starts from the most promising and changes one instrument's mount at a time, until no such change does better. It may then miss a quicker or cheaper plan that needs several changes, so the plan says that a better one may exist. If it finds none, it says that there may still be one. A shorter catalog brings the number down.
+A combination is one kind of mount for each instrument, each able to stand parked in every loading. With 1,000 combinations or fewer, the plan is the best of them all, and there's no plan only if none is safe. With more, it starts from the most promising and changes one instrument's mount at a time, until no such change does better. It may then miss a quicker or cheaper plan that needs several changes, so the plan says that a better one may exist. If it finds none, it says that there may still be one. A shorter catalog brings the number down.
 
 It exits with 1 if it finds no safe plan, and says which instrument, mount and stretch are in the way, and which mounts the other instruments had. If only a join is in the way, it names the mounts, and the stretch that the road before leaves no safe speed. It exits with 2 for a mistake in the input, dampers that are too weak or a time step that's too coarse, and with 3 if the output was lost.
 
+## Laden or empty
+A plan only holds for the weights that were entered. If the van goes out stocked and comes home light, list its `loadings`, as example/loadings.json does:
+
+    "loadings": [
+      { "name": "Stocked", "front_load_kg": 1480, "rear_load_kg": 1900,
+        "instruments": [{ "name": "Vaccine fridge", "mass_kg": 62 }] },
+      { "name": "Empty", "front_load_kg": 1350, "rear_load_kg": 1350, "pitch_inertia_kg_m2": 6200,
+        "instruments": [{ "name": "Vaccine fridge", "mass_kg": 40 }] }
+    ],
+
+The van as entered is always a loading too, named "As weighed". A route is driven in them all, unless it names some, as Out does with `"loadings": ["As weighed", "Stocked"]`.
+
+    ./clinic-van example/loadings.json example/mounts.csv
+
+    MOUNTS, with the worst that they meet at the cards' speeds
+    Instrument      Mounts           Price  Shock (g)    Load (kg)   Travel (mm)
+    Microscope      4 x Cone 6   R 1680.00  0.65 of 0.8  3.9 of 6    23.4 of 36
+    Analyzer        4 x Cone 18  R 2040.00  1.13 of 1.2  14.9 of 18  31.2 of 40
+    Vaccine fridge  4 x Cone 40  R 2760.00  1.71 of 2.5  35.8 of 40  33.7 of 42
+    Total                        R 6480.00
+
+    LOADINGS, with the worst that the mounts meet in each
+    Loading     Instrument      Shock (g)    Load (kg)   Travel (mm)
+    As weighed  Microscope      0.59 of 0.8  3.7 of 6    22.1 of 36
+    As weighed  Analyzer        1.03 of 1.2  13.8 of 18  29.0 of 40
+    As weighed  Vaccine fridge  1.35 of 2.5  32.3 of 40  30.5 of 42
+    Stocked     Microscope      0.55 of 0.8  3.7 of 6    22.1 of 36
+    Stocked     Analyzer        0.97 of 1.2  13.8 of 18  29.1 of 40
+    Stocked     Vaccine fridge  1.31 of 2.5  35.8 of 40  33.7 of 42
+    Empty       Microscope      0.65 of 0.8  3.9 of 6    23.4 of 36
+    Empty       Analyzer        1.13 of 1.2  14.9 of 18  31.2 of 40
+    Empty       Vaccine fridge  1.71 of 2.5  27.1 of 40  25.6 of 42
+
+    SPEED CARD: Out, 0.60 km in 1 min
+    Holds for: As weighed, Stocked
+    From km  Stretch    Limit  Drive at  Notes
+       0.00  Washboard     80   80 km/h  Wheels leave the ground.
+       0.50  Washouts      30   15 km/h  Wheels leave the ground. At 20, Microscope is shaken too hard (As weighed).
+
+    SPEED CARD: Home, 0.60 km in 1 min
+    Holds for: As weighed, Stocked, Empty
+    From km  Stretch    Limit  Drive at  Notes
+       0.00  Washouts      30   10 km/h  Avoid 9. Wheels leave the ground. At 15, Analyzer is shaken too hard (Empty).
+       0.10  Washboard     80   80 km/h  Wheels leave the ground.
+
+    Simulated in steps of 441 microseconds.
+
+There's still one set of mounts, and one card for each route. A speed is only safe if both drives do no harm in each of the route's loadings, and the loading never changes along a route. "At 15, …" names the first of them in which that speed isn't safe, and wheels leave the ground if they do in any. The mounts have to stand parked in every loading, and the time step has to suit every one, even if no route uses it.
+
+**Weights between those entered aren't tested.** A half-empty van can resonate at a speed that's safe both stocked and empty, so enter each weight that it's really driven at.
+
+A loading drives as if the van had been entered with its figures, but it sits lower or higher. On each axle, its extra kg × 9.80665 / (2 × `spring_n_per_mm`) comes off `bump_mm` and is added to `droop_mm`. It's refused if that leaves under 1 mm of either. Three loadings take three to four times as long as one.
+
 ## What to enter
-Copy the two files in example/. Each number's unit is in its name, and one that's out of range is reported with its place.
+Copy van.json and mounts.csv from example/. Each number's unit is in its name, and one that's out of range is reported with its place.
 
 | In the JSON file | |
 |-|-|
 | `van` | `wheelbase_mm`, `tire_radius_mm`, and the `front` and `rear` axles. `pitch_inertia_kg_m2` is the body's without the instruments, and is estimated if it's left out. |
 | An axle | `load_kg` is from a weighbridge, with everything aboard, and `unsprung_kg` is the axle with both wheels. `spring_n_per_mm`, `damper_ns_per_m` and `tire_n_per_mm` are for one side. `bump_mm` and `droop_mm` are a parked wheel's travel up and down to its stops. |
 | `instruments` | `name`, `mass_kg`, `behind_front_axle_mm`, `shock_limit_g` (vertical, on top of gravity), and the number of `mounts`, which is 4 if it's left out. |
-| `routes` | `name` and `stretches`. |
+| `loadings` | These may be left out. Each has `name`, `front_load_kg` and `rear_load_kg`, with everything aboard. It may have its own `pitch_inertia_kg_m2`, and `instruments`, with the `name` and `mass_kg` of those whose mass changes. |
+| `routes` | `name` and `stretches`. It may have `loadings`, the names of those that it's driven in. |
 | A stretch | `name`, `length_m` and the posted `limit_kmh`. It may have `ripples`, with `spacing_mm` from crest to crest and `depth_mm` from crest to trough, and `potholes`, with `count`, `length_mm` and `depth_mm`. |
 
 The CSV file has a row for each kind of mount, with the figures for a single one: `name`, `stiffness_n_per_mm` (the dynamic figure, if the maker gives one), `damping_percent` of critical, `rating_kg` (the most that it may ever carry), `travel_mm` from unloaded to its stop, and `price_rand`. The example's figures are made up.
 
 ## How sure it is
-The proofs are about the simulated van, at its time steps. The speeds that are tried for a card are the multiples of 5 km/h under the posted limit, and the limit itself. A route in one piece is a drive of each stretch in turn, which takes over the van's motion from the one before. A drive is *harmless* if, at every time step from its start to its end, every mount is within its rating and off its stops, and every instrument is within its shock limit.
+The proofs are about the simulated van, at its time steps. The speeds that are tried for a card are the multiples of 5 km/h under the posted limit, and the limit itself. A route in one piece is a drive of each stretch in turn, which takes over the van's motion from the one before. A drive is *harmless* if, at every time step from its start to its end, every mount is within its rating and off its stops, and every instrument is within its shock limit. A speed is harmless if it's so in each of the route's loadings.
 
 **Proved,** of any plan that it makes:
-- Each instrument gets one kind of mount from the catalog, which bears its parked weight without resting on a stop.
-- Each stretch gets exactly one speed, within its posted limit. With those mounts installed it's harmless, both from a settled van and after following the card that far, and no faster speed that's tried is.
+- Each instrument gets one kind of mount from the catalog, which bears its parked weight without resting on a stop, in every loading.
+- Each stretch gets exactly one speed, within its posted limit. With those mounts installed it's harmless in each of the route's loadings, both from a settled van and after following the card that far, and no faster speed that's tried is.
 - The speeds to avoid are all the whole ones that aren't safe, from 5 km/h to just under the card's, and no others.
 - Each peak of a drive is the greatest shock, load or travel at any of its time steps. Peaks only grow, and a drive that stops at the first harm gives the same verdict as a whole one.
 - The force of the road on a tire is never negative.
@@ -76,27 +130,29 @@ The proofs are about the simulated van, at its time steps. The speeds that are t
 
 **Proved,** of what it prints:
 - The output of a run that succeeds is the text of the plan that it made, at the time step that was asked for, if one was.
-- The table of mounts has one row for each instrument, with the plan's mount. Its worst figures are that instrument's greatest peaks over both drives of every stretch.
+- The table of mounts has one row for each instrument, with the plan's mount. Its worst figures are that instrument's greatest peaks over both drives of every stretch, in all of its route's loadings.
+- With a list of loadings, the next table has one row for each instrument in each loading that some route uses. Its figures are the greatest peaks of the drives that bear that loading's name.
 - A plan says that a better one may exist, unless no combination does better. It never says so with 1,000 combinations or fewer.
 - Each route's card is under that route's name, and has one row for each stretch, with the plan's speed. A row's notes begin with "Avoid" just if there are speeds to avoid, and its bands take in those speeds and no other whole one.
-- "No mount suits" is only said of an instrument that no mount bears parked, or that every combination leaves a stretch with no harmless speed from a settled van. A refusal names every instrument of the first kind. If there's none, and it tried all the combinations, it names every one of the second.
+- "No mount suits" is only said of an instrument that no one mount bears parked in every loading, or that every combination leaves a stretch with no harmless speed from a settled van. A refusal names every instrument of the first kind. If there's none, and it tried all the combinations, it names every one of the second.
 
 The proofs about tables stop at their cells. Lining those up under their headings, and how many digits a figure gets, are only tested.
 
-**Proved,** of the time step. One that's asked for is accepted exactly if it fits at least 20 times into each of these, and one that the program picks always does:
+**Proved,** of the time step. One that's asked for is accepted exactly if it fits at least 20 times into each of these, in every loading, and one that the program picks always does:
 - A cycle of any mount in the catalog, on its stops, under any instrument, on a floor that's held still.
 - The time to cross any ripple or pothole at its posted limit.
 - A cycle at the van's rate. That comes from adding up its springs on their stops, or its dampers, and is no less than that sum with any choice of mounts.
 
 **Only tested:**
 - That the parked sag and each time step's forces and motion are worked out correctly, and that a drive lasts until 5 s after the rough road. On the tests' vans, which have sound dampers, the simulation is within 0.5% of the textbook formula on small ripples, and within 1% of a separately written model with wheels lifting and mounts on their stops. It hasn't been compared with a real van.
+- What a loading changes: the axle loads, the inertia, the instruments' masses, and the bump and droop. Drawn loadings drive just as the van does when it's entered anew with their figures. The proofs take those as given, and so too which loadings a route has.
 - What happens at a join: where the next stretch begins, which speed the van takes, that its motion is handed over whole, and when it has settled again. On drawn routes, a mount's travel is within 1% of that in the separate model, which drives them in one go.
 - That the van, with its instruments held still, swings no quicker than the rate above. This is compared with the quickest mode of drawn vans. An instrument and the floor can swing against each other more quickly than either alone, and that gets at least 14 steps a cycle.
 - That the step which the program picks is the longest that's allowed.
 - That with more than 1,000 combinations, the plan is no worse than the best that the screening finds, which NOTES.md describes.
-- The rest of a refusal: whether it blames a join, and the stretches, speeds and figures under its headings. Refusals of drawn studies are checked against driving every combination.
-- The rest of a plan's text: the total price, the distances, the minutes, the limit after each "of", and the notes on lifting wheels and on the next speed up.
+- The rest of a refusal: whether it blames a join, and the stretches, speeds, figures and loadings under its headings. Refusals of drawn studies are checked against driving every combination.
+- The rest of a plan's text: the total price, the distances, the minutes, the limit after each "of", the "Holds for" line, and the notes on lifting wheels and on the next speed up.
 - Which dampers are refused, and the least figure that's named.
-- Reading the files, getting a refusal's lines to the terminal, and the exit codes.
+- Reading the files, matching the names in them, refusing a loading, getting a refusal's lines to the terminal, and the exit codes.
 
 **Checked on every run:** that each number in the files is within its range, and that rounding leaves each printed shock, load and travel on the same side of its limit.
