@@ -75,7 +75,11 @@ pub fn Screening.likely_speeds(self, fits: [Fit]) -> Likely {
   @trials.map(route => {
     route.map(trial => {
       trial.outcomes.filter_map(outcome => {
-        if positions.all(at => outcome.spares(at, @fits[at])) { outcome.kmh } else { none }
+        for run in outcome.runs {
+          if positions.any(at => @fits[at].harm(run.peaks[at]) is not none) { return none }
+        }
+
+        outcome.kmh
       })
     })
   })
