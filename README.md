@@ -95,7 +95,7 @@ The van as entered is always a loading too, named "As weighed". A route is drive
 
 There's still one set of mounts, and one card for each route. A speed is only safe if both drives do no harm in each of the route's loadings, and the loading never changes along a route. "At 15, …" names the first of them in which that speed isn't safe, and wheels leave the ground if they do in any. The mounts have to stand parked in every loading, and the time step has to suit every one, even if no route uses it.
 
-**Weights between those entered aren't tested.** A half-empty van can resonate at a speed that's safe both stocked and empty, so enter each weight that it's really driven at.
+**Weights between those entered aren't tested.** A half-empty van may resonate at a speed that's safe both stocked and empty, so enter each weight that it's really driven at.
 
 A loading drives as if the van had been entered with its figures, but it sits lower or higher. On each axle, its extra kg × 9.80665 / (2 × `spring_n_per_mm`) comes off `bump_mm` and is added to `droop_mm`. It's refused if that leaves under 1 mm of either. Three loadings take three to four times as long as one.
 
