@@ -143,10 +143,18 @@ pub fn tightest_limit(study: Study, catalog: [Mount]) -> Limit {
       if step <= for_van and resolves_roads(step, study) { step <= tightest.micros }
     }
 
+    invariant every step: Micros {
+      if step <= tightest.micros { step <= for_van }
+    }
+
     tightest.tighten_for_route(route)
   }
 
   spec for_roads = tightest.micros
+  prove every step: Micros {
+    (step <= for_roads) == (step <= for_van and resolves_roads(step, study))
+  }
+
   for loading in study.loadings {
     invariant every step: Micros {
       if step <= for_roads and resolves_all(step, study, catalog) { step <= tightest.micros }
