@@ -1,5 +1,7 @@
-// The supplier's catalog of rubber mounts, with one row of a CSV file for each kind.
+// The supplier's catalog of rubber mounts, with one row of a CSV file for each kind, and the mounts
+// that are already fitted.
 import csv
+import json { Json }
 import ./study { Invalid, Kilograms, Name }
 
 pub type NewtonsPerMm = Decimal(3)
@@ -19,6 +21,15 @@ pub data Mount is csv.Csv {
   rating_kg: Rating,
   travel_mm: Travel,  // from its unloaded height to its stop, in either direction
   price_rand: Price,
+}
+
+// One of the mounts that an instrument already stands on. It needn't be in the catalog.
+pub data KeptMount is Json {
+  name: Name,
+  stiffness_n_per_mm: Stiffness,
+  damping_percent: Damping,
+  rating_kg: Rating,
+  travel_mm: Travel,
 }
 
 pub type Catalog = List<Mount> where it.size > 0

@@ -1,6 +1,6 @@
 // Inputs that the tests share.
 import random
-import ./catalog { Mount }
+import ./catalog { KeptMount, Mount }
 import ./course { Course, Trail }
 import ./fit { Fit, Peaks }
 import ./loading { InstrumentMass, Loading, Weighing }
@@ -48,6 +48,14 @@ pub const cup = Mount {
   rating_kg: 8,
   travel_mm: 16.0,
   price_rand: 145,
+}
+
+pub const old_pad = KeptMount {
+  name: "Old pad",
+  stiffness_n_per_mm: 9,
+  damping_percent: 8.0,
+  rating_kg: 40,
+  travel_mm: 30.0,
 }
 
 pub const scope_on_cups = Fit { instrument: scope, mount: cup }

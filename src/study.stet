@@ -4,6 +4,7 @@
 // the arithmetic finite.
 import json { Json }
 import unicode
+import ./catalog { KeptMount }
 import ./loading { Loading, Weighing }
 
 pub type Name = Text where is_name(it), "must be one line of text, and not blank"
@@ -68,6 +69,7 @@ pub data Instrument is Json {
   behind_front_axle_mm: Position,
   mounts: MountCount = 4,
   shock_limit_g: ShockLimit,
+  keep: KeptMount? = none,
 }
 
 pub type Kmh = Int where 1 <= it <= 200

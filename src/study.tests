@@ -1,4 +1,5 @@
 import random
+import ./samples { old_pad }
 
 const example: [u8] = embed "../example/van.json"
 
@@ -106,4 +107,51 @@ test "a damper is accepted just if it has a tenth of its wheel's critical dampin
       expect problem(entered).ends_with(needs)
     }
   }
+}
+
+const pad_fields: List<Text> = [
+  `"name": "Old pad"`,
+  `"stiffness_n_per_mm": 9`,
+  `"damping_percent": 8`,
+  `"rating_kg": 40`,
+  `"travel_mm": 30`,
+]
+
+// The example, with these fields in the analyzer's `keep`.
+fn with_keep(fields: [Text]) -> List<u8> {
+  example.replace(`"mass_kg": 28`, "\"mass_kg\": 28, \"keep\": \{{fields.join(", ")}}")
+}
+
+test "an instrument may keep its mounts" {
+  expect parse(with_keep(pad_fields)).instruments.map(each => each.keep) == [none, old_pad, none]
+}
+
+test "a kept mount needs all five fields, and has no price" {
+  for at, field in pad_fields {
+    name = field.cut(':').0.trim_chars(`"`)
+    expect problem(with_keep(pad_fields[..at] + pad_fields[at + 1..]))
+      == "\"instruments[1].keep.{name}\": is needed"
+  }
+
+  expect problem(with_keep(pad_fields + [`"price_rand": 0`]))
+    == `"instruments[1].keep": line 19: the name at column 151 isn't allowed here`
+}
+
+test "a kept mount's figures have the catalog's ranges" {
+  (at, value, complaint) = each(
+    (0, `" "`, "must be one line of text, and not blank"),
+    (1, "0.009", "must be 0.01 to 100000"),
+    (1, "100001", "must be 0.01 to 100000"),
+    (2, "0.09", "must be 0.1 to 100.0"),
+    (2, "101", "must be 0.1 to 100.0"),
+    (3, "0", "must be 0.001 to 100000"),
+    (3, "100001", "must be 0.001 to 100000"),
+    (4, "0.009", "must be 0.01 to 1000.0"),
+    (4, "1001", "must be 0.01 to 1000.0"),
+  )
+
+  var fields = pad_fields
+  name = pad_fields[at].cut(':').0.trim_chars(`"`)
+  fields[at] = "\"{name}\": {value}"
+  expect problem(with_keep(fields)) == "\"instruments[1].keep.{name}\": {complaint}"
 }
