@@ -32,6 +32,12 @@ pub data KeptMount is Json {
   travel_mm: Travel,
 }
 
+// There's nothing left to pay for it.
+pub fn KeptMount.mount(self) -> Mount {
+  KeptMount { name, stiffness_n_per_mm, damping_percent, rating_kg, travel_mm } = self
+  Mount { name, stiffness_n_per_mm, damping_percent, rating_kg, travel_mm, price_rand: 0 }
+}
+
 pub type Catalog = List<Mount> where it.size > 0
 
 pub fn parse(source: [u8]) -> Catalog {

@@ -126,7 +126,7 @@ test "no van or mount blows up at its longest step" (generated: Study, mount: Mo
   // The drive is cut short, since a whole one could take millions of steps.
   road = course_of(washboard, study.van)
   var chassis = Chassis(study)
-  fits = study.instruments.map(instrument => Fit { instrument, mount })
+  fits = samples.fitted(study, mount, are_kept_used: each(false, true))
   var riders = Riders(fits, chassis)
   seconds = F64(step) / 1e6
   for count in 1..=2000 {

@@ -11,6 +11,11 @@ pub fn Fit.loaded(self, loading: Loading) -> Fit {
   Fit { instrument: loading.instrument(@instrument), mount: @mount }
 }
 
+// The mount's name as it's printed. A kept mount may share its name with one in the catalog.
+pub fn Fit.mount_name(self) -> Text {
+  if @instrument.keep?.mount() == @mount { "{@mount.name} (kept)" } else { @mount.name }
+}
+
 // From the lightest instrument on the most mounts, to the heaviest on one.
 pub type ParkedKg = F64 where 0.0001 <= it <= 5000.0
 

@@ -167,3 +167,13 @@ pub fn as_read(study: Study) -> Study {
 
   Study { ..study, loadings: [Loading.as_weighed] + accepted }
 }
+
+// Each instrument on this mount, unless it keeps its own and those are used.
+pub fn fitted(study: Study, mount: Mount, are_kept_used: Bool) -> List<Fit> {
+  study.instruments.map(instrument => {
+    Fit {
+      instrument,
+      mount: if are_kept_used { instrument.keep?.mount() else mount } else { mount },
+    }
+  })
+}

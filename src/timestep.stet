@@ -32,8 +32,13 @@ pub spec fn resolves_all(step: Int, study: Study, catalog: [Mount]) -> Bool {
 
 spec fn resolves_mounts(step: Int, study: Study, loading: Loading, catalog: [Mount]) -> Bool {
   every instrument in study.instruments {
-    every mount in catalog { resolves(step, loading.instrument(instrument), mount) }
+    resolves_under(step, loading.instrument(instrument), catalog)
   }
+}
+
+spec fn resolves_under(step: Int, instrument: Instrument, catalog: [Mount]) -> Bool {
+  (every mount in catalog { resolves(step, instrument, mount) })
+    and if instrument.keep is some(kept) { resolves(step, instrument, kept.mount()) }
 }
 
 // Whether a wheel takes 20 steps or more to cross a ripple or a pothole at the posted limit. At
@@ -79,7 +84,7 @@ spec fn are_on_offer(
 ) -> Bool {
   attachments.size == study.instruments.size and every at, instrument in study.instruments {
     identical(attachments[at].lever, Chassis(study, loading).lever(instrument.behind_front_axle_mm))
-      and any mount in catalog {
+      and any mount in limiting_mounts(instrument, catalog) {
         identical(attachments[at].spring, Fit { instrument, mount }.loaded(loading).spring())
       }
   }
@@ -203,18 +208,24 @@ fn Limit.tighten_for_loading(edit self, study: Study, loading: Loading, catalog:
 fn Limit.tighten_for(edit self, instrument: Instrument, catalog: [Mount], tag: Str) {
   claim @micros <= old @micros
   claim every step: Micros {
-    (step <= @micros)
-      == (step <= old @micros and every mount in catalog { resolves(step, instrument, mount) })
+    (step <= @micros) == (step <= old @micros and resolves_under(step, instrument, catalog))
   }
 
   claim every mount in catalog { @micros <= longest_for_mount(instrument, mount) }
 
-  for mount in catalog {
+  for mount in limiting_mounts(instrument, catalog) {
     micros = longest_for_mount(instrument, mount)
     if micros < @micros {
-      self = Limit { micros, cause: "mount {mount.name} under {instrument.name}{tag}" }
+      name = Fit { instrument, mount }.mount_name()
+      self = Limit { micros, cause: "mount {name} under {instrument.name}{tag}" }
     }
   }
+}
+
+// The catalog's mounts count even if they could never be chosen. A kept one comes first, so that
+// it's named in a tie.
+fn limiting_mounts(instrument: Instrument, catalog: [Mount]) -> List<Mount> {
+  if instrument.keep is some(kept) { [kept.mount()] + catalog } else { copy catalog }
 }
 
 fn longest_for_mount(instrument: Instrument, mount: Mount) -> Int {
@@ -266,7 +277,7 @@ fn van_rate(study: Study, loading: Loading, catalog: [Mount]) -> F64 {
   attachments = study.instruments.map(instrument => {
     Attachment {
       lever: van.lever(instrument.behind_front_axle_mm),
-      spring: hardest_spring(loading.instrument(instrument), catalog),
+      spring: hardest_spring(loading.instrument(instrument), limiting_mounts(instrument, catalog)),
     }
   })
 
@@ -277,14 +288,14 @@ fn van_rate(study: Study, loading: Loading, catalog: [Mount]) -> F64 {
   van.quickest_rate(attachments)
 }
 
-fn hardest_spring(instrument: Instrument, catalog: [Mount]) -> Spring {
-  claim every mount in catalog {
+fn hardest_spring(instrument: Instrument, mounts: [Mount]) -> Spring {
+  claim every mount in mounts {
     offered = Fit { instrument, mount }.spring()
     0.0 < offered.rate <= result.rate and 0.0 < offered.damping <= result.damping
   }
 
   var spring = Spring { rate: 0.0, damping: 0.0, low_stop: 0.0, high_stop: 0.0 }
-  for mount in catalog {
+  for mount in mounts {
     invariant spring.rate >= 0.0 and spring.damping >= 0.0
 
     offered = Fit { instrument, mount }.spring()

@@ -1,7 +1,10 @@
 import random
+import ./catalog { KeptMount }
 import ./loading { InstrumentMass }
 import ./reference
-import ./samples { cup, draw_loading, one_route, scope, stretch, tail_heavy_van, with_masses }
+import ./samples {
+  cup, draw_loading, old_pad, one_route, scope, stretch, tail_heavy_van, with_masses,
+}
 import ./study { Potholes, Ripples, Van }
 
 const block = Mount { ..cup, name: "Block", stiffness_n_per_mm: 250 }
@@ -15,6 +18,39 @@ test "the stiffest mount under the lightest instrument sets the limit" {
   expect choose(smooth, catalog, none) == 314
   expect choose(smooth, catalog, 314) == 314 and choose(smooth, catalog, 50) == 50
   expect choose(smooth, catalog, 315) fails TooCoarse { step: 315, limit }
+}
+
+const old_block = KeptMount { ..old_pad, name: "Block", stiffness_n_per_mm: 250 }
+
+test "a kept mount sets it too, but only under its own instrument" {
+  var study = smooth
+  study.instruments[0].keep = old_block
+  limit = Limit { micros: 769, cause: "mount Block (kept) under Fridge" }
+  expect choose(study, [cup], none) == 769
+  expect choose(study, [cup], 770) fails TooCoarse { step: 770, limit }
+
+  study.loadings.push(with_masses("Empty", study.van, [
+    InstrumentMass { name: "Fridge", mass_kg: 40 },
+  ]))
+  expect tightest_limit(study, [cup])
+    == Limit { micros: 628, cause: "mount Block (kept) under Fridge (Empty)" }
+}
+
+test "the catalog still counts under an instrument that keeps its mounts, but loses a tie" {
+  (kept, name) =
+    each((KeptMount { ..old_pad, name: "Block" }, "Block"), (old_block, "Block (kept)"))
+  study = one_route([Instrument { ..scope, keep: kept }], [stretch(100)])
+  expect tightest_limit(study, [block]) == Limit { micros: 314, cause: "mount {name} under Scope" }
+}
+
+test "a kept mount stiffens the van as it would from the catalog" {
+  // Under so much weight the mount itself is slow, and it's the floor that swings quickly.
+  tank = Instrument { ..scope, mass_kg: 2500 }
+  kept = KeptMount { ..old_pad, stiffness_n_per_mm: 1000 }
+  limit = tightest_limit(one_route([Instrument { ..tank, keep: kept }], [stretch(100)]), [cup])
+  bare = one_route([tank], [stretch(100)])
+  expect limit.cause == "the van's suspension" and limit == tightest_limit(bare, [kept.mount()])
+  expect limit.micros < tightest_limit(bare, [cup]).micros
 }
 
 test "with soft mounts, the van sets it" {
@@ -75,7 +111,7 @@ test "the longest step for a mount is a twentieth of its cycle" (fit: Fit) {
 // How quickly the whole model's quickest mode swings, with every spring on its stops. This finds
 // it by power iteration, and shares no code with the limits. If the instruments are held, only the
 // van moves.
-fn quickest_mode(study: Study, mount: Mount, are_instruments_held: Bool) -> F64 {
+fn quickest_mode(study: Study, fits: [Fit], are_instruments_held: Bool) -> F64 {
   Van { front, rear, wheelbase_mm, .. } = study.van
   var body = front.load_kg - front.unsprung_kg + rear.load_kg - rear.unsprung_kg
   var moment = (rear.load_kg - rear.unsprung_kg) * wheelbase_mm / 1e3
@@ -93,7 +129,8 @@ fn quickest_mode(study: Study, mount: Mount, are_instruments_held: Bool) -> F64 
     parts.push(Part { per_kg: 1.0 / axle.unsprung_kg, lever, to_floor, to_road })
   }
 
-  for instrument in study.instruments {
+  for fit in fits {
+    Fit { instrument, mount } = fit
     parts.push(Part {
       per_kg: if are_instruments_held { 0.0 } else { 1.0 / F64(instrument.mass_kg) },
       lever: to_front - instrument.behind_front_axle_mm / 1e3,
@@ -134,10 +171,11 @@ test "20 steps fit in the van's quickest cycle, and 14 in the whole model's" (
   mount: Mount,
 ) {
   study = samples.as_read(generated)
+  fits = samples.fitted(study, mount, are_kept_used: each(false, true))
   step = choose(study, [cup, mount], none) catch _ { return }
   seconds = F64(step) / 1e6
-  expect 20.0 * seconds <= tau / quickest_mode(study, mount, are_instruments_held: true)
+  expect 20.0 * seconds <= tau / quickest_mode(study, fits, are_instruments_held: true)
 
   // An instrument and the floor swing against each other up to √2 times as fast as either alone.
-  expect 14.0 * seconds <= tau / quickest_mode(study, mount, are_instruments_held: false)
+  expect 14.0 * seconds <= tau / quickest_mode(study, fits, are_instruments_held: false)
 }
