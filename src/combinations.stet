@@ -7,8 +7,8 @@ import ./study { Instrument }
 // Up to this many combinations are all tried.
 pub const most_to_try = 1000
 
-// **Each instrument gets one kind of mount from the catalog, which bears it when parked, in every
-// loading.**
+// **Each instrument gets one kind of mount, which bears it when parked, in every loading. That's
+// its own if it keeps them, and otherwise one from the catalog.**
 pub spec fn equips(
   fits: [Fit],
   instruments: [Instrument],
@@ -20,6 +20,10 @@ pub spec fn equips(
 }
 
 spec fn count_candidates(instrument: Instrument, catalog: [Mount], loadings: [Loading]) -> Int {
+  if instrument.keep is some(kept) {
+    return if Fit { instrument, mount: kept.mount() }.can_always_park(loadings) { 1 } else { 0 }
+  }
+
   catalog.count(mount => Fit { instrument, mount }.can_always_park(loadings))
 }
 
@@ -36,7 +40,13 @@ pub spec fn lists(found: [List<Fit>], fits: [Fit]) -> Bool {
   any each in found { identical(each[..], fits) }
 }
 
-// The instrument on each mount that bears it when parked, in every loading.
+// The instrument on each mount that it may be given.
+pub fn on_offer(instrument: Instrument, catalog: [Mount]) -> List<Fit> {
+  if instrument.keep is some(kept) { return [Fit { instrument, mount: kept.mount() }] }
+  catalog.map(mount => Fit { instrument, mount })
+}
+
+// Those of them that bear it when parked, in every loading.
 pub fn candidates(instrument: Instrument, catalog: [Mount], loadings: [Loading]) -> List<Fit> {
   claim every fit in result { fit.is_candidate(instrument, catalog, loadings) }
   claim every fit: Fit {
@@ -47,9 +57,7 @@ pub fn candidates(instrument: Instrument, catalog: [Mount], loadings: [Loading])
 
   claim result.size == count_candidates(instrument, catalog, loadings)
 
-  catalog
-    .map(mount => Fit { instrument, mount })
-    .filter(fit => fit.first_parked_harm(loadings) is none)
+  on_offer(instrument, catalog).filter(fit => fit.first_parked_harm(loadings) is none)
 }
 
 // If just one instrument has a choice, then changing one mount at a time tries them all anyway.

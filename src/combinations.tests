@@ -1,5 +1,6 @@
+import ./catalog { KeptMount }
 import ./loading { InstrumentMass }
-import ./samples { cup, even_van, scope, with_masses }
+import ./samples { cup, even_van, old_pad, scope, with_masses }
 
 // Too heavy for a cup.
 const anvil = Instrument { ..scope, name: "Anvil", mass_kg: 100 }
@@ -42,4 +43,18 @@ test "a mount only counts if it can stand parked in every loading" {
   catalog = List.filled(10, strong) + [cup]
   expect can_try_all([scope, scope, scope], catalog, loadings, most_to_try)
   expect not can_try_all([scope, scope, scope], catalog, weighed, most_to_try)
+}
+
+const keeper = Instrument { ..scope, name: "Keeper", keep: old_pad }
+
+test "kept mounts are their instrument's only choice, and no other's" {
+  names = all([scope, keeper], [cup, strong], weighed)
+    .map(fits => fits.map(fit => fit.mount_name()).join(", "))
+  expect names == ["Cup, Old pad (kept)", "Strong, Old pad (kept)"]
+  expect can_try_all([scope, keeper, scope, scope], List.filled(10, cup), weighed, most_to_try)
+}
+
+test "if they can't stand parked, the catalog doesn't stand in for them" {
+  sagging = Instrument { ..keeper, keep: KeptMount { ..old_pad, travel_mm: 2.0 } }
+  expect all([sagging], [cup, strong], weighed).is_empty()
 }

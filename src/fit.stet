@@ -148,9 +148,19 @@ pub spec fn Fit.is_candidate(
   catalog: [Mount],
   loadings: [Loading],
 ) -> Bool {
-  identical(@instrument, instrument)
-    and @can_always_park(loadings)
-    and any mount in catalog { identical(mount, @mount) }
+  identical(@instrument, instrument) and @can_always_park(loadings) and @is_on_offer(catalog)
+}
+
+// **An instrument that keeps its mounts has just those, with their own figures and at no cost. Any
+// other has one from the catalog.**
+pub spec fn Fit.is_on_offer(self, catalog: [Mount]) -> Bool {
+  some(kept) = @instrument.keep else return any mount in catalog { identical(mount, @mount) }
+  @mount.name == kept.name
+    and @mount.stiffness_n_per_mm == kept.stiffness_n_per_mm
+    and @mount.damping_percent == kept.damping_percent
+    and @mount.rating_kg == kept.rating_kg
+    and @mount.travel_mm == kept.travel_mm
+    and @mount.price_rand == 0
 }
 
 // The gravest limit that the peaks break.

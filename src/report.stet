@@ -55,7 +55,7 @@ spec fn shows_fit(row: [Text], fit: Fit, worst: Peaks) -> Bool {
 
   [name, mounts, price, shock, load, travel] = row else return false
   name == fit.instrument.name
-    and mounts == "{fit.instrument.mounts} x {fit.mount.name}"
+    and mounts == "{fit.instrument.mounts} x {fit.mount_name()}"
     and price == "R {fit.price()}"
     and shock == out_of(worst.shock_g, fit, :shaken)
     and load == out_of(worst.load_kg, fit, :overloaded)
@@ -79,7 +79,7 @@ fn mount_row(fit: Fit, worst: Peaks) -> List<Text> {
 
   [
     fit.instrument.name,
-    "{fit.instrument.mounts} x {fit.mount.name}",
+    "{fit.instrument.mounts} x {fit.mount_name()}",
     "R {fit.price()}",
     out_of(worst.shock_g, fit, :shaken),
     out_of(worst.load_kg, fit, :overloaded),
