@@ -26,7 +26,7 @@ spec fn can_be_suited(at: Size, study: Study, catalog: [Mount], step: Micros) ->
 }
 
 spec fn can_be_parked(instrument: Instrument, catalog: [Mount], loadings: [Loading]) -> Bool {
-  any mount in catalog { Fit { instrument, mount }.can_always_park(loadings) }
+  any fit: Fit { fit.is_candidate(instrument, catalog, loadings) }
 }
 
 // Whether a refusal should say that no mount suits the instrument at this position.
@@ -171,10 +171,11 @@ fn unsuited(instrument: Instrument, catalog: [Mount], study: Study) -> List<Text
   claim result.size > 0 and rules_out(result[0], instrument)
   claim every line in result { rules_out(line, instrument) or not is_verdict(line) }
 
-  ["No mount suits {instrument.name}."] + catalog.filter_map(mount => {
-    (loading, harm) = try Fit { instrument, mount }.first_parked_harm(study.loadings)
-    "  On {mount.name}, it {harm.words} even when parked{study.tag(loading)}."
-  })
+  ["No mount suits {instrument.name}."]
+    + combinations.on_offer(instrument, catalog).filter_map(fit => {
+      (loading, harm) = try fit.first_parked_harm(study.loadings)
+      "  On {fit.mount_name()}, it {harm.words} even when parked{study.tag(loading)}."
+    })
 }
 
 // Names the first stretch on which the fit at this position has no safe speed.
@@ -187,7 +188,7 @@ fn road_failure(rig: Rig, at: Size) -> Text {
     rigs = convoy.line_up(route, rig)
     for stretch in route.stretches {
       if survey.has_speed(stretch, rigs, :only(at)) { continue }
-      return "  On {rig.fits[at].mount.name},{company} no speed is safe on {route.name}, {stretch.name}. "
+      return "  On {rig.fits[at].mount_name()},{company} no speed is safe on {route.name}, {stretch.name}. "
         + gentlest(rig.study, survey.survey_stretch(rigs, stretch), rig.fits, at)
     }
   }
@@ -241,7 +242,7 @@ fn clash(study: Study, route: Str, trial: Trial, fits: [Fit]) -> List<Text> {
 
 // As in "Scope on Cup, Analyzer on Cup and Fridge on Cone".
 fn listed(fits: [Fit]) -> Text {
-  var names = fits.map(fit => "{fit.instrument.name} on {fit.mount.name}")
+  var names = fits.map(fit => "{fit.instrument.name} on {fit.mount_name()}")
   last = names.pop() else panic("there's a fit to list")
   if names.is_empty() { last } else { "{names.join(", ")} and {last}" }
 }

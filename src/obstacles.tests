@@ -1,9 +1,12 @@
 import random
+import ./catalog { KeptMount }
 import ./convoy { Outcome }
 import ./drive { Run }
 import ./exhaustive
 import ./loading { InstrumentMass }
-import ./samples { cup, draw_close_call, one_route, scope, stretch, swell, tight_cup, with_masses }
+import ./samples {
+  cup, draw_close_call, old_pad, one_route, scope, stretch, swell, tight_cup, with_masses,
+}
 import ./study { Kmh, Potholes, Ripples, Route, Stretch }
 
 // What's printed if there's no plan.
@@ -125,6 +128,46 @@ test "where only a join prevents a plan, it names mounts that would otherwise do
     "For example, with Scope on Tight and Twin on Tight:",
     "  On Spur, Next is safe by itself, but the road before leaves it no safe speed.",
   ]
+}
+
+test "a kept mount that can't stand parked is the only one that's listed" {
+  var study =
+    one_route([Instrument { ..scope, keep: KeptMount { ..old_pad, rating_kg: 3 } }], [stretch(100)])
+  study.loadings.push(with_masses("Full", study.van, [
+    InstrumentMass { name: "Scope", mass_kg: 13 },
+  ]))
+  expect refusal(study, [cup, Mount { ..cup, name: "Weak", rating_kg: 2 }], 1000) == [
+    "No mount suits Scope.",
+    "  On Old pad (kept), it overloads its mounts even when parked (Full).",
+  ]
+}
+
+const kept_cup = KeptMount {
+  name: "Cup",
+  stiffness_n_per_mm: 4,
+  damping_percent: 12.0,
+  rating_kg: 8,
+  travel_mm: 16.0,
+}
+
+test "so is one that fails on the road, though the catalog has one that would do" {
+  shallow = Instrument { ..scope, keep: KeptMount { ..kept_cup, travel_mm: 6.5 } }
+  study = one_route([shallow, Instrument { ..scope, name: "Twin", keep: kept_cup }], [holes])
+  nowhere = "no speed is safe on Loop, Test. At the gentlest, 5 km/h,"
+  expect refusal(study, [cup, Mount { ..cup, name: "Weak", rating_kg: 2 }], 1000) == [
+    "No mount suits Scope.",
+    "  On Cup (kept), with Twin on Cup (kept), {nowhere} it bottoms out (7.0 mm).",
+  ]
+}
+
+test "an example says which of its mounts are kept" {
+  study = one_route(
+    [Instrument { ..scope, keep: kept_cup }, fragile, Instrument { ..scope, name: "Twin" }],
+    [holes],
+  )
+  lines = refusal(study, [cup, Mount { ..cup, name: "Spare" }], 1000, most_to_try: 3)
+    else panic("it's too fragile")
+  expect lines[1] == "For example, with Scope on Cup (kept), Balance on Cup and Twin on Cup:"
 }
 
 // A combination, and the slow model's runs of it on each stretch by itself, by speed and loading.
