@@ -2,7 +2,7 @@
 // every combination of mounts, and drives each stretch to its end at every speed, both by itself
 // and from the start of its route, in each of that route's loadings.
 import random
-import ./catalog { Mount, NewtonsPerMm, Rand }
+import ./catalog { KeptMount, Mount, NewtonsPerMm, Rand }
 import ./drive { Rig, Run }
 import ./fit { Fit }
 import ./loading { Loading }
@@ -16,10 +16,28 @@ import ./survey
 // This is nearly as long as the drawn mounts allow, to keep the tests quick.
 pub const step = 2000
 
+pub fn choices(instrument: Instrument, catalog: [Mount]) -> List<Fit> {
+  some(kept) = instrument.keep else return catalog.map(mount => Fit { instrument, mount })
+  mount = Mount {
+    name: kept.name,
+    stiffness_n_per_mm: kept.stiffness_n_per_mm,
+    damping_percent: kept.damping_percent,
+    rating_kg: kept.rating_kg,
+    travel_mm: kept.travel_mm,
+    price_rand: 0,
+  }
+
+  [Fit { instrument, mount }]
+}
+
+pub fn mount_name(fit: Fit) -> Text {
+  if fit.instrument.keep is some(kept) { "{kept.name} (kept)" } else { fit.mount.name }
+}
+
 pub fn combinations(study: Study, catalog: [Mount]) -> List<List<Fit>> {
   var found: List<List<Fit>> = [[]]
   for instrument in study.instruments {
-    own = catalog.map(mount => Fit { instrument, mount }).filter(fit => {
+    own = choices(instrument, catalog).filter(fit => {
       study.loadings.all(
         loading => as_entered(study.van, [fit], loading).1[0].parked_harm() is none
       )
@@ -120,6 +138,10 @@ pub fn draw(seed: Int) -> (Study, List<Mount>) {
   count = rng.below(3)
   study.routes[0].stretches.append(draw_short_stretches(edit rng, count, 20))
   if rng.chance(0.5) { add_loadings(edit rng, edit study) }
+  for edit instrument in study.instruments {
+    if rng.chance(0.2) { instrument.keep = draw_kept(edit rng) }
+  }
+
   if rng.choice(combinations(study, catalog)) is some(fits) {
     met = all_runs(study, fits)
       .flat_map(by_speed => rng.choice(by_speed) else panic("it has speeds"))
@@ -130,6 +152,17 @@ pub fn draw(seed: Int) -> (Study, List<Mount>) {
   }
 
   (study, catalog)
+}
+
+// Its name is often in the catalog too, or in another instrument's `keep`.
+fn draw_kept(edit rng: random.Rng) -> KeptMount {
+  KeptMount {
+    name: "M{rng.below(4)}",
+    stiffness_n_per_mm: NewtonsPerMm(rng.between(10, 45)),
+    damping_percent: F64(rng.between(8, 18)),
+    rating_kg: Kilograms(rng.between(45, 150)),
+    travel_mm: F64(rng.between(30, 80)),
+  }
 }
 
 // Some routes name their loadings, in any order, and a loading may be left unused.

@@ -206,7 +206,7 @@ fn Driven.gentlest(self, study: Study, road: Size, at: Size) -> Text {
 
 // A drawn study has at most three instruments.
 fn named(fits: [Fit]) -> Text {
-  match fits.map(fit => "{fit.instrument.name} on {fit.mount.name}") {
+  match fits.map(fit => "{fit.instrument.name} on {exhaustive.mount_name(fit)}") {
     [a, b, c] => "{a}, {b} and {c}"
     names => names.join(" and ")
   }
@@ -225,8 +225,7 @@ fn Driven.truths(self, study: Study) -> List<(Text, Text)> {
     for r, (place, road) in places {
       speeds = @safe_speeds(r, at)
       if speeds.is_empty() {
-        reason =
-          "  On {fit.mount.name},{company} no speed is safe on {place}. {@gentlest(study, r, at)}"
+        reason = "  On {exhaustive.mount_name(fit)},{company} no speed is safe on {place}. {@gentlest(study, r, at)}"
         truths.push(("No mount suits {name}.", reason))
         truths.push((example, "  On {place}, {name} has no safe speed. {@gentlest(study, r, at)}"))
       } else {

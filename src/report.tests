@@ -44,9 +44,9 @@ test "the printed speeds, notes and worst figures are the slow model's" (seed: u
 
   // From here on, only the text is used.
   fits = List.filled_by(study.instruments.size, at => {
-    mount = catalog.first_where(each => tables[0][2 + at][1] == "4 x {each.name}")
+    choices = exhaustive.choices(study.instruments[at], catalog)
+    choices.first_where(fit => tables[0][2 + at][1] == "4 x {exhaustive.mount_name(fit)}")
       else panic("it's listed")
-    Fit { instrument: study.instruments[at], mount }
   })
 
   var met = List<Run>()
