@@ -57,7 +57,13 @@ pub fn candidates(instrument: Instrument, catalog: [Mount], loadings: [Loading])
 
   claim result.size == count_candidates(instrument, catalog, loadings)
 
-  on_offer(instrument, catalog).filter(fit => fit.first_parked_harm(loadings) is none)
+  offered = on_offer(instrument, catalog)
+  prove offered.count(fit => fit.can_always_park(loadings))
+      == count_candidates(instrument, catalog, loadings) by {
+    cases instrument.keep is none
+  }
+
+  offered.filter(fit => fit.first_parked_harm(loadings) is none)
 }
 
 // If just one instrument has a choice, then changing one mount at a time tries them all anyway.

@@ -201,19 +201,21 @@ fn Limit.tighten_for_loading(edit self, study: Study, loading: Loading, catalog:
       if step <= old @micros and resolves_mounts(step, study, loading, catalog) { step <= @micros }
     }
 
-    @tighten_for(loading.instrument(instrument), catalog, study.tag(loading.name()))
+    loaded = loading.instrument(instrument)
+    @tighten_for(loaded, limiting_mounts(loaded, catalog), study.tag(loading.name()))
   }
 }
 
-fn Limit.tighten_for(edit self, instrument: Instrument, catalog: [Mount], tag: Str) {
+fn Limit.tighten_for(edit self, instrument: Instrument, mounts: [Mount], tag: Str) {
   claim @micros <= old @micros
   claim every step: Micros {
-    (step <= @micros) == (step <= old @micros and resolves_under(step, instrument, catalog))
+    (step <= @micros)
+      == (step <= old @micros and every mount in mounts { resolves(step, instrument, mount) })
   }
 
-  claim every mount in catalog { @micros <= longest_for_mount(instrument, mount) }
+  claim every mount in mounts { @micros <= longest_for_mount(instrument, mount) }
 
-  for mount in limiting_mounts(instrument, catalog) {
+  for mount in mounts {
     micros = longest_for_mount(instrument, mount)
     if micros < @micros {
       name = Fit { instrument, mount }.mount_name()
@@ -225,6 +227,15 @@ fn Limit.tighten_for(edit self, instrument: Instrument, catalog: [Mount], tag: S
 // The catalog's mounts count even if they could never be chosen. A kept one comes first, so that
 // it's named in a tie.
 fn limiting_mounts(instrument: Instrument, catalog: [Mount]) -> List<Mount> {
+  claim every mount in catalog {
+    any each in result { identical(each, mount) }
+  }
+
+  claim every step: Micros {
+    resolves_under(step, instrument, catalog)
+      == every mount in result { resolves(step, instrument, mount) }
+  }
+
   if instrument.keep is some(kept) { [kept.mount()] + catalog } else { copy catalog }
 }
 
