@@ -13,6 +13,12 @@ pub fn Fit.loaded(self, loading: Loading) -> Fit {
 
 // The mount's name as it's printed. A kept mount may share its name with one in the catalog.
 pub fn Fit.mount_name(self) -> Text {
+  claim every catalog: [Mount] {
+    if @is_on_offer(catalog) {
+      result == if @instrument.keep is some(kept) { "{kept.name} (kept)" } else { @mount.name }
+    }
+  }
+
   if @instrument.keep?.mount() == @mount { "{@mount.name} (kept)" } else { @mount.name }
 }
 

@@ -72,6 +72,27 @@ pub fn make(
     equips(result.fits, study.instruments, catalog, study.loadings)
   }
 
+  // **Nobody is asked to buy mounts for an instrument that keeps its own, or to fit any other with
+  // a mount that isn't for sale.**
+  claim if succeeds {
+    every at, instrument in study.instruments {
+      if instrument.keep is some(kept) {
+        result.fits[at].mount.name == kept.name and result.fits[at].price() == 0
+      } else {
+        catalog.has(result.fits[at].mount)
+      }
+    }
+  }
+
+  // **The step is fine enough for the mounts that the van ends up with, kept or bought.**
+  claim if succeeds {
+    every loading in study.loadings {
+      every fit in result.fits {
+        timestep.resolves(step, loading.instrument(fit.instrument), fit.mount)
+      }
+    }
+  }
+
   // **Each card has the fastest safe speeds, in its route's order, and says to avoid just the
   // slower ones that aren't safe.**
   claim if succeeds {
