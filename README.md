@@ -99,6 +99,26 @@ There's still one set of mounts, and one card for each route. A speed is only sa
 
 A loading drives as if the van had been entered with its figures, but it sits lower or higher. On each axle, its extra kg × 9.80665 / (2 × `spring_n_per_mm`) comes off `bump_mm` and is added to `droop_mm`. It's refused if that leaves under 1 mm of either. Three loadings take three to four times as long as one.
 
+## Mounts that are already fitted
+Mounts are bought once, and routes keep changing. To get cards for what's already under an instrument, give it `keep`, with the figures for one of those mounts. example/kept.json asks for the Ngqeleni loop alone, with the fridge still on its cones:
+
+    { "name": "Vaccine fridge", "mass_kg": 55, "behind_front_axle_mm": 4000, "shock_limit_g": 2.5,
+      "keep": { "name": "Cone 40", "stiffness_n_per_mm": 10, "damping_percent": 18,
+                "rating_kg": 40, "travel_mm": 42 } }
+
+    ./clinic-van example/kept.json example/mounts.csv
+
+    MOUNTS, with the worst that they meet at the cards' speeds
+    Instrument      Mounts                  Price  Shock (g)    Load (kg)   Travel (mm)
+    Microscope      4 x Cone 6          R 1680.00  0.74 of 0.8  4.0 of 6    24.0 of 36
+    Analyzer        4 x Cone 18         R 2040.00  1.16 of 1.2  13.7 of 18  29.4 of 40
+    Vaccine fridge  4 x Cone 40 (kept)     R 0.00  1.54 of 2.5  31.3 of 40  29.4 of 42
+    Total                               R 3720.00
+
+Its card follows as usual. The instrument stays on those mounts, even if the catalog has quicker ones, and they count as one choice toward the 1,000 combinations. They cost nothing, so the total is what's left to buy. They needn't be sold any more, and their own figures are used even if the catalog has the same name.
+
+If kept mounts won't do, there's no plan, and "No mount suits" speaks only of those. Take `keep` out to see whether the catalog has one that would. The catalog is needed even if every instrument keeps its mounts, and the time step has to suit both it and the kept mounts.
+
 ## What to enter
 Copy van.json and mounts.csv from example/. Each number's unit is in its name, and one that's out of range is reported with its place.
 
@@ -106,7 +126,8 @@ Copy van.json and mounts.csv from example/. Each number's unit is in its name, a
 |-|-|
 | `van` | `wheelbase_mm`, `tire_radius_mm`, and the `front` and `rear` axles. `pitch_inertia_kg_m2` is the body's without the instruments, and is estimated if it's left out. |
 | An axle | `load_kg` is from a weighbridge, with everything aboard, and `unsprung_kg` is the axle with both wheels. `spring_n_per_mm`, `damper_ns_per_m` and `tire_n_per_mm` are for one side. `bump_mm` and `droop_mm` are a parked wheel's travel up and down to its stops. |
-| `instruments` | `name`, `mass_kg`, `behind_front_axle_mm`, `shock_limit_g` (vertical, on top of gravity), and the number of `mounts`, which is 4 if it's left out. |
+| `instruments` | `name`, `mass_kg`, `behind_front_axle_mm`, `shock_limit_g` (vertical, on top of gravity), and the number of `mounts`, which is 4 if it's left out. It may have `keep`. |
+| `keep` | `name`, `stiffness_n_per_mm`, `damping_percent`, `rating_kg` and `travel_mm`, as in the catalog. All five are needed, and there's no price. |
 | `loadings` | These may be left out. Each has `name`, `front_load_kg` and `rear_load_kg`, with everything aboard. It may have its own `pitch_inertia_kg_m2`, and `instruments`, with the `name` and `mass_kg` of those whose mass changes. |
 | `routes` | `name` and `stretches`. It may have `loadings`, the names of those that it's driven in. |
 | A stretch | `name`, `length_m` and the posted `limit_kmh`. It may have `ripples`, with `spacing_mm` from crest to crest and `depth_mm` from crest to trough, and `potholes`, with `count`, `length_mm` and `depth_mm`. |
@@ -117,7 +138,8 @@ The CSV file has a row for each kind of mount, with the figures for a single one
 The proofs are about the simulated van, at its time steps. The speeds that are tried for a card are the multiples of 5 km/h under the posted limit, and the limit itself. A route in one piece is a drive of each stretch in turn, which takes over the van's motion from the one before. A drive is *harmless* if, at every time step from its start to its end, every mount is within its rating and off its stops, and every instrument is within its shock limit. A speed is harmless if it's so in each of the route's loadings.
 
 **Proved,** of any plan that it makes:
-- Each instrument gets one kind of mount from the catalog, which bears its parked weight without resting on a stop, in every loading.
+- Each instrument gets one kind of mount, which bears its parked weight without resting on a stop, in every loading.
+- An instrument with `keep` gets just those mounts, with their own figures and at no cost. Any other gets its mounts from the catalog.
 - Each stretch gets exactly one speed, within its posted limit. With those mounts installed it's harmless in each of the route's loadings, both from a settled van and after following the card that far, and no faster speed that's tried is.
 - The speeds to avoid are all the whole ones that aren't safe, from 5 km/h to just under the card's, and no others.
 - Each peak of a drive is the greatest shock, load or travel at any of its time steps. Peaks only grow, and a drive that stops at the first harm gives the same verdict as a whole one.
@@ -130,16 +152,16 @@ The proofs are about the simulated van, at its time steps. The speeds that are t
 
 **Proved,** of what it prints:
 - The output of a run that succeeds is the text of the plan that it made, at the time step that was asked for, if one was.
-- The table of mounts has one row for each instrument, with the plan's mount. Its worst figures are that instrument's greatest peaks over both drives of every stretch, in all of its route's loadings.
+- The table of mounts has one row for each instrument, with the plan's mount, followed by "(kept)" if it's kept. Its worst figures are that instrument's greatest peaks over both drives of every stretch, in all of its route's loadings.
 - With a list of loadings, the next table has one row for each instrument in each loading that some route uses. Its figures are the greatest peaks of the drives that bear that loading's name.
 - A plan says that a better one may exist, unless no combination does better. It never says so with 1,000 combinations or fewer.
 - Each route's card is under that route's name, and has one row for each stretch, with the plan's speed. A row's notes begin with "Avoid" just if there are speeds to avoid, and its bands take in those speeds and no other whole one.
-- "No mount suits" is only said of an instrument that no one mount bears parked in every loading, or that every combination leaves a stretch with no harmless speed from a settled van. A refusal names every instrument of the first kind. If there's none, and it tried all the combinations, it names every one of the second.
+- "No mount suits" is only said of an instrument that no one mount bears parked in every loading, or that every combination leaves a stretch with no harmless speed from a settled van. With `keep`, only its own mounts count. A refusal names every instrument of the first kind. If there's none, and it tried all the combinations, it names every one of the second.
 
 The proofs about tables stop at their cells. Lining those up under their headings, and how many digits a figure gets, are only tested.
 
 **Proved,** of the time step. One that's asked for is accepted exactly if it fits at least 20 times into each of these, in every loading, and one that the program picks always does:
-- A cycle of any mount in the catalog, on its stops, under any instrument, on a floor that's held still.
+- A cycle of any mount in the catalog under any instrument, or of a kept mount under its own. That's on its stops, on a floor that's held still.
 - The time to cross any ripple or pothole at its posted limit.
 - A cycle at the van's rate. That comes from adding up its springs on their stops, or its dampers, and is no less than that sum with any choice of mounts.
 
@@ -150,7 +172,7 @@ The proofs about tables stop at their cells. Lining those up under their heading
 - That the van, with its instruments held still, swings no quicker than the rate above. This is compared with the quickest mode of drawn vans. An instrument and the floor can swing against each other more quickly than either alone, and that gets at least 14 steps a cycle.
 - That the step which the program picks is the longest that's allowed.
 - That with more than 1,000 combinations, the plan is no worse than the best that the screening finds, which NOTES.md describes.
-- The rest of a refusal: whether it blames a join, and the stretches, speeds, figures and loadings under its headings. Refusals of drawn studies are checked against driving every combination.
+- The rest of a refusal: whether it blames a join, and the mounts, stretches, speeds, figures and loadings under its headings. Refusals of drawn studies are checked against driving every combination.
 - The rest of a plan's text: the total price, the distances, the minutes, the limit after each "of", the "Holds for" line, and the notes on lifting wheels and on the next speed up.
 - Which dampers are refused, and the least figure that's named.
 - Reading the files, matching the names in them, refusing a loading, getting a refusal's lines to the terminal, and the exit codes.

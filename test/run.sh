@@ -25,6 +25,9 @@ diff "$example/cards.txt" out
 expect_exit 0 "$PROGRAM" "$example/loadings.json" "$example/mounts.csv"
 diff "$example/loadings.txt" out
 
+expect_exit 0 "$PROGRAM" "$example/kept.json" "$example/mounts.csv"
+diff "$example/kept.txt" out
+
 expect_exit 2 "$PROGRAM" "$example/van.json" "$example/mounts.csv" --step-us 1000
 expect_text err 'too coarse for mount Bobbin 40 under Microscope. Use 441 or less.'
 test ! -s out
