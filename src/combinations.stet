@@ -59,9 +59,7 @@ pub fn candidates(instrument: Instrument, catalog: [Mount], loadings: [Loading])
 
   offered = on_offer(instrument, catalog)
   prove offered.count(fit => fit.can_always_park(loadings))
-      == count_candidates(instrument, catalog, loadings) by {
-    cases instrument.keep is none
-  }
+    == count_candidates(instrument, catalog, loadings)
 
   offered.filter(fit => fit.first_parked_harm(loadings) is none)
 }
