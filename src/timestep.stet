@@ -227,6 +227,7 @@ fn Limit.tighten_for(edit self, instrument: Instrument, mounts: [Mount], tag: St
 // The catalog's mounts count even if they could never be chosen. A kept one comes first, so that
 // it's named in a tie.
 fn limiting_mounts(instrument: Instrument, catalog: [Mount]) -> List<Mount> {
+  claim if instrument.keep is some(kept) { identical(result[0], kept.mount()) }
   claim every mount in catalog {
     any each in result { identical(each, mount) }
   }
