@@ -135,45 +135,46 @@ Copy van.json and mounts.csv from example/. Each number's unit is in its name, a
 The CSV file has a row for each kind of mount, with the figures for a single one: `name`, `stiffness_n_per_mm` (the dynamic figure, if the maker gives one), `damping_percent` of critical, `rating_kg` (the most that it may ever carry), `travel_mm` from unloaded to its stop, and `price_rand`. The example's figures are made up.
 
 ## How sure it is
-The proofs are about the simulated van, at its time steps. The speeds that are tried for a card are the multiples of 5 km/h under the posted limit, and the limit itself. A route in one piece is a drive of each stretch in turn, which takes over the van's motion from the one before. A drive is *harmless* if, at every time step from its start to its end, every mount is within its rating and off its stops, and every instrument is within its shock limit. A speed is harmless if it's so in each of the route's loadings.
+The proofs are about the simulated van, at its time steps. That the simulation is right is only tested, and it hasn't been compared with a real van.
 
-**Proved,** of any plan that it makes:
+A drive is *harmless* if, at every time step, every mount is within its rating and off its stops, and every instrument is within its shock limit. A speed is *safe* if it's harmless in each of the route's loadings, both from a settled van and after following the card that far. The speeds that are *tried* for a card are the multiples of 5 km/h under the posted limit, and the limit itself. So a road can be refused even though a crawl at 3 km/h would do.
+
+**Proved,** of any plan:
 - Each instrument gets one kind of mount, which bears its parked weight without resting on a stop, in every loading.
 - An instrument with `keep` gets just those mounts, with their own figures and at no cost. Any other gets its mounts from the catalog.
-- Each stretch gets exactly one speed, within its posted limit. With those mounts installed it's harmless in each of the route's loadings, both from a settled van and after following the card that far, and no faster speed that's tried is.
+- Each stretch gets exactly one speed, within its posted limit. It's safe with the plan's mounts installed, and no faster speed that's tried is.
 - The speeds to avoid are all the whole ones that aren't safe, from 5 km/h to just under the card's, and no others.
-- Each peak of a drive is the greatest shock, load or travel at any of its time steps. Peaks only grow, and a drive that stops at the first harm gives the same verdict as a whole one.
-- The force of the road on a tire is never negative.
+- The road never pulls a tire down.
 
-**Proved,** of the search:
-- The time that it finds for a combination is just what that combination's cards take. A combination is safe if they give every stretch a speed.
-- With 1,000 combinations or fewer, none that's safe is quicker than the plan, or as quick and cheaper. It's refused only if none is safe.
-- However many there are, changing one instrument's mount never gives a quicker safe plan, or a cheaper one that's as quick.
+**Proved,** of the choice of mounts. Combinations are compared by their cards, on which each stretch in turn gets its fastest safe speed. One is *better* if its cards are quicker, or if they're as quick and it's cheaper.
+- With 1,000 combinations or fewer, none is better than the plan. There's no plan only if every combination leaves some stretch without a speed.
+- However many there are, changing one instrument's mount never gives a better plan.
 
-**Proved,** of what it prints:
-- The output of a run that succeeds is the text of the plan that it made, at the time step that was asked for, if one was.
-- The table of mounts has one row for each instrument, with the plan's mount, followed by "(kept)" if it's kept. Its worst figures are that instrument's greatest peaks over both drives of every stretch, in all of its route's loadings.
-- With a list of loadings, the next table has one row for each instrument in each loading that some route uses. Its figures are the greatest peaks of the drives that bear that loading's name.
-- A plan says that a better one may exist, unless no combination does better. It never says so with 1,000 combinations or fewer.
-- Each route's card is under that route's name, and has one row for each stretch, with the plan's speed. A row's notes begin with "Avoid" just if there are speeds to avoid, and its bands take in those speeds and no other whole one.
-- "No mount suits" is only said of an instrument that no one mount bears parked in every loading, or that every combination leaves a stretch with no harmless speed from a settled van. With `keep`, only its own mounts count. A refusal names every instrument of the first kind. If there's none, and it tried all the combinations, it names every one of the second.
+**Proved,** of a printed plan:
+- It's the plan that was made, at the time step that you asked for, if you did.
+- The table of mounts has one row for each instrument, with the plan's mount, followed by "(kept)" if it's kept. Its shock, load and travel are the greatest at any time step of the drives at the cards' speeds.
+- For each loading that it lists, the table of loadings has one row for each instrument, with its greatest figures in that loading.
+- It says that a better plan may exist whenever one does. It never says so with 1,000 combinations or fewer.
+- Each route's card is under that route's name, and has one row for each stretch, with the plan's speed. "Avoid" shows just the speeds to avoid, and is left out if there are none.
 
-The proofs about tables stop at their cells. Lining those up under their headings, and how many digits a figure gets, are only tested.
+**Proved,** of "No mount suits" in a refusal. For an instrument with `keep`, only its own mounts count.
+- If some instruments have no mount that bears them parked in every loading, it's said of just those.
+- Otherwise it's only said once all the combinations have been tried. It's then said of just the instruments that can't get through with any of them: some stretch harms that instrument or its mounts at every speed that's tried, from a settled van, in at least one of the route's loadings.
 
-**Proved,** of the time step. One that's asked for is accepted exactly if it fits at least 20 times into each of these, in every loading, and one that the program picks always does:
-- A cycle of any mount in the catalog under any instrument, or of a kept mount under its own. That's on its stops, on a floor that's held still.
+**Proved,** of the time step. A plan's step fits at least 20 times into each of these, in every loading, and a coarser one is refused:
+- One bounce of an instrument against its mounts' stops, on a floor that's held still. That goes for every mount in the catalog under every instrument, and for a kept mount under its own.
 - The time to cross any ripple or pothole at its posted limit.
-- A cycle at the van's rate. That comes from adding up its springs on their stops, or its dampers, and is no less than that sum with any choice of mounts.
+- An estimate of the van's quickest bounce, from adding up its springs or its dampers, with any choice of mounts.
 
 **Only tested:**
-- That the parked sag and each time step's forces and motion are worked out correctly, and that a drive lasts until 5 s after the rough road. On the tests' vans, which have sound dampers, the simulation is within 0.5% of the textbook formula on small ripples, and within 1% of a separately written model with wheels lifting and mounts on their stops. It hasn't been compared with a real van.
-- What a loading changes: the axle loads, the inertia, the instruments' masses, and the bump and droop. Drawn loadings drive just as the van does when it's entered anew with their figures. The proofs take those as given, and so too which loadings a route has.
-- What happens at a join: where the next stretch begins, which speed the van takes, that its motion is handed over whole, and when it has settled again. On drawn routes, a mount's travel is within 1% of that in the separate model, which drives them in one go.
-- That the van, with its instruments held still, swings no quicker than the rate above. This is compared with the quickest mode of drawn vans. An instrument and the floor can swing against each other more quickly than either alone, and that gets at least 14 steps a cycle.
+- The simulation: the shape of the ripples and potholes, where the van is on them, the parked sag, the forces and motion, and that a drive lasts until 5 s after the rough road. On the tests' vans, which have sound dampers, it's within 0.5% of the textbook formula on small ripples, and within 1% of a separately written model with wheels lifting and mounts on their stops.
+- What a loading changes: the axle loads, the inertia, the instruments' masses, and the bump and droop. So too which loadings a route is driven in, and which the table of loadings lists.
+- What happens where two stretches join: where the next begins, which speed the van takes, that its bounce is carried over, and when it has settled again. On random routes, a mount's travel is within 1% of the separate model's.
+- That the estimate of the van's quickest bounce is short enough, and doesn't refuse a step needlessly. An instrument and the floor can bounce against each other more quickly than either alone, and that gets at least 14 steps.
 - That the step which the program picks is the longest that's allowed.
-- That with more than 1,000 combinations, the plan is no worse than the best that the screening finds, which NOTES.md describes.
-- The rest of a refusal: whether it blames a join, and the mounts, stretches, speeds, figures and loadings under its headings. Refusals of drawn studies are checked against driving every combination.
-- The rest of a plan's text: the total price, the distances, the minutes, the limit after each "of", the "Holds for" line, and the notes on lifting wheels and on the next speed up.
+- That with more than 1,000 combinations, the plan is no worse than the best that a first screening of the catalog finds. NOTES.md describes it.
+- The rest of a refusal: whether it blames a join, and the mounts, stretches, speeds, figures and loadings that it gives.
+- The rest of a printed plan: lining up the tables under their headings, how many digits a figure gets, the total price, the distances, the minutes, the limit after each "of", the "Holds for" line, and the notes on lifting wheels and on the next speed up.
 - Which dampers are refused, and the least figure that's named.
 - Reading the files, matching the names in them, refusing a loading, getting a refusal's lines to the terminal, and the exit codes.
 
