@@ -927,3 +927,67 @@ test "the catalog is still needed if every instrument keeps its mounts" with sce
   expected = refusal(2, "mounts.csv: it lists no mounts")
   expect_result(on_loop([analyzer_on_old_pads], [tar]), only_mounts([]), expected)
 }
+
+// The example's instruments on the mounts that its plan gives them, in a van whose pitch inertia
+// is left out.
+fn guessed_van(loadings: Str = "null") -> Text {
+  instruments = [
+    keeping(microscope, "Cone 6", 1.6, 18, 6, 36),
+    keeping(analyzer, "Cone 18", 4.5, 18, 18, 40),
+    keeping(fridge, "Cone 40", 10.0, 18, 40, 42),
+  ]
+
+  washouts = stretch("Washouts", 50, potholes(80, 2200, 65, count: 4))
+  example_van_with(instruments.join(", "), [route("Loop", [washouts], loadings)])
+    .replace(`"pitch_inertia_kg_m2": 7800,`, "")
+}
+
+fn cones() -> Text { only_mounts(["Cone 6", "Cone 18", "Cone 40"]) }
+
+test "a plan says so if its pitch inertia was estimated" with scenarios {
+  expected = """
+    MOUNTS, with the worst that they meet at the cards' speeds
+    Instrument      Mounts               Price  Shock (g)    Load (kg)   Travel (mm)
+    Microscope      4 x Cone 6 (kept)   R 0.00  0.63 of 0.8  3.9 of 6    23.3 of 36
+    Analyzer        4 x Cone 18 (kept)  R 0.00  1.14 of 1.2  15.0 of 18  31.7 of 40
+    Vaccine fridge  4 x Cone 40 (kept)  R 0.00  1.65 of 2.5  36.4 of 40  34.2 of 42
+    Total                               R 0.00
+
+    SPEED CARD: Loop, 0.05 km in 1 min
+    From km  Stretch   Limit  Drive at  Notes
+       0.00  Washouts     80   80 km/h  Avoid 21-25, 30-76. Wheels leave the ground.
+
+    The pitch inertia was estimated, so these speeds may not be safe for the real van.
+    Simulated in steps of 100 microseconds.
+
+    """
+  expect_result(guessed_van(), cones(), CommandResult { stdout: expected })
+}
+
+test "an estimate doesn't count in a loading that no route uses" with scenarios {
+  expected = """
+    MOUNTS, with the worst that they meet at the cards' speeds
+    Instrument      Mounts               Price  Shock (g)    Load (kg)   Travel (mm)
+    Microscope      4 x Cone 6 (kept)   R 0.00  0.66 of 0.8  3.9 of 6    23.6 of 36
+    Analyzer        4 x Cone 18 (kept)  R 0.00  1.17 of 1.2  15.2 of 18  32.1 of 40
+    Vaccine fridge  4 x Cone 40 (kept)  R 0.00  1.49 of 2.5  34.3 of 40  32.5 of 42
+    Total                               R 0.00
+
+    LOADINGS, with the worst that the mounts meet in each
+    Loading   Instrument      Shock (g)    Load (kg)   Travel (mm)
+    Measured  Microscope      0.66 of 0.8  3.9 of 6    23.6 of 36
+    Measured  Analyzer        1.17 of 1.2  15.2 of 18  32.1 of 40
+    Measured  Vaccine fridge  1.49 of 2.5  34.3 of 40  32.5 of 42
+
+    SPEED CARD: Loop, 0.05 km in 1 min
+    Holds for: Measured
+    From km  Stretch   Limit  Drive at  Notes
+       0.00  Washouts     80   30 km/h  Avoid 21-24. Wheels leave the ground. At 35, Analyzer is shaken too hard (Measured).
+
+    Simulated in steps of 100 microseconds.
+
+    """
+  measured = loading("Measured", 1450, 1750, `, "pitch_inertia_kg_m2": 7800`)
+  entered = with_loadings(guessed_van(`["Measured"]`), [measured])
+  expect_result(entered, cones(), CommandResult { stdout: expected })
+}
