@@ -3,6 +3,7 @@ import unicode
 import ./card { Card, Leg }
 import ./drive { Run }
 import ./fit { Fit, Harm, Peaks, no_peaks }
+import ./loading { Loading }
 import ./plan { Plan }
 import ./study { Kmh, Name, Route, Study }
 import ./survey
@@ -10,6 +11,10 @@ import ./timestep { Micros }
 
 const mounts_title = "MOUNTS, with the worst that they meet at the cards' speeds\n"
 const loadings_title = "LOADINGS, with the worst that the mounts meet in each\n"
+
+const guessed_inertia =
+  "The pitch inertia was estimated, so these speeds may not be safe for the real van.\n"
+
 const partial_search = "Not every combination of mounts was tried, so a better plan may exist.\n"
 
 // **The text is the table of mounts, that of the loadings if the file lists any, and then each
@@ -19,6 +24,20 @@ pub fn plan_text(study: Study, plan: Plan, step: Micros) -> Text {
   claim result == sections(study, plan, step).join("\n")
 
   sections(study, plan, step).join("\n")
+}
+
+// Whether the file has a pitch inertia for this loading, either its own or the van's.
+spec fn has_inertia(study: Study, loading: Loading) -> Bool {
+  study.van.pitch_inertia_kg_m2 is not none
+    or (loading is :listed(weighing) and weighing.pitch_inertia_kg_m2 is not none)
+}
+
+spec fn rests_on_estimate(study: Study) -> Bool {
+  any route in study.routes {
+    any loading in study.loadings {
+      route.is_driven_in(loading) and not has_inertia(study, loading)
+    }
+  }
 }
 
 fn sections(study: Study, plan: Plan, step: Micros) -> List<Text> {
@@ -31,8 +50,11 @@ fn sections(study: Study, plan: Plan, step: Micros) -> List<Text> {
     result[first_card + at] == card_text(study, route, plan.cards[at], plan.fits)
   }
 
+  // **After the last card, it owns up to an estimate just if some card rests on one.**
   spec steps = "Simulated in steps of {step} microseconds.\n"
-  claim result[result.size - 1] == if plan.tried_all { steps } else { partial_search + steps }
+  spec ending = if plan.tried_all { steps } else { partial_search + steps }
+  claim result[result.size - 1]
+    == if rests_on_estimate(study) { guessed_inertia + ending } else { ending }
 
   var tables: List<Text> = [mounts_text(plan)]
   if study.lists_loadings() { tables.push(loadings_text(study, plan)) }

@@ -1,6 +1,10 @@
 import random
+import ./catalog { Mount }
 import ./exhaustive
-import ./samples { cup, draw_close_call, one_route, scope, scope_on_cups, stretch }
+import ./samples {
+  cup, draw_close_call, draw_loading, one_route, scope, scope_on_cups, stretch, swell,
+  tail_heavy_van,
+}
 import ./study { Instrument }
 
 test "speeds to avoid are joined into bands" {
@@ -125,6 +129,30 @@ test "a plan warns just if there were too many to try, and is otherwise the best
     expect exhaustive.score(study, chosen.fits)
       == all.filter_map(fits => exhaustive.score(study, fits)).min()
   }
+}
+
+test "a plan owns up to an estimate just if giving the van an inertia changes a card" (seed: u32) {
+  var rng = random.new(seed)
+  var study = Study { ..one_route([scope], [swell]), van: tail_heavy_van }
+  study.routes.push(Route { name: "Spur", stretches: [swell] })
+  if rng.chance(0.8) { study.van.pitch_inertia_kg_m2 = none }
+  for at in 0..rng.below(3) {
+    study.loadings.push(draw_loading(edit rng, "L{at}", [scope]))
+  }
+
+  for edit route in study.routes {
+    names = study.loadings.map(loading => loading.name()).filter(_ => rng.chance(0.4))
+    if not names.is_empty() { route.loadings = names }
+  }
+
+  var measured = copy study
+  measured.van.pitch_inertia_kg_m2 = study.van.pitch_inertia_kg_m2 else 3000.0
+  catalog = [Mount { ..cup, rating_kg: 100, travel_mm: 100.0 }]
+  chosen = Plan { ..plan.make(study, catalog, 1000), tried_all: rng.chance(0.5) }
+  is_guess = chosen.cards != plan.make(measured, catalog, 1000).cards
+  text = plan_text(study, chosen, 1000)
+  expect text.count("estimated") == (if is_guess { 1 } else { 0 })
+  expect text.contains("\n\nThe pitch inertia was estimated") == is_guess
 }
 
 test "a route's minutes are rounded up" {
