@@ -20,6 +20,7 @@ None.
 14. No chosen mount is overloaded or on its stop when parked, in any loading, even one that no route uses.
 15. An instrument with `keep` is never given any other mounts. They have their own figures, cost nothing, and count as chosen in the rules above.
 16. An instrument without `keep` is only given mounts from the catalog.
+17. A plan says that the pitch inertia was estimated exactly when one of its cards rests on an estimate.
 
 ## Other rules that a user would notice
 - The speeds that are tried for a card are the multiples of 5 km/h under the posted limit, and the limit itself. A refusal's speeds are among those too, so its "needs 5-15 km/h" says nothing of 7.

@@ -99,6 +99,20 @@ There's still one set of mounts, and one card for each route. A speed is only sa
 
 A loading drives as if the van had been entered with its figures, but it sits lower or higher. On each axle, its extra kg × 9.80665 / (2 × `spring_n_per_mm`) comes off `bump_mm` and is added to `droop_mm`. It's refused if that leaves under 1 mm of either. Three loadings take three to four times as long as one.
 
+## If you don't know the pitch inertia
+It's estimated if it's left out, and **the speeds may then not be safe for the real van.** On one road the estimate allows 80 km/h where the true figure allows 30. On 46 of 200 drawn roads, the card took the true van more than 1% past a limit. So if any route is driven in a loading whose inertia was estimated, "As weighed" included, the plan says this after its last card:
+
+    The pitch inertia was estimated, so these speeds may not be safe for the real van.
+
+A low and a high guess can be entered as two more loadings, so that the cards hold for both:
+
+    "loadings": [
+      { "name": "Low guess", "front_load_kg": 1450, "rear_load_kg": 1750, "pitch_inertia_kg_m2": 6500 },
+      { "name": "High guess", "front_load_kg": 1450, "rear_load_kg": 1750, "pitch_inertia_kg_m2": 11000 }
+    ],
+
+With 6,500 and 11,000, none of those roads got a harmful card, though figures in between still aren't tested. The warning stays for as long as a route is also driven "As weighed".
+
 ## Mounts that are already fitted
 Mounts are bought once, and routes keep changing. To get cards for what's already under an instrument, give it `keep`, with the figures for one of those mounts. example/kept.json asks for the Ngqeleni loop alone, with the fridge still on its cones:
 
@@ -155,6 +169,7 @@ A drive is *harmless* if, at every time step, every mount is within its rating a
 - The table of mounts has one row for each instrument, with the plan's mount, followed by "(kept)" if it's kept. Its shock, load and travel are the greatest at any time step of the drives at the cards' speeds.
 - For each loading that it lists, the table of loadings has one row for each instrument, with its greatest figures in that loading.
 - It says that a better plan may exist whenever one does. It never says so with 1,000 combinations or fewer.
+- It says that the pitch inertia was estimated just if some route is driven in a loading for which the file gives none, either of its own or for the van.
 - Each route's card is under that route's name, and has one row for each stretch, with the plan's speed. "Avoid" shows just the speeds to avoid, and is left out if there are none.
 
 **Proved,** of "No mount suits" in a refusal. For an instrument with `keep`, only its own mounts count.

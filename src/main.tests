@@ -29,6 +29,7 @@ test "it prints the mounts and a card for each route" with scenarios {
     From km  Stretch  Limit  Drive at  Notes
        0.00  Drift       40   20 km/h  Avoid 12-15. Wheels leave the ground. At 25, Scope is shaken too hard.
 
+    The pitch inertia was estimated, so these speeds may not be safe for the real van.
     Simulated in steps of 785 microseconds.
 
     """

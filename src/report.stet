@@ -62,8 +62,16 @@ fn sections(study: Study, plan: Plan, step: Micros) -> List<Text> {
     study.routes.size,
     at => card_text(study, study.routes[at], plan.cards[at], plan.fits),
   )
+  guess = if drives_on_estimate(study) { guessed_inertia } else { "" }
   caution = if plan.tried_all { "" } else { partial_search }
-  tables + cards + ["{caution}Simulated in steps of {step} microseconds.\n"]
+  tables + cards + ["{guess}{caution}Simulated in steps of {step} microseconds.\n"]
+}
+
+fn drives_on_estimate(study: Study) -> Bool {
+  study.loadings.any(loading => {
+    loading.van(study.van).pitch_inertia_kg_m2 is none
+      and study.routes.any(route => route.is_driven_in(loading))
+  })
 }
 
 fn mounts_text(plan: Plan) -> Text {
