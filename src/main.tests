@@ -992,3 +992,14 @@ test "an estimate doesn't count in a loading that no route uses" with scenarios 
   entered = with_loadings(guessed_van(`["Measured"]`), [measured])
   expect_result(entered, cones(), CommandResult { stdout: expected })
 }
+
+test "a refusal blames kept mounts that are too weak, and not the catalog" with scenarios {
+  message = """
+    found no safe plan.
+    The kept mounts don't suit Vaccine fridge. Take out its keep to try the catalog.
+      On Cone 40 (kept), with Microscope on Bobbin 40 and Analyzer on Bobbin 40, no speed is safe on Loop, Track. At the gentlest, 5 km/h, it overloads its mounts (17.2 kg).
+    """
+  instruments = [microscope, analyzer, keeping(fridge, "Cone 40", 10.0, 18, 15, 42)]
+  entered = on_loop(instruments, [stretch("Track", 60, ripples(60, 1400, 55))])
+  expect_result(entered, example_mounts, refusal(1, message), options: "")
+}
