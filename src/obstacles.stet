@@ -29,7 +29,8 @@ spec fn can_be_parked(instrument: Instrument, catalog: [Mount], loadings: [Loadi
   any fit: Fit { fit.is_candidate(instrument, catalog, loadings) }
 }
 
-// Whether a refusal should say that no mount suits the instrument at this position.
+// Whether a refusal should say that the instrument at this position has no mount on offer that
+// suits it.
 spec fn is_ruled_out(
   at: Size,
   study: Study,
@@ -46,15 +47,21 @@ spec fn is_ruled_out(
   }
 }
 
-spec fn is_verdict(line: Text) -> Bool { line.starts_with("No mount suits") }
+spec fn is_verdict(line: Text) -> Bool {
+  line.starts_with("No mount suits") or line.starts_with("The kept mounts")
+}
 
 spec fn rules_out(line: Text, instrument: Instrument) -> Bool {
-  line == "No mount suits {instrument.name}."
+  if instrument.keep is none {
+    line == "No mount suits {instrument.name}."
+  } else {
+    line == "The kept mounts don't suit {instrument.name}. Take out its keep to try the catalog."
+  }
 }
 
 // Returns the lines to print.
 pub fn explain(study: Study, catalog: [Mount], step: Micros, refusal: NoPlan) -> List<Text> {
-  // **"No mount suits" is said of each instrument that's ruled out, and of no other.**
+  // **Each instrument that's ruled out gets its heading, and no other does.**
   claim every at, instrument in study.instruments {
     if is_ruled_out(at, study, catalog, step, refusal.tried_all) {
       any line in result { rules_out(line, instrument) }
@@ -65,6 +72,15 @@ pub fn explain(study: Study, catalog: [Mount], step: Micros, refusal: NoPlan) ->
     if is_verdict(line) {
       any at, instrument in study.instruments {
         rules_out(line, instrument) and is_ruled_out(at, study, catalog, step, refusal.tried_all)
+      }
+    }
+  }
+
+  // **"No mount suits" is only said of an instrument that could choose from the whole catalog.**
+  claim every line in result {
+    if line.starts_with("No mount suits") {
+      any instrument in study.instruments {
+        instrument.keep is none and line == "No mount suits {instrument.name}."
       }
     }
   }

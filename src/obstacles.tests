@@ -212,6 +212,11 @@ fn named(fits: [Fit]) -> Text {
   }
 }
 
+fn heading_for(instrument: Instrument) -> Text {
+  if instrument.keep is none { return "No mount suits {instrument.name}." }
+  "The kept mounts don't suit {instrument.name}. Take out its keep to try the catalog."
+}
+
 // All that's true to say of these drives. Each line is paired with the heading that it goes under.
 fn Driven.truths(self, study: Study) -> List<(Text, Text)> {
   var truths = List<(Text, Text)>()
@@ -226,7 +231,7 @@ fn Driven.truths(self, study: Study) -> List<(Text, Text)> {
       speeds = @safe_speeds(r, at)
       if speeds.is_empty() {
         reason = "  On {exhaustive.mount_name(fit)},{company} no speed is safe on {place}. {@gentlest(study, r, at)}"
-        truths.push(("No mount suits {name}.", reason))
+        truths.push((heading_for(fit.instrument), reason))
         truths.push((example, "  On {place}, {name} has no safe speed. {@gentlest(study, r, at)}"))
       } else {
         bands = report.bands(speeds, survey.speeds(road.limit_kmh))
@@ -265,7 +270,7 @@ test "a refusal only says what the slow model finds" (seed: u32, are_too_many: B
   }
 
   for at, instrument in study.instruments {
-    expect lines.has("No mount suits {instrument.name}.")
+    expect lines.has(heading_for(instrument))
       == (is_settled and not all.any(driven => driven.suits(at)))
   }
 
