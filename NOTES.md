@@ -21,6 +21,7 @@ None.
 15. An instrument with `keep` is never given any other mounts. They have their own figures, cost nothing, and count as chosen in the rules above.
 16. An instrument without `keep` is only given mounts from the catalog.
 17. A plan says that the pitch inertia was estimated exactly when one of its cards rests on an estimate.
+18. "No mount suits" is never said of an instrument with `keep`.
 
 ## Other rules that a user would notice
 - The speeds that are tried for a card are the multiples of 5 km/h under the posted limit, and the limit itself. A refusal's speeds are among those too, so its "needs 5-15 km/h" says nothing of 7.
@@ -33,7 +34,7 @@ None.
 - A refusal says that no mount suits an instrument only if none bears it parked in every loading, or if every combination leaves it a stretch with no speed that's harmless from a settled van in all the route's loadings, however the other instruments fare. Its figures are with the others on the mounts that came nearest to being safe. The "gentlest" speed is the one whose worst shock among those loadings is least.
 - With a list of loadings, a refusal's harm and figure are those of the first loading in which that instrument comes to harm, parked or at the gentlest speed, and it's named in parentheses. A later one may fare worse. Lines that give speeds, or blame the road before, go by all the route's loadings together and name none.
 - A refusal blames the road before if some combination that was tried has a harmless speed on every stretch by itself. It shows one such combination, and the first stretch of each route that's left no speed.
-- An instrument with `keep` has no other mount to try. So if its own won't do, the refusal says that no mount suits it and lists just that one, even if one in the catalog would do.
+- An instrument with `keep` has no other mount to try. So where a refusal would say that no mount suits it, it says that the kept mounts don't, and lists just those. It doesn't look at whether one in the catalog would do.
 - If no mount bears some instrument parked, there's no van to drive, so the refusal names only such instruments.
 - Just touching a stop, in either direction, is bottoming out. A load or a shock that equals its limit is allowed.
 - Limits are applied before a figure is rounded for printing. It gets more decimal places if the usual ones would put it on the wrong side of its limit, as in "2.57 of 2.58".

@@ -131,7 +131,11 @@ Mounts are bought once, and routes keep changing. To get cards for what's alread
 
 Its card follows as usual. The instrument stays on those mounts, even if the catalog has quicker ones, and they count as one choice toward the 1,000 combinations. They cost nothing, so the total is what's left to buy. They needn't be sold any more, and their own figures are used even if the catalog has the same name.
 
-If kept mounts won't do, there's no plan, and "No mount suits" speaks only of those. Take `keep` out to see whether the catalog has one that would. The catalog is needed even if every instrument keeps its mounts, and the time step has to suit both it and the kept mounts.
+If kept mounts won't do, parked or on the road, there's no plan. Where another instrument would get "No mount suits", the refusal says:
+
+    The kept mounts don't suit Vaccine fridge. Take out its keep to try the catalog.
+
+The catalog is needed even if every instrument keeps its mounts, and the time step has to suit both it and the kept mounts.
 
 ## What to enter
 Copy van.json and mounts.csv from example/. Each number's unit is in its name, and one that's out of range is reported with its place.
@@ -172,7 +176,7 @@ A drive is *harmless* if, at every time step, every mount is within its rating a
 - It says that the pitch inertia was estimated just if some route is driven in a loading for which the file gives none, either of its own or for the van.
 - Each route's card is under that route's name, and has one row for each stretch, with the plan's speed. "Avoid" shows just the speeds to avoid, and is left out if there are none.
 
-**Proved,** of "No mount suits" in a refusal. For an instrument with `keep`, only its own mounts count.
+**Proved,** of "No mount suits" in a refusal. It's never said of an instrument with `keep`. That gets "The kept mounts don't suit" by the same rules, for which only its own mounts count.
 - If some instruments have no mount that bears them parked in every loading, it's said of just those.
 - Otherwise it's only said once all the combinations have been tried. It's then said of just the instruments that can't get through with any of them: some stretch harms that instrument or its mounts at every speed that's tried, from a settled van, in at least one of the route's loadings.
 

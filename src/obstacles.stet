@@ -187,11 +187,16 @@ fn unsuited(instrument: Instrument, catalog: [Mount], study: Study) -> List<Text
   claim result.size > 0 and rules_out(result[0], instrument)
   claim every line in result { rules_out(line, instrument) or not is_verdict(line) }
 
-  ["No mount suits {instrument.name}."]
-    + combinations.on_offer(instrument, catalog).filter_map(fit => {
-      (loading, harm) = try fit.first_parked_harm(study.loadings)
-      "  On {fit.mount_name()}, it {harm.words} even when parked{study.tag(loading)}."
-    })
+  heading = if instrument.keep is none {
+    "No mount suits {instrument.name}."
+  } else {
+    "The kept mounts don't suit {instrument.name}. Take out its keep to try the catalog."
+  }
+
+  [heading] + combinations.on_offer(instrument, catalog).filter_map(fit => {
+    (loading, harm) = try fit.first_parked_harm(study.loadings)
+    "  On {fit.mount_name()}, it {harm.words} even when parked{study.tag(loading)}."
+  })
 }
 
 // Names the first stretch on which the fit at this position has no safe speed.
@@ -231,7 +236,11 @@ fn example(rig: Rig) -> List<Text> {
 
   var lines: List<Text> = ["For example, with {listed(rig.fits)}:"]
   for at, trials in survey.survey(rig) {
+    invariant every line in lines { not is_verdict(line) }
+
     for trial in trials {
+      invariant every line in lines { not is_verdict(line) }
+
       lines.append(clash(rig.study, rig.study.routes[at].name, trial, rig.fits))
     }
   }

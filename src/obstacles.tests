@@ -137,7 +137,7 @@ test "a kept mount that can't stand parked is the only one that's listed" {
     InstrumentMass { name: "Scope", mass_kg: 13 },
   ]))
   expect refusal(study, [cup, Mount { ..cup, name: "Weak", rating_kg: 2 }], 1000) == [
-    "No mount suits Scope.",
+    "The kept mounts don't suit Scope. Take out its keep to try the catalog.",
     "  On Old pad (kept), it overloads its mounts even when parked (Full).",
   ]
 }
@@ -155,7 +155,7 @@ test "so is one that fails on the road, though the catalog has one that would do
   study = one_route([shallow, Instrument { ..scope, name: "Twin", keep: kept_cup }], [holes])
   nowhere = "no speed is safe on Loop, Test. At the gentlest, 5 km/h,"
   expect refusal(study, [cup, Mount { ..cup, name: "Weak", rating_kg: 2 }], 1000) == [
-    "No mount suits Scope.",
+    "The kept mounts don't suit Scope. Take out its keep to try the catalog.",
     "  On Cup (kept), with Twin on Cup (kept), {nowhere} it bottoms out (7.0 mm).",
   ]
 }
