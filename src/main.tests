@@ -1003,3 +1003,24 @@ test "a refusal blames kept mounts that are too weak, and not the catalog" with 
   entered = on_loop(instruments, [stretch("Track", 60, ripples(60, 1400, 55))])
   expect_result(entered, example_mounts, refusal(1, message), options: "")
 }
+
+test "40 km of tar with one pothole is planned without delay" with scenarios {
+  expected = """
+    MOUNTS, with the worst that they meet at the cards' speeds
+    Instrument      Mounts           Price  Shock (g)    Load (kg)   Travel (mm)
+    Microscope      4 x Cone 6   R 1680.00  0.74 of 0.8  4.0 of 6    24.0 of 36
+    Analyzer        4 x Cone 18  R 2040.00  1.16 of 1.2  13.7 of 18  29.4 of 40
+    Vaccine fridge  4 x Cone 40  R 2760.00  1.54 of 2.5  31.3 of 40  29.1 of 42
+    Total                        R 6480.00
+
+    SPEED CARD: Loop, 40.00 km in 160 min
+    From km  Stretch  Limit  Drive at  Notes
+       0.00  Tar        100   15 km/h  Avoid 9-10. Wheels leave the ground. At 20, Microscope is shaken too hard.
+
+    Simulated in steps of 100 microseconds.
+
+    """
+  long_tar = stretch("Tar", 40_000, potholes(100, 2500, 85, count: 1))
+  entered = on_loop([microscope, analyzer, fridge], [long_tar])
+  expect_result(entered, cones(), CommandResult { stdout: expected })
+}
