@@ -2,6 +2,7 @@ import random
 import ./catalog { Mount }
 import ./convoy
 import ./exhaustive
+import ./fit { Harm }
 import ./reference
 import ./samples {
   course_of, cup, draw_loading, draw_short_stretches, is_within, one_route, scope, scope_on_cups,
@@ -236,6 +237,78 @@ test "a van that's still hasn't settled while a pothole lies ahead of either axl
   rig = Rig { study, fits: [scope_on_cups], cargo: :installed, step: 1000 }
   expect rig.drive(drift, 1).peaks[0].shock_g > 0.01
   expect rig.arriving(rig.cross(drift, 1)).drive(stretch(1000), 60).peaks[0].shock_g > 0.01
+}
+
+fn draw_potholes(edit rng: random.Rng) -> Potholes {
+  depth_mm = F64(rng.between(20, 90))
+  Potholes { count: rng.between(1, 3), length_mm: rng.between(500, 2500), depth_mm }
+}
+
+test "a few potholes do what one does, and take no longer to drive however far apart they are" (
+  seed: u32,
+) {
+  var rng = random.new(seed)
+  (holes, kmh) = (draw_potholes(edit rng), rng.between(5, 60))
+  road = stretch(rng.between(100_000, 1_000_000), potholes: holes)
+  study = Study { ..one_route([scope], [road]), van: tail_heavy_van }
+  fits = [Fit { instrument: scope, mount: Mount { ..cup, rating_kg: 100, travel_mm: 200.0 } }]
+  settled = Rig { study, fits, cargo: rng.choice(Cargo.all) else panic("it has cases"), step: 100 }
+  alone = settled.drive(stretch(10, potholes: Potholes { ..holes, count: 1 }), kmh)
+
+  // Where the time steps fall on a pothole makes a little difference.
+  for rig in [settled, settled.arriving(settled.cross(road, kmh))] {
+    expect_close(1.0, rig.drive(road, kmh).peaks[0], alone.peaks[0])
+    expect are_safe([rig], road, kmh) == rig.drive(road, kmh).is_safe(fits)
+  }
+}
+
+// The drive after this many time steps, none of which is left out however still the van is.
+fn stepped_through(take drive: Drive, steps: Size) -> Drive {
+  for count in 1..=steps {
+    front_at = drive.course.front_at(F64(count) * drive.seconds)
+    drive.chassis.step(drive.course, front_at, drive.riders.push(), drive.seconds)
+    floor = (drive.chassis.bounce.acceleration, drive.chassis.pitch.acceleration)
+    drive.riders.step(floor.0, floor.1, drive.seconds)
+  }
+
+  drive
+}
+
+test "a route's peaks are those of taking every time step, however much bounce is left" (
+  seed: u32,
+) {
+  var rng = random.new(seed)
+
+  // The van takes from 20 s to several minutes to come to rest, and the gaps last up to 4 min.
+  stretches = List.filled_by(4, _ => {
+    if rng.chance(0.4) { return draw_short_stretches(edit rng, 1, 60)[0] }
+    length_m = rng.between(8, if rng.chance(0.3) { 12 } else { 600 })
+    stretch(length_m, rng.between(10, 60), potholes: draw_potholes(edit rng))
+  })
+
+  damping_percent = if rng.chance(0.5) { 12.0 } else { 0.2 + rng.float() }
+  fits = [Fit { instrument: scope, mount: Mount { ..cup, damping_percent, travel_mm: 200.0 } }]
+  study = Study { ..one_route([scope], stretches), van: tail_heavy_van }
+  var rig = Rig { study, fits, cargo: :installed, step: 1000 }, plain = copy rig
+  for road in stretches {
+    start = Drive(plain, road, road.limit_kmh)
+    whole = stepped_through(start, start.count_steps() else panic("it's short"))
+    expected = whole.run("As weighed").peaks[0]
+    peaks = rig.drive(road, road.limit_kmh).peaks[0]
+    for harm in Harm.all {
+      expect (peaks.figure(harm) - expected.figure(harm)).abs() < 1e-5
+    }
+
+    to_join = start.steps_to_join() else panic("it's short")
+    plain.arrival = stepped_through(start, to_join).arrival(to_join)
+    rig.arrival = rig.cross(road, road.limit_kmh)
+
+    // A rough stretch still sets the speed past its end, so only a smooth one can be forgotten.
+    if rig.arrival is none {
+      expect road.ripples is none and road.potholes is none
+      plain.arrival = none
+    }
+  }
 }
 
 test "a loading drives as the van would if it were entered so, sitting lower or higher" (
