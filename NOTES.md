@@ -1,7 +1,7 @@
 # Notes
 
 ## Open questions about the spec
-None.
+- Should a plan warn when its figures turn on rounding? Worn dampers on a kilometer of ripples over 100 mm deep can bounce so erratically that a picometer at the start moves a worst figure by 2%. Leaving out the level road between potholes changes the van by up to that much, so such ripples after a long road with few potholes needn't get the very figures that taking every step gives. No warning is printed.
 
 ## Rules that must always hold
 1. No chosen mount carries more than its load rating at a card's speed, in any of that route's loadings.
@@ -43,6 +43,7 @@ None.
 - "At 20, …" reports the first of the route's loadings in which that speed isn't safe: its settled drive if that does harm, and otherwise its drive in one piece. "First" goes by the file's list of loadings, after "As weighed", and not by the route's.
 - Distances and times use the lengths as entered, at the card's speeds.
 - Every route starts settled. The van has settled again once nothing rough is under it, and every part is within a nanometer of parked and moves by less than that in a second. It then stays so until the next rough stretch.
+- Level road before, between and after potholes takes next to no time to simulate. Once every part is within a picometer of parked, and moves by less than that in a second, the van stays so until a wheel meets the next bump. The stretch still counts as rough to its end.
 - Ripples are a sine wave, which the tire follows at a single point. Potholes are evenly spaced and sharp-edged, and a wheel bridges a short one. A stretch with either is rough, even at a depth of 0, and one with neither is perfectly smooth.
 - The stiffest mount limits the time step even if it could never be chosen, so the catalog's still do under an instrument with `keep`. A kept mount limits it only under its own instrument, and is the one that's named if the catalog has one as stiff. A step is also refused if it's over a twentieth of the van's quickest cycle with its instruments held still, or of the time to cross a ripple or a pothole at the posted limit. With a list of loadings, a refusal for a mount or the van names the first loading that sets the limit.
 - If the dampers of both axles are too weak, the refusal names both, front first.

@@ -38,7 +38,7 @@ In one piece, a stretch begins where the one before ends, with its last ripple c
 - How two bounces add up can turn on less than a meter, and the road is only entered roughly. A route is driven in one direction, so enter the way back as a route of its own.
 - No stretch is slowed for a later one's sake. So mounts can be turned down, or given a slow card, where easing off earlier would have done.
 
-The time step is the longest that's allowed. `--step-us 200` asks for a finer one. Every meter of rough road is driven at every whole speed up to its card's, so on four cores the example takes about 7 s, five instruments with 60 mounts on its routes about 15 s, and 120 km of corrugations about a minute. Longer routes, larger catalogs and stiffer mounts take longer. So can a join that slows most combinations, and explaining why no mount suits.
+The time step is the longest that's allowed. `--step-us 200` asks for a finer one. Every ripple and pothole is driven at every whole speed up to its card's, so on four cores the example takes about 7 s, five instruments with 60 mounts on its routes about 15 s, and 120 km of corrugations about a minute. Level road is passed over once the van has stopped bouncing, so 1,000 km with three potholes takes under a second. More rough road, larger catalogs and stiffer mounts take longer. So can a join that slows most combinations, and explaining why no mount suits.
 
 A van is refused if a damper has under a tenth of its wheel's critical damping, since no step can be trusted for it. That tenth is 0.2 × √((spring + tire, in N/m) × half the axle's unsprung mass), or 949 Ns/m at the front of the example's van and 1,323 at the rear. The rule only keeps out dead dampers. It doesn't look at the body's bounce or the mounts' damping, and a plan isn't confirmed at a finer step. With dampers that only just pass, the longest step has found 1.08 g where a fine one finds 1.14 g, so try a finer one if they're worn and a figure is near its limit.
 
@@ -187,6 +187,7 @@ A drive is *harmless* if, at every time step, every mount is within its rating a
 
 **Only tested:**
 - The simulation: the shape of the ripples and potholes, where the van is on them, the parked sag, the forces and motion, and that a drive lasts until 5 s after the rough road. On the tests' vans, which have sound dampers, it's within 0.5% of the textbook formula on small ripples, and within 1% of a separately written model with wheels lifting and mounts on their stops.
+- Passing over the level road between potholes: when the van has come to rest, and where it meets the next bump. On random routes, the figures are within 0.00001 of those from taking every time step.
 - What a loading changes: the axle loads, the inertia, the instruments' masses, and the bump and droop. So too which loadings a route is driven in, and which the table of loadings lists.
 - What happens where two stretches join: where the next begins, which speed the van takes, that its bounce is carried over, and when it has settled again. On random routes, a mount's travel is within 1% of the separate model's.
 - That the estimate of the van's quickest bounce is short enough, and doesn't refuse a step needlessly. An instrument and the floor can bounce against each other more quickly than either alone, and that gets at least 14 steps.

@@ -60,8 +60,11 @@ pub fn Chassis.lever(self, behind_front_axle_mm: Position) -> F64 {
 
 pub fn Chassis.has_wheels_in_air(self) -> Bool { @front.is_airborne or @rear.is_airborne }
 
-pub fn Chassis.is_still(self) -> Bool {
-  @bounce.is_still() and @pitch.is_still() and @front.hop.is_still() and @rear.hop.is_still()
+pub fn Chassis.is_still(self, within: F64) -> Bool {
+  @bounce.is_still(within)
+    and @pitch.is_still(within)
+    and @front.hop.is_still(within)
+    and @rear.hop.is_still(within)
 }
 
 // The sum of the squared rates at which each spring would swing by itself, against its stops.

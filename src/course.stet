@@ -70,6 +70,20 @@ pub fn Course.dip(self, at: F64) -> F64 {
   section.road.dip(at - section.start)
 }
 
+// How far the front axle can go from here with level road under both axles. It's infinite if
+// there's nothing more to meet.
+pub fn Course.level_until(self, front_at: F64) -> F64 {
+  var until = F64.infinity()
+  for section in @sections {
+    for behind in [0.0, @wheelbase] {
+      start = section.start + behind
+      until = min(until, start + section.road.level_until(front_at - start))
+    }
+  }
+
+  until
+}
+
 // What the next stretch takes over, if `seconds` is the last time step before it.
 pub fn Course.trail(self, seconds: F64) -> Trail {
   moved = @sections.map(section => Section { ..section, start: section.start - @length })

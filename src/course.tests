@@ -43,3 +43,10 @@ test "a stretch begins where the last ripple before it ends" {
   expect (course.dip(-0.4) - 0.03).abs() < 1e-9 and course.dip(0.0) == 0.0
   expect course.dip(1.0) == 0.05 and course.dip(3.0) == 0.0
 }
+
+test "level road ends where either axle meets a pothole, even one of the stretch before" {
+  // The potholes are from 1.5 m to 0.5 m before the join, and from 9.5 m to 10.5 m after it.
+  course = last_of([rough(2, 60), rough(20, 60)])
+  expect [0.0, 3.1, 10.6, 14.1].map(at => course.level_until(at))
+    == [2.0, 9.5, 13.0, F64.infinity()]
+}

@@ -15,8 +15,14 @@ part proofs/drive
 // bump.
 const run_out_seconds = 5.0
 
-// Looking for harm takes longer than a step does, so a drive only looks this often.
+// Looking for harm, or for a chance to rest, takes longer than a step does, so a drive only looks
+// this often.
 const steps_per_look = 256
+
+// How still the van has to be, in meters, to have settled and to rest. What's left of its bounce is
+// carried from a rest into the next bump, so that asks for more.
+const settled_within = 1e-9
+const resting_within = 1e-12
 
 // `peaks` has an entry for each Fit, in their order.
 pub data Run { kmh: Kmh, loading: Name, peaks: List<Peaks>, wheels_lift: Bool }
@@ -105,14 +111,11 @@ pub fn Rig.loaded(self, loading: Loading) -> Rig {
 // How the van comes to the next stretch, once it has driven this one. It's none if the van has
 // settled by then.
 pub fn Rig.cross(self, stretch: Stretch, kmh: Kmh) -> Arrival? {
-  var drive = Drive(self, stretch, kmh)
+  drive = Drive(self, stretch, kmh)
   steps = drive.steps_to_join() else panic("a stretch's length has a range")
-  for count in 1..=steps {
-    drive.step(count)
-    if drive.has_settled { return none }
-  }
-
-  drive.arrival(steps)
+  var attempt = Attempt { drive, steps }
+  attempt.go_on(steps)
+  if attempt.drive.has_settled { none } else { attempt.drive.arrival(steps) }
 }
 
 // What the fit at this position is going through, `count` time steps into a drive.
@@ -236,9 +239,9 @@ fn Attempt.new(rig: Rig, stretch: Stretch, kmh: Kmh) -> Attempt {
 
 fn Attempt.is_over(self) -> Bool { @count >= @steps or @drive.has_settled }
 
-// Takes this many more time steps, or those that are left.
+// Takes this many more time steps, or those that are left, and goes on to the end of any rest.
 fn Attempt.go_on(edit self, more: Size) {
-  claim @steps == old @steps and (@is_over() or @count == old @count + more)
+  claim @steps == old @steps and (@is_over() or @count >= old @count + more)
   claim every start: Drive {
     if old @count <= @steps and identical(old @drive, start.after(old @count)) {
       @count <= @steps and identical(@drive, start.after(@count))
@@ -249,6 +252,14 @@ fn Attempt.go_on(edit self, more: Size) {
   while @count < last and not @drive.has_settled {
     @count += 1
     @drive.step(@count)
+    rested = max(@count, min(@drive.rests_through, @steps))
+    prove every start: Drive {
+      if identical(@drive, start.after(@count)) { identical(@drive, start.after(rested)) }
+    } by {
+      idle_van_stays(start, @count, rested)
+    }
+
+    @count = rested
   }
 }
 
@@ -263,7 +274,7 @@ fn Attempt.run(self, rig: Rig, stretch: Stretch, kmh: Kmh, watch: Watch) -> Run 
   }
 
   spec covered = if @drive.has_settled { @steps } else { @count }
-  proof settled_van_stays(Drive(rig, stretch, kmh), @count, covered)
+  proof idle_van_stays(Drive(rig, stretch, kmh), @count, covered)
   run = @drive.run(rig.loading.name())
   prove every at in 0..rig.fits.size { rig.is_worst(run.peaks[at], stretch, kmh, at, covered) } by {
     peaks_are_the_worst(rig, stretch, kmh, at, covered)
@@ -297,6 +308,10 @@ type Drive {
   // Once the van is still, with only level road ahead, nothing more happens to it. So a long smooth
   // stretch costs no more than a short one.
   has_settled: Bool = false,
+  // Nor does anything happen between potholes, once it's still. The time steps up to this one
+  // change nothing, so they needn't be taken. The clock runs on, and it meets the next bump as it
+  // would have.
+  rests_through: Int = 0,
 }
 
 // The front axle is at the start of the stretch, or less than a time step short of it.
@@ -325,7 +340,7 @@ fn Drive.new(rig: Rig, stretch: Stretch, kmh: Kmh) -> Drive {
 fn Drive.step(edit self, count: Size) {
   claim never panics
 
-  if @has_settled { return }
+  if @is_idle(count) { return }
   push = match @cargo {
     :installed => @riders.push()
     :alternatives => Push {}
@@ -335,7 +350,19 @@ fn Drive.step(edit self, count: Size) {
   @chassis.step(@course, front_at, push, @seconds)
   @wheels_lift = @wheels_lift or @chassis.has_wheels_in_air()
   @riders.step(@chassis.bounce.acceleration, @chassis.pitch.acceleration, @seconds)
-  @has_settled = front_at >= @course.level_from and @chassis.is_still() and @riders.are_still()
+  @has_settled = front_at >= @course.level_from and @is_still(settled_within)
+  if count % steps_per_look == 0 and @is_still(resting_within) {
+    // It wakes a step early, in case of rounding.
+    wakes_at = min(@course.level_until(front_at), @course.level_from)
+    if @steps_to(wakes_at) is some(steps) { @rests_through = steps - 1 }
+  }
+}
+
+// Whether the time step with this number would change nothing.
+fn Drive.is_idle(self, count: Size) -> Bool { @has_settled or count <= @rests_through }
+
+fn Drive.is_still(self, within: F64) -> Bool {
+  @chassis.is_still(within) and @riders.are_still(within)
 }
 
 fn Drive.run(self, loading: Name) -> Run {
@@ -351,8 +378,10 @@ fn Drive.count_steps(self) -> Size? {
 }
 
 // How many time steps come before the front axle leaves the stretch.
-fn Drive.steps_to_join(self) -> Size? {
-  Size.of(try (@course.seconds_to(@course.length) / @seconds).floor().to_int())
+fn Drive.steps_to_join(self) -> Size? { @steps_to(@course.length) }
+
+fn Drive.steps_to(self, meters: F64) -> Size? {
+  Size.of(try (@course.seconds_to(meters) / @seconds).floor().to_int())
 }
 
 // `count` is the time step that it has just taken.

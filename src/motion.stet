@@ -19,8 +19,11 @@ pub fn Motion.correct(edit self, acceleration: F64, seconds: F64) {
   @acceleration = acceleration
 }
 
-// Whether it's within a nanometer of its parked position, and moves by less than that in a second.
-pub fn Motion.is_still(self) -> Bool { @position.abs() < 1e-9 and @velocity.abs() < 1e-9 }
+// Whether it's within this distance of its parked position, and moves by less than that in a
+// second.
+pub fn Motion.is_still(self, within: F64) -> Bool {
+  @position.abs() < within and @velocity.abs() < within
+}
 
 // A spring and a damper side by side, with a stop at each end of their travel.
 pub data Spring { rate: F64, damping: F64, low_stop: F64, high_stop: F64 }

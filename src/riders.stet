@@ -126,11 +126,11 @@ fn Group.resume(edit self, earlier: Group) {
   for lane in 0..lanes { @peak_deflection_mm[lane] = @deflection_mm(lane) }
 }
 
-pub fn Riders.are_still(self) -> Bool {
+pub fn Riders.are_still(self, within: F64) -> Bool {
   for group in @groups {
     for lane in 0..lanes {
       squeeze = Motion { position: group.squeeze[lane], velocity: group.velocity[lane] }
-      if not squeeze.is_still() { return false }
+      if not squeeze.is_still(within) { return false }
     }
   }
 

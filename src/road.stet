@@ -28,6 +28,11 @@ pub fn Road.dip(self, at: F64) -> F64 {
   dip
 }
 
+// The first place from here on where the road may not be level. It's infinite if there's none.
+pub fn Road.level_until(self, at: F64) -> F64 {
+  min(@ripples?.level_until(at) else F64.infinity(), @potholes?.level_until(at) else F64.infinity())
+}
+
 fn RippleTrack.new(ripples: Ripples, stretch: Stretch) -> RippleTrack {
   // The last ripple is completed, since cutting it off would leave a step that isn't on the road.
   count = (stretch.length_m * 1000).ceil_div(ripples.spacing_mm)
@@ -38,6 +43,10 @@ fn RippleTrack.new(ripples: Ripples, stretch: Stretch) -> RippleTrack {
 fn RippleTrack.dip(self, at: F64) -> F64 {
   if not 0.0 < at < @end { return 0.0 }
   @depth * (1.0 - (tau * fraction(at / @spacing)).cos()) / 2.0
+}
+
+fn RippleTrack.level_until(self, at: F64) -> F64 {
+  if at < @end and @depth > 0.0 { max(at, 0.0) } else { F64.infinity() }
 }
 
 fn PotholeTrack.new(potholes: Potholes, stretch: Stretch, tire_radius_mm: VanMm) -> PotholeTrack {
@@ -58,6 +67,12 @@ fn PotholeTrack.dip(self, at: F64) -> F64 {
   if past_edge <= 0.0 { return 0.0 }
   if past_edge >= @tire_radius { return @depth }
   min(@depth, @tire_radius - (@tire_radius * @tire_radius - past_edge * past_edge).sqrt())
+}
+
+fn PotholeTrack.level_until(self, at: F64) -> F64 {
+  passed = max(((at - @length / 2.0) / @spacing + 0.5).floor(), 0.0)
+  middle = (passed + 0.5) * @spacing
+  if middle < @end { max(at, middle - @length / 2.0) } else { F64.infinity() }
 }
 
 fn fraction(x: F64) -> F64 { x - x.floor() }

@@ -37,6 +37,18 @@ test "a pothole among ripples adds to their depth" {
   expect road.dips_by(5.2, 0.08) and (road.length() - 10.4).abs() < 1e-9
 }
 
+test "the road is level up to the next pothole's edge, and for good after the last" {
+  road = ten_meters(none, Potholes { count: 2, length_mm: 2000, depth_mm: 150.0 })
+  expect [-20.0, 1.0, 2.0, 3.0, 3.6, 8.0, 8.6].map(at => road.level_until(at))
+    == [1.5, 1.5, 2.0, 3.0, 6.5, 8.0, F64.infinity()]
+}
+
+test "ripples are only level if they have no depth" {
+  expect [-1.0, 10.2, 10.5].map(at => ten_meters(washboard, none).level_until(at))
+    == [0.0, 10.2, F64.infinity()]
+  expect ten_meters(Ripples { ..washboard, depth_mm: 0.0 }, none).level_until(0.0) == F64.infinity()
+}
+
 test "no road dips by more than its ripples and potholes together" (stretch: Stretch, mm: u32) {
   deepest_mm = (stretch.ripples?.depth_mm else 0.0) + (stretch.potholes?.depth_mm else 0.0)
   dip = Road(stretch, 350.0).dip(F64(Int(mm) % (stretch.length_m * 1000)) / 1000.0)

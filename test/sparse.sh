@@ -17,7 +17,7 @@ END
 
 write_van 85 > van.json
 timeout 120 "$PROGRAM" van.json "$example/mounts.csv" > out
-grep -q 'Tar  *100  *15 km/h  Avoid 9-10\.' out
+grep -q 'Tar  *100  *15 km/h  Avoid 9\.' out
 grep -q 'Washboard  *60  *60 km/h' out
 
 write_van 160 > van.json

@@ -16,8 +16,8 @@ proof fn peaks_are_the_worst(rig: Rig, stretch: Stretch, kmh: Kmh, at: Size, cou
     before = Drive(rig, stretch, kmh).after(count - 1)
     earlier = before.riders.peaks(at, rig.fits[at].loaded(rig.loading))
 
-    // A van that has settled only repeats its last reading, which the peaks already cover.
-    if before.has_settled {
+    // A van that's at rest only repeats its last reading, which the peaks already cover.
+    if before.is_idle(count) {
       prove identical(reading, rig.reading(stretch, kmh, at, count - 1))
       prove identical(peaks, earlier) and earlier.covers(reading)
     }
@@ -35,9 +35,9 @@ proof fn peaks_settle_harm(rig: Rig, stretch: Stretch, run: Run, count: Size, wa
   }
 }
 
-proof fn settled_van_stays(start: Drive, count: Size, later: Size) {
-  require count == later or (count < later and start.after(count).has_settled)
+proof fn idle_van_stays(start: Drive, count: Size, later: Size) {
+  require count == later or (count < later and start.after(count).is_idle(later))
   claim identical(start.after(later), start.after(count))
 
-  if count < later { settled_van_stays(start, count, later - 1) }
+  if count < later { idle_van_stays(start, count, later - 1) }
 }
