@@ -1024,3 +1024,50 @@ test "40 km of tar with one pothole is planned without delay" with scenarios {
   entered = on_loop([microscope, analyzer, fridge], [long_tar])
   expect_result(entered, cones(), CommandResult { stdout: expected })
 }
+
+const corrugations = stretch("Washboard", 120_000, ripples(80, 700, 30))
+
+// The catalog of test/catalog.sh.
+fn sixty_mounts() -> Text {
+  rows = List.filled_by(60, at => {
+    i = at + 1
+    "M{i},{1 + i * i / 40},{8 + i * 7 % 13},{8 + i * 2},{70 - i},{50 + i * 37 % 400}"
+  })
+
+  "{mounts.lines()[0]}\n{rows.join("\n")}"
+}
+
+const mistyped = [
+  instrument("X-ray unit", 800.0, 2500, 1.3, 6),
+  instrument("Centrifuge", 15.0, 1200, 1.5),
+  microscope,
+  analyzer,
+  fridge,
+]
+
+test "an instrument that no mount bears parked is refused at once on a long road" with scenarios {
+  reasons = List.filled_by(60, at => "  On M{at + 1}, it overloads its mounts even when parked.")
+  message = "found no safe plan.\nNo mount suits X-ray unit.\n{reasons.join("\n")}"
+  expect_result(on_loop(mistyped, [corrugations]), sixty_mounts(), refusal(1, message), options: "")
+}
+
+test "so is one whose kept mounts don't" with scenarios {
+  message = """
+    found no safe plan.
+    The kept mounts don't suit Vaccine fridge. Take out its keep to try the catalog.
+      On Old pad (kept), it overloads its mounts even when parked (Stocked).
+    """
+  instruments = [microscope, analyzer, keeping(fridge, "Old pad", 9.0, 8, 15, 40)]
+  entered = with_loadings(on_loop(instruments, [corrugations]), [
+    loading("Stocked", 1480, 1900, weighing("Vaccine fridge", 62)),
+    loading("Empty", 1350, 1350, `, "pitch_inertia_kg_m2": 6200` + weighing("Vaccine fridge", 40)),
+  ])
+
+  expect_result(entered, example_mounts, refusal(1, message), options: "")
+}
+
+test "a time step that's too coarse is refused before any of that" with scenarios {
+  message = "a time step of 1,000 microseconds is too coarse for mount Bobbin 40 under Microscope. Use 441 or less."
+  entered = on_loop(mistyped, [corrugations])
+  expect_result(entered, example_mounts, refusal(2, message), options: "--step-us 1000")
+}
