@@ -19,6 +19,10 @@ pub spec fn equips(
     and every at, fit in fits { fit.is_candidate(instruments[at], catalog, loadings) }
 }
 
+pub spec fn can_be_parked(instrument: Instrument, catalog: [Mount], loadings: [Loading]) -> Bool {
+  any fit: Fit { fit.is_candidate(instrument, catalog, loadings) }
+}
+
 spec fn count_candidates(instrument: Instrument, catalog: [Mount], loadings: [Loading]) -> Int {
   if instrument.keep is some(kept) {
     return if Fit { instrument, mount: kept.mount() }.can_always_park(loadings) { 1 } else { 0 }

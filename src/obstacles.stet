@@ -2,12 +2,11 @@
 // from a drive with the mounts installed, and the text says which those were.
 import parallel
 import ./catalog { Mount }
-import ./combinations
+import ./combinations { can_be_parked }
 import ./convoy
 import ./drive { Rig }
 import ./fit { Fit }
 import ./journey
-import ./loading { Loading }
 import ./plan { NoPlan }
 import ./report
 import ./study { Instrument, Study }
@@ -23,10 +22,6 @@ spec fn can_be_suited(at: Size, study: Study, catalog: [Mount], step: Micros) ->
     combinations.equips(fits, study.instruments, catalog, study.loadings)
       and suits(fits, at, study, step)
   }
-}
-
-spec fn can_be_parked(instrument: Instrument, catalog: [Mount], loadings: [Loading]) -> Bool {
-  any fit: Fit { fit.is_candidate(instrument, catalog, loadings) }
 }
 
 // Whether a refusal should say that the instrument at this position has no mount on offer that

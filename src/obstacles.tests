@@ -60,6 +60,28 @@ test "a mount that can't stand parked is named with the first loading in which i
   ]
 }
 
+test "a refusal for a parked overload doesn't depend on the roads, or wait for them" (seed: u32) {
+  var rng = random.new(seed)
+  var (study, catalog) = exhaustive.draw(seed)
+  heavy = rng.choice(study.instruments) else panic("a study has an instrument")
+  if rng.chance(0.5) {
+    masses = [InstrumentMass { name: heavy.name, mass_kg: 610 }]
+    study.loadings.push(with_masses("Crammed", study.van, masses))
+  } else {
+    study.instruments[rng.below(study.instruments.size)].keep = KeptMount {
+      ..old_pad,
+      rating_kg: 1,
+    }
+  }
+
+  most_to_try = if rng.chance(0.5) { 0 } else { 1000 }
+  lines = refusal(study, catalog, exhaustive.step, most_to_try) else panic("it's too heavy")
+  expect lines.all(line => not line.starts_with(" ") or line.contains("even when parked"))
+  longest = stretch(1_000_000, 20, Ripples { spacing_mm: 700, depth_mm: 30.0 })
+  for edit route in study.routes { route.stretches.push(longest) }
+  expect refusal(study, catalog, exhaustive.step, most_to_try) == lines
+}
+
 test "instruments that need different speeds are listed with them" {
   // On the same mounts, the light scope resonates at a higher speed than the heavy fridge.
   mount = Mount { ..cup, rating_kg: 50, travel_mm: 80.0 }

@@ -44,6 +44,11 @@ pub spec fn is_choice(chosen: [Fit], fits: [Fit], by_instrument: [List<Size>]) -
 }
 
 pub fn Screening.new(study: Study, catalog: [Mount], step: Micros) -> Screening {
+  // **No road is driven unless there's a van to drive.** Every search needs a screening first.
+  proved require every instrument in study.instruments {
+    combinations.can_be_parked(instrument, catalog, study.loadings)
+  }
+
   claim lists_candidates(
     result.fits, result.by_instrument, study.instruments, catalog, study.loadings,
   )
