@@ -35,7 +35,7 @@
 - With a list of loadings, a refusal's harm and figure are those of the first loading in which that instrument comes to harm, parked or at the gentlest speed, and it's named in parentheses. A later one may fare worse. Lines that give speeds, or blame the road before, go by all the route's loadings together and name none.
 - A refusal blames the road before if some combination that was tried has a harmless speed on every stretch by itself. It shows one such combination, and the first stretch of each route that's left no speed.
 - An instrument with `keep` has no other mount to try. So where a refusal would say that no mount suits it, it says that the kept mounts don't, and lists just those. It doesn't look at whether one in the catalog would do.
-- If no mount bears some instrument parked, there's no van to drive, so the refusal names only such instruments.
+- If no mount bears some instrument parked, there's no van to drive, so the refusal comes at once, however long the routes are, and names only such instruments. Whatever is refused with exit code 2 comes first.
 - Just touching a stop, in either direction, is bottoming out. A load or a shock that equals its limit is allowed.
 - Limits are applied before a figure is rounded for printing. It gets more decimal places if the usual ones would put it on the wrong side of its limit, as in "2.57 of 2.58".
 - A mount or a suspension is ten times as stiff against its stop. Rubber is otherwise linear, and tires have no damping.

@@ -68,6 +68,13 @@ pub fn candidates(instrument: Instrument, catalog: [Mount], loadings: [Loading])
   offered.filter(fit => fit.first_parked_harm(loadings) is none)
 }
 
+// Whether each instrument has a candidate. If not, there are no combinations.
+pub fn can_all_park(instruments: [Instrument], catalog: [Mount], loadings: [Loading]) -> Bool {
+  claim result == every instrument in instruments { can_be_parked(instrument, catalog, loadings) }
+
+  instruments.all(instrument => not candidates(instrument, catalog, loadings).is_empty())
+}
+
 // If just one instrument has a choice, then changing one mount at a time tries them all anyway.
 pub fn can_try_all(
   instruments: [Instrument],
@@ -97,9 +104,7 @@ pub fn all(instruments: [Instrument], catalog: [Mount], loadings: [Loading]) -> 
   }
 
   // Without this, the other instruments' combinations would be listed, and there may be billions.
-  if instruments.any(instrument => candidates(instrument, catalog, loadings).is_empty()) {
-    return []
-  }
+  if not can_all_park(instruments, catalog, loadings) { return [] }
 
   last = instruments.last() else return [[]]
   own = candidates(last, catalog, loadings)

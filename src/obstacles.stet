@@ -84,8 +84,9 @@ pub fn explain(study: Study, catalog: [Mount], step: Micros, refusal: NoPlan) ->
   too_heavy = unsuited_when_parked(study, catalog)
   if not too_heavy.is_empty() { return too_heavy }
 
-  tryout = Tryout { study, step, screening: refusal.screening }
-  nearest = refusal.screening.least_strained()
+  screening = refusal.screening else panic("a van that can stand parked has been screened")
+  tryout = Tryout { study, step, screening }
+  nearest = screening.least_strained()
   if not refusal.tried_all {
     caution =
       "There are too many combinations of mounts to try them all, so there may still be a safe one."

@@ -18,8 +18,9 @@ part proofs/plan
 // the time that all the routes take. Unless it tried all the combinations, one may do better.
 pub data Plan { fits: List<Fit>, cards: List<Card>, micros: Int, tried_all: Bool }
 
-// None of those in `tried` is safe. Unless they're all the combinations, another may be.
-pub data NoPlan { tried_all: Bool, tried: List<List<Fit>>, screening: Screening }
+// None of those in `tried` is safe. Unless they're all the combinations, another may be. There's
+// no screening if some instrument has no mount that bears it parked.
+pub data NoPlan { tried_all: Bool, tried: List<List<Fit>>, screening: Screening? }
 
 // How the van comes to the end of these legs, if its driver has followed them from a settled start.
 spec fn arrival_after(legs: [Leg], rig: Rig) -> Arrival? {
@@ -151,6 +152,10 @@ pub fn make(
         is_unbeaten(result.entry(), study, step, fits)
       }
     }
+  }
+
+  if not combinations.can_all_park(study.instruments, catalog, study.loadings) {
+    fail NoPlan { tried_all: true, tried: [], screening: none }
   }
 
   var screening = Screening(study, catalog, step)
