@@ -1071,3 +1071,50 @@ test "a time step that's too coarse is refused before any of that" with scenario
   entered = on_loop(mistyped, [corrugations])
   expect_result(entered, example_mounts, refusal(2, message), options: "--step-us 1000")
 }
+
+fn short_loop() -> Text {
+  on_loop(
+    [microscope, analyzer, fridge],
+    [
+      stretch("Washboard", 40, ripples(60, 800, 12)),
+      stretch("Washouts", 30, potholes(30, 2100, 60)),
+    ],
+  )
+}
+
+test "two extra columns with one heading are ignored" with scenarios {
+  catalog = """
+    notes,name,stiffness_n_per_mm,damping_percent,rating_kg,travel_mm,price_rand,notes
+    in stock,Cone 6,1.6,18,6,36,420,natural rubber
+    in stock,Cone 18,4.5,18,18,40,510,natural rubber
+    in stock,Cone 40,10,18,40,42,690,natural rubber
+    """
+  expected = """
+    MOUNTS, with the worst that they meet at the cards' speeds
+    Instrument      Mounts           Price  Shock (g)    Load (kg)   Travel (mm)
+    Microscope      4 x Cone 6   R 1680.00  0.64 of 0.8  3.9 of 6    23.3 of 36
+    Analyzer        4 x Cone 18  R 2040.00  1.15 of 1.2  15.1 of 18  31.9 of 40
+    Vaccine fridge  4 x Cone 40  R 2760.00  1.46 of 2.5  33.8 of 40  32.2 of 42
+    Total                        R 6480.00
+
+    SPEED CARD: Loop, 0.07 km in 1 min
+    From km  Stretch    Limit  Drive at  Notes
+       0.00  Washboard     60   60 km/h
+       0.04  Washouts      30   30 km/h  Wheels leave the ground.
+
+    Simulated in steps of 100 microseconds.
+
+    """
+  expect_result(short_loop(), catalog, CommandResult { stdout: expected })
+}
+
+test "a column that's read is refused, by name, if it's there twice" with scenarios {
+  catalog = """
+    name,stiffness_n_per_mm,damping_percent,rating_kg,travel_mm,price_rand,rating_kg
+    Cone 6,1.6,18,6,36,420,90
+    Cone 18,4.5,18,18,40,510,90
+    Cone 40,10,18,40,42,690,90
+    """
+  expected = refusal(2, `mounts.csv: two columns are named "rating_kg", on line 1`)
+  expect_result(short_loop(), catalog, expected, options: "")
+}
