@@ -1,3 +1,5 @@
+import random
+
 const header = "name,stiffness_n_per_mm,damping_percent,rating_kg,travel_mm,price_rand\n"
 
 fn mistake(source: [u8]) -> Text {
@@ -36,4 +38,30 @@ test "a catalog needs mounts, with distinct names" {
   expect mistake(header) == "it lists no mounts"
   expect mistake("{header}A,4,12,8,16,1\na,5,12,8,16,1\n") == `two mounts are named "a"`
   expect mistake([0xff]) == "it isn't UTF-8 text"
+}
+
+test "extra columns change nothing, unless one has the heading of a column that's read" (
+  seed: u32,
+) {
+  var rng = random.new(seed)
+  read = header.trim().split(',').map(name => "{name}")
+  cells: List<Text> = ["Cup 8", "4", "12", "8", "16", "145.50"]
+  plain = parse("{header}{cells.join(",")}")
+  for _ in 0..50 {
+    var columns = List.filled_by(read.size, at => (read[at], cells[at]))
+    extras: List<Text> = ["notes", " notes", "Notes", "", " ", "Name", "names", "\"a,b\""]
+    for _ in 0..rng.below(8) {
+      columns.push((extras[rng.below(extras.size)], "{rng.below(9)}"))
+    }
+
+    twice = if rng.chance(0.3) { rng.choice(read) } else { none }
+    if twice is some(name) { columns.push((" ".repeat(rng.below(2)) + name, "9")) }
+    rng.shuffle(edit columns)
+    text = "{columns.map(each => each.0).join(",")}\n{columns.map(each => each.1).join(",")}"
+    if twice is some(name) {
+      expect mistake(text) == "two columns are named \"{name}\", on line 1"
+    } else {
+      expect parse(text) == plain
+    }
+  }
 }
