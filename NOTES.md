@@ -47,7 +47,7 @@
 - Ripples are a sine wave, which the tire follows at a single point. Potholes are evenly spaced and sharp-edged, and a wheel bridges a short one. A stretch with either is rough, even at a depth of 0, and one with neither is perfectly smooth.
 - The stiffest mount limits the time step even if it could never be chosen, so the catalog's still do under an instrument with `keep`. A kept mount limits it only under its own instrument, and is the one that's named if the catalog has one as stiff. A step is also refused if it's over a twentieth of the van's quickest cycle with its instruments held still, or of the time to cross a ripple or a pothole at the posted limit. With a list of loadings, a refusal for a mount or the van names the first loading that sets the limit.
 - If the dampers of both axles are too weak, the refusal names both, front first.
-- An unknown field in the JSON file is refused, and an extra column in the catalog is ignored. Two instruments, routes, loadings or mounts in the catalog can't share a name, and names that differ only in case, spacing or invisible characters are the same.
+- An unknown field in the JSON file is refused, and extra columns in the catalog are ignored, whatever they're called. If one of the six that are read is there twice, the catalog is refused, and that column is named. Two instruments, routes, loadings or mounts in the catalog can't share a name, and names that differ only in case, spacing or invisible characters are the same.
 - A loading that gives no pitch inertia has the van's, and if the van has none either, it's estimated from the loading's own weights.
 - A loading may leave exactly 1 mm of bump or droop, and there's no upper limit on what it leaves. Its `instruments` can't be an empty list.
 - A route may name "As weighed" in a file that has no list of loadings, which changes nothing.

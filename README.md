@@ -150,7 +150,7 @@ Copy van.json and mounts.csv from example/. Each number's unit is in its name, a
 | `routes` | `name` and `stretches`. It may have `loadings`, the names of those that it's driven in. |
 | A stretch | `name`, `length_m` and the posted `limit_kmh`. It may have `ripples`, with `spacing_mm` from crest to crest and `depth_mm` from crest to trough, and `potholes`, with `count`, `length_mm` and `depth_mm`. |
 
-The CSV file has a row for each kind of mount, with the figures for a single one: `name`, `stiffness_n_per_mm` (the dynamic figure, if the maker gives one), `damping_percent` of critical, `rating_kg` (the most that it may ever carry), `travel_mm` from unloaded to its stop, and `price_rand`. The example's figures are made up.
+The CSV file has a row for each kind of mount, with the figures for a single one: `name`, `stiffness_n_per_mm` (the dynamic figure, if the maker gives one), `damping_percent` of critical, `rating_kg` (the most that it may ever carry), `travel_mm` from unloaded to its stop, and `price_rand`. Each of those has to be there just once, and any other columns are ignored. The example's figures are made up.
 
 ## How sure it is
 The proofs are about the simulated van, at its time steps. That the simulation is right is only tested, and it hasn't been compared with a real van.

@@ -42,11 +42,30 @@ pub type Catalog = List<Mount> where it.size > 0
 
 pub fn parse(source: [u8]) -> Catalog {
   text = source.utf8() else fail Invalid { message: "it isn't UTF-8 text" }
-  mounts = csv.decode<Mount>(text, ',', csv.RecordOptions { trim_cells: true }) catch e {
+  check_headings(text)
+
+  // Only extra columns can share a heading now. A row may be as long as it likes.
+  header_rules = csv.HeaderRules { duplicate_names: :first }
+  options = csv.Options { header_rules, max_row_bytes: text.size }
+  records = csv.RecordOptions { trim_cells: true }
+  mounts = csv.decode_with<Mount>(text, options, records: records) catch e {
     fail Invalid { message: "{e}" }
   }
 
   if mounts.is_empty() { fail Invalid { message: "it lists no mounts" } }
   study.check_distinct("mounts", mounts.map(mount => mount.name))
   mounts
+}
+
+const padding = ascii_set(" \t")
+
+// Fails if a column that's read is there twice, since either could be the one that's meant.
+fn check_headings(text: Str) {
+  var header = csv.reader(text, ',')
+  _ = header.next() catch e { fail Invalid { message: "{e}" } }
+  for name in csv.column_names<Mount>() {
+    if header.row.count(heading => heading.trim_chars(padding) == name) > 1 {
+      fail Invalid { message: "two columns are named \"{name}\", on line {header.line}" }
+    }
+  }
 }
