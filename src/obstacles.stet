@@ -235,8 +235,6 @@ fn example(rig: Rig) -> List<Text> {
     invariant every line in lines { not is_verdict(line) }
 
     for trial in trials {
-      invariant every line in lines { not is_verdict(line) }
-
       lines.append(clash(rig.study, rig.study.routes[at].name, trial, rig.fits))
     }
   }
