@@ -1,7 +1,7 @@
 # Notes
 
 ## Open questions about the spec
-- Should a plan warn when its figures turn on rounding? Worn dampers on a kilometer of ripples over 100 mm deep can bounce so erratically that a picometer at the start moves a worst figure by 2%. Leaving out the level road between potholes changes the van by up to that much, so such ripples after a long road with few potholes needn't get the very figures that taking every step gives. No warning is printed.
+- Should a plan warn when its figures turn on rounding? Worn dampers on 400 m of ripples 160 mm deep can bounce so erratically that a picometer at the start moves a worst figure by 2%. Leaving out the level road between potholes changes the van by up to that much, so such ripples after a long road with few potholes needn't get the very figures that taking every step gives. No warning is printed.
 
 ## Rules that must always hold
 1. No chosen mount carries more than its load rating at a card's speed, in any of that route's loadings.
