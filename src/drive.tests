@@ -257,8 +257,9 @@ test "a few potholes do what one does, and take no longer to drive however far a
 
   // Where the time steps fall on a pothole makes a little difference.
   for rig in [settled, settled.arriving(settled.cross(road, kmh))] {
-    expect_close(1.0, rig.drive(road, kmh).peaks[0], alone.peaks[0])
-    expect are_safe([rig], road, kmh) == rig.drive(road, kmh).is_safe(fits)
+    run = rig.drive(road, kmh)
+    expect_close(1.0, run.peaks[0], alone.peaks[0])
+    expect are_safe([rig], road, kmh) == run.is_safe(fits)
   }
 }
 
