@@ -105,6 +105,10 @@ fn Progress.drive(edit self, route: Route, at: Size, rig: Rig) -> Bool {
   Hope { kmh, is_confirmed } = @hopes[at]
   if not is_confirmed {
     if are_safe(convoy.line_up(route, rig), stretch, kmh) {
+      prove every own in rigs_at(route, at, rig) {
+        own.arriving(none).is_harmless(stretch, kmh, :all)
+      }
+
       @hopes[at].is_confirmed = true
       return true
     }
