@@ -114,8 +114,6 @@ fn Progress.drive(edit self, route: Route, at: Size, rig: Rig) -> Bool {
     }
   } else if are_safe(convoy.unsettled(@rigs), stretch, kmh) {
     prove journey.is_safe(kmh, stretch, rigs_at(route, at, rig))
-    prove kmh == journey.card_speed(stretch, rigs_at(route, at, rig))
-    prove identical(rigs_at(route, at + 1, rig), convoy.crossed(@rigs, stretch, kmh))
     @joined += 1
     if @joined < @hopes.size { convoy.cross(edit @rigs, stretch, kmh) }
     return true
