@@ -1,15 +1,44 @@
 // These tests run the real main on a simulated machine.
 import server/scenarios { CommandResult, run_command, write_file }
+import ./input_files {
+  analyzer, catalog_of, cones, cup_and_cones, eleven_cups, example_catalog, fridge, instrument,
+  keeping, microscope, on_loop, on_routes, only_mounts, potholes, ripples, route, smooth, stretch,
+  tar, track, weighing, with_loadings,
+}
 
 const van: Str = embed "../test/short.json"
 const mounts: Str = embed "../test/short.csv"
 
-fn with_files(scene: fn()) {
-  scenarios.run(main, autostart: false, files: [("van.json", van), ("mounts.csv", mounts)], scene)
+// Runs `scene` with these as van.json and mounts.csv.
+fn with_files(entered: Str, catalog: Str, scene: fn()) {
+  files = [("van.json", entered.bytes), ("mounts.csv", catalog.bytes)]
+  scenarios.run(main, autostart: false, files: files, scene)
 }
 
 fn refusal(exit_code: u8, message: Str) -> CommandResult {
   CommandResult { exit_code, stderr: "clinic-van: {message}\n" }
+}
+
+const fine_step = "--step-us 100"
+
+pub fn expect_plan(entered: Str, catalog: Str, printed: Str, options: Str = fine_step) {
+  expect_result(entered, catalog, options, CommandResult { stdout: printed })
+}
+
+pub fn expect_refusal(
+  entered: Str,
+  catalog: Str,
+  exit_code: u8,
+  message: Str,
+  options: Str = fine_step,
+) {
+  expect_result(entered, catalog, options, refusal(exit_code, message))
+}
+
+fn expect_result(entered: Str, catalog: Str, options: Str, expected: CommandResult) {
+  with_files(entered, catalog, () => {
+    expect run_command("van.json mounts.csv {options}") == expected
+  })
 }
 
 test "it prints the mounts and a card for each route" with scenarios {
@@ -33,13 +62,13 @@ test "it prints the mounts and a card for each route" with scenarios {
     Simulated in steps of 785 microseconds.
 
     """
-  with_files(() => {
+  with_files(van, mounts, () => {
     expect run_command("van.json mounts.csv") == CommandResult { stdout: expected }
   })
 }
 
 test "a time step that's too coarse for the stiffest mount is refused" with scenarios {
-  with_files(() => {
+  with_files(van, mounts, () => {
     reason = "is too coarse for mount Block under Scope. Use 785 or less."
     expect run_command("van.json mounts.csv --step-us 786")
       == refusal(2, "a time step of 786 microseconds {reason}")
@@ -49,8 +78,8 @@ test "a time step that's too coarse for the stiffest mount is refused" with scen
 }
 
 test "no card is printed if no plan is safe" with scenarios {
-  with_files(() => {
-    write_file("mounts.csv", "{mounts.lines()[0]}\nWeak,4,12,4,16,99")
+  with_files(van, mounts, () => {
+    write_file("mounts.csv", catalog_of(["Weak,4,12,4,16,99"]))
     write_file("van.json", van.replace(`"shock_limit_g": 1`, `"shock_limit_g": 5`))
     reasons = "No mount suits Fridge.\n  On Weak, it overloads its mounts even when parked."
     expect run_command("van.json mounts.csv") == refusal(1, "found no safe plan.\n{reasons}")
@@ -58,92 +87,13 @@ test "no card is printed if no plan is safe" with scenarios {
 }
 
 test "a missing or mistaken file is named" with scenarios {
-  with_files(() => {
+  with_files(van, mounts, () => {
     expect run_command("bus.json mounts.csv") == refusal(2, `"bus.json": no such file or folder`)
     write_file("mounts.csv", mounts.lines()[0])
     expect run_command("van.json mounts.csv") == refusal(2, "mounts.csv: it lists no mounts")
     write_file("van.json", `{}`)
     expect run_command("van.json mounts.csv") == refusal(2, `van.json: "van": is needed`)
   })
-}
-
-const example_van: Str = embed "../example/van.json"
-const example_mounts: Str = embed "../example/mounts.csv"
-
-// The example's catalog, from Cup 45 on.
-fn large_mounts() -> Text {
-  rows = example_mounts.lines()
-  "{rows[0]}\n{rows[5..].join("\n")}"
-}
-
-// The example's van, with other instruments and routes. The arguments are pieces of JSON.
-fn example_van_with(instruments: Str, routes: [Text]) -> Text {
-  """
-    {example_van.cut_text(`"instruments"`).0}
-    "instruments": [{instruments}], "routes": [{routes.join(", ")}]}
-    """
-}
-
-fn route(name: Str, stretches: [Text], loadings: Str = "null") -> Text {
-  """
-    \{"name": "{name}", "loadings": {loadings}, "stretches": [{stretches.join(", ")}]}
-    """
-}
-
-fn stretch(name: Str, length_m: Int, surface: Str) -> Text {
-  """
-    \{"name": "{name}", "length_m": {length_m}, {surface}}
-    """
-}
-
-fn expect_result(
-  entered: Str,
-  catalog: Str,
-  expected: CommandResult,
-  options: Str = "--step-us 100",
-) {
-  scenarios.run(
-    main,
-    autostart: false,
-    files: [("van.json", entered), ("mounts.csv", catalog)],
-    () => {
-      expect run_command("van.json mounts.csv {options}") == expected
-    },
-  )
-}
-
-// Runs the example's van over 50 m of track.
-fn expect_on_track(instruments: Str, track: Str, catalog: Str, expected: CommandResult) {
-  entered = example_van_with(instruments, [route("Loop", [stretch("Track", 50, track)])])
-  expect_result(entered, catalog, expected)
-}
-
-fn instrument(name: Str, kg: F64, behind_mm: Int, limit_g: F64, count: Int = 4) -> Text {
-  """
-    \{"name": "{name}", "mass_kg": {kg}, "behind_front_axle_mm": {behind_mm},
-    "shock_limit_g": {limit_g}, "mounts": {count}}
-    """
-}
-
-fn example_instruments(limits_g: [F64]) -> Text {
-  [
-    instrument("Microscope", 9.5, 1900, limits_g[0]),
-    instrument("Analyzer", 28.0, 3100, limits_g[1]),
-    instrument("Vaccine fridge", 55.0, 4000, limits_g[2]),
-  ].join(", ")
-}
-
-fn potholes(limit_kmh: Int, length_mm: Int, depth_mm: Int, count: Int = 2) -> Text {
-  """
-    "limit_kmh": {limit_kmh},
-    "potholes": \{"count": {count}, "length_mm": {length_mm}, "depth_mm": {depth_mm}}
-    """
-}
-
-fn ripples(limit_kmh: Int, spacing_mm: Int, depth_mm: Int) -> Text {
-  """
-    "limit_kmh": {limit_kmh}, "ripples": \{"spacing_mm": {spacing_mm}, "depth_mm": {depth_mm}}
-    """
 }
 
 test "a heavy instrument gets a mount that only just keeps its limit" with scenarios {
@@ -160,10 +110,9 @@ test "a heavy instrument gets a mount that only just keeps its limit" with scena
     Simulated in steps of 100 microseconds.
 
     """
-  instruments = instrument("X-ray unit", 80.0, 2500, 0.9, 6)
-  expect_on_track(instruments, potholes(30, 900, 100), large_mounts(), CommandResult {
-    stdout: expected,
-  })
+  instruments = [instrument("X-ray unit", 80.0, 2500, 0.9, 6)]
+  entered = on_loop(instruments, [track(potholes(30, 900, 100))])
+  expect_plan(entered, cup_and_cones, expected)
 }
 
 test "it gets the same mount with a little more room" with scenarios {
@@ -180,10 +129,9 @@ test "it gets the same mount with a little more room" with scenarios {
     Simulated in steps of 100 microseconds.
 
     """
-  instruments = instrument("X-ray unit", 80.0, 2500, 1.0, 6)
-  expect_on_track(instruments, potholes(30, 900, 100), large_mounts(), CommandResult {
-    stdout: expected,
-  })
+  instruments = [instrument("X-ray unit", 80.0, 2500, 1.0, 6)]
+  entered = on_loop(instruments, [track(potholes(30, 900, 100))])
+  expect_plan(entered, cup_and_cones, expected)
 }
 
 test "there's no crawl if a mount is safe at speed" with scenarios {
@@ -200,10 +148,9 @@ test "there's no crawl if a mount is safe at speed" with scenarios {
     Simulated in steps of 100 microseconds.
 
     """
-  instruments = instrument("X-ray unit", 120.0, 4000, 2.0, 6)
-  expect_on_track(instruments, potholes(40, 900, 85), large_mounts(), CommandResult {
-    stdout: expected,
-  })
+  instruments = [instrument("X-ray unit", 120.0, 4000, 2.0, 6)]
+  entered = on_loop(instruments, [track(potholes(40, 900, 85))])
+  expect_plan(entered, cup_and_cones, expected)
 }
 
 test "the cheapest mounts are chosen if they're safe at the same speed" with scenarios {
@@ -222,10 +169,9 @@ test "the cheapest mounts are chosen if they're safe at the same speed" with sce
     Simulated in steps of 100 microseconds.
 
     """
-  instruments = example_instruments([1.2, 0.8, 1.4])
-  expect_on_track(instruments, ripples(20, 1000, 30), large_mounts(), CommandResult {
-    stdout: expected,
-  })
+  instruments = [microscope(1.2), analyzer(0.8), fridge(1.4)]
+  entered = on_loop(instruments, [track(ripples(20, 1000, 30))])
+  expect_plan(entered, cup_and_cones, expected)
 }
 
 test "only the instrument that needs a dearer mount gets one" with scenarios {
@@ -244,10 +190,9 @@ test "only the instrument that needs a dearer mount gets one" with scenarios {
     Simulated in steps of 100 microseconds.
 
     """
-  instruments = example_instruments([1.4, 1.4, 1.2])
-  expect_on_track(instruments, ripples(30, 1400, 40), large_mounts(), CommandResult {
-    stdout: expected,
-  })
+  instruments = [microscope(1.4), analyzer(1.4), fridge(1.2)]
+  entered = on_loop(instruments, [track(ripples(30, 1400, 40))])
+  expect_plan(entered, cup_and_cones, expected)
 }
 
 test "a light and a heavy instrument share their one safe speed" with scenarios {
@@ -265,11 +210,9 @@ test "a light and a heavy instrument share their one safe speed" with scenarios 
     Simulated in steps of 100 microseconds.
 
     """
-  instruments =
-    instrument("Microscope", 9.5, 1900, 0.8) + ", " + instrument("X-ray unit", 100.0, 4000, 1.1)
-  expect_on_track(instruments, ripples(30, 700, 70), large_mounts(), CommandResult {
-    stdout: expected,
-  })
+  instruments = [microscope(), instrument("X-ray unit", 100.0, 4000, 1.1)]
+  entered = on_loop(instruments, [track(ripples(30, 700, 70))])
+  expect_plan(entered, cup_and_cones, expected)
 }
 
 test "the best of the whole catalog's combinations is found" with scenarios {
@@ -288,10 +231,9 @@ test "the best of the whole catalog's combinations is found" with scenarios {
     Simulated in steps of 100 microseconds.
 
     """
-  instruments = example_instruments([1.7, 1.5, 1.3])
-  expect_on_track(instruments, potholes(20, 1500, 85), example_mounts, CommandResult {
-    stdout: expected,
-  })
+  instruments = [microscope(1.7), analyzer(1.5), fridge(1.3)]
+  entered = on_loop(instruments, [track(potholes(20, 1500, 85))])
+  expect_plan(entered, example_catalog, expected)
 }
 
 test "a refusal's figures are those of the van with the mounts installed" with scenarios {
@@ -304,8 +246,9 @@ test "a refusal's figures are those of the van with the mounts installed" with s
       On Cone 18, {nowhere} 30 km/h, it bottoms out (43.5 mm).
       On Cone 40, {nowhere} 5 km/h, it is shaken too hard (0.83 g).
     """
-  instruments = instrument("X-ray unit", 80.0, 2500, 0.8, 6)
-  expect_on_track(instruments, potholes(30, 900, 100), large_mounts(), refusal(1, message))
+  instruments = [instrument("X-ray unit", 80.0, 2500, 0.8, 6)]
+  entered = on_loop(instruments, [track(potholes(30, 900, 100))])
+  expect_refusal(entered, cup_and_cones, 1, message)
 }
 
 test "rounding doesn't make a safe mount look overloaded or bottomed out" with scenarios {
@@ -322,9 +265,10 @@ test "rounding doesn't make a safe mount look overloaded or bottomed out" with s
     Simulated in steps of 100 microseconds.
 
     """
-  instruments = instrument("X-ray unit", 80.0, 2500, 0.9, 6)
-  snug = "{mounts.lines()[0]}\nSnug,10,18,24.19,23.3,690"
-  expect_on_track(instruments, potholes(30, 900, 100), snug, CommandResult { stdout: expected })
+  instruments = [instrument("X-ray unit", 80.0, 2500, 0.9, 6)]
+  snug = catalog_of(["Snug,10,18,24.19,23.3,690"])
+  entered = on_loop(instruments, [track(potholes(30, 900, 100))])
+  expect_plan(entered, snug, expected)
 }
 
 test "nor does it make a harmful shock look allowed" with scenarios {
@@ -333,20 +277,15 @@ test "nor does it make a harmful shock look allowed" with scenarios {
     No mount suits X-ray unit.
       On Cone, no speed is safe on Loop, Track. At the gentlest, 5 km/h, it is shaken too hard (0.835 g).
     """
-  instruments = instrument("X-ray unit", 80.0, 2500, 0.83, 6)
-  cone = "{mounts.lines()[0]}\nCone,10,18,40,42,690"
-  expect_on_track(instruments, potholes(30, 900, 100), cone, refusal(1, message))
-}
-
-// The example's catalog, with only the mounts that are named.
-fn only_mounts(names: [Str]) -> Text {
-  rows = example_mounts.lines()
-  "{rows[0]}\n{rows.filter(row => names.has(row.cut(',').0)).join("\n")}"
+  instruments = [instrument("X-ray unit", 80.0, 2500, 0.83, 6)]
+  cone = catalog_of(["Cone,10,18,40,42,690"])
+  entered = on_loop(instruments, [track(potholes(30, 900, 100))])
+  expect_refusal(entered, cone, 1, message)
 }
 
 test "a van with dead dampers is refused, with the least that would do" with scenarios {
-  washboard = route("Loop", [stretch("Washboard", 100, ripples(60, 800, 40))])
-  sound = example_van_with(instrument("Microscope", 10.0, 2700, 1.3), [washboard])
+  washboard = stretch("Washboard", 100, ripples(60, 800, 40))
+  sound = on_loop([instrument("Microscope", 10.0, 2700, 1.3)], [washboard])
   (front, rear, needs) = each(
     ("300", "300", "at least 949 on the front axle and at least 1323 on the rear axle"),
     ("948.6", "1323", "at least 949 on the front axle"),
@@ -355,7 +294,7 @@ test "a van with dead dampers is refused, with the least that would do" with sce
 
   message = "van.json: the dampers are too weak to settle the van. damper_ns_per_m must be {needs}"
   worn = sound.replace("3200", front).replace("3800", rear)
-  expect_result(worn, only_mounts(["Cone 18"]), refusal(2, message), options: "")
+  expect_refusal(worn, only_mounts(["Cone 18"]), 2, message, options: "")
 }
 
 test "a plan says so if not every combination was tried" with scenarios {
@@ -375,12 +314,9 @@ test "a plan says so if not every combination was tried" with scenarios {
     Simulated in steps of 100 microseconds.
 
     """
-  village = route("Loop", [stretch("Village", 20, ripples(20, 450, 4))])
-  entered = example_van_with(example_instruments([0.8, 1.2, 2.5]), [village])
-  cups =
-    List.filled_by(11, at => "Cup {"ABCDEFGHIJK"[at..at + 1]},{20 + at},12,45,18,{200 + 10 * at}")
-  catalog = "{mounts.lines()[0]}\n{cups.join("\n")}"
-  expect_result(entered.replace("3200", "949"), catalog, CommandResult { stdout: expected })
+  village = stretch("Village", 20, ripples(20, 450, 4))
+  entered = on_loop([microscope(), analyzer(), fridge()], [village])
+  expect_plan(entered.replace("3200", "949"), eleven_cups, expected)
 }
 
 test "the speeds to avoid include those between the multiples of 5" with scenarios {
@@ -399,15 +335,12 @@ test "the speeds to avoid include those between the multiples of 5" with scenari
     Simulated in steps of 100 microseconds.
 
     """
-  crossing = route("Loop", [stretch("River crossing", 100, potholes(40, 900, 80, count: 3))])
-  entered = example_van_with(example_instruments([0.8, 1.2, 2.5]), [crossing])
-  cones = only_mounts(["Cone 6", "Cone 18", "Cone 40"])
-  expect_result(entered, cones, CommandResult { stdout: expected })
+  crossing = stretch("River crossing", 100, potholes(40, 900, 80, count: 3))
+  entered = on_loop([microscope(), analyzer(), fridge()], [crossing])
+  expect_plan(entered, cones, expected)
 }
 
-fn smooth(name: Str, length_m: Int) -> Text { stretch(name, length_m, `"limit_kmh": 30`) }
-
-fn drift(name: Str, length_m: Int) -> Text {
+fn one_pothole(name: Str, length_m: Int) -> Text {
   stretch(name, length_m, potholes(30, 2500, 60, count: 1))
 }
 
@@ -429,9 +362,13 @@ test "a stretch is slowed for the bounce that the one before leaves" with scenar
     Simulated in steps of 100 microseconds.
 
     """
-  stretches = [smooth("Tar", 102), drift("First drift", 5), drift("Second drift", 5)]
-  entered = example_van_with(example_instruments([0.8, 1.2, 2.5]), [route("Loop", stretches)])
-  expect_result(entered, large_mounts(), CommandResult { stdout: expected })
+  stretches = [
+    stretch("Tar", 102, smooth(30)),
+    one_pothole("First drift", 5),
+    one_pothole("Second drift", 5),
+  ]
+  entered = on_loop([microscope(), analyzer(), fridge()], stretches)
+  expect_plan(entered, cup_and_cones, expected)
 }
 
 test "mounts are judged by the cards that they get in one piece" with scenarios {
@@ -457,9 +394,9 @@ test "mounts are judged by the cards that they get in one piece" with scenarios 
     stretch("Washboard", 60, ripples(80, 900, 40)),
   ]
 
-  entered = example_van_with(example_instruments([0.8, 1.2, 2.5]), [route("Loop", stretches)])
+  entered = on_loop([microscope(), analyzer(), fridge()], stretches)
   catalog = only_mounts(["Cup 8", "Cup 20", "Cup 45", "Cone 6", "Cone 18", "Cone 40"])
-  expect_result(entered, catalog, CommandResult { stdout: expected })
+  expect_plan(entered, catalog, expected)
 }
 
 test "the bounce carries across a short smooth stretch" with scenarios {
@@ -480,14 +417,13 @@ test "the bounce carries across a short smooth stretch" with scenarios {
 
     """
   stretches = [
-    smooth("Tar", 102),
-    drift("First drift", 4),
-    smooth("Slab", 1),
-    drift("Second drift", 4),
+    stretch("Tar", 102, smooth(30)),
+    one_pothole("First drift", 4),
+    stretch("Slab", 1, smooth(30)),
+    one_pothole("Second drift", 4),
   ]
-  entered =
-    example_van_with(instrument("Vaccine fridge", 55.0, 4000, 2.5), [route("Near", stretches)])
-  expect_result(entered, only_mounts(["Cup 45"]), CommandResult { stdout: expected })
+  entered = on_routes([fridge()], [route("Near", stretches)])
+  expect_plan(entered, only_mounts(["Cup 45"]), expected)
 }
 
 test "it dies away on a longer one, and each route starts settled" with scenarios {
@@ -512,12 +448,12 @@ test "it dies away on a longer one, and each route starts settled" with scenario
     """
   washboard = stretch("Washboard", 50, ripples(80, 1000, 50))
   routes = [
-    route("Out", [washboard, smooth("Village", 52), drift("First drift", 5)]),
-    route("Back", [drift("Second drift", 6)]),
+    route("Out", [washboard, stretch("Village", 52, smooth(30)), one_pothole("First drift", 5)]),
+    route("Back", [one_pothole("Second drift", 6)]),
   ]
 
-  entered = example_van_with(instrument("Vaccine fridge", 55.0, 4000, 2.5), routes)
-  expect_result(entered, only_mounts(["Cup 45", "Cone 40"]), CommandResult { stdout: expected })
+  entered = on_routes([fridge()], routes)
+  expect_plan(entered, only_mounts(["Cup 45", "Cone 40"]), expected)
 }
 
 test "a refusal says when it's the road before that leaves a stretch no speed" with scenarios {
@@ -529,31 +465,11 @@ test "a refusal says when it's the road before that leaves a stretch no speed" w
     """
   holes =
     ["First hole", "Second hole"].map(name => stretch(name, 6, potholes(40, 900, 85, count: 1)))
-  entered = example_van_with(instrument("X-ray unit", 120.0, 4000, 2.0, 6), [route("Loop", holes)])
-  expect_result(entered, only_mounts(["Cone 40"]), refusal(1, message))
+  entered = on_loop([instrument("X-ray unit", 120.0, 4000, 2.0, 6)], holes)
+  expect_refusal(entered, only_mounts(["Cone 40"]), 1, message)
 }
 
-fn with_loadings(entered: Str, loadings: [Text]) -> Text {
-  entered.replace(`"routes":`, "\"loadings\": [{loadings.join(", ")}], \"routes\":")
-}
-
-fn loading(name: Str, front_kg: Int, rear_kg: Int, more: Str = "") -> Text {
-  """
-    \{"name": "{name}", "front_load_kg": {front_kg}, "rear_load_kg": {rear_kg}{more}}
-    """
-}
-
-fn weighing(name: Str, kg: Int) -> Text {
-  """
-    , "instruments": [\{"name": "{name}", "mass_kg": {kg}}]
-    """
-}
-
-const microscope = instrument("Microscope", 9.5, 1900, 0.8)
-const analyzer = instrument("Analyzer", 28.0, 3100, 1.2)
-const fridge = instrument("Vaccine fridge", 55.0, 4000, 2.5)
-const stocked = loading("Stocked", 1480, 1900, weighing("Vaccine fridge", 75))
-const tar = stretch("Tar", 200, `"limit_kmh": 60`)
+const stocked = weighing("Stocked", 1480, 1900, masses: [("Vaccine fridge", 75)])
 
 test "a card holds for the empty van too" with scenarios {
   expected = """
@@ -586,9 +502,9 @@ test "a card holds for the empty van too" with scenarios {
     stretch("Washouts", 30, potholes(30, 1900, 65)),
   ]
 
-  van_alone = example_van_with("{microscope}, {analyzer}", [route("Loop", stretches)])
-  entered = with_loadings(van_alone, [loading("Empty", 1350, 1350)])
-  expect_result(entered, only_mounts(["Cone 6", "Cone 18"]), CommandResult { stdout: expected })
+  van_alone = on_loop([microscope(), analyzer()], stretches)
+  entered = with_loadings(van_alone, [weighing("Empty", 1350, 1350)])
+  expect_plan(entered, only_mounts(["Cone 6", "Cone 18"]), expected)
 }
 
 test "the speed suits both loadings, which the lower of their own needn't" with scenarios {
@@ -611,10 +527,10 @@ test "the speed suits both loadings, which the lower of their own needn't" with 
     Simulated in steps of 100 microseconds.
 
     """
-  van_alone =
-    example_van_with(fridge, [route("Loop", [stretch("Drift", 20, ripples(40, 1400, 30))])])
-  entered = with_loadings(van_alone, [loading("Empty", 1350, 1350, weighing("Vaccine fridge", 35))])
-  expect_result(entered, only_mounts(["Cup 45"]), CommandResult { stdout: expected })
+  van_alone = on_loop([fridge()], [stretch("Drift", 20, ripples(40, 1400, 30))])
+  entered =
+    with_loadings(van_alone, [weighing("Empty", 1350, 1350, masses: [("Vaccine fridge", 35)])])
+  expect_plan(entered, only_mounts(["Cup 45"]), expected)
 }
 
 test "one mount has to suit an instrument at each of its masses" with scenarios {
@@ -638,11 +554,11 @@ test "one mount has to suit an instrument at each of its masses" with scenarios 
     Simulated in steps of 100 microseconds.
 
     """
-  routes = [route("Loop", [stretch("Drift", 40, potholes(30, 1800, 55, count: 1))])]
-  empty = loading("Empty", 1350, 1350, weighing("Vaccine fridge", 40))
-  entered = with_loadings(example_van_with(fridge, routes), [stocked, empty])
+  drift = stretch("Drift", 40, potholes(30, 1800, 55, count: 1))
+  empty = weighing("Empty", 1350, 1350, masses: [("Vaccine fridge", 40)])
+  entered = with_loadings(on_loop([fridge()], [drift]), [stocked, empty])
   catalog = only_mounts(["Cone 18", "Cup 45", "Cone 40"]) + "\nCone 60,15,18,60,42,840"
-  expect_result(entered, catalog, CommandResult { stdout: expected })
+  expect_plan(entered, catalog, expected)
 }
 
 test "a route is only driven in the loadings that it names" with scenarios {
@@ -679,13 +595,13 @@ test "a route is only driven in the loadings that it names" with scenarios {
   ]
 
   routes = [route("Out", drifts, `["As weighed"]`), route("Home", drifts, `["empty", "Crew only"]`)]
-  entered = with_loadings(example_van_with(microscope, routes), [
-    loading("Crew only", 1400, 1500),
-    loading("Empty", 1350, 1350, `, "pitch_inertia_kg_m2": 6200`),
-    loading("Stocked", 1480, 1900),
+  entered = with_loadings(on_routes([microscope()], routes), [
+    weighing("Crew only", 1400, 1500),
+    weighing("Empty", 1350, 1350, inertia: 6200),
+    weighing("Stocked", 1480, 1900),
   ])
 
-  expect_result(entered, only_mounts(["Cone 6"]), CommandResult { stdout: expected })
+  expect_plan(entered, only_mounts(["Cone 6"]), expected)
 }
 
 test "a heavy loading sits nearer its bump stops" with scenarios {
@@ -708,10 +624,10 @@ test "a heavy loading sits nearer its bump stops" with scenarios {
     Simulated in steps of 100 microseconds.
 
     """
-  routes = [route("Loop", [stretch("Drift", 30, potholes(60, 1800, 60))])]
-  low = example_van_with(analyzer, routes).replace(`3800, "bump_mm": 90`, `3800, "bump_mm": 70`)
-  entered = with_loadings(low, [loading("Water tank full", 1500, 2500)])
-  expect_result(entered, only_mounts(["Cone 18"]), CommandResult { stdout: expected })
+  drift = stretch("Drift", 30, potholes(60, 1800, 60))
+  low = on_loop([analyzer()], [drift]).replace(`3800, "bump_mm": 90`, `3800, "bump_mm": 70`)
+  entered = with_loadings(low, [weighing("Water tank full", 1500, 2500)])
+  expect_plan(entered, only_mounts(["Cone 18"]), expected)
 }
 
 test "a mount has to bear a loading that no route uses" with scenarios {
@@ -720,47 +636,34 @@ test "a mount has to bear a loading that no route uses" with scenarios {
     No mount suits Vaccine fridge.
       On Cone 18, it overloads its mounts even when parked (Stocked).
     """
-  van_alone = example_van_with(fridge, [route("Loop", [tar], `["As weighed"]`)])
+  van_alone = on_routes([fridge()], [route("Loop", [tar], `["As weighed"]`)])
   entered = with_loadings(van_alone, [stocked])
-  expect_result(entered, only_mounts(["Cone 18"]), refusal(1, message), options: "")
+  expect_refusal(entered, only_mounts(["Cone 18"]), 1, message, options: "")
 }
 
 test "a time step has to suit the lightest loading" with scenarios {
-  empty = loading("Empty", 1350, 1350, weighing("Analyzer", 20))
-  entered = with_loadings(example_van_with(analyzer, [route("Loop", [tar])]), [empty])
+  empty = weighing("Empty", 1350, 1350, masses: [("Analyzer", 20)])
+  entered = with_loadings(on_loop([analyzer()], [tar]), [empty])
   reason = "is too coarse for mount Bobbin 40 under Analyzer (Empty). Use 641 or less."
-  expected = refusal(2, "a time step of 700 microseconds {reason}")
-  expect_result(entered, only_mounts(["Bobbin 40", "Cone 18"]), expected, options: "--step-us 700")
+  message = "a time step of 700 microseconds {reason}"
+  expect_refusal(
+    entered,
+    only_mounts(["Bobbin 40", "Cone 18"]),
+    2,
+    message,
+    options: "--step-us 700",
+  )
 }
 
 test "a loading that leaves under 1 mm of bump is refused" with scenarios {
-  loadings = [loading("Empty", 1350, 1350), loading("Overloaded", 1500, 3203)]
-  entered = with_loadings(example_van_with(analyzer, [route("Loop", [tar])]), loadings)
+  loadings = [weighing("Empty", 1350, 1350), weighing("Overloaded", 1500, 3203)]
+  entered = with_loadings(on_loop([analyzer()], [tar]), loadings)
   reason = "the rear sits 89.1 mm lower, which leaves under 1 mm of bump"
-  expected = refusal(2, "van.json: \"loadings[1]\" (Overloaded): {reason}")
-  expect_result(entered, only_mounts(["Cone 18"]), expected, options: "")
+  message = "van.json: \"loadings[1]\" (Overloaded): {reason}"
+  expect_refusal(entered, only_mounts(["Cone 18"]), 2, message, options: "")
 }
 
-// Adds `keep` to an instrument's JSON.
-fn keeping(
-  entered: Str,
-  name: Str,
-  stiffness: F64,
-  damping: Int,
-  rating: Int,
-  travel: Int,
-) -> Text {
-  """
-    {entered.trim_suffix("}")}, "keep": \{"name": "{name}", "stiffness_n_per_mm": {stiffness},
-    "damping_percent": {damping}, "rating_kg": {rating}, "travel_mm": {travel}}}
-    """
-}
-
-const analyzer_on_old_pads = keeping(analyzer, "Old pad", 9.0, 8, 40, 40)
-
-fn on_loop(instruments: [Text], stretches: [Text]) -> Text {
-  example_van_with(instruments.join(", "), [route("Loop", stretches)])
-}
+const analyzer_on_old_pads = keeping(analyzer(), "Old pad", 9.0, 8, 40, 40)
 
 test "kept mounts cost nothing, and the other instruments get theirs from the catalog"
     with scenarios {
@@ -779,10 +682,10 @@ test "kept mounts cost nothing, and the other instruments get theirs from the ca
     Simulated in steps of 100 microseconds.
 
     """
-  instruments = [microscope, analyzer, keeping(fridge, "Cone 40", 10.0, 18, 40, 42)]
+  instruments = [microscope(), analyzer(), keeping(fridge(), "Cone 40", 10.0, 18, 40, 42)]
   entered = on_loop(instruments, [stretch("Washboard", 40, ripples(40, 900, 26))])
   catalog = only_mounts(["Bobbin 40", "Cup 20", "Cup 45", "Cone 6", "Cone 18"])
-  expect_result(entered, catalog, CommandResult { stdout: expected })
+  expect_plan(entered, catalog, expected)
 }
 
 test "an instrument stays on its mounts, though the catalog has quicker ones" with scenarios {
@@ -801,7 +704,7 @@ test "an instrument stays on its mounts, though the catalog has quicker ones" wi
     """
   entered = on_loop([analyzer_on_old_pads], [stretch("Washouts", 30, potholes(30, 2200, 80))])
   catalog = only_mounts(["Cup 20", "Cone 18"])
-  expect_result(entered, catalog, CommandResult { stdout: expected })
+  expect_plan(entered, catalog, expected)
 }
 
 test "one instrument's kept mounts aren't offered to another" with scenarios {
@@ -820,13 +723,13 @@ test "one instrument's kept mounts aren't offered to another" with scenarios {
 
     """
   instruments = [
-    keeping(analyzer, "Soft cone", 4.5, 18, 24, 50),
+    keeping(analyzer(), "Soft cone", 4.5, 18, 24, 50),
     instrument("Centrifuge", 28.0, 2500, 1.2),
   ]
 
   entered = on_loop(instruments, [stretch("Washboard", 40, ripples(60, 900, 25))])
   catalog = only_mounts(["Cup 20", "Cup 45"])
-  expect_result(entered, catalog, CommandResult { stdout: expected })
+  expect_plan(entered, catalog, expected)
 }
 
 test "a kept mount has its own figures, whatever else has its name" with scenarios {
@@ -845,14 +748,14 @@ test "a kept mount has its own figures, whatever else has its name" with scenari
     Simulated in steps of 100 microseconds.
 
     """
-  instruments = [analyzer, instrument("Vaccine fridge", 55.0, 4000, 2.5, 6)]
+  instruments = [analyzer(), instrument("Vaccine fridge", 55.0, 4000, 2.5, 6)]
   entered = on_loop(instruments.map(bare => keeping(bare, "Cone 18", 6.0, 12, 22, 40)), [
     stretch("Washboard", 40, ripples(60, 800, 12)),
     stretch("Washouts", 30, potholes(30, 2100, 60)),
   ])
 
   catalog = only_mounts(["Cup 45", "Cone 18"])
-  expect_result(entered, catalog, CommandResult { stdout: expected })
+  expect_plan(entered, catalog, expected)
 }
 
 test "kept mounts are driven in every loading" with scenarios {
@@ -878,11 +781,12 @@ test "kept mounts are driven in every loading" with scenarios {
     Simulated in steps of 100 microseconds.
 
     """
-  instruments = [analyzer, keeping(fridge, "Old cone", 12.0, 15, 50, 50)]
+  instruments = [analyzer(), keeping(fridge(), "Old cone", 12.0, 15, 50, 50)]
   van_alone = on_loop(instruments, [stretch("Washouts", 30, potholes(30, 2100, 55))])
-  entered = with_loadings(van_alone, [loading("Empty", 1350, 1350, weighing("Vaccine fridge", 40))])
+  entered =
+    with_loadings(van_alone, [weighing("Empty", 1350, 1350, masses: [("Vaccine fridge", 40)])])
   catalog = only_mounts(["Cup 20", "Cup 45", "Cone 18"])
-  expect_result(entered, catalog, CommandResult { stdout: expected })
+  expect_plan(entered, catalog, expected)
 }
 
 test "kept mounts count as one choice toward the 1,000 combinations" with scenarios {
@@ -902,11 +806,11 @@ test "kept mounts count as one choice toward the 1,000 combinations" with scenar
 
     """
   old_fridge = keeping(instrument("Vaccine fridge", 56.0, 4000, 2.5), "Old cone", 12.0, 15, 50, 50)
-  entered = on_loop([analyzer, instrument("Centrifuge", 36.0, 2400, 1.2), old_fridge], [tar])
-  cones =
+  entered = on_loop([analyzer(), instrument("Centrifuge", 36.0, 2400, 1.2), old_fridge], [tar])
+  rows =
     List.filled_by(11, at => "Cone {"ABCDEFGHIJK"[at..at + 1]},{8 + at},15,45,45,{400 - 20 * at}")
-  catalog = "{mounts.lines()[0]}\n{cones.join("\n")}"
-  expect_result(entered, catalog, CommandResult { stdout: expected })
+  catalog = catalog_of(rows)
+  expect_plan(entered, catalog, expected)
 }
 
 test "a mistake in a kept mount is refused, with its place" with scenarios {
@@ -920,30 +824,28 @@ test "a mistake in a kept mount is refused, with its place" with scenarios {
   )
 
   entered = on_loop([analyzer_on_old_pads.replace(before, after)], [tar])
-  expected = refusal(2, "van.json: \"instruments[0].keep.{complaint}")
-  expect_result(entered, only_mounts(["Cup 20", "Cone 18"]), expected, options: "")
+  message = "van.json: \"instruments[0].keep.{complaint}"
+  expect_refusal(entered, only_mounts(["Cup 20", "Cone 18"]), 2, message, options: "")
 }
 
 test "the catalog is still needed if every instrument keeps its mounts" with scenarios {
-  expected = refusal(2, "mounts.csv: it lists no mounts")
-  expect_result(on_loop([analyzer_on_old_pads], [tar]), only_mounts([]), expected)
+  message = "mounts.csv: it lists no mounts"
+  expect_refusal(on_loop([analyzer_on_old_pads], [tar]), only_mounts([]), 2, message)
 }
 
 // The example's instruments on the mounts that its plan gives them, in a van whose pitch inertia
 // is left out.
 fn guessed_van(loadings: Str = "null") -> Text {
   instruments = [
-    keeping(microscope, "Cone 6", 1.6, 18, 6, 36),
-    keeping(analyzer, "Cone 18", 4.5, 18, 18, 40),
-    keeping(fridge, "Cone 40", 10.0, 18, 40, 42),
+    keeping(microscope(), "Cone 6", 1.6, 18, 6, 36),
+    keeping(analyzer(), "Cone 18", 4.5, 18, 18, 40),
+    keeping(fridge(), "Cone 40", 10.0, 18, 40, 42),
   ]
 
   washouts = stretch("Washouts", 50, potholes(80, 2200, 65, count: 4))
-  example_van_with(instruments.join(", "), [route("Loop", [washouts], loadings)])
+  on_routes(instruments, [route("Loop", [washouts], loadings)])
     .replace(`"pitch_inertia_kg_m2": 7800,`, "")
 }
-
-fn cones() -> Text { only_mounts(["Cone 6", "Cone 18", "Cone 40"]) }
 
 test "a plan says so if its pitch inertia was estimated" with scenarios {
   expected = """
@@ -962,7 +864,7 @@ test "a plan says so if its pitch inertia was estimated" with scenarios {
     Simulated in steps of 100 microseconds.
 
     """
-  expect_result(guessed_van(), cones(), CommandResult { stdout: expected })
+  expect_plan(guessed_van(), cones, expected)
 }
 
 test "an estimate doesn't count in a loading that no route uses" with scenarios {
@@ -988,9 +890,9 @@ test "an estimate doesn't count in a loading that no route uses" with scenarios 
     Simulated in steps of 100 microseconds.
 
     """
-  measured = loading("Measured", 1450, 1750, `, "pitch_inertia_kg_m2": 7800`)
+  measured = weighing("Measured", 1450, 1750, inertia: 7800)
   entered = with_loadings(guessed_van(`["Measured"]`), [measured])
-  expect_result(entered, cones(), CommandResult { stdout: expected })
+  expect_plan(entered, cones, expected)
 }
 
 test "a refusal blames kept mounts that are too weak, and not the catalog" with scenarios {
@@ -999,9 +901,9 @@ test "a refusal blames kept mounts that are too weak, and not the catalog" with 
     The kept mounts don't suit Vaccine fridge. Take out its keep to try the catalog.
       On Cone 40 (kept), with Microscope on Bobbin 40 and Analyzer on Bobbin 40, no speed is safe on Loop, Track. At the gentlest, 5 km/h, it overloads its mounts (17.2 kg).
     """
-  instruments = [microscope, analyzer, keeping(fridge, "Cone 40", 10.0, 18, 15, 42)]
+  instruments = [microscope(), analyzer(), keeping(fridge(), "Cone 40", 10.0, 18, 15, 42)]
   entered = on_loop(instruments, [stretch("Track", 60, ripples(60, 1400, 55))])
-  expect_result(entered, example_mounts, refusal(1, message), options: "")
+  expect_refusal(entered, example_catalog, 1, message, options: "")
 }
 
 test "40 km of tar with one pothole is planned without delay" with scenarios {
@@ -1021,34 +923,30 @@ test "40 km of tar with one pothole is planned without delay" with scenarios {
 
     """
   long_tar = stretch("Tar", 40_000, potholes(100, 2500, 85, count: 1))
-  entered = on_loop([microscope, analyzer, fridge], [long_tar])
-  expect_result(entered, cones(), CommandResult { stdout: expected })
+  entered = on_loop([microscope(), analyzer(), fridge()], [long_tar])
+  expect_plan(entered, cones, expected)
 }
 
 const corrugations = stretch("Washboard", 120_000, ripples(80, 700, 30))
 
 // The catalog of test/catalog.sh.
-fn sixty_mounts() -> Text {
-  rows = List.filled_by(60, at => {
-    i = at + 1
-    "M{i},{1 + i * i / 40},{8 + i * 7 % 13},{8 + i * 2},{70 - i},{50 + i * 37 % 400}"
-  })
-
-  "{mounts.lines()[0]}\n{rows.join("\n")}"
-}
+const sixty_mounts = catalog_of(List.filled_by(60, at => {
+  i = at + 1
+  "M{i},{1 + i * i / 40},{8 + i * 7 % 13},{8 + i * 2},{70 - i},{50 + i * 37 % 400}"
+}))
 
 const mistyped = [
   instrument("X-ray unit", 800.0, 2500, 1.3, 6),
   instrument("Centrifuge", 15.0, 1200, 1.5),
-  microscope,
-  analyzer,
-  fridge,
+  microscope(),
+  analyzer(),
+  fridge(),
 ]
 
 test "an instrument that no mount bears parked is refused at once on a long road" with scenarios {
   reasons = List.filled_by(60, at => "  On M{at + 1}, it overloads its mounts even when parked.")
   message = "found no safe plan.\nNo mount suits X-ray unit.\n{reasons.join("\n")}"
-  expect_result(on_loop(mistyped, [corrugations]), sixty_mounts(), refusal(1, message), options: "")
+  expect_refusal(on_loop(mistyped, [corrugations]), sixty_mounts, 1, message, options: "")
 }
 
 test "so is one whose kept mounts don't" with scenarios {
@@ -1057,24 +955,24 @@ test "so is one whose kept mounts don't" with scenarios {
     The kept mounts don't suit Vaccine fridge. Take out its keep to try the catalog.
       On Old pad (kept), it overloads its mounts even when parked (Stocked).
     """
-  instruments = [microscope, analyzer, keeping(fridge, "Old pad", 9.0, 8, 15, 40)]
+  instruments = [microscope(), analyzer(), keeping(fridge(), "Old pad", 9.0, 8, 15, 40)]
   entered = with_loadings(on_loop(instruments, [corrugations]), [
-    loading("Stocked", 1480, 1900, weighing("Vaccine fridge", 62)),
-    loading("Empty", 1350, 1350, `, "pitch_inertia_kg_m2": 6200` + weighing("Vaccine fridge", 40)),
+    weighing("Stocked", 1480, 1900, masses: [("Vaccine fridge", 62)]),
+    weighing("Empty", 1350, 1350, inertia: 6200, masses: [("Vaccine fridge", 40)]),
   ])
 
-  expect_result(entered, example_mounts, refusal(1, message), options: "")
+  expect_refusal(entered, example_catalog, 1, message, options: "")
 }
 
 test "a time step that's too coarse is refused before any of that" with scenarios {
   message = "a time step of 1,000 microseconds is too coarse for mount Bobbin 40 under Microscope. Use 441 or less."
   entered = on_loop(mistyped, [corrugations])
-  expect_result(entered, example_mounts, refusal(2, message), options: "--step-us 1000")
+  expect_refusal(entered, example_catalog, 2, message, options: "--step-us 1000")
 }
 
 fn short_loop() -> Text {
   on_loop(
-    [microscope, analyzer, fridge],
+    [microscope(), analyzer(), fridge()],
     [
       stretch("Washboard", 40, ripples(60, 800, 12)),
       stretch("Washouts", 30, potholes(30, 2100, 60)),
@@ -1105,7 +1003,7 @@ test "two extra columns with one heading are ignored" with scenarios {
     Simulated in steps of 100 microseconds.
 
     """
-  expect_result(short_loop(), catalog, CommandResult { stdout: expected })
+  expect_plan(short_loop(), catalog, expected)
 }
 
 test "a column that's read is refused, by name, if it's there twice" with scenarios {
@@ -1115,6 +1013,6 @@ test "a column that's read is refused, by name, if it's there twice" with scenar
     Cone 18,4.5,18,18,40,510,90
     Cone 40,10,18,40,42,690,90
     """
-  expected = refusal(2, `mounts.csv: two columns are named "rating_kg", on line 1`)
-  expect_result(short_loop(), catalog, expected, options: "")
+  message = `mounts.csv: two columns are named "rating_kg", on line 1`
+  expect_refusal(short_loop(), catalog, 2, message, options: "")
 }

@@ -1,18 +1,14 @@
 import random
+import ./input_files { example_study, mistake_in }
 import ./samples { old_pad }
 
-const example: [u8] = embed "../example/van.json"
-
-fn problem(source: [u8]) -> Text {
-  _ = parse(source) catch e { return e.message }
-  "nothing"
+// Returns what's wrong with the example once a piece of it has been replaced.
+fn mistake(before: Str, after: Str) -> Text {
+  mistake_in(example_study.replace(before, after), parse)
 }
 
-// Returns what's wrong with the example once a piece of it has been replaced.
-fn mistake(before: Str, after: Str) -> Text { problem(example.replace(before, after)) }
-
 test "the example is read" {
-  study = parse(example)
+  study = parse(example_study)
   (on_front, on_rear) = study.van.body_shares_kg(study.instruments)
   expect on_front.to_fixed(1) == "1326.1" and on_rear.to_fixed(1) == "1471.4"
   expect study.instruments[0].mounts == 4
@@ -52,7 +48,7 @@ test "names have to be printable and distinct" {
 }
 
 test "a damaged file is read or refused, and never panics" (position: u16, byte: u8) {
-  var damaged = copy example
+  var damaged = copy example_study.bytes
   damaged[Int(position) % damaged.size] = byte
   _ = parse(damaged) catch e {
     expect not e.message.is_empty()
@@ -73,7 +69,7 @@ test "a space or an invisible character neither makes a name nor sets one apart"
 
 // The example with other figures, in tenths, on one of its axles.
 fn with_axle(is_front: Bool, spring: Int, tire: Int, unsprung: Int, damper: Int) -> List<u8> {
-  var form = json.decode<Form>(example)
+  var form = json.decode<Form>(example_study)
   edit axle = if is_front { form.van.front } else { form.van.rear }
   axle.spring_n_per_mm = F64(spring) / 10.0
   axle.tire_n_per_mm = F64(tire) / 10.0
@@ -104,7 +100,7 @@ test "a damper is accepted just if it has a tenth of its wheel's critical dampin
       _ = parse(entered)
     } else {
       needs = "must be at least {least} on the {if is_front { "front" } else { "rear" }} axle"
-      expect problem(entered).ends_with(needs)
+      expect mistake_in(entered, parse).ends_with(needs)
     }
   }
 }
@@ -118,8 +114,8 @@ const pad_fields: List<Text> = [
 ]
 
 // The example, with these fields in the analyzer's `keep`.
-fn with_keep(fields: [Text]) -> List<u8> {
-  example.replace(`"mass_kg": 28`, "\"mass_kg\": 28, \"keep\": \{{fields.join(", ")}}")
+fn with_keep(fields: [Text]) -> Text {
+  example_study.replace(`"mass_kg": 28`, "\"mass_kg\": 28, \"keep\": \{{fields.join(", ")}}")
 }
 
 test "an instrument may keep its mounts" {
@@ -129,11 +125,11 @@ test "an instrument may keep its mounts" {
 test "a kept mount needs all five fields, and has no price" {
   for at, field in pad_fields {
     name = field.cut(':').0.trim_chars(`"`)
-    expect problem(with_keep(pad_fields[..at] + pad_fields[at + 1..]))
+    expect mistake_in(with_keep(pad_fields[..at] + pad_fields[at + 1..]), parse)
       == "\"instruments[1].keep.{name}\": is needed"
   }
 
-  expect problem(with_keep(pad_fields + [`"price_rand": 0`]))
+  expect mistake_in(with_keep(pad_fields + [`"price_rand": 0`]), parse)
     == `"instruments[1].keep": line 19: the name at column 151 isn't allowed here`
 }
 
@@ -153,5 +149,5 @@ test "a kept mount's figures have the catalog's ranges" {
   var fields = pad_fields
   name = pad_fields[at].cut(':').0.trim_chars(`"`)
   fields[at] = "\"{name}\": {value}"
-  expect problem(with_keep(fields)) == "\"instruments[1].keep.{name}\": {complaint}"
+  expect mistake_in(with_keep(fields), parse) == "\"instruments[1].keep.{name}\": {complaint}"
 }
