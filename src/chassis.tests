@@ -64,7 +64,7 @@ test "ripples that lift both axles together only bounce the van, by the textbook
   expect is_within(0.5, bounce, 0.002 * quarter_car_gain(hertz)) and pitch < 1e-7
 }
 
-test "ripples that lift the axles in turn only pitch it" {
+test "ripples that lift the axles in turn only pitch the van" {
   hertz = each(1.3, 11.0)
   (bounce, pitch) = amplitudes(800, hertz)
   expect is_within(0.5, pitch * 1.8, 0.002 * quarter_car_gain(hertz)) and bounce < 1e-7

@@ -24,11 +24,11 @@ test "1,000 combinations are few enough to try, and 1,001 aren't" {
   )
 }
 
-test "any number are tried if just one instrument has a choice" {
+test "any number of combinations are tried if just one instrument has a choice" {
   expect can_try_all([scope, anvil], List.filled(1001, cup) + [strong], weighed, most_to_try)
 }
 
-test "there are none if one instrument has no mount, however many the others have" {
+test "there's no combination if one instrument has no mount, however many the others have" {
   (crowd, catalog) = (List.filled(30, scope), List.filled(60, cup))
   expect not can_try_all(crowd, catalog, weighed, most_to_try)
   expect can_try_all(crowd + [anvil], catalog, weighed, most_to_try)
@@ -54,7 +54,7 @@ test "kept mounts are their instrument's only choice, and no other's" {
   expect can_try_all([scope, keeper, scope, scope], List.filled(10, cup), weighed, most_to_try)
 }
 
-test "if they can't stand parked, the catalog doesn't stand in for them" {
+test "the catalog doesn't stand in for kept mounts that can't stand parked" {
   sagging = Instrument { ..keeper, keep: KeptMount { ..old_pad, travel_mm: 2.0 } }
   expect all([sagging], [cup, strong], weighed).is_empty()
 }

@@ -30,7 +30,7 @@ test "the slowest rough stretch under the van sets its speed" {
   expect last_of([rough(10, 50), rough(10, 20)]).kmh_at(0.0) == 20.0
 }
 
-test "a smooth stretch only counts if none is rough" {
+test "a smooth stretch only sets the speed if none under the van is rough" {
   expect last_of([stretch(10, 10), rough(10, 50)]).kmh_at(0.0) == 50.0
   leaving = last_of([rough(10, 50), stretch(1, 10), stretch(10, 30)])
   expect [2.4, 2.6, 3.6].map(at => leaving.kmh_at(at)) == [50.0, 10.0, 30.0]

@@ -60,7 +60,7 @@ test "at the longest step, the peaks are within 1% of the reference model's" {
   }
 }
 
-test "so are those of more instruments than one group of lanes holds" {
+test "with more instruments than a group has lanes, the peaks are the reference model's" {
   fits = List.filled_by(6, at => Fit {
     instrument: Instrument {
       ..scope,
@@ -77,7 +77,7 @@ test "so are those of more instruments than one group of lanes holds" {
   }
 }
 
-test "so are those of a mount that's thrown against its upper stop" {
+test "a mount that's thrown against its upper stop has the reference model's peaks" {
   // In the tail at this speed, the scope resonates and swings from one stop to the other.
   instrument = Instrument { ..scope, behind_front_axle_mm: 4200.0 }
   fit = Fit { instrument, mount: Mount { ..cup, damping_percent: 5.0 } }

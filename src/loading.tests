@@ -34,14 +34,14 @@ test "a loading changes just the figures that it gives" {
   expect own.loadings[1].van(own.van).pitch_inertia_kg_m2 == 6200.0
 }
 
-test "no list may be empty" {
+test "no list of loadings or of masses may be empty" {
   expect mistake_in(entered([]), parse) == `"loadings": must not be empty`
   expect mistake_in(entered(none, "[]"), parse) == `"routes[1].loadings": must not be empty`
   expect mistake_in(entered([weighing("Empty", masses: [])]), parse)
     == `"loadings[0].instruments": must not be empty`
 }
 
-test "a name has to be known, and comes once in a list" {
+test "a loading or an instrument that's named has to be known, and comes once in a list" {
   (empty, on_route) = (weighing("Empty"), `"routes[1].loadings" (Ngqeleni loop):`)
   expect mistake_in(each(entered(none, `["Full"]`), entered([empty], `["Full"]`)), parse)
     == "{on_route} no loading is named \"Full\""
@@ -78,7 +78,7 @@ test "a loading has to leave 1 mm of bump and of droop" {
     == `"loadings[0]" (Bare): the front sits 99.0 mm higher, which leaves under 1 mm of droop`
 }
 
-test "exactly 1 mm is enough, and there's no limit on how much is left" {
+test "a loading may leave exactly 1 mm of bump or droop, or any amount more" {
   // On these springs, the front sinks by 1 mm for each 10 kg.
   for mm in 1..100 {
     loadings = [weighing("Full", 1450 + 10 * mm), weighing("Bare", 1450 - 10 * mm)]

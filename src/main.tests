@@ -41,7 +41,7 @@ fn expect_result(entered: Str, catalog: Str, options: Str, expected: CommandResu
   })
 }
 
-test "it prints the mounts and a card for each route" with scenarios {
+test "the command prints the mounts and a card for each route" with scenarios {
   expected = """
     MOUNTS, with the worst that they meet at the cards' speeds
     Instrument  Mounts          Price  Shock (g)  Load (kg)   Travel (mm)
@@ -115,7 +115,7 @@ test "a heavy instrument gets a mount that only just keeps its limit" with scena
   expect_plan(entered, cup_and_cones, expected)
 }
 
-test "it gets the same mount with a little more room" with scenarios {
+test "a heavy instrument gets a mount that keeps its limit with a little room" with scenarios {
   expected = """
     MOUNTS, with the worst that they meet at the cards' speeds
     Instrument  Mounts           Price  Shock (g)  Load (kg)   Travel (mm)
@@ -271,7 +271,7 @@ test "rounding doesn't make a safe mount look overloaded or bottomed out" with s
   expect_plan(entered, snug, expected)
 }
 
-test "nor does it make a harmful shock look allowed" with scenarios {
+test "rounding doesn't make a harmful shock look allowed" with scenarios {
   message = """
     found no safe plan.
     No mount suits X-ray unit.
@@ -426,7 +426,7 @@ test "the bounce carries across a short smooth stretch" with scenarios {
   expect_plan(entered, only_mounts(["Cup 45"]), expected)
 }
 
-test "it dies away on a longer one, and each route starts settled" with scenarios {
+test "the bounce dies away on a long smooth stretch, and each route starts settled" with scenarios {
   expected = """
     MOUNTS, with the worst that they meet at the cards' speeds
     Instrument      Mounts          Price  Shock (g)    Load (kg)   Travel (mm)
@@ -867,7 +867,7 @@ test "a plan says so if its pitch inertia was estimated" with scenarios {
   expect_plan(guessed_van(), cones, expected)
 }
 
-test "an estimate doesn't count in a loading that no route uses" with scenarios {
+test "an estimated inertia doesn't count in a loading that no route uses" with scenarios {
   expected = """
     MOUNTS, with the worst that they meet at the cards' speeds
     Instrument      Mounts               Price  Shock (g)    Load (kg)   Travel (mm)
@@ -949,7 +949,8 @@ test "an instrument that no mount bears parked is refused at once on a long road
   expect_refusal(on_loop(mistyped, [corrugations]), sixty_mounts, 1, message, options: "")
 }
 
-test "so is one whose kept mounts don't" with scenarios {
+test "kept mounts that are overloaded when parked are refused at once on a long road"
+    with scenarios {
   message = """
     found no safe plan.
     The kept mounts don't suit Vaccine fridge. Take out its keep to try the catalog.
@@ -964,7 +965,7 @@ test "so is one whose kept mounts don't" with scenarios {
   expect_refusal(entered, example_catalog, 1, message, options: "")
 }
 
-test "a time step that's too coarse is refused before any of that" with scenarios {
+test "a time step that's too coarse is refused before a parked overload is" with scenarios {
   message = "a time step of 1,000 microseconds is too coarse for mount Bobbin 40 under Microscope. Use 441 or less."
   entered = on_loop(mistyped, [corrugations])
   expect_refusal(entered, example_catalog, 2, message, options: "--step-us 1000")

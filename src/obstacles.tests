@@ -115,7 +115,7 @@ test "no mount suits an instrument whose loadings need different speeds on one r
   expect refusal(study, [mount], 1000) is none
 }
 
-test "if it hasn't tried every combination, it says so, and rules out no instrument" {
+test "a refusal says if not every combination was tried, and then rules out no instrument" {
   catalog = [Mount { ..cup, name: "Shallow", travel_mm: 6.5 }, cup]
   expect refusal(one_route([scope, fragile], [holes]), catalog, 1000, most_to_try: 3) == [
     "There are too many combinations of mounts to try them all, so there may still be a safe one.",
@@ -134,7 +134,7 @@ test "a refusal names the route that's in the way" {
   expect not lines.any(line => line.contains("Loop"))
 }
 
-test "where only a join prevents a plan, it names mounts that would otherwise do" {
+test "where only a join prevents a plan, the refusal names mounts that would otherwise do" {
   shallow = Mount { ..cup, name: "Shallow", travel_mm: 6.5 }
   var study = one_route([scope, Instrument { ..scope, name: "Twin" }], [swell])
   study.routes.push(Route {
@@ -172,7 +172,7 @@ const kept_cup = KeptMount {
   travel_mm: 16.0,
 }
 
-test "so is one that fails on the road, though the catalog has one that would do" {
+test "a kept mount that fails on the road is listed alone, though the catalog's would do" {
   shallow = Instrument { ..scope, keep: KeptMount { ..kept_cup, travel_mm: 6.5 } }
   study = one_route([shallow, Instrument { ..scope, name: "Twin", keep: kept_cup }], [holes])
   nowhere = "no speed is safe on Loop, Test. At the gentlest, 5 km/h,"
@@ -182,7 +182,7 @@ test "so is one that fails on the road, though the catalog has one that would do
   ]
 }
 
-test "an example says which of its mounts are kept" {
+test "a refusal's example says which of its mounts are kept" {
   study = one_route(
     [Instrument { ..scope, keep: kept_cup }, fragile, Instrument { ..scope, name: "Twin" }],
     [holes],

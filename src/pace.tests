@@ -1,7 +1,7 @@
 import random
 import ./exhaustive
 
-test "the time is the slow model's, whatever was expected, unless it's too long" (seed: u32) {
+test "a trip takes the slow model's time, whatever was expected, unless too long" (seed: u32) {
   (study, catalog) = exhaustive.draw(seed)
   var rng = random.new(seed)
   fits = rng.choice(exhaustive.combinations(study, catalog)) else return

@@ -74,7 +74,7 @@ test "the reference model finds no harm at a plan's speeds" {
   }
 }
 
-test "nor does it when it drives a whole route by its card, in each loading" (seed: u32) {
+test "the reference model finds no harm along a whole card, in any loading" (seed: u32) {
   set_time_limit(120s)
   var rng = random.new(seed)
   stretches = draw_short_stretches(edit rng, 4, 40)
@@ -134,7 +134,7 @@ test "with over 1,000 combinations, a mount that the screening turns down is sti
   expect summary(study, mounts) == "Pad Cone Cone Cone [5]"
 }
 
-test "if a join rules out all that's near the favorite, the search starts again elsewhere" {
+test "if a join rules out all that's near the favorite, the tryouts start again elsewhere" {
   (scopes, catalog) = ([scope, scope], [tight_cup, cup])
   expect make(one_route(scopes, [swell]), catalog, 1000, 0).summary() == "Tight Tight [5]"
   expect make(one_route(scopes, [swell, swell]), catalog, 1000, 0).summary() == "Cup Cup [5, 5]"

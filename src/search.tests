@@ -40,7 +40,7 @@ fn combinations(offers: [List<Offer>]) -> List<List<Offer>> {
   combinations(offers[..offers.size - 1]).flat_map(others => last.map(pick => others + [pick]))
 }
 
-test "it agrees with trying every combination" (seed: u32) {
+test "the best choice of offers is the one found by trying them all" (seed: u32) {
   var rng = random.new(seed), all = List<Offer>(), offers = List<List<Offer>>()
   times = List.filled_by(rng.between(1, 3), at => [60, 30, 20, 15, 12].map(time => time * (at + 1)))
   for _ in 0..rng.between(1, 4) {

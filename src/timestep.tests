@@ -11,7 +11,7 @@ const block = Mount { ..cup, name: "Block", stiffness_n_per_mm: 250 }
 const fridge = Instrument { ..scope, name: "Fridge", mass_kg: 60 }
 const smooth = one_route([fridge, scope], [stretch(100)])
 
-test "the stiffest mount under the lightest instrument sets the limit" {
+test "the stiffest mount under the lightest instrument limits the step" {
   // 10 kg on four stops of 2,500 N/mm rings at 1,000 rad/s, so a cycle is 6,283 µs.
   catalog = [cup, block, cup]
   limit = Limit { micros: 314, cause: "mount Block under Scope" }
@@ -22,7 +22,7 @@ test "the stiffest mount under the lightest instrument sets the limit" {
 
 const old_block = KeptMount { ..old_pad, name: "Block", stiffness_n_per_mm: 250 }
 
-test "a kept mount sets it too, but only under its own instrument" {
+test "a kept mount limits the step, but only under its own instrument" {
   var study = smooth
   study.instruments[0].keep = old_block
   limit = Limit { micros: 769, cause: "mount Block (kept) under Fridge" }
@@ -36,7 +36,7 @@ test "a kept mount sets it too, but only under its own instrument" {
     == Limit { micros: 628, cause: "mount Block (kept) under Fridge (Empty)" }
 }
 
-test "the catalog still counts under an instrument that keeps its mounts, but loses a tie" {
+test "the catalog limits the step under an instrument that keeps its mounts, but loses a tie" {
   (kept, name) =
     each((KeptMount { ..old_pad, name: "Block" }, "Block"), (old_block, "Block (kept)"))
   study = one_route([Instrument { ..scope, keep: kept }], [stretch(100)])
@@ -53,13 +53,13 @@ test "a kept mount stiffens the van as it would from the catalog" {
   expect limit.micros < tightest_limit(bare, [cup]).micros
 }
 
-test "with soft mounts, the van sets it" {
+test "with soft mounts, the van limits the step" {
   // The springs give 2 × (1.2e6 × (1/150 + 2/2830) + 7e5/150) + 2 × 1.6e5/2830 = 164.8² as the
   // bound.
   expect tightest_limit(smooth, [cup]) == Limit { micros: 1906, cause: "the van's suspension" }
 }
 
-test "so can a short ripple or pothole on a fast road" {
+test "a short ripple or pothole on a fast road limits the step" {
   // At 20 m/s, 200 mm go by in 10 ms.
   (ripple_mm, hole_mm) = each((200, 700), (700, 200))
   ripples = Ripples { spacing_mm: ripple_mm, depth_mm: 10.0 }
@@ -69,7 +69,7 @@ test "so can a short ripple or pothole on a fast road" {
     == Limit { micros: 500, cause: "Loop, Test at its posted limit" }
 }
 
-test "so can a loading, even one that no route uses" {
+test "a loading limits the step, even if no route uses it" {
   var study = smooth
   study.routes[0].loadings = ["As weighed"]
   lighter = [InstrumentMass { name: "Scope", mass_kg: 2.5 }]
