@@ -46,6 +46,8 @@ pub fn weighing(
   "\{{fields}}"
 }
 
+pub const stocked = weighing("Stocked", 1480, 1900, masses: [("Vaccine fridge", 75)])
+
 pub fn instrument(name: Str, kg: F64, behind_mm: Int, limit_g: F64, mounts: Int = 4) -> Text {
   """
     \{"name": "{name}", "mass_kg": {kg}, "behind_front_axle_mm": {behind_mm},
@@ -72,6 +74,8 @@ pub fn keeping(
     "damping_percent": {damping}, "rating_kg": {rating}, "travel_mm": {travel}}}
     """
 }
+
+pub const analyzer_on_old_pads = keeping(analyzer(), "Old pad", 9.0, 8, 40, 40)
 
 pub fn route(name: Str, stretches: [Text], loadings: Str = "null") -> Text {
   """
