@@ -33,6 +33,38 @@ test "the speeds to avoid include those between the multiples of 5" {
   expect_plan(entered, cones, expected)
 }
 
+test "a posted limit is the card's speed if it's safe, even under 5 km/h or between the fives" {
+  expected = """
+    MOUNTS, with the worst that they meet at the cards' speeds
+    Instrument      Mounts           Price  Shock (g)    Load (kg)   Travel (mm)
+    Microscope      4 x Cone 6   R 1680.00  0.67 of 0.8  3.7 of 6    22.4 of 36
+    Analyzer        4 x Cone 18  R 2040.00  1.11 of 1.2  14.8 of 18  31.1 of 40
+    Vaccine fridge  4 x Cone 40  R 2760.00  1.50 of 2.5  34.4 of 40  32.4 of 42
+    Total                        R 6480.00
+
+    SPEED CARD: Loop, 0.34 km in 1 min
+    From km  Stretch    Limit  Drive at  Notes
+       0.00  Farm gate      4    4 km/h
+       0.01  Tar           47   47 km/h
+       0.31  Washouts      33   33 km/h  Wheels leave the ground.
+
+    Simulated in steps of 100 microseconds.
+
+    """
+  ripples_and_potholes =
+    ripples(33, 800, 10) + `, "potholes": {"count": 2, "length_mm": 2400, "depth_mm": 60}`
+  entered = on_loop(
+    [microscope(), analyzer(), fridge()],
+    [
+      stretch("Farm gate", 10, potholes(4, 900, 80, count: 1)),
+      stretch("Tar", 300, smooth(47)),
+      stretch("Washouts", 30, ripples_and_potholes),
+    ],
+  )
+
+  expect_plan(entered, cones, expected)
+}
+
 test "40 km of tar with one pothole is planned without delay" {
   expected = """
     MOUNTS, with the worst that they meet at the cards' speeds

@@ -1,8 +1,8 @@
 // Which input the command takes, and which it refuses with exit code 2.
 import server/scenarios
 import ../input_files {
-  analyzer, analyzer_on_old_pads, fridge, instrument, microscope, on_loop, only_mounts, potholes,
-  ripples, stretch, tar, weighing, with_loadings,
+  analyzer, analyzer_on_old_pads, cones, fridge, instrument, microscope, on_loop, only_mounts,
+  potholes, ripples, stretch, tar, weighing, with_loadings,
 }
 import ../main { expect_plan, expect_refusal }
 
@@ -16,6 +16,13 @@ fn short_loop() -> Text {
       stretch("Washouts", 30, potholes(30, 2100, 60)),
     ],
   )
+}
+
+test "a stretch with a misspelled field is refused, with its place" {
+  washouts = stretch("Washouts", 30, potholes(30, 2200, 70).replace("potholes", "pothole"))
+  entered = on_loop([microscope(), analyzer(), fridge()], [washouts])
+  reason = "line 22: pothole isn't allowed here. Did you mean potholes?"
+  expect_refusal(entered, cones, 2, "van.json: \"routes[0].stretches[0]\": {reason}", options: "")
 }
 
 test "a van with dead dampers is refused, with the least that would do" {
@@ -97,6 +104,12 @@ test "a column that's read is refused, by name, if it's there twice" {
   expect_refusal(short_loop(), catalog, 2, message, options: "")
 }
 
+test "two mounts whose names differ only in case and spacing are refused" {
+  entered = on_loop([microscope(), analyzer(), fridge()], [tar])
+  message = `mounts.csv: two mounts are named "cone  18"`
+  expect_refusal(entered, cones + "\ncone  18,4.5,18,18,40,400", 2, message, options: "")
+}
+
 test "a time step has to suit the lightest loading" {
   empty = weighing("Empty", 1350, 1350, masses: [("Analyzer", 20)])
   entered = with_loadings(on_loop([analyzer()], [tar]), [empty])
@@ -109,4 +122,12 @@ test "a time step has to suit the lightest loading" {
     message,
     options: "--step-us 700",
   )
+}
+
+test "a time step has to suit short ripples at their posted limit" {
+  cobbles = stretch("Cobbles", 20, ripples(72, 200, 5))
+  entered = on_loop([microscope(), analyzer(), fridge()], [cobbles])
+  reason = "is too coarse for Loop, Cobbles at its posted limit. Use 500 or less."
+  message = "a time step of 501 microseconds {reason}"
+  expect_refusal(entered, cones, 2, message, options: "--step-us 501")
 }

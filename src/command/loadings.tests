@@ -1,12 +1,14 @@
 // Plans for a van that has several loadings, or whose pitch inertia is estimated.
 import server/scenarios
 import ../input_files {
-  analyzer, cones, fridge, keeping, microscope, on_loop, on_routes, only_mounts, potholes, ripples,
-  route, stocked, stretch, tar, weighing, with_loadings,
+  analyzer, cones, eleven_cups, fridge, keeping, microscope, on_loop, on_routes, only_mounts,
+  potholes, ripples, route, stocked, stretch, tar, weighing, with_loadings,
 }
 import ../main { expect_plan }
 
 with scenarios
+
+fn without_inertia(entered: Str) -> Text { entered.replace(`"pitch_inertia_kg_m2": 7800,`, "") }
 
 // The example's instruments on the mounts that its plan gives them, in a van whose pitch inertia
 // is left out.
@@ -18,8 +20,7 @@ fn guessed_van(loadings: Str = "null") -> Text {
   ]
 
   washouts = stretch("Washouts", 50, potholes(80, 2200, 65, count: 4))
-  on_routes(instruments, [route("Loop", [washouts], loadings)])
-    .replace(`"pitch_inertia_kg_m2": 7800,`, "")
+  without_inertia(on_routes(instruments, [route("Loop", [washouts], loadings)]))
 }
 
 test "a card holds for the empty van too" {
@@ -227,4 +228,45 @@ test "an estimated inertia doesn't count in a loading that no route uses" {
   measured = weighing("Measured", 1450, 1750, inertia: 7800)
   entered = with_loadings(guessed_van(`["Measured"]`), [measured])
   expect_plan(entered, cones, expected)
+}
+
+test "guessed inertias don't end the warning, which comes before the one on combinations" {
+  expected = """
+    MOUNTS, with the worst that they meet at the cards' speeds
+    Instrument      Mounts         Price  Shock (g)    Load (kg)   Travel (mm)
+    Microscope      4 x Cup A   R 800.00  0.06 of 0.8  2.5 of 45   1.2 of 18
+    Analyzer        4 x Cup A   R 800.00  0.14 of 1.2  8.0 of 45   3.9 of 18
+    Vaccine fridge  4 x Cup A   R 800.00  0.28 of 2.5  17.7 of 45  8.6 of 18
+    Total                      R 2400.00
+
+    LOADINGS, with the worst that the mounts meet in each
+    Loading     Instrument      Shock (g)    Load (kg)   Travel (mm)
+    As weighed  Microscope      0.06 of 0.8  2.5 of 45   1.2 of 18
+    As weighed  Analyzer        0.12 of 1.2  7.8 of 45   3.8 of 18
+    As weighed  Vaccine fridge  0.23 of 2.5  16.9 of 45  8.3 of 18
+    Low guess   Microscope      0.06 of 0.8  2.5 of 45   1.2 of 18
+    Low guess   Analyzer        0.14 of 1.2  8.0 of 45   3.9 of 18
+    Low guess   Vaccine fridge  0.28 of 2.5  17.7 of 45  8.6 of 18
+    High guess  Microscope      0.06 of 0.8  2.5 of 45   1.2 of 18
+    High guess  Analyzer        0.12 of 1.2  7.8 of 45   3.8 of 18
+    High guess  Vaccine fridge  0.21 of 2.5  16.7 of 45  8.1 of 18
+
+    SPEED CARD: Loop, 0.01 km in 1 min
+    Holds for: As weighed, Low guess, High guess
+    From km  Stretch  Limit  Drive at  Notes
+       0.00  Village     10   10 km/h
+
+    The pitch inertia was estimated, so these speeds may not be safe for the real van.
+    Not every combination of mounts was tried, so a better plan may exist.
+    Simulated in steps of 100 microseconds.
+
+    """
+  village = stretch("Village", 8, ripples(10, 450, 4))
+  van_alone = without_inertia(on_loop([microscope(), analyzer(), fridge()], [village]))
+  entered = with_loadings(van_alone, [
+    weighing("Low guess", 1450, 1750, inertia: 6500),
+    weighing("High guess", 1450, 1750, inertia: 11_000),
+  ])
+
+  expect_plan(entered, eleven_cups, expected)
 }

@@ -2,7 +2,7 @@
 import server/scenarios
 import ../input_files {
   analyzer, catalog_of, cup_and_cones, eleven_cups, example_catalog, fridge, instrument, microscope,
-  on_loop, potholes, ripples, stretch, track,
+  on_loop, potholes, ripples, smooth, stretch, track,
 }
 import ../main { expect_plan }
 
@@ -146,6 +146,25 @@ test "the best of the whole catalog's combinations is found" {
   instruments = [microscope(1.7), analyzer(1.5), fridge(1.3)]
   entered = on_loop(instruments, [track(potholes(20, 1500, 85))])
   expect_plan(entered, example_catalog, expected)
+}
+
+test "a mount may carry exactly its rating, and not a gram more" {
+  expected = """
+    MOUNTS, with the worst that they meet at the cards' speeds
+    Instrument  Mounts       Price  Shock (g)    Load (kg)  Travel (mm)
+    Analyzer    4 x Snug  R 200.00  0.00 of 1.2  7.0 of 7   1.1 of 6
+    Total                 R 200.00
+
+    SPEED CARD: Loop, 2.00 km in 3 min
+    From km  Stretch  Limit  Drive at  Notes
+       0.00  Tar         60   60 km/h
+
+    Simulated in steps of 619 microseconds.
+
+    """
+  entered = on_loop([analyzer()], [stretch("Tar", 2001, smooth(60))])
+  catalog = catalog_of(["Slight,60,10,6.999,6,40", "Snug,60,10,7,6,50", "Sturdy,180,10,45,6,60"])
+  expect_plan(entered, catalog, expected, options: "")
 }
 
 test "a plan says so if not every combination was tried" {

@@ -1,9 +1,9 @@
 // What the command says when there's no safe plan.
 import server/scenarios
 import ../input_files {
-  analyzer, catalog_of, cup_and_cones, example_catalog, fridge, instrument, keeping, microscope,
-  on_loop, on_routes, only_mounts, potholes, ripples, route, stocked, stretch, tar, track, weighing,
-  with_loadings,
+  analyzer, catalog_of, cup_and_cones, eleven_cups, example_catalog, fridge, instrument, keeping,
+  microscope, on_loop, on_routes, only_mounts, potholes, ripples, route, stocked, stretch, tar,
+  track, weighing, with_loadings,
 }
 import ../main { expect_refusal }
 
@@ -63,6 +63,36 @@ test "a refusal says when it's the road before that leaves a stretch no speed" {
     ["First hole", "Second hole"].map(name => stretch(name, 6, potholes(40, 900, 85, count: 1)))
   entered = on_loop([instrument("X-ray unit", 120.0, 4000, 2.0, 6)], holes)
   expect_refusal(entered, only_mounts(["Cone 40"]), 1, message)
+}
+
+test "a refusal gives each instrument's speeds if they can't share one" {
+  message = """
+    found no safe plan.
+    Each instrument has mounts that would do, but they can't share a speed on every stretch.
+    For example, with Microscope on Deep cup and Vaccine fridge on Deep cup:
+      On Loop, Washboard, Microscope needs 5-10 km/h.
+      On Loop, Washboard, Vaccine fridge needs 20 km/h.
+    """
+  instruments = [
+    instrument("Microscope", 10.0, 1800, 0.25),
+    instrument("Vaccine fridge", 60.0, 1800, 0.18),
+  ]
+  entered = on_loop(instruments, [stretch("Washboard", 20, ripples(20, 1000, 30))])
+  expect_refusal(entered, catalog_of(["Deep cup,4,12,50,80,145"]), 1, message)
+}
+
+test "a refusal says so if there were too many combinations to try" {
+  message = """
+    found no safe plan.
+    There are too many combinations of mounts to try them all, so there may still be a safe one.
+    For example, with Microscope on Cup K, Analyzer on Cup K and Vaccine fridge on Cup F:
+      On Loop, Washouts, Microscope has no safe speed. At the gentlest, 5 km/h, it is shaken too hard (0.47 g).
+      On Loop, Washouts, Analyzer needs 5 km/h.
+      On Loop, Washouts, Vaccine fridge needs 5-10 km/h.
+    """
+  washouts = stretch("Washouts", 6, potholes(10, 2200, 80, count: 1))
+  entered = on_loop([microscope(0.05), analyzer(), fridge()], [washouts])
+  expect_refusal(entered, eleven_cups, 1, message, options: "")
 }
 
 test "a refusal blames kept mounts that are too weak, and not the catalog" {
