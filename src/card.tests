@@ -15,7 +15,7 @@ fn rippled(limit_kmh: Kmh) -> Stretch {
 fn leg_for(instruments: [Instrument], road: Stretch) -> Leg? {
   fits = instruments.map(instrument => Fit { instrument, mount })
   study = one_route(instruments, [road])
-  leg(road, [Rig { study, fits, cargo: :installed, step: 1000 }])
+  leg(road, [Rig.installed(study, fits, 1000)])
 }
 
 test "a leg takes the fastest safe speed, even beyond a harmful one" {

@@ -18,7 +18,7 @@ fn loaded_study() -> Study {
 
 test "a convoy has its route's loadings, and one of them is enough to do harm" {
   (study, fits) = (loaded_study(), [scope_on_cups])
-  rigs = line_up(study.routes[0], Rig { study, fits, cargo: :installed, step: 1000 })
+  rigs = line_up(study.routes[0], Rig.installed(study, fits, 1000))
   found = outcome(rigs, drift, 5)
   expect found.runs.map(run => run.loading).join(", ") == "As weighed, Heavy"
   expect found.runs[0].is_safe(fits) and not found.is_safe(fits) and not found.spares(0, fits[0])
@@ -27,7 +27,7 @@ test "a convoy has its route's loadings, and one of them is enough to do harm" {
 
 test "each loading carries its own bounce into the next stretch" {
   study = loaded_study()
-  rig = Rig { study, fits: [scope_on_cups], cargo: :installed, step: 1000 }
+  rig = Rig.installed(study, [scope_on_cups], 1000)
   heavy = rig.loaded(study.loadings[2])
   var rigs = line_up(study.routes[0], rig)
   cross(edit rigs, drift, 20)

@@ -95,6 +95,18 @@ pub data Rig {
   arrival: Arrival? = none,
 }
 
+// The settled van as weighed, with each instrument on its mounts. Claims name this, so that a slip
+// in `Rig.installed` can't change them too.
+pub spec fn as_installed(study: Study, fits: [Fit], step: Micros) -> Rig {
+  Rig { study, fits, cargo: :installed, step }
+}
+
+pub fn Rig.installed(study: Study, fits: [Fit], step: Micros) -> Rig {
+  claim identical(result, as_installed(study, fits, step))
+
+  Rig { study, fits, cargo: :installed, step }
+}
+
 pub fn Rig.arriving(self, arrival: Arrival?) -> Rig {
   from self
 

@@ -143,7 +143,7 @@ test "stopping at the first harm gives the same verdict as driving to the end" (
   (study, catalog) = exhaustive.draw(seed)
   road = study.routes[0].stretches[0]
   for fits in exhaustive.combinations(study, catalog).first_items(2) {
-    rig = Rig { study, fits, cargo: :installed, step: exhaustive.step }
+    rig = Rig.installed(study, fits, exhaustive.step)
     rigs = convoy.line_up(study.routes[0], rig)
     for runs in exhaustive.runs(study, fits, study.routes[0], road) {
       (kmh, last) = (runs[0].kmh, fits.size - 1)
@@ -158,11 +158,10 @@ test "harm that comes late in a drive is seen, however slight" {
   road = Stretch { ..crater, length_m: 200 }
   study = one_route([scope], [road])
   roomy = Fit { instrument: scope, mount: Mount { ..cup, rating_kg: 100, travel_mm: 200.0 } }
-  shock =
-    Rig { study, fits: [roomy], cargo: :installed, step: 1000 }.drive(road, 30).peaks[0].shock_g
+  shock = Rig.installed(study, [roomy], 1000).drive(road, 30).peaks[0].shock_g
   (shock_limit_g, is_safe) = each((shock, true), (shock - 1e-9, false))
   fits = [Fit { ..roomy, instrument: Instrument { ..scope, shock_limit_g } }]
-  expect are_safe([Rig { study, fits, cargo: :installed, step: 1000 }], road, 30) == is_safe
+  expect are_safe([Rig.installed(study, fits, 1000)], road, 30) == is_safe
 }
 
 test "rigs are safe together just if each is, wherever the harmed one comes" {
@@ -176,8 +175,8 @@ test "rigs are safe together just if each is, wherever the harmed one comes" {
   ]
 
   // With its longer steps, the spared rig's drive is over before the other meets the crater.
-  spared = Rig { study, fits: roomy, cargo: :installed, step: 1500 }
-  harmed = Rig { study, fits: [scope_on_cups], cargo: :installed, step: 500 }
+  spared = Rig.installed(study, roomy, 1500)
+  harmed = Rig.installed(study, [scope_on_cups], 500)
   expect are_safe([spared, spared], road, 30)
   expect not are_safe([spared, harmed], road, 30) and not are_safe([harmed, spared], road, 30)
 }
@@ -185,7 +184,7 @@ test "rigs are safe together just if each is, wherever the harmed one comes" {
 test "a drive lasts until 5 s after the rear axle has left the rough road" {
   // At 10 m/s, 10 m of road and a wheelbase of 3.6 m take 1.36 s, and 6.36 s is 9,085.7 steps.
   study = one_route([scope], [crater])
-  rig = Rig { study, fits: [scope_on_cups], cargo: :installed, step: 700 }
+  rig = Rig.installed(study, [scope_on_cups], 700)
   expect Drive(rig, crater, 36).count_steps() == 9086
 }
 
@@ -214,7 +213,7 @@ test "ripples that are cut in two at a crest shake the van as they do whole" {
   // The join falls between two time steps, and the scope's swing is still growing there.
   ripples = Ripples { spacing_mm: 1000, depth_mm: 10.0 }
   study = one_route([scope], [stretch(6, ripples: ripples)])
-  rig = Rig { study, fits: [scope_on_cups], cargo: :installed, step: 1700 }
+  rig = Rig.installed(study, [scope_on_cups], 1700)
   whole = rig.drive(stretch(6, ripples: ripples), 23)
   arrival = rig.cross(stretch(2, ripples: ripples), 23)
   rest = rig.arriving(arrival).drive(stretch(4, ripples: ripples), 23)
@@ -234,7 +233,7 @@ test "a van that's still hasn't settled while a pothole lies ahead of either axl
   // The pothole is 2 m into the 4 m, so the rear axle only meets it on the next stretch.
   drift = stretch(4, potholes: Potholes { count: 1, length_mm: 300, depth_mm: 50.0 })
   study = one_route([scope], [drift])
-  rig = Rig { study, fits: [scope_on_cups], cargo: :installed, step: 1000 }
+  rig = Rig.installed(study, [scope_on_cups], 1000)
   expect rig.drive(drift, 1).peaks[0].shock_g > 0.01
   expect rig.arriving(rig.cross(drift, 1)).drive(stretch(1000), 60).peaks[0].shock_g > 0.01
 }
@@ -290,7 +289,7 @@ test "a route's peaks are those of taking every time step, however much bounce i
   damping_percent = if rng.chance(0.5) { 12.0 } else { 0.2 + rng.float() }
   fits = [Fit { instrument: scope, mount: Mount { ..cup, damping_percent, travel_mm: 200.0 } }]
   study = Study { ..one_route([scope], stretches), van: tail_heavy_van }
-  var rig = Rig { study, fits, cargo: :installed, step: 1000 }, plain = copy rig
+  var rig = Rig.installed(study, fits, 1000), plain = copy rig
   for road in stretches {
     start = Drive(plain, road, road.limit_kmh)
     whole = stepped_through(start, start.count_steps() else panic("it's short"))
@@ -324,7 +323,7 @@ test "a loading drives as the van would if it were entered so, sitting lower or 
   (loaded_van, aboard) = reference.as_entered(van, fits, loading)
   entered = Study { ..one_route(aboard.map(fit => fit.instrument), [crater]), van: loaded_van }
   rig = Rig { study, fits, cargo: :installed, step: 1000, loading }
-  plain = Rig { study: entered, fits: aboard, cargo: :installed, step: 1000 }
+  plain = Rig.installed(entered, aboard, 1000)
 
   // The crater takes the wheels to both of their stops.
   expect rig.drive(crater, 30).peaks == plain.drive(crater, 30).peaks

@@ -5,7 +5,7 @@ test "a trip takes the slow model's time, whatever was expected, unless too long
   (study, catalog) = exhaustive.draw(seed)
   var rng = random.new(seed)
   fits = rng.choice(exhaustive.combinations(study, catalog)) else return
-  rig = Rig { study, fits, cargo: :installed, step: exhaustive.step }
+  rig = Rig.installed(study, fits, exhaustive.step)
   likely = study.routes.map(route => {
     route.stretches.map(road => survey.speeds(road.limit_kmh).filter(_ => rng.chance(0.5)))
   })

@@ -3,7 +3,7 @@ import ./card { Card, Leg }
 import ./catalog { Mount }
 import ./combinations { equips }
 import ./convoy
-import ./drive { Arrival, Rig }
+import ./drive { Arrival, Rig, as_installed }
 import ./fit { Fit }
 import ./journey
 import ./loading { Loading }
@@ -39,13 +39,7 @@ spec fn Plan.is_safe(self, study: Study, step: Micros) -> Bool {
       })
       and every loading in study.loadings {
         if route.is_driven_in(loading) {
-          is_safe_to_follow(@cards[r].legs, Rig {
-            study,
-            fits: @fits,
-            cargo: :installed,
-            step,
-            loading,
-          })
+          is_safe_to_follow(@cards[r].legs, as_installed(study, @fits, step).loaded(loading))
         }
       }
   }
@@ -97,7 +91,7 @@ pub fn make(
   // **Each card has the fastest safe speeds, in its route's order, and says to avoid just the
   // slower ones that aren't safe.**
   claim if succeeds {
-    card.covers_study(result.cards, Rig { study, fits: result.fits, cargo: :installed, step })
+    card.covers_study(result.cards, as_installed(study, result.fits, step))
   }
 
   // **The time that the search found is that of a safe trip, and it's what the cards take.**
@@ -175,7 +169,7 @@ pub fn make(
   }
 
   Entry { fits, micros } = best else fail NoPlan { tried_all: can_try_all, tried, screening }
-  rig = Rig { study, fits, cargo: :installed, step }
+  rig = Rig.installed(study, fits, step)
   found = card.cards(rig)
 
   // The search and the cards agree, so the panic below can't happen.

@@ -99,7 +99,7 @@ pub fn Screening.favorite(edit self, study: Study, step: Micros) -> List<Fit>? {
   var favorite: List<Fit>? = none, best = (Int.max_value(), 0)
   while @propose() is some(choice) and (choice.micros, choice.cents) < best {
     fits = choice.fits.map(at => @fits[at])
-    trials = survey.survey(Rig { study, fits, cargo: :installed, step })
+    trials = survey.survey(Rig.installed(study, fits, step))
     @learn(choice.fits, trials)
     micros = least_micros(trials, fits) else continue
     score = (micros, choice.cents)

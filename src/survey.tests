@@ -13,7 +13,7 @@ test "every stretch of every route is driven at each of its speeds" {
   rippled = stretch(5, 12, Ripples { spacing_mm: 700, depth_mm: 20.0 })
   var study = one_route([scope], [stretch(100, 5), rippled])
   study.routes.push(Route { name: "Spur", stretches: [stretch(100, 10)] })
-  rig = Rig { study, fits: [scope_on_cups], cargo: :installed, step: 1000 }
+  rig = Rig.installed(study, [scope_on_cups], 1000)
   trials = survey(rig)
   driven = trials.map(route => route.map(trial => trial.outcomes.map(outcome => outcome.kmh)))
   expect "{driven}" == "[[[5], [5, 10, 12]], [[5, 10]]]"

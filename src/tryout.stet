@@ -3,7 +3,7 @@ import parallel
 import ./card
 import ./catalog { Mount }
 import ./combinations { equips }
-import ./drive { Rig, Watch }
+import ./drive { Rig, Watch, as_installed }
 import ./fit { Fit }
 import ./journey
 import ./pace
@@ -25,7 +25,7 @@ pub data Entry { fits: List<Fit>, micros: Int }
 // Whether the entry's mounts have cards, and its time is theirs.
 pub spec fn is_achieved(best: Entry?, study: Study, step: Micros) -> Bool {
   some(entry) = best else return true
-  rig = Rig { study, fits: entry.fits, cargo: :installed, step }
+  rig = as_installed(study, entry.fits, step)
   journey.has_cards(rig) and entry.micros == journey.total_time(rig)
 }
 
@@ -37,7 +37,7 @@ spec fn is_from(best: Entry?, entrants: [List<Fit>], leader: Entry?) -> Bool {
 // Whether there's a best entry if these fits have cards, and theirs are then neither quicker than
 // it, nor as quick and cheaper.
 pub spec fn is_unbeaten(best: Entry?, study: Study, step: Micros, fits: [Fit]) -> Bool {
-  rig = Rig { study, fits, cargo: :installed, step }
+  rig = as_installed(study, fits, step)
   if not journey.has_cards(rig) { return true }
   taken = journey.total_time(rig)
   best is some(entry)
@@ -121,6 +121,9 @@ fn Tryout.best_of_batch(self, batch: [List<Fit>], take leader: Entry?) -> Entry?
   times = parallel.map(batch, fits => @trip_micros(fits, micros_to_beat(leader, fits)))
   var best = leader
   for at, fits in batch {
+    invariant is_achieved(best, @study, @step) and is_no_worse(best, old leader)
+    invariant every done in batch[..at] { is_unbeaten(best, @study, @step, done) }
+
     if times[at] is some(micros) and micros <= (micros_to_beat(best, fits) else micros) {
       best = Entry { fits, micros }
     }
@@ -132,7 +135,7 @@ fn Tryout.best_of_batch(self, batch: [List<Fit>], take leader: Entry?) -> Entry?
 // Whether the instrument at this position has a safe speed on every stretch by itself, however
 // the others fare.
 pub spec fn suits(fits: [Fit], instrument: Size, study: Study, step: Micros) -> Bool {
-  not survey.is_blocked(Rig { study, fits, cargo: :installed, step }, :only(instrument))
+  not survey.is_blocked(as_installed(study, fits, step), :only(instrument))
 }
 
 pub fn Tryout.any_suits(self, entrants: [List<Fit>], instrument: Size) -> Bool {
@@ -180,9 +183,7 @@ fn micros_to_beat(best: Entry?, fits: [Fit]) -> Int? {
   if cents(fits) < cents(entry.fits) { entry.micros } else { entry.micros - 1 }
 }
 
-pub fn Tryout.rig(self, fits: [Fit]) -> Rig {
-  Rig { study: @study, fits, cargo: :installed, step: @step }
-}
+pub fn Tryout.rig(self, fits: [Fit]) -> Rig { Rig.installed(@study, fits, @step) }
 
 fn Tryout.trip_micros(self, fits: [Fit], most_micros: Int?) -> Int? {
   pace.trip_micros(@rig(fits), @screening.likely_speeds(fits), most_micros)

@@ -15,7 +15,7 @@ proof fn cards_take_the_least_time(cards: [Card], rig: Rig) {
 }
 
 proof fn cards_are_safe(plan: Plan, study: Study, step: Micros) {
-  spec rig = Rig { study, fits: plan.fits, cargo: :installed, step }
+  spec rig = as_installed(study, plan.fits, step)
 
   require card.covers_study(plan.cards, rig)
 
