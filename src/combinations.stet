@@ -2,21 +2,22 @@
 import ./catalog { Mount }
 import ./fit { Fit }
 import ./loading { Loading }
-import ./study { Instrument }
+import ./study { Instrument, Study }
 
 // Up to this many combinations are all tried.
 pub const most_to_try = 1000
 
 // **Each instrument gets one kind of mount, which bears it when parked, in every loading. That's
 // its own if it keeps them, and otherwise one from the catalog.**
-pub spec fn equips(
-  fits: [Fit],
-  instruments: [Instrument],
-  catalog: [Mount],
-  loadings: [Loading],
-) -> Bool {
-  fits.size == instruments.size
-    and every at, fit in fits { fit.is_candidate(instruments[at], catalog, loadings) }
+pub spec fn equips(fits: [Fit], study: Study, catalog: [Mount]) -> Bool {
+  equips_first(study.instruments.size, fits, study, catalog)
+}
+
+// The same, for just the first instruments.
+spec fn equips_first(first: Size, fits: [Fit], study: Study, catalog: [Mount]) -> Bool {
+  fits.size == first <= study.instruments.size and every at, fit in fits {
+    fit.is_candidate(study.instruments[at], catalog, study.loadings)
+  }
 }
 
 pub spec fn can_be_parked(instrument: Instrument, catalog: [Mount], loadings: [Loading]) -> Bool {
@@ -32,12 +33,16 @@ spec fn count_candidates(instrument: Instrument, catalog: [Mount], loadings: [Lo
 }
 
 // How many combinations there are.
-pub spec fn count(instruments: [Instrument], catalog: [Mount], loadings: [Loading]) -> Int {
+pub spec fn count(study: Study, catalog: [Mount]) -> Int {
+  count_for_first(study.instruments.size, study, catalog)
+}
+
+spec fn count_for_first(first: Size, study: Study, catalog: [Mount]) -> Int {
   claim result >= 0
 
-  last = instruments.last() else return 1
-  count(instruments[..instruments.size - 1], catalog, loadings)
-    * count_candidates(last, catalog, loadings)
+  if not 0 < first <= study.instruments.size { return 1 }
+  count_for_first(first - 1, study, catalog)
+    * count_candidates(study.instruments[first - 1], catalog, study.loadings)
 }
 
 pub spec fn lists(found: [List<Fit>], fits: [Fit]) -> Bool {
@@ -69,27 +74,23 @@ pub fn candidates(instrument: Instrument, catalog: [Mount], loadings: [Loading])
 }
 
 // Whether each instrument has a candidate. If not, there are no combinations.
-pub fn can_all_park(instruments: [Instrument], catalog: [Mount], loadings: [Loading]) -> Bool {
-  claim result == every instrument in instruments { can_be_parked(instrument, catalog, loadings) }
+pub fn can_all_park(study: Study, catalog: [Mount]) -> Bool {
+  claim result
+    == every instrument in study.instruments { can_be_parked(instrument, catalog, study.loadings) }
 
-  instruments.all(instrument => not candidates(instrument, catalog, loadings).is_empty())
+  study.instruments.all(each => not candidates(each, catalog, study.loadings).is_empty())
 }
 
 // If just one instrument has a choice, then changing one mount at a time tries them all anyway.
-pub fn can_try_all(
-  instruments: [Instrument],
-  catalog: [Mount],
-  loadings: [Loading],
-  most: Size,
-) -> Bool {
-  claim if count(instruments, catalog, loadings) <= most { result }
+pub fn can_try_all(study: Study, catalog: [Mount], most: Size) -> Bool {
+  claim if count(study, catalog) <= most { result }
 
-  choices = instruments.map(instrument => candidates(instrument, catalog, loadings).size)
+  choices = study.instruments.map(each => candidates(each, catalog, study.loadings).size)
   var product = 1
 
   // The full count could overflow, and an instrument with no mounts can still bring it to 0.
   for at, mounts in choices {
-    invariant product == min(count(instruments[..at], catalog, loadings), most + 1)
+    invariant product == min(count_for_first(at, study, catalog), most + 1)
 
     product = min(product * mounts, most + 1)
   }
@@ -97,28 +98,37 @@ pub fn can_try_all(
   product <= most or choices.count(mounts => mounts > 1) <= 1
 }
 
-pub fn all(instruments: [Instrument], catalog: [Mount], loadings: [Loading]) -> List<List<Fit>> {
-  claim every fits in result { equips(fits, instruments, catalog, loadings) }
+pub fn all(study: Study, catalog: [Mount]) -> List<List<Fit>> {
+  claim every fits in result { equips(fits, study, catalog) }
   claim every fits: [Fit] {
-    if equips(fits, instruments, catalog, loadings) { lists(result, fits) }
+    if equips(fits, study, catalog) { lists(result, fits) }
   }
 
   // Without this, the other instruments' combinations would be listed, and there may be billions.
-  if not can_all_park(instruments, catalog, loadings) { return [] }
+  if not can_all_park(study, catalog) { return [] }
 
-  last = instruments.last() else return [[]]
-  own = candidates(last, catalog, loadings)
-  earlier = all(instruments[..instruments.size - 1], catalog, loadings)
+  all_for_first(study.instruments.size, study, catalog)
+}
+
+fn all_for_first(first: Size, study: Study, catalog: [Mount]) -> List<List<Fit>> {
+  require first <= study.instruments.size
+  claim every fits in result { equips_first(first, fits, study, catalog) }
+  claim every fits: [Fit] {
+    if equips_first(first, fits, study, catalog) { lists(result, fits) }
+  }
+
+  if first == 0 { return [[]] }
+  own = candidates(study.instruments[first - 1], catalog, study.loadings)
+  earlier = all_for_first(first - 1, study, catalog)
   found = earlier.flat_map(others => own.map(fit => others + [fit]))
   prove every others in earlier {
     every fit in own { lists(found, others + [fit]) }
   }
 
   prove every fits: [Fit] {
-    if equips(fits, instruments, catalog, loadings) { lists(found, fits) }
+    if equips_first(first, fits, study, catalog) { lists(found, fits) }
   } by {
-    spec others = fits[..fits.size - 1]
-    prove equips(others, instruments[..instruments.size - 1], catalog, loadings)
+    prove equips_first(first - 1, fits[..fits.size - 1], study, catalog)
   }
 
   found
@@ -134,36 +144,29 @@ spec fn differs_only_at(other: [Fit], fits: [Fit], changed: Int) -> Bool {
 }
 
 // The combination itself, and each that differs from it in one instrument's mount.
-pub fn neighbors(
-  fits: [Fit],
-  instruments: [Instrument],
-  catalog: [Mount],
-  loadings: [Loading],
-) -> List<List<Fit>> {
-  proved require equips(fits, instruments, catalog, loadings)
-  claim every each in result { equips(each, instruments, catalog, loadings) }
+pub fn neighbors(fits: [Fit], study: Study, catalog: [Mount]) -> List<List<Fit>> {
+  proved require equips(fits, study, catalog)
+  claim every each in result { equips(each, study, catalog) }
   claim every other: [Fit] {
-    if equips(other, instruments, catalog, loadings) and is_neighbor(other, fits) {
-      lists(result, other)
-    }
+    if equips(other, study, catalog) and is_neighbor(other, fits) { lists(result, other) }
   }
 
   var found: List<List<Fit>> = [copy fits]
-  for at, instrument in instruments {
-    invariant every each in found { equips(each, instruments, catalog, loadings) }
+  for at, instrument in study.instruments {
+    invariant every each in found { equips(each, study, catalog) }
     invariant lists(found, fits)
     invariant every other: [Fit] {
       every changed in 0..at {
-        if equips(other, instruments, catalog, loadings) and differs_only_at(other, fits, changed) {
+        if equips(other, study, catalog) and differs_only_at(other, fits, changed) {
           lists(found, other)
         }
       }
     }
 
-    others = candidates(instrument, catalog, loadings).filter(other => other != fits[at])
+    others = candidates(instrument, catalog, study.loadings).filter(other => other != fits[at])
     changes = others.map(other => with_fit(fits, at, other))
     prove every other: [Fit] {
-      if equips(other, instruments, catalog, loadings) and differs_only_at(other, fits, at) {
+      if equips(other, study, catalog) and differs_only_at(other, fits, at) {
         identical(other, fits) or lists(changes, other)
       }
     } by {

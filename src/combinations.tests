@@ -1,60 +1,62 @@
 import ./catalog { KeptMount }
 import ./loading { InstrumentMass }
-import ./samples { cup, even_van, old_pad, scope, with_masses }
+import ./samples { cup, old_pad, one_route, scope, stretch, with_masses }
 
 // Too heavy for a cup.
 const anvil = Instrument { ..scope, name: "Anvil", mass_kg: 100 }
 const strong = Mount { ..cup, name: "Strong", stiffness_n_per_mm: 40, rating_kg: 30 }
-const weighed: List<Loading> = [:as_weighed]
+
+// The roads have no part in which combinations there are.
+fn carrying(instruments: [Instrument]) -> Study { one_route(instruments, [stretch(100)]) }
 
 test "a combination has only mounts that can stand parked" {
-  names = all([scope, anvil], [cup, strong], weighed)
+  names = all(carrying([scope, anvil]), [cup, strong])
     .map(fits => fits.map(fit => fit.mount.name).join(" "))
   expect names == ["Cup Strong", "Strong Strong"]
 }
 
 test "1,000 combinations are few enough to try, and 1,001 aren't" {
   weak = Mount { ..cup, rating_kg: 1 }
-  expect can_try_all([scope, scope, scope], List.filled(10, cup) + [weak], weighed, most_to_try)
-  expect not can_try_all(
-    [scope, anvil],
-    List.filled(7, strong) + List.filled(136, cup),
-    weighed,
-    most_to_try,
-  )
+  expect can_try_all(carrying([scope, scope, scope]), List.filled(10, cup) + [weak], most_to_try)
+  catalog = List.filled(7, strong) + List.filled(136, cup)
+  expect not can_try_all(carrying([scope, anvil]), catalog, most_to_try)
 }
 
 test "any number of combinations are tried if just one instrument has a choice" {
-  expect can_try_all([scope, anvil], List.filled(1001, cup) + [strong], weighed, most_to_try)
+  expect can_try_all(carrying([scope, anvil]), List.filled(1001, cup) + [strong], most_to_try)
 }
 
 test "there's no combination if one instrument has no mount, however many the others have" {
   (crowd, catalog) = (List.filled(30, scope), List.filled(60, cup))
-  expect not can_try_all(crowd, catalog, weighed, most_to_try)
-  expect can_try_all(crowd + [anvil], catalog, weighed, most_to_try)
-  expect all(crowd + [anvil], catalog, weighed).is_empty()
+  expect not can_try_all(carrying(crowd), catalog, most_to_try)
+  expect can_try_all(carrying(crowd + [anvil]), catalog, most_to_try)
+  expect all(carrying(crowd + [anvil]), catalog).is_empty()
 }
 
 test "a mount only counts if it can stand parked in every loading" {
   // At 30 kg the scope sags onto a cup's stops, and at 40 kg it's over the rating too.
   masses = [InstrumentMass { name: "Scope", mass_kg: each(30, 40) }]
-  loadings = weighed + [with_masses("Stocked", even_van, masses)]
-  expect all([scope], [cup, strong], loadings) == [[Fit { instrument: scope, mount: strong }]]
+  var one = carrying([scope]), three = carrying([scope, scope, scope])
   catalog = List.filled(10, strong) + [cup]
-  expect can_try_all([scope, scope, scope], catalog, loadings, most_to_try)
-  expect not can_try_all([scope, scope, scope], catalog, weighed, most_to_try)
+  expect not can_try_all(three, catalog, most_to_try)
+
+  stocked = with_masses("Stocked", one.van, masses)
+  one.loadings.push(stocked)
+  three.loadings.push(stocked)
+  expect all(one, [cup, strong]) == [[Fit { instrument: scope, mount: strong }]]
+  expect can_try_all(three, catalog, most_to_try)
 }
 
 const keeper = Instrument { ..scope, name: "Keeper", keep: old_pad }
 
 test "kept mounts are their instrument's only choice, and no other's" {
-  names = all([scope, keeper], [cup, strong], weighed)
+  names = all(carrying([scope, keeper]), [cup, strong])
     .map(fits => fits.map(fit => fit.mount_name()).join(", "))
   expect names == ["Cup, Old pad (kept)", "Strong, Old pad (kept)"]
-  expect can_try_all([scope, keeper, scope, scope], List.filled(10, cup), weighed, most_to_try)
+  expect can_try_all(carrying([scope, keeper, scope, scope]), List.filled(10, cup), most_to_try)
 }
 
 test "the catalog doesn't stand in for kept mounts that can't stand parked" {
   sagging = Instrument { ..keeper, keep: KeptMount { ..old_pad, travel_mm: 2.0 } }
-  expect all([sagging], [cup, strong], weighed).is_empty()
+  expect all(carrying([sagging]), [cup, strong]).is_empty()
 }

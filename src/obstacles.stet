@@ -19,8 +19,7 @@ spec fn can_be_suited(at: Size, study: Study, catalog: [Mount], step: Micros) ->
   opaque
 
   any fits: [Fit] {
-    combinations.equips(fits, study.instruments, catalog, study.loadings)
-      and suits(fits, at, study, step)
+    combinations.equips(fits, study, catalog) and suits(fits, at, study, step)
   }
 }
 
@@ -161,7 +160,7 @@ fn unsuited_on_road(tryout: Tryout, catalog: [Mount], nearest: [Fit]) -> List<Te
     }
   }
 
-  all = combinations.all(tryout.study.instruments, catalog, tryout.study.loadings)
+  all = combinations.all(tryout.study, catalog)
   var lines = List<Text>()
   for at, instrument in tryout.study.instruments {
     is_suited = tryout.any_suits(all, at)

@@ -63,9 +63,7 @@ pub fn make(
 ) -> Plan {
   proved require timestep.is_fine_enough(step, study, catalog)
   claim if succeeds { result.is_safe(study, step) }
-  claim if succeeds {
-    equips(result.fits, study.instruments, catalog, study.loadings)
-  }
+  claim if succeeds { equips(result.fits, study, catalog) }
 
   // **Nobody is asked to buy mounts for an instrument that keeps its own, or to fit any other with
   // a mount that isn't for sale.**
@@ -101,21 +99,19 @@ pub fn make(
   // A refusal only says that it tried everything if every combination leaves a stretch no speed.
   claim if fails NoPlan { tried_all: true, .. } {
     every fits: [Fit] {
-      if equips(fits, study.instruments, catalog, study.loadings) {
-        is_unbeaten(none, study, step, fits)
-      }
+      if equips(fits, study, catalog) { is_unbeaten(none, study, step, fits) }
     }
   }
 
   claim if fails NoPlan { tried_all: false, .. } {
-    combinations.count(study.instruments, catalog, study.loadings) > most_to_try
+    combinations.count(study, catalog) > most_to_try
   }
 
   // **With few enough combinations, no safe one is quicker than the plan, or as quick and cheaper,
   // and there's a plan if any is safe.**
-  claim if combinations.count(study.instruments, catalog, study.loadings) <= most_to_try {
+  claim if combinations.count(study, catalog) <= most_to_try {
     every fits: [Fit] {
-      if equips(fits, study.instruments, catalog, study.loadings) {
+      if equips(fits, study, catalog) {
         if succeeds {
           is_unbeaten(result.entry(), study, step, fits)
         } else {
@@ -128,35 +124,30 @@ pub fn make(
   // **A plan only says that it tried everything if no combination does better.**
   claim if succeeds and result.tried_all {
     every fits: [Fit] {
-      if equips(fits, study.instruments, catalog, study.loadings) {
-        is_unbeaten(result.entry(), study, step, fits)
-      }
+      if equips(fits, study, catalog) { is_unbeaten(result.entry(), study, step, fits) }
     }
   }
 
-  claim if succeeds and not result.tried_all {
-    combinations.count(study.instruments, catalog, study.loadings) > most_to_try
-  }
+  claim if succeeds and not result.tried_all { combinations.count(study, catalog) > most_to_try }
 
   // **However many there are, changing one instrument's mount never does better.**
   claim if succeeds {
     every fits: [Fit] {
-      if equips(fits, study.instruments, catalog, study.loadings)
-          and combinations.is_neighbor(fits, result.fits) {
+      if equips(fits, study, catalog) and combinations.is_neighbor(fits, result.fits) {
         is_unbeaten(result.entry(), study, step, fits)
       }
     }
   }
 
-  if not combinations.can_all_park(study.instruments, catalog, study.loadings) {
+  if not combinations.can_all_park(study, catalog) {
     fail NoPlan { tried_all: true, tried: [], screening: none }
   }
 
   var screening = Screening(study, catalog, step)
-  can_try_all = combinations.can_try_all(study.instruments, catalog, study.loadings, most_to_try)
+  can_try_all = combinations.can_try_all(study, catalog, most_to_try)
   var best: Entry? = none, tried = List<List<Fit>>()
   if can_try_all {
-    tried = combinations.all(study.instruments, catalog, study.loadings)
+    tried = combinations.all(study, catalog)
     best = Tryout { study, step, screening }.best_of(tried)
   } else {
     // The screening doesn't see joins, so one may rule out all that's near its favorite.
@@ -164,7 +155,7 @@ pub fn make(
     for start in [favorite, screening.least_strained()].filter_map(fits => fits) {
       best = Tryout { study, step, screening }.best_near(start, catalog)
       if best is not none { break }
-      tried.append(combinations.neighbors(start, study.instruments, catalog, study.loadings))
+      tried.append(combinations.neighbors(start, study, catalog))
     }
   }
 

@@ -8,10 +8,9 @@ import ./catalog { Mount }
 import ./combinations
 import ./drive { Rig }
 import ./fit { Fit }
-import ./loading { Loading }
 import ./pace { Likely }
 import ./search { Choice, Offer, SpeedSet }
-import ./study { Instrument, Study }
+import ./study { Study }
 import ./survey { Trial }
 import ./timestep { Micros }
 
@@ -25,13 +24,12 @@ pub type Screening {
 pub spec fn lists_candidates(
   fits: [Fit],
   by_instrument: [List<Size>],
-  instruments: [Instrument],
+  study: Study,
   catalog: [Mount],
-  loadings: [Loading],
 ) -> Bool {
-  by_instrument.size == instruments.size and every i, own in by_instrument {
+  by_instrument.size == study.instruments.size and every i, own in by_instrument {
     every at in own {
-      at < fits.size and fits[at].is_candidate(instruments[i], catalog, loadings)
+      at < fits.size and fits[at].is_candidate(study.instruments[i], catalog, study.loadings)
     }
   }
 }
@@ -49,9 +47,7 @@ pub fn Screening.new(study: Study, catalog: [Mount], step: Micros) -> Screening 
     combinations.can_be_parked(instrument, catalog, study.loadings)
   }
 
-  claim lists_candidates(
-    result.fits, result.by_instrument, study.instruments, catalog, study.loadings,
-  )
+  claim lists_candidates(result.fits, result.by_instrument, study, catalog)
 
   var fits = List<Fit>(), by_instrument = List<List<Size>>()
   for instrument in study.instruments {

@@ -64,16 +64,12 @@ pub fn cents(fits: [Fit]) -> Int {
 // Changes one instrument's mount at a time, for as long as that does better. Returns none if
 // neither `start` nor any one change to it is safe.
 pub fn Tryout.best_near(self, start: [Fit], catalog: [Mount]) -> Entry? {
-  proved require equips(start, @study.instruments, catalog, @study.loadings)
+  proved require equips(start, @study, catalog)
   claim is_achieved(result, @study, @step)
-  claim if result is some(found) {
-    equips(found.fits, @study.instruments, catalog, @study.loadings)
-  }
-
+  claim if result is some(found) { equips(found.fits, @study, catalog) }
   claim if result is some(found) {
     every fits: [Fit] {
-      if equips(fits, @study.instruments, catalog, @study.loadings)
-          and combinations.is_neighbor(fits, found.fits) {
+      if equips(fits, @study, catalog) and combinations.is_neighbor(fits, found.fits) {
         is_unbeaten(result, @study, @step, fits)
       }
     }
@@ -83,10 +79,7 @@ pub fn Tryout.best_near(self, start: [Fit], catalog: [Mount]) -> Entry? {
   loop {
     invariant if best is some(entry) { identical(entry.fits, around) }
 
-    found = try @best_of(
-      combinations.neighbors(around, @study.instruments, catalog, @study.loadings),
-      best,
-    )
+    found = try @best_of(combinations.neighbors(around, @study, catalog), best)
     if found.fits == around { return found }
     around = found.fits
     best = found

@@ -7,7 +7,7 @@ test "a mount can suit one instrument while another comes to harm" {
   catalog = [Mount { ..cup, name: "Shallow", travel_mm: 6.5 }, cup]
   screening = Screening(study, catalog, 1000)
   tryout = Tryout { study, step: 1000, screening }
-  all = combinations.all(study.instruments, catalog, study.loadings)
+  all = combinations.all(study, catalog)
   expect tryout.best_of(all) is none
   expect not tryout.any_suits(all, 0) and tryout.any_suits(all, 1)
   expect not tryout.any_suits(all.filter(fits => fits[1].mount != cup), 1)
