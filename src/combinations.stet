@@ -24,6 +24,23 @@ pub spec fn can_be_parked(instrument: Instrument, catalog: [Mount], loadings: [L
   any fit: Fit { fit.is_candidate(instrument, catalog, loadings) }
 }
 
+// Whether there's any combination at all.
+pub spec fn can_all_park(study: Study, catalog: [Mount]) -> Bool {
+  every instrument in study.instruments { can_be_parked(instrument, catalog, study.loadings) }
+}
+
+// Whether `found` has just the instruments that no mount bears parked.
+pub spec fn lists_too_heavy(found: [Instrument], study: Study, catalog: [Mount]) -> Bool {
+  (every listed in found {
+    not can_be_parked(listed, catalog, study.loadings)
+      and any instrument in study.instruments { identical(instrument, listed) }
+  })
+    and every instrument in study.instruments {
+      can_be_parked(instrument, catalog, study.loadings)
+        or any listed in found { identical(listed, instrument) }
+    }
+}
+
 spec fn count_candidates(instrument: Instrument, catalog: [Mount], loadings: [Loading]) -> Int {
   if instrument.keep is some(kept) {
     return if Fit { instrument, mount: kept.mount() }.can_always_park(loadings) { 1 } else { 0 }
@@ -73,22 +90,24 @@ pub fn candidates(instrument: Instrument, catalog: [Mount], loadings: [Loading])
   offered.filter(fit => fit.first_parked_harm(loadings) is none)
 }
 
-// Whether each instrument has a candidate. If not, there are no combinations.
-pub fn can_all_park(study: Study, catalog: [Mount]) -> Bool {
-  claim result
-    == every instrument in study.instruments { can_be_parked(instrument, catalog, study.loadings) }
+// The instruments that have no candidate. A plan is refused at once if there are any, so the
+// functions below needn't allow for them.
+pub fn too_heavy(study: Study, catalog: [Mount]) -> List<Instrument> {
+  claim lists_too_heavy(result, study, catalog)
+  claim result.is_empty() == can_all_park(study, catalog)
 
-  study.instruments.all(each => not candidates(each, catalog, study.loadings).is_empty())
+  study.instruments.filter(each => candidates(each, catalog, study.loadings).is_empty())
 }
 
 // If just one instrument has a choice, then changing one mount at a time tries them all anyway.
 pub fn can_try_all(study: Study, catalog: [Mount], most: Size) -> Bool {
+  proved require can_all_park(study, catalog)
   claim if count(study, catalog) <= most { result }
 
   choices = study.instruments.map(each => candidates(each, catalog, study.loadings).size)
   var product = 1
 
-  // The full count could overflow, and an instrument with no mounts can still bring it to 0.
+  // The full count could overflow, so this counts no further than it has to.
   for at, mounts in choices {
     invariant product == min(count_for_first(at, study, catalog), most + 1)
 
@@ -99,13 +118,12 @@ pub fn can_try_all(study: Study, catalog: [Mount], most: Size) -> Bool {
 }
 
 pub fn all(study: Study, catalog: [Mount]) -> List<List<Fit>> {
+  // Otherwise this could list billions for the first instruments, only to find none for the last.
+  proved require can_all_park(study, catalog)
   claim every fits in result { equips(fits, study, catalog) }
   claim every fits: [Fit] {
     if equips(fits, study, catalog) { lists(result, fits) }
   }
-
-  // Without this, the other instruments' combinations would be listed, and there may be billions.
-  if not can_all_park(study, catalog) { return [] }
 
   all_for_first(study.instruments.size, study, catalog)
 }

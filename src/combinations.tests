@@ -26,11 +26,11 @@ test "any number of combinations are tried if just one instrument has a choice" 
   expect can_try_all(carrying([scope, anvil]), List.filled(1001, cup) + [strong], most_to_try)
 }
 
-test "there's no combination if one instrument has no mount, however many the others have" {
+test "30 instruments on 60 mounts are too many to try, and one that no mount bears is named" {
   (crowd, catalog) = (List.filled(30, scope), List.filled(60, cup))
   expect not can_try_all(carrying(crowd), catalog, most_to_try)
-  expect can_try_all(carrying(crowd + [anvil]), catalog, most_to_try)
-  expect all(carrying(crowd + [anvil]), catalog).is_empty()
+  expect too_heavy(carrying(crowd), catalog).is_empty()
+  expect too_heavy(carrying(crowd + [anvil]), catalog) == [anvil]
 }
 
 test "a mount only counts if it can stand parked in every loading" {
@@ -58,5 +58,5 @@ test "kept mounts are their instrument's only choice, and no other's" {
 
 test "the catalog doesn't stand in for kept mounts that can't stand parked" {
   sagging = Instrument { ..keeper, keep: KeptMount { ..old_pad, travel_mm: 2.0 } }
-  expect all(carrying([sagging]), [cup, strong]).is_empty()
+  expect too_heavy(carrying([sagging]), [cup, strong]) == [sagging]
 }

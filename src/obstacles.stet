@@ -2,12 +2,12 @@
 // from a drive with the mounts installed, and the text says which those were.
 import parallel
 import ./catalog { Mount }
-import ./combinations { can_be_parked }
+import ./combinations { can_all_park, can_be_parked }
 import ./convoy
 import ./drive { Rig }
 import ./fit { Fit }
 import ./journey
-import ./plan { NoPlan }
+import ./plan { NoPlan, Rejects }
 import ./report
 import ./study { Instrument, Study }
 import ./survey { Trial }
@@ -30,12 +30,12 @@ spec fn is_ruled_out(
   study: Study,
   catalog: [Mount],
   step: Micros,
-  tried_all: Bool,
+  refusal: NoPlan,
 ) -> Bool {
   require at < study.instruments.size
 
-  if every instrument in study.instruments { can_be_parked(instrument, catalog, study.loadings) } {
-    tried_all and not can_be_suited(at, study, catalog, step)
+  if can_all_park(study, catalog) {
+    refusal is :none_is_safe(_) and not can_be_suited(at, study, catalog, step)
   } else {
     not can_be_parked(study.instruments[at], catalog, study.loadings)
   }
@@ -55,9 +55,11 @@ spec fn rules_out(line: Text, instrument: Instrument) -> Bool {
 
 // Returns the lines to print.
 pub fn explain(study: Study, catalog: [Mount], step: Micros, refusal: NoPlan) -> List<Text> {
+  proved require refusal.is_right_about_parking(study, catalog)
+
   // **Each instrument that's ruled out gets its heading, and no other does.**
   claim every at, instrument in study.instruments {
-    if is_ruled_out(at, study, catalog, step, refusal.tried_all) {
+    if is_ruled_out(at, study, catalog, step, refusal) {
       any line in result { rules_out(line, instrument) }
     }
   }
@@ -65,7 +67,7 @@ pub fn explain(study: Study, catalog: [Mount], step: Micros, refusal: NoPlan) ->
   claim every line in result {
     if is_verdict(line) {
       any at, instrument in study.instruments {
-        rules_out(line, instrument) and is_ruled_out(at, study, catalog, step, refusal.tried_all)
+        rules_out(line, instrument) and is_ruled_out(at, study, catalog, step, refusal)
       }
     }
   }
@@ -79,24 +81,26 @@ pub fn explain(study: Study, catalog: [Mount], step: Micros, refusal: NoPlan) ->
     }
   }
 
-  // If an instrument can't even stand parked, there's no van to drive.
-  too_heavy = unsuited_when_parked(study, catalog)
-  if not too_heavy.is_empty() { return too_heavy }
-
-  screening = refusal.screening else panic("a van that can stand parked has been screened")
-  tryout = Tryout { study, step, screening }
-  nearest = screening.least_strained()
-  if not refusal.tried_all {
-    caution =
-      "There are too many combinations of mounts to try them all, so there may still be a safe one."
-    return [caution] + (blocked_by_join(tryout, refusal.tried) else example(tryout.rig(nearest)))
+  match refusal {
+    :too_heavy(instruments) => unsuited_when_parked(instruments, catalog, study)
+    :none_is_safe(Rejects { tried, screening }) => {
+      tryout = Tryout { study, step, screening }
+      nearest = screening.least_strained()
+      lines = unsuited_on_road(tryout, catalog, nearest)
+      if not lines.is_empty() { return lines }
+      if blocked_by_join(tryout, tried) is some(reasons) { return reasons }
+      ["Each instrument has mounts that would do, but they can't share a speed on every stretch."]
+        + stretches_with_no_shared_speed(tryout.rig(nearest))
+    }
+    :none_was_found(Rejects { tried, screening }) => {
+      tryout = Tryout { study, step, screening }
+      reasons = blocked_by_join(tryout, tried)
+        else stretches_with_no_shared_speed(tryout.rig(screening.least_strained()))
+      [
+        "There are too many combinations of mounts to try them all, so there may still be a safe one.",
+      ] + reasons
+    }
   }
-
-  lines = unsuited_on_road(tryout, catalog, nearest)
-  if not lines.is_empty() { return lines }
-  if blocked_by_join(tryout, refusal.tried) is some(reasons) { return reasons }
-  ["Each instrument has mounts that would do, but they can't share a speed on every stretch."]
-    + example(tryout.rig(nearest))
 }
 
 // Shows where one of these unsafe combinations fails, if there's one that only a join rules out.
@@ -118,35 +122,26 @@ fn blocked_by_join(tryout: Tryout, tried: [List<Fit>]) -> List<Text>? {
   })
 }
 
-fn unsuited_when_parked(study: Study, catalog: [Mount]) -> List<Text> {
-  claim result.is_empty()
-    == every instrument in study.instruments { can_be_parked(instrument, catalog, study.loadings) }
-  claim every instrument in study.instruments {
-    can_be_parked(instrument, catalog, study.loadings)
-      or any line in result { rules_out(line, instrument) }
+fn unsuited_when_parked(too_heavy: [Instrument], catalog: [Mount], study: Study) -> List<Text> {
+  claim every instrument in too_heavy {
+    any line in result { rules_out(line, instrument) }
   }
 
   claim every line in result {
     if is_verdict(line) {
-      any instrument in study.instruments {
-        rules_out(line, instrument) and not can_be_parked(instrument, catalog, study.loadings)
-      }
+      any instrument in too_heavy { rules_out(line, instrument) }
     }
   }
 
   var lines = List<Text>()
-  for instrument in study.instruments {
-    if combinations.candidates(instrument, catalog, study.loadings).is_empty() {
-      lines.append(unsuited(instrument, catalog, study))
-    }
-  }
-
+  for instrument in too_heavy { lines.append(unsuited(instrument, catalog, study)) }
   lines
 }
 
 // Names each instrument that no combination suits, and shows how each of its mounts fails with the
 // other instruments on `nearest`.
 fn unsuited_on_road(tryout: Tryout, catalog: [Mount], nearest: [Fit]) -> List<Text> {
+  proved require can_all_park(tryout.study, catalog)
   claim every at, instrument in tryout.study.instruments {
     can_be_suited(at, tryout.study, catalog, tryout.step)
       or any line in result { rules_out(line, instrument) }
@@ -225,8 +220,8 @@ fn gentlest(study: Study, trial: Trial, fits: [Fit], at: Size) -> Text {
   panic("no speed is safe")
 }
 
-// Shows where one unsafe combination fails.
-fn example(rig: Rig) -> List<Text> {
+// Names the rig's mounts, and what each instrument needs on the stretches that they can't all pass.
+fn stretches_with_no_shared_speed(rig: Rig) -> List<Text> {
   claim every line in result { not is_verdict(line) }
 
   var lines: List<Text> = ["For example, with {listed(rig.fits)}:"]

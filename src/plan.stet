@@ -8,7 +8,7 @@ import ./fit { Fit }
 import ./journey
 import ./loading { Loading }
 import ./screening { Screening }
-import ./study { Route, Study }
+import ./study { Instrument, Route, Study }
 import ./timestep { Micros }
 import ./tryout { Entry, Tryout, is_unbeaten }
 
@@ -18,9 +18,22 @@ part proofs/plan
 // the time that all the routes take. Unless it tried all the combinations, one may do better.
 pub data Plan { fits: List<Fit>, cards: List<Card>, micros: Int, tried_all: Bool }
 
-// None of those in `tried` is safe. Unless they're all the combinations, another may be. There's
-// no screening if some instrument has no mount that bears it parked.
-pub data NoPlan { tried_all: Bool, tried: List<List<Fit>>, screening: Screening? }
+pub type NoPlan =
+  // No mount bears these instruments parked, so there's no van to drive, and nothing was tried.
+  | too_heavy(List<Instrument>)
+  // Every combination was tried, and none is safe.
+  | none_is_safe(Rejects)
+  // There were too many to try them all, so one may still be safe.
+  | none_was_found(Rejects)
+
+// The combinations that were tried, and the screening that put them in order.
+pub data Rejects { tried: List<List<Fit>>, screening: Screening }
+
+// Whether the refusal blames just the instruments that no mount bears parked, if there are any.
+pub spec fn NoPlan.is_right_about_parking(self, study: Study, catalog: [Mount]) -> Bool {
+  :too_heavy(instruments) = self else return combinations.can_all_park(study, catalog)
+  instruments.size > 0 and combinations.lists_too_heavy(instruments, study, catalog)
+}
 
 // How the van comes to the end of these legs, if its driver has followed them from a settled start.
 spec fn arrival_after(legs: [Leg], rig: Rig) -> Arrival? {
@@ -96,16 +109,16 @@ pub fn make(
   claim if succeeds { result.micros == result.cards.sum(card => card.duration()) }
   claim if succeeds { tryout.is_achieved(result.entry(), study, step) }
 
+  claim if fails NoPlan(refusal) { refusal.is_right_about_parking(study, catalog) }
+
   // A refusal only says that it tried everything if every combination leaves a stretch no speed.
-  claim if fails NoPlan { tried_all: true, .. } {
+  claim if fails :too_heavy(_) | :none_is_safe(_) {
     every fits: [Fit] {
       if equips(fits, study, catalog) { is_unbeaten(none, study, step, fits) }
     }
   }
 
-  claim if fails NoPlan { tried_all: false, .. } {
-    combinations.count(study, catalog) > most_to_try
-  }
+  claim if fails :none_was_found(_) { combinations.count(study, catalog) > most_to_try }
 
   // **With few enough combinations, no safe one is quicker than the plan, or as quick and cheaper,
   // and there's a plan if any is safe.**
@@ -139,9 +152,8 @@ pub fn make(
     }
   }
 
-  if not combinations.can_all_park(study, catalog) {
-    fail NoPlan { tried_all: true, tried: [], screening: none }
-  }
+  too_heavy = combinations.too_heavy(study, catalog)
+  if not too_heavy.is_empty() { fail NoPlan.too_heavy(too_heavy) }
 
   var screening = Screening(study, catalog, step)
   can_try_all = combinations.can_try_all(study, catalog, most_to_try)
@@ -159,7 +171,11 @@ pub fn make(
     }
   }
 
-  Entry { fits, micros } = best else fail NoPlan { tried_all: can_try_all, tried, screening }
+  Entry { fits, micros } = best else {
+    rejects = Rejects { tried, screening }
+    fail if can_try_all { NoPlan.none_is_safe(rejects) } else { NoPlan.none_was_found(rejects) }
+  }
+
   rig = Rig.installed(study, fits, step)
   found = card.cards(rig)
 

@@ -48,6 +48,12 @@ test "on a smooth road, a mount may carry exactly its rating" {
   expect summary(study_of([fridge], [stretch(500, 12)]), [snug]) == "Cup [12]"
 }
 
+test "an instrument that no mount bears is refused, however many combinations the others have" {
+  anvil = Instrument { ..scope, name: "Anvil", mass_kg: 100 }
+  study = study_of(List.filled(30, scope) + [anvil], [stretch(500, 12)])
+  expect make(study, List.filled(60, cup), 750) fails :too_heavy([Instrument { name: "Anvil", .. }])
+}
+
 test "a dearer mount is chosen if it saves time" {
   study = study_of([scope], [washboard, holes])
   expect summary(study, [block, cup]) == "Cup [60, 15]"

@@ -42,11 +42,8 @@ pub spec fn is_choice(chosen: [Fit], fits: [Fit], by_instrument: [List<Size>]) -
 }
 
 pub fn Screening.new(study: Study, catalog: [Mount], step: Micros) -> Screening {
-  // **No road is driven unless there's a van to drive.** Every search needs a screening first.
-  proved require every instrument in study.instruments {
-    combinations.can_be_parked(instrument, catalog, study.loadings)
-  }
-
+  // **No road is driven unless there's a van to drive.** Every tryout needs a screening first.
+  proved require combinations.can_all_park(study, catalog)
   claim lists_candidates(result.fits, result.by_instrument, study, catalog)
 
   var fits = List<Fit>(), by_instrument = List<List<Size>>()
