@@ -10,7 +10,7 @@ import ./loading { Loading }
 import ./screening { Screening }
 import ./study { Instrument, Route, Study }
 import ./timestep { Micros }
-import ./tryout { Entry, Tryout, is_unbeaten }
+import ./tryout { Entry, Tryout, is_achieved, is_best_nearby, is_best_of_all }
 
 part proofs/plan
 
@@ -68,6 +68,29 @@ spec fn is_safe_to_follow(legs: [Leg], rig: Rig) -> Bool {
   }
 }
 
+// **Nobody is asked to buy mounts for an instrument that keeps its own, or to fit any other with a
+// mount that isn't for sale.**
+spec fn Plan.buys_just_what_is_needed(self, study: Study, catalog: [Mount]) -> Bool {
+  @fits.size == study.instruments.size and every at, instrument in study.instruments {
+    if instrument.keep is some(kept) {
+      @fits[at].mount.name == kept.name and @fits[at].price() == 0
+    } else {
+      catalog.has(@fits[at].mount)
+    }
+  }
+}
+
+// **The step is fine enough for the mounts that the van ends up with, kept or bought.**
+spec fn Plan.is_resolved_by(self, step: Micros, study: Study) -> Bool {
+  every loading in study.loadings {
+    every fit in @fits {
+      timestep.resolves(step, loading.instrument(fit.instrument), fit.mount)
+    }
+  }
+}
+
+spec fn Plan.entry(self) -> Entry { Entry { fits: @fits, micros: @micros } }
+
 pub fn make(
   study: Study,
   catalog: [Mount],
@@ -75,29 +98,11 @@ pub fn make(
   most_to_try: Size = combinations.most_to_try,
 ) -> Plan {
   proved require timestep.is_fine_enough(step, study, catalog)
+
   claim if succeeds { result.is_safe(study, step) }
   claim if succeeds { equips(result.fits, study, catalog) }
-
-  // **Nobody is asked to buy mounts for an instrument that keeps its own, or to fit any other with
-  // a mount that isn't for sale.**
-  claim if succeeds {
-    every at, instrument in study.instruments {
-      if instrument.keep is some(kept) {
-        result.fits[at].mount.name == kept.name and result.fits[at].price() == 0
-      } else {
-        catalog.has(result.fits[at].mount)
-      }
-    }
-  }
-
-  // **The step is fine enough for the mounts that the van ends up with, kept or bought.**
-  claim if succeeds {
-    every loading in study.loadings {
-      every fit in result.fits {
-        timestep.resolves(step, loading.instrument(fit.instrument), fit.mount)
-      }
-    }
-  }
+  claim if succeeds { result.buys_just_what_is_needed(study, catalog) }
+  claim if succeeds { result.is_resolved_by(step, study) }
 
   // **Each card has the fastest safe speeds, in its route's order, and says to avoid just the
   // slower ones that aren't safe.**
@@ -105,88 +110,88 @@ pub fn make(
     card.covers_study(result.cards, as_installed(study, result.fits, step))
   }
 
-  // **The time that the search found is that of a safe trip, and it's what the cards take.**
+  // **The time that the tryouts found is that of a safe trip, and it's what the cards take.**
+  claim if succeeds { is_achieved(result.entry(), study, step) }
   claim if succeeds { result.micros == result.cards.sum(card => card.duration()) }
-  claim if succeeds { tryout.is_achieved(result.entry(), study, step) }
 
-  claim if fails NoPlan(refusal) { refusal.is_right_about_parking(study, catalog) }
-
-  // A refusal only says that it tried everything if every combination leaves a stretch no speed.
-  claim if fails :too_heavy(_) | :none_is_safe(_) {
-    every fits: [Fit] {
-      if equips(fits, study, catalog) { is_unbeaten(none, study, step, fits) }
-    }
-  }
-
-  claim if fails :none_was_found(_) { combinations.count(study, catalog) > most_to_try }
-
-  // **With few enough combinations, no safe one is quicker than the plan, or as quick and cheaper,
-  // and there's a plan if any is safe.**
+  // **With few enough combinations, it tries them all.**
   claim if combinations.count(study, catalog) <= most_to_try {
-    every fits: [Fit] {
-      if equips(fits, study, catalog) {
-        if succeeds {
-          is_unbeaten(result.entry(), study, step, fits)
-        } else {
-          is_unbeaten(none, study, step, fits)
-        }
-      }
-    }
+    if succeeds { result.tried_all } else { fails :too_heavy(_) | :none_is_safe(_) }
   }
 
-  // **A plan only says that it tried everything if no combination does better.**
-  claim if succeeds and result.tried_all {
-    every fits: [Fit] {
-      if equips(fits, study, catalog) { is_unbeaten(result.entry(), study, step, fits) }
-    }
-  }
-
-  claim if succeeds and not result.tried_all { combinations.count(study, catalog) > most_to_try }
+  // **Then no safe one is quicker than the plan, or as quick and cheaper, and there's a plan if any
+  // is safe.**
+  claim if succeeds and result.tried_all { is_best_of_all(result.entry(), study, catalog, step) }
+  claim if fails :too_heavy(_) | :none_is_safe(_) { is_best_of_all(none, study, catalog, step) }
 
   // **However many there are, changing one instrument's mount never does better.**
-  claim if succeeds {
-    every fits: [Fit] {
-      if equips(fits, study, catalog) and combinations.is_neighbor(fits, result.fits) {
-        is_unbeaten(result.entry(), study, step, fits)
-      }
-    }
-  }
+  claim if succeeds { is_best_nearby(result.entry(), study, catalog, step) }
+
+  claim if fails NoPlan(refusal) { refusal.is_right_about_parking(study, catalog) }
 
   too_heavy = combinations.too_heavy(study, catalog)
   if not too_heavy.is_empty() { fail NoPlan.too_heavy(too_heavy) }
 
-  var screening = Screening(study, catalog, step)
-  can_try_all = combinations.can_try_all(study, catalog, most_to_try)
-  var best: Entry? = none, tried = List<List<Fit>>()
-  if can_try_all {
-    tried = combinations.all(study, catalog)
-    best = Tryout { study, step, screening }.best_of(tried)
-  } else {
-    // The screening doesn't see joins, so one may rule out all that's near its favorite.
-    favorite = screening.favorite(study, step)
-    for start in [favorite, screening.least_strained()].filter_map(fits => fits) {
-      best = Tryout { study, step, screening }.best_near(start, catalog)
-      if best is not none { break }
-      tried.append(combinations.neighbors(start, study, catalog))
-    }
-  }
-
-  Entry { fits, micros } = best else {
-    rejects = Rejects { tried, screening }
-    fail if can_try_all { NoPlan.none_is_safe(rejects) } else { NoPlan.none_was_found(rejects) }
-  }
-
-  rig = Rig.installed(study, fits, step)
-  found = card.cards(rig)
-
-  // The search and the cards agree, so the panic below can't happen.
-  prove found is not none
-
-  cards = found else panic("these mounts were found safe")
-  proof cards_take_the_least_time(cards, rig)
-  plan = Plan { fits, cards, micros, tried_all: can_try_all }
+  tried_all = combinations.can_try_all(study, catalog, most_to_try)
+  best = if tried_all { try_all(study, catalog, step) } else { try_promising(study, catalog, step) }
+  cards = cards_for(best, study, step)
+  plan = Plan { fits: best.fits, cards, micros: best.micros, tried_all }
   proof cards_are_safe(plan, study, step)
   plan
 }
 
-spec fn Plan.entry(self) -> Entry { Entry { fits: @fits, micros: @micros } }
+// Returns the best of all the combinations.
+fn try_all(study: Study, catalog: [Mount], step: Micros) -> Entry {
+  proved require combinations.can_all_park(study, catalog)
+  claim if succeeds {
+    equips(result.fits, study, catalog) and is_achieved(result, study, step)
+  }
+
+  claim if succeeds { is_best_of_all(result, study, catalog, step) }
+  claim if fails {
+    fails :none_is_safe(_) and is_best_of_all(none, study, catalog, step)
+  }
+
+  screening = Screening(study, catalog, step)
+  tried = combinations.all(study, catalog)
+  best = Tryout { study, step, screening }.best_of(tried)
+  best else fail NoPlan.none_is_safe(Rejects { tried, screening })
+}
+
+// Starts from the screening's favorite, and changes one mount at a time while that does better.
+fn try_promising(study: Study, catalog: [Mount], step: Micros) -> Entry {
+  proved require combinations.can_all_park(study, catalog)
+  claim if succeeds {
+    equips(result.fits, study, catalog) and is_achieved(result, study, step)
+  }
+
+  claim if succeeds { is_best_nearby(result, study, catalog, step) }
+  claim if fails { fails :none_was_found(_) }
+
+  var screening = Screening(study, catalog, step), tried = List<List<Fit>>()
+  favorite = screening.favorite(study, step)
+
+  // The screening doesn't see joins, so one may rule out all that's near its favorite.
+  for start in [favorite, screening.least_strained()].filter_map(fits => fits) {
+    if Tryout { study, step, screening }.best_near(start, catalog) is some(best) { return best }
+    tried.append(combinations.neighbors(start, study, catalog))
+  }
+
+  fail NoPlan.none_was_found(Rejects { tried, screening })
+}
+
+fn cards_for(entry: Entry, study: Study, step: Micros) -> List<Card> {
+  proved require is_achieved(entry, study, step)
+  claim card.covers_study(result, as_installed(study, entry.fits, step))
+  claim entry.micros == result.sum(card => card.duration())
+
+  rig = Rig.installed(study, entry.fits, step)
+  found = card.cards(rig)
+
+  // The tryouts and the cards agree, so the panic below can't happen.
+  prove found is not none
+
+  cards = found else panic("these mounts were found safe")
+  proof cards_take_the_least_time(cards, rig)
+  cards
+}

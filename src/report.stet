@@ -15,7 +15,7 @@ const loadings_title = "LOADINGS, with the worst that the mounts meet in each\n"
 const guessed_inertia =
   "The pitch inertia was estimated, so these speeds may not be safe for the real van.\n"
 
-const partial_search = "Not every combination of mounts was tried, so a better plan may exist.\n"
+const not_all_tried = "Not every combination of mounts was tried, so a better plan may exist.\n"
 
 // **The text is the table of mounts, that of the loadings if the file lists any, and then each
 // route's own card under its name.**
@@ -52,7 +52,7 @@ fn sections(study: Study, plan: Plan, step: Micros) -> List<Text> {
 
   // **After the last card, it owns up to an estimate just if some card rests on one.**
   spec steps = "Simulated in steps of {step} microseconds.\n"
-  spec ending = if plan.tried_all { steps } else { partial_search + steps }
+  spec ending = if plan.tried_all { steps } else { not_all_tried + steps }
   claim result[result.size - 1]
     == if rests_on_estimate(study) { guessed_inertia + ending } else { ending }
 
@@ -63,7 +63,7 @@ fn sections(study: Study, plan: Plan, step: Micros) -> List<Text> {
     at => card_text(study, study.routes[at], plan.cards[at], plan.fits),
   )
   guess = if drives_on_estimate(study) { guessed_inertia } else { "" }
-  caution = if plan.tried_all { "" } else { partial_search }
+  caution = if plan.tried_all { "" } else { not_all_tried }
   tables + cards + ["{guess}{caution}Simulated in steps of {step} microseconds.\n"]
 }
 

@@ -44,6 +44,22 @@ pub spec fn is_unbeaten(best: Entry?, study: Study, step: Micros, fits: [Fit]) -
     and (entry.micros < taken or (entry.micros == taken and cost(entry.fits) <= cost(fits)))
 }
 
+// Whether no combination does better than `best`. With none, that's whether none is safe.
+pub spec fn is_best_of_all(best: Entry?, study: Study, catalog: [Mount], step: Micros) -> Bool {
+  every fits: [Fit] {
+    if equips(fits, study, catalog) { is_unbeaten(best, study, step, fits) }
+  }
+}
+
+// Whether changing one instrument's mount never does better.
+pub spec fn is_best_nearby(best: Entry, study: Study, catalog: [Mount], step: Micros) -> Bool {
+  every fits: [Fit] {
+    if equips(fits, study, catalog) and combinations.is_neighbor(fits, best.fits) {
+      is_unbeaten(best, study, step, fits)
+    }
+  }
+}
+
 spec fn cost(fits: [Fit]) -> Int {
   fits.sum(fit => fit.mount.price_rand.units * fit.instrument.mounts)
 }
@@ -67,13 +83,7 @@ pub fn Tryout.best_near(self, start: [Fit], catalog: [Mount]) -> Entry? {
   proved require equips(start, @study, catalog)
   claim is_achieved(result, @study, @step)
   claim if result is some(found) { equips(found.fits, @study, catalog) }
-  claim if result is some(found) {
-    every fits: [Fit] {
-      if equips(fits, @study, catalog) and combinations.is_neighbor(fits, found.fits) {
-        is_unbeaten(result, @study, @step, fits)
-      }
-    }
-  }
+  claim if result is some(found) { is_best_nearby(found, @study, catalog, @step) }
 
   var around = copy start, best: Entry? = none
   loop {

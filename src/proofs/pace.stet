@@ -1,4 +1,4 @@
-// Why the search's hopes tell it how long the cards can take.
+// Why the hopes tell how long the cards can take.
 part of pace
 
 spec fn Progress.bounds_time(self, route: Route, rig: Rig) -> Bool {

@@ -1,4 +1,4 @@
-// Why cards that have the fastest safe speeds are safe to follow, and take the search's time.
+// Why cards that have the fastest safe speeds are safe to follow, and take the tryouts' time.
 part of plan
 
 proof fn cards_take_the_least_time(cards: [Card], rig: Rig) {
