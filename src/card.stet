@@ -1,8 +1,9 @@
 // Gives each stretch its speed, and the slower ones to avoid, with the mounts installed.
 import parallel
 import ./convoy { is_run_of }
-import ./drive { Rig, Run }
+import ./drive { Rig }
 import ./journey { has_card, has_cards, is_safe, is_safe_for, rigs_at }
+import ./run { Run }
 import ./study { Kmh, Meters, Route, Stretch }
 import ./survey
 

@@ -1,7 +1,8 @@
 // The van in each of a route's loadings, driven over the same road at the same speeds. A convoy is
 // a list with a rig for each of those loadings, in the study's order.
-import ./drive { Rig, Run, Watch }
+import ./drive { Rig }
 import ./fit { Fit, Peaks, no_peaks }
+import ./run { Run, Watch }
 import ./study { Kmh, Route, Stretch }
 
 // The route's convoy, before it sets out.
@@ -44,7 +45,7 @@ pub spec fn is_run_of(run: Run, rig: Rig, stretch: Stretch) -> Bool {
     and run.peaks.size == rig.fits.size
     and rig.drive(stretch, run.kmh) returns _
     and identical(run, rig.drive(stretch, run.kmh))
-    and run.records(rig, stretch, rig.steps(stretch, run.kmh))
+    and rig.is_recorded_by(run, stretch, rig.steps(stretch, run.kmh))
     and run.spares(rig.fits) == rig.is_harmless(stretch, run.kmh, :all)
 }
 

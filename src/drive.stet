@@ -6,6 +6,7 @@ import ./fit { Fit, Peaks, is_at_least }
 import ./loading { Loading }
 import ./riders { Riders }
 import ./road { Road }
+import ./run { Run, Watch }
 import ./study { Kmh, Name, Stretch, Study }
 import ./timestep { Micros }
 
@@ -23,58 +24,6 @@ const steps_per_look = 256
 // carried from a rest into the next bump, so that asks for more.
 const settled_within = 1e-9
 const resting_within = 1e-12
-
-// `peaks` has an entry for each Fit, in their order.
-pub data Run { kmh: Kmh, loading: Name, peaks: List<Peaks>, wheels_lift: Bool }
-
-// Whether the run did no harm to any of the fits that were on it.
-pub fn Run.is_safe(self, fits: [Fit]) -> Bool {
-  require @peaks.size == fits.size
-  claim result == @spares(fits)
-
-  for at, fit in fits {
-    if fit.harm(@peaks[at]) is not none { return false }
-  }
-
-  true
-}
-
-pub spec fn Run.spares(self, fits: [Fit]) -> Bool {
-  @peaks.size == fits.size and every at, fit in fits { fit.withstands(@peaks[at]) }
-}
-
-// Whose harm counts: that of every fit, or just that of the one at this position.
-pub type Watch = all | only(Size)
-
-pub fn Watch.among(self, fits: [Fit]) -> [Fit] {
-  match self {
-    :all => fits
-    :only(at) => fits[at..at + 1]
-  }
-}
-
-pub spec fn Watch.includes(self, at: Int) -> Bool {
-  match self {
-    :all => true
-    :only(watched) => at == watched
-  }
-}
-
-spec fn Watch.finds_harm(self, run: Run, fits: [Fit]) -> Bool {
-  require run.peaks.size == fits.size
-
-  any at, fit in fits { @includes(at) and not fit.withstands(run.peaks[at]) }
-}
-
-pub fn Watch.sees_harm(self, run: Run, fits: [Fit]) -> Bool {
-  require run.peaks.size == fits.size
-  claim result == @finds_harm(run, fits)
-
-  match self {
-    :all => not run.is_safe(fits)
-    :only(at) => fits[at].harm(run.peaks[at]) is not none
-  }
-}
 
 pub type Cargo =
   // The fits are what's aboard, one for each instrument, and they push back on the floor.
@@ -171,11 +120,11 @@ spec fn Rig.spares(self, stretch: Stretch, kmh: Kmh, at: Size, steps: Size) -> B
 }
 
 // Whether each of the run's peaks is the greatest reading in a drive's first `steps`.
-pub spec fn Run.records(self, rig: Rig, stretch: Stretch, steps: Size) -> Bool {
+pub spec fn Rig.is_recorded_by(self, run: Run, stretch: Stretch, steps: Size) -> Bool {
   opaque
 
-  @peaks.size == rig.fits.size
-    and every at, peaks in @peaks { rig.is_worst(peaks, stretch, @kmh, at, steps) }
+  run.peaks.size == @fits.size
+    and every at, peaks in run.peaks { @is_worst(peaks, stretch, run.kmh, at, steps) }
 }
 
 spec fn Rig.is_worst(
@@ -204,7 +153,7 @@ pub fn Rig.drive(self, stretch: Stretch, kmh: Kmh) -> Run {
   claim result.kmh == kmh and result.loading == @loading.name() and result.peaks.size == @fits.size
 
   // **The peaks cover every time step, and each was really reached.**
-  claim result.records(self, stretch, @steps(stretch, kmh))
+  claim @is_recorded_by(result, stretch, @steps(stretch, kmh))
   claim result.spares(@fits) == @is_harmless(stretch, kmh, :all)
 
   var attempt = Attempt(self, stretch, kmh)
@@ -280,7 +229,7 @@ fn Attempt.run(self, rig: Rig, stretch: Stretch, kmh: Kmh, watch: Watch) -> Run 
   proved require @is_of(rig, stretch, kmh)
   claim result.kmh == kmh and result.loading == rig.loading.name()
   claim result.peaks.size == rig.fits.size
-  claim if @is_over() { result.records(rig, stretch, rig.steps(stretch, kmh)) }
+  claim if @is_over() { rig.is_recorded_by(result, stretch, rig.steps(stretch, kmh)) }
   claim if @is_over() or watch.finds_harm(result, rig.fits) {
     watch.finds_harm(result, rig.fits) == not rig.is_harmless(stretch, kmh, watch)
   }

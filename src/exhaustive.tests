@@ -3,10 +3,11 @@
 // and from the start of its route, in each of that route's loadings.
 import random
 import ./catalog { KeptMount, Mount, NewtonsPerMm, Rand }
-import ./drive { Rig, Run }
+import ./drive { Rig }
 import ./fit { Fit }
 import ./loading { Loading }
 import ./reference { as_entered }
+import ./run { Run }
 import ./samples {
   cup, draw_loading, draw_short_stretches, one_route, scope, stretch, tail_heavy_van,
 }

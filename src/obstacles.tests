@@ -1,9 +1,9 @@
 import random
 import ./catalog { KeptMount }
 import ./convoy { Outcome }
-import ./drive { Run }
 import ./exhaustive
 import ./loading { InstrumentMass }
+import ./run { Run }
 import ./samples {
   cup, draw_close_call, old_pad, one_route, scope, stretch, swell, tight_cup, with_masses,
 }

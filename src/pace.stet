@@ -1,8 +1,9 @@
 // Finds how quickly installed mounts let the routes be driven, in as few drives as it can.
 import ./card
 import ./convoy
-import ./drive { Rig, Watch, are_safe }
+import ./drive { Rig, are_safe }
 import ./journey { has_card, has_cards, rigs_at, total_time }
+import ./run { Watch }
 import ./study { Kmh, Route, Stretch }
 import ./survey { is_blocked, is_impassable, is_tried }
 

@@ -1,10 +1,10 @@
 // Words a plan for the fleet manager and the driver.
 import unicode
 import ./card { Card, Leg }
-import ./drive { Run }
 import ./fit { Fit, Harm, Peaks, no_peaks }
 import ./loading { Loading }
 import ./plan { Plan }
+import ./run { Run }
 import ./study { Kmh, Name, Route, Study }
 import ./survey
 import ./timestep { Micros }

@@ -2,7 +2,8 @@
 // route's loadings.
 import parallel
 import ./convoy { Outcome }
-import ./drive { Rig, Watch, are_safe }
+import ./drive { Rig, are_safe }
+import ./run { Watch }
 import ./study { Kmh, Route, Stretch }
 
 // A driver can't hold a speed on gravel more closely than this.

@@ -3,10 +3,11 @@ import parallel
 import ./card
 import ./catalog { Mount }
 import ./combinations { equips }
-import ./drive { Rig, Watch, as_installed }
+import ./drive { Rig, as_installed }
 import ./fit { Fit }
 import ./journey
 import ./pace
+import ./run { Watch }
 import ./screening { Screening }
 import ./study { Study }
 import ./timestep { Micros }

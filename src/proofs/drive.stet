@@ -28,7 +28,7 @@ proof fn peaks_are_the_worst(rig: Rig, stretch: Stretch, kmh: Kmh, at: Size, cou
 
 // Harm in the first steps is harm in the whole drive, but only a whole one shows that there's none.
 proof fn peaks_settle_harm(rig: Rig, stretch: Stretch, run: Run, count: Size, watch: Watch) {
-  require run.records(rig, stretch, count), run.peaks.size == rig.fits.size
+  require rig.is_recorded_by(run, stretch, count), run.peaks.size == rig.fits.size
   require count <= rig.steps(stretch, run.kmh)
   claim if count == rig.steps(stretch, run.kmh) or watch.finds_harm(run, rig.fits) {
     watch.finds_harm(run, rig.fits) == not rig.is_harmless(stretch, run.kmh, watch)
