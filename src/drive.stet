@@ -10,11 +10,11 @@ import ./run { Run, Watch }
 import ./study { Kmh, Name, Stretch, Study }
 import ./timestep { Micros }
 
-part drive/attempt, drive/specs, drive/stepping, proofs/drive
+part drive/attempt, drive/specs, drive/stepping, drive/stillness, proofs/drive
 
-// Looking for harm, or for a chance to rest, takes longer than a step does, so a drive only looks
-// this often.
-const steps_per_look = 256
+// Looking for harm takes longer than a step does, so a drive only looks this often. That changes
+// how soon it stops, and never its verdict.
+const steps_per_harm_check = 256
 
 pub type Cargo =
   // The fits are what's aboard, one for each instrument, and they push back on the floor.
@@ -64,7 +64,7 @@ pub fn Rig.cross(self, stretch: Stretch, kmh: Kmh) -> Arrival? {
   steps = drive.steps_to_join() else panic("a stretch's length has a range")
   var attempt = Attempt { drive, steps }
   attempt.go_on(steps)
-  if attempt.drive.has_settled { none } else { attempt.drive.arrival(steps) }
+  if attempt.drive.stillness is :settled { none } else { attempt.drive.arrival(steps) }
 }
 
 pub fn Rig.drive(self, stretch: Stretch, kmh: Kmh) -> Run {
@@ -91,7 +91,7 @@ pub fn are_safe(rigs: [Rig], stretch: Stretch, kmh: Kmh, watch: Watch = :all) ->
       and every at, rig in rigs { attempts[at].is_of(rig, stretch, kmh) }
 
     for at, rig in rigs {
-      attempts[at].go_on(steps_per_look)
+      attempts[at].go_on(steps_per_harm_check)
       if watch.sees_harm(attempts[at].run(rig, stretch, kmh, watch), rig.fits) { return false }
     }
 

@@ -279,7 +279,7 @@ test "a route's peaks are those of taking every time step, however much bounce i
 ) {
   var rng = random.new(seed)
 
-  // The van takes from 20 s to several minutes to come to rest, and the gaps last up to 4 min.
+  // The van takes from 20 s to several minutes to begin a rest, and the gaps last up to 4 min.
   stretches = List.filled_by(4, _ => {
     if rng.chance(0.4) { return draw_short_stretches(edit rng, 1, 60)[0] }
     length_m = rng.between(8, if rng.chance(0.3) { 12 } else { 600 })

@@ -18,9 +18,10 @@ fn Attempt.new(rig: Rig, stretch: Stretch, kmh: Kmh) -> Attempt {
   Attempt { steps: drive.count_steps() else panic("a stretch's length has a range"), drive }
 }
 
-fn Attempt.is_over(self) -> Bool { @count >= @steps or @drive.has_settled }
+fn Attempt.is_over(self) -> Bool { @count >= @steps }
 
-// Takes this many more time steps, or those that are left, and goes on to the end of any rest.
+// Takes this many more time steps, or those that are left, and then skips any for which the van is
+// idle.
 fn Attempt.go_on(edit self, more: Size) {
   claim @steps == old @steps and (@is_over() or @count >= old @count + more)
   claim every start: Drive {
@@ -30,17 +31,18 @@ fn Attempt.go_on(edit self, more: Size) {
   }
 
   last = min(@count + more, @steps)
-  while @count < last and not @drive.has_settled {
+  while @count < last {
     @count += 1
     @drive.step(@count)
-    rested = max(@count, min(@drive.rests_through, @steps))
+    if @drive.stillness is :moving { continue }
+    skipped_to = max(@count, min(@drive.stillness.idle_through(), @steps))
     prove every start: Drive {
-      if identical(@drive, start.after(@count)) { identical(@drive, start.after(rested)) }
+      if identical(@drive, start.after(@count)) { identical(@drive, start.after(skipped_to)) }
     } by {
-      idle_van_stays(start, @count, rested)
+      idle_van_stays(start, @count, skipped_to)
     }
 
-    @count = rested
+    @count = skipped_to
   }
 }
 
@@ -54,13 +56,11 @@ fn Attempt.run(self, rig: Rig, stretch: Stretch, kmh: Kmh, watch: Watch) -> Run 
     watch.finds_harm(result, rig.fits) == not rig.is_harmless(stretch, kmh, watch)
   }
 
-  spec covered = if @drive.has_settled { @steps } else { @count }
-  proof idle_van_stays(Drive(rig, stretch, kmh), @count, covered)
   run = @drive.run(rig.loading.name())
-  prove every at in 0..rig.fits.size { rig.is_worst(run.peaks[at], stretch, kmh, at, covered) } by {
-    peaks_are_the_worst(rig, stretch, kmh, at, covered)
+  prove every at in 0..rig.fits.size { rig.is_worst(run.peaks[at], stretch, kmh, at, @count) } by {
+    peaks_are_the_worst(rig, stretch, kmh, at, @count)
   }
 
-  proof peaks_settle_harm(rig, stretch, run, covered, watch)
+  proof peaks_settle_harm(rig, stretch, run, @count, watch)
   run
 }

@@ -5,11 +5,6 @@ part of drive
 // bump.
 const run_out_seconds = 5.0
 
-// How still the van has to be, in meters, to have settled and to rest. What's left of its bounce is
-// carried from a rest into the next bump, so that asks for more.
-const settled_within = 1e-9
-const resting_within = 1e-12
-
 // How the van is moving as it comes to a stretch, at the last time step before it.
 pub type Arrival { chassis: Chassis, riders: Riders, trail: Trail }
 
@@ -23,13 +18,7 @@ type Drive {
   chassis: Chassis,
   riders: Riders,
   wheels_lift: Bool = false,
-  // Once the van is still, with only level road ahead, nothing more happens to it. So a long smooth
-  // stretch costs no more than a short one.
-  has_settled: Bool = false,
-  // Nor does anything happen between potholes, once it's still. The time steps up to this one
-  // change nothing, so they needn't be taken. The clock runs on, and it meets the next bump as it
-  // would have.
-  rests_through: Int = 0,
+  stillness: Stillness = :moving,
 }
 
 // The front axle is at the start of the stretch, or less than a time step short of it.
@@ -59,28 +48,22 @@ fn Drive.step(edit self, count: Size) {
   claim never panics
 
   if @is_idle(count) { return }
+  front_at = @course.front_at(F64(count) * @seconds)
+  @move_to(front_at)
+  @stillness = @stillness_after(count, front_at)
+}
+
+// The physics of one time step, at the end of which the front axle is here. The program spends
+// nearly all its time in this, so it's inline.
+inline fn Drive.move_to(edit self, front_at: F64) {
   push = match @cargo {
     :installed => @riders.push()
     :alternatives => Push {}
   }
 
-  front_at = @course.front_at(F64(count) * @seconds)
   @chassis.step(@course, front_at, push, @seconds)
   @wheels_lift = @wheels_lift or @chassis.has_wheels_in_air()
   @riders.step(@chassis.bounce.acceleration, @chassis.pitch.acceleration, @seconds)
-  @has_settled = front_at >= @course.level_from and @is_still(settled_within)
-  if count % steps_per_look == 0 and @is_still(resting_within) {
-    // It wakes a step early, in case of rounding.
-    wakes_at = min(@course.level_until(front_at), @course.level_from)
-    if @steps_to(wakes_at) is some(steps) { @rests_through = steps - 1 }
-  }
-}
-
-// Whether the time step with this number would change nothing.
-fn Drive.is_idle(self, count: Size) -> Bool { @has_settled or count <= @rests_through }
-
-fn Drive.is_still(self, within: F64) -> Bool {
-  @chassis.is_still(within) and @riders.are_still(within)
 }
 
 fn Drive.run(self, loading: Name) -> Run {

@@ -16,7 +16,7 @@ proof fn peaks_are_the_worst(rig: Rig, stretch: Stretch, kmh: Kmh, at: Size, cou
     before = Drive(rig, stretch, kmh).after(count - 1)
     earlier = before.riders.peaks(at, rig.fits[at].loaded(rig.loading))
 
-    // A van that's at rest only repeats its last reading, which the peaks already cover.
+    // An idle van only repeats its last reading, which the peaks already cover.
     if before.is_idle(count) {
       prove identical(reading, rig.reading(stretch, kmh, at, count - 1))
       prove identical(peaks, earlier) and earlier.covers(reading)
