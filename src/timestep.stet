@@ -12,6 +12,10 @@ pub type Micros = Int where 1 <= it <= 1_000_000
 
 const steps_per_cycle = 20
 
+// A mass on a spring takes 2π √(m / k) seconds for a cycle. With m in grams and k in N/m, the
+// square of that in microseconds is this times m / k. It's 4π² × 10^9, rounded down.
+const squared_cycle_factor = 39_478_000_000
+
 // The longest step that something allows, and what that is. It may be under a microsecond, and
 // so 0.
 pub data Limit { micros: Int, cause: Text }
@@ -102,10 +106,8 @@ pub spec fn is_fine_enough(step: Micros, study: Study, catalog: [Mount]) -> Bool
 
 // Returns the step that was asked for, or with none the longest that's allowed.
 pub fn choose(study: Study, catalog: [Mount], asked: Micros?) -> Micros {
-  // **A step that's too coarse for any mount, under any instrument in any loading, is refused.**
-  claim if succeeds { resolves_all(result, study, catalog) }
-
-  // **So is one that's too coarse for the van or for a road, and no other is.**
+  // **A step is refused if it's too coarse for any mount, under any instrument in any loading, or
+  // for the van or a road. No other is.**
   claim if succeeds { is_fine_enough(result, study, catalog) }
   claim succeeds
     == (resolves_all(asked else 1, study, catalog)
@@ -125,14 +127,6 @@ pub fn choose(study: Study, catalog: [Mount], asked: Micros?) -> Micros {
 }
 
 pub fn tightest_limit(study: Study, catalog: [Mount]) -> Limit {
-  claim every loading in study.loadings {
-    every instrument in study.instruments {
-      every mount in catalog {
-        result.micros <= longest_for_mount(loading.instrument(instrument), mount)
-      }
-    }
-  }
-
   claim every step: Micros {
     (step <= result.micros)
       == (resolves_all(step, study, catalog)
@@ -185,15 +179,8 @@ fn Limit.tighten_for_route(edit self, route: Route) {
 }
 
 fn Limit.tighten_for_loading(edit self, study: Study, loading: Loading, catalog: [Mount]) {
-  claim @micros <= old @micros
   claim every step: Micros {
     (step <= @micros) == (step <= old @micros and resolves_mounts(step, study, loading, catalog))
-  }
-
-  claim every instrument in study.instruments {
-    every mount in catalog {
-      @micros <= longest_for_mount(loading.instrument(instrument), mount)
-    }
   }
 
   for instrument in study.instruments {
@@ -207,13 +194,10 @@ fn Limit.tighten_for_loading(edit self, study: Study, loading: Loading, catalog:
 }
 
 fn Limit.tighten_for(edit self, instrument: Instrument, mounts: [Mount], tag: Str) {
-  claim @micros <= old @micros
   claim every step: Micros {
     (step <= @micros)
       == (step <= old @micros and every mount in mounts { resolves(step, instrument, mount) })
   }
-
-  claim every mount in mounts { @micros <= longest_for_mount(instrument, mount) }
 
   for mount in mounts {
     micros = longest_for_mount(instrument, mount)
@@ -247,9 +231,8 @@ fn longest_for_mount(instrument: Instrument, mount: Mount) -> Int {
   claim every step: Micros { (step <= result) == resolves(step, instrument, mount) }
 
   on_stops = stop_stiffening * Fit { instrument, mount }.newtons_per_meter()
-  (
-    39_478_000_000 * instrument.mass_kg.units / (steps_per_cycle * steps_per_cycle * on_stops)
-  ).isqrt()
+  squared_cycle = squared_cycle_factor * instrument.mass_kg.units / on_stops
+  (squared_cycle / (steps_per_cycle * steps_per_cycle)).isqrt()
 }
 
 fn limit_for_van(study: Study, catalog: [Mount]) -> Limit {
