@@ -1,4 +1,8 @@
 // Words a plan for the fleet manager and the driver.
+//
+// The rules are claimed of lists, such as a table's rows, and not of the text that's made of them.
+// So a function that joins a list into text has a claim that repeats its body. That's the link from
+// the list to what's printed, and it fails if an edit drops or changes something on the way.
 import unicode
 import ./card { Card, Leg }
 import ./fit { Fit, Harm, Peaks, no_peaks }
@@ -18,12 +22,33 @@ const guessed_inertia =
 const not_all_tried = "Not every combination of mounts was tried, so a better plan may exist.\n"
 
 // **The text is the table of mounts, that of the loadings if the file lists any, and then each
-// route's own card under its name.**
+// route's own card under its name.** The claim links `sections` to what's printed.
 pub fn plan_text(study: Study, plan: Plan, step: Micros) -> Text {
   require plan.cards.size == study.routes.size
   claim result == sections(study, plan, step).join("\n")
 
   sections(study, plan, step).join("\n")
+}
+
+fn sections(study: Study, plan: Plan, step: Micros) -> List<Text> {
+  require plan.cards.size == study.routes.size
+
+  spec first_card = if study.loadings.size > 1 { 2 } else { 1 }
+  claim result.size == first_card + study.routes.size + 1 and result[0] == mounts_text(plan)
+  claim if study.loadings.size > 1 { result[1] == loadings_text(study, plan) }
+  claim every at, route in study.routes {
+    result[first_card + at] == card_text(study, route, plan.cards[at], plan.fits)
+  }
+
+  claim result[result.size - 1] == closing_text(study, plan, step)
+
+  var tables: List<Text> = [mounts_text(plan)]
+  if study.lists_loadings() { tables.push(loadings_text(study, plan)) }
+  cards = List.filled_by(
+    study.routes.size,
+    at => card_text(study, study.routes[at], plan.cards[at], plan.fits),
+  )
+  tables + cards + [closing_text(study, plan, step)]
 }
 
 // Whether the file has a pitch inertia for this loading, either its own or the van's.
@@ -40,40 +65,25 @@ spec fn rests_on_estimate(study: Study) -> Bool {
   }
 }
 
-fn sections(study: Study, plan: Plan, step: Micros) -> List<Text> {
-  require plan.cards.size == study.routes.size
-
-  spec first_card = if study.loadings.size > 1 { 2 } else { 1 }
-  claim result.size == first_card + study.routes.size + 1 and result[0] == mounts_text(plan)
-  claim if study.loadings.size > 1 { result[1] == loadings_text(study, plan) }
-  claim every at, route in study.routes {
-    result[first_card + at] == card_text(study, route, plan.cards[at], plan.fits)
-  }
-
-  // **After the last card, it owns up to an estimate just if some card rests on one.**
+// What follows the last card.
+fn closing_text(study: Study, plan: Plan, step: Micros) -> Text {
+  // **It owns up to an estimate just if some card rests on one.**
   spec steps = "Simulated in steps of {step} microseconds.\n"
   spec ending = if plan.tried_all { steps } else { not_all_tried + steps }
-  claim result[result.size - 1]
-    == if rests_on_estimate(study) { guessed_inertia + ending } else { ending }
+  claim result == if rests_on_estimate(study) { guessed_inertia + ending } else { ending }
 
-  var tables: List<Text> = [mounts_text(plan)]
-  if study.lists_loadings() { tables.push(loadings_text(study, plan)) }
-  cards = List.filled_by(
-    study.routes.size,
-    at => card_text(study, study.routes[at], plan.cards[at], plan.fits),
-  )
-  guess = if drives_on_estimate(study) { guessed_inertia } else { "" }
+  is_guess = driven_loadings(study).any(each => each.van(study.van).pitch_inertia_kg_m2 is none)
+  guess = if is_guess { guessed_inertia } else { "" }
   caution = if plan.tried_all { "" } else { not_all_tried }
-  tables + cards + ["{guess}{caution}Simulated in steps of {step} microseconds.\n"]
+  "{guess}{caution}Simulated in steps of {step} microseconds.\n"
 }
 
-fn drives_on_estimate(study: Study) -> Bool {
-  study.loadings.any(loading => {
-    loading.van(study.van).pitch_inertia_kg_m2 is none
-      and study.routes.any(route => route.is_driven_in(loading))
-  })
+// Those that some route is driven in.
+fn driven_loadings(study: Study) -> List<Loading> {
+  study.loadings.filter(loading => study.routes.any(route => route.is_driven_in(loading)))
 }
 
+// The claim links `mount_rows` to the text.
 fn mounts_text(plan: Plan) -> Text {
   claim result == mounts_title + unicode.format_table(mount_rows(plan), [:left, :left, :right])
 
@@ -83,13 +93,11 @@ fn mounts_text(plan: Plan) -> Text {
 spec fn shows_fit(row: [Text], fit: Fit, worst: Peaks) -> Bool {
   opaque
 
-  [name, mounts, price, shock, load, travel] = row else return false
+  [name, mounts, price, ..] = row else return false
   name == fit.instrument.name
     and mounts == "{fit.instrument.mounts} x {fit.mount_name()}"
     and price == "R {fit.price()}"
-    and shock == out_of(worst.shock_g, fit, :shaken)
-    and load == out_of(worst.load_kg, fit, :overloaded)
-    and travel == out_of(worst.deflection_mm, fit, :bottoms_out)
+    and shows_figures(row[3..], fit, worst)
 }
 
 fn mount_rows(plan: Plan) -> List<List<Text>> {
@@ -107,38 +115,26 @@ fn mount_rows(plan: Plan) -> List<List<Text>> {
 fn mount_row(fit: Fit, worst: Peaks) -> List<Text> {
   claim shows_fit(result, fit, worst)
 
-  [
+  labels: List<Text> = [
     fit.instrument.name,
     "{fit.instrument.mounts} x {fit.mount_name()}",
     "R {fit.price()}",
-    out_of(worst.shock_g, fit, :shaken),
-    out_of(worst.load_kg, fit, :overloaded),
-    out_of(worst.deflection_mm, fit, :bottoms_out),
   ]
+  labels + figure_cells(fit, worst)
 }
 
+// The claim links `loading_rows` to the text.
 fn loadings_text(study: Study, plan: Plan) -> Text {
   claim result == loadings_title + unicode.format_table(loading_rows(study, plan), [:left])
 
   loadings_title + unicode.format_table(loading_rows(study, plan), [:left])
 }
 
-// The names of the loadings that some route is driven in.
-fn driven_loadings(study: Study) -> List<Name> {
-  study.loadings
-    .filter(loading => study.routes.any(route => route.is_driven_in(loading)))
-    .map(loading => loading.name())
-}
-
 spec fn shows_loaded_fit(row: [Text], loading: Name, fit: Fit, worst: Peaks) -> Bool {
   opaque
 
-  [loading_name, name, shock, load, travel] = row else return false
-  loading_name == loading
-    and name == fit.instrument.name
-    and shock == out_of(worst.shock_g, fit, :shaken)
-    and load == out_of(worst.load_kg, fit, :overloaded)
-    and travel == out_of(worst.deflection_mm, fit, :bottoms_out)
+  [loading_name, name, ..] = row else return false
+  loading_name == loading and name == fit.instrument.name and shows_figures(row[2..], fit, worst)
 }
 
 fn loading_rows(study: Study, plan: Plan) -> List<List<Text>> {
@@ -149,9 +145,9 @@ fn loading_rows(study: Study, plan: Plan) -> List<List<Text>> {
     every at, fit in plan.fits {
       shows_loaded_fit(
         result[1 + l * plan.fits.size + at],
-        loading,
+        loading.name(),
         fit,
-        worst_peaks(plan, at, loading),
+        worst_peaks(plan, at, loading.name()),
       )
     }
   }
@@ -159,7 +155,7 @@ fn loading_rows(study: Study, plan: Plan) -> List<List<Text>> {
   var rows: List<List<Text>> = [["Loading", "Instrument", "Shock (g)", "Load (kg)", "Travel (mm)"]]
   for loading in driven_loadings(study) {
     rows.append(List.filled_by(plan.fits.size, at => {
-      loading_row(loading, plan.fits[at], worst_peaks(plan, at, loading))
+      loading_row(loading.name(), plan.fits[at], worst_peaks(plan, at, loading.name()))
     }))
   }
 
@@ -169,9 +165,20 @@ fn loading_rows(study: Study, plan: Plan) -> List<List<Text>> {
 fn loading_row(loading: Name, fit: Fit, worst: Peaks) -> List<Text> {
   claim shows_loaded_fit(result, loading, fit, worst)
 
+  labels: List<Text> = [loading, fit.instrument.name]
+  labels + figure_cells(fit, worst)
+}
+
+spec fn shows_figures(cells: [Text], fit: Fit, worst: Peaks) -> Bool {
+  [shock, load, travel] = cells else return false
+  shock == out_of(worst.shock_g, fit, :shaken)
+    and load == out_of(worst.load_kg, fit, :overloaded)
+    and travel == out_of(worst.deflection_mm, fit, :bottoms_out)
+}
+
+// The last three cells of a row, in either table.
+fn figure_cells(fit: Fit, worst: Peaks) -> List<Text> {
   [
-    loading,
-    fit.instrument.name,
     out_of(worst.shock_g, fit, :shaken),
     out_of(worst.load_kg, fit, :overloaded),
     out_of(worst.deflection_mm, fit, :bottoms_out),
@@ -201,50 +208,50 @@ pub fn rounded(figure: F64, fit: Fit, harm: Harm) -> Text {
   panic("an exact figure gives its own verdict")
 }
 
-spec fn covers_plan(bound: Peaks, cards: [Card], fit: Size, loading: Name?) -> Bool {
-  bound.covers(no_peaks) and every card in cards { covers_legs(bound, card.legs, fit, loading) }
+spec fn covers_plan(bound: Peaks, cards: [Card], at: Size, loading: Name?) -> Bool {
+  bound.covers(no_peaks) and every card in cards { covers_legs(bound, card.legs, at, loading) }
 }
 
-spec fn covers_legs(bound: Peaks, legs: [Leg], fit: Size, loading: Name?) -> Bool {
+spec fn covers_legs(bound: Peaks, legs: [Leg], at: Size, loading: Name?) -> Bool {
   every leg in legs {
-    covers_runs(bound, leg.settled, fit, loading) and covers_runs(bound, leg.joined, fit, loading)
+    covers_runs(bound, leg.settled, at, loading) and covers_runs(bound, leg.joined, at, loading)
   }
 }
 
-spec fn covers_runs(bound: Peaks, runs: [Run], fit: Size, loading: Name?) -> Bool {
+spec fn covers_runs(bound: Peaks, runs: [Run], at: Size, loading: Name?) -> Bool {
   every run in runs {
     if loading is none or loading == run.loading {
-      fit < run.peaks.size and bound.covers(run.peaks[fit])
+      at < run.peaks.size and bound.covers(run.peaks[at])
     }
   }
 }
 
-// In the loading with this name, or with none in them all.
-fn worst_peaks(plan: Plan, fit: Size, loading: Name? = none) -> Peaks {
+// The worst for the fit at this position, in the loading with this name, or with none in them all.
+fn worst_peaks(plan: Plan, at: Size, loading: Name? = none) -> Peaks {
   // **They cover both drives of every leg of every card, and no smaller figures would.**
-  claim covers_plan(result, plan.cards, fit, loading)
+  claim covers_plan(result, plan.cards, at, loading)
   claim every bound: Peaks {
-    if covers_plan(bound, plan.cards, fit, loading) { bound.covers(result) }
+    if covers_plan(bound, plan.cards, at, loading) { bound.covers(result) }
   }
 
   var worst = no_peaks
   for card in plan.cards {
     for leg in card.legs {
-      worst = widened(widened(worst, leg.settled, fit, loading), leg.joined, fit, loading)
+      worst = widened(widened(worst, leg.settled, at, loading), leg.joined, at, loading)
     }
   }
 
   worst
 }
 
-fn widened(peaks: Peaks, runs: [Run], fit: Size, loading: Name?) -> Peaks {
+fn widened(peaks: Peaks, runs: [Run], at: Size, loading: Name?) -> Peaks {
   claim every bound: Peaks {
-    bound.covers(result) == (bound.covers(peaks) and covers_runs(bound, runs, fit, loading))
+    bound.covers(result) == (bound.covers(peaks) and covers_runs(bound, runs, at, loading))
   }
 
   var worst = peaks
   for run in runs {
-    if loading is none or loading == run.loading { worst = worst.max(run.peaks[fit]) }
+    if loading is none or loading == run.loading { worst = worst.max(run.peaks[at]) }
   }
 
   worst
@@ -359,7 +366,8 @@ spec fn spans(bands: [Band], speeds: [Kmh], tried: [Kmh]) -> Bool {
     }
 }
 
-// Joins speeds that are neighbors among those tried, as in "10-25, 40".
+// Joins speeds that are neighbors among those tried, as in "10-25, 40". The claim links
+// `find_bands` to the text.
 pub fn bands(speeds: [Kmh], tried: [Kmh]) -> Text {
   claim result == find_bands(speeds, tried).map(band => band.text()).join(", ")
 
