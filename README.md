@@ -112,3 +112,23 @@ The proofs are about the simulated van, at each of its time steps. That the simu
 - Tests check how the files are read, how names are matched, which loadings and dampers are refused, that a refusal reaches the terminal, and the exit codes.
 
 Every run checks that each number in the files is within its range, and that rounding leaves each printed shock, load and travel on the same side of its limit.
+
+## For a programmer
+NOTES.md has the rules that must always hold, and the finer ones that aren't here. The modules are in src/. `main` reads a `study` and a `catalog`, has `timestep` choose the step, and calls `plan`. Then `report` words the plan, or `obstacles` explains why there's none.
+
+These modules choose the mounts and the speeds. A *fit* is an instrument on one kind of mount.
+
+| Module | What it does |
+|-|-|
+| `combinations` | It lists the ways to give each instrument a fit. |
+| `survey` | It drives each stretch by itself at every speed that a card could show. |
+| `screening` | It surveys the whole catalog at once, roughly, to say what's worth trying first. |
+| `search` | It picks the screening's most promising combination, by branch and bound. It drives nothing, and only `screening` calls it. |
+| `tryout` | It installs combinations, and keeps the best. This is what decides a plan's mounts. |
+| `pace` | It times one combination for a tryout, in as few drives as it can. |
+| `journey` | It defines a safe speed, and the speed that each stretch gets when a route is driven in one piece. |
+| `card` | It works out the winner's cards by that definition, with the speeds to avoid. |
+
+They all rest on `drive`, which takes the van over one stretch at one speed and returns a `run`. A `convoy` does that in each of a route's loadings. The physics is in `road`, `course`, `chassis`, `riders` and `motion`, and most lemmas are in src/proofs/.
+
+A module's tests are beside it, those in src/command/ run the whole command, and the scripts in test/ run the built program. reference.tests and exhaustive.tests are slow models to compare with, so keep them and the spec functions apart from the code that they check. To check everything, run `stet prove --thorough` and then `stet test --thorough --scripts`.

@@ -1,6 +1,6 @@
 #!/bin/sh
 # Plans for 10 instruments, 40 mounts and 30 stretches. That's 40^10 combinations, so this only
-# finishes if the search prunes well. One stretch has the greatest length and limit that are allowed.
+# finishes if search.stet prunes well. One stretch has the greatest length and limit allowed.
 set -e
 
 echo name,stiffness_n_per_mm,damping_percent,rating_kg,travel_mm,price_rand > mounts.csv
