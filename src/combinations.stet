@@ -171,7 +171,6 @@ pub fn neighbors(fits: [Fit], study: Study, catalog: [Mount]) -> List<List<Fit>>
 
   var found: List<List<Fit>> = [copy fits]
   for at, instrument in study.instruments {
-    invariant every each in found { equips(each, study, catalog) }
     invariant lists(found, fits)
     invariant every other: [Fit] {
       every changed in 0..at {

@@ -149,6 +149,7 @@ pub fn tightest_limit(study: Study, catalog: [Mount]) -> Limit {
     tightest.tighten_for_route(route)
   }
 
+  // So far, it allows just the steps that suit the van and the roads.
   spec for_roads = tightest.micros
   prove every step: Micros {
     (step <= for_roads) == (step <= for_van and resolves_roads(step, study))
